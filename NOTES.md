@@ -1,0 +1,20 @@
+# Notes
+
+## Open questions
+- **What counts as damage?** Taken to be a change to the allocator's own bytes. A wrong address, a
+  second free, a full heap and a spent allowance each have their own error, and aren't damage.
+- **Must every call find all damage?** It couldn't and still be quick. A call checks the bookkeeping
+  that it uses, and `check` looks at all of it.
+- **Must a deliberate forgery be caught?** A student can read the region, so no secret could be kept
+  there. Forged bookkeeping that is consistent is believed. Rules 1 to 3 hold all the same.
+
+## Rules that must always hold
+1. Nothing that a student writes in the region, or asks for, crashes the host or makes it reach
+   outside the region.
+2. No call runs forever, or does more work than its allowance pays for.
+3. A call that finds damage, or fails for any other reason, has written nothing.
+4. A student who writes only inside their own blocks is never told that the heap is damaged.
+5. In an undamaged heap, my blocks never overlap, and the allocator never changes what I put in them.
+6. In an undamaged heap, I'm refused memory only if no free stretch is large enough, and all that I
+   free can be used again.
+7. When I've overwritten the bookkeeping, the explanation names bytes that I overwrote.

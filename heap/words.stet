@@ -3,8 +3,7 @@
 // very word that was overwritten. It's no secret, so a value that passes is still suspect.
 
 import ./errors { Error, Role, Word }
-
-pub const word_size = 8
+import ./layout { word_size }
 
 // This has to be odd, so that no two values have the same seal.
 const seal_factor: u32 = 0x9e37_79b1

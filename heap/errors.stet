@@ -1,10 +1,19 @@
 // Why a call fails, and how to say so to a student.
 
-pub type Error = damaged(Damage)
+import ./layout { follows_free_flag, max_region_size, min_region_size, used_flag }
+
+pub type Error =
+  | damaged(Damage)
+  // A region of this size is too small or too large to hold a heap.
+  | bad_region_size(Size)
 
 pub type Damage =
   // The word at this offset holds bytes that the allocator can't have put there.
   | overwritten(Size, Role, [u8; 8])
+  // The word is well formed, but no heap in this region could have its value there.
+  | impossible(Word)
+  // Either word could be right, but not both.
+  | contradiction(Word, Word)
 
 // What a word of bookkeeping is for.
 pub table Role  | title: Str {
@@ -22,10 +31,16 @@ pub table Role  | title: Str {
 // Eight bytes of bookkeeping that start at the offset `at`, and their value without its mask.
 pub data Word { at: Size, role: Role, value: u32 }
 
+pub fn impossible(word: Word) -> Error { :damaged(:impossible(word)) }
+
+pub fn contradiction(one: Word, other: Word) -> Error { :damaged(:contradiction(one, other)) }
+
 Error is Shown {
   fn text(self) -> Text {
     match self {
       :damaged(damage) => "the heap is damaged: {damage}"
+      :bad_region_size(size) =>
+        "a heap needs from {min_region_size} to {max_region_size} bytes, and the region has {size}"
     }
   }
 }
@@ -37,11 +52,32 @@ Damage is Shown {
         found = bytes.map(byte => byte.hex(2)).join(" ")
         "{place(at, role)} were overwritten, and now hold {found}{usual_cause(role)}"
       }
+      :impossible(word) => "{testimony(word)}, which is impossible there"
+      :contradiction(one, other) => "{testimony(one)}, but {testimony(other)}"
     }
   }
 }
 
 fn place(at: Size, role: Role) -> Text { "bytes {at} to {at + 7} ({role.title})" }
+
+fn testimony(word: Word) -> Text { "{place(word.at, word.role)} say {meaning(word)}" }
+
+fn meaning(word: Word) -> Text {
+  match word.role {
+    :region_size => "that its last byte is at {word.value}"
+    :class_bits | :live_bits => word.value.to_radix(2, 32)
+    :list_head | :next_link | :previous_link => {
+      if word.value == 0 { "that there's no block" } else { "to go to the block at {word.value}" }
+    }
+    :header | :end_mark => {
+      state = if (word.value & used_flag) != 0 { "in use" } else { "free" }
+      before = if (word.value & follows_free_flag) != 0 { "a" } else { "no" }
+      size = word.value & ~(used_flag | follows_free_flag)
+      "that {size} bytes are {state}, with {before} free block before them"
+    }
+    :footer => "that {word.value} bytes are free"
+  }
+}
 
 fn usual_cause(role: Role) -> Str {
   match role {

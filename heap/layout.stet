@@ -15,6 +15,10 @@ pub const word_size = 8
 pub const alignment = 16
 pub const min_block_size = 4 * word_size
 
+// A header holds its block's size, with these flags in the low bits.
+pub const used_flag: u32 = 1
+pub const follows_free_flag: u32 = 2
+
 // There's a free list for each class of sizes.
 pub const class_count = 128
 pub const bits_per_word = 32

@@ -6,13 +6,16 @@
 
 pub module
 
+import ./heap/allowance as work
 import ./heap/blocks { Block }
+import ./heap/cuts { Cut }
 import ./heap/errors
-import ./heap/layout { first_block, heap_end, is_region_size, size_record_at }
-import ./heap/lists
+import ./heap/layout { block_size_for, first_block, heap_end, is_region_size, size_record_at }
+import ./heap/lists { Free }
 import ./heap/live
-import ./heap/words { write_word }
+import ./heap/words { read_word, write_word }
 
+pub type Allowance = work.Allowance
 pub type Error = errors.Error
 pub type Damage = errors.Damage
 pub type Word = errors.Word
@@ -40,4 +43,41 @@ pub fn format(edit region: [u8]) fails Error {
     is_used: true,
     follows_free: true,
   })
+}
+
+// Returns the address of a new block with at least `size` usable bytes, which aren't cleared. The
+// address is a multiple of 16, and is never 0.
+pub fn allocate(edit region: [u8], size: Int, edit allowance: Allowance) -> Size fails Error {
+  begin(region, edit allowance)
+  (source, cut) = plan_allocation(region, size, edit allowance)
+
+  lists.remove(edit region, source)
+  cuts.make(edit region, cut.without(source))
+  live.mark(edit region, source.address, true)
+  source.address
+}
+
+// Pays for a call's first step, and checks that this is the region that was formatted.
+inline fn begin(region: [u8], edit allowance: Allowance) fails Error {
+  allowance.charge(1)
+  if not is_region_size(region.size) { fail :bad_region_size(region.size) }
+  formatted_size = Int(read_word(region, size_record_at, :region_size).value) + 1
+  if formatted_size != region.size { fail :region_resized(formatted_size) }
+}
+
+// The size of the block that a request needs.
+inline fn needed_size(region: [u8], size: Int) -> u32 fails Error {
+  if size < 0 { fail :negative_size(size) }
+  if size > region.size - first_block(region.size) { fail :no_room(size) }
+  u32(block_size_for(size))
+}
+
+// Chooses the free block that a new one will be cut from.
+inline fn plan_allocation(region: [u8], size: Int, edit allowance: Allowance) -> (Free, Cut)
+    fails Error {
+  needed = needed_size(region, size)
+  block = lists.find(region, needed, edit allowance) else fail :no_room(size)
+  source = lists.read_free(region, block)
+  live.check_block(region, block)
+  (source, cuts.plan(region, block, blocks.read_following(region, block), needed))
 }

@@ -20,21 +20,25 @@ pub inline fn Block.header(self) -> Word {
   Word { at: @address - word_size, role, value: @size | flags }
 }
 
-// Reads a header or the end mark, and checks that the block ends inside the heap.
+// Reads a header or the end mark, and checks that the block ends inside the heap. A free block
+// never follows another, since the two would have been merged.
 pub inline fn read_block(region: [u8], address: Offset) -> Block fails Error {
   end = heap_end(region.size)
   is_end = address == end
   header = read_word(region, address - word_size, if is_end { :end_mark } else { :header })
   size = header.value & ~(used_flag | follows_free_flag)
   is_used = (header.value & used_flag) != 0
+  follows_free = (header.value & follows_free_flag) != 0
   is_possible = if is_end {
     size == 0 and is_used
   } else {
-    size % alignment == 0 and min_block_size <= size <= end - address
+    size % alignment == 0
+      and min_block_size <= size <= end - address
+      and (is_used or not follows_free)
   }
 
   if not is_possible { fail impossible(header) }
-  Block { address, size, is_used, follows_free: (header.value & follows_free_flag) != 0 }
+  Block { address, size, is_used, follows_free }
 }
 
 // Reads the next block in memory, and checks that the two agree about where they meet.
@@ -45,9 +49,7 @@ pub inline fn read_following(region: [u8], block: Block) -> Block fails Error {
   }
 
   following = read_block(region, block.end())
-
-  // Two free blocks are never side by side, since they'd have been merged.
-  if following.follows_free == block.is_used or not (block.is_used or following.is_used) {
+  if following.follows_free == block.is_used {
     fail contradiction(block.header(), following.header())
   }
 

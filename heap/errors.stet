@@ -4,6 +4,13 @@ import ./layout { follows_free_flag, max_region_size, min_region_size, used_flag
 
 pub type Error =
   | damaged(Damage)
+  // No free block has this many usable bytes.
+  | no_room(Int)
+  | negative_size(Int)
+  // The call needed more steps than were left. It can be made again with more.
+  | out_of_allowance
+  // The region isn't the size that it says it was formatted at, which is this.
+  | region_resized(Int)
   // A region of this size is too small or too large to hold a heap.
   | bad_region_size(Size)
 
@@ -39,6 +46,10 @@ Error is Shown {
   fn text(self) -> Text {
     match self {
       :damaged(damage) => "the heap is damaged: {damage}"
+      :no_room(size) => "there's no room for a block of {size} bytes"
+      :negative_size(size) => "a block can't have {size} bytes"
+      :out_of_allowance => "the allowance of work ran out"
+      :region_resized(size) => "the region isn't the {size} bytes that it says it was formatted as"
       :bad_region_size(size) =>
         "a heap needs from {min_region_size} to {max_region_size} bytes, and the region has {size}"
     }

@@ -3,9 +3,30 @@
 // They let a call tell a wrong address from a damaged header at once. Without them, it would have
 // to read the guest's own data as a header, and could blame or corrupt a heap that was sound.
 
-import ./layout { live_bits_at, live_span }
-import ./words { write_word }
+import ./blocks { Block }
+import ./errors { Error, Word, contradiction }
+import ./layout { Offset, alignment, bits_per_word, live_bits_at, live_span }
+import ./words { read_word, write_bit, write_word }
 
 pub fn clear(edit region: [u8]) {
   for address in 0..region.size by live_span { write_word(edit region, live_bits_at(address), 0) }
 }
+
+// Checks that a block's header and its bit agree about whether it's in use.
+pub inline fn check_block(region: [u8], block: Block) fails Error {
+  bits = read_bits(region, block.address)
+  if has(bits, block.address) != block.is_used { fail contradiction(bits, block.header()) }
+}
+
+// The block must have been through `check_block`.
+pub inline fn mark(edit region: [u8], address: Offset, is_used: Bool) {
+  write_bit(edit region, live_bits_at(address), bit_for(address), is_used)
+}
+
+pub inline fn read_bits(region: [u8], address: Offset) -> Word fails Error {
+  read_word(region, live_bits_at(address), :live_bits)
+}
+
+inline fn has(bits: Word, address: Offset) -> Bool { (bits.value & bit_for(address)) != 0 }
+
+pub inline fn bit_for(address: Offset) -> u32 { u32(1) << (address / alignment % bits_per_word) }

@@ -1,0 +1,47 @@
+// Every change to the heap takes a stretch of neighboring blocks and cuts it afresh: a block in use
+// at the front, a free block behind it, or both.
+//
+// A cut is planned first, which reads and checks and may fail. Then it's made, which only writes
+// where the plan says and can't fail. That's how a call stops before it has written anything.
+
+import ./blocks { Block }
+import ./errors { Error }
+import ./layout { min_block_size }
+import ./lists { Entry, Free }
+
+pub data Cut { used: Block?, rest: Entry?, following: Block }
+
+// Plans to keep `size` bytes in use, from the start of `first` on, and to free the others up to
+// `following`. If those are too few for a block, they stay in use too.
+pub inline fn plan(region: [u8], first: Block, following: Block, size: u32) -> Cut fails Error {
+  whole = u32(following.address - first.address)
+  kept = if whole - size < min_block_size { whole } else { size }
+  Cut {
+    used: if kept > 0 { Block { ..first, size: kept, is_used: true } } else { none },
+    rest: if kept < whole {
+      lists.plan_entry(region, first.address + kept, whole - kept)
+    } else {
+      none
+    },
+    following,
+  }
+}
+
+// The same cut, to be made once `gone` has left its list.
+pub inline fn Cut.without(self, gone: Free) -> Cut {
+  Cut { ..self, rest: @rest.map(rest => rest.without(gone)) }
+}
+
+// The free blocks that were in the stretch must have left their lists.
+pub inline fn make(edit region: [u8], cut: Cut) {
+  if cut.used is some(used) { blocks.write_header(edit region, used) }
+  if cut.rest is some(rest) {
+    blocks.write_free(edit region, rest.address, rest.size)
+    lists.insert(edit region, rest)
+  }
+
+  follows_free = cut.rest is not none
+  if cut.following.follows_free != follows_free {
+    blocks.write_header(edit region, Block { ..cut.following, follows_free })
+  }
+}

@@ -1,3 +1,5 @@
+import random
+
 fn new_region(size: Size) -> List<u8> {
   var region = List.filled(size, u8(0xee))
   format(edit region)
@@ -7,6 +9,11 @@ fn new_region(size: Size) -> List<u8> {
 fn allocated(edit region: [u8], size: Int) -> Size {
   var allowance = Allowance(1)
   allocate(edit region, size, edit allowance)
+}
+
+fn release(edit region: [u8], address: Int) {
+  var allowance = Allowance(1)
+  free(edit region, address, edit allowance)
 }
 
 test "a new heap is one free block, which is on its list" {
@@ -63,4 +70,78 @@ test "writing past the end of a block is found by the next allocation" {
   before = copy region
   expect allocated(edit region, 8) fails :damaged(:overwritten(1160, :header, _))
   expect region == before
+}
+
+test "a freed block is used again" {
+  var region = new_region(4096), allowance = Allowance(1)
+  address = allocated(edit region, 100)
+  _ = allocated(edit region, 8)
+  release(edit region, address)
+  expect allocated(edit region, 90) == address
+  expect usable_size(region, address, edit allowance) == 104
+}
+
+test "blocks that are freed in any order merge back into one" (seed: u32) {
+  var region = new_region(4096), rng = random.new(seed)
+  var addresses = List.filled_by(12, _ => allocated(edit region, rng.below(80)))
+  rng.shuffle(edit addresses)
+  for address in addresses { release(edit region, address) }
+  expect allocated(edit region, 2952) == 1136
+}
+
+test "a second free or a wrong address is refused, and isn't called damage" {
+  var region = new_region(4096)
+  freed = allocated(edit region, 100)
+  kept = allocated(edit region, 100)
+  release(edit region, freed)
+  before = copy region
+  for address in -32..4200 {
+    if address != kept { expect release(edit region, address) fails :not_allocated(_) }
+  }
+
+  expect release(edit region, each(Int.min_value(), Int.max_value())) fails :not_allocated(_)
+  expect region == before
+}
+
+test "data that looks like a block isn't taken for one" {
+  var region = new_region(4096)
+  address = allocated(edit region, 200)
+  for fake in [address + 16, address + 48] {
+    blocks.write_header(edit region, Block {
+      address: fake,
+      size: 32,
+      is_used: true,
+      follows_free: false,
+    })
+  }
+
+  expect release(edit region, address + 16) fails :not_allocated(_)
+}
+
+test "a write to a freed block is found when its neighbor is freed" {
+  var region = new_region(4096)
+  freed = allocated(edit region, 100)
+  neighbor = allocated(edit region, 100)
+  release(edit region, freed)
+  region[freed] += 1
+  before = copy region
+  expect release(edit region, neighbor) fails :damaged(:overwritten(1136, :next_link, _))
+  expect region == before
+}
+
+test "the only block that fits is found at the far end of its list, a step for each block" {
+  var region = new_region(8192)
+  var addresses = List<Size>()
+  for size in [616, 504, 504, 504] {
+    addresses.push(allocated(edit region, size))
+    _ = allocated(edit region, 0)
+  }
+
+  _ = allocated(edit region, 4680)
+  for address in addresses { release(edit region, address) }
+
+  var short = Allowance(3), enough = Allowance(4)
+  expect allocate(edit region, 600, edit short) fails :out_of_allowance
+  expect allocate(edit region, 600, edit enough) == addresses[0]
+  expect enough.steps_left == 0
 }

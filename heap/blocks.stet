@@ -2,7 +2,8 @@
 
 import ./errors { Error, Role, Word, contradiction, impossible }
 import ./layout {
-  Offset, alignment, follows_free_flag, heap_end, min_block_size, used_flag, word_size,
+  Offset, alignment, first_block, follows_free_flag, heap_end, is_block_address, min_block_size,
+  used_flag, word_size,
 }
 import ./words { read_word, write_word }
 
@@ -54,6 +55,22 @@ pub inline fn read_following(region: [u8], block: Block) -> Block fails Error {
   }
 
   following
+}
+
+// Reads the free block that `block` says it follows, by way of that one's footer.
+pub inline fn read_preceding(region: [u8], block: Block) -> Block fails Error {
+  if block.address == first_block(region.size) { fail impossible(block.header()) }
+
+  footer = read_word(region, footer_at(block.address), :footer)
+  address = block.address - footer.value
+  if not is_block_address(region.size, address) { fail impossible(footer) }
+
+  preceding = read_block(region, address)
+  if preceding.is_used or preceding.size != footer.value {
+    fail contradiction(footer, preceding.header())
+  }
+
+  preceding
 }
 
 pub inline fn write_header(edit region: [u8], block: Block) {

@@ -8,6 +8,7 @@ import ./blocks { Block }
 import ./errors { Error }
 import ./layout { min_block_size }
 import ./lists { Entry, Free }
+import ./spans { Span }
 
 pub data Cut { used: Block?, rest: Entry?, following: Block }
 
@@ -30,6 +31,12 @@ pub inline fn plan(region: [u8], first: Block, following: Block, size: u32) -> C
 // The same cut, to be made once `gone` has left its list.
 pub inline fn Cut.without(self, gone: Free) -> Cut {
   Cut { ..self, rest: @rest.map(rest => rest.without(gone)) }
+}
+
+// The same cut, to be made once the span's free blocks have left their lists.
+pub inline fn Cut.without_span(self, span: Span) -> Cut {
+  cut = if span.before is some(before) { @without(before) } else { self }
+  if span.after is some(after) { cut.without(after) } else { cut }
 }
 
 // The free blocks that were in the stretch must have left their lists.

@@ -7,6 +7,8 @@ pub type Error =
   // No free block has this many usable bytes.
   | no_room(Int)
   | negative_size(Int)
+  // No block that's in use has this address. It was freed already, or was never allocated.
+  | not_allocated(Int)
   // The call needed more steps than were left. It can be made again with more.
   | out_of_allowance
   // The region isn't the size that it says it was formatted at, which is this.
@@ -48,6 +50,7 @@ Error is Shown {
       :damaged(damage) => "the heap is damaged: {damage}"
       :no_room(size) => "there's no room for a block of {size} bytes"
       :negative_size(size) => "a block can't have {size} bytes"
+      :not_allocated(address) => "{address} isn't the address of a block that's in use"
       :out_of_allowance => "the allowance of work ran out"
       :region_resized(size) => "the region isn't the {size} bytes that it says it was formatted as"
       :bad_region_size(size) =>

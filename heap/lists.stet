@@ -89,6 +89,13 @@ pub inline fn read_free(region: [u8], block: Block) -> Free fails Error {
   Free { address: block.address, class, previous: previous.value, next: next.value }
 }
 
+// The same block, once `gone` has left its list. Nothing is read after the first write, so a plan
+// has to allow for its own earlier changes.
+pub inline fn Free.without(self, gone: Free) -> Free {
+  previous = if @previous == gone.address { gone.previous } else { @previous }
+  Free { ..self, previous, next: if @next == gone.address { gone.next } else { @next } }
+}
+
 pub inline fn remove(edit region: [u8], gone: Free) {
   if gone.next != 0 {
     write_word(edit region, previous_link_at(gone.next), gone.previous)
@@ -112,8 +119,7 @@ pub inline fn plan_entry(region: [u8], address: Offset, size: u32) -> Entry fail
   Entry { address, size, class, next: head.value }
 }
 
-// The same place, once `gone` has left its list. Nothing is read after the first write, so a plan
-// has to allow for its own earlier changes.
+// The same place, once `gone` has left its list.
 pub inline fn Entry.without(self, gone: Free) -> Entry {
   Entry { ..self, next: if @next == gone.address { gone.next } else { @next } }
 }

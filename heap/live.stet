@@ -3,13 +3,25 @@
 // They let a call tell a wrong address from a damaged header at once. Without them, it would have
 // to read the guest's own data as a header, and could blame or corrupt a heap that was sound.
 
-import ./blocks { Block }
+import ./blocks { Block, read_block }
 import ./errors { Error, Word, contradiction }
-import ./layout { Offset, alignment, bits_per_word, live_bits_at, live_span }
+import ./layout { Offset, alignment, bits_per_word, is_block_address, live_bits_at, live_span }
 import ./words { read_word, write_bit, write_word }
 
 pub fn clear(edit region: [u8]) {
   for address in 0..region.size by live_span { write_word(edit region, live_bits_at(address), 0) }
+}
+
+// Reads the block at an address that came from the guest.
+pub inline fn find(region: [u8], address: Int) -> Block fails Error {
+  if not is_block_address(region.size, address) { fail :not_allocated(address) }
+
+  bits = read_bits(region, address)
+  if not has(bits, address) { fail :not_allocated(address) }
+
+  block = read_block(region, address)
+  if not block.is_used { fail contradiction(bits, block.header()) }
+  block
 }
 
 // Checks that a block's header and its bit agree about whether it's in use.
@@ -18,7 +30,7 @@ pub inline fn check_block(region: [u8], block: Block) fails Error {
   if has(bits, block.address) != block.is_used { fail contradiction(bits, block.header()) }
 }
 
-// The block must have been through `check_block`.
+// The block must have been through `find` or `check_block`.
 pub inline fn mark(edit region: [u8], address: Offset, is_used: Bool) {
   write_bit(edit region, live_bits_at(address), bit_for(address), is_used)
 }

@@ -1,0 +1,35 @@
+// A block that's about to be freed or resized, merged with the free blocks beside it.
+
+import ./blocks { Block, read_following, read_preceding }
+import ./errors { Error }
+import ./lists { Free }
+
+// The stretch from `first` up to `following`. The links of `after` are as they'll be once `before`
+// has left its list.
+pub data Span { first: Block, following: Block, before: Free?, after: Free? }
+
+// The block, and the one after it if that's free.
+pub inline fn from(region: [u8], block: Block) -> Span fails Error {
+  next = read_following(region, block)
+  if next.is_used {
+    return Span { first: block, following: next, before: none, after: none }
+  }
+
+  after = lists.read_free(region, next)
+  Span { first: block, following: read_following(region, next), before: none, after }
+}
+
+// Adds the block before the span, if that's free.
+pub inline fn Span.widened(self, region: [u8]) -> Span fails Error {
+  if not @first.follows_free { return self }
+
+  first = read_preceding(region, @first)
+  before = lists.read_free(region, first)
+  Span { first, following: @following, before, after: @after.map(after => after.without(before)) }
+}
+
+// Takes the span's free blocks off their lists.
+pub inline fn unlist(edit region: [u8], span: Span) {
+  if span.before is some(before) { lists.remove(edit region, before) }
+  if span.after is some(after) { lists.remove(edit region, after) }
+}

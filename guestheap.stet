@@ -7,6 +7,7 @@
 pub module
 
 import ./heap/allowance as work
+import ./heap/audit
 import ./heap/blocks { Block }
 import ./heap/cuts { Cut }
 import ./heap/errors
@@ -17,6 +18,7 @@ import ./heap/spans
 import ./heap/words { read_word, write_word }
 
 pub type Allowance = work.Allowance
+pub type Usage = audit.Usage
 pub type Error = errors.Error
 pub type Damage = errors.Damage
 pub type Word = errors.Word
@@ -75,6 +77,13 @@ pub fn free(edit region: [u8], address: Int, edit allowance: Allowance) fails Er
 pub fn usable_size(region: [u8], address: Int, edit allowance: Allowance) -> Size fails Error {
   begin(region, edit allowance)
   live.find(region, address).usable_size()
+}
+
+// Checks all of the bookkeeping, and says how the heap is used. It takes a step for each block,
+// another for each free one, and one for each 512 bytes of the region.
+pub fn check(region: [u8], edit allowance: Allowance) -> Usage fails Error {
+  begin(region, edit allowance)
+  audit.run(region, edit allowance)
 }
 
 // Pays for a call's first step, and checks that this is the region that was formatted.

@@ -16,8 +16,14 @@ fn release(edit region: [u8], address: Int) {
   free(edit region, address, edit allowance)
 }
 
+fn checked(region: [u8]) -> Usage {
+  var allowance = Allowance.for_any_call(region.size)
+  check(region, edit allowance)
+}
+
 test "a new heap is one free block, which is on its list" {
   region = new_region(each(min_region_size, 4096, 4103))
+  expect checked(region) is Usage { used_blocks: 0, free_blocks: 1, .. }
   block = blocks.read_block(region, first_block(region.size))
   expect not block.is_used and blocks.read_following(region, block).size == 0
   expect lists.plan_entry(region, 0, block.size).next == block.address
@@ -144,4 +150,21 @@ test "the only block that fits is found at the far end of its list, a step for e
   expect allocate(edit region, 600, edit short) fails :out_of_allowance
   expect allocate(edit region, 600, edit enough) == addresses[0]
   expect enough.steps_left == 0
+}
+
+test "a check counts what's used and free, and pays for each block" {
+  var region = new_region(4096)
+  first = allocated(edit region, 100)
+  _ = allocated(edit region, 24)
+  release(edit region, first)
+
+  var enough = Allowance(14), short = Allowance(13)
+  expect check(region, edit short) fails :out_of_allowance
+  expect check(region, edit enough) == Usage {
+    used_blocks: 1,
+    used_bytes: 24,
+    free_blocks: 2,
+    free_bytes: 2912,
+    largest_free: 2808,
+  }
 }

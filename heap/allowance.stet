@@ -8,6 +8,9 @@ pub type Allowance { pub readonly steps_left: Size }
 
 pub fn Allowance.new(steps: Size) -> Allowance { Allowance { steps_left: steps } }
 
+// Enough for any one call on a region of this size, however its blocks are arranged.
+pub fn Allowance.for_any_call(region_size: Size) -> Allowance { Allowance(region_size / 8 + 1) }
+
 // Pays for work that's about to be done. If there isn't enough for all of it, nothing is taken.
 pub inline fn Allowance.charge(edit self, steps: Size) fails Error {
   if steps > @steps_left { fail :out_of_allowance }

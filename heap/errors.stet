@@ -23,6 +23,10 @@ pub type Damage =
   | impossible(Word)
   // Either word could be right, but not both.
   | contradiction(Word, Word)
+  // The word says that a block in use has this address, but no block does.
+  | phantom_block(Word, Int)
+  // The list that starts at this word has the first number of blocks, and should have the second.
+  | miscounted(Word, Int, Int)
 
 // What a word of bookkeeping is for.
 pub table Role  | title: Str {
@@ -68,6 +72,11 @@ Damage is Shown {
       }
       :impossible(word) => "{testimony(word)}, which is impossible there"
       :contradiction(one, other) => "{testimony(one)}, but {testimony(other)}"
+      :phantom_block(word, address) => "{testimony(word)}, but no block starts at {address}"
+      :miscounted(head, listed, expected) => {
+        blocks = listed.with_noun("block", "blocks")
+        "{place(head.at, head.role)} lead to {blocks}, but the heap has {expected} for that list"
+      }
     }
   }
 }
@@ -79,10 +88,18 @@ fn testimony(word: Word) -> Text { "{place(word.at, word.role)} say {meaning(wor
 fn meaning(word: Word) -> Text {
   match word.role {
     :region_size => "that its last byte is at {word.value}"
-    :class_bits | :live_bits => word.value.to_radix(2, 32)
-    :list_head | :next_link | :previous_link => {
-      if word.value == 0 { "that there's no block" } else { "to go to the block at {word.value}" }
+    :class_bits => {
+      classes = members(word.value, layout.first_class_in(word.at), 1)
+      "that the lists with blocks are: {classes}"
     }
+    :live_bits => {
+      first = layout.first_address_in(word.at)
+      addresses = members(word.value, first, layout.alignment)
+      "that from {first} to {first + layout.live_span - 1} the blocks in use are: {addresses}"
+    }
+    :list_head => "that list {layout.class_headed_at(word.at)} starts at {target(word)}"
+    :next_link => "that the next in its list is {target(word)}"
+    :previous_link => "that the previous in its list is {target(word)}"
     :header | :end_mark => {
       state = if (word.value & used_flag) != 0 { "in use" } else { "free" }
       before = if (word.value & follows_free_flag) != 0 { "a" } else { "no" }
@@ -91,6 +108,22 @@ fn meaning(word: Word) -> Text {
     }
     :footer => "that {word.value} bytes are free"
   }
+}
+
+fn target(link: Word) -> Text {
+  if link.value == 0 { "no block" } else { "block {link.value}" }
+}
+
+// Lists what the set bits stand for, where the lowest is `first` and each is `step` more.
+fn members(bits: u32, first: Int, step: Int) -> Text {
+  if bits == 0 { return "none" }
+
+  var found = List<Text>()
+  for bit in 0..32 {
+    if ((bits >> bit) & 1) != 0 { found.push("{first + bit * step}") }
+  }
+
+  found.join(", ")
 }
 
 fn usual_cause(role: Role) -> Str {

@@ -51,6 +51,13 @@ pub inline fn live_bits_at(address: Offset) -> Offset {
   live_bits_start + address / live_span * word_size
 }
 
+// The inverses of those three, for explaining a word.
+pub fn first_class_in(at: Size) -> Int { (at - class_bits_start) / word_size * bits_per_word }
+
+pub fn class_headed_at(at: Size) -> Int { (at - list_heads_start) / word_size }
+
+pub fn first_address_in(at: Size) -> Int { (at - live_bits_start) / word_size * live_span }
+
 pub inline fn first_block(region_size: Offset) -> Offset {
   tables_end = live_bits_start + region_size.ceil_div(live_span) * word_size
   (tables_end + word_size).round_up(alignment)

@@ -30,12 +30,21 @@ pub inline fn check_block(region: [u8], block: Block) fails Error {
   if has(bits, block.address) != block.is_used { fail contradiction(bits, block.header()) }
 }
 
+// Checks that the word of bits for the addresses from `start` on has none set but those in `seen`.
+pub inline fn check_no_others(region: [u8], start: Offset, seen: u32) fails Error {
+  bits = read_bits(region, start)
+  others = bits.value & ~seen
+  if others != 0 {
+    fail :damaged(:phantom_block(bits, start + others.trailing_zeros() * alignment))
+  }
+}
+
 // The block must have been through `find` or `check_block`.
 pub inline fn mark(edit region: [u8], address: Offset, is_used: Bool) {
   write_bit(edit region, live_bits_at(address), bit_for(address), is_used)
 }
 
-pub inline fn read_bits(region: [u8], address: Offset) -> Word fails Error {
+inline fn read_bits(region: [u8], address: Offset) -> Word fails Error {
   read_word(region, live_bits_at(address), :live_bits)
 }
 

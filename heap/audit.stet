@@ -1,0 +1,91 @@
+// Checks all of a heap's bookkeeping, where other calls check only what they use.
+
+import ./allowance { Allowance }
+import ./blocks { Block, read_block, read_following }
+import ./errors { Error, impossible }
+import ./layout { Class, class_count, class_of, first_block, live_span }
+import ./lists
+import ./live
+
+// Bytes are counted as the guest sees them, without headers. `largest_free` is the most that one
+// call could allocate, if there's a free block at all.
+pub data Usage {
+  used_blocks: Int = 0,
+  used_bytes: Int = 0,
+  free_blocks: Int = 0,
+  free_bytes: Int = 0,
+  largest_free: Int = 0,
+}
+
+pub fn run(region: [u8], edit allowance: Allowance) -> Usage fails Error {
+  var free_counts = [0; class_count]
+  usage = check_blocks(region, edit free_counts, edit allowance)
+  for class in 0..class_count {
+    check_list(region, class, free_counts[class], edit allowance)
+  }
+
+  usage
+}
+
+// Walks the blocks in the order of their addresses, in step with the live bits.
+fn check_blocks(
+  region: [u8],
+  edit free_counts: [Int; class_count],
+  edit allowance: Allowance,
+) -> Usage fails Error {
+  var usage = Usage {}, block = read_block(region, first_block(region.size))
+  if block.follows_free { fail impossible(block.header()) }
+
+  for start in 0..region.size by live_span {
+    allowance.charge(1)
+    var seen: u32 = 0
+    while block.size > 0 and block.address < start + live_span {
+      allowance.charge(1)
+      live.check_block(region, block)
+      usage.add(block)
+      if block.is_used {
+        seen |= live.bit_for(block.address)
+      } else {
+        free_counts[class_of(block.size)] += 1
+      }
+
+      block = read_following(region, block)
+    }
+
+    live.check_no_others(region, start, seen)
+  }
+
+  usage
+}
+
+// A list is sound if it has only real free blocks of its class, and as many as the walk found. It
+// can't have one twice, since that block would have to link back to two places.
+fn check_list(region: [u8], class: Class, expected: Int, edit allowance: Allowance) fails Error {
+  head = lists.read_head(region, class)
+  var link = head, from = 0, count = 0
+  while link.value != 0 {
+    allowance.charge(1)
+    block = lists.follow(region, link, from, class)
+
+    // A forgery inside another block would end at no real header, or at one with another footer.
+    following = read_following(region, block)
+    if following.size > 0 { live.check_block(region, following) }
+
+    count += 1
+    from = block.address
+    link = lists.read_next_link(region, block.address)
+  }
+
+  if count != expected { fail :damaged(:miscounted(head, count, expected)) }
+}
+
+inline fn Usage.add(edit self, block: Block) {
+  if block.is_used {
+    @used_blocks += 1
+    @used_bytes += block.usable_size()
+  } else {
+    @free_blocks += 1
+    @free_bytes += block.usable_size()
+    @largest_free = max(@largest_free, block.usable_size())
+  }
+}

@@ -1,0 +1,80 @@
+// What a student is told about bookkeeping that's well sealed, but wrong.
+
+import guestheap { Allowance }
+import /heap/layout { class_bits_at, list_head_at, live_bits_at }
+import /heap/words { write_word }
+
+// Six blocks of 32 bytes from 1136 on, of which 1168 and 1232 are free. Their list is 1232, 1168.
+fn sample() -> List<u8> {
+  var region = List.filled(4096, u8(0)), allowance = Allowance(8)
+  guestheap.format(edit region)
+  for _ in 0..6 { _ = guestheap.allocate(edit region, 24, edit allowance) }
+  for address in [1168, 1232] { guestheap.free(edit region, address, edit allowance) }
+  region
+}
+
+fn explanation(forgeries: [(Int, u32)]) -> Text {
+  var region = sample(), allowance = Allowance.for_any_call(4096)
+  for (at, value) in forgeries { write_word(edit region, at, value) }
+  _ = guestheap.check(region, edit allowance) catch error {
+    return "{error}".trim_prefix("the heap is damaged: ")
+  }
+
+  "sound"
+}
+
+expect explanation([]) == "sound"
+
+test "a size that runs out of the region" {
+  expect explanation([(1128, 0xffff_fff1)])
+    == "bytes 1128 to 1135 (a block's header) say that "
+      + "4294967280 bytes are in use, with no free block before them, which is impossible there"
+}
+
+test "a footer that doesn't match its header" {
+  expect explanation([(1184, 64)])
+    == "bytes 1160 to 1167 (a block's header) say that 32 bytes are "
+      + "free, with no free block before them, but bytes 1184 to 1191 (a free block's footer) say "
+      + "that 64 bytes are free"
+}
+
+test "a link that leads out of the region" {
+  expect explanation([(1232, 8192)])
+    == "bytes 1232 to 1239 (a free block's forward link) say that "
+      + "the next in its list is block 8192, which is impossible there"
+}
+
+test "a list that runs in a circle" {
+  expect explanation([(1168, 1232)])
+    == "bytes 1168 to 1175 (a free block's forward link) say that "
+      + "the next in its list is block 1232, but bytes 1240 to 1247 (a free block's backward link) "
+      + "say that the previous in its list is no block"
+}
+
+test "a block that was cut out of its list" {
+  expect explanation([(1232, 0)])
+    == "bytes 56 to 63 (the start of a free list) lead to 1 block, but the heap has 2 for that list"
+}
+
+test "a list whose bit says that it's empty" {
+  expect explanation([(class_bits_at(2), 0)])
+    == "bytes 8 to 15 (the record of which free lists "
+      + "have blocks) say that the lists with blocks are: none, but bytes 56 to 63 (the start of a "
+      + "free list) say that list 2 starts at block 1232"
+}
+
+test "a block in use where no block starts" {
+  expect explanation([(live_bits_at(2048), 0b110)])
+    == "bytes 1096 to 1103 (the record of which "
+      + "blocks are in use) say that from 2048 to 2559 the blocks in use are: 2064, 2080, but no "
+      + "block starts at 2064"
+}
+
+test "a forged block that stands in for a real one in its list" {
+  forged_block: List<(Int, u32)> = [(2040, 32), (2048, 0), (2056, 1232), (2064, 32), (2072, 35)]
+  expect explanation(forged_block + [(1232, 2048)]).contains("but bytes 2072 to 2079")
+}
+
+test "a list that starts at a block in use" {
+  expect explanation([(list_head_at(2), 1136)]).contains("but bytes 1128 to 1135")
+}

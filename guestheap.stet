@@ -11,10 +11,12 @@ import ./heap/audit
 import ./heap/blocks { Block }
 import ./heap/cuts { Cut }
 import ./heap/errors
-import ./heap/layout { block_size_for, first_block, heap_end, is_region_size, size_record_at }
+import ./heap/layout {
+  Offset, block_size_for, first_block, heap_end, is_region_size, size_record_at,
+}
 import ./heap/lists { Free }
 import ./heap/live
-import ./heap/spans
+import ./heap/spans { Span }
 import ./heap/words { read_word, write_word }
 
 pub type Allowance = work.Allowance
@@ -26,6 +28,8 @@ pub type Role = errors.Role
 
 pub const min_region_size = layout.min_region_size
 pub const max_region_size = layout.max_region_size
+
+const bytes_copied_per_step = 16
 
 // Makes an empty heap in the region, whatever it held. This is also the way to recover from damage.
 pub fn format(edit region: [u8]) fails Error {
@@ -73,6 +77,29 @@ pub fn free(edit region: [u8], address: Int, edit allowance: Allowance) fails Er
   live.mark(edit region, block.address, false)
 }
 
+// Gives a block at least `size` usable bytes, and returns its address. It stays where it is if it
+// can, as it always can to shrink. Otherwise its bytes move with it, at a step for each 16.
+pub fn resize(edit region: [u8], address: Int, size: Int, edit allowance: Allowance) -> Size
+    fails Error {
+  begin(region, edit allowance)
+  block = live.find(region, address)
+  needed = needed_size(region, size)
+  span = spans.from(region, block)
+  if span.size() >= needed {
+    cut = cuts.plan(region, block, span.following, needed)
+    spans.unlist(edit region, span)
+    cuts.make(edit region, cut.without_span(span))
+    return block.address
+  }
+
+  wider = span.widened(region)
+  if wider.size() >= needed {
+    slide_down(edit region, block, wider, needed, edit allowance)
+  } else {
+    move_away(edit region, block, wider, size, edit allowance)
+  }
+}
+
 // Returns how many bytes of a block the guest may use, which is at least what it asked for.
 pub fn usable_size(region: [u8], address: Int, edit allowance: Allowance) -> Size fails Error {
   begin(region, edit allowance)
@@ -109,4 +136,55 @@ inline fn plan_allocation(region: [u8], size: Int, edit allowance: Allowance) ->
   source = lists.read_free(region, block)
   live.check_block(region, block)
   (source, cuts.plan(region, block, blocks.read_following(region, block), needed))
+}
+
+// Grows a block by moving it to the start of its span.
+fn slide_down(
+  edit region: [u8],
+  block: Block,
+  span: Span,
+  needed: u32,
+  edit allowance: Allowance,
+) -> Size fails Error {
+  live.check_block(region, span.first)
+  cut = cuts.plan(region, span.first, span.following, needed)
+  pay_to_move(block, edit allowance)
+
+  // The move may overwrite the old links, and the cut may overwrite the old bytes.
+  spans.unlist(edit region, span)
+  move(edit region, block, span.first.address)
+  cuts.make(edit region, cut.without_span(span))
+  span.first.address
+}
+
+// Grows a block by allocating another and freeing its span. Both are planned before either is done.
+// The span is too small, so the new block is no part of it, and the two only meet in the lists.
+fn move_away(
+  edit region: [u8],
+  block: Block,
+  span: Span,
+  size: Int,
+  edit allowance: Allowance,
+) -> Size fails Error {
+  (found, allocation) = plan_allocation(region, size, edit allowance)
+  release = cuts.plan(region, span.first, span.following, 0)
+  pay_to_move(block, edit allowance)
+
+  source = span.links_after_unlisting(found)
+  spans.unlist(edit region, span)
+  lists.remove(edit region, source)
+  move(edit region, block, source.address)
+  cuts.make(edit region, allocation.without_span(span).without(source))
+  cuts.make(edit region, release.without_span(span).without(source).after(allocation))
+  source.address
+}
+
+inline fn pay_to_move(block: Block, edit allowance: Allowance) fails Error {
+  allowance.charge(block.size / bytes_copied_per_step)
+}
+
+inline fn move(edit region: [u8], block: Block, to: Offset) {
+  region.copy_items(block.address, to, block.usable_size())
+  live.mark(edit region, block.address, false)
+  live.mark(edit region, to, true)
 }

@@ -16,6 +16,11 @@ fn release(edit region: [u8], address: Int) {
   free(edit region, address, edit allowance)
 }
 
+fn resized(edit region: [u8], address: Int, size: Int) -> Size {
+  var allowance = Allowance.for_any_call(region.size)
+  resize(edit region, address, size, edit allowance)
+}
+
 fn checked(region: [u8]) -> Usage {
   var allowance = Allowance.for_any_call(region.size)
   check(region, edit allowance)
@@ -167,4 +172,48 @@ test "a check counts what's used and free, and pays for each block" {
     free_bytes: 2912,
     largest_free: 2808,
   }
+}
+
+const motto = "forty bytes that must survive every move"
+
+test "a block shrinks and grows in place" {
+  var region = new_region(4096)
+  address = allocated(edit region, 500)
+  region[address..address + 40].copy_from(motto)
+  for size in [40, 2952, 41] {
+    expect resized(edit region, address, size) == address
+    expect region[address..].starts_with(motto)
+    expect size <= checked(region).used_bytes < size + 16
+  }
+}
+
+test "a block grows into the free block before it" {
+  var region = new_region(4096)
+  before = allocated(edit region, 8)
+  address = allocated(edit region, 40)
+  _ = allocated(edit region, 2872)
+  region[address..address + 40].copy_from(motto)
+  release(edit region, before)
+
+  expect resized(edit region, address, 73) fails :no_room(73)
+  expect resized(edit region, address, 72) == before
+  expect region[before..].starts_with(motto)
+  expect checked(region) is Usage { used_blocks: 2, free_blocks: 0, .. }
+}
+
+test "a block that's hemmed in moves away, if the copy is paid for" {
+  var region = new_region(4096)
+  address = allocated(edit region, 40)
+  _ = allocated(edit region, 8)
+  region[address..address + 40].copy_from(motto)
+  before = copy region
+
+  var short = Allowance(3), enough = Allowance(4)
+  expect resize(edit region, address, 100, edit short) fails :out_of_allowance
+  expect region == before
+
+  moved = resize(edit region, address, 100, edit enough)
+  expect region[moved..].starts_with(motto)
+  expect release(edit region, address) fails :not_allocated(_)
+  expect checked(region) is Usage { used_blocks: 2, free_blocks: 2, .. }
 }

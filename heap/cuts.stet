@@ -39,6 +39,12 @@ pub inline fn Cut.without_span(self, span: Span) -> Cut {
   if span.after is some(after) { cut.without(after) } else { cut }
 }
 
+// The same cut, to be made once `earlier` has been.
+pub inline fn Cut.after(self, earlier: Cut) -> Cut {
+  inserted = earlier.rest else return self
+  Cut { ..self, rest: @rest.map(rest => rest.after(inserted)) }
+}
+
 // The free blocks that were in the stretch must have left their lists.
 pub inline fn make(edit region: [u8], cut: Cut) {
   if cut.used is some(used) { blocks.write_header(edit region, used) }

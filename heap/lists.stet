@@ -124,6 +124,11 @@ pub inline fn Entry.without(self, gone: Free) -> Entry {
   Entry { ..self, next: if @next == gone.address { gone.next } else { @next } }
 }
 
+// The same place, once `earlier` has been inserted.
+pub inline fn Entry.after(self, earlier: Entry) -> Entry {
+  if @class == earlier.class { Entry { ..self, next: u32(earlier.address) } } else { self }
+}
+
 pub inline fn insert(edit region: [u8], entry: Entry) {
   write_word(edit region, next_link_at(entry.address), entry.next)
   write_word(edit region, previous_link_at(entry.address), 0)

@@ -8,6 +8,8 @@ import ./lists { Free }
 // has left its list.
 pub data Span { first: Block, following: Block, before: Free?, after: Free? }
 
+pub inline fn Span.size(self) -> Int { @following.address - @first.address }
+
 // The block, and the one after it if that's free.
 pub inline fn from(region: [u8], block: Block) -> Span fails Error {
   next = read_following(region, block)
@@ -26,6 +28,12 @@ pub inline fn Span.widened(self, region: [u8]) -> Span fails Error {
   first = read_preceding(region, @first)
   before = lists.read_free(region, first)
   Span { first, following: @following, before, after: @after.map(after => after.without(before)) }
+}
+
+// The links that another free block will have once the span's have left their lists.
+pub inline fn Span.links_after_unlisting(self, other: Free) -> Free {
+  moved = if @before is some(before) { other.without(before) } else { other }
+  if @after is some(after) { moved.without(after) } else { moved }
 }
 
 // Takes the span's free blocks off their lists.

@@ -1,0 +1,137 @@
+// A well-behaved guest, with a plain model of its heap: just a list of the blocks that it holds.
+// The model knows what README.md says, and uses only the package's public calls.
+
+import guestheap { Allowance, Error, Usage }
+import random { Rng }
+
+const header_size = 8
+
+pub type Call = allocate(Int) | free(Int) | resize(Int, Int)
+
+// The guest fills all of a block with a pattern that starts at `tag`.
+pub data Held { address: Int, size: Int, tag: u8 }
+
+// A stretch that holds no block, and the address and the size of the largest that would fit there.
+pub data Gap { address: Int, size: Int }
+
+// `held` is in the order of addresses.
+pub data Guest { region: List<u8>, whole: Gap, held: List<Held> = [], next_tag: u8 = 0 }
+
+pub fn Guest.new(region_size: Size) -> Guest {
+  var region = List.filled(region_size, u8(0xee)), allowance = Allowance.for_any_call(region_size)
+  guestheap.format(edit region)
+  size = guestheap.check(region, edit allowance).largest_free
+  address = guestheap.allocate(edit region, size, edit allowance)
+  guestheap.free(edit region, address, edit allowance)
+  Guest { region, whole: Gap { address, size } }
+}
+
+// Returns the address of the block that the call made, or 0 for a free.
+pub fn perform(edit region: [u8], call: Call, edit allowance: Allowance) -> Int fails Error {
+  match call {
+    :allocate(size) => guestheap.allocate(edit region, size, edit allowance)
+    :resize(address, size) => guestheap.resize(edit region, address, size, edit allowance)
+    :free(address) => {
+      guestheap.free(edit region, address, edit allowance)
+      0
+    }
+  }
+}
+
+pub fn gaps_around(whole: Gap, held: [Held]) -> List<Gap> {
+  var gaps = List<Gap>(), address = whole.address
+  for block in held {
+    if block.address > address {
+      gaps.push(Gap { address, size: block.address - header_size - address })
+    }
+
+    address = block.address + block.size + header_size
+  }
+
+  end = whole.address + whole.size
+  if address < end { gaps.push(Gap { address, size: end - address }) }
+  gaps
+}
+
+// Makes a call, and expects it to do just what the model allows.
+pub fn Guest.call(edit self, call: Call) {
+  address: Int? = if call is :free(given) | :resize(given, _) { given } else { none }
+  size: Int? = if call is :allocate(wanted) | :resize(_, wanted) { wanted } else { none }
+  own = @held.find_where(block => block.address == address).map(index => @held[index])
+  others = @held.filter(block => block.address != address)
+  gaps = gaps_around(@whole, others)
+  refusal: Error? = if address is some(given) and own is none {
+    :not_allocated(given)
+  } else if size is some(wanted) and not gaps.any(gap => gap.size >= wanted) {
+    :no_room(wanted)
+  } else {
+    none
+  }
+
+  before = copy @region
+  var allowance = Allowance.for_any_call(@region.size)
+  made = perform(edit @region, call, edit allowance) catch error {
+    expect refusal == error
+    expect @region == before
+    return
+  }
+
+  expect refusal is none
+  @held = others
+  if size is some(wanted) { @adopt(made, wanted, own, gaps) }
+}
+
+fn Guest.adopt(edit self, address: Int, wanted: Int, former: Held?, gaps: [Gap]) {
+  var allowance = Allowance(1)
+  size = guestheap.usable_size(@region, address, edit allowance)
+  expect address % 16 == 0 and wanted <= size <= wanted + 40
+  expect gaps.any(gap => gap.address <= address and address + size <= gap.address + gap.size)
+
+  if former is some(block) {
+    expect @has_pattern(Held { address, size: min(block.size, wanted), tag: block.tag })
+    if gaps.any(
+      gap => gap.address <= block.address and block.address + wanted <= gap.address + gap.size
+    ) {
+      expect address == block.address
+    }
+  }
+
+  @next_tag = @next_tag +% 37
+  for index in 0..size { @region[address + index] = @next_tag +% u8.wrap(index) }
+  place = @held.partition_point(block => block.address < address)
+  @held.insert(place, Held { address, size, tag: @next_tag })
+}
+
+fn Guest.has_pattern(self, block: Held) -> Bool {
+  for index in 0..block.size {
+    if @region[block.address + index] != block.tag +% u8.wrap(index) { return false }
+  }
+
+  true
+}
+
+// Expects the heap to pass its check, to agree with the model, and to have kept the guest's data.
+pub fn Guest.expect_sound(self) {
+  var allowance = Allowance.for_any_call(@region.size)
+  gaps = gaps_around(@whole, @held)
+  expect @held.all(block => @has_pattern(block))
+  expect guestheap.check(@region, edit allowance) == Usage {
+    used_blocks: @held.size,
+    used_bytes: @held.sum(block => block.size),
+    free_blocks: gaps.size,
+    free_bytes: gaps.sum(gap => gap.size),
+    largest_free: gaps.map(gap => gap.size).max() else 0,
+  }
+}
+
+// Sizes are mostly far below `largest`, and now and then an address is wrong.
+pub fn Guest.random_call(self, edit rng: Rng, largest: Int) -> Call {
+  size = rng.below((largest >> rng.below(4)) + 1)
+  block = rng.choice(@held) else return :allocate(size)
+  address = if rng.below(20) == 0 { rng.below(@region.size / 8 + 2) * 8 } else { block.address }
+  match rng.below(10) {
+    0..=3 => :allocate(size)
+    4..=6 => :free(address)
+    else => :resize(address, size)
+  }
+}

@@ -7,7 +7,7 @@ import ./blocks { Block, read_block }
 import ./errors { Error, Word, contradiction, impossible }
 import ./layout {
   Class, Offset, bits_per_word, class_bits_at, class_count, class_of, is_block_address,
-  list_head_at, used_flag, word_size,
+  is_region_size, list_head_at, used_flag, word_size,
 }
 import ./words { read_word, write_bit, write_word }
 
@@ -113,6 +113,8 @@ pub inline fn remove(edit region: [u8], gone: Free) {
 }
 
 pub inline fn plan_entry(region: [u8], address: Offset, size: u32) -> Entry fails Error {
+  require is_region_size(region.size)
+
   class = class_of(size)
   head = read_head(region, class)
   if head.value != 0 { check_forward(region, head, 0) }

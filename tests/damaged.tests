@@ -1,0 +1,175 @@
+// A guest that scribbles on the bookkeeping, by accident or with skill.
+
+import guestheap { Allowance, Error }
+import random { Rng }
+import ./guest { Call, Guest, gaps_around, perform }
+import /heap/layout { live_bits_at, word_size }
+import /heap/words { decode, write_word }
+
+fn lived_in(edit rng: Rng) -> Guest {
+  var guest = Guest(6000)
+  largest = 100 << rng.below(4)
+  for _ in 0..120 { guest.call(guest.random_call(edit rng, largest)) }
+  for block in copy guest.held {
+    if rng.below(3) == 0 { guest.call(:free(block.address)) }
+  }
+
+  guest
+}
+
+// Where the words outside the tables are, going by the model.
+fn block_words(guest: Guest) -> List<Int> {
+  var words = guest.held.map(block => block.address - word_size)
+  for gap in gaps_around(guest.whole, guest.held) {
+    words.extend([gap.address - word_size, gap.address, gap.address + word_size])
+    words.push(gap.address + gap.size - word_size)
+  }
+
+  words + [guest.whole.address + guest.whole.size]
+}
+
+fn all_words(guest: Guest) -> List<Int> {
+  List.filled_by(live_bits_at(guest.region.size - 1) / word_size + 1, index => index * word_size)
+    + block_words(guest)
+}
+
+type Outcome = done(Int) | refused(Error)
+
+// Makes a call, and expects what has to hold whatever the region has in it.
+fn attempt(edit region: List<u8>, call: Call) -> Outcome {
+  before = copy region
+  var allowance = Allowance.for_any_call(region.size)
+  address = perform(edit region, call, edit allowance) catch error {
+    expect region == before
+    expect error is not :out_of_allowance
+    expect not "{error}".is_empty()
+    return :refused(error)
+  }
+
+  if call is :allocate(size) | :resize(_, size) { expect 0 < address <= region.size - size }
+  :done(address)
+}
+
+fn verdict(region: [u8]) -> Error? {
+  var allowance = Allowance.for_any_call(region.size)
+  _ = guestheap.check(region, edit allowance) catch error { return error }
+  none
+}
+
+fn blamed(error: Error?) -> Int? {
+  if error is some(:damaged(:overwritten(at, _, _))) { at } else { none }
+}
+
+test "a check blames a changed byte's word if it's bookkeeping, and otherwise passes" {
+  var rng = random.new(each(0..3)), guest = lived_in(edit rng)
+  words = Set.of(all_words(guest))
+  for at in 0..guest.region.size {
+    flipped = u8(rng.between(1, 255))
+    guest.region[at] ^= flipped
+    word = at.round_down(word_size)
+    error = verdict(guest.region)
+    if words.has(word) { expect blamed(error) == word } else { expect error is none }
+    guest.region[at] ^= flipped
+  }
+}
+
+test "a call either blames the changed word, or does just what it would have done" (seed: u32) {
+  var rng = random.new(seed), guest = lived_in(edit rng)
+  for _ in 0..4 {
+    call = guest.random_call(edit rng, 600)
+    var intact = copy guest.region
+    expected = attempt(edit intact, call)
+    for word in all_words(guest) {
+      var region = copy guest.region
+      at = word + rng.below(word_size)
+      region[at] ^= u8(rng.between(1, 255))
+      outcome = attempt(edit region, call)
+      if outcome is :refused(error) and blamed(error) == word { continue }
+
+      // Damage that the call didn't need to read is still there, or was replaced by what's right.
+      expect outcome == expected
+      region[at] = intact[at]
+      expect region == intact
+    }
+  }
+}
+
+test "a run of bytes that's written over anything is blamed on a word in that run" (seed: u32) {
+  var rng = random.new(seed), guest = lived_in(edit rng)
+  words = all_words(guest)
+  for _ in 0..50 {
+    var region = copy guest.region
+    start = rng.below(region.size)
+    end = min(start + rng.between(1, 100), region.size)
+    region[start..end].fill(u8(rng.below(256)))
+    changed = words.filter(at => region.load_le64(at) != guest.region.load_le64(at))
+    error = verdict(region)
+    expect if blamed(error) is some(at) {
+      changed.has(at)
+    } else {
+      error is none and changed.is_empty()
+    }
+  }
+}
+
+test "a region of noise is reported, from its first word on" (seed: u32) {
+  var rng = random.new(seed), region = rng.bytes(2000)
+  expect attempt(edit region, :allocate(8)) is :refused(:damaged(:overwritten(0, :region_size, _)))
+}
+
+// Writes a well-sealed word, with a value that's likely to get past the first checks.
+fn forge(edit region: List<u8>, words: [Int], edit rng: Rng) {
+  at = words[rng.below(words.size)]
+  other = words[rng.below(words.size)]
+  current = decode(region.load_le64(at), at)
+  value = match rng.below(7) {
+    0 => u32(0)
+    1 => current ^ (u32(1) << rng.below(32))
+    2 => current ^ u32(rng.between(1, 3))
+    3 => u32(other.round_up(16))
+    4 => decode(region.load_le64(other), other)
+    5 => u32((other - at).abs().round_up(16) + rng.below(4))
+    else => u32.wrap(rng.next())
+  }
+
+  write_word(edit region, at, value)
+}
+
+test "forgeries do no harm to the host, and a heap that passes its check stays sound" (seed: u32) {
+  var rng = random.new(seed), guest = lived_in(edit rng)
+  for _ in 0..60 {
+    var region = copy guest.region
+    words = if rng.below(3) == 0 { all_words(guest) } else { block_words(guest) }
+    for _ in 0..=rng.below(4) { forge(edit region, words, edit rng) }
+    was_sound = verdict(region) is none
+    for _ in 0..20 {
+      outcome = attempt(edit region, guest.random_call(edit rng, 600))
+      if was_sound {
+        expect outcome is not :refused(:damaged(_)) and verdict(region) is none
+      }
+    }
+  }
+}
+
+test "putting back old bytes does no harm to the host" (seed: u32) {
+  var rng = random.new(seed), guest = lived_in(edit rng)
+  saved = copy guest.region
+  for _ in 0..40 {
+    guest.call(guest.random_call(edit rng, 600))
+    var region = copy guest.region
+    start = rng.below(region.size)
+    end = rng.between(start, region.size)
+    region[start..end].copy_from(saved[start..end])
+    for _ in 0..20 { _ = attempt(edit region, guest.random_call(edit rng, 600)) }
+  }
+}
+
+// Each of these is sealed, so only the checks between words can catch it.
+test "a check notices any one forged word" (seed: u32) {
+  var rng = random.new(seed), guest = lived_in(edit rng)
+  for word in all_words(guest) {
+    var region = copy guest.region
+    forge(edit region, [word], edit rng)
+    expect (verdict(region) is none) == (region == guest.region)
+  }
+}

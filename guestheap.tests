@@ -30,8 +30,8 @@ test "a new heap is one free block, which is on its list" {
   region = new_region(each(min_region_size, 4096, 4103))
   expect checked(region) is Usage { used_blocks: 0, free_blocks: 1, .. }
   block = blocks.read_block(region, first_block(region.size))
-  expect not block.is_used and blocks.read_following(region, block).size == 0
-  expect lists.plan_entry(region, 0, block.size).next == block.address
+  expect not block.is_used() and blocks.read_following(region, block).size() == 0
+  expect lists.plan_entry(region, 0, block.size()).next == block.address
 }
 
 test "a region that's too small is refused, and left alone" {
@@ -118,12 +118,7 @@ test "data that looks like a block isn't taken for one" {
   var region = new_region(4096)
   address = allocated(edit region, 200)
   for fake in [address + 16, address + 48] {
-    blocks.write_header(edit region, Block {
-      address: fake,
-      size: 32,
-      is_used: true,
-      follows_free: false,
-    })
+    blocks.write_header(edit region, Block(fake, 32, is_used: true, follows_free: false))
   }
 
   expect release(edit region, address + 16) fails :not_allocated(_)

@@ -34,19 +34,19 @@ fn check_blocks(
   edit allowance: Allowance,
 ) -> Usage fails Error {
   var usage = Usage {}, block = read_block(region, first_block(region.size))
-  if block.follows_free { fail impossible(block.header()) }
+  if block.follows_free() { fail impossible(block.header()) }
 
   for start in 0..region.size by live_span {
     allowance.charge(1)
     var seen: u32 = 0
-    while block.size > 0 and block.address < start + live_span {
+    while block.size() > 0 and block.address < start + live_span {
       allowance.charge(1)
       live.check_block(region, block)
       usage.add(block)
-      if block.is_used {
+      if block.is_used() {
         seen |= live.bit_for(block.address)
       } else {
-        free_counts[class_of(block.size)] += 1
+        free_counts[class_of(block.size())] += 1
       }
 
       block = read_following(region, block)
@@ -62,17 +62,17 @@ fn check_blocks(
 // can't have one twice, since that block would have to link back to two places.
 fn check_list(region: [u8], class: Class, expected: Int, edit allowance: Allowance) fails Error {
   head = lists.read_head(region, class)
-  var link = head, from = 0, count = 0
+  var link = head, from: u32 = 0, count = 0
   while link.value != 0 {
     allowance.charge(1)
-    block = lists.follow(region, link, from, class)
+    block = lists.follow(region, link, from, class).block
 
     // A forgery inside another block would end at no real header, or at one with another footer.
     following = read_following(region, block)
-    if following.size > 0 { live.check_block(region, following) }
+    if following.size() > 0 { live.check_block(region, following) }
 
     count += 1
-    from = block.address
+    from = u32(block.address)
     link = lists.read_next_link(region, block.address)
   }
 
@@ -80,7 +80,7 @@ fn check_list(region: [u8], class: Class, expected: Int, edit allowance: Allowan
 }
 
 inline fn Usage.add(edit self, block: Block) {
-  if block.is_used {
+  if block.is_used() {
     @used_blocks += 1
     @used_bytes += block.usable_size()
   } else {

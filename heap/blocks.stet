@@ -7,50 +7,63 @@ import ./layout {
 }
 import ./words { read_word, write_word }
 
-// A block whose header has been checked.
-pub data Block { address: Offset, size: u32, is_used: Bool, follows_free: Bool }
+// A block, and the value of its header. That's left packed, so that a plan fits in fewer registers.
+pub data Block { address: Offset, bits: u32 }
 
-pub inline fn Block.end(self) -> Int { @address + @size }
-
-pub inline fn Block.usable_size(self) -> Int { Int(@size) - word_size }
-
-pub inline fn Block.header(self) -> Word {
-  flags =
-    (if @is_used { used_flag } else { 0 }) | (if @follows_free { follows_free_flag } else { 0 })
-  role = if @size == 0 { Role.end_mark } else { Role.header }
-  Word { at: @address - word_size, role, value: @size | flags }
+pub inline fn Block.new(address: Offset, size: u32, is_used: Bool, follows_free: Bool) -> Block {
+  flags = u32(is_used) * used_flag + u32(follows_free) * follows_free_flag
+  Block { address, bits: size | flags }
 }
 
-// Reads a header or the end mark, and checks that the block ends inside the heap. A free block
-// never follows another, since the two would have been merged.
-pub inline fn read_block(region: [u8], address: Offset) -> Block fails Error {
-  end = heap_end(region.size)
-  is_end = address == end
-  header = read_word(region, address - word_size, if is_end { :end_mark } else { :header })
-  size = header.value & ~(used_flag | follows_free_flag)
-  is_used = (header.value & used_flag) != 0
-  follows_free = (header.value & follows_free_flag) != 0
-  is_possible = if is_end {
-    size == 0 and is_used
-  } else {
-    size % alignment == 0
-      and min_block_size <= size <= end - address
-      and (is_used or not follows_free)
-  }
+pub inline fn Block.size(self) -> u32 { @bits & ~(used_flag | follows_free_flag) }
 
+pub inline fn Block.is_used(self) -> Bool { (@bits & used_flag) != 0 }
+
+pub inline fn Block.follows_free(self) -> Bool { (@bits & follows_free_flag) != 0 }
+
+pub inline fn Block.end(self) -> Int { @address + @size() }
+
+pub inline fn Block.usable_size(self) -> Int { Int(@size()) - word_size }
+
+pub inline fn Block.header(self) -> Word {
+  role = if @size() == 0 { Role.end_mark } else { Role.header }
+  Word { at: @address - word_size, role, value: @bits }
+}
+
+// Reads a header, and checks that the block ends inside the heap. A free block never follows
+// another, since the two would have been merged.
+pub inline fn read_block(region: [u8], address: Offset) -> Block fails Error {
+  header = read_word(region, address - word_size, :header)
+  block = Block { address, bits: header.value }
+  is_possible = block.size() % alignment == 0
+    and min_block_size <= block.size() <= region.size - address
+    and (block.is_used() or not block.follows_free())
   if not is_possible { fail impossible(header) }
-  Block { address, size, is_used, follows_free }
+  block
+}
+
+inline fn read_end_mark(region: [u8]) -> Block fails Error {
+  address = heap_end(region.size)
+  mark = read_word(region, address - word_size, :end_mark)
+  if (mark.value & ~follows_free_flag) != used_flag { fail impossible(mark) }
+  Block { address, bits: mark.value }
 }
 
 // Reads the next block in memory, and checks that the two agree about where they meet.
 pub inline fn read_following(region: [u8], block: Block) -> Block fails Error {
-  if not block.is_used {
-    footer = read_word(region, footer_at(block.end()), :footer)
-    if footer.value != block.size { fail contradiction(block.header(), footer) }
+  end = block.end()
+  if not block.is_used() {
+    footer = read_word(region, footer_at(end), :footer)
+    if footer.value != block.size() { fail contradiction(block.header(), footer) }
   }
 
-  following = read_block(region, block.end())
-  if following.follows_free == block.is_used {
+  following = if end == heap_end(region.size) {
+    read_end_mark(region)
+  } else {
+    read_block(region, end)
+  }
+
+  if following.follows_free() == block.is_used() {
     fail contradiction(block.header(), following.header())
   }
 
@@ -66,7 +79,7 @@ pub inline fn read_preceding(region: [u8], block: Block) -> Block fails Error {
   if not is_block_address(region.size, address) { fail impossible(footer) }
 
   preceding = read_block(region, address)
-  if preceding.is_used or preceding.size != footer.value {
+  if preceding.is_used() or preceding.size() != footer.value {
     fail contradiction(footer, preceding.header())
   }
 
@@ -74,12 +87,12 @@ pub inline fn read_preceding(region: [u8], block: Block) -> Block fails Error {
 }
 
 pub inline fn write_header(edit region: [u8], block: Block) {
-  write_word(edit region, block.address - word_size, block.header().value)
+  write_word(edit region, block.address - word_size, block.bits)
 }
 
 // Writes a free block's header and footer.
 pub inline fn write_free(edit region: [u8], address: Offset, size: u32) {
-  write_header(edit region, Block { address, size, is_used: false, follows_free: false })
+  write_header(edit region, Block(address, size, is_used: false, follows_free: false))
   write_word(edit region, footer_at(address + size), size)
 }
 

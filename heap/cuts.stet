@@ -6,8 +6,8 @@
 
 import ./blocks { Block }
 import ./errors { Error }
-import ./layout { min_block_size }
-import ./lists { Entry, Free }
+import ./layout { follows_free_flag, min_block_size }
+import ./lists { Entry, Removal }
 import ./spans { Span }
 
 pub data Cut { used: Block?, rest: Entry?, following: Block }
@@ -18,7 +18,7 @@ pub inline fn plan(region: [u8], first: Block, following: Block, size: u32) -> C
   whole = u32(following.address - first.address)
   kept = if whole - size < min_block_size { whole } else { size }
   Cut {
-    used: if kept > 0 { Block { ..first, size: kept, is_used: true } } else { none },
+    used: if kept > 0 { Block(first.address, kept, true, first.follows_free()) } else { none },
     rest: if kept < whole {
       lists.plan_entry(region, first.address + kept, whole - kept)
     } else {
@@ -29,7 +29,7 @@ pub inline fn plan(region: [u8], first: Block, following: Block, size: u32) -> C
 }
 
 // The same cut, to be made once `gone` has left its list.
-pub inline fn Cut.without(self, gone: Free) -> Cut {
+pub inline fn Cut.without(self, gone: Removal) -> Cut {
   Cut { ..self, rest: @rest.map(rest => rest.without(gone)) }
 }
 
@@ -53,8 +53,11 @@ pub inline fn make(edit region: [u8], cut: Cut) {
     lists.insert(edit region, rest)
   }
 
-  follows_free = cut.rest is not none
-  if cut.following.follows_free != follows_free {
-    blocks.write_header(edit region, Block { ..cut.following, follows_free })
+  following = cut.following
+  if following.follows_free() != (cut.rest is not none) {
+    blocks.write_header(edit region, Block {
+      ..following,
+      bits: following.bits ^ follows_free_flag,
+    })
   }
 }

@@ -11,8 +11,11 @@ import ./layout {
 }
 import ./words { read_word, write_bit, write_word }
 
-// A free block's place in its list, which has been checked in both directions.
-pub data Free { address: Offset, class: Class, previous: u32, next: u32 }
+// A free block whose backward link has been checked.
+pub data Listed { block: Block, class: Class, previous: u32 }
+
+// A free block whose links have both been checked, so that it's ready to leave its list.
+pub data Removal { address: Offset, class: Class, previous: u32, next: u32 }
 
 // A place at the front of a list, which has been checked and is ready for a block.
 pub data Entry { address: Offset, size: u32, class: Class, next: u32 }
@@ -25,30 +28,29 @@ pub fn clear(edit region: [u8]) {
 }
 
 // Finds a free block of at least this size, if there is one.
-pub inline fn find(region: [u8], size: u32, edit allowance: Allowance) -> Block? fails Error {
+pub inline fn find(region: [u8], size: u32, edit allowance: Allowance) -> Listed? fails Error {
   class = try lowest_with_blocks(region, class_of(size))
   first = follow(region, read_head(region, class), 0, class)
-  if first.size >= size { first } else { find_beyond(region, first, size, edit allowance) }
+  if first.block.size() >= size { first } else { find_beyond(region, first, size, edit allowance) }
 }
 
 // `first` heads the list for `size`, but is too small. Any block of a higher class will do, so the
 // rest of its list is only searched as a last resort.
-fn find_beyond(region: [u8], first: Block, size: u32, edit allowance: Allowance) -> Block?
+fn find_beyond(region: [u8], first: Listed, size: u32, edit allowance: Allowance) -> Listed?
     fails Error {
-  class = class_of(size)
-  if lowest_with_blocks(region, class + 1) is some(higher) {
+  if lowest_with_blocks(region, first.class + 1) is some(higher) {
     return follow(region, read_head(region, higher), 0, higher)
   }
 
-  var block = first
-  while block.size < size {
-    link = read_next_link(region, block.address)
+  var listed = first
+  while listed.block.size() < size {
+    link = read_next_link(region, listed.block.address)
     if link.value == 0 { return none }
     allowance.charge(1)
-    block = follow(region, link, block.address, class)
+    listed = follow(region, link, u32(listed.block.address), first.class)
   }
 
-  block
+  listed
 }
 
 // Returns the first class, from `lowest` on, whose bit says that it has blocks.
@@ -63,20 +65,20 @@ inline fn lowest_with_blocks(region: [u8], lowest: Int) -> Class? fails Error {
   none
 }
 
-// Goes forward through a class's list, by a link from the block at `from` or from the head.
-pub inline fn follow(region: [u8], link: Word, from: Offset, class: Class) -> Block fails Error {
-  check_forward(region, link, from)
+// Goes forward through a class's list, by a link from the block at `from`, or from the head if
+// that's 0.
+pub inline fn follow(region: [u8], link: Word, from: u32, class: Class) -> Listed fails Error {
+  if not is_block_address(region.size, link.value) { fail impossible(link) }
+
   block = read_block(region, link.value)
-  if class_of(block.size) != class { fail contradiction(link, block.header()) }
-  block
+  if block.is_used() or class_of(block.size()) != class { fail contradiction(link, block.header()) }
+  check_links_back(region, link, from)
+  Listed { block, class, previous: from }
 }
 
-// Reads a free block's links, and checks every word that removing it would change.
-pub inline fn read_free(region: [u8], block: Block) -> Free fails Error {
-  class = class_of(block.size)
-  next = read_next_link(region, block.address)
-  if next.value != 0 { check_forward(region, next, block.address) }
-
+// Checks that a free block which was found by its address is in its list.
+pub inline fn locate(region: [u8], block: Block) -> Listed fails Error {
+  class = class_of(block.size())
   previous = read_word(region, previous_link_at(block.address), :previous_link)
   forward = if previous.value == 0 {
     read_head(region, class)
@@ -86,17 +88,25 @@ pub inline fn read_free(region: [u8], block: Block) -> Free fails Error {
   }
 
   if forward.value != block.address { fail contradiction(previous, forward) }
-  Free { address: block.address, class, previous: previous.value, next: next.value }
+  Listed { block, class, previous: previous.value }
 }
 
-// The same block, once `gone` has left its list. Nothing is read after the first write, so a plan
+// Checks the rest of the words that removing a block from its list would change.
+pub inline fn plan_removal(region: [u8], listed: Listed) -> Removal fails Error {
+  address = listed.block.address
+  next = read_next_link(region, address)
+  check_forward(region, next, u32(address))
+  Removal { address, class: listed.class, previous: listed.previous, next: next.value }
+}
+
+// The same removal, once `gone` has left its list. Nothing is read after the first write, so a plan
 // has to allow for its own earlier changes.
-pub inline fn Free.without(self, gone: Free) -> Free {
+pub inline fn Removal.without(self, gone: Removal) -> Removal {
   previous = if @previous == gone.address { gone.previous } else { @previous }
-  Free { ..self, previous, next: if @next == gone.address { gone.next } else { @next } }
+  Removal { ..self, previous, next: if @next == gone.address { gone.next } else { @next } }
 }
 
-pub inline fn remove(edit region: [u8], gone: Free) {
+pub inline fn remove(edit region: [u8], gone: Removal) {
   if gone.next != 0 {
     write_word(edit region, previous_link_at(gone.next), gone.previous)
   }
@@ -117,12 +127,12 @@ pub inline fn plan_entry(region: [u8], address: Offset, size: u32) -> Entry fail
 
   class = class_of(size)
   head = read_head(region, class)
-  if head.value != 0 { check_forward(region, head, 0) }
+  check_forward(region, head, 0)
   Entry { address, size, class, next: head.value }
 }
 
 // The same place, once `gone` has left its list.
-pub inline fn Entry.without(self, gone: Free) -> Entry {
+pub inline fn Entry.without(self, gone: Removal) -> Entry {
   Entry { ..self, next: if @next == gone.address { gone.next } else { @next } }
 }
 
@@ -154,9 +164,15 @@ pub inline fn read_next_link(region: [u8], address: Offset) -> Word fails Error 
   read_word(region, next_link_at(address), :next_link)
 }
 
-// Checks that a link from the block at `from`, or from a list's head if that's 0, is returned.
-inline fn check_forward(region: [u8], link: Word, from: Offset) fails Error {
+// Checks a link from the block at `from`, or from a list's head if that's 0.
+inline fn check_forward(region: [u8], link: Word, from: u32) fails Error {
+  if link.value == 0 { return }
+
   check_leads_to_free(region, link)
+  check_links_back(region, link, from)
+}
+
+inline fn check_links_back(region: [u8], link: Word, from: u32) fails Error {
   back = read_word(region, previous_link_at(link.value), :previous_link)
   if back.value != from { fail contradiction(link, back) }
 }

@@ -20,14 +20,14 @@ pub inline fn find(region: [u8], address: Int) -> Block fails Error {
   if not has(bits, address) { fail :not_allocated(address) }
 
   block = read_block(region, address)
-  if not block.is_used { fail contradiction(bits, block.header()) }
+  if not block.is_used() { fail contradiction(bits, block.header()) }
   block
 }
 
 // Checks that a block's header and its bit agree about whether it's in use.
 pub inline fn check_block(region: [u8], block: Block) fails Error {
   bits = read_bits(region, block.address)
-  if has(bits, block.address) != block.is_used { fail contradiction(bits, block.header()) }
+  if has(bits, block.address) != block.is_used() { fail contradiction(bits, block.header()) }
 }
 
 // Checks that the word of bits for the addresses from `start` on has none set but those in `seen`.

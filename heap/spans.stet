@@ -2,36 +2,36 @@
 
 import ./blocks { Block, read_following, read_preceding }
 import ./errors { Error }
-import ./lists { Free }
+import ./lists { Removal }
 
 // The stretch from `first` up to `following`. The links of `after` are as they'll be once `before`
 // has left its list.
-pub data Span { first: Block, following: Block, before: Free?, after: Free? }
+pub data Span { first: Block, following: Block, before: Removal?, after: Removal? }
 
 pub inline fn Span.size(self) -> Int { @following.address - @first.address }
 
 // The block, and the one after it if that's free.
 pub inline fn from(region: [u8], block: Block) -> Span fails Error {
   next = read_following(region, block)
-  if next.is_used {
+  if next.is_used() {
     return Span { first: block, following: next, before: none, after: none }
   }
 
-  after = lists.read_free(region, next)
+  after = lists.plan_removal(region, lists.locate(region, next))
   Span { first: block, following: read_following(region, next), before: none, after }
 }
 
 // Adds the block before the span, if that's free.
 pub inline fn Span.widened(self, region: [u8]) -> Span fails Error {
-  if not @first.follows_free { return self }
+  if not @first.follows_free() { return self }
 
   first = read_preceding(region, @first)
-  before = lists.read_free(region, first)
+  before = lists.plan_removal(region, lists.locate(region, first))
   Span { first, following: @following, before, after: @after.map(after => after.without(before)) }
 }
 
 // The links that another free block will have once the span's have left their lists.
-pub inline fn Span.links_after_unlisting(self, other: Free) -> Free {
+pub inline fn Span.links_after_unlisting(self, other: Removal) -> Removal {
   moved = if @before is some(before) { other.without(before) } else { other }
   if @after is some(after) { moved.without(after) } else { moved }
 }

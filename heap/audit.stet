@@ -3,7 +3,7 @@
 import ./allowance { Allowance }
 import ./blocks { Block, read_block, read_following }
 import ./errors { Error, impossible }
-import ./layout { Class, class_count, class_of, first_block, live_span }
+import ./layout { Class, class_count, class_of, first_block, is_region_size, live_span }
 import ./lists
 import ./live
 
@@ -18,8 +18,9 @@ pub data Usage {
 }
 
 pub fn run(region: [u8], edit allowance: Allowance) -> Usage fails Error {
-  var free_counts = [0; class_count]
-  usage = check_blocks(region, edit free_counts, edit allowance)
+  require is_region_size(region.size)
+
+  (usage, free_counts) = check_blocks(region, edit allowance)
   for class in 0..class_count {
     check_list(region, class, free_counts[class], edit allowance)
   }
@@ -27,19 +28,25 @@ pub fn run(region: [u8], edit allowance: Allowance) -> Usage fails Error {
   usage
 }
 
-// Walks the blocks in the order of their addresses, in step with the live bits.
-fn check_blocks(
-  region: [u8],
-  edit free_counts: [Int; class_count],
-  edit allowance: Allowance,
-) -> Usage fails Error {
-  var usage = Usage {}, block = read_block(region, first_block(region.size))
+// Walks the blocks in the order of their addresses, in step with the live bits. Returns the totals,
+// and how many free blocks there are in each class.
+fn check_blocks(region: [u8], edit allowance: Allowance) -> (Usage, [Int; class_count])
+    fails Error {
+  require is_region_size(region.size)
+
+  var usage = Usage {}, free_counts = [0; class_count]
+  var block = read_block(region, first_block(region.size))
   if block.follows_free() { fail impossible(block.header()) }
 
   for start in 0..region.size by live_span {
+    invariant is_on_course(region, block, usage, free_counts)
+
     allowance.charge(1)
     var seen: u32 = 0
     while block.size() > 0 and block.address < start + live_span {
+      invariant is_on_course(region, block, usage, free_counts)
+      decreases allowance.steps_left
+
       allowance.charge(1)
       live.check_block(region, block)
       usage.add(block)
@@ -55,12 +62,23 @@ fn check_blocks(
     live.check_no_others(region, start, seen)
   }
 
-  usage
+  (usage, free_counts)
+}
+
+// The walk is at a block or the end mark, and no total can overflow, since each is below its
+// address.
+spec fn is_on_course(region: [u8], block: Block, usage: Usage, free_counts: [Int]) -> Bool {
+  (block.size() == 0 or block.fits(region.size))
+    and 0 <= usage.used_blocks <= usage.used_bytes <= block.address
+    and 0 <= usage.free_blocks <= usage.free_bytes <= block.address
+    and every count in free_counts { 0 <= count <= block.address }
 }
 
 // A list is sound if it has only real free blocks of its class, and as many as the walk found. It
 // can't have one twice, since that block would have to link back to two places.
 fn check_list(region: [u8], class: Class, expected: Int, edit allowance: Allowance) fails Error {
+  require is_region_size(region.size)
+
   head = lists.read_head(region, class)
   var link = head, from: u32 = 0, count = 0
   while link.value != 0 {

@@ -2,8 +2,8 @@
 
 import ./errors { Error, Role, Word, contradiction, impossible }
 import ./layout {
-  Offset, alignment, first_block, follows_free_flag, heap_end, is_block_address, min_block_size,
-  used_flag, word_size,
+  Offset, alignment, first_block, follows_free_flag, heap_end, is_block_address, is_region_size,
+  min_block_size, used_flag, word_size,
 }
 import ./words { read_word, write_word }
 
@@ -25,7 +25,16 @@ pub inline fn Block.end(self) -> Int { @address + @size() }
 
 pub inline fn Block.usable_size(self) -> Int { Int(@size()) - word_size }
 
+// Whether this is a real block, and not the end mark, and lies in the heap of a region this large.
+pub fn Block.fits(self, region_size: Offset) -> Bool {
+  is_block_address(region_size, @address)
+    and @size() % alignment == 0
+    and min_block_size <= @size() <= region_size - @address
+}
+
 pub inline fn Block.header(self) -> Word {
+  require @address >= word_size
+
   role = if @size() == 0 { Role.end_mark } else { Role.header }
   Word { at: @address - word_size, role, value: @bits }
 }
@@ -33,6 +42,8 @@ pub inline fn Block.header(self) -> Word {
 // Reads a header, and checks that the block ends inside the heap. A free block never follows
 // another, since the two would have been merged.
 pub inline fn read_block(region: [u8], address: Offset) -> Block fails Error {
+  require is_region_size(region.size), word_size <= address <= region.size
+
   header = read_word(region, address - word_size, :header)
   block = Block { address, bits: header.value }
   is_possible = block.size() % alignment == 0
@@ -51,6 +62,12 @@ inline fn read_end_mark(region: [u8]) -> Block fails Error {
 
 // Reads the next block in memory, and checks that the two agree about where they meet.
 pub inline fn read_following(region: [u8], block: Block) -> Block fails Error {
+  require is_region_size(region.size), block.fits(region.size)
+  claim if succeeds { result.address == block.end() }
+  claim if succeeds {
+    result.fits(region.size) or (result.size() == 0 and result.is_used())
+  }
+
   end = block.end()
   if not block.is_used() {
     footer = read_word(region, footer_at(end), :footer)
@@ -72,6 +89,9 @@ pub inline fn read_following(region: [u8], block: Block) -> Block fails Error {
 
 // Reads the free block that `block` says it follows, by way of that one's footer.
 pub inline fn read_preceding(region: [u8], block: Block) -> Block fails Error {
+  require is_region_size(region.size), block.fits(region.size)
+  claim if succeeds { result.fits(region.size) and result.end() == block.address }
+
   if block.address == first_block(region.size) { fail impossible(block.header()) }
 
   footer = read_word(region, footer_at(block.address), :footer)

@@ -6,7 +6,7 @@
 
 import ./blocks { Block }
 import ./errors { Error }
-import ./layout { follows_free_flag, min_block_size }
+import ./layout { follows_free_flag, is_region_size, min_block_size }
 import ./lists { Entry, Removal }
 import ./spans { Span }
 
@@ -15,6 +15,9 @@ pub data Cut { used: Block?, rest: Entry?, following: Block }
 // Plans to keep `size` bytes in use, from the start of `first` on, and to free the others up to
 // `following`. If those are too few for a block, they stay in use too.
 pub inline fn plan(region: [u8], first: Block, following: Block, size: u32) -> Cut fails Error {
+  require is_region_size(region.size), first.fits(region.size)
+  require first.address + size <= following.address <= region.size
+
   whole = u32(following.address - first.address)
   kept = if whole - size < min_block_size { whole } else { size }
   Cut {

@@ -115,7 +115,9 @@ fn target(link: Word) -> Text {
 }
 
 // Lists what the set bits stand for, where the lowest is `first` and each is `step` more.
-fn members(bits: u32, first: Int, step: Int) -> Text {
+fn members(bits: u32, first: Int, step: u8) -> Text {
+  require first < 1 << 62
+
   if bits == 0 { return "none" }
 
   var found = List<Text>()

@@ -86,3 +86,7 @@ pub inline fn class_of(size: u32) -> Class {
   quarter = (size >> (doublings + 7)) & 3
   exact_class_limit / alignment + doublings * 4 + quarter
 }
+
+pub proof fn higher_class_is_larger(a: u32, b: u32) {
+  claim if class_of(a) > class_of(b) { a > b }
+}

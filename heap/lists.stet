@@ -7,7 +7,7 @@ import ./blocks { Block, read_block }
 import ./errors { Error, Word, contradiction, impossible }
 import ./layout {
   Class, Offset, bits_per_word, class_bits_at, class_count, class_of, is_block_address,
-  is_region_size, list_head_at, used_flag, word_size,
+  is_region_size, list_head_at, min_block_size, used_flag, word_size,
 }
 import ./words { read_word, write_bit, write_word }
 
@@ -20,7 +20,20 @@ pub data Removal { address: Offset, class: Class, previous: u32, next: u32 }
 // A place at the front of a list, which has been checked and is ready for a block.
 pub data Entry { address: Offset, size: u32, class: Class, next: u32 }
 
+// These say that the words which a plan would read or write are inside a region this large.
+pub fn Listed.fits(self, region_size: Offset) -> Bool {
+  @block.fits(region_size) and link_fits(@previous, region_size)
+}
+
+pub fn Removal.fits(self, region_size: Offset) -> Bool {
+  link_fits(@previous, region_size) and link_fits(@next, region_size)
+}
+
+fn link_fits(link: u32, region_size: Offset) -> Bool { link <= region_size - min_block_size }
+
 pub fn clear(edit region: [u8]) {
+  require is_region_size(region.size)
+
   for class in 0..class_count {
     write_word(edit region, class_bits_at(class), 0)
     write_word(edit region, list_head_at(class), 0)
@@ -29,6 +42,11 @@ pub fn clear(edit region: [u8]) {
 
 // Finds a free block of at least this size, if there is one.
 pub inline fn find(region: [u8], size: u32, edit allowance: Allowance) -> Listed? fails Error {
+  require is_region_size(region.size)
+  claim if succeeds and result is some(found) {
+    found.fits(region.size) and found.block.size() >= size
+  }
+
   class = try lowest_with_blocks(region, class_of(size))
   first = follow(region, read_head(region, class), 0, class)
   if first.block.size() >= size { first } else { find_beyond(region, first, size, edit allowance) }
@@ -38,12 +56,21 @@ pub inline fn find(region: [u8], size: u32, edit allowance: Allowance) -> Listed
 // rest of its list is only searched as a last resort.
 fn find_beyond(region: [u8], first: Listed, size: u32, edit allowance: Allowance) -> Listed?
     fails Error {
+  require is_region_size(region.size), first.fits(region.size), first.class >= class_of(size)
+  claim if succeeds and result is some(found) {
+    found.fits(region.size) and found.block.size() >= size
+  }
+
   if lowest_with_blocks(region, first.class + 1) is some(higher) {
-    return follow(region, read_head(region, higher), 0, higher)
+    larger = follow(region, read_head(region, higher), 0, higher)
+    proof layout.higher_class_is_larger(larger.block.size(), size)
+    return larger
   }
 
   var listed = first
   while listed.block.size() < size {
+    invariant listed.fits(region.size)
+
     link = read_next_link(region, listed.block.address)
     if link.value == 0 { return none }
     allowance.charge(1)
@@ -55,8 +82,13 @@ fn find_beyond(region: [u8], first: Listed, size: u32, edit allowance: Allowance
 
 // Returns the first class, from `lowest` on, whose bit says that it has blocks.
 inline fn lowest_with_blocks(region: [u8], lowest: Int) -> Class? fails Error {
+  require lowest >= 0
+  claim if succeeds and result is some(found) { found >= lowest }
+
   var class = lowest
   while class < class_count {
+    invariant class >= lowest
+
     bits = read_word(region, class_bits_at(class), :class_bits).value >> (class % bits_per_word)
     if bits != 0 { return class + bits.trailing_zeros() }
     class = (class / bits_per_word + 1) * bits_per_word
@@ -68,6 +100,11 @@ inline fn lowest_with_blocks(region: [u8], lowest: Int) -> Class? fails Error {
 // Goes forward through a class's list, by a link from the block at `from`, or from the head if
 // that's 0.
 pub inline fn follow(region: [u8], link: Word, from: u32, class: Class) -> Listed fails Error {
+  require is_region_size(region.size), link_fits(from, region.size)
+  claim if succeeds {
+    result.fits(region.size) and class_of(result.block.size()) == class
+  }
+
   if not is_block_address(region.size, link.value) { fail impossible(link) }
 
   block = read_block(region, link.value)
@@ -93,6 +130,11 @@ pub inline fn locate(region: [u8], block: Block) -> Listed fails Error {
 
 // Checks the rest of the words that removing a block from its list would change.
 pub inline fn plan_removal(region: [u8], listed: Listed) -> Removal fails Error {
+  require is_region_size(region.size), listed.fits(region.size)
+  claim if succeeds {
+    result.fits(region.size) and result.address == listed.block.address
+  }
+
   address = listed.block.address
   next = read_next_link(region, address)
   check_forward(region, next, u32(address))
@@ -107,6 +149,8 @@ pub inline fn Removal.without(self, gone: Removal) -> Removal {
 }
 
 pub inline fn remove(edit region: [u8], gone: Removal) {
+  require is_region_size(region.size), gone.fits(region.size)
+
   if gone.next != 0 {
     write_word(edit region, previous_link_at(gone.next), gone.previous)
   }

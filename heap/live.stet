@@ -5,10 +5,14 @@
 
 import ./blocks { Block, read_block }
 import ./errors { Error, Word, contradiction }
-import ./layout { Offset, alignment, bits_per_word, is_block_address, live_bits_at, live_span }
+import ./layout {
+  Offset, alignment, bits_per_word, is_block_address, is_region_size, live_bits_at, live_span,
+}
 import ./words { read_word, write_bit, write_word }
 
 pub fn clear(edit region: [u8]) {
+  require is_region_size(region.size)
+
   for address in 0..region.size by live_span { write_word(edit region, live_bits_at(address), 0) }
 }
 

@@ -2,6 +2,7 @@
 
 import ./blocks { Block, read_following, read_preceding }
 import ./errors { Error }
+import ./layout { Offset }
 import ./lists { Removal }
 
 // The stretch from `first` up to `following`. The links of `after` are as they'll be once `before`
@@ -9,6 +10,16 @@ import ./lists { Removal }
 pub data Span { first: Block, following: Block, before: Removal?, after: Removal? }
 
 pub inline fn Span.size(self) -> Int { @following.address - @first.address }
+
+// Whether the span holds `block`, and all that it refers to is inside a region this large.
+pub fn Span.fits(self, block: Block, region_size: Offset) -> Bool {
+  block.fits(region_size)
+    and @first.fits(region_size)
+    and @first.address <= block.address
+    and block.end() <= @following.address <= region_size
+    and (if @before is some(before) { before.fits(region_size) } else { true })
+    and (if @after is some(after) { after.fits(region_size) } else { true })
+}
 
 // The block, and the one after it if that's free.
 pub inline fn from(region: [u8], block: Block) -> Span fails Error {

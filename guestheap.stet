@@ -8,6 +8,7 @@ pub module
 
 must not panic
 
+import cost
 import ./heap/allowance as work
 import ./heap/audit
 import ./heap/blocks { Block }
@@ -35,6 +36,11 @@ const bytes_copied_per_step = 16
 
 // Makes an empty heap in the region, whatever it held. This is also the way to recover from damage.
 pub fn format(edit region: [u8]) fails Error {
+  claim succeeds == (1136 <= region.size <= 1 << 32)
+  claim if fails { region == old region }
+  claim if fails { write_word never called }
+  claim cost.steps() <= region.size / 512 + 140
+
   if not is_region_size(region.size) { fail :bad_region_size(region.size) }
 
   write_word(edit region, size_record_at, u32(region.size - 1))
@@ -52,6 +58,20 @@ pub fn format(edit region: [u8]) fails Error {
 // Returns the address of a new block with at least `size` usable bytes, which aren't cleared. The
 // address is a multiple of 16, and is never 0.
 pub fn allocate(edit region: [u8], size: Int, edit allowance: Allowance) -> Size fails Error {
+  claim if fails { region == old region }
+  claim if fails { write_word never called }
+  claim if succeeds { is_room_for(size, result, region.size) }
+  claim if succeeds {
+    live.is_marked(region, result) and not live.is_marked(old region, result)
+  }
+
+  claim cost.steps() <= old allowance.steps_left - allowance.steps_left + 20
+  claim if size <= 488 and old allowance.steps_left > 0 {
+    not fails :out_of_allowance and allowance.steps_left == old allowance.steps_left - 1
+  }
+
+  claim never allocates
+
   begin(region, edit allowance)
   (source, cut) = plan_allocation(region, size, edit allowance)
 
@@ -64,6 +84,19 @@ pub fn allocate(edit region: [u8], size: Int, edit allowance: Allowance) -> Size
 // Frees a block, and merges it with the free blocks beside it. Unlike in C, 0 is refused like any
 // other address that isn't in use.
 pub fn free(edit region: [u8], address: Int, edit allowance: Allowance) fails Error {
+  claim if fails { region == old region }
+  claim if fails { write_word never called }
+  claim if succeeds {
+    live.is_marked(old region, address) and not live.is_marked(region, address)
+  }
+
+  claim cost.steps() <= 10
+  claim if old allowance.steps_left > 0 {
+    not fails :out_of_allowance and allowance.steps_left == old allowance.steps_left - 1
+  }
+
+  claim never allocates
+
   begin(region, edit allowance)
   block = live.find(region, address)
   span = spans.from(region, block).widened(region)
@@ -78,6 +111,12 @@ pub fn free(edit region: [u8], address: Int, edit allowance: Allowance) fails Er
 // can, as it always can to shrink. Otherwise its bytes move with it, at a step for each 16.
 pub fn resize(edit region: [u8], address: Int, size: Int, edit allowance: Allowance) -> Size
     fails Error {
+  claim if fails { region == old region }
+  claim if fails { write_word never called }
+  claim if succeeds { is_room_for(size, result, region.size) }
+  claim cost.steps() <= old allowance.steps_left - allowance.steps_left + 20
+  claim never allocates
+
   begin(region, edit allowance)
   block = live.find(region, address)
   needed = needed_size(region, size)
@@ -99,6 +138,10 @@ pub fn resize(edit region: [u8], address: Int, size: Int, edit allowance: Allowa
 
 // Returns how many bytes of a block the guest may use, which is at least what it asked for.
 pub fn usable_size(region: [u8], address: Int, edit allowance: Allowance) -> Size fails Error {
+  claim if succeeds { is_room_for(result, address, region.size) }
+  claim cost.steps() <= 10
+  claim never allocates
+
   begin(region, edit allowance)
   live.find(region, address).usable_size()
 }
@@ -106,8 +149,16 @@ pub fn usable_size(region: [u8], address: Int, edit allowance: Allowance) -> Siz
 // Checks all of the bookkeeping, and says how the heap is used. It takes a step for each block,
 // another for each free one, and one for each 512 bytes of the region.
 pub fn check(region: [u8], edit allowance: Allowance) -> Usage fails Error {
+  claim cost.steps() <= old allowance.steps_left - allowance.steps_left + 500
+  claim never allocates
+
   begin(region, edit allowance)
   audit.run(region, edit allowance)
+}
+
+// A host can use this many bytes at this address without a check of its own.
+pub spec fn is_room_for(size: Int, address: Int, region_size: Int) -> Bool {
+  size >= 0 and address > 0 and address % 16 == 0 and address + size <= region_size
 }
 
 // Pays for a call's first step, and checks that this is the region that was formatted.
@@ -146,6 +197,7 @@ fn slide_down(
 ) -> Size fails Error {
   require is_region_size(region.size), span.fits(block, region.size)
   require block.size() < needed <= span.size()
+  claim cost.steps() <= old allowance.steps_left - allowance.steps_left + 5
 
   live.check_block(region, span.first)
   cut = cuts.plan(region, span.first, span.following, needed)
@@ -169,6 +221,7 @@ fn move_away(
 ) -> Size fails Error {
   require is_region_size(region.size), span.fits(block, region.size)
   require block.usable_size() < size
+  claim cost.steps() <= old allowance.steps_left - allowance.steps_left + 15
 
   (found, allocation) = plan_allocation(region, size, edit allowance)
   release = cuts.plan(region, span.first, span.following, 0)

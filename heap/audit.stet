@@ -1,5 +1,6 @@
 // Checks all of a heap's bookkeeping, where other calls check only what they use.
 
+import cost
 import ./allowance { Allowance }
 import ./blocks { Block, read_block, read_following }
 import ./errors { Error, impossible }
@@ -19,6 +20,7 @@ pub data Usage {
 
 pub fn run(region: [u8], edit allowance: Allowance) -> Usage fails Error {
   require is_region_size(region.size)
+  claim cost.steps() <= old allowance.steps_left - allowance.steps_left + 450
 
   (usage, free_counts) = check_blocks(region, edit allowance)
   for class in 0..class_count {
@@ -33,6 +35,7 @@ pub fn run(region: [u8], edit allowance: Allowance) -> Usage fails Error {
 fn check_blocks(region: [u8], edit allowance: Allowance) -> (Usage, [Int; class_count])
     fails Error {
   require is_region_size(region.size)
+  claim cost.steps() <= old allowance.steps_left - allowance.steps_left + 150
 
   var usage = Usage {}, free_counts = [0; class_count]
   var block = read_block(region, first_block(region.size))
@@ -78,6 +81,7 @@ spec fn is_on_course(region: [u8], block: Block, usage: Usage, free_counts: [Int
 // can't have one twice, since that block would have to link back to two places.
 fn check_list(region: [u8], class: Class, expected: Int, edit allowance: Allowance) fails Error {
   require is_region_size(region.size)
+  claim cost.steps() <= old allowance.steps_left - allowance.steps_left + 1
 
   head = lists.read_head(region, class)
   var link = head, from: u32 = 0, count = 0

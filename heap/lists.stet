@@ -2,6 +2,7 @@
 // list has any blocks. A link is a block's address, or 0 for none. It's only believed if the block
 // that it leads to is free and links back.
 
+import cost
 import ./allowance { Allowance }
 import ./blocks { Block, read_block }
 import ./errors { Error, Word, contradiction, impossible }
@@ -22,7 +23,7 @@ pub data Entry { address: Offset, size: u32, class: Class, next: u32 }
 
 // These say that the words which a plan would read or write are inside a region this large.
 pub fn Listed.fits(self, region_size: Offset) -> Bool {
-  @block.fits(region_size) and link_fits(@previous, region_size)
+  @block.fits(region_size) and not @block.is_used() and link_fits(@previous, region_size)
 }
 
 pub fn Removal.fits(self, region_size: Offset) -> Bool {
@@ -47,6 +48,8 @@ pub inline fn find(region: [u8], size: u32, edit allowance: Allowance) -> Listed
     found.fits(region.size) and found.block.size() >= size
   }
 
+  claim cost.steps() <= old allowance.steps_left - allowance.steps_left + 10
+
   class = try lowest_with_blocks(region, class_of(size))
   first = follow(region, read_head(region, class), 0, class)
   if first.block.size() >= size { first } else { find_beyond(region, first, size, edit allowance) }
@@ -60,6 +63,8 @@ fn find_beyond(region: [u8], first: Listed, size: u32, edit allowance: Allowance
   claim if succeeds and result is some(found) {
     found.fits(region.size) and found.block.size() >= size
   }
+
+  claim cost.steps() <= old allowance.steps_left - allowance.steps_left + 5
 
   if lowest_with_blocks(region, first.class + 1) is some(higher) {
     larger = follow(region, read_head(region, higher), 0, higher)
@@ -84,10 +89,12 @@ fn find_beyond(region: [u8], first: Listed, size: u32, edit allowance: Allowance
 inline fn lowest_with_blocks(region: [u8], lowest: Int) -> Class? fails Error {
   require lowest >= 0
   claim if succeeds and result is some(found) { found >= lowest }
+  claim cost.steps() <= 4
 
   var class = lowest
   while class < class_count {
     invariant class >= lowest
+    decreases 4 - class / bits_per_word
 
     bits = read_word(region, class_bits_at(class), :class_bits).value >> (class % bits_per_word)
     if bits != 0 { return class + bits.trailing_zeros() }

@@ -30,6 +30,9 @@ pub inline fn find(region: [u8], address: Int) -> Block fails Error {
 
 // Checks that a block's header and its bit agree about whether it's in use.
 pub inline fn check_block(region: [u8], block: Block) fails Error {
+  require is_region_size(region.size), block.address < region.size
+  claim if succeeds { is_marked(region, block.address) == block.is_used() }
+
   bits = read_bits(region, block.address)
   if has(bits, block.address) != block.is_used() { fail contradiction(bits, block.header()) }
 }
@@ -45,6 +48,9 @@ pub inline fn check_no_others(region: [u8], start: Offset, seen: u32) fails Erro
 
 // The block must have been through `find` or `check_block`.
 pub inline fn mark(edit region: [u8], address: Offset, is_used: Bool) {
+  require is_region_size(region.size), address < region.size
+  claim is_marked(region, address) == is_used
+
   write_bit(edit region, live_bits_at(address), bit_for(address), is_used)
 }
 
@@ -55,3 +61,11 @@ inline fn read_bits(region: [u8], address: Offset) -> Word fails Error {
 inline fn has(bits: Word, address: Offset) -> Bool { (bits.value & bit_for(address)) != 0 }
 
 pub inline fn bit_for(address: Offset) -> u32 { u32(1) << (address / alignment % bits_per_word) }
+
+// Whether the region's bytes say that a block in use has this address.
+pub spec fn is_marked(region: [u8], address: Int) -> Bool {
+  if not 0 <= address < region.size <= layout.max_region_size { return false }
+
+  at = live_bits_at(address)
+  at + 8 <= region.size and (words.decode(region.load_le64(at), at) & bit_for(address)) != 0
+}

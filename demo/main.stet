@@ -1,0 +1,58 @@
+// A sandbox's host serves four student programs, each in a fresh region. Three of them have bugs.
+
+import guestheap { Allowance, Error }
+
+const region_size = 64 * 1024
+
+// The students' writes stand in for a sandboxed program's, which can reach any byte of its region.
+table Student | does: Str {
+  ada         | "grows a greeting, and frees it"
+  ben         | "copies a long name into a short block"
+  cleo        | "writes to a block after freeing it"
+  dev         | "frees a block twice"
+}
+
+fn run(student: Student, edit region: [u8], edit allowance: Allowance) fails Error {
+  text = guestheap.allocate(edit region, 16, edit allowance)
+  other = guestheap.allocate(edit region, 16, edit allowance)
+  match student {
+    :ada => {
+      write(edit region, text, "Hello")
+      longer = guestheap.resize(edit region, text, 100, edit allowance)
+      write(edit region, longer + 5, ", world")
+      guestheap.free(edit region, longer, edit allowance)
+    }
+    :ben => write(edit region, text, "Benedict Featherstonehaugh")
+    :cleo => {
+      guestheap.free(edit region, text, edit allowance)
+      write(edit region, text, "oops")
+    }
+    :dev => guestheap.free(edit region, other, edit allowance)
+  }
+
+  guestheap.free(edit region, other, edit allowance)
+}
+
+fn write(edit region: [u8], address: Size, text: Str) {
+  region[address..address + text.size].copy_from(text)
+}
+
+fn report(student: Student) -> Text fails Error {
+  var region = List.filled(region_size, u8(0))
+  guestheap.format(edit region)
+
+  // All of the student's calls share this.
+  var turn = Allowance(1000)
+  run(student, edit region, edit turn) catch error { return "stopped: {error}" }
+
+  // A call only checks what it uses, so look at the whole heap once the program has ended.
+  var allowance = Allowance.for_any_call(region.size)
+  usage = guestheap.check(region, edit allowance) catch error { return "finished, but {error}" }
+  "finished, with {usage.used_blocks.with_noun("block", "blocks")} still in use"
+}
+
+fn main() {
+  for student in Student.all {
+    Console.print("{student.name} {student.does}\n  {report(student)}")
+  }
+}

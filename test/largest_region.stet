@@ -1,0 +1,40 @@
+// Uses a region of the full 4 GiB, where addresses and sizes need all 32 bits of a word. Only its
+// tables and a few other pages are touched.
+
+import guestheap { Allowance }
+
+fn confirm(holds: Bool, what: Str) {
+  if not holds { panic("expected that {what}") }
+}
+
+fn main() {
+  var memory = List.filled(guestheap.max_region_size + 1, u8(0))
+  refusal = {
+    guestheap.format(edit memory)
+    ""
+  } catch error {
+    "{error}"
+  }
+
+  confirm(refusal.ends_with("the region has 4294967297"), "a larger region is refused")
+
+  edit region = memory[..guestheap.max_region_size]
+  guestheap.format(edit region)
+  var allowance = Allowance(100_000_000)
+  empty = guestheap.check(region, edit allowance)
+
+  whole = guestheap.allocate(edit region, empty.largest_free, edit allowance)
+  confirm(whole + empty.largest_free == region.size - 8, "one block can reach the end mark")
+  _ = guestheap.resize(edit region, whole, empty.largest_free - 32, edit allowance)
+
+  last = guestheap.allocate(edit region, 24, edit allowance)
+  confirm(last == region.size - 32, "the last address can be allocated")
+  region[last] = 42
+
+  guestheap.free(edit region, whole, edit allowance)
+  moved = guestheap.resize(edit region, last, 3 << 30, edit allowance)
+  confirm(moved == whole and region[moved] == 42, "a block can move across the whole region")
+
+  guestheap.free(edit region, moved, edit allowance)
+  confirm(guestheap.check(region, edit allowance) == empty, "the heap is empty again")
+}

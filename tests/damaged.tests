@@ -173,3 +173,40 @@ test "a check notices any one forged word" (seed: u32) {
     expect (verdict(region) is none) == (region == guest.region)
   }
 }
+
+// Three free blocks of about 512 bytes are listed in the order of their addresses, with a block in
+// use after each. Nothing else is free.
+fn three_listed() -> (List<u8>, List<Int>) {
+  var guest = Guest(4096)
+  for size in [504, 24, 504, 24, 504, 24] { guest.call(:allocate(size)) }
+  guest.call(:allocate(gaps_around(guest.whole, guest.held)[0].size))
+  listed = [0, 2, 4].map(index => guest.held[index].address)
+  for address in reverse listed { guest.call(:free(address)) }
+  (guest.region, listed)
+}
+
+fn contradicts(outcome: Outcome, at: Int) -> Bool {
+  outcome is :refused(:damaged(:contradiction(one, other))) and (one.at == at or other.at == at)
+}
+
+test "merging a block checks both of its links, and both that lead to it" {
+  (intact, listed) = three_listed()
+  (link, forged) = each(
+    (listed[0], listed[2]),
+    (listed[1], listed[0]),
+    (listed[1] + word_size, listed[2]),
+    (listed[2] + word_size, listed[0]),
+  )
+
+  var region = copy intact
+  write_word(edit region, link, u32(forged))
+  expect contradicts(attempt(edit region, :free(listed[1] + 512)), link)
+}
+
+test "a search stops where its list closes into a circle, with most of its allowance left" {
+  (intact, listed) = three_listed()
+  var region = copy intact, allowance = Allowance(1000)
+  write_word(edit region, listed[2], u32(listed[each(0..3)]))
+  expect perform(edit region, :allocate(600), edit allowance) fails :damaged(:contradiction(_, _))
+  expect allowance.steps_left == 996
+}

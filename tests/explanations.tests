@@ -1,6 +1,6 @@
 // What a student is told about bookkeeping that's well sealed, but wrong.
 
-import guestheap { Allowance }
+import guestheap { Allowance, Error }
 import /heap/layout { class_bits_at, list_head_at, live_bits_at }
 import /heap/words { write_word }
 
@@ -77,4 +77,14 @@ test "a forged block that stands in for a real one in its list" {
 
 test "a list that starts at a block in use" {
   expect explanation([(list_head_at(2), 1136)]).contains("but bytes 1128 to 1135")
+}
+
+test "a refusal that isn't damage doesn't sound like it" {
+  expect "{Error.no_room(99)}" == "there's no room for a block of 99 bytes"
+  expect "{Error.negative_size(-1)}" == "a block can't have -1 bytes"
+  expect "{Error.out_of_allowance}" == "the allowance of work ran out"
+  expect "{Error.bad_region_size(9)}"
+    == "a heap needs from 1136 to 4294967296 bytes, and the region has 9"
+  expect explanation([(0, 8191)])
+    == "the region isn't the 8192 bytes that it says it was formatted as"
 }

@@ -38,7 +38,7 @@ const bytes_copied_per_step = 16
 pub fn format(edit region: [u8]) fails Error {
   claim succeeds == (1136 <= region.size <= 1 << 32)
   claim if fails { region == old region }
-  claim if fails { write_word never called }
+  claim fails == (not write_word called)
   claim cost.steps() <= region.size / 512 + 140
 
   if not is_region_size(region.size) { fail :bad_region_size(region.size) }
@@ -59,7 +59,7 @@ pub fn format(edit region: [u8]) fails Error {
 // address is a multiple of 16, and is never 0.
 pub fn allocate(edit region: [u8], size: Int, edit allowance: Allowance) -> Size fails Error {
   claim if fails { region == old region }
-  claim if fails { write_word never called }
+  claim fails == (not write_word called)
   claim if succeeds { is_room_for(size, result, region.size) }
   claim if succeeds {
     live.is_marked(region, result) and not live.is_marked(old region, result)
@@ -85,7 +85,7 @@ pub fn allocate(edit region: [u8], size: Int, edit allowance: Allowance) -> Size
 // other address that isn't in use.
 pub fn free(edit region: [u8], address: Int, edit allowance: Allowance) fails Error {
   claim if fails { region == old region }
-  claim if fails { write_word never called }
+  claim fails == (not write_word called)
   claim if succeeds {
     live.is_marked(old region, address) and not live.is_marked(region, address)
   }
@@ -112,7 +112,7 @@ pub fn free(edit region: [u8], address: Int, edit allowance: Allowance) fails Er
 pub fn resize(edit region: [u8], address: Int, size: Int, edit allowance: Allowance) -> Size
     fails Error {
   claim if fails { region == old region }
-  claim if fails { write_word never called }
+  claim fails == (not write_word called)
   claim if succeeds { is_room_for(size, result, region.size) }
   claim cost.steps() <= old allowance.steps_left - allowance.steps_left + 20
   claim never allocates

@@ -210,3 +210,12 @@ test "a search stops where its list closes into a circle, with most of its allow
   expect perform(edit region, :allocate(600), edit allowance) fails :damaged(:contradiction(_, _))
   expect allowance.steps_left == 996
 }
+
+test "a footer that leads to another free block doesn't merge the blocks between them" {
+  (intact, listed) = three_listed()
+  var region = copy intact
+  freed = listed[1] + 512
+  footer = freed - 2 * word_size
+  write_word(edit region, footer, u32(freed - listed[0]))
+  expect contradicts(attempt(edit region, :free(freed)), footer)
+}

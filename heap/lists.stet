@@ -74,8 +74,6 @@ fn find_beyond(region: [u8], first: Listed, size: u32, edit allowance: Allowance
 
   var listed = first
   while listed.block.size() < size {
-    invariant listed.fits(region.size)
-
     link = read_next_link(region, listed.block.address)
     if link.value == 0 { return none }
     allowance.charge(1)

@@ -107,11 +107,15 @@ pub inline fn read_preceding(region: [u8], block: Block) -> Block fails Error {
 }
 
 pub inline fn write_header(edit region: [u8], block: Block) {
+  require word_size <= block.address <= region.size
+
   write_word(edit region, block.address - word_size, block.bits)
 }
 
 // Writes a free block's header and footer.
 pub inline fn write_free(edit region: [u8], address: Offset, size: u32) {
+  require address >= word_size, size >= min_block_size, address + size <= region.size
+
   write_header(edit region, Block(address, size, is_used: false, follows_free: false))
   write_word(edit region, footer_at(address + size), size)
 }

@@ -6,11 +6,20 @@
 
 import ./blocks { Block }
 import ./errors { Error }
-import ./layout { follows_free_flag, is_region_size, min_block_size }
+import ./layout {
+  Offset, follows_free_flag, is_region_size, max_region_size, min_block_size, word_size,
+}
 import ./lists { Entry, Removal }
 import ./spans { Span }
 
 pub data Cut { used: Block?, rest: Entry?, following: Block }
+
+// Whether all that the cut writes is inside a region this large.
+fn Cut.fits(self, region_size: Offset) -> Bool {
+  word_size <= @following.address <= region_size
+    and (if @used is some(used) { word_size <= used.address <= region_size } else { true })
+    and (if @rest is some(rest) { rest.fits(region_size) } else { true })
+}
 
 // Plans to keep `size` bytes in use, from the start of `first` on, and to free the others up to
 // `following`. If those are too few for a block, they stay in use too.
@@ -44,12 +53,16 @@ pub inline fn Cut.without_span(self, span: Span) -> Cut {
 
 // The same cut, to be made once `earlier` has been.
 pub inline fn Cut.after(self, earlier: Cut) -> Cut {
+  require earlier.fits(max_region_size)
+
   inserted = earlier.rest else return self
   Cut { ..self, rest: @rest.map(rest => rest.after(inserted)) }
 }
 
 // The free blocks that were in the stretch must have left their lists.
 pub inline fn make(edit region: [u8], cut: Cut) {
+  require is_region_size(region.size), cut.fits(region.size)
+
   if cut.used is some(used) { blocks.write_header(edit region, used) }
   if cut.rest is some(rest) {
     blocks.write_free(edit region, rest.address, rest.size)

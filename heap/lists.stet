@@ -8,7 +8,7 @@ import ./blocks { Block, read_block }
 import ./errors { Error, Word, contradiction, impossible }
 import ./layout {
   Class, Offset, bits_per_word, class_bits_at, class_count, class_of, is_block_address,
-  is_region_size, list_head_at, min_block_size, used_flag, word_size,
+  is_region_size, list_head_at, max_region_size, min_block_size, used_flag, word_size,
 }
 import ./words { read_word, write_bit, write_word }
 
@@ -28,6 +28,12 @@ pub fn Listed.fits(self, region_size: Offset) -> Bool {
 
 pub fn Removal.fits(self, region_size: Offset) -> Bool {
   link_fits(@previous, region_size) and link_fits(@next, region_size)
+}
+
+pub fn Entry.fits(self, region_size: Offset) -> Bool {
+  word_size <= @address <= region_size - @size
+    and @size >= min_block_size
+    and link_fits(@next, region_size)
 }
 
 fn link_fits(link: u32, region_size: Offset) -> Bool { link <= region_size - min_block_size }
@@ -120,6 +126,8 @@ pub inline fn follow(region: [u8], link: Word, from: u32, class: Class) -> Liste
 
 // Checks that a free block which was found by its address is in its list.
 pub inline fn locate(region: [u8], block: Block) -> Listed fails Error {
+  require is_region_size(region.size), block.fits(region.size)
+
   class = class_of(block.size())
   previous = read_word(region, previous_link_at(block.address), :previous_link)
   forward = if previous.value == 0 {
@@ -187,10 +195,14 @@ pub inline fn Entry.without(self, gone: Removal) -> Entry {
 
 // The same place, once `earlier` has been inserted.
 pub inline fn Entry.after(self, earlier: Entry) -> Entry {
+  require earlier.address < max_region_size
+
   if @class == earlier.class { Entry { ..self, next: u32(earlier.address) } } else { self }
 }
 
 pub inline fn insert(edit region: [u8], entry: Entry) {
+  require is_region_size(region.size), entry.fits(region.size)
+
   write_word(edit region, next_link_at(entry.address), entry.next)
   write_word(edit region, previous_link_at(entry.address), 0)
   write_word(edit region, list_head_at(entry.class), u32(entry.address))
@@ -203,6 +215,8 @@ pub inline fn insert(edit region: [u8], entry: Entry) {
 
 // Reads the start of a list, and checks it against the list's bit.
 pub inline fn read_head(region: [u8], class: Class) -> Word fails Error {
+  require is_region_size(region.size)
+
   bits = read_word(region, class_bits_at(class), :class_bits)
   head = read_word(region, list_head_at(class), :list_head)
   if ((bits.value & class_bit(class)) == 0) != (head.value == 0) { fail contradiction(bits, head) }
@@ -210,6 +224,8 @@ pub inline fn read_head(region: [u8], class: Class) -> Word fails Error {
 }
 
 pub inline fn read_next_link(region: [u8], address: Offset) -> Word fails Error {
+  require address + min_block_size <= region.size
+
   read_word(region, next_link_at(address), :next_link)
 }
 

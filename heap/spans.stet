@@ -2,7 +2,7 @@
 
 import ./blocks { Block, read_following, read_preceding }
 import ./errors { Error }
-import ./layout { Offset }
+import ./layout { Offset, is_region_size }
 import ./lists { Removal }
 
 // The stretch from `first` up to `following`. The links of `after` are as they'll be once `before`
@@ -17,12 +17,18 @@ pub fn Span.fits(self, block: Block, region_size: Offset) -> Bool {
     and @first.fits(region_size)
     and @first.address <= block.address
     and block.end() <= @following.address <= region_size
-    and (if @before is some(before) { before.fits(region_size) } else { true })
+    and @removals_fit(region_size)
+}
+
+fn Span.removals_fit(self, region_size: Offset) -> Bool {
+  (if @before is some(before) { before.fits(region_size) } else { true })
     and (if @after is some(after) { after.fits(region_size) } else { true })
 }
 
 // The block, and the one after it if that's free.
 pub inline fn from(region: [u8], block: Block) -> Span fails Error {
+  require is_region_size(region.size), block.fits(region.size)
+
   next = read_following(region, block)
   if next.is_used() {
     return Span { first: block, following: next, before: none, after: none }
@@ -34,6 +40,8 @@ pub inline fn from(region: [u8], block: Block) -> Span fails Error {
 
 // Adds the block before the span, if that's free.
 pub inline fn Span.widened(self, region: [u8]) -> Span fails Error {
+  require is_region_size(region.size), @first.fits(region.size)
+
   if not @first.follows_free() { return self }
 
   first = read_preceding(region, @first)
@@ -49,6 +57,8 @@ pub inline fn Span.links_after_unlisting(self, other: Removal) -> Removal {
 
 // Takes the span's free blocks off their lists.
 pub inline fn unlist(edit region: [u8], span: Span) {
+  require is_region_size(region.size), span.removals_fit(region.size)
+
   if span.before is some(before) { lists.remove(edit region, before) }
   if span.after is some(after) { lists.remove(edit region, after) }
 }

@@ -18,3 +18,14 @@
 6. In an undamaged heap, I'm refused memory only if no free stretch is large enough, and all that I
    free can be used again.
 7. When I've overwritten the bookkeeping, the explanation names bytes that I overwrote.
+
+## Other rules
+- A request for 0 bytes gets a real block, and resizing to 0 shrinks a block without freeing it.
+- A block may have up to 40 more usable bytes than were asked for. Writing to them isn't damage, and
+  nor is writing to the middle of a free block.
+- A call that fails keeps the steps that it had already spent, but a move that can't be paid for in
+  full isn't charged.
+- A region that was never formatted is reported as damaged, at its first eight bytes.
+- Damage isn't remembered. Later calls that don't use the damaged bytes still work.
+- Where a forged or stale word has a good seal, the explanation names the bytes where the trail went
+  wrong, which may be the ones that it points to. Rule 7 is about writes that break a seal.

@@ -40,6 +40,7 @@ pub fn format(edit region: [u8]) fails Error {
   claim if fails { region == old region }
   claim fails == (not write_word called)
   claim cost.steps() <= region.size / 512 + 140
+  claim never allocates
 
   if not is_region_size(region.size) { fail :bad_region_size(region.size) }
 

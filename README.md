@@ -77,8 +77,9 @@ block has 24 usable bytes. bench/main.stet measured these on one core of a serve
 ## What's proved
 These hold for any contents of the region, and any size or address:
 - No call panics or reaches outside the region, and nor does printing an error.
-- Every call ends. It makes at most 20 more loop iterations and 16-byte copies than the steps that it's
-  charged, or 500 more for `check`. `format`'s work is bounded by the region's size.
+- Every call ends, and its allowance bounds its work. It checks at most 3 words of bookkeeping for each
+  step that it's charged, plus 60, or for `check`, 6 for each step, plus 300. A block that's moved has
+  at most 16 bytes for each step.
 - Freeing a block, or allocating up to 488 bytes, takes exactly one step.
 - A call that fails, for damage or any other reason, leaves every byte as it was and has written no
   bookkeeping.

@@ -1,12 +1,12 @@
 // Checks all of a heap's bookkeeping, where other calls check only what they use.
 
-import cost
 import ./allowance { Allowance }
 import ./blocks { Block, read_block, read_following }
 import ./errors { Error, impossible }
 import ./layout { Class, class_count, class_of, first_block, is_region_size, live_span }
 import ./lists
 import ./live
+import ./words { read_word }
 
 // Bytes are counted as the guest sees them, without headers. `largest_free` is the most that one
 // call could allocate, if there's a free block at all.
@@ -20,10 +20,13 @@ pub data Usage {
 
 pub fn run(region: [u8], edit allowance: Allowance) -> Usage fails Error {
   require is_region_size(region.size)
-  claim cost.steps() <= old allowance.steps_left - allowance.steps_left + 450
+  claim read_word.calls.size <= 6 * (old allowance.steps_left - allowance.steps_left) + 260
 
   (usage, free_counts) = check_blocks(region, edit allowance)
   for class in 0..class_count {
+    invariant read_word.calls.size
+      <= 6 * (old allowance.steps_left - allowance.steps_left) + 1 + 2 * class
+
     check_list(region, class, free_counts[class], edit allowance)
   }
 
@@ -35,7 +38,7 @@ pub fn run(region: [u8], edit allowance: Allowance) -> Usage fails Error {
 fn check_blocks(region: [u8], edit allowance: Allowance) -> (Usage, [Int; class_count])
     fails Error {
   require is_region_size(region.size)
-  claim cost.steps() <= old allowance.steps_left - allowance.steps_left + 150
+  claim read_word.calls.size <= 6 * (old allowance.steps_left - allowance.steps_left) + 1
 
   var usage = Usage {}, free_counts = [0; class_count]
   var block = read_block(region, first_block(region.size))
@@ -43,11 +46,13 @@ fn check_blocks(region: [u8], edit allowance: Allowance) -> (Usage, [Int; class_
 
   for start in 0..region.size by live_span {
     invariant is_on_course(region, block, usage, free_counts)
+    invariant read_word.calls.size <= 6 * (old allowance.steps_left - allowance.steps_left) + 1
 
     allowance.charge(1)
     var seen: u32 = 0
     while block.size() > 0 and block.address < start + live_span {
       invariant is_on_course(region, block, usage, free_counts)
+      invariant read_word.calls.size <= 6 * (old allowance.steps_left - allowance.steps_left) + 1
       decreases allowance.steps_left
 
       allowance.charge(1)
@@ -81,7 +86,7 @@ spec fn is_on_course(region: [u8], block: Block, usage: Usage, free_counts: [Int
 // can't have one twice, since that block would have to link back to two places.
 fn check_list(region: [u8], class: Class, expected: Int, edit allowance: Allowance) fails Error {
   require is_region_size(region.size)
-  claim cost.steps() <= old allowance.steps_left - allowance.steps_left + 1
+  claim read_word.calls.size <= 6 * (old allowance.steps_left - allowance.steps_left) + 2
 
   head = lists.read_head(region, class)
   var link = head, from: u32 = 0, count = 0

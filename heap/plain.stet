@@ -1,0 +1,145 @@
+// Allocating, freeing and resizing, written plainly. Each handles every case, and explains any
+// damage that it finds. The caller has paid for the first step.
+
+import ./allowance { Allowance }
+import ./blocks { Block }
+import ./cuts { Cut }
+import ./errors { Error }
+import ./layout { Offset, block_size_for, first_block, is_region_size, size_record_at }
+import ./lists { Removal }
+import ./live
+import ./spans { Span }
+import ./words { read_word }
+
+const bytes_copied_per_step = 16
+
+pub fn allocate(edit region: [u8], size: Int, edit allowance: Allowance) -> Size fails Error {
+  check_region(region)
+  (source, cut) = plan_allocation(region, size, edit allowance)
+
+  lists.remove(edit region, source)
+  cuts.make(edit region, cut.without(source))
+  live.mark(edit region, source.address, true)
+  source.address
+}
+
+pub fn free(edit region: [u8], address: Int) fails Error {
+  check_region(region)
+  block = live.find(region, address)
+  span = spans.from(region, block).widened(region)
+  cut = cuts.plan(region, span.first, span.following, 0)
+
+  spans.unlist(edit region, span)
+  cuts.make(edit region, cut.without_span(span))
+  live.mark(edit region, block.address, false)
+}
+
+pub fn resize(edit region: [u8], address: Int, size: Int, edit allowance: Allowance) -> Size
+    fails Error {
+  check_region(region)
+  block = live.find(region, address)
+  needed = needed_size(region, size)
+  span = spans.from(region, block)
+  if span.size() >= needed {
+    cut = cuts.plan(region, block, span.following, needed)
+    spans.unlist(edit region, span)
+    cuts.make(edit region, cut.without_span(span))
+    return block.address
+  }
+
+  wider = span.widened(region)
+  if wider.size() >= needed {
+    slide_down(edit region, block, wider, needed, edit allowance)
+  } else {
+    move_away(edit region, block, wider, size, edit allowance)
+  }
+}
+
+// Checks that this is the region that was formatted.
+pub inline fn check_region(region: [u8]) fails Error {
+  if not is_region_size(region.size) { fail :bad_region_size(region.size) }
+  formatted_size = Int(read_word(region, size_record_at, :region_size).value) + 1
+  if formatted_size != region.size { fail :region_resized(formatted_size) }
+}
+
+// The size of the block that a request needs.
+inline fn needed_size(region: [u8], size: Int) -> u32 fails Error {
+  if size < 0 { fail :negative_size(size) }
+  if size > region.size - first_block(region.size) { fail :no_room(size) }
+  u32(block_size_for(size))
+}
+
+// Chooses the free block that a new one will be cut from.
+inline fn plan_allocation(region: [u8], size: Int, edit allowance: Allowance) -> (Removal, Cut)
+    fails Error {
+  needed = needed_size(region, size)
+  found = lists.find(region, needed, edit allowance) else fail :no_room(size)
+  block = found.block
+  source = lists.plan_removal(region, found)
+  live.check_block(region, block)
+  (source, cuts.plan(region, block, blocks.read_following(region, block), needed))
+}
+
+// Grows a block by moving it to the start of its span.
+fn slide_down(
+  edit region: [u8],
+  block: Block,
+  span: Span,
+  needed: u32,
+  edit allowance: Allowance,
+) -> Size fails Error {
+  require is_region_size(region.size), span.fits(block, region.size)
+  require block.size() < needed <= span.size()
+  claim every move(block: moved) returned _ {
+    moved.size() <= 16 * (old allowance.steps_left - allowance.steps_left)
+  }
+
+  live.check_block(region, span.first)
+  cut = cuts.plan(region, span.first, span.following, needed)
+  pay_to_move(block, edit allowance)
+
+  // The move may overwrite the old links, and the cut may overwrite the old bytes.
+  spans.unlist(edit region, span)
+  move(edit region, block, span.first.address)
+  cuts.make(edit region, cut.without_span(span))
+  span.first.address
+}
+
+// Grows a block by allocating another and freeing its span. Both are planned before either is done.
+// The span is too small, so the new block is no part of it, and the two only meet in the lists.
+fn move_away(
+  edit region: [u8],
+  block: Block,
+  span: Span,
+  size: Int,
+  edit allowance: Allowance,
+) -> Size fails Error {
+  require is_region_size(region.size), span.fits(block, region.size)
+  require block.usable_size() < size
+  claim read_word.calls.size <= 3 * (old allowance.steps_left - allowance.steps_left) + 40
+  claim every move(block: moved) returned _ {
+    moved.size() <= 16 * (old allowance.steps_left - allowance.steps_left)
+  }
+
+  (found, allocation) = plan_allocation(region, size, edit allowance)
+  release = cuts.plan(region, span.first, span.following, 0)
+  pay_to_move(block, edit allowance)
+
+  source = span.links_after_unlisting(found)
+  spans.unlist(edit region, span)
+  lists.remove(edit region, source)
+  move(edit region, block, source.address)
+  cuts.make(edit region, allocation.without_span(span).without(source))
+  cuts.make(edit region, release.without_span(span).without(source).after(allocation))
+  source.address
+}
+
+inline fn pay_to_move(block: Block, edit allowance: Allowance) fails Error {
+  allowance.charge(block.size() / bytes_copied_per_step)
+}
+
+inline fn move(edit region: [u8], block: Block, to: Offset) {
+  region.copy_items(block.address, to, block.usable_size())
+  live.mark(edit region, block.address, false)
+  live.mark(edit region, to, true)
+}

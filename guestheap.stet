@@ -17,6 +17,8 @@ import ./heap/lists
 import ./heap/live
 import ./heap/plain
 import ./heap/words { read_word, write_word }
+import ./quick/allocating
+import ./quick/sealed
 
 pub type Allowance = work.Allowance
 pub type Usage = audit.Usage
@@ -53,23 +55,24 @@ pub fn format(edit region: [u8]) fails Error {
 // Returns the address of a new block with at least `size` usable bytes, which aren't cleared. The
 // address is a multiple of 16, and is never 0.
 pub fn allocate(edit region: [u8], size: Int, edit allowance: Allowance) -> Size fails Error {
-  claim if fails { region == old region }
-  claim fails == (not write_word called)
-  claim if succeeds { is_room_for(size, result, region.size) }
-  claim if succeeds {
+  tested claim if fails { region == old region }
+  tested claim fails == (not write_word called and not sealed.put called)
+  tested claim if succeeds { is_room_for(size, result, region.size) }
+  tested claim if succeeds {
     live.is_marked(region, result) and not live.is_marked(old region, result)
   }
 
   claim terminates
-  claim read_word.calls.size <= 3 * (old allowance.steps_left - allowance.steps_left) + 30
-  claim if size <= 488 and old allowance.steps_left > 0 {
+  tested claim read_word.calls.size <= 3 * (old allowance.steps_left - allowance.steps_left) + 30
+  tested claim sealed.checked.calls.size <= 30
+  tested claim if size <= 488 and old allowance.steps_left > 0 {
     not fails :out_of_allowance and allowance.steps_left == old allowance.steps_left - 1
   }
 
   claim never allocates
 
   allowance.charge(1)
-  plain.allocate(edit region, size, edit allowance)
+  allocating.allocate(edit region, size, edit allowance)
 }
 
 // Frees a block, and merges it with the free blocks beside it. Unlike in C, 0 is refused like any

@@ -27,9 +27,9 @@ pub const bits_per_word = 32
 pub const live_span = bits_per_word * alignment
 
 pub const size_record_at = 0
-const class_bits_start = size_record_at + word_size
-const list_heads_start = class_bits_start + class_count / bits_per_word * word_size
-const live_bits_start = list_heads_start + class_count * word_size
+pub const class_bits_start = size_record_at + word_size
+pub const list_heads_start = class_bits_start + class_count / bits_per_word * word_size
+pub const live_bits_start = list_heads_start + class_count * word_size
 
 // The smallest region has room for the tables and one block. The largest is as far as a word's
 // 32 bits can reach.

@@ -1,37 +1,11 @@
 // A guest that scribbles on the bookkeeping, by accident or with skill.
 
 import guestheap { Allowance, Error }
-import random { Rng }
+import random
 import ./guest { Call, Guest, gaps_around, perform }
-import /heap/layout { live_bits_at, word_size }
-import /heap/words { decode, write_word }
-
-fn lived_in(edit rng: Rng) -> Guest {
-  var guest = Guest(6000)
-  largest = 100 << rng.below(4)
-  for _ in 0..120 { guest.call(guest.random_call(edit rng, largest)) }
-  for block in copy guest.held {
-    if rng.below(3) == 0 { guest.call(:free(block.address)) }
-  }
-
-  guest
-}
-
-// Where the words outside the tables are, going by the model.
-fn block_words(guest: Guest) -> List<Int> {
-  var words = guest.held.map(block => block.address - word_size)
-  for gap in gaps_around(guest.whole, guest.held) {
-    words.extend([gap.address - word_size, gap.address, gap.address + word_size])
-    words.push(gap.address + gap.size - word_size)
-  }
-
-  words + [guest.whole.address + guest.whole.size]
-}
-
-fn all_words(guest: Guest) -> List<Int> {
-  List.filled_by(live_bits_at(guest.region.size - 1) / word_size + 1, index => index * word_size)
-    + block_words(guest)
-}
+import ./scribbles { all_words, block_words, forge, lived_in }
+import /heap/layout { word_size }
+import /heap/words { write_word }
 
 type Outcome = done(Int) | refused(Error)
 
@@ -115,24 +89,6 @@ test "a run of bytes that's written over anything is blamed on a word in that ru
 test "a region of noise is reported, from its first word on" (seed: u32) {
   var rng = random.new(seed), region = rng.bytes(2000)
   expect attempt(edit region, :allocate(8)) is :refused(:damaged(:overwritten(0, :region_size, _)))
-}
-
-// Writes a well-sealed word, with a value that's likely to get past the first checks.
-fn forge(edit region: List<u8>, words: [Int], edit rng: Rng) {
-  at = words[rng.below(words.size)]
-  other = words[rng.below(words.size)]
-  current = decode(region.load_le64(at), at)
-  value = match rng.below(7) {
-    0 => u32(0)
-    1 => current ^ (u32(1) << rng.below(32))
-    2 => current ^ u32(rng.between(1, 3))
-    3 => u32(other.round_up(16))
-    4 => decode(region.load_le64(other), other)
-    5 => u32((other - at).abs().round_up(16) + rng.below(4))
-    else => u32.wrap(rng.next())
-  }
-
-  write_word(edit region, at, value)
 }
 
 test "forgeries do no harm to the host, and a heap that passes its check stays sound" (seed: u32) {

@@ -1,0 +1,130 @@
+// Allocates from the block at the front of a list. The plain call takes over if there's no room, if
+// a list has to be searched, or if anything is amiss.
+
+import /heap/allowance { Allowance }
+import /heap/errors { Error }
+import /heap/layout {
+  alignment, bits_per_word, class_bits_start, class_count, follows_free_flag, list_heads_start,
+  min_block_size, used_flag, word_size,
+}
+import /heap/plain
+import ./checks {
+  Bounds, Listed, class_bit, class_word, following_header_at, head_word, header_at,
+  previous_link_at, tail_of,
+}
+import ./edits
+import ./sealed { Declined, confirm, insist, load, store }
+import ./sizes { Class, block_size_for, class_of, exact_classes, outgrows, reaches }
+
+const largest_exact_request = layout.exact_class_limit - alignment - word_size
+
+// The block at the front of a list, with its header and its backward link checked.
+pub data Front { address: u32, size: u32, class: Class }
+
+pub inline fn allocate(edit region: [u8], size: Int, edit allowance: Allowance) -> Size
+    fails Error {
+  tested claim same as plain.allocate
+
+  attempt(edit region, size) catch _ { plain.allocate(edit region, size, edit allowance) }
+}
+
+pub inline fn attempt(edit region: [u8], size: Int) -> Size fails Declined {
+  bounds = checks.bounds_of(region)
+  var needed: u32 = 0
+  front = if 0 <= size <= largest_exact_request {
+    needed = block_size_for(u32(size))
+    wanted = needed / alignment
+    bits = load(region, 0, class_bits_start) >> wanted
+    if bits != 0 {
+      exact = read_front(region, bounds, wanted + u32(bits.trailing_zeros()), is_exact: true)
+      return cut(edit region, bounds, exact, needed, is_exact: true)
+    }
+
+    read_front(region, bounds, lowest_with_blocks(region, exact_classes), is_exact: false)
+  } else {
+    insist(0 <= size <= bounds.last)
+    needed = block_size_for(u32(size))
+    find(region, bounds, needed)
+  }
+
+  cut(edit region, bounds, front, needed, is_exact: false)
+}
+
+// Finds the block that `lists.find` would.
+pub inline fn find(region: [u8], bounds: Bounds, needed: u32) -> Front fails Declined {
+  first = read_front(region, bounds, lowest_with_blocks(region, class_of(needed)), is_exact: false)
+  if first.size >= needed { return first }
+
+  insist(first.class + 1 < class_count)
+  read_front(region, bounds, lowest_with_blocks(region, first.class + 1), is_exact: false)
+}
+
+// The last three words are written out, so that their positions are constants.
+inline fn lowest_with_blocks(region: [u8], lowest: Class) -> Class fails Declined {
+  bits = load(region, class_word(lowest), class_bits_start) >> class_bit(lowest)
+  if bits != 0 { return lowest + u32(bits.trailing_zeros()) }
+  if lowest < 32 and lowest_in_word(region, 32) is some(class) { return class }
+  if lowest < 64 and lowest_in_word(region, 64) is some(class) { return class }
+  if lowest < 96 and lowest_in_word(region, 96) is some(class) { return class }
+  fail Declined {}
+}
+
+inline fn lowest_in_word(region: [u8], first: Class) -> Class? fails Declined {
+  bits = load(region, class_word(first), class_bits_start)
+  if bits == 0 { none } else { first + u32(bits.trailing_zeros()) }
+}
+
+// The class's bit has been seen to be set. `is_exact` is a constant, which says that the class is
+// known to have only one size.
+inline fn read_front(region: [u8], bounds: Bounds, class: Class, is_exact: Bool) -> Front
+    fails Declined {
+  address = load(region, head_word(class), list_heads_start)
+  bounds.check_address(address)
+  size = if is_exact { class * alignment } else { load(region, address, header_at) }
+  if is_exact {
+    confirm(region, address, header_at, size)
+  } else {
+    insist(size % alignment == 0 and size >= min_block_size)
+    insist(reaches(size, class) and not outgrows(size, class))
+  }
+
+  bounds.check_end(address, size)
+  confirm(region, address, previous_link_at, 0)
+  Front { address, size, class }
+}
+
+inline fn cut(edit region: [u8], bounds: Bounds, front: Front, needed: u32, is_exact: Bool) -> u32
+    fails Declined {
+  Front { address, size, class } = front
+  insist(not checks.is_live(region, address))
+  tail = tail_of(address, size)
+  following = checks.check_tail(region, bounds, tail, size)
+  source = Listed { address, class, previous: 0, next: checks.next_link(region, bounds, address) }
+
+  insist(size >= needed)
+  rest = size - needed
+  if rest < min_block_size {
+    edits.flip_live(edit region, address)
+    edits.unlink(edit region, source)
+    store(edit region, address, header_at, size | used_flag)
+    store(edit region, tail, following_header_at, following ^ follows_free_flag)
+  } else if not is_exact and reaches(rest, class) {
+    // The rest stays in the same list, so it just takes the block's place.
+    edits.flip_live(edit region, address)
+    store(edit region, address, header_at, needed | used_flag)
+    edits.write_free(edit region, address + needed, tail, rest)
+    edits.set_front(edit region, address + needed, class, source.next)
+  } else {
+    rest_class = if is_exact { rest / alignment } else { class_of(rest) }
+    next = checks.front_of(region, bounds, rest_class)
+    insist(next != address)
+
+    edits.flip_live(edit region, address)
+    edits.unlink(edit region, source)
+    store(edit region, address, header_at, needed | used_flag)
+    edits.write_free(edit region, address + needed, tail, rest)
+    edits.push_front(edit region, address + needed, rest_class, next)
+  }
+
+  address
+}

@@ -1,0 +1,117 @@
+// What the quick calls read. Each check is at least as strict as the plain one that it stands for.
+
+import /heap/layout {
+  alignment, bits_per_word, class_bits_start, follows_free_flag, list_heads_start, live_bits_start,
+  live_span, min_block_size, used_flag, word_size,
+}
+import ./sealed { Declined, confirm, insist, load, load_flags }
+import ./sizes { Class }
+
+// A block's words are at these offsets from its address.
+pub const header_at = -word_size
+pub const next_link_at = 0
+pub const previous_link_at = word_size
+
+// These are from its tail, which is 16 bytes before its end. An end may not fit in 32 bits.
+pub const footer_at = 0
+pub const following_header_at = word_size
+pub const tail_size = 2 * word_size
+
+pub inline fn tail_of(address: u32, size: u32) -> u32 { address + (size - tail_size) }
+
+// Where a word is in each of the tables, and which of its bits is meant.
+pub inline fn class_word(class: Class) -> u32 { class / bits_per_word * word_size }
+
+pub inline fn class_bit(class: Class) -> u32 { class % bits_per_word }
+
+pub inline fn head_word(class: Class) -> u32 { class * word_size }
+
+pub inline fn live_word(address: u32) -> u32 { address / live_span * word_size }
+
+pub inline fn live_bit(address: u32) -> u32 { address / alignment % bits_per_word }
+
+// The lowest and the highest address that a block could have.
+pub data Bounds { first: u32, last: u32 }
+
+// A free block whose links have both been checked.
+pub data Listed { address: u32, class: Class, previous: u32, next: u32 }
+
+// Checks that this is the region that was formatted.
+pub inline fn bounds_of(region: [u8]) -> Bounds fails Declined {
+  insist(region.size >= layout.min_region_size)
+  last_byte = load(region, 0, layout.size_record_at)
+  insist(Int(last_byte) + 1 == region.size)
+  Bounds {
+    first: (live_word(last_byte) + (live_bits_start + 2 * word_size + alignment - 1)) / alignment
+      * alignment,
+    last: last_byte - (min_block_size - 1),
+  }
+}
+
+pub inline fn Bounds.check_address(self, address: u32) fails Declined {
+  insist(address >= @first)
+  insist(address <= @last)
+  insist(address % alignment == 0)
+}
+
+pub inline fn Bounds.check_end(self, address: Int, size: u32) fails Declined {
+  insist(address + size - min_block_size <= @last)
+}
+
+pub inline fn is_live(region: [u8], address: u32) -> Bool fails Declined {
+  ((load(region, live_word(address), live_bits_start) >> live_bit(address)) & 1) != 0
+}
+
+inline fn has_blocks(region: [u8], class: Class) -> Bool fails Declined {
+  ((load(region, class_word(class), class_bits_start) >> class_bit(class)) & 1) != 0
+}
+
+// Checks that the header after `tail` has just these flags, and is a block's or the end mark.
+pub inline fn Bounds.check_following(self, tail: u32, header: u32, flags: u32) fails Declined {
+  size = header ^ flags
+  insist(size % alignment == 0)
+  if size >= min_block_size {
+    @check_end(Int(tail) + tail_size, size)
+  } else {
+    insist(size == 0)
+    insist(tail > @last)
+  }
+}
+
+// Checks a free block's footer, and the header after that, which it returns.
+pub inline fn check_tail(region: [u8], bounds: Bounds, tail: u32, size: u32) -> u32 fails Declined {
+  confirm(region, tail, footer_at, size)
+  following = load(region, tail, following_header_at)
+  bounds.check_following(tail, following, used_flag | follows_free_flag)
+  following
+}
+
+// Returns a free block's forward link, if what it leads to links back.
+pub inline fn next_link(region: [u8], bounds: Bounds, address: u32) -> u32 fails Declined {
+  next = load(region, address, next_link_at)
+  if next != 0 {
+    check_leads_to_free(region, bounds, next)
+    confirm(region, next, previous_link_at, address)
+  }
+
+  next
+}
+
+// Returns the block at the front of a list, or 0, once it's known that another can go before it.
+pub inline fn front_of(region: [u8], bounds: Bounds, class: Class) -> u32 fails Declined {
+  front = load(region, head_word(class), list_heads_start)
+  if front == 0 {
+    insist(not has_blocks(region, class))
+  } else {
+    insist(has_blocks(region, class))
+    check_leads_to_free(region, bounds, front)
+    confirm(region, front, previous_link_at, 0)
+  }
+
+  front
+}
+
+inline fn check_leads_to_free(region: [u8], bounds: Bounds, link: u32) fails Declined {
+  bounds.check_address(link)
+  insist((load_flags(region, link, header_at) & used_flag) == 0)
+}

@@ -1,0 +1,58 @@
+// What the quick calls write. Forged blocks can overlap, so their words are written in the plain
+// calls' order. No block can overlap the tables, so those can be written at any point.
+
+import /heap/layout { class_bits_start, list_heads_start, live_bits_start }
+import ./checks {
+  Listed, class_bit, class_word, footer_at, head_word, header_at, live_bit, live_word, next_link_at,
+  previous_link_at,
+}
+import ./sealed { flip, reload, store }
+import ./sizes { Class }
+
+pub inline fn flip_live(edit region: [u8], address: u32) {
+  flip(edit region, live_word(address), live_bits_start, u32(1) << live_bit(address))
+}
+
+pub inline fn unlink(edit region: [u8], gone: Listed) {
+  if gone.next != 0 {
+    store(edit region, gone.next, previous_link_at, gone.previous)
+  }
+
+  if gone.previous != 0 {
+    store(edit region, gone.previous, next_link_at, gone.next)
+    return
+  }
+
+  store(edit region, head_word(gone.class), list_heads_start, gone.next)
+  if gone.next == 0 { mark_class(edit region, gone.class, false) }
+}
+
+// Writes a free block's header and footer.
+pub inline fn write_free(edit region: [u8], address: u32, tail: u32, size: u32) {
+  store(edit region, address, header_at, size)
+  store(edit region, tail, footer_at, size)
+}
+
+// Puts a block at the front of a list whose bit is set already.
+pub inline fn set_front(edit region: [u8], address: u32, class: Class, next: u32) {
+  store(edit region, head_word(class), list_heads_start, address)
+  store(edit region, address, next_link_at, next)
+  store(edit region, address, previous_link_at, 0)
+  if next != 0 { store(edit region, next, previous_link_at, address) }
+}
+
+pub inline fn push_front(edit region: [u8], address: u32, class: Class, next: u32) {
+  set_front(edit region, address, class, next)
+  if next == 0 { mark_class(edit region, class, true) }
+}
+
+inline fn mark_class(edit region: [u8], class: Class, has_blocks: Bool) {
+  bits = reload(region, class_word(class), class_bits_start)
+  bit = u32(1) << class_bit(class)
+  store(
+    edit region,
+    class_word(class),
+    class_bits_start,
+    if has_blocks { bits | bit } else { bits & ~bit },
+  )
+}

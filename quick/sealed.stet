@@ -1,0 +1,68 @@
+// The words of heap/words.stet, as the quick calls use them. Each half is loaded and stored by
+// itself, so a value never waits for its seal. A position is a base and a constant offset, so all
+// the words of a block share one register.
+
+import /heap/layout { word_size }
+
+// A quick call gives up with this before it has written anything, and leaves the job to the plain
+// call. It holds nothing, so nothing has to be kept for an explanation.
+pub data Declined {}
+
+pub inline fn insist(holds: Bool) fails Declined {
+  if not holds { fail Declined {} }
+}
+
+// Reads a word, and checks its seal.
+pub inline fn load(region: [u8], base: u32, offset: i16) -> u32 fails Declined {
+  masked = checked(region, base, offset, region.load_le32(Int(base) + offset))
+  mask(masked, base, offset)
+}
+
+// Reads a header's flags, and checks its seal. The mask leaves those bits alone, since a word's
+// position is a multiple of 8.
+pub inline fn load_flags(region: [u8], base: u32, offset: i16) -> u32 fails Declined {
+  checked(region, base, offset, region.load_le32(Int(base) + offset)) % word_size
+}
+
+// Checks that a word is sealed, and has this value.
+pub inline fn confirm(region: [u8], base: u32, offset: i16, value: u32) fails Declined {
+  masked = mask(value, base, offset)
+  insist(region.load_le32(Int(base) + offset) == masked)
+  _ = checked(region, base, offset, masked)
+}
+
+// Reads a word whose seal was checked earlier in the same call.
+pub inline fn reload(region: [u8], base: u32, offset: i16) -> u32 {
+  mask(region.load_le32(Int(base) + offset), base, offset)
+}
+
+pub inline fn store(edit region: [u8], base: u32, offset: i16, value: u32) {
+  put(edit region, base, offset, mask(value, base, offset))
+}
+
+// Flips bits of a word whose seal was checked earlier in the same call.
+pub inline fn flip(edit region: [u8], base: u32, offset: i16, bits: u32) {
+  put(edit region, base, offset, region.load_le32(Int(base) + offset) ^ bits)
+}
+
+// Every word that's checked goes through this, and every word that's written goes through `put`.
+inline fn checked(region: [u8], base: u32, offset: i16, masked: u32) -> u32 fails Declined {
+  insist(region.load_le32(Int(base) + (Int(offset) + 4)) == seal(masked, base, offset))
+  masked
+}
+
+inline fn put(edit region: [u8], base: u32, offset: i16, masked: u32) {
+  region.store_le32(Int(base) + offset, masked)
+  region.store_le32(Int(base) + (Int(offset) + 4), seal(masked, base, offset))
+}
+
+inline fn mask(value: u32, base: u32, offset: i16) -> u32 { plus(base, offset) ^ value }
+
+inline fn seal(masked: u32, base: u32, offset: i16) -> u32 {
+  plus(masked *% 0x9e37_79b1 +% base, Int(offset) + 1)
+}
+
+// A negative constant is subtracted, since one that had wrapped would take a register.
+inline fn plus(number: u32, offset: Int) -> u32 {
+  if offset < 0 { number -% u32(-offset) } else { number +% u32(offset) }
+}

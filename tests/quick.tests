@@ -1,0 +1,115 @@
+// The quick calls give the plain ones' answers, take their steps and leave their bytes.
+
+import guestheap { Allowance, Error }
+import random { Rng }
+import ./guest { Call, Guest, gaps_around, perform }
+import ./scribbles { all_words, block_words, forge, lived_in }
+import /heap/plain
+import /heap/words { write_word }
+import /quick/allocating
+
+type Answer = done(Int) | refused(Error)
+
+fn perform_plainly(edit region: [u8], call: Call, edit allowance: Allowance) -> Int fails Error {
+  allowance.charge(1)
+  match call {
+    :allocate(size) => plain.allocate(edit region, size, edit allowance)
+    :resize(address, size) => plain.resize(edit region, address, size, edit allowance)
+    :free(address) => {
+      plain.free(edit region, address)
+      0
+    }
+  }
+}
+
+fn compare(edit region: List<u8>, call: Call, steps: Size = 10_000) {
+  var twin = copy region, allowance = Allowance(steps), twin_allowance = Allowance(steps)
+  answer = Answer.done(perform(edit region, call, edit allowance)) catch error {
+    Answer.refused(error)
+  }
+
+  expected = Answer.done(perform_plainly(edit twin, call, edit twin_allowance)) catch error {
+    Answer.refused(error)
+  }
+
+  expect answer == expected
+  expect allowance.steps_left == twin_allowance.steps_left
+  expect region == twin
+}
+
+test "they agree when the allowance is tight" (seed: u32) {
+  var rng = random.new(seed), guest = lived_in(edit rng)
+  for _ in 0..100 {
+    var region = copy guest.region
+    compare(edit region, guest.random_call(edit rng, 1000), rng.below(12))
+  }
+}
+
+test "they agree whichever word is forged, or has a broken seal" (seed: u32) {
+  var rng = random.new(seed), guest = lived_in(edit rng)
+  for _ in 0..4 {
+    call = guest.random_call(edit rng, 1000)
+    for word in all_words(guest) {
+      var forged = copy guest.region, broken = copy guest.region
+      forge(edit forged, [word], edit rng)
+      compare(edit forged, call)
+      broken[word + rng.below(8)] ^= u8(rng.between(1, 255))
+      compare(edit broken, call)
+    }
+  }
+}
+
+test "they agree as several forgeries spread through a heap" (seed: u32) {
+  var rng = random.new(seed), guest = lived_in(edit rng)
+  for _ in 0..30 {
+    var region = copy guest.region
+    words = if rng.below(3) == 0 { all_words(guest) } else { block_words(guest) }
+    for _ in 0..=rng.below(4) { forge(edit region, words, edit rng) }
+    for _ in 0..20 { compare(edit region, guest.random_call(edit rng, 1000)) }
+  }
+}
+
+// Links a made-up block to a free one, on either side. It may be misaligned or among the tables,
+// and often shares bytes with a real word, so that the order of a call's writes matters.
+fn graft(edit region: List<u8>, real: Int, words: [Int], edit rng: Rng) {
+  near = if rng.below(2) == 0 { real } else { words[rng.below(words.size)] }
+  fake = (near + 8 * rng.between(-4, 4)).clamp(8, region.size - 16)
+  write_word(edit region, fake - 8, 32)
+  (outward, back) = if rng.below(2) == 0 { (0, 8) } else { (8, 0) }
+  write_word(edit region, real + outward, u32(fake))
+  write_word(edit region, fake + back, u32(real))
+}
+
+test "they agree when links lead both ways to a made-up block" (seed: u32) {
+  var rng = random.new(seed), guest = lived_in(edit rng)
+  words = block_words(guest) + [1000]
+  for gap in gaps_around(guest.whole, guest.held) {
+    for _ in 0..10 {
+      var region = copy guest.region
+      graft(edit region, gap.address, words, edit rng)
+      for _ in 0..10 { compare(edit region, guest.random_call(edit rng, 1000)) }
+    }
+  }
+}
+
+fn is_quick(region: [u8], call: Call) -> Bool {
+  var scratch = copy region
+  {
+    if call is :allocate(size) { _ = allocating.attempt(edit scratch, size) }
+    true
+  } catch _ {
+    false
+  }
+}
+
+// The tests above would pass if the quick calls declined everything.
+test "a well-behaved guest with room to spare never needs the plain calls" {
+  var guest = Guest(each(60_000, 60_009)), rng = random.new(guest.region.size)
+  for _ in 0..400 {
+    call = guest.random_call(edit rng, 1000)
+    is_stray = call is :free(address) | :resize(address, _)
+      and not guest.held.any(block => block.address == address)
+    expect is_quick(guest.region, call) or is_stray
+    guest.call(call)
+  }
+}

@@ -18,6 +18,7 @@ import ./heap/live
 import ./heap/plain
 import ./heap/words { read_word, write_word }
 import ./quick/allocating
+import ./quick/freeing
 import ./quick/sealed
 
 pub type Allowance = work.Allowance
@@ -78,22 +79,23 @@ pub fn allocate(edit region: [u8], size: Int, edit allowance: Allowance) -> Size
 // Frees a block, and merges it with the free blocks beside it. Unlike in C, 0 is refused like any
 // other address that isn't in use.
 pub fn free(edit region: [u8], address: Int, edit allowance: Allowance) fails Error {
-  claim if fails { region == old region }
-  claim fails == (not write_word called)
-  claim if succeeds {
+  tested claim if fails { region == old region }
+  tested claim fails == (not write_word called and not sealed.put called)
+  tested claim if succeeds {
     live.is_marked(old region, address) and not live.is_marked(region, address)
   }
 
   claim terminates
-  claim read_word.calls.size <= 30
-  claim if old allowance.steps_left > 0 {
+  tested claim read_word.calls.size <= 30
+  tested claim sealed.checked.calls.size <= 30
+  tested claim if old allowance.steps_left > 0 {
     not fails :out_of_allowance and allowance.steps_left == old allowance.steps_left - 1
   }
 
   claim never allocates
 
   allowance.charge(1)
-  plain.free(edit region, address)
+  freeing.free(edit region, address)
 }
 
 // Gives a block at least `size` usable bytes, and returns its address. It stays where it is if it

@@ -19,6 +19,8 @@ pub const tail_size = 2 * word_size
 
 pub inline fn tail_of(address: u32, size: u32) -> u32 { address + (size - tail_size) }
 
+pub inline fn size_between(address: u32, tail: u32) -> u32 { tail - address + tail_size }
+
 // Where a word is in each of the tables, and which of its bits is meant.
 pub inline fn class_word(class: Class) -> u32 { class / bits_per_word * word_size }
 
@@ -114,4 +116,31 @@ pub inline fn front_of(region: [u8], bounds: Bounds, class: Class) -> u32 fails 
 inline fn check_leads_to_free(region: [u8], bounds: Bounds, link: u32) fails Declined {
   bounds.check_address(link)
   insist((load_flags(region, link, header_at) & used_flag) == 0)
+}
+
+// Checks both links of a free block that was found by its address.
+pub inline fn locate(region: [u8], bounds: Bounds, address: u32, size: u32) -> Listed
+    fails Declined {
+  class = sizes.class_of(size)
+  previous = load(region, address, previous_link_at)
+  if previous == 0 {
+    insist(has_blocks(region, class))
+    confirm(region, head_word(class), list_heads_start, address)
+  } else {
+    check_leads_to_free(region, bounds, previous)
+    confirm(region, previous, next_link_at, address)
+  }
+
+  Listed { address, class, previous, next: next_link(region, bounds, address) }
+}
+
+// Where a forward link will lead once this block has left its list.
+pub inline fn Listed.bypass(self, link: u32) -> u32 {
+  if link == @address { @next } else { link }
+}
+
+// The same block, once `gone` has left its list.
+pub inline fn Listed.without(self, gone: Listed) -> Listed {
+  previous = if @previous == gone.address { gone.previous } else { @previous }
+  Listed { ..self, previous, next: gone.bypass(@next) }
 }

@@ -14,7 +14,7 @@ import ./checks {
 }
 import ./edits
 import ./sealed { Declined, confirm, insist, load, store }
-import ./sizes { Class, block_size_for, class_of, exact_classes, outgrows, reaches }
+import ./sizes { Class, block_size_for, class_of, exact_classes, reaches }
 
 const largest_exact_request = layout.exact_class_limit - alignment - word_size
 
@@ -85,7 +85,7 @@ inline fn read_front(region: [u8], bounds: Bounds, class: Class, is_exact: Bool)
     confirm(region, address, header_at, size)
   } else {
     insist(size % alignment == 0 and size >= min_block_size)
-    insist(reaches(size, class) and not outgrows(size, class))
+    insist(sizes.is_in(size, class))
   }
 
   bounds.check_end(address, size)

@@ -45,6 +45,10 @@ pub inline fn reaches(size: u32, class: Class) -> Bool { size >= floors[class] }
 
 pub inline fn outgrows(size: u32, class: Class) -> Bool { size >= floors[Int(class) + 1] }
 
+pub inline fn is_in(size: u32, class: Class) -> Bool {
+  reaches(size, class) and not outgrows(size, class)
+}
+
 pub inline fn block_size_for(usable: u32) -> u32 {
   max((usable + (word_size + alignment - 1)) / alignment * alignment, min_block_size)
 }

@@ -7,6 +7,8 @@ import ./scribbles { all_words, block_words, forge, lived_in }
 import /heap/plain
 import /heap/words { write_word }
 import /quick/allocating
+import /quick/freeing
+import /quick/resizing
 
 type Answer = done(Int) | refused(Error)
 
@@ -93,9 +95,14 @@ test "they agree when links lead both ways to a made-up block" (seed: u32) {
 }
 
 fn is_quick(region: [u8], call: Call) -> Bool {
-  var scratch = copy region
+  var scratch = copy region, allowance = Allowance(10_000)
   {
-    if call is :allocate(size) { _ = allocating.attempt(edit scratch, size) }
+    match call {
+      :allocate(size) => _ = allocating.attempt(edit scratch, size)
+      :free(address) => freeing.attempt(edit scratch, address)
+      :resize(address, size) => _ = resizing.attempt(edit scratch, address, size, edit allowance)
+    }
+
     true
   } catch _ {
     false

@@ -14,6 +14,21 @@ import ./words { read_word }
 pub const bytes_copied_per_step = 16
 
 pub fn allocate(edit region: [u8], size: Int, edit allowance: Allowance) -> Size fails Error {
+  claim if fails { region == old region }
+  claim fails == (not words.write_word called)
+  claim if succeeds {
+    0 <= size <= region.size - result and result > 0 and result % 16 == 0
+  }
+
+  claim if succeeds {
+    live.is_marked(region, result) and not live.is_marked(old region, result)
+  }
+
+  claim read_word.calls.size <= 3 * (old allowance.steps_left - allowance.steps_left) + 33
+  claim if size <= 488 {
+    not fails :out_of_allowance and allowance.steps_left == old allowance.steps_left
+  }
+
   check_region(region)
   (source, cut) = plan_allocation(region, size, edit allowance)
 
@@ -24,6 +39,15 @@ pub fn allocate(edit region: [u8], size: Int, edit allowance: Allowance) -> Size
 }
 
 pub fn free(edit region: [u8], address: Int) fails Error {
+  claim if fails { region == old region }
+  claim fails == (not words.write_word called)
+  claim if succeeds {
+    live.is_marked(old region, address) and not live.is_marked(region, address)
+  }
+
+  claim read_word.calls.size <= 30
+  claim never fails :out_of_allowance
+
   check_region(region)
   block = live.find(region, address)
   span = spans.from(region, block).widened(region)
@@ -36,6 +60,17 @@ pub fn free(edit region: [u8], address: Int) fails Error {
 
 pub fn resize(edit region: [u8], address: Int, size: Int, edit allowance: Allowance) -> Size
     fails Error {
+  claim if fails { region == old region }
+  claim fails == (not words.write_word called)
+  claim if succeeds {
+    0 <= size <= region.size - result and result > 0 and result % 16 == 0
+  }
+
+  claim read_word.calls.size <= 3 * (old allowance.steps_left - allowance.steps_left) + 63
+  claim every move(block: moved) returned _ {
+    moved.size() <= 16 * (old allowance.steps_left - allowance.steps_left)
+  }
+
   check_region(region)
   block = live.find(region, address)
   needed = needed_size(region, size)

@@ -7,6 +7,7 @@ import /heap/layout {
   alignment, bits_per_word, class_bits_start, class_count, follows_free_flag, list_heads_start,
   min_block_size, used_flag, word_size,
 }
+import /heap/live
 import /heap/plain
 import ./checks {
   Bounds, Listed, class_bit, class_word, following_header_at, head_word, header_at,
@@ -29,6 +30,17 @@ pub inline fn allocate(edit region: [u8], size: Int, edit allowance: Allowance) 
 }
 
 pub inline fn attempt(edit region: [u8], size: Int) -> Size fails Declined {
+  claim if fails { region == old region }
+  claim fails == (not sealed.put called)
+  claim sealed.checked.calls.size <= 25
+  claim if succeeds {
+    0 <= size <= region.size - result and result > 0 and result % 16 == 0
+  }
+
+  claim if succeeds {
+    live.is_marked(region, result) and not live.is_marked(old region, result)
+  }
+
   bounds = checks.bounds_of(region)
   var needed: u32 = 0
   front = if 0 <= size <= largest_exact_request {
@@ -52,6 +64,9 @@ pub inline fn attempt(edit region: [u8], size: Int) -> Size fails Declined {
 
 // Finds the block that `lists.find` would.
 pub inline fn find(region: [u8], bounds: Bounds, needed: u32) -> Front fails Declined {
+  require bounds.fits(region.size)
+  claim sealed.checked.calls.size <= 14
+
   first = read_front(region, bounds, lowest_with_blocks(region, class_of(needed)), is_exact: false)
   if first.size >= needed { return first }
 
@@ -61,6 +76,8 @@ pub inline fn find(region: [u8], bounds: Bounds, needed: u32) -> Front fails Dec
 
 // The last three words are written out, so that their positions are constants.
 inline fn lowest_with_blocks(region: [u8], lowest: Class) -> Class fails Declined {
+  claim sealed.checked.calls.size <= 4
+
   bits = load(region, class_word(lowest), class_bits_start) >> class_bit(lowest)
   if bits != 0 { return lowest + u32(bits.trailing_zeros()) }
   if lowest < 32 and lowest_in_word(region, 32) is some(class) { return class }
@@ -78,6 +95,8 @@ inline fn lowest_in_word(region: [u8], first: Class) -> Class? fails Declined {
 // known to have only one size.
 inline fn read_front(region: [u8], bounds: Bounds, class: Class, is_exact: Bool) -> Front
     fails Declined {
+  claim sealed.checked.calls.size <= 3
+
   address = load(region, head_word(class), list_heads_start)
   bounds.check_address(address)
   size = if is_exact { class * alignment } else { load(region, address, header_at) }
@@ -95,8 +114,16 @@ inline fn read_front(region: [u8], bounds: Bounds, class: Class, is_exact: Bool)
 
 inline fn cut(edit region: [u8], bounds: Bounds, front: Front, needed: u32, is_exact: Bool) -> u32
     fails Declined {
+  claim if fails { region == old region }
+  claim fails == (not sealed.put called)
+  claim sealed.checked.calls.size <= 10
+  claim if succeeds { result == front.address and needed <= front.size }
+  claim if succeeds {
+    live.is_marked(region, result) and not live.is_marked(old region, result)
+  }
+
   Front { address, size, class } = front
-  insist(not checks.is_live(region, address))
+  live_bits = checks.check_live(region, address, is_used: false)
   tail = tail_of(address, size)
   following = checks.check_tail(region, bounds, tail, size)
   source = Listed { address, class, previous: 0, next: checks.next_link(region, bounds, address) }
@@ -104,13 +131,11 @@ inline fn cut(edit region: [u8], bounds: Bounds, front: Front, needed: u32, is_e
   insist(size >= needed)
   rest = size - needed
   if rest < min_block_size {
-    edits.flip_live(edit region, address)
     edits.unlink(edit region, source)
     store(edit region, address, header_at, size | used_flag)
     store(edit region, tail, following_header_at, following ^ follows_free_flag)
   } else if not is_exact and reaches(rest, class) {
     // The rest stays in the same list, so it just takes the block's place.
-    edits.flip_live(edit region, address)
     store(edit region, address, header_at, needed | used_flag)
     edits.write_free(edit region, address + needed, tail, rest)
     edits.set_front(edit region, address + needed, class, source.next)
@@ -119,12 +144,12 @@ inline fn cut(edit region: [u8], bounds: Bounds, front: Front, needed: u32, is_e
     next = checks.front_of(region, bounds, rest_class)
     insist(next != address)
 
-    edits.flip_live(edit region, address)
     edits.unlink(edit region, source)
     store(edit region, address, header_at, needed | used_flag)
     edits.write_free(edit region, address + needed, tail, rest)
     edits.push_front(edit region, address + needed, rest_class, next)
   }
 
+  edits.mark(edit region, address, live_bits, is_used: true)
   address
 }

@@ -1,9 +1,10 @@
 // What the quick calls read. Each check is at least as strict as the plain one that it stands for.
 
 import /heap/layout {
-  alignment, bits_per_word, class_bits_start, follows_free_flag, list_heads_start, live_bits_start,
-  live_span, min_block_size, used_flag, word_size,
+  alignment, bits_per_word, class_bits_start, follows_free_flag, is_region_size, list_heads_start,
+  live_bits_start, live_span, min_block_size, used_flag, word_size,
 }
+import /heap/live
 import ./sealed { Declined, confirm, insist, load, load_flags }
 import ./sizes { Class }
 
@@ -17,9 +18,17 @@ pub const footer_at = 0
 pub const following_header_at = word_size
 pub const tail_size = 2 * word_size
 
-pub inline fn tail_of(address: u32, size: u32) -> u32 { address + (size - tail_size) }
+pub inline fn tail_of(address: u32, size: u32) -> u32 {
+  require size >= tail_size, address + size <= layout.max_region_size
 
-pub inline fn size_between(address: u32, tail: u32) -> u32 { tail - address + tail_size }
+  address + (size - tail_size)
+}
+
+pub inline fn size_between(address: u32, tail: u32) -> u32 {
+  require alignment <= address <= tail <= layout.max_region_size - tail_size
+
+  tail - address + tail_size
+}
 
 // Where a word is in each of the tables, and which of its bits is meant.
 pub inline fn class_word(class: Class) -> u32 { class / bits_per_word * word_size }
@@ -34,6 +43,12 @@ pub inline fn live_bit(address: u32) -> u32 { address / alignment % bits_per_wor
 
 // The lowest and the highest address that a block could have.
 pub data Bounds { first: u32, last: u32 }
+
+pub fn Bounds.fits(self, region_size: Size) -> Bool {
+  is_region_size(region_size)
+    and @first >= live_bits_start
+    and @last == region_size - min_block_size
+}
 
 // A free block whose links have both been checked.
 pub data Listed { address: u32, class: Class, previous: u32, next: u32 }
@@ -56,12 +71,18 @@ pub inline fn Bounds.check_address(self, address: u32) fails Declined {
   insist(address % alignment == 0)
 }
 
-pub inline fn Bounds.check_end(self, address: Int, size: u32) fails Declined {
+pub inline fn Bounds.check_end(self, address: Size, size: u32) fails Declined {
   insist(address + size - min_block_size <= @last)
 }
 
-pub inline fn is_live(region: [u8], address: u32) -> Bool fails Declined {
-  ((load(region, live_word(address), live_bits_start) >> live_bit(address)) & 1) != 0
+// Checks whether the live bits say that a block is in use, and returns the word that has its bit.
+pub inline fn check_live(region: [u8], address: u32, is_used: Bool) -> u32 fails Declined {
+  require is_region_size(region.size), address < region.size
+  claim if succeeds { live.is_marked(region, address) == is_used }
+
+  bits = load(region, live_word(address), live_bits_start)
+  insist((((bits >> live_bit(address)) & 1) != 0) == is_used)
+  bits
 }
 
 inline fn has_blocks(region: [u8], class: Class) -> Bool fails Declined {
@@ -82,6 +103,9 @@ pub inline fn Bounds.check_following(self, tail: u32, header: u32, flags: u32) f
 
 // Checks a free block's footer, and the header after that, which it returns.
 pub inline fn check_tail(region: [u8], bounds: Bounds, tail: u32, size: u32) -> u32 fails Declined {
+  require tail <= region.size - tail_size
+  claim sealed.checked.calls.size <= 2
+
   confirm(region, tail, footer_at, size)
   following = load(region, tail, following_header_at)
   bounds.check_following(tail, following, used_flag | follows_free_flag)
@@ -90,6 +114,9 @@ pub inline fn check_tail(region: [u8], bounds: Bounds, tail: u32, size: u32) -> 
 
 // Returns a free block's forward link, if what it leads to links back.
 pub inline fn next_link(region: [u8], bounds: Bounds, address: u32) -> u32 fails Declined {
+  require bounds.fits(region.size), address <= bounds.last
+  claim sealed.checked.calls.size <= 3
+
   next = load(region, address, next_link_at)
   if next != 0 {
     check_leads_to_free(region, bounds, next)
@@ -101,6 +128,9 @@ pub inline fn next_link(region: [u8], bounds: Bounds, address: u32) -> u32 fails
 
 // Returns the block at the front of a list, or 0, once it's known that another can go before it.
 pub inline fn front_of(region: [u8], bounds: Bounds, class: Class) -> u32 fails Declined {
+  require bounds.fits(region.size)
+  claim sealed.checked.calls.size <= 4
+
   front = load(region, head_word(class), list_heads_start)
   if front == 0 {
     insist(not has_blocks(region, class))
@@ -121,6 +151,9 @@ inline fn check_leads_to_free(region: [u8], bounds: Bounds, link: u32) fails Dec
 // Checks both links of a free block that was found by its address.
 pub inline fn locate(region: [u8], bounds: Bounds, address: u32, size: u32) -> Listed
     fails Declined {
+  require bounds.fits(region.size), address <= bounds.last
+  claim sealed.checked.calls.size <= 6
+
   class = sizes.class_of(size)
   previous = load(region, address, previous_link_at)
   if previous == 0 {

@@ -1,7 +1,10 @@
 // What the quick calls write. Forged blocks can overlap, so their words are written in the plain
 // calls' order. No block can overlap the tables, so those can be written at any point.
 
-import /heap/layout { class_bits_start, list_heads_start, live_bits_start }
+import /heap/layout {
+  class_bits_start, is_region_size, list_heads_start, live_bits_start, min_block_size, word_size,
+}
+import /heap/live
 import ./checks {
   Listed, class_bit, class_word, footer_at, head_word, header_at, live_bit, live_word, next_link_at,
   previous_link_at,
@@ -9,11 +12,29 @@ import ./checks {
 import ./sealed { flip, reload, store }
 import ./sizes { Class }
 
+// `bits` is the word of live bits that was checked for this address.
+pub inline fn mark(edit region: [u8], address: u32, bits: u32, is_used: Bool) {
+  require is_region_size(region.size), address < region.size
+  claim live.is_marked(region, address) == is_used
+
+  bit = u32(1) << live_bit(address)
+  store(
+    edit region,
+    live_word(address),
+    live_bits_start,
+    if is_used { bits | bit } else { bits & ~bit },
+  )
+}
+
 pub inline fn flip_live(edit region: [u8], address: u32) {
+  require is_region_size(region.size), address < region.size
+
   flip(edit region, live_word(address), live_bits_start, u32(1) << live_bit(address))
 }
 
 pub inline fn unlink(edit region: [u8], gone: Listed) {
+  require is_region_size(region.size), max(gone.previous, gone.next) <= region.size - min_block_size
+
   if gone.next != 0 {
     store(edit region, gone.next, previous_link_at, gone.previous)
   }
@@ -29,12 +50,16 @@ pub inline fn unlink(edit region: [u8], gone: Listed) {
 
 // Writes a free block's header and footer.
 pub inline fn write_free(edit region: [u8], address: u32, tail: u32, size: u32) {
+  require word_size <= address <= region.size, tail <= region.size - word_size
+
   store(edit region, address, header_at, size)
   store(edit region, tail, footer_at, size)
 }
 
 // Puts a block at the front of a list whose bit is set already.
 pub inline fn set_front(edit region: [u8], address: u32, class: Class, next: u32) {
+  require is_region_size(region.size), max(address, next) <= region.size - min_block_size
+
   store(edit region, head_word(class), list_heads_start, address)
   store(edit region, address, next_link_at, next)
   store(edit region, address, previous_link_at, 0)
@@ -42,6 +67,8 @@ pub inline fn set_front(edit region: [u8], address: u32, class: Class, next: u32
 }
 
 pub inline fn push_front(edit region: [u8], address: u32, class: Class, next: u32) {
+  require is_region_size(region.size), max(address, next) <= region.size - min_block_size
+
   set_front(edit region, address, class, next)
   if next == 0 { mark_class(edit region, class, true) }
 }

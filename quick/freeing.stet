@@ -3,6 +3,7 @@
 
 import /heap/errors { Error }
 import /heap/layout { alignment, follows_free_flag, used_flag }
+import /heap/live
 import /heap/plain
 import ./checks { Bounds, Listed, following_header_at, front_of, size_between }
 import ./edits
@@ -17,6 +18,13 @@ pub inline fn free(edit region: [u8], address: Int) fails Error {
 }
 
 pub inline fn attempt(edit region: [u8], address: Int) fails Declined {
+  claim if fails { region == old region }
+  claim fails == (not sealed.put called)
+  claim sealed.checked.calls.size <= 24
+  claim if succeeds {
+    live.is_marked(old region, address) and not live.is_marked(region, address)
+  }
+
   bounds = checks.bounds_of(region)
   block = neighbors.find(region, bounds, address)
   if block.precedes_free() {
@@ -26,64 +34,76 @@ pub inline fn attempt(edit region: [u8], address: Int) fails Declined {
     } else {
       merge_with_after(edit region, bounds, block, after)
     }
-
-    return
-  }
-
-  bounds.check_following(block.tail, block.following, used_flag)
-  if block.follows_free() {
-    merge_with_before(edit region, bounds, block)
   } else {
-    free_alone(edit region, bounds, block)
+    bounds.check_following(block.tail, block.following, used_flag)
+    if block.follows_free() {
+      merge_with_before(edit region, bounds, block)
+    } else {
+      free_alone(edit region, bounds, block)
+    }
+
+    store(edit region, block.tail, following_header_at, block.following ^ follows_free_flag)
   }
 
-  store(edit region, block.tail, following_header_at, block.following ^ follows_free_flag)
+  edits.mark(edit region, block.address, block.live_bits, is_used: false)
 }
 
 inline fn free_alone(edit region: [u8], bounds: Bounds, block: Used) fails Declined {
+  claim if fails { region == old region }
+  claim fails == (not sealed.put called)
+  claim sealed.checked.calls.size <= 4
+
   class = class_of(block.size())
   next = front_of(region, bounds, class)
 
-  edits.flip_live(edit region, block.address)
   edits.write_free(edit region, block.address, block.tail, block.size())
   edits.push_front(edit region, block.address, class, next)
 }
 
 inline fn merge_with_before(edit region: [u8], bounds: Bounds, block: Used) fails Declined {
+  claim if fails { region == old region }
+  claim fails == (not sealed.put called)
+  claim sealed.checked.calls.size <= 12
+
   before = neighbors.before(region, bounds, block)
   size = size_between(before.address, block.tail)
   if not keeps_its_place(before, size) {
-    return relist(edit region, bounds, block, before, before.address, block.tail)
+    return relist(edit region, bounds, before, before.address, block.tail)
   }
 
   // The links are right as they are, unless a forged one shares its word with the header.
   insist(before.next != before.address - alignment)
 
-  edits.flip_live(edit region, block.address)
   edits.write_free(edit region, before.address, block.tail, size)
 }
 
 inline fn merge_with_after(edit region: [u8], bounds: Bounds, block: Used, after: After)
     fails Declined {
+  claim if fails { region == old region }
+  claim fails == (not sealed.put called)
+  claim sealed.checked.calls.size <= 4
+
   size = size_between(block.address, after.tail)
   if not keeps_its_place(after.listed, size) {
-    return relist(edit region, bounds, block, after.listed, block.address, after.tail)
+    return relist(edit region, bounds, after.listed, block.address, after.tail)
   }
 
-  edits.flip_live(edit region, block.address)
   edits.write_free(edit region, block.address, after.tail, size)
   edits.set_front(edit region, block.address, after.listed.class, after.listed.next)
 }
 
 inline fn merge_with_both(edit region: [u8], bounds: Bounds, block: Used, after: After)
     fails Declined {
+  claim if fails { region == old region }
+  claim fails == (not sealed.put called)
+  claim sealed.checked.calls.size <= 12
+
   before = neighbors.before(region, bounds, block)
   later = after.listed.without(before)
   size = size_between(before.address, after.tail)
   class = class_of(size)
   next = later.bypass(before.bypass(front_of(region, bounds, class)))
 
-  edits.flip_live(edit region, block.address)
   edits.unlink(edit region, before)
   edits.unlink(edit region, later)
   edits.write_free(edit region, before.address, after.tail, size)
@@ -95,20 +115,17 @@ inline fn keeps_its_place(neighbor: Listed, size: u32) -> Bool {
   (neighbor.previous == 0) & (not outgrows(size, neighbor.class))
 }
 
-// Makes one free block, from `address` to `tail`, out of the block and one neighbor.
-inline fn relist(
-  edit region: [u8],
-  bounds: Bounds,
-  block: Used,
-  neighbor: Listed,
-  address: u32,
-  tail: u32,
-) fails Declined {
+// Makes one free block, from `address` to `tail`, out of a freed block and one neighbor.
+inline fn relist(edit region: [u8], bounds: Bounds, neighbor: Listed, address: u32, tail: u32)
+    fails Declined {
+  claim if fails { region == old region }
+  claim fails == (not sealed.put called)
+  claim sealed.checked.calls.size <= 4
+
   size = size_between(address, tail)
   class = class_of(size)
   next = neighbor.bypass(front_of(region, bounds, class))
 
-  edits.flip_live(edit region, block.address)
   edits.unlink(edit region, neighbor)
   edits.write_free(edit region, address, tail, size)
   edits.push_front(edit region, address, class, next)

@@ -30,6 +30,23 @@ pub inline fn resize(edit region: [u8], address: Int, size: Int, edit allowance:
 
 pub inline fn attempt(edit region: [u8], address: Int, size: Int, edit allowance: Allowance) -> Size
     fails Declined {
+  claim if fails { region == old region }
+  claim fails == (not sealed.put called)
+  claim sealed.checked.calls.size <= 48
+  claim if succeeds {
+    0 <= size <= region.size - result and result > 0 and result % 16 == 0
+  }
+
+  claim if fails {
+    allowance.steps_left == old allowance.steps_left and not move called
+  }
+
+  claim every move(block: moved) returned _ {
+    moved.size() <= 16 * (old allowance.steps_left - allowance.steps_left)
+  }
+
+  claim allowance.steps_left <= old allowance.steps_left
+
   bounds = checks.bounds_of(region)
   block = neighbors.find(region, bounds, address)
   insist(0 <= size <= bounds.last)
@@ -51,6 +68,10 @@ pub inline fn attempt(edit region: [u8], address: Int, size: Int, edit allowance
 
 inline fn stay(edit region: [u8], bounds: Bounds, block: Used, after: After, needed: u32) -> u32
     fails Declined {
+  claim if fails { region == old region }
+  claim fails == (not sealed.put called)
+  claim sealed.checked.calls.size <= 4
+
   whole = size_between(block.address, after.tail)
   flags = block.header & follows_free_flag
   neighbor = after.listed
@@ -83,12 +104,23 @@ inline fn relocate(
   needed: u32,
   edit allowance: Allowance,
 ) -> u32 fails Declined {
+  claim if fails { region == old region }
+  claim fails == (not sealed.put called)
+  claim sealed.checked.calls.size <= 36
+  claim if fails {
+    allowance.steps_left == old allowance.steps_left and not move called
+  }
+
+  claim every move(block: moved) returned _ {
+    moved.size() <= 16 * (old allowance.steps_left - allowance.steps_left)
+  }
+
   before = if block.follows_free() { neighbors.before(region, bounds, block) } else { absent }
   later = after.listed.without(before)
   start = if block.follows_free() { before.address } else { block.address }
   whole = size_between(start, after.tail)
   if needed <= whole {
-    insist(not checks.is_live(region, start))
+    _ = checks.check_live(region, start, is_used: false)
     cut = plan(region, bounds, whole, needed).without(before).without(later)
     pay_to_move(block, edit allowance)
 
@@ -100,7 +132,8 @@ inline fn relocate(
   }
 
   front = allocating.find(region, bounds, needed)
-  insist(front.size >= needed and not checks.is_live(region, front.address))
+  insist(front.size >= needed)
+  _ = checks.check_live(region, front.address, is_used: false)
   tail = tail_of(front.address, front.size)
   following = checks.check_tail(region, bounds, tail, front.size)
   next = checks.next_link(region, bounds, front.address)
@@ -129,6 +162,8 @@ inline fn relocate(
 }
 
 inline fn plan(region: [u8], bounds: Bounds, whole: u32, needed: u32) -> Cut fails Declined {
+  claim sealed.checked.calls.size <= 4
+
   rest = whole - needed
   if rest < min_block_size { return Cut { kept: whole, rest: 0, class: 0, next: 0 } }
 

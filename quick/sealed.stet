@@ -14,6 +14,8 @@ pub inline fn insist(holds: Bool) fails Declined {
 
 // Reads a word, and checks its seal.
 pub inline fn load(region: [u8], base: u32, offset: i16) -> u32 fails Declined {
+  require 0 <= base + offset <= region.size - word_size
+
   masked = checked(region, base, offset, region.load_le32(Int(base) + offset))
   mask(masked, base, offset)
 }
@@ -21,11 +23,15 @@ pub inline fn load(region: [u8], base: u32, offset: i16) -> u32 fails Declined {
 // Reads a header's flags, and checks its seal. The mask leaves those bits alone, since a word's
 // position is a multiple of 8.
 pub inline fn load_flags(region: [u8], base: u32, offset: i16) -> u32 fails Declined {
+  require 0 <= base + offset <= region.size - word_size
+
   checked(region, base, offset, region.load_le32(Int(base) + offset)) % word_size
 }
 
 // Checks that a word is sealed, and has this value.
 pub inline fn confirm(region: [u8], base: u32, offset: i16, value: u32) fails Declined {
+  require 0 <= base + offset <= region.size - word_size
+
   masked = mask(value, base, offset)
   insist(region.load_le32(Int(base) + offset) == masked)
   _ = checked(region, base, offset, masked)
@@ -33,15 +39,21 @@ pub inline fn confirm(region: [u8], base: u32, offset: i16, value: u32) fails De
 
 // Reads a word whose seal was checked earlier in the same call.
 pub inline fn reload(region: [u8], base: u32, offset: i16) -> u32 {
+  require 0 <= base + offset <= region.size - word_size
+
   mask(region.load_le32(Int(base) + offset), base, offset)
 }
 
 pub inline fn store(edit region: [u8], base: u32, offset: i16, value: u32) {
+  require 0 <= base + offset <= region.size - word_size
+
   put(edit region, base, offset, mask(value, base, offset))
 }
 
 // Flips bits of a word whose seal was checked earlier in the same call.
 pub inline fn flip(edit region: [u8], base: u32, offset: i16, bits: u32) {
+  require 0 <= base + offset <= region.size - word_size
+
   put(edit region, base, offset, region.load_le32(Int(base) + offset) ^ bits)
 }
 

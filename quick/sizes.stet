@@ -37,7 +37,7 @@ pub inline fn class_of(size: u32) -> Class {
   if size < tabled_sizes * alignment { return classes[size / alignment] }
 
   // Shifted this far, a size is 4 more than its quarter.
-  shift = u32(u64(size).leading_zeros() ^ 63) - 2
+  shift = u32(size.bit_width() - 3)
   shift * 4 + 4 + ((size >> shift) & 3)
 }
 
@@ -50,5 +50,7 @@ pub inline fn is_in(size: u32, class: Class) -> Bool {
 }
 
 pub inline fn block_size_for(usable: u32) -> u32 {
+  require usable <= layout.max_region_size - min_block_size
+
   max((usable + (word_size + alignment - 1)) / alignment * alignment, min_block_size)
 }

@@ -94,6 +94,75 @@ test "they agree when links lead both ways to a made-up block" (seed: u32) {
   }
 }
 
+test "they agree on absurd sizes, and on addresses that are nearly right" {
+  var rng = random.new(1), guest = lived_in(edit rng)
+  address = guest.held[0].address
+  number = each(-1, -24, 5968, 5969, (1 << 32) - 1, (1 << 32) + 8, Int.max_value(), Int.min_value())
+  for call in [Call.allocate(number), :resize(address, number), :free(number)] {
+    compare(edit guest.region, call)
+  }
+
+  // The block's own data would pass for a misaligned block, and the header after that.
+  for offset in [0, 32] { write_word(edit guest.region, address + offset, 33) }
+  for stray in [address + 8, address + (1 << 32)] { compare(edit guest.region, :free(stray)) }
+}
+
+test "they agree on a region that's too small, though its record says so" {
+  var region = List.filled(each(8, 100, guestheap.min_region_size - 1), u8(0))
+  write_word(edit region, 0, u32(region.size - 1))
+  compare(edit region, each(Call.allocate(0), :free(1104), :resize(1104, 0)))
+}
+
+// A full heap, but for the second of four blocks, which is free and has this many bytes.
+fn with_one_gap(size: Int) -> (List<u8>, List<Int>) {
+  var guest = Guest(4096)
+  for usable in [24, size - 8, 24] { guest.call(:allocate(usable)) }
+  guest.call(:allocate(gaps_around(guest.whole, guest.held)[0].size))
+  addresses = guest.held.map(block => block.address)
+  guest.call(:free(addresses[1]))
+  (guest.region, addresses)
+}
+
+test "they agree when a free block's words all give it the same impossible size" {
+  (real_size, size) = each((32, 16), (48, 56), (528, 520), (528, 530))
+  (intact, addresses) = with_one_gap(real_size)
+  var region = copy intact
+  gap = addresses[1]
+  for at in [gap - 8, gap + size - 16] { write_word(edit region, at, u32(size)) }
+  write_word(edit region, gap + size - 8, 35)
+  compare(edit region, each(Call.allocate(0), :free(addresses[0]), :resize(addresses[0], 40)))
+}
+
+test "they agree when a footer leads to a misaligned block that's in a list" {
+  (intact, addresses) = with_one_gap(528)
+  var region = copy intact
+  fake = addresses[1] + 40
+  for at in [fake - 8, addresses[2] - 16] { write_word(edit region, at, 488) }
+  for (at, link) in [(addresses[1], fake), (fake, 0), (fake + 8, addresses[1])] {
+    write_word(edit region, at, u32(link))
+  }
+
+  compare(edit region, :free(addresses[2]))
+}
+
+test "they agree when the end mark has a size" {
+  (intact, addresses) = with_one_gap(32)
+  var region = copy intact
+  write_word(edit region, region.size - 8, 17)
+  compare(edit region, :free(addresses[3]))
+}
+
+// The block's size is also its address, so its header passes for a link back to it.
+test "they agree when a header is also the backward link of a made-up block" {
+  (intact, addresses) = with_one_gap(1168)
+  expect addresses[1] == 1168
+
+  var region = copy intact
+  write_word(edit region, 1168, 1152)
+  write_word(edit region, 1152 - 8, 32)
+  compare(edit region, each(Call.allocate(0), :free(addresses[2]), :resize(addresses[2], 40)))
+}
+
 fn is_quick(region: [u8], call: Call) -> Bool {
   var scratch = copy region, allowance = Allowance(10_000)
   {

@@ -4,8 +4,8 @@
 import /heap/allowance { Allowance }
 import /heap/errors { Error }
 import /heap/layout {
-  alignment, bits_per_word, class_bits_start, class_count, follows_free_flag, list_heads_start,
-  min_block_size, used_flag, word_size,
+  alignment, class_bits_start, class_count, follows_free_flag, list_heads_start, min_block_size,
+  used_flag, word_size,
 }
 import /heap/live
 import /heap/plain

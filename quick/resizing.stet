@@ -10,7 +10,7 @@ import ./checks { Bounds, Listed, following_header_at, front_of, header_at, size
 import ./edits
 import ./neighbors { After, Used }
 import ./sealed { Declined, insist, store }
-import ./sizes { Class, block_size_for, class_of, reaches }
+import ./sizes { Class, block_size_for, class_of }
 
 // Stands for a neighbor that isn't free. Its leaving changes no link.
 const absent = Listed { address: 0, class: 0, previous: 0, next: 0 }
@@ -142,10 +142,12 @@ inline fn relocate(
     .without(later)
   allocation =
     plan(region, bounds, front.size, needed).without(before).without(later).without(source)
+
+  // The old place is freed last, so its list may start with the rest of the new one by then.
   class = class_of(whole)
-  var released_before = source.bypass(later.bypass(before.bypass(front_of(region, bounds, class))))
+  var freed_next = source.bypass(later.bypass(before.bypass(front_of(region, bounds, class))))
   if allocation.rest > 0 and allocation.class == class {
-    released_before = front.address + allocation.kept
+    freed_next = front.address + allocation.kept
   }
 
   pay_to_move(block, edit allowance)
@@ -156,7 +158,7 @@ inline fn relocate(
   move(edit region, block, front.address)
   make(edit region, allocation, front.address, 0, tail, following)
   edits.write_free(edit region, start, after.tail, whole)
-  edits.push_front(edit region, start, class, released_before)
+  edits.push_front(edit region, start, class, freed_next)
   set_follows_free(edit region, after.tail, after.following, true)
   front.address
 }

@@ -11,7 +11,7 @@ readme=$package/README.md
 scratch=$(mktemp -d)
 trap 'rm -rf "$scratch"' EXIT
 
-stet new "$scratch/host" tool empty
+stet new "$scratch/host" tool empty > /dev/null
 cd "$scratch/host"
 name=$(sed -n 's|.*`stet add PATH/TO/THIS/FOLDER \([^`]*\)`.*|\1|p' "$readme")
 stet add "$package" "$name"
@@ -21,3 +21,7 @@ sed -n '/^It prints this/,/^[^ ]/s/^    //p' "$readme" | paste -s -d ' ' - > "$s
 stet build
 tmp/main > "$scratch/printed"
 diff "$scratch/shown" "$scratch/printed"
+
+sed "s|^import guestheap|import $name|" "$package/test/every_call.stet" > src/main.stet
+stet build
+tmp/main

@@ -18,6 +18,7 @@
 6. In an undamaged heap, I'm refused memory only if no free stretch is large enough, and all that I
    free can be used again.
 7. When I've overwritten the bookkeeping, the explanation names bytes that I overwrote.
+8. A separate project that adds the package as README.md says can build, and can make every call.
 
 ## Other rules
 - A request for 0 bytes gets a real block, and resizing to 0 shrinks a block without freeing it.

@@ -112,4 +112,6 @@ These hold for any contents of the region, and any size or address:
 - **The quick calls do just what the plain ones do,** with the same answers, steps and bytes. They're
   compared on sound, scribbled and forged heaps. Recorded runs show that neither has changed since before
   the quick ones were written, so a region from then still works.
+- **Another project can use the package.** test/host.sh makes a new one, adds the package as this page
+  says, runs the example above, and makes every call.
 - `Allowance.for_any_call` is always enough, and the largest region works.

@@ -1,14 +1,14 @@
 // Allocates from the block at the front of a list. The plain call takes over if there's no room, if
 // a list has to be searched, or if anything is amiss.
 
-import /heap/allowance { Allowance }
-import /heap/errors { Error }
-import /heap/layout {
+import ../heap/allowance { Allowance }
+import ../heap/errors { Error }
+import ../heap/layout {
   alignment, class_bits_start, class_count, follows_free_flag, list_heads_start, min_block_size,
   used_flag, word_size,
 }
-import /heap/live
-import /heap/plain
+import ../heap/live
+import ../heap/plain
 import ./checks {
   Bounds, Listed, class_bit, class_word, following_header_at, head_word, header_at,
   previous_link_at, tail_of,

@@ -1,10 +1,10 @@
 // What the quick calls read. Each check is at least as strict as the plain one that it stands for.
 
-import /heap/layout {
+import ../heap/layout {
   alignment, bits_per_word, class_bits_start, follows_free_flag, is_region_size, list_heads_start,
   live_bits_start, live_span, min_block_size, used_flag, word_size,
 }
-import /heap/live
+import ../heap/live
 import ./sealed { Declined, confirm, insist, load, load_flags }
 import ./sizes { Class }
 

@@ -1,10 +1,10 @@
 // What the quick calls write. Forged blocks can overlap, so their words are written in the plain
 // calls' order. No block can overlap the tables, so those can be written at any point.
 
-import /heap/layout {
+import ../heap/layout {
   class_bits_start, is_region_size, list_heads_start, live_bits_start, min_block_size, word_size,
 }
-import /heap/live
+import ../heap/live
 import ./checks {
   Listed, class_bit, class_word, footer_at, head_word, header_at, live_bit, live_word, next_link_at,
   previous_link_at,

@@ -1,10 +1,10 @@
 // Frees a block, with straight code for each way that it can merge. The plain call takes over if
 // the address is wrong, or if anything is amiss.
 
-import /heap/errors { Error }
-import /heap/layout { alignment, follows_free_flag, used_flag }
-import /heap/live
-import /heap/plain
+import ../heap/errors { Error }
+import ../heap/layout { alignment, follows_free_flag, used_flag }
+import ../heap/live
+import ../heap/plain
 import ./checks { Bounds, Listed, following_header_at, front_of, size_between }
 import ./edits
 import ./neighbors { After, Used }

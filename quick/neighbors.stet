@@ -1,6 +1,6 @@
 // Finds a block in use, and the free blocks beside it.
 
-import /heap/layout { alignment, follows_free_flag, min_block_size, used_flag }
+import ../heap/layout { alignment, follows_free_flag, min_block_size, used_flag }
 import ./checks { Bounds, Listed, following_header_at, header_at, tail_of, tail_size }
 import ./sealed { Declined, confirm, insist, load }
 

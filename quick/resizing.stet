@@ -1,10 +1,10 @@
 // Resizes a block. The plain call takes over wherever it would for an allocation or a free, and if
 // a move can't be paid for.
 
-import /heap/allowance { Allowance }
-import /heap/errors { Error }
-import /heap/layout { follows_free_flag, min_block_size, used_flag, word_size }
-import /heap/plain { bytes_copied_per_step }
+import ../heap/allowance { Allowance }
+import ../heap/errors { Error }
+import ../heap/layout { follows_free_flag, min_block_size, used_flag, word_size }
+import ../heap/plain { bytes_copied_per_step }
 import ./allocating
 import ./checks { Bounds, Listed, following_header_at, front_of, header_at, size_between, tail_of }
 import ./edits

@@ -2,8 +2,8 @@
 // itself, so a value never waits for its seal. A position is a base and a constant offset, so all
 // the words of a block share one register.
 
-import /heap/layout { word_size }
-import /heap/words
+import ../heap/layout { word_size }
+import ../heap/words
 
 // A quick call gives up with this before it has written anything, and leaves the job to the plain
 // call. It holds nothing, so nothing has to be kept for an explanation.

@@ -1,6 +1,6 @@
 // Sizes and their classes, as in heap/layout.stet, but mostly from tables.
 
-import /heap/layout { alignment, class_count, min_block_size, word_size }
+import ../heap/layout { alignment, class_count, min_block_size, word_size }
 
 pub type Class = u32 where it < class_count
 

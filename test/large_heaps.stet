@@ -3,7 +3,7 @@
 
 import guestheap { Allowance, Error }
 import random
-import /heap/plain
+import ../heap/plain
 
 type Call = allocate(Int) | free(Int) | resize(Int, Int)
 type Answer = done(Int) | refused(Error)

@@ -4,8 +4,8 @@ import guestheap { Allowance, Error }
 import random
 import ./guest { Call, Guest, gaps_around, perform }
 import ./scribbles { all_words, block_words, forge, lived_in }
-import /heap/layout { word_size }
-import /heap/words { write_word }
+import ../heap/layout { word_size }
+import ../heap/words { write_word }
 
 type Outcome = done(Int) | refused(Error)
 

@@ -1,8 +1,8 @@
 // What a student is told about bookkeeping that's well sealed, but wrong.
 
 import guestheap { Allowance, Error }
-import /heap/layout { class_bits_at, list_head_at, live_bits_at }
-import /heap/words { write_word }
+import ../heap/layout { class_bits_at, list_head_at, live_bits_at }
+import ../heap/words { write_word }
 
 // Six blocks of 32 bytes from 1136 on, of which 1168 and 1232 are free. Their list is 1232, 1168.
 fn sample() -> List<u8> {

@@ -4,11 +4,11 @@ import guestheap { Allowance, Error }
 import random { Rng }
 import ./guest { Call, Guest, gaps_around, perform }
 import ./scribbles { all_words, block_words, forge, lived_in }
-import /heap/plain
-import /heap/words { write_word }
-import /quick/allocating
-import /quick/freeing
-import /quick/resizing
+import ../heap/plain
+import ../heap/words { write_word }
+import ../quick/allocating
+import ../quick/freeing
+import ../quick/resizing
 
 type Answer = done(Int) | refused(Error)
 

@@ -2,8 +2,8 @@
 
 import random { Rng }
 import ./guest { Guest, gaps_around }
-import /heap/layout { live_bits_at, word_size }
-import /heap/words { decode, write_word }
+import ../heap/layout { live_bits_at, word_size }
+import ../heap/words { decode, write_word }
 
 pub fn lived_in(edit rng: Rng) -> Guest {
   var guest = Guest(6000)

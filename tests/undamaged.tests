@@ -3,7 +3,7 @@
 import guestheap
 import random
 import ./guest { Call, Guest, gaps_around }
-import /heap/words { read_word }
+import ../heap/words { read_word }
 
 type SpareBytes = Int where 0 <= it <= 8000
 

@@ -65,6 +65,7 @@ pub fn allocate(edit region: [u8], size: Int, edit allowance: Allowance) -> Size
   }
 
   claim terminates
+  claim words_checked() <= 3 * (old allowance.steps_left - allowance.steps_left) + 60
   claim read_word.calls.size <= 3 * (old allowance.steps_left - allowance.steps_left) + 30
   claim sealed.checked.calls.size <= 30
   claim if size <= 488 and old allowance.steps_left > 0 {
@@ -87,6 +88,7 @@ pub fn free(edit region: [u8], address: Int, edit allowance: Allowance) fails Er
   }
 
   claim terminates
+  claim words_checked() <= 3 * (old allowance.steps_left - allowance.steps_left) + 60
   claim read_word.calls.size <= 30
   claim sealed.checked.calls.size <= 30
   claim if old allowance.steps_left > 0 {
@@ -107,7 +109,7 @@ pub fn resize(edit region: [u8], address: Int, size: Int, edit allowance: Allowa
   claim fails == (not write_word called and not sealed.put called)
   claim if succeeds { is_room_for(size, result, region.size) }
   claim terminates
-  claim read_word.calls.size <= 3 * (old allowance.steps_left - allowance.steps_left) + 60
+  claim words_checked() <= 3 * (old allowance.steps_left - allowance.steps_left) + 60
   claim sealed.checked.calls.size <= 50
   claim every resizing.move(block: moved) returned _ {
     moved.size() <= 16 * (old allowance.steps_left - allowance.steps_left)
@@ -127,7 +129,7 @@ pub fn resize(edit region: [u8], address: Int, size: Int, edit allowance: Allowa
 pub fn usable_size(region: [u8], address: Int, edit allowance: Allowance) -> Size fails Error {
   claim if succeeds { is_room_for(result, address, region.size) }
   claim terminates
-  claim read_word.calls.size <= 3
+  claim words_checked() <= 3
   claim never allocates
 
   allowance.charge(1)
@@ -139,7 +141,7 @@ pub fn usable_size(region: [u8], address: Int, edit allowance: Allowance) -> Siz
 // another for each free one, and one for each 512 bytes of the region.
 pub fn check(region: [u8], edit allowance: Allowance) -> Usage fails Error {
   claim terminates
-  claim read_word.calls.size <= 6 * (old allowance.steps_left - allowance.steps_left) + 300
+  claim words_checked() <= 6 * (old allowance.steps_left - allowance.steps_left) + 300
   claim never allocates
 
   allowance.charge(1)
@@ -151,3 +153,7 @@ pub fn check(region: [u8], edit allowance: Allowance) -> Usage fails Error {
 pub spec fn is_room_for(size: Int, address: Int, region_size: Int) -> Bool {
   size >= 0 and address > 0 and address % 16 == 0 and address + size <= region_size
 }
+
+// How many times a call has checked a word. If a quick call gives up, the plain one checks the same
+// words again, and both count.
+spec fn words_checked() -> Int { read_word.calls.size + sealed.checked.calls.size }

@@ -41,9 +41,8 @@ pub inline fn confirm(region: [u8], base: u32, offset: i16, value: u32) fails De
   require 0 <= base + offset <= region.size - word_size
   claim if succeeds { is_sealed_at(region, base + offset) }
 
-  masked = mask(value, base, offset)
+  masked = checked(region, base, offset, mask(value, base, offset))
   insist(region.load_le32(Int(base) + offset) == masked)
-  _ = checked(region, base, offset, masked)
 }
 
 // Reads a word whose seal was checked earlier in the same call.

@@ -11,7 +11,9 @@
 ## Rules that must always hold
 1. Nothing that a student writes in the region, or asks for, crashes the host or makes it reach
    outside the region.
-2. No call runs forever, or does more work than its allowance pays for.
+2. No call runs forever, or does more work than its allowance pays for. Whatever the region holds,
+   allocating, freeing or resizing checks at most 3 words for each step that it's charged, plus 60. A
+   word counts each time that it's checked.
 3. A call that finds damage, or fails for any other reason, has written nothing.
 4. A student who writes only inside their own blocks is never told that the heap is damaged.
 5. In an undamaged heap, my blocks never overlap, and the allocator never changes what I put in them.

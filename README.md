@@ -67,9 +67,10 @@ but can't harm the host.
 The bookkeeping takes about 1 KiB and 1/64 of the region, and 8 bytes for each block. The smallest
 block has 24 usable bytes. The host keeps nothing else.
 
-`allocate`, `free` and `resize` are each written twice. The versions in quick/ have straight code for
-each usual case. If a check fails, or a list has to be searched, they hand over to the ones in
-heap/plain.stet, which cover every case and explain what's wrong. Both leave the same bytes.
+`allocate` and `free` are each written twice. The versions in quick/ have straight code for each usual
+case. If a check fails, or a list has to be searched, they hand over to the ones in heap/plain.stet,
+which cover every case and explain what's wrong. Both leave the same bytes. `resize` has only the plain
+version, since it uses too many words to check them all twice.
 
 ## Speed
 bench/classroom.stet serves 200 programs, which make a million calls each, and bench/main.stet has the
@@ -77,20 +78,20 @@ other loads. These times are from one core of a shared server, and vary by a thi
 
 | Load | Time | With only the plain calls |
 |-|-|-|
-| 200 programs, including their own work | 7 s | 10 s |
+| 200 programs, including their own work | 5 s | 7 s |
 | Allocating, and freeing at once | 22 ns a call | 43 ns |
 | Random frees and allocations among 1,000 blocks | 33 ns a call | 44 ns |
 | The same among 131,072 blocks, in 64 MiB | 100 ns a call | 165 ns |
 | The same among 8 million blocks, in 4 GiB, where cache misses dominate | 380 ns a call | 410 ns |
-| A call that's refused, for lack of room or a second free | 13 ns | 7 ns |
+| An allocation that's refused for lack of room, or a second free | 13 ns | 7 ns |
 | Checking 4 GiB that has 132 million blocks | 3 to 4 s | the same |
 
 ## What's proved
 These hold for any contents of the region, and any size or address:
 - No call panics or reaches outside the region, and nor does printing an error.
 - Every call ends, and its allowance bounds its work. It checks at most 3 words of bookkeeping for each
-  step that it's charged, plus 110, or for `check`, 6 for each step, plus 300. A block that's moved has
-  at most 16 bytes for each step.
+  step that it's charged, plus 60, or for `check`, 6 for each step, plus 300. A word counts each time
+  that it's checked. A block that's moved has at most 16 bytes for each step.
 - Freeing a block, or allocating up to 488 bytes, takes exactly one step.
 - A call that fails, for damage or any other reason, leaves every byte as it was and has written no
   bookkeeping.

@@ -11,7 +11,7 @@ import ./live
 import ./spans { Span }
 import ./words { read_word }
 
-pub const bytes_copied_per_step = 16
+const bytes_copied_per_step = 16
 
 pub fn allocate(edit region: [u8], size: Int, edit allowance: Allowance) -> Size fails Error {
   claim if fails { region == old region }

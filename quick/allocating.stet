@@ -20,7 +20,7 @@ import ./sizes { Class, block_size_for, class_of, exact_classes, reaches }
 const largest_exact_request = layout.exact_class_limit - alignment - word_size
 
 // The block at the front of a list, with its header and its backward link checked.
-pub data Front { address: u32, size: u32, class: Class }
+data Front { address: u32, size: u32, class: Class }
 
 pub inline fn allocate(edit region: [u8], size: Int, edit allowance: Allowance) -> Size
     fails Error {
@@ -63,7 +63,7 @@ pub inline fn attempt(edit region: [u8], size: Int) -> Size fails Declined {
 }
 
 // Finds the block that `lists.find` would.
-pub inline fn find(region: [u8], bounds: Bounds, needed: u32) -> Front fails Declined {
+inline fn find(region: [u8], bounds: Bounds, needed: u32) -> Front fails Declined {
   require bounds.fits(region.size)
   claim sealed.checked.calls.size <= 14
 

@@ -9,7 +9,7 @@ import ./checks {
   Listed, class_bit, class_word, footer_at, head_word, header_at, live_bit, live_word, next_link_at,
   previous_link_at,
 }
-import ./sealed { flip, reload, store }
+import ./sealed { reload, store }
 import ./sizes { Class }
 
 // `bits` is the word of live bits that was checked for this address.
@@ -24,12 +24,6 @@ pub inline fn mark(edit region: [u8], address: u32, bits: u32, is_used: Bool) {
     live_bits_start,
     if is_used { bits | bit } else { bits & ~bit },
   )
-}
-
-pub inline fn flip_live(edit region: [u8], address: u32) {
-  require is_region_size(region.size), address < region.size
-
-  flip(edit region, live_word(address), live_bits_start, u32(1) << live_bit(address))
 }
 
 pub inline fn unlink(edit region: [u8], gone: Listed) {

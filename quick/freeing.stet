@@ -8,7 +8,7 @@ import ../heap/plain
 import ./checks { Bounds, Listed, following_header_at, front_of, size_between }
 import ./edits
 import ./neighbors { After, Used }
-import ./sealed { Declined, flip, insist, store }
+import ./sealed { Declined, insist, store }
 import ./sizes { class_of, outgrows }
 
 pub inline fn free(edit region: [u8], address: Int) fails Error {

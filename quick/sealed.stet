@@ -58,13 +58,6 @@ pub inline fn store(edit region: [u8], base: u32, offset: i16, value: u32) {
   put(edit region, base, offset, mask(value, base, offset))
 }
 
-// Flips bits of a word whose seal was checked earlier in the same call.
-pub inline fn flip(edit region: [u8], base: u32, offset: i16, bits: u32) {
-  require 0 <= base + offset <= region.size - word_size
-
-  put(edit region, base, offset, region.load_le32(Int(base) + offset) ^ bits)
-}
-
 // Every word that's checked goes through this, and every word that's written goes through `put`.
 inline fn checked(region: [u8], base: u32, offset: i16, masked: u32) -> u32 fails Declined {
   insist(region.load_le32(Int(base) + (Int(offset) + 4)) == seal(masked, base, offset))

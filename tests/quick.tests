@@ -1,4 +1,5 @@
-// The quick calls give the plain ones' answers, take their steps and leave their bytes.
+// The quick calls give the plain ones' answers, take their steps and leave their bytes. Resizing
+// has no quick call, but is mixed in for the heaps that it leaves.
 
 import guestheap { Allowance, Error }
 import random { Rng }
@@ -8,7 +9,6 @@ import ../heap/plain
 import ../heap/words { write_word }
 import ../quick/allocating
 import ../quick/freeing
-import ../quick/resizing
 
 type Answer = done(Int) | refused(Error)
 
@@ -163,29 +163,29 @@ test "they agree when a header is also the backward link of a made-up block" {
   compare(edit region, each(Call.allocate(0), :free(addresses[2]), :resize(addresses[2], 40)))
 }
 
-fn is_quick(region: [u8], call: Call) -> Bool {
-  var scratch = copy region, allowance = Allowance(10_000)
+fn is_declined(region: [u8], call: Call) -> Bool {
+  var scratch = copy region
   {
     match call {
       :allocate(size) => _ = allocating.attempt(edit scratch, size)
       :free(address) => freeing.attempt(edit scratch, address)
-      :resize(address, size) => _ = resizing.attempt(edit scratch, address, size, edit allowance)
+      :resize(_, _) => {}
     }
 
-    true
-  } catch _ {
     false
+  } catch _ {
+    true
   }
 }
 
 // The tests above would pass if the quick calls declined everything.
-test "a well-behaved guest with room to spare never needs the plain calls" {
+test "a well-behaved guest with room to spare never needs the plain allocate or free" {
   var guest = Guest(each(60_000, 60_009)), rng = random.new(guest.region.size)
   for _ in 0..400 {
     call = guest.random_call(edit rng, 1000)
     is_stray = call is :free(address) | :resize(address, _)
       and not guest.held.any(block => block.address == address)
-    expect is_quick(guest.region, call) or is_stray
+    expect not is_declined(guest.region, call) or is_stray
     guest.call(call)
   }
 }

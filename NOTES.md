@@ -1,12 +1,7 @@
 # Notes
 
 ## Open questions
-- **What counts as damage?** Taken to be a change to the allocator's own bytes. A wrong address, a
-  second free, a full heap and a spent allowance each have their own error, and aren't damage.
-- **Must every call find all damage?** It couldn't and still be quick. A call checks the bookkeeping
-  that it uses, and `check` looks at all of it.
-- **Must a deliberate forgery be caught?** A student can read the region, so no secret could be kept
-  there. Forged bookkeeping that is consistent is believed. Rules 1 to 3 hold all the same.
+There are none.
 
 ## Rules that must always hold
 1. Nothing that a student writes in the region, or asks for, crashes the host or makes it reach
@@ -23,6 +18,11 @@
 8. A separate project that adds the package as README.md says can build, and can make every call.
 
 ## Other rules
+- Damage is a change to the allocator's own bytes. A wrong address, a second free, a full heap and a
+  spent allowance each have their own error, and aren't damage.
+- A call checks only the bookkeeping that it uses, and `check` looks at all of it.
+- Forged bookkeeping that is consistent is believed. Rules 1 to 3 hold all the same.
+- Freeing a block merges it with its free neighbors at once. Merges aren't put off for speed.
 - A request for 0 bytes gets a real block, and resizing to 0 shrinks a block without freeing it.
 - A block may have up to 40 more usable bytes than were asked for. Writing to them isn't damage, and
   nor is writing to the middle of a free block.

@@ -25,6 +25,8 @@ It prints this, as one line:
     the heap is damaged: bytes 2120 to 2127 (a block's header) were overwritten, and now hold
     41 41 41 41 c1 3a f5 87. Look for a write past the end of a block, or just before its start
 
+Adding the package takes about half a minute the first time, while stet proves that it can't panic.
+
 demo/main.stet is a fuller host, which serves four students' programs. Build it with
 `stet build demo/main.stet -o tmp/demo`, and run `tmp/demo`.
 

@@ -52,7 +52,7 @@ fn check_blocks(region: [u8], edit allowance: Allowance) -> (Usage, [Int; class_
     var seen: u32 = 0
     while block.size() > 0 and block.address < start + live_span {
       invariant is_on_course(region, block, usage, free_counts)
-      invariant read_word.calls.size <= 6 * (old allowance.steps_left - allowance.steps_left) + 1
+      invariant read_word.calls.size <= 6 * (old allowance.steps_left - allowance.steps_left)
       decreases allowance.steps_left
 
       allowance.charge(1)

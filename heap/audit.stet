@@ -46,6 +46,8 @@ fn check_blocks(region: [u8], edit allowance: Allowance) -> (Usage, [Int; class_
 
   for start in 0..region.size by live_span {
     invariant is_on_course(region, block, usage, free_counts)
+
+    // The steps so far have paid for every word but the first header.
     invariant read_word.calls.size <= 6 * (old allowance.steps_left - allowance.steps_left) + 1
 
     allowance.charge(1)

@@ -8,6 +8,7 @@ pub module
 
 must not panic
 
+import cost
 import ./heap/allowance as work
 import ./heap/audit
 import ./heap/blocks { Block }
@@ -37,6 +38,7 @@ pub fn format(edit region: [u8]) fails Error {
   claim if fails { region == old region }
   claim fails == (not write_word called)
   claim terminates
+  claim cost.steps() <= region.size / 512 + 130
   claim never allocates
 
   if not is_region_size(region.size) { fail :bad_region_size(region.size) }
@@ -64,6 +66,7 @@ pub fn allocate(edit region: [u8], size: Int, edit allowance: Allowance) -> Size
   }
 
   claim terminates
+  claim cost.steps() <= (old allowance.steps_left - allowance.steps_left) + 8
   claim words_checked() <= 3 * (old allowance.steps_left - allowance.steps_left) + 60
   claim read_word.calls.size <= 3 * (old allowance.steps_left - allowance.steps_left) + 30
   claim sealed.checked.calls.size <= 30
@@ -87,6 +90,7 @@ pub fn free(edit region: [u8], address: Int, edit allowance: Allowance) fails Er
   }
 
   claim terminates
+  claim cost.steps() <= 0
   claim words_checked() <= 3 * (old allowance.steps_left - allowance.steps_left) + 60
   claim read_word.calls.size <= 30
   claim sealed.checked.calls.size <= 30
@@ -108,6 +112,7 @@ pub fn resize(edit region: [u8], address: Int, size: Int, edit allowance: Allowa
   claim fails == (not write_word called and not sealed.put called)
   claim if succeeds { is_room_for(size, result, region.size) }
   claim terminates
+  claim cost.steps() <= (old allowance.steps_left - allowance.steps_left) + 8
   claim words_checked() <= 3 * (old allowance.steps_left - allowance.steps_left) + 60
   claim every plain.move(block: moved) returned _ {
     moved.size() <= 16 * (old allowance.steps_left - allowance.steps_left)
@@ -124,6 +129,7 @@ pub fn resize(edit region: [u8], address: Int, size: Int, edit allowance: Allowa
 pub fn usable_size(region: [u8], address: Int, edit allowance: Allowance) -> Size fails Error {
   claim if succeeds { is_room_for(result, address, region.size) }
   claim terminates
+  claim cost.steps() <= 0
   claim words_checked() <= 3
   claim never allocates
 
@@ -136,6 +142,7 @@ pub fn usable_size(region: [u8], address: Int, edit allowance: Allowance) -> Siz
 // another for each free one, and one for each 512 bytes of the region.
 pub fn check(region: [u8], edit allowance: Allowance) -> Usage fails Error {
   claim terminates
+  claim cost.steps() <= (old allowance.steps_left - allowance.steps_left) + 200
   claim words_checked() <= 6 * (old allowance.steps_left - allowance.steps_left) + 300
   claim never allocates
 

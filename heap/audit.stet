@@ -1,5 +1,6 @@
 // Checks all of a heap's bookkeeping, where other calls check only what they use.
 
+import cost
 import ./allowance { Allowance }
 import ./blocks { Block, read_block, read_following }
 import ./errors { Error, impossible }
@@ -21,6 +22,7 @@ pub data Usage {
 pub fn run(region: [u8], edit allowance: Allowance) -> Usage fails Error {
   require is_region_size(region.size)
   claim read_word.calls.size <= 6 * (old allowance.steps_left - allowance.steps_left) + 260
+  claim cost.steps() <= (old allowance.steps_left - allowance.steps_left) + 195
 
   (usage, free_counts) = check_blocks(region, edit allowance)
   for class in 0..class_count {
@@ -39,6 +41,7 @@ fn check_blocks(region: [u8], edit allowance: Allowance) -> (Usage, [Int; class_
     fails Error {
   require is_region_size(region.size)
   claim read_word.calls.size <= 6 * (old allowance.steps_left - allowance.steps_left) + 1
+  claim cost.steps() <= (old allowance.steps_left - allowance.steps_left) + 66
 
   var usage = Usage {}, free_counts = [0; class_count]
   var block = read_block(region, first_block(region.size))
@@ -89,6 +92,8 @@ spec fn is_on_course(region: [u8], block: Block, usage: Usage, free_counts: [Int
 fn check_list(region: [u8], class: Class, expected: Int, edit allowance: Allowance) fails Error {
   require is_region_size(region.size)
   claim read_word.calls.size <= 6 * (old allowance.steps_left - allowance.steps_left) + 2
+  claim cost.steps()
+    <= (old allowance.steps_left - allowance.steps_left) + if fails { 1 } else { 0 }
 
   head = lists.read_head(region, class)
   var link = head, from: u32 = 0, count = 0

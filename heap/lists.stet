@@ -2,6 +2,7 @@
 // list has any blocks. A link is a block's address, or 0 for none. It's only believed if the block
 // that it leads to is free and links back.
 
+import cost
 import ./allowance { Allowance }
 import ./blocks { Block, read_block }
 import ./errors { Error, Word, contradiction, impossible }
@@ -54,6 +55,7 @@ pub inline fn find(region: [u8], size: u32, edit allowance: Allowance) -> Listed
   }
 
   claim read_word.calls.size <= 3 * (old allowance.steps_left - allowance.steps_left) + 20
+  claim cost.steps() <= (old allowance.steps_left - allowance.steps_left) + 9
 
   class = try lowest_with_blocks(region, class_of(size))
   first = follow(region, read_head(region, class), 0, class)
@@ -70,6 +72,7 @@ fn find_beyond(region: [u8], first: Listed, size: u32, edit allowance: Allowance
   }
 
   claim read_word.calls.size <= 3 * (old allowance.steps_left - allowance.steps_left) + 10
+  claim cost.steps() <= (old allowance.steps_left - allowance.steps_left) + 5
 
   if lowest_with_blocks(region, first.class + 1) is some(higher) {
     larger = follow(region, read_head(region, higher), 0, higher)
@@ -93,6 +96,7 @@ inline fn lowest_with_blocks(region: [u8], lowest: Int) -> Class? fails Error {
   require lowest >= 0
   claim if succeeds and result is some(found) { found >= lowest }
   claim read_word.calls.size <= 4
+  claim cost.steps() <= 4
 
   var class = lowest
   while class < class_count {

@@ -4,6 +4,7 @@
 
 import ./errors { Error, Role, Word }
 import ./layout { Offset, word_size }
+import ../model/memory { is_place, word_at, written }
 
 // This has to be odd, so that no two values have the same seal.
 const seal_factor: u32 = 0x9e37_79b1
@@ -24,6 +25,8 @@ pub inline fn decode(stored: u64, at: Int) -> u32 { u32.wrap(stored) ^ u32.wrap(
 
 pub inline fn read_word(region: [u8], at: Int, role: Role) -> Word fails Error {
   require 0 <= at <= region.size - word_size
+  claim if is_place(region, at) { succeeds == (word_at(region, at) >= 0) }
+  claim if succeeds and is_place(region, at) { result.value == word_at(region, at) }
 
   stored = region.load_le64(at)
   if not is_sealed(stored, at) {
@@ -36,6 +39,7 @@ pub inline fn read_word(region: [u8], at: Int, role: Role) -> Word fails Error {
 pub inline fn write_word(edit region: [u8], at: Int, value: u32) {
   require 0 <= at <= region.size - word_size
   claim decode(region.load_le64(at), at) == value
+  claim if is_place(region, at) { region == written(old region, at, value) }
 
   region.store_le64(at, encode(value, at))
 }
@@ -52,6 +56,14 @@ pub inline fn write_bit(edit region: [u8], at: Int, bit: u32, is_set: Bool) {
 
 pub proof fn a_word_reads_back(value: u32, at: Offset) {
   claim is_sealed(encode(value, at), at) and decode(encode(value, at), at) == value
+}
+
+pub proof fn a_value_has_one_encoding(one: u64, other: u64, at: Offset) {
+  require is_sealed(one, at), is_sealed(other, at), decode(one, at) == decode(other, at)
+  claim one == other
+
+  prove u32.wrap(one) == u32.wrap(other)
+  prove one >> 32 == other >> 32
 }
 
 pub proof fn a_change_to_one_half_is_noticed(before: u64, after: u64, at: Offset) {

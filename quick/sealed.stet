@@ -4,6 +4,7 @@
 
 import ../heap/layout { word_size }
 import ../heap/words
+import ../model/memory { is_place, word_at, written }
 
 // A quick call gives up with this before it has written anything, and leaves the job to the plain
 // call. It holds nothing, so nothing has to be kept for an explanation.
@@ -22,6 +23,7 @@ spec fn is_sealed_at(region: [u8], at: Int) -> Bool {
 pub inline fn load(region: [u8], base: u32, offset: i16) -> u32 fails Declined {
   require 0 <= base + offset <= region.size - word_size
   claim if succeeds { is_sealed_at(region, base + offset) }
+  claim if succeeds and is_place(region, base + offset) { result == word_at(region, base + offset) }
 
   masked = checked(region, base, offset, region.load_le32(Int(base) + offset))
   mask(masked, base, offset)
@@ -32,6 +34,9 @@ pub inline fn load(region: [u8], base: u32, offset: i16) -> u32 fails Declined {
 pub inline fn load_flags(region: [u8], base: u32, offset: i16) -> u32 fails Declined {
   require 0 <= base + offset <= region.size - word_size
   claim if succeeds { is_sealed_at(region, base + offset) }
+  claim if succeeds and is_place(region, base + offset) {
+    word_at(region, base + offset) >= 0 and result == word_at(region, base + offset) % 8
+  }
 
   checked(region, base, offset, region.load_le32(Int(base) + offset)) % word_size
 }
@@ -40,6 +45,7 @@ pub inline fn load_flags(region: [u8], base: u32, offset: i16) -> u32 fails Decl
 pub inline fn confirm(region: [u8], base: u32, offset: i16, value: u32) fails Declined {
   require 0 <= base + offset <= region.size - word_size
   claim if succeeds { is_sealed_at(region, base + offset) }
+  claim if succeeds and is_place(region, base + offset) { value == word_at(region, base + offset) }
 
   masked = checked(region, base, offset, mask(value, base, offset))
   insist(region.load_le32(Int(base) + offset) == masked)
@@ -48,12 +54,14 @@ pub inline fn confirm(region: [u8], base: u32, offset: i16, value: u32) fails De
 // Reads a word whose seal was checked earlier in the same call.
 pub inline fn reload(region: [u8], base: u32, offset: i16) -> u32 {
   require 0 <= base + offset <= region.size - word_size
+  claim if word_at(region, base + offset) >= 0 { result == word_at(region, base + offset) }
 
   mask(region.load_le32(Int(base) + offset), base, offset)
 }
 
 pub inline fn store(edit region: [u8], base: u32, offset: i16, value: u32) {
   require 0 <= base + offset <= region.size - word_size
+  claim if is_place(region, base + offset) { region == written(old region, base + offset, value) }
 
   put(edit region, base, offset, mask(value, base, offset))
 }

@@ -1,0 +1,126 @@
+// The region as proofs see it: a row of words, each of which has a value or is broken. This is the
+// only part of the model that knows about bytes, masks and seals.
+
+import ../heap/layout { max_region_size }
+import ../heap/words { decode, encode, is_sealed }
+
+// Whether a word could start here.
+pub inline spec fn is_place(region: [u8], at: Int) -> Bool {
+  0 <= at <= region.size - 8 and at % 8 == 0 and region.size <= max_region_size
+}
+
+// The value of a word, or -1 if its seal is broken.
+pub spec fn word_at(region: [u8], at: Int) -> Int {
+  opaque
+
+  claim -1 <= result < 1 << 32
+  claim if result >= 0 { is_place(region, at) }
+
+  if not is_place(region, at) { return -1 }
+  stored = region.load_le64(at)
+  if is_sealed(stored, at) { Int(decode(stored, at)) } else { -1 }
+}
+
+// The region once a word has been written.
+pub spec fn written(region: [u8], at: Int, value: Int) -> [u8] {
+  opaque
+
+  claim result.size == region.size
+
+  if not (is_place(region, at) and 0 <= value < 1 << 32) { return region }
+  var bytes = copy region
+  bytes.store_le64(at, encode(u32(value), at))
+  bytes
+}
+
+pub proof fn a_write_changes_eight_bytes(region: [u8], at: Int, value: Int) {
+  claim every index in 0..region.size {
+    at <= index < at + 8 or written(region, at, value)[index] == region[index]
+  }
+
+  unfold written(region, at, value)
+}
+
+pub proof fn same_bytes_are_one_word(one: [u8], other: [u8], at: Int) {
+  require one.size == other.size
+  require if is_place(one, at) {
+    every index in at..at + 8 { one[index] == other[index] }
+  }
+
+  claim word_at(one, at) == word_at(other, at)
+
+  if is_place(one, at) { prove one.load_le64(at) == other.load_le64(at) }
+  unfold word_at(one, at)
+  unfold word_at(other, at)
+}
+
+pub proof fn a_write_changes_one_word(region: [u8], at: Int, value: Int, other: Int) {
+  about word_at(written(region, at, value), other)
+  claim word_at(written(region, at, value), other)
+    == if other == at and is_place(region, at) and 0 <= value < 1 << 32 {
+      value
+    } else {
+      word_at(region, other)
+    }
+
+  after = written(region, at, value)
+  if not (is_place(region, at) and 0 <= value < 1 << 32) {
+    unfold written(region, at, value)
+  } else if other == at {
+    prove after.load_le64(at) == encode(u32(value), at) by { unfold written(region, at, value) }
+    words.a_word_reads_back(u32(value), at)
+    unfold word_at(after, at)
+  } else {
+    a_write_changes_eight_bytes(region, at, value)
+    same_bytes_are_one_word(region, after, other)
+  }
+}
+
+pub proof fn a_value_has_one_spelling(one: [u8], other: [u8], at: Int) {
+  require word_at(one, at) == word_at(other, at), word_at(one, at) >= 0
+  claim every index in at..at + 8 { one[index] == other[index] }
+
+  prove one.load_le64(at) == other.load_le64(at) by {
+    unfold word_at(one, at)
+    unfold word_at(other, at)
+    words.a_value_has_one_encoding(one.load_le64(at), other.load_le64(at), at)
+  }
+}
+
+// Whether nothing but whole, sealed words have been written.
+pub spec fn is_rewrite(before: [u8], after: [u8]) -> Bool {
+  opaque
+
+  after.size == before.size and every index in 0..before.size {
+    after[index] == before[index] or word_at(after, index / 8 * 8) >= 0
+  }
+}
+
+pub proof fn a_write_is_a_rewrite(before: [u8], region: [u8], at: Int, value: Int) {
+  about is_rewrite(before, written(region, at, value))
+  claim if region == before or is_rewrite(before, region) {
+    is_rewrite(before, written(region, at, value))
+  }
+
+  if is_place(region, at) and 0 <= value < 1 << 32 {
+    a_write_changes_eight_bytes(region, at, value)
+  } else {
+    unfold written(region, at, value)
+  }
+
+  unfold is_rewrite(before, region)
+  unfold is_rewrite(before, written(region, at, value))
+}
+
+// So two sequences of writes can be compared word by word.
+pub proof fn same_words_are_one_region(before: [u8], one: [u8], other: [u8]) {
+  require is_rewrite(before, one), is_rewrite(before, other)
+  require every at in 0..before.size { word_at(one, at) == word_at(other, at) }
+  claim one == other
+
+  unfold is_rewrite(before, one)
+  unfold is_rewrite(before, other)
+  prove every index in 0..before.size { one[index] == other[index] } by {
+    if word_at(one, index / 8 * 8) >= 0 { a_value_has_one_spelling(one, other, index / 8 * 8) }
+  }
+}

@@ -1,5 +1,7 @@
 // Headers and footers, which tie each block to the ones beside it in memory.
 
+import ../model/fields { end_of, footer_before, header_of, says_follows_free, says_used, size_in }
+import ../model/passes { has_header, is_boundary, meets_following, meets_preceding }
 import ./errors { Error, Role, Word, contradiction, impossible }
 import ./layout {
   Offset, alignment, first_block, follows_free_flag, heap_end, is_block_address, is_region_size,
@@ -15,11 +17,23 @@ pub inline fn Block.new(address: Offset, size: u32, is_used: Bool, follows_free:
   Block { address, bits: size | flags }
 }
 
-pub inline fn Block.size(self) -> u32 { @bits & ~(used_flag | follows_free_flag) }
+pub inline fn Block.size(self) -> u32 {
+  claim result == size_in(@bits)
 
-pub inline fn Block.is_used(self) -> Bool { (@bits & used_flag) != 0 }
+  @bits & ~(used_flag | follows_free_flag)
+}
 
-pub inline fn Block.follows_free(self) -> Bool { (@bits & follows_free_flag) != 0 }
+pub inline fn Block.is_used(self) -> Bool {
+  claim result == says_used(@bits)
+
+  (@bits & used_flag) != 0
+}
+
+pub inline fn Block.follows_free(self) -> Bool {
+  claim result == says_follows_free(@bits)
+
+  (@bits & follows_free_flag) != 0
+}
 
 pub inline fn Block.end(self) -> Int { @address + @size() }
 
@@ -30,6 +44,11 @@ pub fn Block.fits(self, region_size: Offset) -> Bool {
   is_block_address(region_size, @address)
     and @size() % alignment == 0
     and min_block_size <= @size() <= region_size - @address
+}
+
+// Whether this is what the region has at the block's address.
+pub spec fn Block.is_in(self, region: [u8]) -> Bool {
+  @address % alignment == 0 and @bits == header_of(region, @address)
 }
 
 pub inline fn Block.header(self) -> Word {
@@ -43,6 +62,10 @@ pub inline fn Block.header(self) -> Word {
 // another, since the two would have been merged.
 pub inline fn read_block(region: [u8], address: Offset) -> Block fails Error {
   require is_region_size(region.size), word_size <= address <= region.size
+  claim if address % alignment == 0 { succeeds == has_header(region, address) }
+  claim if succeeds and address % alignment == 0 {
+    result.address == address and result.is_in(region)
+  }
 
   header = read_word(region, address - word_size, :header)
   block = Block { address, bits: header.value }
@@ -54,8 +77,13 @@ pub inline fn read_block(region: [u8], address: Offset) -> Block fails Error {
 }
 
 inline fn read_end_mark(region: [u8]) -> Block fails Error {
+  require is_region_size(region.size)
+  claim succeeds == is_boundary(region, end_of(region.size))
+
   address = heap_end(region.size)
   mark = read_word(region, address - word_size, :end_mark)
+  prove ((mark.value & ~follows_free_flag) == used_flag)
+    == (mark.value == 1 or mark.value == 3) by bits
   if (mark.value & ~follows_free_flag) != used_flag { fail impossible(mark) }
   Block { address, bits: mark.value }
 }
@@ -67,6 +95,9 @@ pub inline fn read_following(region: [u8], block: Block) -> Block fails Error {
   claim if succeeds {
     result.fits(region.size) or (result.size() == 0 and result.is_used())
   }
+
+  claim if block.is_in(region) { succeeds == meets_following(region, block.address) }
+  claim if succeeds { result.is_in(region) }
 
   end = block.end()
   if not block.is_used() {
@@ -91,6 +122,10 @@ pub inline fn read_following(region: [u8], block: Block) -> Block fails Error {
 pub inline fn read_preceding(region: [u8], block: Block) -> Block fails Error {
   require is_region_size(region.size), block.fits(region.size)
   claim if succeeds { result.fits(region.size) and result.end() == block.address }
+  claim succeeds == meets_preceding(region, block.address)
+  claim if succeeds {
+    result.is_in(region) and result.bits == footer_before(region, block.address)
+  }
 
   if block.address == first_block(region.size) { fail impossible(block.header()) }
 

@@ -3,6 +3,10 @@
 // that it leads to is free and links back.
 
 import cost
+import ../model/fields { class_for, head_of, is_stocked, next_of, previous_of, size_in }
+import ../model/passes {
+  can_enter, can_follow, has_head, links_backward, links_forward, lowest_class,
+}
 import ./allowance { Allowance }
 import ./blocks { Block, read_block }
 import ./errors { Error, Word, contradiction, impossible }
@@ -37,6 +41,13 @@ pub fn Entry.fits(self, region_size: Offset) -> Bool {
 }
 
 fn link_fits(link: u32, region_size: Offset) -> Bool { link <= region_size - min_block_size }
+
+// Whether this is what the region says of the block.
+pub spec fn Listed.is_in(self, region: [u8]) -> Bool {
+  @block.is_in(region)
+    and @class == class_for(size_in(@block.bits))
+    and @previous == previous_of(region, @block.address)
+}
 
 pub fn clear(edit region: [u8]) {
   require is_region_size(region.size)
@@ -93,16 +104,24 @@ fn find_beyond(region: [u8], first: Listed, size: u32, edit allowance: Allowance
 
 // Returns the first class, from `lowest` on, whose bit says that it has blocks.
 inline fn lowest_with_blocks(region: [u8], lowest: Int) -> Class? fails Error {
-  require lowest >= 0
+  require is_region_size(region.size), lowest >= 0
   claim if succeeds and result is some(found) { found >= lowest }
   claim read_word.calls.size <= 4
   claim cost.steps() <= 4
+  claim succeeds
+    == (lowest_class(region, lowest) == class_count
+      or is_stocked(region, lowest_class(region, lowest)))
+  claim if succeeds {
+    (if result is some(found) { Int(found) } else { class_count }) == lowest_class(region, lowest)
+  }
 
   var class = lowest
   while class < class_count {
     invariant class >= lowest and read_word.calls.size <= min(class / bits_per_word, 4)
+    invariant lowest_class(region, class) == lowest_class(region, lowest)
     decreases 4 - class / bits_per_word
 
+    proof passes.a_word_is_searched(region, class)
     bits = read_word(region, class_bits_at(class), :class_bits).value >> (class % bits_per_word)
     if bits != 0 { return class + bits.trailing_zeros() }
     class = (class / bits_per_word + 1) * bits_per_word
@@ -119,6 +138,9 @@ pub inline fn follow(region: [u8], link: Word, from: u32, class: Class) -> Liste
     result.fits(region.size) and class_of(result.block.size()) == class
   }
 
+  claim succeeds == can_follow(region, link.value, from, class)
+  claim if succeeds { result.block.address == link.value and result.is_in(region) }
+
   if not is_block_address(region.size, link.value) { fail impossible(link) }
 
   block = read_block(region, link.value)
@@ -130,6 +152,8 @@ pub inline fn follow(region: [u8], link: Word, from: u32, class: Class) -> Liste
 // Checks that a free block which was found by its address is in its list.
 pub inline fn locate(region: [u8], block: Block) -> Listed fails Error {
   require is_region_size(region.size), block.fits(region.size)
+  claim succeeds == links_backward(region, block.address, class_for(block.size()))
+  claim if succeeds and block.is_in(region) { result.block == block and result.is_in(region) }
 
   class = class_of(block.size())
   previous = read_word(region, previous_link_at(block.address), :previous_link)
@@ -150,6 +174,9 @@ pub inline fn plan_removal(region: [u8], listed: Listed) -> Removal fails Error 
   claim if succeeds {
     result.fits(region.size) and result.address == listed.block.address
   }
+
+  claim succeeds
+    == links_forward(region, next_of(region, listed.block.address), listed.block.address)
 
   address = listed.block.address
   next = read_next_link(region, address)
@@ -184,6 +211,7 @@ pub inline fn remove(edit region: [u8], gone: Removal) {
 
 pub inline fn plan_entry(region: [u8], address: Offset, size: u32) -> Entry fails Error {
   require is_region_size(region.size)
+  claim succeeds == can_enter(region, class_for(size))
 
   class = class_of(size)
   head = read_head(region, class)
@@ -219,6 +247,8 @@ pub inline fn insert(edit region: [u8], entry: Entry) {
 // Reads the start of a list, and checks it against the list's bit.
 pub inline fn read_head(region: [u8], class: Class) -> Word fails Error {
   require is_region_size(region.size)
+  claim succeeds == has_head(region, class)
+  claim if succeeds { result.value == head_of(region, class) }
 
   bits = read_word(region, class_bits_at(class), :class_bits)
   head = read_word(region, list_head_at(class), :list_head)

@@ -1,6 +1,7 @@
 // Allocating, freeing and resizing, written plainly. Each handles every case, and explains any
 // damage that it finds. The caller has paid for the first step.
 
+import ../model/passes { is_formatted }
 import ./allowance { Allowance }
 import ./blocks { Block }
 import ./cuts { Cut }
@@ -92,6 +93,8 @@ pub fn resize(edit region: [u8], address: Int, size: Int, edit allowance: Allowa
 
 // Checks that this is the region that was formatted.
 pub inline fn check_region(region: [u8]) fails Error {
+  claim succeeds == is_formatted(region)
+
   if not is_region_size(region.size) { fail :bad_region_size(region.size) }
   formatted_size = Int(read_word(region, size_record_at, :region_size).value) + 1
   if formatted_size != region.size { fail :region_resized(formatted_size) }

@@ -1,5 +1,6 @@
 // A block that's about to be freed or resized, merged with the free blocks beside it.
 
+import ../model/passes { can_merge_down, can_merge_up }
 import ./blocks { Block, read_following, read_preceding }
 import ./errors { Error }
 import ./layout { Offset, is_region_size }
@@ -28,6 +29,7 @@ fn Span.removals_fit(self, region_size: Offset) -> Bool {
 // The block, and the one after it if that's free.
 pub inline fn from(region: [u8], block: Block) -> Span fails Error {
   require is_region_size(region.size), block.fits(region.size)
+  claim if block.is_in(region) { succeeds == can_merge_up(region, block.address) }
 
   next = read_following(region, block)
   if next.is_used() {
@@ -41,6 +43,7 @@ pub inline fn from(region: [u8], block: Block) -> Span fails Error {
 // Adds the block before the span, if that's free.
 pub inline fn Span.widened(self, region: [u8]) -> Span fails Error {
   require is_region_size(region.size), @first.fits(region.size)
+  claim if @first.is_in(region) { succeeds == can_merge_down(region, @first.address) }
 
   if not @first.follows_free() { return self }
 

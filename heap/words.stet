@@ -2,9 +2,9 @@
 // own position, and then a seal that's worked out from both. The seal lets an explanation blame the
 // very word that was overwritten. It's no secret, so a value that passes is still suspect.
 
+import ../model/memory { is_place, word_at, written }
 import ./errors { Error, Role, Word }
 import ./layout { Offset, word_size }
-import ../model/memory { is_place, word_at, written }
 
 // This has to be odd, so that no two values have the same seal.
 const seal_factor: u32 = 0x9e37_79b1

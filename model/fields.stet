@@ -1,0 +1,75 @@
+// Names for what a region's words say, whether or not that's true. Each is -1 if its word is
+// broken. The offsets are written out, so a change to heap/layout.stet's map has to be made here
+// too.
+
+import ../heap/layout { class_of }
+import ./bits { is_bit_set }
+import ./memory { word_at }
+
+// The address of the first block. The tables, and then its header, come before it.
+pub spec fn start_of(region_size: Int) -> Int {
+  (1064 + (region_size + 511) / 512 * 8 + 8 + 15) / 16 * 16
+}
+
+// The address of the end mark.
+pub spec fn end_of(region_size: Int) -> Int { region_size / 16 * 16 }
+
+pub spec fn is_address(region_size: Int, address: Int) -> Bool {
+  start_of(region_size) <= address <= region_size - 32 and address % 16 == 0
+}
+
+pub spec fn class_for(size: Int) -> Int {
+  opaque
+
+  claim 0 <= result < 128
+
+  if 0 <= size < 1 << 32 { class_of(u32(size)) } else { 0 }
+}
+
+// The size of the block that a request needs.
+pub spec fn needed_for(size: Int) -> Int { max((size + 8 + 15) / 16 * 16, 32) }
+
+pub inline spec fn header_of(region: [u8], address: Int) -> Int { word_at(region, address - 8) }
+
+pub inline spec fn size_in(header: Int) -> Int { header / 4 * 4 }
+
+pub inline spec fn says_used(header: Int) -> Bool { header % 2 == 1 }
+
+pub inline spec fn says_follows_free(header: Int) -> Bool { header % 4 >= 2 }
+
+pub inline spec fn size_of(region: [u8], address: Int) -> Int {
+  size_in(header_of(region, address))
+}
+
+// The footer of the free block that ends at this address.
+pub inline spec fn footer_before(region: [u8], address: Int) -> Int {
+  word_at(region, address - 16)
+}
+
+pub inline spec fn next_of(region: [u8], address: Int) -> Int { word_at(region, address) }
+
+pub inline spec fn previous_of(region: [u8], address: Int) -> Int { word_at(region, address + 8) }
+
+pub inline spec fn head_place(class: Int) -> Int { 40 + class * 8 }
+
+pub inline spec fn class_bits_place(class: Int) -> Int { 8 + class / 32 * 8 }
+
+pub inline spec fn live_bits_place(address: Int) -> Int { 1064 + address / 512 * 8 }
+
+pub spec fn head_of(region: [u8], class: Int) -> Int { word_at(region, head_place(class)) }
+
+pub spec fn class_bits_of(region: [u8], class: Int) -> Int {
+  word_at(region, class_bits_place(class))
+}
+
+pub spec fn is_stocked(region: [u8], class: Int) -> Bool {
+  is_bit_set(class_bits_of(region, class), class % 32)
+}
+
+pub spec fn live_bits_of(region: [u8], address: Int) -> Int {
+  word_at(region, live_bits_place(address))
+}
+
+pub spec fn is_live(region: [u8], address: Int) -> Bool {
+  is_bit_set(live_bits_of(region, address), address / 16 % 32)
+}

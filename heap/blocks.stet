@@ -13,6 +13,11 @@ import ./words { read_word, write_word }
 pub data Block { address: Offset, bits: u32 }
 
 pub inline fn Block.new(address: Offset, size: u32, is_used: Bool, follows_free: Bool) -> Block {
+  claim result.address == address
+  claim if size % 4 == 0 {
+    result.bits == size + (if is_used { 1 } else { 0 }) + (if follows_free { 2 } else { 0 })
+  }
+
   flags = u32(is_used) * used_flag + u32(follows_free) * follows_free_flag
   Block { address, bits: size | flags }
 }

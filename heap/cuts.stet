@@ -4,6 +4,9 @@
 // A cut is planned first, which reads and checks and may fail. Then it's made, which only writes
 // where the plan says and can't fail. That's how a call stops before it has written anything.
 
+import ../model/effects { Carving, carved, carving_for, flipped }
+import ../model/fields { class_for }
+import ../model/passes { can_enter }
 import ./blocks { Block }
 import ./errors { Error }
 import ./layout {
@@ -21,11 +24,53 @@ fn Cut.fits(self, region_size: Offset) -> Bool {
     and (if @rest is some(rest) { rest.fits(region_size) } else { true })
 }
 
+pub spec fn Cut.carving(self) -> Carving {
+  Carving {
+    start: if @used is some(used) {
+      used.address
+    } else if @rest is some(rest) {
+      rest.address
+    } else {
+      0
+    },
+    header: if @used is some(used) { used.bits } else { 0 },
+    end: @following.address,
+    end_header: @following.bits,
+    next: if @rest is some(rest) { rest.next } else { 0 },
+  }
+}
+
+// Whether its pieces fill the stretch, so that its carving says all about it.
+pub spec fn Cut.is_whole(self, region_size: Int) -> Bool {
+  carving = @carving()
+  carving.fits(region_size)
+    and (if @used is some(used) { used.bits != 0 })
+    and if @rest is some(rest) {
+      rest.address == carving.rest()
+        and rest.size > 0
+        and rest.address + rest.size == carving.end
+        and rest.class == carving.class()
+    } else {
+      carving.rest() == carving.end
+    }
+}
+
 // Plans to keep `size` bytes in use, from the start of `first` on, and to free the others up to
 // `following`. If those are too few for a block, they stay in use too.
 pub inline fn plan(region: [u8], first: Block, following: Block, size: u32) -> Cut fails Error {
   require is_region_size(region.size), first.fits(region.size)
   require first.address + size <= following.address <= region.size
+  claim succeeds
+    == (following.address - first.address - size < min_block_size
+      or can_enter(region, class_for(following.address - first.address - size)))
+  claim if succeeds
+      and first.is_in(region)
+      and following.is_in(region)
+      and first.address < following.address
+      and size % 16 == 0 {
+    result.is_whole(region.size)
+      and result.carving() == carving_for(region, first.address, following.address, size)
+  }
 
   whole = u32(following.address - first.address)
   kept = if whole - size < min_block_size { whole } else { size }
@@ -62,6 +107,7 @@ pub inline fn Cut.after(self, earlier: Cut) -> Cut {
 // The free blocks that were in the stretch must have left their lists.
 pub inline fn make(edit region: [u8], cut: Cut) {
   require is_region_size(region.size), cut.fits(region.size)
+  claim if cut.is_whole(region.size) { region == carved(old region, cut.carving()) }
 
   if cut.used is some(used) { blocks.write_header(edit region, used) }
   if cut.rest is some(rest) {
@@ -70,6 +116,8 @@ pub inline fn make(edit region: [u8], cut: Cut) {
   }
 
   following = cut.following
+  prove following.bits ^ follows_free_flag == flipped(following.bits)
+  proof unfold carved(old region, cut.carving())
   if following.follows_free() != (cut.rest is not none) {
     blocks.write_header(edit region, Block {
       ..following,

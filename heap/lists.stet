@@ -3,6 +3,7 @@
 // that it leads to is free and links back.
 
 import cost
+import ../model/effects { Links, linked, links_of, unlinked }
 import ../model/fields { class_for, head_of, is_stocked, next_of, previous_of, size_in }
 import ../model/passes {
   can_enter, can_follow, has_head, links_backward, links_forward, lowest_class,
@@ -47,6 +48,10 @@ pub spec fn Listed.is_in(self, region: [u8]) -> Bool {
   @block.is_in(region)
     and @class == class_for(size_in(@block.bits))
     and @previous == previous_of(region, @block.address)
+}
+
+pub spec fn Removal.links(self) -> Links {
+  Links { address: @address, class: @class, previous: @previous, next: @next }
 }
 
 pub fn clear(edit region: [u8]) {
@@ -177,6 +182,9 @@ pub inline fn plan_removal(region: [u8], listed: Listed) -> Removal fails Error 
 
   claim succeeds
     == links_forward(region, next_of(region, listed.block.address), listed.block.address)
+  claim if succeeds and listed.is_in(region) and not listed.block.follows_free() {
+    result.links() == links_of(region, listed.block.address)
+  }
 
   address = listed.block.address
   next = read_next_link(region, address)
@@ -193,6 +201,9 @@ pub inline fn Removal.without(self, gone: Removal) -> Removal {
 
 pub inline fn remove(edit region: [u8], gone: Removal) {
   require is_region_size(region.size), gone.fits(region.size)
+  claim if gone.address != 0 and gone.links().fits(region.size) {
+    region == unlinked(old region, gone.links())
+  }
 
   if gone.next != 0 {
     write_word(edit region, previous_link_at(gone.next), gone.previous)
@@ -233,6 +244,9 @@ pub inline fn Entry.after(self, earlier: Entry) -> Entry {
 
 pub inline fn insert(edit region: [u8], entry: Entry) {
   require is_region_size(region.size), entry.fits(region.size)
+  claim if entry.address % 16 == 0 and entry.next % 16 == 0 {
+    region == linked(old region, entry.address, entry.class, entry.next)
+  }
 
   write_word(edit region, next_link_at(entry.address), entry.next)
   write_word(edit region, previous_link_at(entry.address), 0)

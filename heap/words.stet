@@ -2,7 +2,8 @@
 // own position, and then a seal that's worked out from both. The seal lets an explanation blame the
 // very word that was overwritten. It's no secret, so a value that passes is still suspect.
 
-import ../model/memory { is_place, word_at, written }
+import ../model/bits { bit_written, with_bit }
+import ../model/memory { is_place, unchecked_at, word_at, written }
 import ./errors { Error, Role, Word }
 import ./layout { Offset, word_size }
 
@@ -49,8 +50,22 @@ pub inline fn write_word(edit region: [u8], at: Int, value: u32) {
 pub inline fn write_bit(edit region: [u8], at: Int, bit: u32, is_set: Bool) {
   require 0 <= at <= region.size - word_size
   claim if bit != 0 { ((decode(region.load_le64(at), at) & bit) != 0) == is_set }
+  claim every index in 0..32 {
+    if is_place(region, at) and bit == 1 << index {
+      region == bit_written(old region, at, index, is_set)
+    }
+  }
 
   value = decode(region.load_le64(at), at)
+  prove if is_place(region, at) { value == unchecked_at(region, at) }
+  prove every index in 0..32 {
+    if bit == 1 << index {
+      with_bit(value, index, is_set) == if is_set { value | bit } else { value & ~bit }
+    }
+  } by {
+    bits.masking_writes_a_bit(value, index)
+  }
+
   write_word(edit region, at, if is_set { value | bit } else { value & ~bit })
 }
 

@@ -1,6 +1,6 @@
 // The bits of a word's value, for the two bitmaps.
 
-import ./memory { word_at, written }
+import ./memory { unchecked_at, written }
 
 // A broken word has no bits.
 pub spec fn is_bit_set(value: Int, bit: Int) -> Bool {
@@ -22,7 +22,7 @@ pub spec fn with_bit(value: Int, bit: Int, is_set: Bool) -> Int {
 }
 
 pub spec fn bit_written(region: [u8], at: Int, bit: Int, is_set: Bool) -> [u8] {
-  written(region, at, with_bit(word_at(region, at), bit, is_set))
+  written(region, at, with_bit(unchecked_at(region, at), bit, is_set))
 }
 
 pub proof fn a_write_changes_one_bit(value: Int, bit: Int, is_set: Bool, other: Int) {
@@ -35,6 +35,12 @@ pub proof fn a_write_changes_one_bit(value: Int, bit: Int, is_set: Bool, other: 
   unfold with_bit(value, bit, is_set)
   unfold is_bit_set(value, other)
   unfold is_bit_set(with_bit(value, bit, is_set), other)
+}
+
+pub proof fn masking_writes_a_bit(value: u32, bit: Int) {
+  require 0 <= bit < 32
+  claim with_bit(value, bit, true) == value | (u32(1) <<% bit)
+  claim with_bit(value, bit, false) == value & ~(u32(1) <<% bit)
 }
 
 // How the code finds the first bit that's set, from a given one on.

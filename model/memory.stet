@@ -21,6 +21,16 @@ pub spec fn word_at(region: [u8], at: Int) -> Int {
   if is_sealed(stored, at) { Int(decode(stored, at)) } else { -1 }
 }
 
+// What a word says to code that doesn't look at its seal.
+pub spec fn unchecked_at(region: [u8], at: Int) -> Int {
+  opaque
+
+  claim 0 <= result < 1 << 32
+  claim if word_at(region, at) >= 0 { result == word_at(region, at) }
+
+  if is_place(region, at) { Int(decode(region.load_le64(at), at)) } else { 0 }
+}
+
 // The region once a word has been written.
 pub spec fn written(region: [u8], at: Int, value: Int) -> [u8] {
   opaque

@@ -87,6 +87,8 @@ pub inline fn plan(region: [u8], first: Block, following: Block, size: u32) -> C
 
 // The same cut, to be made once `gone` has left its list.
 pub inline fn Cut.without(self, gone: Removal) -> Cut {
+  claim if gone.address != 0 { result.carving() == @carving().without(gone.links()) }
+
   Cut { ..self, rest: @rest.map(rest => rest.without(gone)) }
 }
 

@@ -3,7 +3,8 @@
 // that it leads to is free and links back.
 
 import cost
-import ../model/effects { Links, linked, links_of, unlinked }
+import ../model/calls { front_fit, has_front }
+import ../model/effects { Links, is_link, linked, links_of, unlinked }
 import ../model/fields { class_for, head_of, is_stocked, next_of, previous_of, size_in }
 import ../model/passes {
   can_enter, can_follow, has_head, links_backward, links_forward, lowest_class,
@@ -50,6 +51,10 @@ pub spec fn Listed.is_in(self, region: [u8]) -> Bool {
     and @previous == previous_of(region, @block.address)
 }
 
+pub spec fn Listed.is_free_in(self, region: [u8]) -> Bool {
+  @is_in(region) and @block.bits % 16 == 0 and is_link(region.size, @previous)
+}
+
 pub spec fn Removal.links(self) -> Links {
   Links { address: @address, class: @class, previous: @previous, next: @next }
 }
@@ -72,6 +77,14 @@ pub inline fn find(region: [u8], size: u32, edit allowance: Allowance) -> Listed
 
   claim read_word.calls.size <= 3 * (old allowance.steps_left - allowance.steps_left) + 20
   claim cost.steps() <= (old allowance.steps_left - allowance.steps_left) + 9
+  claim if succeeds and result is some(found) { found.is_free_in(region) }
+
+  claim if front_fit(region, size) != 0 {
+    succeeds
+      and result is some(found)
+      and found.block.address == front_fit(region, size)
+      and allowance.steps_left == old allowance.steps_left
+  }
 
   class = try lowest_with_blocks(region, class_of(size))
   first = follow(region, read_head(region, class), 0, class)
@@ -89,6 +102,16 @@ fn find_beyond(region: [u8], first: Listed, size: u32, edit allowance: Allowance
 
   claim read_word.calls.size <= 3 * (old allowance.steps_left - allowance.steps_left) + 10
   claim cost.steps() <= (old allowance.steps_left - allowance.steps_left) + 5
+  claim if succeeds and result is some(found) and first.block.size() < size {
+    found.is_free_in(region)
+  }
+
+  claim if has_front(region, lowest_class(region, first.class + 1)) {
+    succeeds
+      and result is some(found)
+      and found.block.address == head_of(region, lowest_class(region, first.class + 1))
+      and allowance.steps_left == old allowance.steps_left
+  }
 
   if lowest_with_blocks(region, first.class + 1) is some(higher) {
     larger = follow(region, read_head(region, higher), 0, higher)
@@ -98,6 +121,8 @@ fn find_beyond(region: [u8], first: Listed, size: u32, edit allowance: Allowance
 
   var listed = first
   while listed.block.size() < size {
+    invariant listed == first or listed.is_free_in(region)
+
     link = read_next_link(region, listed.block.address)
     if link.value == 0 { return none }
     allowance.charge(1)

@@ -1,7 +1,10 @@
 // Allocating, freeing and resizing, written plainly. Each handles every case, and explains any
 // damage that it finds. The caller has paid for the first step.
 
-import ../model/passes { is_formatted }
+import ../model/calls { allocated, can_free, carving_from, freed, front_fit, is_served_at_once }
+import ../model/effects { links_of }
+import ../model/fields { is_address, needed_for, size_of, start_of }
+import ../model/passes { has_mark, is_formatted }
 import ./allowance { Allowance }
 import ./blocks { Block }
 import ./cuts { Cut }
@@ -30,6 +33,13 @@ pub fn allocate(edit region: [u8], size: Int, edit allowance: Allowance) -> Size
     not fails :out_of_allowance and allowance.steps_left == old allowance.steps_left
   }
 
+  claim if succeeds { region == allocated(old region, result, needed_for(size)) }
+  claim if is_served_at_once(old region, size, front_fit(old region, needed_for(size))) {
+    succeeds
+      and result == front_fit(old region, needed_for(size))
+      and allowance.steps_left == old allowance.steps_left
+  }
+
   check_region(region)
   (source, cut) = plan_allocation(region, size, edit allowance)
 
@@ -48,6 +58,8 @@ pub fn free(edit region: [u8], address: Int) fails Error {
 
   claim read_word.calls.size <= 30
   claim never fails :out_of_allowance
+  claim succeeds == can_free(old region, address)
+  claim if succeeds { region == freed(old region, address) }
 
   check_region(region)
   block = live.find(region, address)
@@ -102,6 +114,10 @@ pub inline fn check_region(region: [u8]) fails Error {
 
 // The size of the block that a request needs.
 inline fn needed_size(region: [u8], size: Int) -> u32 fails Error {
+  require is_region_size(region.size)
+  claim succeeds == (0 <= size <= region.size - start_of(region.size))
+  claim if succeeds { result == needed_for(size) }
+
   if size < 0 { fail :negative_size(size) }
   if size > region.size - first_block(region.size) { fail :no_room(size) }
   u32(block_size_for(size))
@@ -110,6 +126,24 @@ inline fn needed_size(region: [u8], size: Int) -> u32 fails Error {
 // Chooses the free block that a new one will be cut from.
 inline fn plan_allocation(region: [u8], size: Int, edit allowance: Allowance) -> (Removal, Cut)
     fails Error {
+  require is_region_size(region.size)
+  claim if succeeds {
+    (source, cut) = result
+    is_address(region.size, source.address)
+      and has_mark(region, source.address, false)
+      and source.links().fits(region.size)
+      and source.links() == links_of(region, source.address)
+      and cut.is_whole(region.size)
+      and cut.carving() == carving_from(region, source.address, needed_for(size))
+      and needed_for(size) <= size_of(region, source.address)
+  }
+
+  claim if is_served_at_once(region, size, front_fit(region, needed_for(size))) {
+    succeeds
+      and result.0.address == front_fit(region, needed_for(size))
+      and allowance.steps_left == old allowance.steps_left
+  }
+
   needed = needed_size(region, size)
   found = lists.find(region, needed, edit allowance) else fail :no_room(size)
   block = found.block

@@ -1,0 +1,82 @@
+// What allocating and freeing do to any region. The plain and the quick calls are each proved to
+// do this, which is how they're known to agree.
+
+import ./effects {
+  Carving, Stretch, carved, carving_for, links_of, marked, stretch_from, unlinked, unlisted,
+}
+import ./fields { class_for, head_of, is_stocked, needed_for, next_of, size_of, start_of }
+import ./passes {
+  can_enter, can_follow, can_merge_down, can_merge_up, has_mark, is_formatted, is_found,
+  links_forward, lowest_class, meets_following,
+}
+
+pub spec fn stretch_around(region: [u8], address: Int) -> Stretch {
+  stretch_from(region, address).widened(region)
+}
+
+pub spec fn can_free(region: [u8], address: Int) -> Bool {
+  stretch = stretch_around(region, address)
+  is_formatted(region)
+    and is_found(region, address)
+    and can_merge_up(region, address)
+    and can_merge_down(region, address)
+    and can_enter(region, class_for(stretch.end - stretch.start))
+}
+
+// The whole stretch becomes one free block.
+pub spec fn released(region: [u8], stretch: Stretch) -> [u8] {
+  carved(
+    unlisted(region, stretch),
+    carving_for(region, stretch.start, stretch.end, 0).without_both(stretch),
+  )
+}
+
+pub spec fn freed(region: [u8], address: Int) -> [u8] {
+  marked(released(region, stretch_around(region, address)), address, false)
+}
+
+// The block at the front of a list that a request takes, or 0 if that needs a search or a check
+// fails.
+pub spec fn front_fit(region: [u8], needed: Int) -> Int {
+  class = lowest_class(region, class_for(needed))
+  if not has_front(region, class) { return 0 }
+  if size_of(region, head_of(region, class)) >= needed { return head_of(region, class) }
+
+  higher = lowest_class(region, class + 1)
+  if has_front(region, higher) { head_of(region, higher) } else { 0 }
+}
+
+pub spec fn has_front(region: [u8], class: Int) -> Bool {
+  class < 128 and is_stocked(region, class) and can_follow(region, head_of(region, class), 0, class)
+}
+
+// Whether the checks pass for cutting a block from this free one.
+pub spec fn can_take(region: [u8], address: Int, needed: Int) -> Bool {
+  rest = size_of(region, address) - needed
+  links_forward(region, next_of(region, address), address)
+    and has_mark(region, address, false)
+    and meets_following(region, address)
+    and (rest < 32 or can_enter(region, class_for(rest)))
+}
+
+// Whether a request gets this address, with no search.
+pub spec fn is_served_at_once(region: [u8], size: Int, address: Int) -> Bool {
+  is_formatted(region)
+    and 0 <= size <= region.size - start_of(region.size)
+    and address != 0
+    and address == front_fit(region, needed_for(size))
+    and can_take(region, address, needed_for(size))
+}
+
+pub spec fn carving_from(region: [u8], address: Int, needed: Int) -> Carving {
+  carving_for(region, address, address + size_of(region, address), needed)
+}
+
+pub spec fn allocated(region: [u8], address: Int, needed: Int) -> [u8] {
+  source = links_of(region, address)
+  marked(
+    carved(unlinked(region, source), carving_from(region, address, needed).without(source)),
+    address,
+    true,
+  )
+}

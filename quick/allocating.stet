@@ -65,6 +65,7 @@ pub inline fn attempt(edit region: [u8], size: Int) -> Size fails Declined {
 // Finds the block that `lists.find` would.
 inline fn find(region: [u8], bounds: Bounds, needed: u32) -> Front fails Declined {
   require bounds.fits(region.size)
+  proved require bounds.are_of(region.size)
   claim sealed.checked.calls.size <= 14
 
   first = read_front(region, bounds, lowest_with_blocks(region, class_of(needed)), is_exact: false)
@@ -95,6 +96,7 @@ inline fn lowest_in_word(region: [u8], first: Class) -> Class? fails Declined {
 // known to have only one size.
 inline fn read_front(region: [u8], bounds: Bounds, class: Class, is_exact: Bool) -> Front
     fails Declined {
+  proved require bounds.are_of(region.size)
   claim sealed.checked.calls.size <= 3
 
   address = load(region, head_word(class), list_heads_start)
@@ -114,6 +116,7 @@ inline fn read_front(region: [u8], bounds: Bounds, class: Class, is_exact: Bool)
 
 inline fn cut(edit region: [u8], bounds: Bounds, front: Front, needed: u32, is_exact: Bool) -> u32
     fails Declined {
+  proved require bounds.are_of(region.size)
   claim if fails { region == old region }
   claim fails == (not sealed.put called)
   claim sealed.checked.calls.size <= 10

@@ -5,6 +5,11 @@ import ../heap/layout {
   live_bits_start, live_span, min_block_size, used_flag, word_size,
 }
 import ../heap/live
+import ../model/effects { Links, links_of }
+import ../model/fields {
+  class_bits_of, footer_before, head_of, header_of, is_stocked, live_bits_of, next_of, start_of,
+}
+import ../model/passes { can_enter, can_leave, has_mark, is_boundary, is_formatted, links_forward }
 import ./sealed { Declined, confirm, insist, load, load_flags }
 import ./sizes { Class }
 
@@ -50,11 +55,22 @@ pub fn Bounds.fits(self, region_size: Size) -> Bool {
     and @last == region_size - min_block_size
 }
 
+// Whether these are just the bounds that the plain calls use.
+pub spec fn Bounds.are_of(self, region_size: Int) -> Bool {
+  1136 <= region_size <= 1 << 32 and @first == start_of(region_size) and @last == region_size - 32
+}
+
 // A free block whose links have both been checked.
 pub data Listed { address: u32, class: Class, previous: u32, next: u32 }
 
+pub spec fn Listed.links(self) -> Links {
+  Links { address: @address, class: @class, previous: @previous, next: @next }
+}
+
 // Checks that this is the region that was formatted.
 pub inline fn bounds_of(region: [u8]) -> Bounds fails Declined {
+  claim if succeeds { is_formatted(region) and result.are_of(region.size) }
+
   insist(region.size >= layout.min_region_size)
   last_byte = load(region, 0, layout.size_record_at)
   insist(Int(last_byte) + 1 == region.size)
@@ -79,6 +95,9 @@ pub inline fn Bounds.check_end(self, address: Size, size: u32) fails Declined {
 pub inline fn check_live(region: [u8], address: u32, is_used: Bool) -> u32 fails Declined {
   require is_region_size(region.size), address < region.size
   claim if succeeds { live.is_marked(region, address) == is_used }
+  claim if succeeds {
+    has_mark(region, address, is_used) and result == live_bits_of(region, address)
+  }
 
   bits = load(region, live_word(address), live_bits_start)
   insist((((bits >> live_bit(address)) & 1) != 0) == is_used)
@@ -86,6 +105,11 @@ pub inline fn check_live(region: [u8], address: u32, is_used: Bool) -> u32 fails
 }
 
 inline fn has_blocks(region: [u8], class: Class) -> Bool fails Declined {
+  require is_region_size(region.size)
+  claim if succeeds {
+    class_bits_of(region, class) >= 0 and result == is_stocked(region, class)
+  }
+
   ((load(region, class_word(class), class_bits_start) >> class_bit(class)) & 1) != 0
 }
 
@@ -104,7 +128,15 @@ pub inline fn Bounds.check_following(self, tail: u32, header: u32, flags: u32) f
 // Checks a free block's footer, and the header after that, which it returns.
 pub inline fn check_tail(region: [u8], bounds: Bounds, tail: u32, size: u32) -> u32 fails Declined {
   require tail <= region.size - tail_size
+  proved require bounds.are_of(region.size)
   claim sealed.checked.calls.size <= 2
+  claim if succeeds and tail % alignment == 0 {
+    end = tail + tail_size
+    footer_before(region, end) == size
+      and result == header_of(region, end)
+      and result % 16 == 3
+      and is_boundary(region, end)
+  }
 
   confirm(region, tail, footer_at, size)
   following = load(region, tail, following_header_at)
@@ -115,7 +147,11 @@ pub inline fn check_tail(region: [u8], bounds: Bounds, tail: u32, size: u32) -> 
 // Returns a free block's forward link, if what it leads to links back.
 pub inline fn next_link(region: [u8], bounds: Bounds, address: u32) -> u32 fails Declined {
   require bounds.fits(region.size), address <= bounds.last
+  proved require bounds.are_of(region.size)
   claim sealed.checked.calls.size <= 3
+  claim if succeeds and address % alignment == 0 {
+    result == next_of(region, address) and links_forward(region, result, address)
+  }
 
   next = load(region, address, next_link_at)
   if next != 0 {
@@ -129,7 +165,11 @@ pub inline fn next_link(region: [u8], bounds: Bounds, address: u32) -> u32 fails
 // Returns the block at the front of a list, or 0, once it's known that another can go before it.
 pub inline fn front_of(region: [u8], bounds: Bounds, class: Class) -> u32 fails Declined {
   require bounds.fits(region.size)
+  proved require bounds.are_of(region.size)
   claim sealed.checked.calls.size <= 4
+  claim if succeeds {
+    result == head_of(region, class) and can_enter(region, class)
+  }
 
   front = load(region, head_word(class), list_heads_start)
   if front == 0 {
@@ -152,7 +192,11 @@ inline fn check_leads_to_free(region: [u8], bounds: Bounds, link: u32) fails Dec
 pub inline fn locate(region: [u8], bounds: Bounds, address: u32, size: u32) -> Listed
     fails Declined {
   require bounds.fits(region.size), address <= bounds.last
+  proved require bounds.are_of(region.size)
   claim sealed.checked.calls.size <= 6
+  claim if succeeds and size == header_of(region, address) {
+    result.links() == links_of(region, address) and can_leave(region, address)
+  }
 
   class = sizes.class_of(size)
   previous = load(region, address, previous_link_at)

@@ -49,6 +49,7 @@ pub inline fn attempt(edit region: [u8], address: Int) fails Declined {
 }
 
 inline fn free_alone(edit region: [u8], bounds: Bounds, block: Used) fails Declined {
+  proved require bounds.are_of(region.size)
   claim if fails { region == old region }
   claim fails == (not sealed.put called)
   claim sealed.checked.calls.size <= 4
@@ -61,6 +62,7 @@ inline fn free_alone(edit region: [u8], bounds: Bounds, block: Used) fails Decli
 }
 
 inline fn merge_with_before(edit region: [u8], bounds: Bounds, block: Used) fails Declined {
+  proved require bounds.are_of(region.size)
   claim if fails { region == old region }
   claim fails == (not sealed.put called)
   claim sealed.checked.calls.size <= 12
@@ -79,6 +81,7 @@ inline fn merge_with_before(edit region: [u8], bounds: Bounds, block: Used) fail
 
 inline fn merge_with_after(edit region: [u8], bounds: Bounds, block: Used, after: After)
     fails Declined {
+  proved require bounds.are_of(region.size)
   claim if fails { region == old region }
   claim fails == (not sealed.put called)
   claim sealed.checked.calls.size <= 4
@@ -94,6 +97,7 @@ inline fn merge_with_after(edit region: [u8], bounds: Bounds, block: Used, after
 
 inline fn merge_with_both(edit region: [u8], bounds: Bounds, block: Used, after: After)
     fails Declined {
+  proved require bounds.are_of(region.size)
   claim if fails { region == old region }
   claim fails == (not sealed.put called)
   claim sealed.checked.calls.size <= 12
@@ -118,6 +122,7 @@ inline fn keeps_its_place(neighbor: Listed, size: u32) -> Bool {
 // Makes one free block, from `address` to `tail`, out of a freed block and one neighbor.
 inline fn relist(edit region: [u8], bounds: Bounds, neighbor: Listed, address: u32, tail: u32)
     fails Declined {
+  proved require bounds.are_of(region.size)
   claim if fails { region == old region }
   claim fails == (not sealed.put called)
   claim sealed.checked.calls.size <= 4

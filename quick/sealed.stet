@@ -4,7 +4,7 @@
 
 import ../heap/layout { word_size }
 import ../heap/words
-import ../model/memory { is_place, word_at, written }
+import ../model/memory { is_place, unchecked_at, word_at, written }
 
 // A quick call gives up with this before it has written anything, and leaves the job to the plain
 // call. It holds nothing, so nothing has to be kept for an explanation.
@@ -54,7 +54,7 @@ pub inline fn confirm(region: [u8], base: u32, offset: i16, value: u32) fails De
 // Reads a word whose seal was checked earlier in the same call.
 pub inline fn reload(region: [u8], base: u32, offset: i16) -> u32 {
   require 0 <= base + offset <= region.size - word_size
-  claim if word_at(region, base + offset) >= 0 { result == word_at(region, base + offset) }
+  claim if is_place(region, base + offset) { result == unchecked_at(region, base + offset) }
 
   mask(region.load_le32(Int(base) + offset), base, offset)
 }

@@ -1,6 +1,7 @@
 // Sizes and their classes, as in heap/layout.stet, but mostly from tables.
 
 import ../heap/layout { alignment, class_count, min_block_size, word_size }
+import ../model/fields { class_for, needed_for }
 
 pub type Class = u32 where it < class_count
 
@@ -34,6 +35,8 @@ fn floor_table() -> [Int; class_count + 1] {
 }
 
 pub inline fn class_of(size: u32) -> Class {
+  claim result == class_for(size)
+
   if size < tabled_sizes * alignment { return classes[size / alignment] }
 
   // Shifted this far, a size is 4 more than its quarter.
@@ -41,9 +44,17 @@ pub inline fn class_of(size: u32) -> Class {
   shift * 4 + 4 + ((size >> shift) & 3)
 }
 
-pub inline fn reaches(size: u32, class: Class) -> Bool { size >= floors[class] }
+pub inline fn reaches(size: u32, class: Class) -> Bool {
+  claim result == (class_for(size) >= class)
 
-pub inline fn outgrows(size: u32, class: Class) -> Bool { size >= floors[Int(class) + 1] }
+  size >= floors[class]
+}
+
+pub inline fn outgrows(size: u32, class: Class) -> Bool {
+  claim result == (class_for(size) > class)
+
+  size >= floors[Int(class) + 1]
+}
 
 pub inline fn is_in(size: u32, class: Class) -> Bool {
   reaches(size, class) and not outgrows(size, class)
@@ -51,6 +62,7 @@ pub inline fn is_in(size: u32, class: Class) -> Bool {
 
 pub inline fn block_size_for(usable: u32) -> u32 {
   require usable <= layout.max_region_size - min_block_size
+  claim result == needed_for(usable)
 
   max((usable + (word_size + alignment - 1)) / alignment * alignment, min_block_size)
 }

@@ -58,6 +58,8 @@ pub fn free(edit region: [u8], address: Int) fails Error {
 
   claim read_word.calls.size <= 30
   claim never fails :out_of_allowance
+  claim never panics
+  claim terminates
   claim succeeds == can_free(old region, address)
   claim if succeeds { region == freed(old region, address) }
 

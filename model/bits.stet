@@ -37,6 +37,11 @@ pub proof fn a_write_changes_one_bit(value: Int, bit: Int, is_set: Bool, other: 
   unfold is_bit_set(with_bit(value, bit, is_set), other)
 }
 
+pub proof fn setting_undoes_clearing(value: Int, bit: Int) {
+  require is_bit_set(value, bit)
+  claim with_bit(with_bit(value, bit, false), bit, true) == value
+}
+
 pub proof fn masking_writes_a_bit(value: u32, bit: Int) {
   require 0 <= bit < 32
   claim with_bit(value, bit, true) == value | (u32(1) <<% bit)

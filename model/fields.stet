@@ -26,6 +26,12 @@ pub spec fn class_for(size: Int) -> Int {
   if 0 <= size < 1 << 32 { class_of(u32(size)) } else { 0 }
 }
 
+pub proof fn classes_rise_with_size(smaller: Int, larger: Int) {
+  claim if 0 <= smaller <= larger < 1 << 32 { class_for(smaller) <= class_for(larger) }
+
+  if 0 <= smaller <= larger < 1 << 32 { layout.higher_class_is_larger(u32(smaller), u32(larger)) }
+}
+
 // The size of the block that a request needs.
 pub spec fn needed_for(size: Int) -> Int { max((size + 8 + 15) / 16 * 16, 32) }
 

@@ -36,6 +36,7 @@ pub spec fn written(region: [u8], at: Int, value: Int) -> [u8] {
   opaque
 
   claim result.size == region.size
+  claim if at < 0 { result == region }
 
   if not (is_place(region, at) and 0 <= value < 1 << 32) { return region }
   var bytes = copy region
@@ -58,6 +59,7 @@ pub proof fn same_bytes_are_one_word(one: [u8], other: [u8], at: Int) {
   }
 
   claim word_at(one, at) == word_at(other, at)
+  claim unchecked_at(one, at) == unchecked_at(other, at)
 
   if is_place(one, at) { prove one.load_le64(at) == other.load_le64(at) }
   unfold word_at(one, at)
@@ -86,6 +88,19 @@ pub proof fn a_write_changes_one_word(region: [u8], at: Int, value: Int, other: 
   }
 }
 
+pub proof fn a_write_leaves_unchecked_words(region: [u8], at: Int, value: Int, other: Int) {
+  about unchecked_at(written(region, at, value), other)
+  claim other == at
+    or unchecked_at(written(region, at, value), other) == unchecked_at(region, other)
+
+  if not (is_place(region, at) and 0 <= value < 1 << 32) {
+    unfold written(region, at, value)
+  } else if other != at {
+    a_write_changes_eight_bytes(region, at, value)
+    same_bytes_are_one_word(region, written(region, at, value), other)
+  }
+}
+
 pub proof fn a_value_has_one_spelling(one: [u8], other: [u8], at: Int) {
   require word_at(one, at) == word_at(other, at), word_at(one, at) >= 0
   claim every index in at..at + 8 { one[index] == other[index] }
@@ -94,6 +109,16 @@ pub proof fn a_value_has_one_spelling(one: [u8], other: [u8], at: Int) {
     unfold word_at(one, at)
     unfold word_at(other, at)
     words.a_value_has_one_encoding(one.load_le64(at), other.load_le64(at), at)
+  }
+}
+
+pub proof fn writing_a_word_again_changes_nothing(region: [u8], at: Int) {
+  spec after = written(region, at, word_at(region, at))
+  claim after == region
+
+  if word_at(region, at) >= 0 {
+    a_write_changes_eight_bytes(region, at, word_at(region, at))
+    a_value_has_one_spelling(region, after, at)
   }
 }
 

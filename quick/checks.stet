@@ -7,7 +7,8 @@ import ../heap/layout {
 import ../heap/live
 import ../model/effects { Links, links_of }
 import ../model/fields {
-  class_bits_of, footer_before, head_of, header_of, is_stocked, live_bits_of, next_of, start_of,
+  class_bits_of, footer_before, head_of, header_of, is_stocked, live_bits_of, next_of, size_in,
+  start_of,
 }
 import ../model/passes { can_enter, can_leave, has_mark, is_boundary, is_formatted, links_forward }
 import ./sealed { Declined, confirm, insist, load, load_flags }
@@ -115,6 +116,15 @@ inline fn has_blocks(region: [u8], class: Class) -> Bool fails Declined {
 
 // Checks that the header after `tail` has just these flags, and is a block's or the end mark.
 pub inline fn Bounds.check_following(self, tail: u32, header: u32, flags: u32) fails Declined {
+  claim if succeeds and flags < 4 {
+    header % 16 == flags
+      and if header < 16 {
+        tail > @last
+      } else {
+        header >= 32 and tail + size_in(header) - 16 <= @last
+      }
+  }
+
   size = header ^ flags
   insist(size % alignment == 0)
   if size >= min_block_size {

@@ -5,6 +5,10 @@ import ../heap/layout {
   class_bits_start, is_region_size, list_heads_start, live_bits_start, min_block_size, word_size,
 }
 import ../heap/live
+import ../model/bits { with_bit }
+import ../model/effects { framed, is_link, linked, marked, stocked, unlinked }
+import ../model/fields { is_address, live_bits_of }
+import ../model/shortcuts { fronted }
 import ./checks {
   Listed, class_bit, class_word, footer_at, head_word, header_at, live_bit, live_word, next_link_at,
   previous_link_at,
@@ -16,6 +20,16 @@ import ./sizes { Class }
 pub inline fn mark(edit region: [u8], address: u32, bits: u32, is_used: Bool) {
   require is_region_size(region.size), address < region.size
   claim live.is_marked(region, address) == is_used
+  claim if bits == live_bits_of(old region, address) {
+    region == marked(old region, address, is_used)
+  }
+
+  prove with_bit(bits, live_bit(address), is_used)
+    == if is_used {
+      bits | (u32(1) << live_bit(address))
+    } else {
+      bits & ~(u32(1) << live_bit(address))
+    }
 
   bit = u32(1) << live_bit(address)
   store(
@@ -28,6 +42,8 @@ pub inline fn mark(edit region: [u8], address: u32, bits: u32, is_used: Bool) {
 
 pub inline fn unlink(edit region: [u8], gone: Listed) {
   require is_region_size(region.size), max(gone.previous, gone.next) <= region.size - min_block_size
+  proved require gone.address != 0, gone.links().fits(region.size)
+  claim region == unlinked(old region, gone.links())
 
   if gone.next != 0 {
     store(edit region, gone.next, previous_link_at, gone.previous)
@@ -45,6 +61,11 @@ pub inline fn unlink(edit region: [u8], gone: Listed) {
 // Writes a free block's header and footer.
 pub inline fn write_free(edit region: [u8], address: u32, tail: u32, size: u32) {
   require word_size <= address <= region.size, tail <= region.size - word_size
+  proved require region.size <= layout.max_region_size,
+    address % 16 == 0,
+    size % 16 == 0,
+    tail == address + size - 16
+  claim region == framed(old region, address, size)
 
   store(edit region, address, header_at, size)
   store(edit region, tail, footer_at, size)
@@ -53,6 +74,8 @@ pub inline fn write_free(edit region: [u8], address: u32, tail: u32, size: u32) 
 // Puts a block at the front of a list whose bit is set already.
 pub inline fn set_front(edit region: [u8], address: u32, class: Class, next: u32) {
   require is_region_size(region.size), max(address, next) <= region.size - min_block_size
+  proved require is_address(region.size, address), is_link(region.size, next)
+  claim region == fronted(old region, address, class, next)
 
   store(edit region, head_word(class), list_heads_start, address)
   store(edit region, address, next_link_at, next)
@@ -62,12 +85,18 @@ pub inline fn set_front(edit region: [u8], address: u32, class: Class, next: u32
 
 pub inline fn push_front(edit region: [u8], address: u32, class: Class, next: u32) {
   require is_region_size(region.size), max(address, next) <= region.size - min_block_size
+  proved require is_address(region.size, address), is_link(region.size, next)
+  claim region == linked(old region, address, class, next)
 
+  proof shortcuts.the_head_may_come_first(region, address, class, next)
   set_front(edit region, address, class, next)
   if next == 0 { mark_class(edit region, class, true) }
 }
 
 inline fn mark_class(edit region: [u8], class: Class, has_blocks: Bool) {
+  require is_region_size(region.size)
+  claim region == stocked(old region, class, has_blocks)
+
   bits = reload(region, class_word(class), class_bits_start)
   bit = u32(1) << class_bit(class)
   store(

@@ -5,6 +5,11 @@ import ../heap/errors { Error }
 import ../heap/layout { alignment, follows_free_flag, used_flag }
 import ../heap/live
 import ../heap/plain
+import ../model/calls { can_free, freed, released, stretch_around }
+import ../model/effects { flipped, framed, linked, unlinked }
+import ../model/fields { class_for, head_of, header_of, is_address }
+import ../model/passes { can_enter }
+import ../model/shortcuts { is_merge }
 import ./checks { Bounds, Listed, following_header_at, front_of, size_between }
 import ./edits
 import ./neighbors { After, Used }
@@ -12,7 +17,7 @@ import ./sealed { Declined, insist, store }
 import ./sizes { class_of, outgrows }
 
 pub inline fn free(edit region: [u8], address: Int) fails Error {
-  tested claim same as plain.free
+  claim same as plain.free
 
   attempt(edit region, address) catch _ { plain.free(edit region, address) }
 }
@@ -24,6 +29,9 @@ pub inline fn attempt(edit region: [u8], address: Int) fails Declined {
   claim if succeeds {
     live.is_marked(old region, address) and not live.is_marked(region, address)
   }
+
+  claim if succeeds { can_free(old region, address) }
+  claim if succeeds { region == freed(old region, address) }
 
   bounds = checks.bounds_of(region)
   block = neighbors.find(region, bounds, address)
@@ -42,17 +50,22 @@ pub inline fn attempt(edit region: [u8], address: Int) fails Declined {
       free_alone(edit region, bounds, block)
     }
 
+    prove block.following ^ follows_free_flag == flipped(block.following)
     store(edit region, block.tail, following_header_at, block.following ^ follows_free_flag)
   }
 
+  proof shortcuts.releasing_is_merging(old region, stretch_around(old region, address))
+  prove region == released(old region, stretch_around(old region, address))
   edits.mark(edit region, block.address, block.live_bits, is_used: false)
 }
 
 inline fn free_alone(edit region: [u8], bounds: Bounds, block: Used) fails Declined {
   proved require bounds.are_of(region.size)
+  proved require block.is_in(region), not block.follows_free(), not block.precedes_free()
   claim if fails { region == old region }
   claim fails == (not sealed.put called)
   claim sealed.checked.calls.size <= 4
+  claim if succeeds { is_merge(old region, region, block.address) }
 
   class = class_of(block.size())
   next = front_of(region, bounds, class)
@@ -63,9 +76,11 @@ inline fn free_alone(edit region: [u8], bounds: Bounds, block: Used) fails Decli
 
 inline fn merge_with_before(edit region: [u8], bounds: Bounds, block: Used) fails Declined {
   proved require bounds.are_of(region.size)
+  proved require block.is_in(region), block.follows_free(), not block.precedes_free()
   claim if fails { region == old region }
   claim fails == (not sealed.put called)
   claim sealed.checked.calls.size <= 12
+  claim if succeeds { is_merge(old region, region, block.address) }
 
   before = neighbors.before(region, bounds, block)
   size = size_between(before.address, block.tail)
@@ -76,21 +91,28 @@ inline fn merge_with_before(edit region: [u8], bounds: Bounds, block: Used) fail
   // The links are right as they are, unless a forged one shares its word with the header.
   insist(before.next != before.address - alignment)
 
+  proof fields.classes_rise_with_size(header_of(region, before.address), size)
   edits.write_free(edit region, before.address, block.tail, size)
+  proof shortcuts.a_front_may_be_replaced(old region, before.links(), -1, 0, before.address, size)
+  proof shortcuts.a_front_may_stay(region, before.address, before.class, before.next)
 }
 
 inline fn merge_with_after(edit region: [u8], bounds: Bounds, block: Used, after: After)
     fails Declined {
   proved require bounds.are_of(region.size)
+  proved require block.is_in(region), not block.follows_free(), after.is_in(region, block)
   claim if fails { region == old region }
   claim fails == (not sealed.put called)
   claim sealed.checked.calls.size <= 4
+  claim if succeeds { is_merge(old region, region, block.address) }
 
   size = size_between(block.address, after.tail)
   if not keeps_its_place(after.listed, size) {
     return relist(edit region, bounds, after.listed, block.address, after.tail)
   }
 
+  proof fields.classes_rise_with_size(block.following, size)
+  proof shortcuts.a_front_may_be_replaced(region, after.listed.links(), -1, 0, block.address, size)
   edits.write_free(edit region, block.address, after.tail, size)
   edits.set_front(edit region, block.address, after.listed.class, after.listed.next)
 }
@@ -98,9 +120,11 @@ inline fn merge_with_after(edit region: [u8], bounds: Bounds, block: Used, after
 inline fn merge_with_both(edit region: [u8], bounds: Bounds, block: Used, after: After)
     fails Declined {
   proved require bounds.are_of(region.size)
+  proved require block.is_in(region), block.follows_free(), after.is_in(region, block)
   claim if fails { region == old region }
   claim fails == (not sealed.put called)
   claim sealed.checked.calls.size <= 12
+  claim if succeeds { is_merge(old region, region, block.address) }
 
   before = neighbors.before(region, bounds, block)
   later = after.listed.without(before)
@@ -123,9 +147,22 @@ inline fn keeps_its_place(neighbor: Listed, size: u32) -> Bool {
 inline fn relist(edit region: [u8], bounds: Bounds, neighbor: Listed, address: u32, tail: u32)
     fails Declined {
   proved require bounds.are_of(region.size)
+  proved require neighbor.address != 0, neighbor.links().fits(region.size)
+  proved require is_address(region.size, address), tail % alignment == 0
   claim if fails { region == old region }
   claim fails == (not sealed.put called)
   claim sealed.checked.calls.size <= 4
+  claim if succeeds {
+    whole = tail + 16 - address
+    front = neighbor.links().bypass(head_of(old region, class_for(whole)))
+    can_enter(old region, class_for(whole))
+      and region == linked(
+        framed(unlinked(old region, neighbor.links()), address, whole),
+        address,
+        class_for(whole),
+        front,
+      )
+  }
 
   size = size_between(address, tail)
   class = class_of(size)

@@ -2,7 +2,9 @@
 
 import ../heap/layout { alignment, follows_free_flag, min_block_size, used_flag }
 import ../model/effects { links_of }
-import ../model/fields { footer_before, header_of, live_bits_of, size_in }
+import ../model/fields {
+  footer_before, header_of, live_bits_of, says_follows_free, says_used, size_in,
+}
 import ../model/passes { can_leave, can_merge_up, is_found, meets_preceding }
 import ./checks { Bounds, Listed, following_header_at, header_at, tail_of, tail_size }
 import ./sealed { Declined, confirm, insist, load }
@@ -14,9 +16,17 @@ pub data Used { address: u32, header: u32, live_bits: u32, tail: u32, following:
 
 pub inline fn Used.size(self) -> u32 { @header / alignment * alignment }
 
-pub inline fn Used.follows_free(self) -> Bool { (@header & follows_free_flag) != 0 }
+pub inline fn Used.follows_free(self) -> Bool {
+  claim result == says_follows_free(@header)
 
-pub inline fn Used.precedes_free(self) -> Bool { (@following & used_flag) == 0 }
+  (@header & follows_free_flag) != 0
+}
+
+pub inline fn Used.precedes_free(self) -> Bool {
+  claim result != says_used(@following)
+
+  (@following & used_flag) == 0
+}
 
 pub spec fn Used.is_in(self, region: [u8]) -> Bool {
   end = @address + size_in(@header)

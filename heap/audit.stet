@@ -1,6 +1,7 @@
 // Checks all of a heap's bookkeeping, where other calls check only what they use.
 
 import cost
+import ../model/trails { is_trail, link_to }
 import ./allowance { Allowance }
 import ./blocks { Block, read_block, read_following }
 import ./errors { Error, impossible }
@@ -23,12 +24,17 @@ pub fn run(region: [u8], edit allowance: Allowance) -> Usage fails Error {
   require is_region_size(region.size)
   claim read_word.calls.size <= 6 * (old allowance.steps_left - allowance.steps_left) + 260
   claim cost.steps() <= (old allowance.steps_left - allowance.steps_left) + 195
+  claim old allowance.steps_left - allowance.steps_left < region.size / 8
+  claim if fails :out_of_allowance { allowance.steps_left == 0 }
 
   (usage, free_counts) = check_blocks(region, edit allowance)
   for class in 0..class_count {
     invariant read_word.calls.size
       <= 6 * (old allowance.steps_left - allowance.steps_left) + 1 + 2 * class
+    invariant old allowance.steps_left - allowance.steps_left
+      <= region.size / 32 + region.size / live_span + 1 + free_counts[..class].sum()
 
+    prove free_counts[..class].sum() <= free_counts.sum()
     check_list(region, class, free_counts[class], edit allowance)
   }
 
@@ -42,6 +48,12 @@ fn check_blocks(region: [u8], edit allowance: Allowance) -> (Usage, [Int; class_
   require is_region_size(region.size)
   claim read_word.calls.size <= 6 * (old allowance.steps_left - allowance.steps_left) + 1
   claim cost.steps() <= (old allowance.steps_left - allowance.steps_left) + 66
+  claim old allowance.steps_left - allowance.steps_left
+    <= region.size / 32 + region.size / live_span + 1
+  claim if fails :out_of_allowance { allowance.steps_left == 0 }
+  claim if succeeds {
+    result.1.sum() <= region.size / 64 + 1 and every count in result.1 { count >= 0 }
+  }
 
   var usage = Usage {}, free_counts = [0; class_count]
   var block = read_block(region, first_block(region.size))
@@ -49,6 +61,8 @@ fn check_blocks(region: [u8], edit allowance: Allowance) -> (Usage, [Int; class_
 
   for start in 0..region.size by live_span {
     invariant is_on_course(region, block, usage, free_counts)
+    invariant old allowance.steps_left - allowance.steps_left
+      == usage.used_blocks + usage.free_blocks + start / live_span
 
     // The steps so far have paid for every word but the first header.
     invariant read_word.calls.size <= 6 * (old allowance.steps_left - allowance.steps_left) + 1
@@ -58,6 +72,8 @@ fn check_blocks(region: [u8], edit allowance: Allowance) -> (Usage, [Int; class_
     while block.size() > 0 and block.address < start + live_span {
       invariant is_on_course(region, block, usage, free_counts)
       invariant read_word.calls.size <= 6 * (old allowance.steps_left - allowance.steps_left)
+      invariant old allowance.steps_left - allowance.steps_left
+        == usage.used_blocks + usage.free_blocks + start / live_span + 1
       decreases allowance.steps_left
 
       allowance.charge(1)
@@ -79,11 +95,16 @@ fn check_blocks(region: [u8], edit allowance: Allowance) -> (Usage, [Int; class_
 }
 
 // The walk is at a block or the end mark, and no total can overflow, since each is below its
-// address.
+// address. Free blocks never touch, so they make up no more than about half of the blocks.
 spec fn is_on_course(region: [u8], block: Block, usage: Usage, free_counts: [Int]) -> Bool {
   (block.size() == 0 or block.fits(region.size))
     and 0 <= usage.used_blocks <= usage.used_bytes <= block.address
     and 0 <= usage.free_blocks <= usage.free_bytes <= block.address
+    and block.address <= region.size
+    and (block.is_used() or not block.follows_free())
+    and 32 * (usage.used_blocks + usage.free_blocks) <= block.address
+    and usage.free_blocks <= usage.used_blocks + (if block.follows_free() { 1 } else { 0 })
+    and free_counts.sum() == usage.free_blocks
     and every count in free_counts { 0 <= count <= block.address }
 }
 
@@ -94,12 +115,23 @@ fn check_list(region: [u8], class: Class, expected: Int, edit allowance: Allowan
   claim read_word.calls.size <= 6 * (old allowance.steps_left - allowance.steps_left) + 2
   claim cost.steps()
     <= (old allowance.steps_left - allowance.steps_left) + if fails { 1 } else { 0 }
+  claim old allowance.steps_left - allowance.steps_left <= region.size / 16
+  claim if fails :out_of_allowance { allowance.steps_left == 0 }
+  claim if succeeds { old allowance.steps_left - allowance.steps_left == expected }
 
   head = lists.read_head(region, class)
   var link = head, from: u32 = 0, count = 0
+  spec var trail = List<Int>()
   while link.value != 0 {
+    invariant is_trail(region, trail) and from == link_to(trail, count - 1)
+    invariant count == trail.size
+      and count == old allowance.steps_left - allowance.steps_left
+      and count < region.size / 16
+
     allowance.charge(1)
     block = lists.follow(region, link, from, class).block
+    spec trail = trail + [block.address]
+    proof trails.a_trail_is_short(region, trail)
 
     // A forgery inside another block would end at no real header, or at one with another footer.
     following = read_following(region, block)

@@ -9,6 +9,7 @@ import ../model/fields { class_for, head_of, is_stocked, next_of, previous_of, s
 import ../model/passes {
   can_enter, can_follow, has_head, links_backward, links_forward, lowest_class,
 }
+import ../model/trails { is_trail, link_to }
 import ./allowance { Allowance }
 import ./blocks { Block, read_block }
 import ./errors { Error, Word, contradiction, impossible }
@@ -86,6 +87,9 @@ pub inline fn find(region: [u8], size: u32, edit allowance: Allowance) -> Listed
       and allowance.steps_left == old allowance.steps_left
   }
 
+  claim old allowance.steps_left - allowance.steps_left < region.size / 16
+  claim if fails :out_of_allowance { allowance.steps_left == 0 }
+
   class = try lowest_with_blocks(region, class_of(size))
   first = follow(region, read_head(region, class), 0, class)
   if first.block.size() >= size { first } else { find_beyond(region, first, size, edit allowance) }
@@ -96,6 +100,7 @@ pub inline fn find(region: [u8], size: u32, edit allowance: Allowance) -> Listed
 fn find_beyond(region: [u8], first: Listed, size: u32, edit allowance: Allowance) -> Listed?
     fails Error {
   require is_region_size(region.size), first.fits(region.size), first.class >= class_of(size)
+  proved require first.is_in(region), first.previous == 0
   claim if succeeds and result is some(found) {
     found.fits(region.size) and found.block.size() >= size
   }
@@ -113,6 +118,9 @@ fn find_beyond(region: [u8], first: Listed, size: u32, edit allowance: Allowance
       and allowance.steps_left == old allowance.steps_left
   }
 
+  claim old allowance.steps_left - allowance.steps_left < region.size / 16
+  claim if fails :out_of_allowance { allowance.steps_left == 0 }
+
   if lowest_with_blocks(region, first.class + 1) is some(higher) {
     larger = follow(region, read_head(region, higher), 0, higher)
     proof layout.higher_class_is_larger(larger.block.size(), size)
@@ -120,13 +128,20 @@ fn find_beyond(region: [u8], first: Listed, size: u32, edit allowance: Allowance
   }
 
   var listed = first
+  spec var trail: List<Int> = [first.block.address]
   while listed.block.size() < size {
+    invariant is_trail(region, trail)
+      and trail.size == old allowance.steps_left - allowance.steps_left + 1
+    invariant trail.size < region.size / 16
+      and link_to(trail, trail.size - 1) == listed.block.address
     invariant listed == first or listed.is_free_in(region)
 
     link = read_next_link(region, listed.block.address)
     if link.value == 0 { return none }
     allowance.charge(1)
     listed = follow(region, link, u32(listed.block.address), first.class)
+    spec trail = trail + [listed.block.address]
+    proof trails.a_trail_is_short(region, trail)
   }
 
   listed

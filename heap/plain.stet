@@ -40,6 +40,8 @@ pub fn allocate(edit region: [u8], size: Int, edit allowance: Allowance) -> Size
       and allowance.steps_left == old allowance.steps_left
   }
 
+  claim if fails :out_of_allowance { old allowance.steps_left < region.size / 16 }
+
   check_region(region)
   (source, cut) = plan_allocation(region, size, edit allowance)
 
@@ -85,6 +87,8 @@ pub fn resize(edit region: [u8], address: Int, size: Int, edit allowance: Allowa
   claim every move(block: moved) returned _ {
     moved.size() <= 16 * (old allowance.steps_left - allowance.steps_left)
   }
+
+  claim if fails :out_of_allowance { old allowance.steps_left < region.size / 8 }
 
   check_region(region)
   block = live.find(region, address)
@@ -146,6 +150,9 @@ inline fn plan_allocation(region: [u8], size: Int, edit allowance: Allowance) ->
       and allowance.steps_left == old allowance.steps_left
   }
 
+  claim old allowance.steps_left - allowance.steps_left < region.size / 16
+  claim if fails :out_of_allowance { allowance.steps_left == 0 }
+
   needed = needed_size(region, size)
   found = lists.find(region, needed, edit allowance) else fail :no_room(size)
   block = found.block
@@ -167,6 +174,8 @@ fn slide_down(
   claim every move(block: moved) returned _ {
     moved.size() <= 16 * (old allowance.steps_left - allowance.steps_left)
   }
+
+  claim if fails :out_of_allowance { old allowance.steps_left < region.size / 8 }
 
   live.check_block(region, span.first)
   cut = cuts.plan(region, span.first, span.following, needed)
@@ -194,6 +203,8 @@ fn move_away(
   claim every move(block: moved) returned _ {
     moved.size() <= 16 * (old allowance.steps_left - allowance.steps_left)
   }
+
+  claim if fails :out_of_allowance { old allowance.steps_left < region.size / 8 }
 
   (found, allocation) = plan_allocation(region, size, edit allowance)
   release = cuts.plan(region, span.first, span.following, 0)

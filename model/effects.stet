@@ -6,7 +6,7 @@ import ./fields {
   live_bits_of, live_bits_place, next_of, previous_of, says_follows_free, says_used, size_in,
   size_of,
 }
-import ./memory { written }
+import ./memory { word_at, written }
 
 // A free block's place in its list. The address is 0 if there's no such block.
 pub spec data Links { address: Int = 0, class: Int = 0, previous: Int = 0, next: Int = 0 }
@@ -179,4 +179,54 @@ pub spec fn unlisted(region: [u8], stretch: Stretch) -> [u8] {
 
 pub spec fn Carving.without_both(self, stretch: Stretch) -> Carving {
   @without(stretch.before).without(stretch.after)
+}
+
+// Whether a word is outside the lists' heads and bits.
+pub inline spec fn is_outside_heads(at: Int) -> Bool { at < 8 or at >= 1064 }
+
+pub proof fn unlinking_writes_two_links(region: [u8], gone: Links, at: Int) {
+  about word_at(unlinked(region, gone), at)
+  claim if region.size <= 1 << 32
+      and gone.address != 0
+      and gone.fits(region.size)
+      and is_outside_heads(at) {
+    word_at(unlinked(region, gone), at)
+      == if gone.previous != 0 and at == gone.previous {
+        gone.next
+      } else if gone.next != 0 and at == gone.next + 8 {
+        gone.previous
+      } else {
+        word_at(region, at)
+      }
+  }
+
+  unfold unlinked(region, gone)
+}
+
+pub proof fn linking_writes_three_links(
+  region: [u8],
+  address: Int,
+  class: Int,
+  next: Int,
+  at: Int,
+) {
+  about word_at(linked(region, address, class, next), at)
+  claim if region.size <= 1 << 32
+      and is_address(region.size, address)
+      and 0 <= class < 128
+      and is_link(region.size, next)
+      and is_outside_heads(at) {
+    word_at(linked(region, address, class, next), at)
+      == if next != 0 and at == next + 8 {
+        address
+      } else if at == address {
+        next
+      } else if at == address + 8 {
+        0
+      } else {
+        word_at(region, at)
+      }
+  }
+
+  unfold linked(region, address, class, next)
 }

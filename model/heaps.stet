@@ -1,7 +1,7 @@
 // A model of a whole heap, and what it means for a region to hold one.
 
 import ./chains { is_chain, is_chained_at, links_at }
-import ./effects { Links, links_of }
+import ./effects { Carving, Links, links_of }
 import ./fields { class_for, end_of, footer_before, head_of, header_of, is_address }
 import ./passes { can_follow, can_leave, has_head, has_mark, is_formatted }
 import ./tiling { Tiles }
@@ -176,4 +176,17 @@ pub spec fn Model.without(self, address: Int) -> Model {
 // Whether these are the links of a listed block, or of none.
 pub spec fn Model.has_links(self, region: [u8], links: Links) -> Bool {
   links == Links {} or (@is_listed(links.address) and links == links_of(region, links.address))
+}
+
+pub spec fn Model.after(self, carving: Carving) -> Model {
+  opaque
+
+  claim result.tiles == @tiles.after(carving), result.lists.size == @lists.size
+
+  tiles = @tiles.after(carving)
+  if carving.rest() >= carving.end or @lists.size != 128 { return Model { ..self, tiles } }
+  Model {
+    tiles,
+    lists: @lists.with_item_at(carving.class(), [carving.rest()] + @list(carving.class())),
+  }
 }

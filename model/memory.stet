@@ -52,6 +52,23 @@ pub proof fn a_write_changes_eight_bytes(region: [u8], at: Int, value: Int) {
   unfold written(region, at, value)
 }
 
+pub spec fn byte_at(region: [u8], index: Int) -> Int {
+  opaque
+
+  Int(region.get(index) else 0)
+}
+
+pub spec fn has_same_bytes(before: [u8], after: [u8], from: Int, to: Int) -> Bool {
+  every index in from..to { byte_at(after, index) == byte_at(before, index) }
+}
+
+pub proof fn a_write_leaves_other_bytes(region: [u8], at: Int, value: Int, index: Int) {
+  about byte_at(written(region, at, value), index)
+  claim at <= index < at + 8 or byte_at(written(region, at, value), index) == byte_at(region, index)
+
+  a_write_changes_eight_bytes(region, at, value)
+}
+
 pub proof fn same_bytes_are_one_word(one: [u8], other: [u8], at: Int) {
   require one.size == other.size
   require if is_place(one, at) {

@@ -1,0 +1,87 @@
+// The terms in which guestheap.stet says what an undamaged heap does.
+
+import ./fields { is_live, size_of, start_of }
+import ./guests
+import ./heaps { Model }
+import ./memory { has_same_bytes }
+import ./tiling
+
+// Whether a region holds an undamaged heap. `format` makes this true, every call keeps it true, and
+// so does a guest that writes only in its own blocks. So a reader needn't know what a Model is.
+pub spec fn is_sound(region: [u8]) -> Bool {
+  any model: Model { model.describes(region) }
+}
+
+pub spec fn is_in_use(region: [u8], address: Int) -> Bool {
+  0 <= address < region.size and address % 16 == 0 and is_live(region, address)
+}
+
+// How many of a block's bytes are the guest's.
+pub spec fn usable_at(region: [u8], address: Int) -> Int { size_of(region, address) - 8 }
+
+// Whether no other block has come or gone, changed its size, or had any of its bytes changed.
+pub spec fn changes_only(before: [u8], after: [u8], one: Int, other: Int) -> Bool {
+  opaque
+
+  every address in 0..before.size {
+    address == one or address == other or is_untouched(before, after, address)
+  }
+}
+
+pub spec fn is_untouched(before: [u8], after: [u8], address: Int) -> Bool {
+  if not is_in_use(before, address) { return not is_in_use(after, address) }
+
+  size = usable_at(before, address)
+  is_in_use(after, address)
+    and usable_at(after, address) == size
+    and has_same_bytes(before, after, address, address + size)
+}
+
+// No two blocks share a byte, and none is among the tables or outside the region.
+pub proof fn blocks_never_overlap(region: [u8], one: Int, other: Int) {
+  require is_sound(region), is_in_use(region, one)
+
+  spec end = one + usable_at(region, one)
+  claim start_of(region.size) <= one < end < region.size
+  claim if is_in_use(region, other) and one < other { end < other }
+
+  prove every model: Model {
+    if model.describes(region) {
+      start_of(region.size) <= one < end < region.size
+        and if is_in_use(region, other) and one < other { end < other }
+    }
+  } by {
+    heaps.look_at_block(model, region, one)
+    heaps.look_at_block(model, region, other)
+    tiling.compare(model.tiles, one, other)
+  }
+}
+
+pub proof fn a_guest_may_write_in_its_blocks(before: [u8], after: [u8]) {
+  require is_sound(before), after.size == before.size
+  require every index in 0..before.size {
+    after[index] == before[index] or is_usable(before, index)
+  }
+
+  claim is_sound(after), has_same_blocks(before, after)
+
+  prove every model: Model {
+    if model.describes(before) { model.describes(after) and has_same_blocks(before, after) }
+  } by {
+    guests.keep_the_heap(model, before, after)
+  }
+}
+
+// Whether a byte is in one of the guest's blocks.
+pub spec fn is_usable(region: [u8], index: Int) -> Bool {
+  any address in 0..region.size {
+    is_in_use(region, address) and address <= index < address + usable_at(region, address)
+  }
+}
+
+pub spec fn has_same_blocks(before: [u8], after: [u8]) -> Bool {
+  every address in 0..before.size {
+    is_in_use(after, address) == is_in_use(before, address)
+      and if is_in_use(before, address) { usable_at(after, address) == usable_at(before, address) }
+  }
+}

@@ -6,6 +6,8 @@ import cost
 import ../model/calls { front_fit, has_front }
 import ../model/effects { Links, is_link, linked, links_of, unlinked }
 import ../model/fields { class_for, head_of, is_stocked, next_of, previous_of, size_in }
+import ../model/formatting { has_empty_lists }
+import ../model/memory { word_at }
 import ../model/passes {
   can_enter, can_follow, has_head, links_backward, links_forward, lowest_class,
 }
@@ -62,8 +64,11 @@ pub spec fn Removal.links(self) -> Links {
 
 pub fn clear(edit region: [u8]) {
   require is_region_size(region.size)
+  claim has_empty_lists(region, class_count) and word_at(region, 0) == word_at(old region, 0)
 
   for class in 0..class_count {
+    invariant has_empty_lists(region, class) and word_at(region, 0) == word_at(old region, 0)
+
     write_word(edit region, class_bits_at(class), 0)
     write_word(edit region, list_head_at(class), 0)
   }

@@ -95,6 +95,19 @@ pub proof fn compare(tiles: Tiles, one: Int, other: Int) {
   unfold tiles.are_valid()
 }
 
+pub proof fn one_block_is_valid(tiles: Tiles) {
+  spec start = start_of(tiles.region_size)
+
+  require tiles.have_ends(), tiles.is_well_placed(start)
+  require every address in 0..tiles.region_size + 1 {
+    tiles.header(address) == 0 or address == start or address == end_of(tiles.region_size)
+  }
+
+  claim tiles.are_valid()
+
+  unfold tiles.are_valid()
+}
+
 // The last address up to this position that has a header.
 pub spec fn Tiles.covering(self, position: Int) -> Int {
   opaque

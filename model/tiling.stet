@@ -37,6 +37,20 @@ pub spec fn Tiles.keep(self, before: [u8], after: [u8], address: Int) -> Bool {
   if @is_used(address) { has_same_bytes(before, after, address, @end(address) - 8) }
 }
 
+// Whether one block in use has gone, one has been made, and the others are as they were. Either
+// address may be -1, for none.
+pub spec fn Tiles.become(self, next: Tiles, gone: Int, made: Int) -> Bool {
+  opaque
+
+  every address in 0..@region_size + 1 { @become_at(next, gone, made, address) }
+}
+
+pub spec fn Tiles.become_at(self, next: Tiles, gone: Int, made: Int, address: Int) -> Bool {
+  if address == made or address == gone { return next.is_used(address) == (address == made) }
+  next.is_used(address) == @is_used(address)
+    and if @is_used(address) { next.end(address) == @end(address) }
+}
+
 // The blocks fill the heap without overlapping, and no two free ones touch.
 pub spec fn Tiles.are_valid(self) -> Bool {
   opaque
@@ -212,4 +226,18 @@ proof fn carving_keeps_blocks_apart(tiles: Tiles, carving: Carving, one: Int, ot
 
   compare(tiles, one, other)
   compare(tiles, one, carving.start)
+}
+
+pub proof fn carving_frees_only_the_rest(tiles: Tiles, carving: Carving, address: Int) {
+  require tiles.allow(carving)
+  claim if tiles.after(carving).is_free(address) {
+    if carving.start <= address < carving.end {
+      address == carving.rest()
+    } else {
+      tiles.is_free(address)
+    }
+  }
+
+  prove says_used(flipped(carving.end_header))
+  prove carving.header == 0 or says_used(carving.header)
 }

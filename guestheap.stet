@@ -19,7 +19,8 @@ import ./heap/live
 import ./heap/plain
 import ./heap/words { read_word, write_word }
 import ./model/formatting { opened }
-import ./model/promises { is_in_use, is_sound }
+import ./model/outcomes { is_change }
+import ./model/promises { is_in_use, is_sound, usable_at }
 import ./quick/allocating
 import ./quick/freeing
 import ./quick/sealed
@@ -110,7 +111,15 @@ pub fn free(edit region: [u8], address: Int, edit allowance: Allowance) fails Er
 
   claim if is_enough(old allowance, region.size) { never fails :out_of_allowance }
   claim never allocates
+  claim if is_sound(old region) and old allowance.steps_left > 0 {
+    if is_in_use(old region, address) {
+      succeeds and is_change(old region, region, address, -1)
+    } else {
+      fails :not_allocated(_)
+    }
+  }
 
+  proof outcomes.of_freeing(region, address)
   allowance.charge(1)
   freeing.free(edit region, address)
 }
@@ -148,7 +157,15 @@ pub fn usable_size(region: [u8], address: Int, edit allowance: Allowance) -> Siz
   }
 
   claim never allocates
+  claim if is_sound(region) and old allowance.steps_left > 0 {
+    if is_in_use(region, address) {
+      succeeds and result == usable_at(region, address)
+    } else {
+      fails :not_allocated(_)
+    }
+  }
 
+  proof outcomes.of_finding(region, address)
   allowance.charge(1)
   plain.check_region(region)
   live.find(region, address).usable_size()

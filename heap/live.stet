@@ -5,10 +5,10 @@
 
 import ../model/bits { is_bit_set }
 import ../model/effects { marked }
+import ../model/fields { marks_end }
 import ../model/formatting { has_no_marks }
-import ../model/heaps { marks_end }
 import ../model/memory { word_at }
-import ../model/passes { has_mark, is_found }
+import ../model/passes { has_mark, is_found, is_stray }
 import ./blocks { Block, read_block }
 import ./errors { Error, Word, contradiction }
 import ./layout {
@@ -36,6 +36,7 @@ pub inline fn find(region: [u8], address: Int) -> Block fails Error {
   require is_region_size(region.size)
   claim succeeds == is_found(region, address)
   claim if succeeds { result.address == address and result.is_in(region) }
+  claim if is_stray(region, address) { fails :not_allocated(_) }
 
   if not is_block_address(region.size, address) { fail :not_allocated(address) }
 

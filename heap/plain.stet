@@ -4,7 +4,7 @@
 import ../model/calls { allocated, can_free, carving_from, freed, front_fit, is_served_at_once }
 import ../model/effects { links_of }
 import ../model/fields { is_address, needed_for, size_of, start_of }
-import ../model/passes { has_mark, is_formatted }
+import ../model/passes { has_mark, is_formatted, is_stray }
 import ./allowance { Allowance }
 import ./blocks { Block }
 import ./cuts { Cut }
@@ -64,6 +64,7 @@ pub fn free(edit region: [u8], address: Int) fails Error {
   claim terminates
   claim succeeds == can_free(old region, address)
   claim if succeeds { region == freed(old region, address) }
+  claim if is_formatted(old region) and is_stray(old region, address) { fails :not_allocated(_) }
 
   check_region(region)
   block = live.find(region, address)

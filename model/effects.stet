@@ -3,8 +3,8 @@
 import ./bits { bit_written }
 import ./fields {
   class_bits_place, class_for, footer_before, head_of, head_place, header_of, is_address,
-  live_bits_of, live_bits_place, next_of, previous_of, says_follows_free, says_used, size_in,
-  size_of,
+  live_bits_of, live_bits_place, marks_end, next_of, previous_of, says_follows_free, says_used,
+  size_in, size_of,
 }
 import ./memory { word_at, written }
 
@@ -39,7 +39,7 @@ pub spec fn Links.fits(self, region_size: Int) -> Bool {
 }
 
 pub spec fn has_same_marks(before: [u8], after: [u8]) -> Bool {
-  every address in 0..before.size {
+  every address in 0..marks_end(before.size) {
     live_bits_of(after, address) == live_bits_of(before, address)
   }
 }

@@ -14,6 +14,9 @@ pub spec fn start_of(region_size: Int) -> Int {
 // The address of the end mark.
 pub spec fn end_of(region_size: Int) -> Int { region_size / 16 * 16 }
 
+// The last word of live bits may cover addresses past the region's end.
+pub spec fn marks_end(region_size: Int) -> Int { (region_size + 511) / 512 * 512 }
+
 pub spec fn is_address(region_size: Int, address: Int) -> Bool {
   start_of(region_size) <= address <= region_size - 32 and address % 16 == 0
 }

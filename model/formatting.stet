@@ -2,8 +2,8 @@
 
 import ./chains { is_chain }
 import ./effects { framed, linked }
-import ./fields { class_bits_of, class_for, end_of, head_of, live_bits_of, start_of }
-import ./heaps { Model, are_written, marks_end }
+import ./fields { class_bits_of, class_for, end_of, head_of, live_bits_of, marks_end, start_of }
+import ./heaps { Model, are_written }
 import ./memory { written }
 import ./passes { has_head, is_formatted }
 import ./promises { is_in_use, is_sound }

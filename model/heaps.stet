@@ -2,7 +2,7 @@
 
 import ./chains { is_chain, is_chained_at, links_at }
 import ./effects { Carving, Links, links_of }
-import ./fields { class_for, end_of, footer_before, head_of, header_of, is_address }
+import ./fields { class_for, end_of, footer_before, head_of, header_of, is_address, marks_end }
 import ./passes {
   can_follow, can_leave, has_head, has_header, has_mark, is_formatted, meets_following,
 }
@@ -70,7 +70,6 @@ pub spec fn Model.lists_all(self) -> Bool {
   }
 }
 
-// The last word of live bits may cover addresses past the region's end.
 pub spec fn Model.is_marked_in(self, region: [u8]) -> Bool {
   opaque
 
@@ -78,8 +77,6 @@ pub spec fn Model.is_marked_in(self, region: [u8]) -> Bool {
     if address % 16 == 0 { has_mark(region, address, @tiles.is_used(address)) }
   }
 }
-
-pub spec fn marks_end(region_size: Int) -> Int { (region_size + 511) / 512 * 512 }
 
 pub proof fn look_at(model: Model, region: [u8], address: Int) {
   require model.is_in(region)

@@ -29,6 +29,11 @@ pub spec fn is_found(region: [u8], address: Int) -> Bool {
     and says_used(header_of(region, address))
 }
 
+// Whether an address can be refused without blaming the bookkeeping.
+pub spec fn is_stray(region: [u8], address: Int) -> Bool {
+  not is_address(region.size, address) or has_mark(region, address, false)
+}
+
 // Whether a block or the end mark has this address.
 pub spec fn is_boundary(region: [u8], address: Int) -> Bool {
   if address != end_of(region.size) { return has_header(region, address) }

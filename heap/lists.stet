@@ -5,12 +5,14 @@
 import cost
 import ../model/calls { front_fit, has_front }
 import ../model/effects { Links, is_link, linked, links_of, unlinked }
-import ../model/fields { class_for, head_of, is_stocked, next_of, previous_of, size_in }
+import ../model/fields { class_for, head_of, is_stocked, next_of, previous_of, size_in, size_of }
 import ../model/formatting { has_empty_lists }
 import ../model/memory { word_at }
 import ../model/passes {
   can_enter, can_follow, has_head, links_backward, links_forward, lowest_class,
 }
+import ../model/promises { is_sound }
+import ../model/searching { is_free_block, is_too_large, is_walk }
 import ../model/trails { is_trail, link_to }
 import ./allowance { Allowance }
 import ./blocks { Block, read_block }
@@ -94,7 +96,17 @@ pub inline fn find(region: [u8], size: u32, edit allowance: Allowance) -> Listed
 
   claim old allowance.steps_left - allowance.steps_left < region.size / 16
   claim if fails :out_of_allowance { allowance.steps_left == 0 }
+  claim if is_sound(region) and not fails :out_of_allowance {
+    succeeds
+      and if result is some(found) {
+        is_free_block(region, found.block.address)
+      } else {
+        is_too_large(region, size)
+      }
+  }
 
+  proof searching.a_stocked_list_has_a_front(region, class_for(size))
+  proof searching.nothing_was_missed(region, size, [])
   class = try lowest_with_blocks(region, class_of(size))
   first = follow(region, read_head(region, class), 0, class)
   if first.block.size() >= size { first } else { find_beyond(region, first, size, edit allowance) }
@@ -106,15 +118,15 @@ fn find_beyond(region: [u8], first: Listed, size: u32, edit allowance: Allowance
     fails Error {
   require is_region_size(region.size), first.fits(region.size), first.class >= class_of(size)
   proved require first.is_in(region), first.previous == 0
+  proved require first.class == lowest_class(region, class_for(size))
+  proved require first.block.address == head_of(region, first.class), first.block.size() < size
   claim if succeeds and result is some(found) {
     found.fits(region.size) and found.block.size() >= size
   }
 
   claim read_word.calls.size <= 3 * (old allowance.steps_left - allowance.steps_left) + 10
   claim cost.steps() <= (old allowance.steps_left - allowance.steps_left) + 5
-  claim if succeeds and result is some(found) and first.block.size() < size {
-    found.is_free_in(region)
-  }
+  claim if succeeds and result is some(found) { found.is_free_in(region) }
 
   claim if has_front(region, lowest_class(region, first.class + 1)) {
     succeeds
@@ -125,7 +137,17 @@ fn find_beyond(region: [u8], first: Listed, size: u32, edit allowance: Allowance
 
   claim old allowance.steps_left - allowance.steps_left < region.size / 16
   claim if fails :out_of_allowance { allowance.steps_left == 0 }
+  claim if is_sound(region) and not fails :out_of_allowance {
+    succeeds
+      and if result is some(found) {
+        is_free_block(region, found.block.address)
+      } else {
+        is_too_large(region, size)
+      }
+  }
 
+  proof searching.a_stocked_list_has_a_front(region, class_for(size))
+  proof searching.a_stocked_list_has_a_front(region, first.class + 1)
   if lowest_with_blocks(region, first.class + 1) is some(higher) {
     larger = follow(region, read_head(region, higher), 0, higher)
     proof layout.higher_class_is_larger(larger.block.size(), size)
@@ -140,7 +162,14 @@ fn find_beyond(region: [u8], first: Listed, size: u32, edit allowance: Allowance
     invariant trail.size < region.size / 16
       and link_to(trail, trail.size - 1) == listed.block.address
     invariant listed == first or listed.is_free_in(region)
+    invariant if is_sound(region) {
+      is_walk(region, first.class, trail) and is_free_block(region, listed.block.address)
+    }
 
+    invariant every index in 0..trail.size - 1 { size_of(region, trail[index]) < size }
+
+    proof searching.a_walk_goes_on(region, first.class, trail)
+    proof searching.nothing_was_missed(region, size, trail)
     link = read_next_link(region, listed.block.address)
     if link.value == 0 { return none }
     allowance.charge(1)

@@ -5,6 +5,8 @@ import ../model/calls { allocated, can_free, carving_from, freed, front_fit, is_
 import ../model/effects { links_of }
 import ../model/fields { is_address, needed_for, size_of, start_of }
 import ../model/passes { has_mark, is_formatted, is_stray }
+import ../model/promises { is_sound }
+import ../model/searching { is_free_block, is_refused }
 import ./allowance { Allowance }
 import ./blocks { Block }
 import ./cuts { Cut }
@@ -41,6 +43,15 @@ pub fn allocate(edit region: [u8], size: Int, edit allowance: Allowance) -> Size
   }
 
   claim if fails :out_of_allowance { old allowance.steps_left < region.size / 16 }
+  claim if is_sound(old region) {
+    if succeeds {
+      is_free_block(old region, result) and needed_for(size) <= size_of(old region, result)
+    } else {
+      fails :out_of_allowance
+        or (fails :negative_size(_) and size < 0)
+        or (fails :no_room(_) and is_refused(old region, size))
+    }
+  }
 
   check_region(region)
   (source, cut) = plan_allocation(region, size, edit allowance)
@@ -153,10 +164,20 @@ inline fn plan_allocation(region: [u8], size: Int, edit allowance: Allowance) ->
 
   claim old allowance.steps_left - allowance.steps_left < region.size / 16
   claim if fails :out_of_allowance { allowance.steps_left == 0 }
+  claim if is_sound(region) {
+    if succeeds {
+      is_free_block(region, result.0.address)
+    } else {
+      fails :out_of_allowance
+        or (fails :negative_size(_) and size < 0)
+        or (fails :no_room(_) and is_refused(region, size))
+    }
+  }
 
   needed = needed_size(region, size)
   found = lists.find(region, needed, edit allowance) else fail :no_room(size)
   block = found.block
+  proof searching.a_free_block_can_be_taken(region, block.address, needed)
   source = lists.plan_removal(region, found)
   live.check_block(region, block)
   (source, cuts.plan(region, block, blocks.read_following(region, block), needed))

@@ -1,15 +1,18 @@
 // The terms in which guestheap.stet says what an undamaged heap does.
 
-import ./fields { is_live, size_of, start_of }
+import ./fields { end_of, is_live, size_of, start_of }
 import ./guests
 import ./heaps { Model }
 import ./memory { has_same_bytes }
+import ./passes { is_formatted }
 import ./tiling
 
 // Whether a region holds an undamaged heap. `format` makes this true, every call keeps it true, and
 // so does a guest that writes only in its own blocks. So a reader needn't know what a Model is.
 pub spec fn is_sound(region: [u8]) -> Bool {
   opaque
+
+  claim if result { is_formatted(region) }
 
   any model: Model { model.describes(region) }
 }
@@ -37,6 +40,24 @@ pub spec fn is_untouched(before: [u8], after: [u8], address: Int) -> Bool {
   is_in_use(after, address)
     and usable_at(after, address) == size
     and has_same_bytes(before, after, address, address + size)
+}
+
+// Whether there's anywhere that a block could go, once the one at `ignored` has been freed.
+pub spec fn has_room(region: [u8], size: Int, ignored: Int) -> Bool {
+  any address in 0..region.size { would_fit(region, address, size, ignored) }
+}
+
+// Each block is followed by the 8 bytes of a header.
+pub spec fn would_fit(region: [u8], address: Int, size: Int, ignored: Int) -> Bool {
+  end = address + max(size, 24) + 8
+  address % 16 == 0
+    and start_of(region.size) <= address
+    and end <= end_of(region.size)
+    and every other in 0..region.size {
+      if is_in_use(region, other) and other != ignored {
+        end <= other or other + usable_at(region, other) + 8 <= address
+      }
+    }
 }
 
 // No two blocks share a byte, and none is among the tables or outside the region.

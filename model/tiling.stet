@@ -241,3 +241,18 @@ pub proof fn carving_frees_only_the_rest(tiles: Tiles, carving: Carving, address
   prove says_used(flipped(carving.end_header))
   prove carving.header == 0 or says_used(carving.header)
 }
+
+// A block that's cut from a free one is the only change to the blocks in use.
+pub proof fn taking_leaves_other_blocks(tiles: Tiles, carving: Carving) {
+  require tiles.are_valid(), tiles.allow(carving), carving.header != 0
+  require tiles.is_free(carving.start), tiles.end(carving.start) == carving.end
+  claim tiles.become(tiles.after(carving), -1, carving.start)
+
+  prove every other in 0..tiles.region_size + 1 {
+    tiles.become_at(tiles.after(carving), -1, carving.start, other)
+  } by {
+    compare(tiles, carving.start, other)
+  }
+
+  unfold tiles.become(tiles.after(carving), -1, carving.start)
+}

@@ -67,6 +67,7 @@ pub inline fn Block.header(self) -> Word {
 // another, since the two would have been merged.
 pub inline fn read_block(region: [u8], address: Offset) -> Block fails Error {
   require is_region_size(region.size), word_size <= address <= region.size
+  claim if fails { fails :damaged(_) }
   claim if address % alignment == 0 { succeeds == has_header(region, address) }
   claim if succeeds and address % alignment == 0 {
     result.address == address and result.is_in(region)
@@ -83,6 +84,7 @@ pub inline fn read_block(region: [u8], address: Offset) -> Block fails Error {
 
 inline fn read_end_mark(region: [u8]) -> Block fails Error {
   require is_region_size(region.size)
+  claim if fails { fails :damaged(_) }
   claim succeeds == is_boundary(region, end_of(region.size))
 
   address = heap_end(region.size)
@@ -96,6 +98,7 @@ inline fn read_end_mark(region: [u8]) -> Block fails Error {
 // Reads the next block in memory, and checks that the two agree about where they meet.
 pub inline fn read_following(region: [u8], block: Block) -> Block fails Error {
   require is_region_size(region.size), block.fits(region.size)
+  claim if fails { fails :damaged(_) }
   claim if succeeds { result.address == block.end() }
   claim if succeeds {
     result.fits(region.size) or (result.size() == 0 and result.is_used())
@@ -126,6 +129,7 @@ pub inline fn read_following(region: [u8], block: Block) -> Block fails Error {
 // Reads the free block that `block` says it follows, by way of that one's footer.
 pub inline fn read_preceding(region: [u8], block: Block) -> Block fails Error {
   require is_region_size(region.size), block.fits(region.size)
+  claim if fails { fails :damaged(_) }
   claim if succeeds { result.fits(region.size) and result.end() == block.address }
   claim succeeds == meets_preceding(region, block.address)
   claim if succeeds {

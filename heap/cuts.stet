@@ -60,6 +60,7 @@ pub spec fn Cut.is_whole(self, region_size: Int) -> Bool {
 pub inline fn plan(region: [u8], first: Block, following: Block, size: u32) -> Cut fails Error {
   require is_region_size(region.size), first.fits(region.size)
   require first.address + size <= following.address <= region.size
+  claim if fails { fails :damaged(_) }
   claim succeeds
     == (following.address - first.address - size < min_block_size
       or can_enter(region, class_for(following.address - first.address - size)))

@@ -94,7 +94,11 @@ pub inline fn find(region: [u8], size: u32, edit allowance: Allowance) -> Listed
       and allowance.steps_left == old allowance.steps_left
   }
 
-  claim old allowance.steps_left - allowance.steps_left < region.size / 16
+  claim if size < layout.exact_class_limit and size % 16 == 0 {
+    not fails :out_of_allowance and allowance.steps_left == old allowance.steps_left
+  }
+
+  claim 0 <= old allowance.steps_left - allowance.steps_left < region.size / 16
   claim if fails :out_of_allowance { allowance.steps_left == 0 }
   claim if is_sound(region) and not fails :out_of_allowance {
     succeeds
@@ -135,7 +139,7 @@ fn find_beyond(region: [u8], first: Listed, size: u32, edit allowance: Allowance
       and allowance.steps_left == old allowance.steps_left
   }
 
-  claim old allowance.steps_left - allowance.steps_left < region.size / 16
+  claim 0 <= old allowance.steps_left - allowance.steps_left < region.size / 16
   claim if fails :out_of_allowance { allowance.steps_left == 0 }
   claim if is_sound(region) and not fails :out_of_allowance {
     succeeds
@@ -184,6 +188,7 @@ fn find_beyond(region: [u8], first: Listed, size: u32, edit allowance: Allowance
 // Returns the first class, from `lowest` on, whose bit says that it has blocks.
 inline fn lowest_with_blocks(region: [u8], lowest: Int) -> Class? fails Error {
   require is_region_size(region.size), lowest >= 0
+  claim if fails { fails :damaged(_) }
   claim if succeeds and result is some(found) { found >= lowest }
   claim read_word.calls.size <= 4
   claim cost.steps() <= 4
@@ -213,6 +218,7 @@ inline fn lowest_with_blocks(region: [u8], lowest: Int) -> Class? fails Error {
 // that's 0.
 pub inline fn follow(region: [u8], link: Word, from: u32, class: Class) -> Listed fails Error {
   require is_region_size(region.size), link_fits(from, region.size)
+  claim if fails { fails :damaged(_) }
   claim if succeeds {
     result.fits(region.size) and class_of(result.block.size()) == class
   }
@@ -231,6 +237,7 @@ pub inline fn follow(region: [u8], link: Word, from: u32, class: Class) -> Liste
 // Checks that a free block which was found by its address is in its list.
 pub inline fn locate(region: [u8], block: Block) -> Listed fails Error {
   require is_region_size(region.size), block.fits(region.size)
+  claim if fails { fails :damaged(_) }
   claim succeeds == links_backward(region, block.address, class_for(block.size()))
   claim if succeeds and block.is_in(region) { result.block == block and result.is_in(region) }
 
@@ -250,6 +257,7 @@ pub inline fn locate(region: [u8], block: Block) -> Listed fails Error {
 // Checks the rest of the words that removing a block from its list would change.
 pub inline fn plan_removal(region: [u8], listed: Listed) -> Removal fails Error {
   require is_region_size(region.size), listed.fits(region.size)
+  claim if fails { fails :damaged(_) }
   claim if succeeds {
     result.fits(region.size) and result.address == listed.block.address
   }
@@ -296,6 +304,7 @@ pub inline fn remove(edit region: [u8], gone: Removal) {
 
 pub inline fn plan_entry(region: [u8], address: Offset, size: u32) -> Entry fails Error {
   require is_region_size(region.size)
+  claim if fails { fails :damaged(_) }
   claim succeeds == can_enter(region, class_for(size))
 
   class = class_of(size)
@@ -335,6 +344,7 @@ pub inline fn insert(edit region: [u8], entry: Entry) {
 // Reads the start of a list, and checks it against the list's bit.
 pub inline fn read_head(region: [u8], class: Class) -> Word fails Error {
   require is_region_size(region.size)
+  claim if fails { fails :damaged(_) }
   claim succeeds == has_head(region, class)
   claim if succeeds { result.value == head_of(region, class) }
 

@@ -1,9 +1,14 @@
 // Allocating, freeing and resizing, written plainly. Each handles every case, and explains any
 // damage that it finds. The caller has paid for the first step.
 
-import ../model/calls { allocated, can_free, carving_from, freed, front_fit, is_served_at_once }
+import ../model/calls {
+  allocated, can_free, carving_from, freed, front_fit, is_served_at_once, move_for, moved,
+  moved_away, slid_down,
+}
 import ../model/effects { links_of }
 import ../model/fields { is_address, needed_for, size_of, start_of }
+import ../model/marks { moves_a_mark }
+import ../model/memory { copied }
 import ../model/passes { has_mark, is_formatted, is_stray }
 import ../model/promises { is_sound }
 import ../model/searching { is_free_block, is_refused }
@@ -96,11 +101,19 @@ pub fn resize(edit region: [u8], address: Int, size: Int, edit allowance: Allowa
   }
 
   claim read_word.calls.size <= 3 * (old allowance.steps_left - allowance.steps_left) + 63
-  claim every move(block: moved) returned _ {
-    moved.size() <= 16 * (old allowance.steps_left - allowance.steps_left)
+  claim every move(block: carried) returned _ {
+    carried.size() <= 16 * (old allowance.steps_left - allowance.steps_left)
   }
 
   claim if fails :out_of_allowance { old allowance.steps_left < region.size / 8 }
+  claim if succeeds {
+    live.is_marked(old region, address)
+      and live.is_marked(region, result)
+      and (result == address
+        or not (live.is_marked(old region, result) or live.is_marked(region, address)))
+  }
+
+  claim if succeeds { moves_a_mark(old region, region, address, result) }
 
   check_region(region)
   block = live.find(region, address)
@@ -109,6 +122,7 @@ pub fn resize(edit region: [u8], address: Int, size: Int, edit allowance: Allowa
   if span.size() >= needed {
     cut = cuts.plan(region, block, span.following, needed)
     spans.unlist(edit region, span)
+    prove cut.without_span(span).is_whole(region.size)
     cuts.make(edit region, cut.without_span(span))
     return block.address
   }
@@ -123,6 +137,7 @@ pub fn resize(edit region: [u8], address: Int, size: Int, edit allowance: Allowa
 
 // Checks that this is the region that was formatted.
 pub inline fn check_region(region: [u8]) fails Error {
+  claim never fails :out_of_allowance
   claim succeeds == is_formatted(region)
 
   if not is_region_size(region.size) { fail :bad_region_size(region.size) }
@@ -162,7 +177,12 @@ inline fn plan_allocation(region: [u8], size: Int, edit allowance: Allowance) ->
       and allowance.steps_left == old allowance.steps_left
   }
 
-  claim old allowance.steps_left - allowance.steps_left < region.size / 16
+  claim read_word.calls.size <= 3 * (old allowance.steps_left - allowance.steps_left) + 32
+  claim if size <= 488 {
+    not fails :out_of_allowance and allowance.steps_left == old allowance.steps_left
+  }
+
+  claim 0 <= old allowance.steps_left - allowance.steps_left < region.size / 16
   claim if fails :out_of_allowance { allowance.steps_left == 0 }
   claim if is_sound(region) {
     if succeeds {
@@ -193,11 +213,20 @@ fn slide_down(
 ) -> Size fails Error {
   require is_region_size(region.size), span.fits(block, region.size)
   require block.size() < needed <= span.size()
-  claim every move(block: moved) returned _ {
-    moved.size() <= 16 * (old allowance.steps_left - allowance.steps_left)
+  proved require block.is_in(region), span.is_in(region), not span.first.is_used(), needed % 16 == 0
+  claim every move(block: carried) returned _ {
+    carried.size() <= 16 * (old allowance.steps_left - allowance.steps_left)
   }
 
   claim if fails :out_of_allowance { old allowance.steps_left < region.size / 8 }
+  claim if succeeds {
+    result == span.first.address
+      and region == slid_down(old region, span.stretch(), block.address, needed)
+  }
+
+  claim if succeeds {
+    has_mark(old region, result, false) and moves_a_mark(old region, region, block.address, result)
+  }
 
   live.check_block(region, span.first)
   cut = cuts.plan(region, span.first, span.following, needed)
@@ -205,7 +234,14 @@ fn slide_down(
 
   // The move may overwrite the old links, and the cut may overwrite the old bytes.
   spans.unlist(edit region, span)
+  proof marks.moving_takes_the_mark_along(
+    region,
+    block.address,
+    span.first.address,
+    block.usable_size(),
+  )
   move(edit region, block, span.first.address)
+  prove cut.without_span(span).is_whole(region.size)
   cuts.make(edit region, cut.without_span(span))
   span.first.address
 }
@@ -221,20 +257,41 @@ fn move_away(
 ) -> Size fails Error {
   require is_region_size(region.size), span.fits(block, region.size)
   require block.usable_size() < size
+  proved require block.is_in(region), span.is_in(region)
   claim read_word.calls.size <= 3 * (old allowance.steps_left - allowance.steps_left) + 40
-  claim every move(block: moved) returned _ {
-    moved.size() <= 16 * (old allowance.steps_left - allowance.steps_left)
+  claim every move(block: carried) returned _ {
+    carried.size() <= 16 * (old allowance.steps_left - allowance.steps_left)
   }
 
   claim if fails :out_of_allowance { old allowance.steps_left < region.size / 8 }
+  claim if succeeds {
+    region == moved_away(old region, span.stretch(), block.address, result, needed_for(size))
+  }
+
+  claim if succeeds {
+    has_mark(old region, result, false) and moves_a_mark(old region, region, block.address, result)
+  }
 
   (found, allocation) = plan_allocation(region, size, edit allowance)
   release = cuts.plan(region, span.first, span.following, 0)
   pay_to_move(block, edit allowance)
 
   source = span.links_after_unlisting(found)
+  spec plan = move_for(region, span.stretch(), found.address, needed_for(size))
+  spec first = allocation.without_span(span).without(source)
+  spec second = release.without_span(span).without(source).after(allocation)
+  prove source.links() == plan.source, plan.source.fits(region.size)
+  prove first.carving() == plan.allocation, first.is_whole(region.size)
+  prove second.carving() == plan.release, second.is_whole(region.size)
+
   spans.unlist(edit region, span)
   lists.remove(edit region, source)
+  proof marks.moving_takes_the_mark_along(
+    region,
+    block.address,
+    source.address,
+    block.usable_size(),
+  )
   move(edit region, block, source.address)
   cuts.make(edit region, allocation.without_span(span).without(source))
   cuts.make(edit region, release.without_span(span).without(source).after(allocation))
@@ -246,7 +303,11 @@ inline fn pay_to_move(block: Block, edit allowance: Allowance) fails Error {
 }
 
 inline fn move(edit region: [u8], block: Block, to: Offset) {
+  require is_region_size(region.size), block.fits(region.size), to + block.size() <= region.size
+  claim region == moved(old region, block.address, to, block.usable_size())
+
   region.copy_items(block.address, to, block.usable_size())
+  prove region == copied(old region, block.address, to, block.usable_size())
   live.mark(edit region, block.address, false)
   live.mark(edit region, to, true)
 }

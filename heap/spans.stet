@@ -58,6 +58,7 @@ pub spec fn Span.is_in(self, region: [u8]) -> Bool {
 // The block, and the one after it if that's free.
 pub inline fn from(region: [u8], block: Block) -> Span fails Error {
   require is_region_size(region.size), block.fits(region.size)
+  claim if fails { fails :damaged(_) }
   claim if block.is_in(region) { succeeds == can_merge_up(region, block.address) }
   claim if succeeds and block.is_in(region) {
     result.is_in(region) and result.stretch() == stretch_from(region, block.address)
@@ -75,6 +76,7 @@ pub inline fn from(region: [u8], block: Block) -> Span fails Error {
 // Adds the block before the span, if that's free.
 pub inline fn Span.widened(self, region: [u8]) -> Span fails Error {
   require is_region_size(region.size), @first.fits(region.size)
+  claim if fails { fails :damaged(_) }
   claim if @first.is_in(region) { succeeds == can_merge_down(region, @first.address) }
   claim if succeeds and @is_in(region) {
     result.is_in(region) and result.stretch() == @stretch().widened(region)

@@ -1,10 +1,11 @@
-// What allocating and freeing do to any region. The plain and the quick calls are each proved to
-// do this, which is how they're known to agree.
+// What allocating, freeing and resizing do to any region. The plain and the quick calls are each
+// proved to do this, which is how they're known to agree.
 
 import ./effects {
-  Carving, Stretch, carved, carving_for, links_of, marked, stretch_from, unlinked, unlisted,
+  Carving, Links, Stretch, carved, carving_for, links_of, marked, stretch_from, unlinked, unlisted,
 }
 import ./fields { class_for, head_of, is_stocked, needed_for, next_of, size_of, start_of }
+import ./memory { copied }
 import ./passes {
   can_enter, can_follow, can_merge_down, can_merge_up, has_mark, is_formatted, is_found,
   links_forward, lowest_class, meets_following,
@@ -23,12 +24,13 @@ pub spec fn can_free(region: [u8], address: Int) -> Bool {
     and can_enter(region, class_for(stretch.end - stretch.start))
 }
 
+pub spec fn carving_of(region: [u8], stretch: Stretch, needed: Int) -> Carving {
+  carving_for(region, stretch.start, stretch.end, needed).without_both(stretch)
+}
+
 // The whole stretch becomes one free block.
 pub spec fn released(region: [u8], stretch: Stretch) -> [u8] {
-  carved(
-    unlisted(region, stretch),
-    carving_for(region, stretch.start, stretch.end, 0).without_both(stretch),
-  )
+  carved(unlisted(region, stretch), carving_of(region, stretch, 0))
 }
 
 pub spec fn freed(region: [u8], address: Int) -> [u8] {
@@ -79,4 +81,41 @@ pub spec fn allocated(region: [u8], address: Int, needed: Int) -> [u8] {
     address,
     true,
   )
+}
+
+// A block's bytes and its mark go to another address.
+pub spec fn moved(region: [u8], from: Int, to: Int, count: Int) -> [u8] {
+  opaque
+
+  claim result.size == region.size
+
+  marked(marked(copied(region, from, to, count), from, false), to, true)
+}
+
+pub spec fn slid_down(region: [u8], stretch: Stretch, address: Int, needed: Int) -> [u8] {
+  count = size_of(region, address) - 8
+  carved(
+    moved(unlisted(region, stretch), address, stretch.start, count),
+    carving_of(region, stretch, needed),
+  )
+}
+
+// The plans for moving a block out of its stretch, each as it is when its turn comes.
+pub spec data Move { source: Links, allocation: Carving, release: Carving }
+
+pub spec fn move_for(region: [u8], stretch: Stretch, to: Int, needed: Int) -> Move {
+  source = links_of(region, to).without(stretch.before).without(stretch.after)
+  allocation = carving_from(region, to, needed).without_both(stretch).without(source)
+  Move {
+    source,
+    allocation,
+    release: carving_of(region, stretch, 0).without(source).after(allocation),
+  }
+}
+
+pub spec fn moved_away(region: [u8], stretch: Stretch, address: Int, to: Int, needed: Int) -> [u8] {
+  Move { source, allocation, release } = move_for(region, stretch, to, needed)
+  edited =
+    moved(unlinked(unlisted(region, stretch), source), address, to, size_of(region, address) - 8)
+  carved(carved(edited, allocation), release)
 }

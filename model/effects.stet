@@ -99,6 +99,12 @@ pub spec fn Carving.without(self, gone: Links) -> Carving {
   Carving { ..self, next: gone.bypass(@next) }
 }
 
+// The same carving, to be made once `earlier` has been.
+pub spec fn Carving.after(self, earlier: Carving) -> Carving {
+  shares_a_list = @rest() < @end and earlier.rest() < earlier.end and @class() == earlier.class()
+  if shares_a_list { Carving { ..self, next: earlier.rest() } } else { self }
+}
+
 pub spec fn Carving.fits(self, region_size: Int) -> Bool {
   is_address(region_size, @start)
     and @header >= 0

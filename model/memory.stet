@@ -176,3 +176,50 @@ pub proof fn same_words_are_one_region(before: [u8], one: [u8], other: [u8]) {
     if word_at(one, index / 8 * 8) >= 0 { a_value_has_one_spelling(one, other, index / 8 * 8) }
   }
 }
+
+// The region once some bytes have been copied within it.
+pub spec fn copied(region: [u8], from: Int, to: Int, count: Int) -> [u8] {
+  opaque
+
+  claim result.size == region.size
+
+  if not can_copy(region, from, to, count) { return region }
+  var bytes = copy region
+  bytes.copy_items(from, to, count)
+  bytes
+}
+
+pub spec fn can_copy(region: [u8], from: Int, to: Int, count: Int) -> Bool {
+  count >= 0
+    and 0 <= from <= region.size - count
+    and 0 <= to <= region.size - count
+    and region.size <= max_region_size
+}
+
+// Whether the bytes that were at `from` are now at `to`.
+pub spec fn has_copy(before: [u8], after: [u8], from: Int, to: Int, count: Int) -> Bool {
+  every index in to..to + count { byte_at(after, index) == byte_at(before, index - to + from) }
+}
+
+pub proof fn a_copy_changes_only_its_target(region: [u8], from: Int, to: Int, count: Int) {
+  require can_copy(region, from, to, count)
+
+  spec after = copied(region, from, to, count)
+  claim has_copy(region, after, from, to, count)
+  claim has_same_bytes(region, after, 0, to), has_same_bytes(region, after, to + count, region.size)
+  claim every at in 0..region.size {
+    to - 8 < at < to + count or word_at(after, at) == word_at(region, at)
+  }
+
+  prove every index in 0..region.size {
+    after[index] == region[if to <= index < to + count { index - to + from } else { index }]
+  } by {
+    unfold copied(region, from, to, count)
+  }
+
+  prove every at in 0..region.size {
+    if not to - 8 < at < to + count { word_at(after, at) == word_at(region, at) }
+  } by {
+    same_bytes_are_one_word(region, after, at)
+  }
+}

@@ -1,11 +1,11 @@
 // A block in use and its free neighbors, in a sound heap. Freeing and resizing both start from
 // these.
 
-import ./calls { stretch_around }
+import ./calls { carving_of, stretch_around }
 import ./cutting { is_edited_within, is_ready }
 import ./effects {
-  Carving, Links, Stretch, carved, carving_for, has_same_marks, is_link, links_of, stretch_from,
-  unlinked, unlisted,
+  Carving, Links, Stretch, carved, has_same_marks, is_link, links_of, stretch_from, unlinked,
+  unlisted,
 }
 import ./fields { head_of, header_of, is_address, says_follows_free, says_used }
 import ./heaps { Model }
@@ -152,10 +152,6 @@ pub proof fn both_can_leave(model: Model, region: [u8], stretch: Stretch, addres
   if stretch.end != next {
     unlisting.bypasses_links(model, region, stretch.before, links_of(region, next))
   }
-}
-
-pub spec fn carving_of(region: [u8], stretch: Stretch, needed: Int) -> Carving {
-  carving_for(region, stretch.start, stretch.end, needed).without_both(stretch)
 }
 
 // `edited` is the region once the stretch is off the lists, and any bytes have moved within it.

@@ -83,6 +83,11 @@ pub spec fn allocated(region: [u8], address: Int, needed: Int) -> [u8] {
   )
 }
 
+pub spec fn resized_in_place(region: [u8], address: Int, needed: Int) -> [u8] {
+  stretch = stretch_from(region, address)
+  carved(unlisted(region, stretch), carving_of(region, stretch, needed))
+}
+
 // A block's bytes and its mark go to another address.
 pub spec fn moved(region: [u8], from: Int, to: Int, count: Int) -> [u8] {
   opaque

@@ -1,0 +1,164 @@
+// Resizing a block within its own stretch keeps a sound heap sound, and keeps the block's bytes.
+
+import ./calls { carving_of, moved, resized_in_place, slid_down, stretch_around }
+import ./cutting { is_edited_within }
+import ./effects { Stretch, stretch_from, unlisted }
+import ./fields { is_address, size_of, start_of }
+import ./heaps { Model }
+import ./marks { moves_a_mark }
+import ./memory { can_copy, has_copy, has_same_bytes }
+import ./outcomes { is_grant }
+import ./passes { can_enter, can_merge_down, can_merge_up, has_mark }
+import ./promises { is_in_use, is_sound, keeps_contents, usable_at }
+import ./stretches { is_stretch, without_stretch }
+import ./tiling
+
+pub spec fn is_resize(before: [u8], after: [u8], from: Int, to: Int, needed: Int) -> Bool {
+  is_grant(before, after, from, to, needed) and keeps_contents(before, after, from, to)
+}
+
+pub proof fn every_check_passes(region: [u8], address: Int) {
+  spec start = stretch_around(region, address).start
+  spec all_pass = can_merge_up(region, address)
+    and can_merge_down(region, address)
+    and (start == address or has_mark(region, start, false))
+    and every class in 0..128 { can_enter(region, class) }
+  claim if is_sound(region) and is_in_use(region, address) { all_pass }
+
+  prove every model: Model {
+    if model.describes(region) and is_in_use(region, address) { all_pass }
+  } by {
+    heaps.look_at_block(model, region, address)
+    stretches.a_block_can_merge(model, region, address)
+    heaps.look_at_mark(model, region, start)
+    stretches.any_list_can_be_entered(model, region)
+  }
+
+  unfold is_sound(region)
+}
+
+pub proof fn of_staying(region: [u8], address: Int, needed: Int) {
+  require is_in_use(region, address),
+    needed % 16 == 0,
+    32 <= needed <= stretch_from(region, address).end - address
+
+  spec is_kept =
+    is_resize(region, resized_in_place(region, address, needed), address, address, needed)
+  claim if is_sound(region) { is_kept }
+
+  prove every model: Model {
+    if model.describes(region) { is_kept }
+  } by {
+    heaps.look_at_mark(model, region, address)
+    staying_keeps_the_heap(model, region, address, needed)
+  }
+
+  unfold is_sound(region)
+}
+
+proof fn staying_keeps_the_heap(model: Model, region: [u8], address: Int, needed: Int) {
+  spec stretch = stretch_from(region, address)
+  spec after = resized_in_place(region, address, needed)
+
+  require model.describes(region), model.tiles.is_used(address)
+  require needed % 16 == 0, 32 <= needed <= stretch.end - address
+
+  claim is_resize(region, after, address, address, needed)
+
+  carving = carving_of(region, stretch, needed)
+  next = without_stretch(model, stretch).after(carving)
+  between = unlisted(region, stretch)
+  prove is_stretch(model, region, stretch, address) by {
+    stretches.a_block_can_merge(model, region, address)
+  }
+
+  outcomes.recutting_keeps_the_heap(model, region, stretch, address, needed)
+  prove model.shows(region, address) by { heaps.look_at_block(model, region, address) }
+  prove moves_a_mark(region, after, address, address)
+  outcomes.conclude(model, region, next, after, address, address)
+  prove model.tiles.keep(region, between, address) by {
+    stretches.unlisting_keeps_the_heap(model, region, stretch, address)
+  }
+
+  prove next.tiles.keep(between, after, address), next.tiles.header(address) == carving.header by {
+    stretches.cutting_keeps_the_heap(model, region, between, stretch, address, needed)
+  }
+
+  unfold keeps_contents(region, after, address, address)
+}
+
+pub proof fn of_sliding(region: [u8], address: Int, needed: Int) {
+  spec stretch = stretch_around(region, address)
+  spec after = slid_down(region, stretch, address, needed)
+
+  require is_in_use(region, address), moves_a_mark(region, after, address, stretch.start)
+  require needed % 16 == 0, size_of(region, address) < needed <= stretch.end - stretch.start
+
+  claim if is_sound(region) { is_resize(region, after, address, stretch.start, needed) }
+
+  prove every model: Model {
+    if model.describes(region) { is_resize(region, after, address, stretch.start, needed) }
+  } by {
+    heaps.look_at_mark(model, region, address)
+    stretches.a_block_can_merge(model, region, address)
+    sliding_keeps_the_heap(model, region, stretch, address, needed)
+  }
+
+  unfold is_sound(region)
+}
+
+proof fn sliding_keeps_the_heap(
+  model: Model,
+  region: [u8],
+  stretch: Stretch,
+  address: Int,
+  needed: Int,
+) {
+  spec after = slid_down(region, stretch, address, needed)
+
+  require model.describes(region), is_stretch(model, region, stretch, address)
+  require needed % 16 == 0, size_of(region, address) < needed <= stretch.end - stretch.start
+  require moves_a_mark(region, after, address, stretch.start)
+
+  claim is_resize(region, after, address, stretch.start, needed)
+
+  (to, count) = (stretch.start, usable_at(region, address))
+  carving = carving_of(region, stretch, needed)
+  next = without_stretch(model, stretch).after(carving)
+  between = unlisted(region, stretch)
+  edited = moved(between, address, to, count)
+  heaps.look_at(model, region, address)
+  a_move_stays_in_its_target(between, address, to, count, stretch.end - 8)
+  stretches.unlisting_keeps_the_heap(model, region, stretch, address)
+  stretches.cutting_keeps_the_heap(model, region, edited, stretch, address, needed)
+  stretches.cutting_leaves_other_blocks(model, region, stretch, address, carving)
+  prove every other in 0..region.size {
+    other == address or model.tiles.keep(region, after, other)
+  } by {
+    tiling.look_at(model.tiles, other)
+    stretches.has_no_others(model, region, stretch, address, other)
+    unfold model.tiles.become(next.tiles, address, to)
+    prove model.tiles.keep(between, edited, other)
+    prove model.tiles.keep(edited, after, other)
+  }
+
+  outcomes.conclude(model, region, next, after, address, to)
+  prove next.tiles.keep(edited, after, to), next.tiles.header(to) == carving.header
+  prove has_copy(region, after, address, to, count)
+  unfold keeps_contents(region, after, address, to)
+}
+
+pub proof fn a_move_stays_in_its_target(region: [u8], from: Int, to: Int, count: Int, end: Int) {
+  require can_copy(region, from, to, count),
+    is_address(region.size, from),
+    is_address(region.size, to),
+    to + count <= end
+
+  spec after = moved(region, from, to, count)
+  claim is_edited_within(region, after, to, end), has_copy(region, after, from, to, count)
+  claim has_same_bytes(region, after, start_of(region.size), to),
+    has_same_bytes(region, after, end, region.size)
+
+  memory.a_copy_changes_only_its_target(region, from, to, count)
+  unfold moved(region, from, to, count)
+}

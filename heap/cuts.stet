@@ -42,6 +42,10 @@ pub spec fn Cut.carving(self) -> Carving {
 
 // Whether its pieces fill the stretch, so that its carving says all about it.
 pub spec fn Cut.is_whole(self, region_size: Int) -> Bool {
+  opaque
+
+  claim if result { @carving().fits(region_size) }
+
   carving = @carving()
   carving.fits(region_size)
     and (if @used is some(used) { used.bits != 0 })
@@ -89,12 +93,21 @@ pub inline fn plan(region: [u8], first: Block, following: Block, size: u32) -> C
 // The same cut, to be made once `gone` has left its list.
 pub inline fn Cut.without(self, gone: Removal) -> Cut {
   claim if gone.address != 0 { result.carving() == @carving().without(gone.links()) }
+  claim every size in 0..max_region_size + 1 {
+    if @is_whole(size) and gone.links().fits(size) { result.is_whole(size) }
+  }
 
   Cut { ..self, rest: @rest.map(rest => rest.without(gone)) }
 }
 
 // The same cut, to be made once the span's free blocks have left their lists.
 pub inline fn Cut.without_span(self, span: Span) -> Cut {
+  claim every size in 0..max_region_size + 1 {
+    if @is_whole(size) and span.is_aligned(size) {
+      result.is_whole(size) and result.carving() == @carving().without_both(span.stretch())
+    }
+  }
+
   cut = if span.before is some(before) { @without(before) } else { self }
   if span.after is some(after) { cut.without(after) } else { cut }
 }
@@ -102,6 +115,11 @@ pub inline fn Cut.without_span(self, span: Span) -> Cut {
 // The same cut, to be made once `earlier` has been.
 pub inline fn Cut.after(self, earlier: Cut) -> Cut {
   require earlier.fits(max_region_size)
+  claim every size in 0..max_region_size + 1 {
+    if @is_whole(size) and earlier.is_whole(size) {
+      result.is_whole(size) and result.carving() == @carving().after(earlier.carving())
+    }
+  }
 
   inserted = earlier.rest else return self
   Cut { ..self, rest: @rest.map(rest => rest.after(inserted)) }

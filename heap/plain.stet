@@ -3,14 +3,17 @@
 
 import ../model/calls {
   allocated, can_free, carving_from, freed, front_fit, is_served_at_once, move_for, moved,
-  moved_away, slid_down,
+  moved_away, resized_in_place, slid_down,
 }
 import ../model/effects { links_of }
-import ../model/fields { is_address, needed_for, size_of, start_of }
+import ../model/fields { class_for, is_address, needed_for, size_of, start_of }
 import ../model/marks { moves_a_mark }
 import ../model/memory { copied }
-import ../model/passes { has_mark, is_formatted, is_stray }
-import ../model/promises { is_sound }
+import ../model/moving
+import ../model/outcomes
+import ../model/passes { can_enter, has_mark, is_formatted, is_stray }
+import ../model/promises { can_stay, is_in_use, is_sound }
+import ../model/resizing { cannot_grow, is_resize }
 import ../model/searching { is_free_block, is_refused }
 import ./allowance { Allowance }
 import ./blocks { Block }
@@ -114,6 +117,29 @@ pub fn resize(edit region: [u8], address: Int, size: Int, edit allowance: Allowa
   }
 
   claim if succeeds { moves_a_mark(old region, region, address, result) }
+  claim if is_sound(old region) and succeeds {
+    is_resize(old region, region, address, result, needed_for(size))
+  }
+
+  claim if is_sound(old region) and fails {
+    if not is_in_use(old region, address) {
+      fails :not_allocated(_)
+    } else {
+      fails :out_of_allowance
+        or (fails :negative_size(_) and size < 0)
+        or (fails :no_room(_) and cannot_grow(old region, address, size))
+    }
+  }
+
+  claim if is_sound(old region) and can_stay(old region, address, size) {
+    succeeds and result == address and allowance.steps_left == old allowance.steps_left
+  }
+
+  proof {
+    outcomes.of_finding(region, address)
+    resizing.every_check_passes(region, address)
+    resizing.room_in_place_is_found(region, address, size)
+  }
 
   check_region(region)
   block = live.find(region, address)
@@ -124,13 +150,17 @@ pub fn resize(edit region: [u8], address: Int, size: Int, edit allowance: Allowa
     spans.unlist(edit region, span)
     prove cut.without_span(span).is_whole(region.size)
     cuts.make(edit region, cut.without_span(span))
+    prove region == resized_in_place(old region, address, needed)
+    proof resizing.of_staying(old region, address, needed)
     return block.address
   }
 
   wider = span.widened(region)
   if wider.size() >= needed {
+    proof resizing.of_sliding(region, address, needed)
     slide_down(edit region, block, wider, needed, edit allowance)
   } else {
+    proof moving.of_moving(region, address, needed)
     move_away(edit region, block, wider, size, edit allowance)
   }
 }
@@ -214,6 +244,8 @@ fn slide_down(
   require is_region_size(region.size), span.fits(block, region.size)
   require block.size() < needed <= span.size()
   proved require block.is_in(region), span.is_in(region), not span.first.is_used(), needed % 16 == 0
+  claim if fails { region == old region }
+  claim fails == (not words.write_word called)
   claim every move(block: carried) returned _ {
     carried.size() <= 16 * (old allowance.steps_left - allowance.steps_left)
   }
@@ -226,6 +258,11 @@ fn slide_down(
 
   claim if succeeds {
     has_mark(old region, result, false) and moves_a_mark(old region, region, block.address, result)
+  }
+
+  claim if has_mark(old region, span.first.address, false)
+      and can_enter(old region, class_for(span.size() - needed)) {
+    succeeds or fails :out_of_allowance
   }
 
   live.check_block(region, span.first)
@@ -258,6 +295,12 @@ fn move_away(
   require is_region_size(region.size), span.fits(block, region.size)
   require block.usable_size() < size
   proved require block.is_in(region), span.is_in(region)
+  claim if fails { region == old region }
+  claim fails == (not words.write_word called)
+  claim if succeeds {
+    is_address(region.size, result) and size <= region.size - result
+  }
+
   claim read_word.calls.size <= 3 * (old allowance.steps_left - allowance.steps_left) + 40
   claim every move(block: carried) returned _ {
     carried.size() <= 16 * (old allowance.steps_left - allowance.steps_left)
@@ -270,6 +313,14 @@ fn move_away(
 
   claim if succeeds {
     has_mark(old region, result, false) and moves_a_mark(old region, region, block.address, result)
+  }
+
+  claim if is_sound(old region) {
+    if succeeds {
+      is_free_block(old region, result) and needed_for(size) <= size_of(old region, result)
+    } else {
+      fails :out_of_allowance or (fails :no_room(_) and is_refused(old region, size))
+    }
   }
 
   (found, allocation) = plan_allocation(region, size, edit allowance)

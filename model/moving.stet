@@ -15,30 +15,36 @@ import ./stretches { is_stretch, without_stretch }
 import ./tiling
 import ./unlisting
 
-pub proof fn of_moving(region: [u8], address: Int, to: Int, needed: Int) {
+pub proof fn of_moving(region: [u8], address: Int, needed: Int) {
   spec stretch = stretch_around(region, address)
-  spec after = moved_away(region, stretch, address, to, needed)
 
-  require is_in_use(region, address), moves_a_mark(region, after, address, to)
-  require needed % 16 == 0, stretch.end - stretch.start < needed <= size_of(region, to)
+  require is_in_use(region, address), needed % 16 == 0, stretch.end - stretch.start < needed
 
-  claim if is_sound(region) and is_free_block(region, to) {
+  claim every to in 0..region.size {
+    if is_sound(region) and is_free_block(region, to) { is_good_move(region, address, to, needed) }
+  } by {
+    prove every model: Model {
+      if model.describes(region) and model.tiles.is_free(to) {
+        is_good_move(region, address, to, needed)
+      }
+    } by {
+      heaps.look_at_mark(model, region, address)
+      heaps.look_at(model, region, to)
+      stretches.a_block_can_merge(model, region, address)
+      keeps_the_heap(model, region, stretch, address, to, needed)
+    }
+
+    unfold is_sound(region)
+    unfold is_free_block(region, to)
+  }
+}
+
+// heap/plain.stet proves the condition, for any region.
+spec fn is_good_move(region: [u8], address: Int, to: Int, needed: Int) -> Bool {
+  after = moved_away(region, stretch_around(region, address), address, to, needed)
+  if needed <= size_of(region, to) and moves_a_mark(region, after, address, to) {
     is_resize(region, after, address, to, needed)
   }
-
-  prove every model: Model {
-    if model.describes(region) and model.tiles.is_free(to) {
-      is_resize(region, after, address, to, needed)
-    }
-  } by {
-    heaps.look_at_mark(model, region, address)
-    heaps.look_at(model, region, to)
-    stretches.a_block_can_merge(model, region, address)
-    keeps_the_heap(model, region, stretch, address, to, needed)
-  }
-
-  unfold is_sound(region)
-  unfold is_free_block(region, to)
 }
 
 // Whether a block could move out of its stretch, to the free block at `to`.

@@ -67,6 +67,17 @@ pub spec fn would_fit(region: [u8], address: Int, size: Int, ignored: Int) -> Bo
     }
 }
 
+// Whether a block could have this size without moving, as it always can if it shrinks.
+pub spec fn can_stay(region: [u8], address: Int, size: Int) -> Bool {
+  opaque
+
+  claim if result { is_in_use(region, address) and size >= 0 }
+
+  is_in_use(region, address)
+    and size >= 0
+    and (size <= usable_at(region, address) or would_fit(region, address, size, address))
+}
+
 // No two blocks share a byte, and none is among the tables or outside the region.
 pub proof fn blocks_never_overlap(region: [u8], one: Int, other: Int) {
   require is_sound(region), is_in_use(region, one)

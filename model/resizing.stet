@@ -3,13 +3,14 @@
 import ./calls { carving_of, moved, resized_in_place, slid_down, stretch_around }
 import ./cutting { is_edited_within }
 import ./effects { Stretch, stretch_from, unlisted }
-import ./fields { is_address, size_of, start_of }
+import ./fields { is_address, needed_for, size_of, start_of }
 import ./heaps { Model }
 import ./marks { moves_a_mark }
 import ./memory { can_copy, has_copy, has_same_bytes }
 import ./outcomes { is_grant }
 import ./passes { can_enter, can_merge_down, can_merge_up, has_mark }
-import ./promises { is_in_use, is_sound, keeps_contents, usable_at }
+import ./promises { can_stay, has_room, is_in_use, is_sound, keeps_contents, usable_at, would_fit }
+import ./searching { is_too_large }
 import ./stretches { is_stretch, without_stretch }
 import ./tiling
 
@@ -90,14 +91,17 @@ proof fn staying_keeps_the_heap(model: Model, region: [u8], address: Int, needed
 pub proof fn of_sliding(region: [u8], address: Int, needed: Int) {
   spec stretch = stretch_around(region, address)
   spec after = slid_down(region, stretch, address, needed)
+  spec is_kept = is_resize(region, after, address, stretch.start, needed)
 
-  require is_in_use(region, address), moves_a_mark(region, after, address, stretch.start)
+  require is_in_use(region, address)
   require needed % 16 == 0, size_of(region, address) < needed <= stretch.end - stretch.start
 
-  claim if is_sound(region) { is_resize(region, after, address, stretch.start, needed) }
+  claim if is_sound(region) and moves_a_mark(region, after, address, stretch.start) { is_kept }
+
+  if not moves_a_mark(region, after, address, stretch.start) { return }
 
   prove every model: Model {
-    if model.describes(region) { is_resize(region, after, address, stretch.start, needed) }
+    if model.describes(region) { is_kept }
   } by {
     heaps.look_at_mark(model, region, address)
     stretches.a_block_can_merge(model, region, address)
@@ -161,4 +165,60 @@ pub proof fn a_move_stays_in_its_target(region: [u8], from: Int, to: Int, count:
 
   memory.a_copy_changes_only_its_target(region, from, to, count)
   unfold moved(region, from, to, count)
+}
+
+// Why the code refuses to grow a block.
+pub spec fn cannot_grow(region: [u8], address: Int, size: Int) -> Bool {
+  stretch = stretch_around(region, address)
+  size > region.size - start_of(region.size)
+    or (is_too_large(region, needed_for(size)) and stretch.end - stretch.start < needed_for(size))
+}
+
+pub proof fn a_refusal_is_fair(region: [u8], address: Int, size: Int) {
+  spec was_refused = is_in_use(region, address) and cannot_grow(region, address, size)
+  claim if is_sound(region) and was_refused { not has_room(region, size, address) }
+
+  prove every model: Model {
+    if model.describes(region) and was_refused { not has_room(region, size, address) }
+  } by {
+    unfold is_too_large(region, needed_for(size))
+    heaps.look_at_mark(model, region, address)
+    stretches.a_block_can_merge(model, region, address)
+    stretch = stretch_around(region, address)
+    prove every place in 0..region.size { not would_fit(region, place, size, address) } by {
+      block = model.tiles.covering(place)
+      searching.room_is_in_one_block(model, region, place, size, address)
+      searching.room_stops_at(model, region, place, size, address, stretch.end)
+      tiling.look_at(model.tiles, block)
+      stretches.has_no_others(model, region, stretch, address, block)
+    }
+  }
+
+  unfold is_sound(region)
+}
+
+pub proof fn room_in_place_is_found(region: [u8], address: Int, size: Int) {
+  spec could_stay = can_stay(region, address, size)
+  spec stays = needed_for(size) <= stretch_from(region, address).end - address
+    and size <= region.size - start_of(region.size)
+  claim if is_sound(region) and could_stay { stays }
+
+  prove every model: Model {
+    if model.describes(region) and could_stay { stays }
+  } by {
+    heaps.look_at_block(model, region, address)
+    stretches.a_block_can_merge(model, region, address)
+    if would_fit(region, address, size, address) {
+      searching.room_stops_at(
+        model,
+        region,
+        address,
+        size,
+        address,
+        stretch_from(region, address).end,
+      )
+    }
+  }
+
+  unfold is_sound(region)
 }

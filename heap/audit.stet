@@ -1,6 +1,10 @@
 // Checks all of a heap's bookkeeping, where other calls check only what they use.
 
 import cost
+import ../model/auditing { counted, has_seen, is_length, is_reached }
+import ../model/fields { end_of }
+import ../model/promises { is_sound }
+import ../model/searching { is_walk, link_after }
 import ../model/trails { is_trail, link_to }
 import ./allowance { Allowance }
 import ./blocks { Block, read_block, read_following }
@@ -26,6 +30,7 @@ pub fn run(region: [u8], edit allowance: Allowance) -> Usage fails Error {
   claim cost.steps() <= (old allowance.steps_left - allowance.steps_left) + 195
   claim old allowance.steps_left - allowance.steps_left < region.size / 8
   claim if fails :out_of_allowance { allowance.steps_left == 0 }
+  claim if is_sound(region) { succeeds or fails :out_of_allowance }
 
   (usage, free_counts) = check_blocks(region, edit allowance)
   for class in 0..class_count {
@@ -35,6 +40,7 @@ pub fn run(region: [u8], edit allowance: Allowance) -> Usage fails Error {
       <= region.size / 32 + region.size / live_span + 1 + free_counts[..class].sum()
 
     prove free_counts[..class].sum() <= free_counts.sum()
+    proof auditing.the_counts_are_lengths(region, free_counts, class)
     check_list(region, class, free_counts[class], edit allowance)
   }
 
@@ -55,12 +61,22 @@ fn check_blocks(region: [u8], edit allowance: Allowance) -> (Usage, [Int; class_
     result.1.sum() <= region.size / 64 + 1 and every count in result.1 { count >= 0 }
   }
 
+  claim if is_sound(region) {
+    if succeeds {
+      is_reached(region, end_of(region.size), result.1)
+    } else {
+      fails :out_of_allowance
+    }
+  }
+
   var usage = Usage {}, free_counts = [0; class_count]
+  proof auditing.the_walk_starts(region, free_counts)
   var block = read_block(region, first_block(region.size))
   if block.follows_free() { fail impossible(block.header()) }
 
   for start in 0..region.size by live_span {
     invariant is_on_course(region, block, usage, free_counts)
+    invariant is_in_step(region, block, free_counts, start, 0)
     invariant old allowance.steps_left - allowance.steps_left
       == usage.used_blocks + usage.free_blocks + start / live_span
 
@@ -71,12 +87,16 @@ fn check_blocks(region: [u8], edit allowance: Allowance) -> (Usage, [Int; class_
     var seen: u32 = 0
     while block.size() > 0 and block.address < start + live_span {
       invariant is_on_course(region, block, usage, free_counts)
+      invariant is_in_step(region, block, free_counts, start, seen)
       invariant read_word.calls.size <= 6 * (old allowance.steps_left - allowance.steps_left)
       invariant old allowance.steps_left - allowance.steps_left
         == usage.used_blocks + usage.free_blocks + start / live_span + 1
       decreases allowance.steps_left
 
       allowance.charge(1)
+      spec next_counts = counted(free_counts, block.bits)
+      proof auditing.the_walk_goes_on(region, block.address, free_counts)
+      proof auditing.a_mark_is_seen(region, start, block.address, block.end(), seen)
       live.check_block(region, block)
       usage.add(block)
       if block.is_used() {
@@ -85,12 +105,16 @@ fn check_blocks(region: [u8], edit allowance: Allowance) -> (Usage, [Int; class_
         free_counts[class_of(block.size())] += 1
       }
 
+      prove free_counts == next_counts
       block = read_following(region, block)
     }
 
+    proof auditing.no_mark_is_left(region, start, block.address, free_counts, seen)
     live.check_no_others(region, start, seen)
   }
 
+  prove block.size() == 0
+  proof auditing.the_walk_ends(region, block.address, free_counts)
   (usage, free_counts)
 }
 
@@ -108,6 +132,18 @@ spec fn is_on_course(region: [u8], block: Block, usage: Usage, free_counts: [Int
     and every count in free_counts { 0 <= count <= block.address }
 }
 
+// The walk hasn't fallen behind the live bits from `start` on, and in a sound heap it has seen
+// every mark and counted every free block so far.
+spec fn is_in_step(region: [u8], block: Block, free_counts: [Int], start: Int, seen: Int) -> Bool {
+  block.is_in(region)
+    and start % live_span == 0
+    and (block.size() == 0 or block.address >= start)
+    and if is_sound(region) {
+      is_reached(region, block.address, free_counts)
+        and has_seen(region, start, block.address, seen)
+    }
+}
+
 // A list is sound if it has only real free blocks of its class, and as many as the walk found. It
 // can't have one twice, since that block would have to link back to two places.
 fn check_list(region: [u8], class: Class, expected: Int, edit allowance: Allowance) fails Error {
@@ -118,17 +154,25 @@ fn check_list(region: [u8], class: Class, expected: Int, edit allowance: Allowan
   claim old allowance.steps_left - allowance.steps_left <= region.size / 16
   claim if fails :out_of_allowance { allowance.steps_left == 0 }
   claim if succeeds { old allowance.steps_left - allowance.steps_left == expected }
+  claim if is_sound(region) and is_length(region, class, expected) {
+    succeeds or fails :out_of_allowance
+  }
 
+  proof searching.a_walk_goes_on(region, class, [])
   head = lists.read_head(region, class)
   var link = head, from: u32 = 0, count = 0
   spec var trail = List<Int>()
   while link.value != 0 {
+    invariant link.value == link_after(region, class, trail)
+      and if is_sound(region) { is_walk(region, class, trail) }
     invariant is_trail(region, trail) and from == link_to(trail, count - 1)
     invariant count == trail.size
       and count == old allowance.steps_left - allowance.steps_left
       and count < region.size / 16
 
     allowance.charge(1)
+    proof searching.a_walk_goes_on(region, class, trail)
+    proof auditing.a_listed_block_is_real(region, link.value)
     block = lists.follow(region, link, from, class).block
     spec trail = trail + [block.address]
     proof trails.a_trail_is_short(region, trail)
@@ -142,6 +186,7 @@ fn check_list(region: [u8], class: Class, expected: Int, edit allowance: Allowan
     link = lists.read_next_link(region, block.address)
   }
 
+  proof auditing.a_list_has_its_length(region, class, trail, expected)
   if count != expected { fail :damaged(:miscounted(head, count, expected)) }
 }
 

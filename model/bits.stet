@@ -57,3 +57,24 @@ pub proof fn shifting_finds_the_next_bit(value: u32, from: Int) {
   claim rest == 0 or (next < 32 and is_bit_set(value, next))
   claim every bit in from..next { not is_bit_set(value, bit) }
 }
+
+// Whether a word isn't broken, and has no bits set but these.
+pub spec fn is_among(value: Int, allowed: Int) -> Bool {
+  opaque
+
+  claim if result { value >= 0 }
+
+  value >= 0 and every bit in 0..32 {
+    if is_bit_set(value, bit) { is_bit_set(allowed, bit) }
+  }
+}
+
+pub proof fn masking_finds_other_bits(value: u32, allowed: u32) {
+  about is_among(value, allowed)
+  claim if is_among(value, allowed) { (value & ~allowed) == 0 }
+
+  bit = (value & ~allowed).trailing_zeros()
+  prove (value & ~allowed) == 0
+    or (bit < 32 and is_bit_set(value, bit) and not is_bit_set(allowed, bit))
+  unfold is_among(value, allowed)
+}

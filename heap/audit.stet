@@ -183,6 +183,7 @@ fn check_list(region: [u8], class: Class, expected: Int, edit allowance: Allowan
 
     count += 1
     from = u32(block.address)
+    proof searching.a_walk_goes_on(region, class, trail)
     link = lists.read_next_link(region, block.address)
   }
 

@@ -45,6 +45,7 @@ pub spec fn Cut.is_whole(self, region_size: Int) -> Bool {
   opaque
 
   claim if result { @carving().fits(region_size) }
+  claim if result and 0 <= region_size <= max_region_size { @fits(region_size) }
 
   carving = @carving()
   carving.fits(region_size)

@@ -3,7 +3,7 @@
 import ./calls { can_take, has_front }
 import ./fields { class_for, head_of, needed_for, next_of, says_used, size_of, start_of }
 import ./heaps { Model }
-import ./passes { can_follow, has_head, is_passed_over, lowest_class }
+import ./passes { can_enter, can_follow, has_head, is_passed_over, lowest_class }
 import ./promises { has_room, is_sound, would_fit }
 import ./stretches
 import ./tiling { Tiles }
@@ -148,6 +148,13 @@ pub proof fn a_free_block_can_be_taken(region: [u8], address: Int, needed: Int) 
 
   unfold is_sound(region)
   unfold is_free_block(region, address)
+}
+
+pub proof fn a_list_can_be_entered(region: [u8], class: Int) {
+  require 0 <= class < 128
+  claim if is_sound(region) { can_enter(region, class) }
+
+  a_walk_goes_on(region, class, [])
 }
 
 // Why the code refuses a request.

@@ -116,6 +116,10 @@ pub spec fn Carving.fits(self, region_size: Int) -> Bool {
 }
 
 pub spec fn carving_for(region: [u8], start: Int, end: Int, needed: Int) -> Carving {
+  claim if (end - start) % 16 == 0 and needed % 16 == 0 and 0 <= needed <= end - start {
+    result.rest() == if end - start - needed < 32 { end } else { start + needed }
+  }
+
   kept = if end - start - needed < 32 { end - start } else { needed }
   flags = if says_follows_free(header_of(region, start)) { 3 } else { 1 }
   Carving {

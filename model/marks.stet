@@ -21,6 +21,12 @@ pub proof fn marking_changes_one_mark(region: [u8], address: Int, is_used: Bool)
   spec after = marked(region, address, is_used)
   claim moves_a_mark(region, after, address, if is_used { address } else { -1 })
   claim has_same_bytes(region, after, start_of(region.size), region.size)
+
+  prove every other in 0..marks_end(region.size) {
+    if other % 16 == 0 and other / 512 == address / 512 and other / 16 % 32 == address / 16 % 32 {
+      other == address
+    }
+  }
 }
 
 pub proof fn moving_takes_the_mark_along(region: [u8], from: Int, to: Int, count: Int) {

@@ -10,7 +10,9 @@ import ../model/fields {
   class_bits_of, footer_before, head_of, header_of, is_stocked, live_bits_of, next_of, size_in,
   start_of,
 }
-import ../model/passes { can_enter, can_leave, has_mark, is_boundary, is_formatted, links_forward }
+import ../model/passes {
+  can_enter, can_leave, has_mark, is_boundary, is_formatted, leads_to_free, links_forward,
+}
 import ./sealed { Declined, confirm, insist, load, load_flags }
 import ./sizes { Class }
 
@@ -194,6 +196,11 @@ pub inline fn front_of(region: [u8], bounds: Bounds, class: Class) -> u32 fails 
 }
 
 inline fn check_leads_to_free(region: [u8], bounds: Bounds, link: u32) fails Declined {
+  require bounds.fits(region.size)
+  proved require bounds.are_of(region.size)
+  claim sealed.checked.calls.size <= 1
+  claim if succeeds { leads_to_free(region, link) }
+
   bounds.check_address(link)
   insist((load_flags(region, link, header_at) & used_flag) == 0)
 }

@@ -3,6 +3,8 @@
 //
 // The host keeps no state. It calls `format` once, and passes the same region to each later call.
 // An address is an offset into that region.
+//
+// The claims about an undamaged heap use the terms in model/promises.stet.
 
 pub module
 
@@ -20,8 +22,10 @@ import ./heap/plain
 import ./heap/words { read_word, write_word }
 import ./model/formatting { opened }
 import ./model/marks { moves_a_mark }
-import ./model/outcomes { is_change }
-import ./model/promises { can_stay, has_room, is_in_use, is_sound, keeps_contents, usable_at }
+import ./model/outcomes
+import ./model/promises {
+  can_stay, has_room, is_change, is_in_use, is_sound, keeps_contents, usable_at, would_fit,
+}
 import ./model/resizing
 import ./model/searching
 import ./quick/allocating
@@ -71,6 +75,7 @@ pub fn format(edit region: [u8]) fails Error {
 // Returns the address of a new block with at least `size` usable bytes, which aren't cleared. The
 // address is a multiple of 16, and is never 0.
 pub fn allocate(edit region: [u8], size: Int, edit allowance: Allowance) -> Size fails Error {
+  // Whatever the region holds.
   claim if fails { region == old region }
   claim fails == (not write_word called and not sealed.put called)
   claim if succeeds { is_room_for(size, result, region.size) }
@@ -78,6 +83,7 @@ pub fn allocate(edit region: [u8], size: Int, edit allowance: Allowance) -> Size
     live.is_marked(region, result) and not live.is_marked(old region, result)
   }
 
+  // Its work, whatever the region holds.
   claim terminates
   claim cost.steps() <= (old allowance.steps_left - allowance.steps_left) + 8
   claim words_checked() <= 3 * (old allowance.steps_left - allowance.steps_left) + 60
@@ -87,10 +93,20 @@ pub fn allocate(edit region: [u8], size: Int, edit allowance: Allowance) -> Size
     not fails :out_of_allowance and allowance.steps_left == old allowance.steps_left - 1
   }
 
+  claim if old allowance.steps_left == 0 {
+    fails :out_of_allowance
+  } else {
+    allowance.steps_left < old allowance.steps_left
+  }
+
   claim if is_enough(old allowance, region.size) { never fails :out_of_allowance }
   claim never allocates
+
+  // In an undamaged heap.
   claim if is_sound(old region) and succeeds {
-    is_change(old region, region, -1, result) and size <= usable_at(region, result) <= size + 40
+    is_change(old region, region, -1, result)
+      and size <= usable_at(region, result) <= size + 40
+      and would_fit(old region, result, size, -1)
   }
 
   claim if is_sound(old region) and fails {
@@ -108,12 +124,14 @@ pub fn allocate(edit region: [u8], size: Int, edit allowance: Allowance) -> Size
 // Frees a block, and merges it with the free blocks beside it. Unlike in C, 0 is refused like any
 // other address that isn't in use.
 pub fn free(edit region: [u8], address: Int, edit allowance: Allowance) fails Error {
+  // Whatever the region holds.
   claim if fails { region == old region }
   claim fails == (not write_word called and not sealed.put called)
   claim if succeeds {
     live.is_marked(old region, address) and not live.is_marked(region, address)
   }
 
+  // Its work, whatever the region holds.
   claim terminates
   claim cost.steps() <= 0
   claim words_checked() <= 3 * (old allowance.steps_left - allowance.steps_left) + 60
@@ -123,8 +141,16 @@ pub fn free(edit region: [u8], address: Int, edit allowance: Allowance) fails Er
     not fails :out_of_allowance and allowance.steps_left == old allowance.steps_left - 1
   }
 
+  claim if old allowance.steps_left == 0 {
+    fails :out_of_allowance
+  } else {
+    allowance.steps_left < old allowance.steps_left
+  }
+
   claim if is_enough(old allowance, region.size) { never fails :out_of_allowance }
   claim never allocates
+
+  // In an undamaged heap.
   claim if is_sound(old region) and old allowance.steps_left > 0 {
     if is_in_use(old region, address) {
       succeeds and is_change(old region, region, address, -1)
@@ -142,6 +168,7 @@ pub fn free(edit region: [u8], address: Int, edit allowance: Allowance) fails Er
 // can, as it always can to shrink. Otherwise its bytes move with it, at a step for each 16.
 pub fn resize(edit region: [u8], address: Int, size: Int, edit allowance: Allowance) -> Size
     fails Error {
+  // Whatever the region holds.
   claim if fails { region == old region }
   claim fails == (not write_word called and not sealed.put called)
   claim if succeeds { is_room_for(size, result, region.size) }
@@ -154,6 +181,7 @@ pub fn resize(edit region: [u8], address: Int, size: Int, edit allowance: Allowa
 
   claim if succeeds { moves_a_mark(old region, region, address, result) }
 
+  // Its work, whatever the region holds.
   claim terminates
   claim cost.steps() <= (old allowance.steps_left - allowance.steps_left) + 8
   claim words_checked() <= 3 * (old allowance.steps_left - allowance.steps_left) + 60
@@ -161,11 +189,20 @@ pub fn resize(edit region: [u8], address: Int, size: Int, edit allowance: Allowa
     moved.size() <= 16 * (old allowance.steps_left - allowance.steps_left)
   }
 
+  claim if old allowance.steps_left == 0 {
+    fails :out_of_allowance
+  } else {
+    allowance.steps_left < old allowance.steps_left
+  }
+
   claim if is_enough(old allowance, region.size) { never fails :out_of_allowance }
   claim never allocates
+
+  // In an undamaged heap.
   claim if is_sound(old region) and succeeds {
     is_change(old region, region, address, result)
       and size <= usable_at(region, result) <= size + 40
+      and would_fit(old region, result, size, address)
       and keeps_contents(old region, region, address, result)
   }
 
@@ -191,7 +228,10 @@ pub fn resize(edit region: [u8], address: Int, size: Int, edit allowance: Allowa
 
 // Returns how many bytes of a block the guest may use, which is at least what it asked for.
 pub fn usable_size(region: [u8], address: Int, edit allowance: Allowance) -> Size fails Error {
+  // Whatever the region holds.
   claim if succeeds { is_room_for(result, address, region.size) }
+
+  // Its work, whatever the region holds.
   claim terminates
   claim cost.steps() <= 0
   claim words_checked() <= 3
@@ -199,7 +239,16 @@ pub fn usable_size(region: [u8], address: Int, edit allowance: Allowance) -> Siz
     not fails :out_of_allowance and allowance.steps_left == old allowance.steps_left - 1
   }
 
+  claim if old allowance.steps_left == 0 {
+    fails :out_of_allowance
+  } else {
+    allowance.steps_left < old allowance.steps_left
+  }
+
+  claim if is_enough(old allowance, region.size) { never fails :out_of_allowance }
   claim never allocates
+
+  // In an undamaged heap.
   claim if is_sound(region) and old allowance.steps_left > 0 {
     if is_in_use(region, address) {
       succeeds and result == usable_at(region, address)
@@ -217,11 +266,20 @@ pub fn usable_size(region: [u8], address: Int, edit allowance: Allowance) -> Siz
 // Checks all of the bookkeeping, and says how the heap is used. It takes a step for each block,
 // another for each free one, and one for each 512 bytes of the region.
 pub fn check(region: [u8], edit allowance: Allowance) -> Usage fails Error {
+  // Its work, whatever the region holds.
   claim terminates
   claim cost.steps() <= (old allowance.steps_left - allowance.steps_left) + 200
   claim words_checked() <= 6 * (old allowance.steps_left - allowance.steps_left) + 300
+  claim if old allowance.steps_left == 0 {
+    fails :out_of_allowance
+  } else {
+    allowance.steps_left < old allowance.steps_left
+  }
+
   claim if is_enough(old allowance, region.size) { never fails :out_of_allowance }
   claim never allocates
+
+  // In an undamaged heap.
   claim if is_sound(region) { succeeds or fails :out_of_allowance }
 
   allowance.charge(1)

@@ -31,6 +31,7 @@ pub fn run(region: [u8], edit allowance: Allowance) -> Usage fails Error {
   claim old allowance.steps_left - allowance.steps_left < region.size / 8
   claim if fails :out_of_allowance { allowance.steps_left == 0 }
   claim if is_sound(region) { succeeds or fails :out_of_allowance }
+  claim allowance.steps_left <= old allowance.steps_left
 
   (usage, free_counts) = check_blocks(region, edit allowance)
   for class in 0..class_count {

@@ -69,8 +69,6 @@ pub fn clear(edit region: [u8]) {
   claim has_empty_lists(region, class_count) and word_at(region, 0) == word_at(old region, 0)
 
   for class in 0..class_count {
-    invariant has_empty_lists(region, class) and word_at(region, 0) == word_at(old region, 0)
-
     write_word(edit region, class_bits_at(class), 0)
     write_word(edit region, list_head_at(class), 0)
   }
@@ -161,6 +159,7 @@ fn find_beyond(region: [u8], first: Listed, size: u32, edit allowance: Allowance
   var listed = first
   spec var trail: List<Int> = [first.block.address]
   while listed.block.size() < size {
+    // Each step pays for a block that links back to the last, so no block is paid for twice.
     invariant is_trail(region, trail)
       and trail.size == old allowance.steps_left - allowance.steps_left + 1
     invariant trail.size < region.size / 16
@@ -202,7 +201,6 @@ inline fn lowest_with_blocks(region: [u8], lowest: Int) -> Class? fails Error {
   var class = lowest
   while class < class_count {
     invariant class >= lowest and read_word.calls.size <= min(class / bits_per_word, 4)
-    invariant lowest_class(region, class) == lowest_class(region, lowest)
     decreases 4 - class / bits_per_word
 
     proof passes.a_word_is_searched(region, class)

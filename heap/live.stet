@@ -23,9 +23,6 @@ pub fn clear(edit region: [u8]) {
 
   for address in 0..region.size by live_span {
     invariant address % live_span == 0 and has_no_marks(region, address)
-    invariant every at in 0..layout.live_bits_start {
-      word_at(region, at) == word_at(old region, at)
-    }
 
     write_word(edit region, live_bits_at(address), 0)
   }

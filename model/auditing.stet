@@ -1,7 +1,6 @@
 // Why `check` finds nothing wrong with a sound heap.
 
-import ./bits { is_among, is_bit_set, with_bit }
-import ./chains { is_chain }
+import ./bits { is_among, is_bit_set }
 import ./fields {
   class_for, end_of, header_of, is_address, is_live, live_bits_of, says_follows_free, says_used,
   size_in, size_of, start_of,
@@ -69,7 +68,6 @@ pub proof fn the_walk_starts(region: [u8], counts: [Int]) {
     if model.describes(region) { can_start and is_reached_in(model, first, counts) }
   } by {
     tiling.look_at(model.tiles, first)
-    heaps.look_at_block(model, region, first)
     prove every address in 0..first { not is_in_use(region, address) } by {
       heaps.look_at_block(model, region, address)
     }
@@ -77,12 +75,7 @@ pub proof fn the_walk_starts(region: [u8], counts: [Int]) {
     prove every class in 0..128 { count_below(model.list(class), first) == 0 } by {
       a_list_is_inside(model, region, class)
     }
-
-    unfold has_seen(region, 0, first, 0)
   }
-
-  unfold is_sound(region)
-  unfold is_reached(region, first, counts)
 }
 
 proof fn a_list_is_inside(model: Model, region: [u8], class: Int) {
@@ -91,7 +84,8 @@ proof fn a_list_is_inside(model: Model, region: [u8], class: Int) {
   claim every address in model.list(class) { is_address(region.size, address) }
 
   heaps.look_at_list(model, region, class)
-  unfold is_chain(region, class, model.list(class))
+
+  // The model needn't say that a list has no repeats, since its backward links do.
   trails.a_trail_has_no_repeats(region, model.list(class))
 }
 
@@ -121,7 +115,6 @@ pub proof fn the_walk_goes_on(region: [u8], address: Int, counts: [Int]) {
       can_pass and is_reached_in(model, end, counted(counts, header))
     }
   } by {
-    prove is_reached_in(model, address, counts)
     heaps.look_at(model, region, address)
     heaps.look_at_block(model, region, address)
     prove every inner in address + 1..end { not is_in_use(region, inner) } by {
@@ -135,9 +128,6 @@ pub proof fn the_walk_goes_on(region: [u8], address: Int, counts: [Int]) {
       a_block_is_counted_once(model, region, address, class)
     }
   }
-
-  unfold is_sound(region)
-  unfold is_reached(region, end, counted(counts, header))
 }
 
 proof fn a_block_is_counted_once(model: Model, region: [u8], address: Int, class: Int) {
@@ -149,13 +139,9 @@ proof fn a_block_is_counted_once(model: Model, region: [u8], address: Int, class
     == count_below(list, address) + if is_counted { 1 } else { 0 }
 
   a_list_is_inside(model, region, class)
-  prove every item in list { not address < item < model.tiles.end(address) } by {
-    tiling.compare(model.tiles, address, item)
-  }
 
   one_item_is_passed(list, address, model.tiles.end(address))
   heaps.look_at(model, region, address)
-  unfold model.is_listed(address)
 }
 
 pub proof fn a_mark_is_seen(region: [u8], start: Int, address: Int, end: Int, seen: u32) {
@@ -171,11 +157,6 @@ pub proof fn a_mark_is_seen(region: [u8], start: Int, address: Int, end: Int, se
       if is_live(region, address) { seen | (u32(1) <<% bit) } else { seen },
     )
   }
-
-  bits.masking_writes_a_bit(seen, bit)
-  unfold has_seen(region, start, address, seen)
-  unfold has_seen(region, start, end, seen)
-  unfold has_seen(region, start, end, with_bit(seen, bit, true))
 }
 
 // The walk has left the addresses that one word of live bits covers, or has come to the end mark.
@@ -192,9 +173,6 @@ pub proof fn no_mark_is_left(region: [u8], start: Int, address: Int, counts: [In
 
   if not was_walked { return }
 
-  unfold is_reached(region, address, counts)
-  unfold has_seen(region, start, address, seen)
-  unfold has_seen(region, start + 512, address, 0)
   prove every model: Model {
     if model.describes(region) { is_among(value, seen) }
   } by {
@@ -206,11 +184,7 @@ pub proof fn no_mark_is_left(region: [u8], start: Int, address: Int, counts: [In
       heaps.look_at_mark(model, region, start + 16 * bit)
       tiling.look_at(model.tiles, start + 16 * bit)
     }
-
-    unfold is_among(value, seen)
   }
-
-  unfold is_sound(region)
 }
 
 pub proof fn the_walk_ends(region: [u8], address: Int, counts: [Int]) {
@@ -229,9 +203,6 @@ pub proof fn the_walk_ends(region: [u8], address: Int, counts: [Int]) {
   } by {
     heaps.look_at(model, region, address)
   }
-
-  unfold is_sound(region)
-  unfold is_reached(region, address, counts)
 }
 
 pub spec fn is_length(region: [u8], class: Int, length: Int) -> Bool {
@@ -247,17 +218,6 @@ pub proof fn the_counts_are_lengths(region: [u8], counts: [Int], class: Int) {
   claim if is_reached(region, end_of(region.size), counts) {
     is_length(region, class, counts[class])
   }
-
-  prove every model: Model {
-    if model.describes(region) {
-      count_below(model.list(class), end_of(region.size)) == model.list(class).size
-    }
-  } by {
-    a_list_is_inside(model, region, class)
-  }
-
-  unfold is_reached(region, end_of(region.size), counts)
-  unfold is_length(region, class, counts[class])
 }
 
 pub proof fn a_listed_block_is_real(region: [u8], address: Int) {
@@ -270,12 +230,7 @@ pub proof fn a_listed_block_is_real(region: [u8], address: Int) {
     if model.describes(region) and model.tiles.is_free(address) { is_real }
   } by {
     heaps.look_at_block(model, region, address)
-    heaps.look_at_block(model, region, end)
-    tiling.look_at(model.tiles, end)
   }
-
-  unfold is_sound(region)
-  unfold is_free_block(region, address)
 }
 
 pub proof fn a_list_has_its_length(region: [u8], class: Int, trail: [Int], length: Int) {
@@ -289,7 +244,4 @@ pub proof fn a_list_has_its_length(region: [u8], class: Int, trail: [Int], lengt
   } by {
     searching.a_walk_is_whole(model, region, class, trail)
   }
-
-  unfold is_sound(region)
-  unfold is_length(region, class, length)
 }

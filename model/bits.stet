@@ -31,10 +31,6 @@ pub proof fn a_write_changes_one_bit(value: Int, bit: Int, is_set: Bool, other: 
     is_bit_set(with_bit(value, bit, is_set), other)
       == if other == bit { is_set } else { is_bit_set(value, other) }
   }
-
-  unfold with_bit(value, bit, is_set)
-  unfold is_bit_set(value, other)
-  unfold is_bit_set(with_bit(value, bit, is_set), other)
 }
 
 pub proof fn setting_undoes_clearing(value: Int, bit: Int) {
@@ -72,9 +68,4 @@ pub spec fn is_among(value: Int, allowed: Int) -> Bool {
 pub proof fn masking_finds_other_bits(value: u32, allowed: u32) {
   about is_among(value, allowed)
   claim if is_among(value, allowed) { (value & ~allowed) == 0 }
-
-  bit = (value & ~allowed).trailing_zeros()
-  prove (value & ~allowed) == 0
-    or (bit < 32 and is_bit_set(value, bit) and not is_bit_set(allowed, bit))
-  unfold is_among(value, allowed)
 }

@@ -24,15 +24,12 @@ pub proof fn look_at(region: [u8], class: Int, list: [Int], index: Int) {
   require is_chain(region, class, list)
   claim has_head(region, class), head_of(region, class) == link_to(list, 0)
   claim if 0 <= index < list.size { is_chained_at(region, list, index) }
-
-  unfold is_chain(region, class, list)
 }
 
 pub proof fn compare(region: [u8], class: Int, list: [Int], one: Int, other: Int) {
   require is_chain(region, class, list), 0 <= one < list.size
   claim one == other or list[one] != link_to(list, other)
 
-  unfold is_chain(region, class, list)
   trails.a_trail_has_no_repeats(region, list)
 }
 
@@ -65,7 +62,6 @@ pub proof fn unlinking_sets_a_head(region: [u8], gone: Links) {
   claim head_of(after, gone.class)
     == if gone.previous == 0 { gone.next } else { head_of(region, gone.class) }
 
-  unfold unlinked(region, gone)
   stocking_changes_one_class(written(region, head_place(gone.class), 0), gone.class, false)
 }
 
@@ -90,12 +86,9 @@ pub proof fn a_chain_is_kept(before: [u8], after: [u8], class: Int, list: [Int])
   require every address in list { has_same_links(before, after, address) }
   claim is_chain(after, class, list)
 
-  look_at(before, class, list, 0)
   prove every index in 0..list.size { is_chained_at(after, list, index) } by {
     look_at(before, class, list, index)
   }
-
-  unfold is_chain(after, class, list)
 }
 
 pub spec fn has_same_links(before: [u8], after: [u8], address: Int) -> Bool {
@@ -159,8 +152,6 @@ pub proof fn unlinking_leaves_a_chain(region: [u8], class: Int, list: [Int], ind
     head_of(after, class) == gone.bypass(head_of(region, class))
 
   look_at(region, class, list, index - 1)
-  look_at(region, class, list, index)
-  look_at(region, class, list, index + 1)
   compare(region, class, list, index, 0)
   unlinking_sets_a_head(region, gone)
   prove every other in 0..list.size - 1 { is_chained_at(after, list.without(index), other) } by {
@@ -172,8 +163,6 @@ pub proof fn unlinking_leaves_a_chain(region: [u8], class: Int, list: [Int], ind
       if other < index { other } else { other + 1 },
     )
   }
-
-  unfold is_chain(after, class, list.without(index))
 }
 
 pub proof fn linking_leaves_a_chain(region: [u8], class: Int, list: [Int], address: Int) {
@@ -189,6 +178,4 @@ pub proof fn linking_leaves_a_chain(region: [u8], class: Int, list: [Int], addre
     look_at(region, class, list, index - 1)
     if index > 0 { compare(region, class, list, index - 1, 0) }
   }
-
-  unfold is_chain(after, class, [address] + list)
 }

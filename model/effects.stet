@@ -209,8 +209,6 @@ pub proof fn unlinking_writes_two_links(region: [u8], gone: Links, at: Int) {
         word_at(region, at)
       }
   }
-
-  unfold unlinked(region, gone)
 }
 
 pub proof fn linking_writes_three_links(
@@ -237,6 +235,4 @@ pub proof fn linking_writes_three_links(
         word_at(region, at)
       }
   }
-
-  unfold linked(region, address, class, next)
 }

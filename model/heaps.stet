@@ -88,22 +88,12 @@ pub proof fn look_at(model: Model, region: [u8], address: Int) {
   claim if model.lists_all() and model.tiles.is_free(address) { model.is_listed(address) }
 
   tiling.look_at(model.tiles, address)
-  unfold are_written(model.tiles, region)
-  prove if model.is_listed(address) { model.tiles.is_free(address) } by {
-    look_at_list(model, region, model.class(address))
-    unfold model.is_listed(address)
-  }
-
-  unfold model.lists_all()
 }
 
 pub proof fn look_at_list(model: Model, region: [u8], class: Int) {
   require model.is_linked_in(region), 0 <= class < 128
   claim is_chain(region, class, model.list(class)), model.is_sorted_into(class)
   claim has_head(region, class), head_of(region, class) == link_to(model.list(class), 0)
-
-  unfold model.is_linked_in(region)
-  chains.look_at(region, class, model.list(class), 0)
 }
 
 pub proof fn look_at_item(model: Model, region: [u8], class: Int, index: Int) {
@@ -122,7 +112,6 @@ pub proof fn look_at_item(model: Model, region: [u8], class: Int, index: Int) {
   look_at_list(model, region, class)
   chains.look_at(region, class, list, index)
   look_at(model, region, link_to(list, index))
-  unfold model.is_listed(link_to(list, index))
 }
 
 pub proof fn look_at_mark(model: Model, region: [u8], address: Int) {
@@ -130,8 +119,6 @@ pub proof fn look_at_mark(model: Model, region: [u8], address: Int) {
   claim if 0 <= address < marks_end(region.size) and address % 16 == 0 {
     has_mark(region, address, model.tiles.is_used(address))
   }
-
-  unfold model.is_marked_in(region)
 }
 
 // Whether the region's own account of an address is the model's.

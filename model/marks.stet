@@ -42,5 +42,4 @@ pub proof fn moving_takes_the_mark_along(region: [u8], from: Int, to: Int, count
 
   marking_changes_one_mark(between, from, false)
   marking_changes_one_mark(marked(between, from, false), to, true)
-  unfold moved(region, from, to, count)
 }

@@ -48,8 +48,6 @@ pub proof fn a_write_changes_eight_bytes(region: [u8], at: Int, value: Int) {
   claim every index in 0..region.size {
     at <= index < at + 8 or written(region, at, value)[index] == region[index]
   }
-
-  unfold written(region, at, value)
 }
 
 pub spec fn byte_at(region: [u8], index: Int) -> Int {
@@ -65,8 +63,6 @@ pub spec fn has_same_bytes(before: [u8], after: [u8], from: Int, to: Int) -> Boo
 pub proof fn a_write_leaves_other_bytes(region: [u8], at: Int, value: Int, index: Int) {
   about byte_at(written(region, at, value), index)
   claim at <= index < at + 8 or byte_at(written(region, at, value), index) == byte_at(region, index)
-
-  a_write_changes_eight_bytes(region, at, value)
 }
 
 pub proof fn same_bytes_are_one_word(one: [u8], other: [u8], at: Int) {
@@ -77,10 +73,6 @@ pub proof fn same_bytes_are_one_word(one: [u8], other: [u8], at: Int) {
 
   claim word_at(one, at) == word_at(other, at)
   claim unchecked_at(one, at) == unchecked_at(other, at)
-
-  if is_place(one, at) { prove one.load_le64(at) == other.load_le64(at) }
-  unfold word_at(one, at)
-  unfold word_at(other, at)
 }
 
 pub proof fn a_write_changes_one_word(region: [u8], at: Int, value: Int, other: Int) {
@@ -110,11 +102,8 @@ pub proof fn a_write_leaves_unchecked_words(region: [u8], at: Int, value: Int, o
   claim other == at
     or unchecked_at(written(region, at, value), other) == unchecked_at(region, other)
 
-  if not (is_place(region, at) and 0 <= value < 1 << 32) {
-    unfold written(region, at, value)
-  } else if other != at {
+  if is_place(region, at) and 0 <= value < 1 << 32 and other != at {
     a_write_changes_eight_bytes(region, at, value)
-    same_bytes_are_one_word(region, written(region, at, value), other)
   }
 }
 
@@ -123,8 +112,6 @@ pub proof fn a_value_has_one_spelling(one: [u8], other: [u8], at: Int) {
   claim every index in at..at + 8 { one[index] == other[index] }
 
   prove one.load_le64(at) == other.load_le64(at) by {
-    unfold word_at(one, at)
-    unfold word_at(other, at)
     words.a_value_has_one_encoding(one.load_le64(at), other.load_le64(at), at)
   }
 }
@@ -133,10 +120,7 @@ pub proof fn writing_a_word_again_changes_nothing(region: [u8], at: Int) {
   spec after = written(region, at, word_at(region, at))
   claim after == region
 
-  if word_at(region, at) >= 0 {
-    a_write_changes_eight_bytes(region, at, word_at(region, at))
-    a_value_has_one_spelling(region, after, at)
-  }
+  if word_at(region, at) >= 0 { a_value_has_one_spelling(region, after, at) }
 }
 
 // Whether nothing but whole, sealed words have been written.
@@ -153,15 +137,6 @@ pub proof fn a_write_is_a_rewrite(before: [u8], region: [u8], at: Int, value: In
   claim if region == before or is_rewrite(before, region) {
     is_rewrite(before, written(region, at, value))
   }
-
-  if is_place(region, at) and 0 <= value < 1 << 32 {
-    a_write_changes_eight_bytes(region, at, value)
-  } else {
-    unfold written(region, at, value)
-  }
-
-  unfold is_rewrite(before, region)
-  unfold is_rewrite(before, written(region, at, value))
 }
 
 // So two sequences of writes can be compared word by word.
@@ -170,8 +145,6 @@ pub proof fn same_words_are_one_region(before: [u8], one: [u8], other: [u8]) {
   require every at in 0..before.size { word_at(one, at) == word_at(other, at) }
   claim one == other
 
-  unfold is_rewrite(before, one)
-  unfold is_rewrite(before, other)
   prove every index in 0..before.size { one[index] == other[index] } by {
     if word_at(one, index / 8 * 8) >= 0 { a_value_has_one_spelling(one, other, index / 8 * 8) }
   }
@@ -209,17 +182,5 @@ pub proof fn a_copy_changes_only_its_target(region: [u8], from: Int, to: Int, co
   claim has_same_bytes(region, after, 0, to), has_same_bytes(region, after, to + count, region.size)
   claim every at in 0..region.size {
     to - 8 < at < to + count or word_at(after, at) == word_at(region, at)
-  }
-
-  prove every index in 0..region.size {
-    after[index] == region[if to <= index < to + count { index - to + from } else { index }]
-  } by {
-    unfold copied(region, from, to, count)
-  }
-
-  prove every at in 0..region.size {
-    if not to - 8 < at < to + count { word_at(after, at) == word_at(region, at) }
-  } by {
-    same_bytes_are_one_word(region, after, at)
   }
 }

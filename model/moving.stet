@@ -2,13 +2,13 @@
 
 import ./calls { Move, move_for, moved, moved_away, stretch_around }
 import ./cutting { is_edited_within, is_ready }
-import ./effects { Carving, Stretch, carved, flipped, is_link, links_of, unlinked, unlisted }
-import ./fields { head_of, says_follows_free, says_used, size_in, size_of }
+import ./effects { Carving, Stretch, carved, is_link, links_of, unlinked, unlisted }
+import ./fields { head_of, says_follows_free, size_in, size_of }
 import ./heaps { Model }
 import ./marks { moves_a_mark }
 import ./memory { has_copy }
 import ./outcomes
-import ./promises { is_in_use, is_sound, keeps_contents, usable_at }
+import ./promises { is_in_use, is_sound, usable_at }
 import ./resizing { is_resize }
 import ./searching { is_free_block }
 import ./stretches { is_stretch, without_stretch }
@@ -29,13 +29,11 @@ pub proof fn of_moving(region: [u8], address: Int, needed: Int) {
       }
     } by {
       heaps.look_at_mark(model, region, address)
-      heaps.look_at(model, region, to)
       stretches.a_block_can_merge(model, region, address)
       keeps_the_heap(model, region, stretch, address, to, needed)
     }
 
     unfold is_sound(region)
-    unfold is_free_block(region, to)
   }
 }
 
@@ -77,7 +75,6 @@ proof fn the_target_is_apart(
   claim model.tiles.end(to) < stretch.start or stretch.end < to
 
   tiling.look_at(model.tiles, to)
-  stretches.has_no_others(model, region, stretch, address, to)
 }
 
 proof fn unlisting_the_target(
@@ -109,8 +106,6 @@ proof fn unlisting_the_target(
   (loose, between) = (without_stretch(model, stretch), unlisted(region, stretch))
   prove loose.has_links(between, source) by {
     links = links_of(region, to)
-    the_target_is_apart(model, region, stretch, address, to, needed)
-    heaps.look_at(model, region, to)
     stretches.both_can_leave(model, region, stretch, address)
     unlisting.bypasses_links(model, region, stretch.before, links)
     unlisting.bypasses_links(
@@ -180,7 +175,6 @@ proof fn two_cuts_keep_the_heap(
     halfway.tiles.keep(edited, between, other) and next.tiles.keep(between, after, other)
   }
 
-  prove is_ready(model, region, edited, first)
   cutting.keeps_the_heap(model, region, edited, first)
   prove is_ready(halfway, between, between, second) by {
     cutting.sets_a_head(model, region, edited, first, second.class())
@@ -189,17 +183,14 @@ proof fn two_cuts_keep_the_heap(
     }
   }
 
+  // So the second cut starts from a heap, as the first did.
   cutting.keeps_the_heap(halfway, between, between, second)
   prove every other in 0..region.size + 1 {
     if next.tiles.is_free(other) { next.is_listed(other) }
   } by {
-    tiling.carving_frees_only_the_rest(model.tiles, first, other)
     tiling.carving_frees_only_the_rest(halfway.tiles, second, other)
-    cutting.lists_the_rest(model, region, edited, first, other)
-    cutting.lists_the_rest(halfway, between, between, second, other)
   }
 
-  unfold next.lists_all()
   prove every other in 0..region.size {
     halfway.tiles.keep(edited, between, other) and next.tiles.keep(between, after, other)
   } by {
@@ -235,9 +226,7 @@ proof fn both_cuts_are_ready(
 
   prove model.tiles.allow(plan.allocation)
   prove model.tiles.allow(plan.release)
-  prove every other in to + 1..model.tiles.end(to) { model.tiles.header(other) == 0 } by {
-    tiling.compare(model.tiles, to, other)
-  }
+  prove every other in to + 1..model.tiles.end(to) { model.tiles.header(other) == 0 }
 }
 
 proof fn both_cuts_leave_other_blocks(
@@ -267,21 +256,14 @@ proof fn both_cuts_leave_other_blocks(
     next.is_used(to)
 
   tiling.taking_leaves_other_blocks(tiles, allocation)
-  prove says_used(flipped(release.end_header)),
-    size_in(flipped(release.end_header)) == size_in(release.end_header)
   prove every other in 0..tiles.region_size + 1 { tiles.become_at(next, address, to, other) } by {
-    prove tiles.become_at(halfway, -1, to, other) by { unfold tiles.become(halfway, -1, to) }
-    if other < release.start or other > release.end {
-      prove next.header(other) == halfway.header(other)
-    } else if other < release.end {
-      prove not next.is_used(other)
+    prove tiles.become_at(halfway, -1, to, other)
+    if release.start <= other < release.end {
       prove other == address or not tiles.is_used(other) by {
         stretches.has_no_others(model, region, stretch, address, other)
       }
     }
   }
-
-  unfold tiles.become(next, address, to)
 }
 
 proof fn keeps_the_heap(
@@ -327,7 +309,5 @@ proof fn keeps_the_heap(
   }
 
   outcomes.conclude(model, region, next, after, address, to)
-  prove next.tiles.keep(edited, after, to)
   prove has_copy(region, after, address, to, count)
-  unfold keeps_contents(region, after, address, to)
 }

@@ -8,7 +8,7 @@ import ./guests
 import ./heaps { Model }
 import ./marks { moves_a_mark }
 import ./passes { has_mark, is_formatted, is_found, is_stray }
-import ./promises { changes_only, is_change, is_in_use, is_sound, usable_at }
+import ./promises { is_change, is_in_use, is_sound, usable_at }
 import ./searching { is_free_block }
 import ./stretches { is_stretch, without_stretch }
 import ./tiling { Tiles }
@@ -27,22 +27,17 @@ pub proof fn conclude(model: Model, before: [u8], next: Model, after: [u8], gone
   claim is_change(before, after, gone, made)
   claim made == -1 or usable_at(after, made) == next.tiles.end(made) - made - 8
 
-  unfold model.tiles.become(next.tiles, gone, made)
   prove every address in 0..marks_end(after.size) {
     if address % 16 == 0 { has_mark(after, address, next.tiles.is_used(address)) }
-  } by {
-    heaps.look_at_mark(model, before, address)
   }
 
-  prove next.describes(after) by { unfold next.is_marked_in(after) }
+  prove next.describes(after)
   prove every address in -1..before.size + 1 {
     model.shows(before, address) and next.shows(after, address)
   } by {
     heaps.look_at_block(model, before, address)
     heaps.look_at_block(next, after, address)
   }
-
-  unfold changes_only(before, after, gone, made)
 }
 
 pub proof fn freeing_keeps_the_heap(model: Model, region: [u8], address: Int) {
@@ -146,7 +141,6 @@ pub proof fn of_freeing(region: [u8], address: Int) {
       }
   }
 
-  of_finding(region, address)
   prove every model: Model {
     if model.describes(region) and is_in_use(region, address) {
       can_free(region, address) and is_change(region, freed(region, address), address, -1)
@@ -169,9 +163,6 @@ pub proof fn of_finding(region: [u8], address: Int) {
 
   prove every model: Model {
     if model.describes(region) { is_settled }
-  } by {
-    heaps.look_at_block(model, region, address)
-    heaps.look_at_mark(model, region, address)
   }
 }
 
@@ -212,12 +203,10 @@ proof fn taking_keeps_the_heap(model: Model, region: [u8], address: Int, needed:
     cutting.lists_the_rest(loose, between, between, carving, other)
   }
 
-  unfold next.lists_all()
   tiling.taking_leaves_other_blocks(model.tiles, carving)
   prove every other in 0..region.size {
     model.tiles.keep(region, carved(between, carving), other)
   } by {
-    unfold model.tiles.become(next.tiles, -1, address)
     unlisting.keeps_the_guests_bytes(model, region, source, other)
     cutting.keeps_the_guests_bytes(loose, between, between, carving, other)
   }
@@ -235,11 +224,8 @@ pub proof fn of_allocating(region: [u8], size: Int) {
         is_grant(region, allocated(region, address, needed), -1, address, needed)
       }
     } by {
-      unfold is_free_block(region, address)
       allocating_keeps_the_heap(model, region, address, needed)
     }
-
-    unfold is_sound(region)
   }
 }
 

@@ -150,7 +150,6 @@ pub proof fn a_word_is_searched(region: [u8], from: Int) {
     bits.shifting_finds_the_next_bit(u32(value), from % 32)
     rest = u32(value) >> (from % 32)
     next = if rest == 0 { (from / 32 + 1) * 32 } else { from + rest.trailing_zeros() }
-    prove every class in from..next { is_passed_over(region, class) }
     prove rest == 0 or not is_passed_over(region, next)
   }
 }

@@ -102,7 +102,6 @@ pub proof fn blocks_never_overlap(region: [u8], one: Int, other: Int) {
     if model.describes(region) { is_inside and is_apart }
   } by {
     heaps.look_at_block(model, region, one)
-    heaps.look_at_block(model, region, other)
     tiling.compare(model.tiles, one, other)
   }
 }
@@ -156,6 +155,5 @@ pub proof fn a_new_block_had_room(before: [u8], after: [u8], gone: Int, made: In
   } by {
     prove is_untouched(before, after, other) by { unfold changes_only(before, after, gone, made) }
     blocks_never_overlap(after, made, other)
-    blocks_never_overlap(after, other, made)
   }
 }

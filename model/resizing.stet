@@ -31,11 +31,8 @@ pub proof fn every_check_passes(region: [u8], address: Int) {
   } by {
     heaps.look_at_block(model, region, address)
     stretches.a_block_can_merge(model, region, address)
-    heaps.look_at_mark(model, region, start)
     stretches.any_list_can_be_entered(model, region)
   }
-
-  unfold is_sound(region)
 }
 
 pub proof fn of_staying(region: [u8], address: Int, needed: Int) {
@@ -50,11 +47,8 @@ pub proof fn of_staying(region: [u8], address: Int, needed: Int) {
   prove every model: Model {
     if model.describes(region) { is_kept }
   } by {
-    heaps.look_at_mark(model, region, address)
     staying_keeps_the_heap(model, region, address, needed)
   }
-
-  unfold is_sound(region)
 }
 
 proof fn staying_keeps_the_heap(model: Model, region: [u8], address: Int, needed: Int) {
@@ -75,7 +69,6 @@ proof fn staying_keeps_the_heap(model: Model, region: [u8], address: Int, needed
 
   outcomes.recutting_keeps_the_heap(model, region, stretch, address, needed)
   prove model.shows(region, address) by { heaps.look_at_block(model, region, address) }
-  prove moves_a_mark(region, after, address, address)
   outcomes.conclude(model, region, next, after, address, address)
   prove model.tiles.keep(region, between, address) by {
     stretches.unlisting_keeps_the_heap(model, region, stretch, address)
@@ -84,8 +77,6 @@ proof fn staying_keeps_the_heap(model: Model, region: [u8], address: Int, needed
   prove next.tiles.keep(between, after, address), next.tiles.header(address) == carving.header by {
     stretches.cutting_keeps_the_heap(model, region, between, stretch, address, needed)
   }
-
-  unfold keeps_contents(region, after, address, address)
 }
 
 pub proof fn of_sliding(region: [u8], address: Int, needed: Int) {
@@ -107,8 +98,6 @@ pub proof fn of_sliding(region: [u8], address: Int, needed: Int) {
     stretches.a_block_can_merge(model, region, address)
     sliding_keeps_the_heap(model, region, stretch, address, needed)
   }
-
-  unfold is_sound(region)
 }
 
 proof fn sliding_keeps_the_heap(
@@ -141,7 +130,6 @@ proof fn sliding_keeps_the_heap(
   } by {
     tiling.look_at(model.tiles, other)
     stretches.has_no_others(model, region, stretch, address, other)
-    unfold model.tiles.become(next.tiles, address, to)
     prove model.tiles.keep(between, edited, other)
     prove model.tiles.keep(edited, after, other)
   }
@@ -149,7 +137,6 @@ proof fn sliding_keeps_the_heap(
   outcomes.conclude(model, region, next, after, address, to)
   prove next.tiles.keep(edited, after, to), next.tiles.header(to) == carving.header
   prove has_copy(region, after, address, to, count)
-  unfold keeps_contents(region, after, address, to)
 }
 
 pub proof fn a_move_stays_in_its_target(region: [u8], from: Int, to: Int, count: Int, end: Int) {
@@ -219,6 +206,4 @@ pub proof fn room_in_place_is_found(region: [u8], address: Int, size: Int) {
       )
     }
   }
-
-  unfold is_sound(region)
 }

@@ -3,7 +3,7 @@
 import ./calls { can_take, has_front }
 import ./fields { class_for, head_of, needed_for, next_of, says_used, size_of, start_of }
 import ./heaps { Model }
-import ./passes { can_enter, can_follow, has_head, is_passed_over, lowest_class }
+import ./passes { can_enter, can_follow, has_head, lowest_class }
 import ./promises { has_room, is_sound, would_fit }
 import ./stretches
 import ./tiling { Tiles }
@@ -68,13 +68,8 @@ pub proof fn a_walk_goes_on(region: [u8], class: Int, trail: [Int]) {
           or (model.tiles.is_free(link) and (trail + [link]).is_prefix_of(model.list(class))))
     }
   } by {
-    heaps.look_at_item(model, region, class, trail.size - 1)
     heaps.look_at_item(model, region, class, trail.size)
   }
-
-  unfold is_sound(region)
-  unfold is_free_block(region, link)
-  unfold is_walk(region, class, trail + [link])
 }
 
 pub proof fn a_stocked_list_has_a_front(region: [u8], from: Int) {
@@ -114,11 +109,8 @@ pub proof fn nothing_was_missed(region: [u8], needed: Int, trail: [Int]) {
       heaps.look_at_item(model, region, model.class(address), 0)
       fields.classes_rise_with_size(needed, model.tiles.header(address))
       unfold model.is_listed(address)
-      prove not is_passed_over(region, model.class(address))
     }
   }
-
-  unfold is_too_large(region, needed)
 }
 
 pub proof fn a_walk_is_whole(model: Model, region: [u8], class: Int, trail: [Int]) {
@@ -145,9 +137,6 @@ pub proof fn a_free_block_can_be_taken(region: [u8], address: Int, needed: Int) 
     heaps.a_listed_block_can_leave(model, region, address)
     stretches.any_list_can_be_entered(model, region)
   }
-
-  unfold is_sound(region)
-  unfold is_free_block(region, address)
 }
 
 pub proof fn a_list_can_be_entered(region: [u8], class: Int) {
@@ -175,8 +164,6 @@ pub proof fn a_refusal_is_fair(region: [u8], size: Int) {
       }
     }
   }
-
-  unfold is_sound(region)
 }
 
 // Room starts in a free block or the ignored one, and stops at the next block in use.

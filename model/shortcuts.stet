@@ -2,10 +2,7 @@
 
 import ./bits
 import ./calls { released, stretch_around }
-import ./effects {
-  Links, Stretch, carved, carving_for, flipped, framed, is_link, linked, stocked, unlinked,
-  unlisted,
-}
+import ./effects { Links, Stretch, flipped, framed, is_link, linked, stocked, unlinked, unlisted }
 import ./fields {
   class_bits_of, class_for, head_of, head_place, header_of, is_address, is_stocked, live_bits_of,
   next_of, previous_of, says_follows_free,
@@ -34,8 +31,6 @@ pub proof fn the_head_may_come_first(region: [u8], address: Int, class: Int, nex
   spec whole = if next == 0 { stocked(quick, class, true) } else { quick }
   claim whole == linked(region, address, class, next)
 
-  unfold fronted(region, address, class, next)
-  unfold linked(region, address, class, next)
   memory.same_words_are_one_region(region, whole, linked(region, address, class, next))
 }
 
@@ -83,7 +78,6 @@ pub proof fn a_front_may_stay(region: [u8], address: Int, class: Int, next: Int)
   require next == 0 or previous_of(region, next) == address
   claim fronted(region, address, class, next) == region
 
-  unfold fronted(region, address, class, next)
   memory.writing_a_word_again_changes_nothing(region, head_place(class))
   memory.writing_a_word_again_changes_nothing(region, address)
   memory.writing_a_word_again_changes_nothing(region, address + 8)
@@ -121,9 +115,4 @@ pub proof fn releasing_is_merging(region: [u8], stretch: Stretch) {
     } else {
       written(merged(region, stretch), stretch.end - 8, flipped(header))
     }
-
-  unfold carved(
-    unlisted(region, stretch),
-    carving_for(region, stretch.start, stretch.end, 0).without_both(stretch),
-  )
 }

@@ -2,7 +2,7 @@
 // these.
 
 import ./calls { carving_of, stretch_around }
-import ./cutting { is_edited_within, is_ready }
+import ./cutting { is_edited_within }
 import ./effects {
   Carving, Links, Stretch, carved, has_same_marks, is_link, links_of, stretch_from, unlinked,
   unlisted,
@@ -50,7 +50,6 @@ pub proof fn a_block_can_merge(model: Model, region: [u8], address: Int) {
     not says_follows_free(model.tiles.header(around.start))
 
   next = model.tiles.end(address)
-  heaps.look_at(model, region, address)
   heaps.look_at_block(model, region, address)
   heaps.look_at_block(model, region, next)
   tiling.look_at(model.tiles, next)
@@ -84,10 +83,6 @@ pub proof fn has_no_others(model: Model, region: [u8], stretch: Stretch, address
   claim if model.tiles.header(other) != 0 and not is_own {
     model.tiles.end(other) <= stretch.start and other < stretch.start or other >= stretch.end
   }
-
-  tiling.compare(model.tiles, other, stretch.start)
-  tiling.compare(model.tiles, other, address)
-  tiling.compare(model.tiles, other, model.tiles.end(address))
 }
 
 pub spec fn without_stretch(model: Model, stretch: Stretch) -> Model {
@@ -146,8 +141,6 @@ pub proof fn both_can_leave(model: Model, region: [u8], stretch: Stretch, addres
   claim halfway.is_in(between), halfway.has_links(between, stretch.after)
 
   next = model.tiles.end(address)
-  heaps.look_at(model, region, stretch.start)
-  heaps.look_at(model, region, next)
   unlisting.keeps_the_heap(model, region, stretch.before)
   if stretch.end != next {
     unlisting.bypasses_links(model, region, stretch.before, links_of(region, next))
@@ -183,7 +176,6 @@ pub proof fn cutting_keeps_the_heap(
     heaps.look_at_item(loose, between, carving.class(), 0)
   }
 
-  prove is_ready(loose, between, edited, carving)
   cutting.keeps_the_heap(loose, between, edited, carving)
   prove every other in 0..region.size + 1 {
     if next.tiles.is_free(other) { next.is_listed(other) }
@@ -192,7 +184,6 @@ pub proof fn cutting_keeps_the_heap(
     cutting.lists_the_rest(loose, between, edited, carving, other)
   }
 
-  unfold next.lists_all()
   prove every other in 0..region.size { next.tiles.keep(edited, after, other) } by {
     cutting.keeps_the_guests_bytes(loose, between, edited, carving, other)
   }
@@ -216,6 +207,4 @@ pub proof fn cutting_leaves_other_blocks(
   } by {
     has_no_others(model, region, stretch, address, other)
   }
-
-  unfold model.tiles.become(model.tiles.after(carving), address, made)
 }

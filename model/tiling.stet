@@ -97,16 +97,11 @@ pub proof fn look_at(tiles: Tiles, address: Int) {
   claim tiles.header(address) == 0
     or address == end_of(tiles.region_size)
     or tiles.is_well_placed(address)
-
-  unfold tiles.are_valid()
-  unfold tiles.is_valid_at(address)
 }
 
 pub proof fn compare(tiles: Tiles, one: Int, other: Int) {
   require tiles.are_valid()
   claim tiles.are_apart(one, other), tiles.are_apart(other, one)
-
-  unfold tiles.are_valid()
 }
 
 pub proof fn one_block_is_valid(tiles: Tiles) {
@@ -118,8 +113,6 @@ pub proof fn one_block_is_valid(tiles: Tiles) {
   }
 
   claim tiles.are_valid()
-
-  unfold tiles.are_valid()
 }
 
 // The last address up to this position that has a header.
@@ -139,8 +132,6 @@ pub proof fn there_are_no_gaps(tiles: Tiles, position: Int) {
 
   spec block = tiles.covering(position)
   claim tiles.is_well_placed(block), block <= position < tiles.end(block)
-
-  look_at(tiles, block)
 }
 
 // Whether the carving replaces whole blocks, and puts no free block beside another.
@@ -184,9 +175,6 @@ pub proof fn carving_sets_headers(tiles: Tiles, carving: Carving, address: Int) 
   about tiles.after(carving).header(address)
   claim tiles.after(carving).header(address)
     == if 0 <= address <= tiles.region_size { tiles.header_after(carving, address) } else { 0 }
-
-  unfold tiles.after(carving)
-  unfold tiles.after(carving).header(address)
 }
 
 pub proof fn carving_keeps_them_valid(tiles: Tiles, carving: Carving) {
@@ -194,20 +182,10 @@ pub proof fn carving_keeps_them_valid(tiles: Tiles, carving: Carving) {
   claim tiles.after(carving).are_valid()
 
   after = tiles.after(carving)
-  look_at(tiles, carving.start)
-  look_at(tiles, carving.end)
   prove after.have_ends()
   prove every address in 0..tiles.region_size + 1 { after.is_valid_at(address) } by {
     carving_places_blocks_well(tiles, carving, address)
   }
-
-  prove every one in 0..tiles.region_size + 1 {
-    every other in 0..tiles.region_size + 1 { after.are_apart(one, other) }
-  } by {
-    carving_keeps_blocks_apart(tiles, carving, one, other)
-  }
-
-  unfold after.are_valid()
 }
 
 proof fn carving_places_blocks_well(tiles: Tiles, carving: Carving, address: Int) {
@@ -217,15 +195,6 @@ proof fn carving_places_blocks_well(tiles: Tiles, carving: Carving, address: Int
   look_at(tiles, address)
   look_at(tiles, carving.end)
   compare(tiles, address, carving.start)
-  unfold tiles.after(carving).is_valid_at(address)
-}
-
-proof fn carving_keeps_blocks_apart(tiles: Tiles, carving: Carving, one: Int, other: Int) {
-  require tiles.are_valid(), tiles.allow(carving)
-  claim tiles.after(carving).are_apart(one, other)
-
-  compare(tiles, one, other)
-  compare(tiles, one, carving.start)
 }
 
 pub proof fn carving_frees_only_the_rest(tiles: Tiles, carving: Carving, address: Int) {
@@ -237,9 +206,6 @@ pub proof fn carving_frees_only_the_rest(tiles: Tiles, carving: Carving, address
       tiles.is_free(address)
     }
   }
-
-  prove says_used(flipped(carving.end_header))
-  prove carving.header == 0 or says_used(carving.header)
 }
 
 // A block that's cut from a free one is the only change to the blocks in use.
@@ -247,12 +213,4 @@ pub proof fn taking_leaves_other_blocks(tiles: Tiles, carving: Carving) {
   require tiles.are_valid(), tiles.allow(carving), carving.header != 0
   require tiles.is_free(carving.start), tiles.end(carving.start) == carving.end
   claim tiles.become(tiles.after(carving), -1, carving.start)
-
-  prove every other in 0..tiles.region_size + 1 {
-    tiles.become_at(tiles.after(carving), -1, carving.start, other)
-  } by {
-    compare(tiles, carving.start, other)
-  }
-
-  unfold tiles.become(tiles.after(carving), -1, carving.start)
 }

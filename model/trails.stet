@@ -25,26 +25,11 @@ pub spec fn has_no_repeats(list: [Int]) -> Bool {
 pub proof fn a_trail_has_no_repeats(region: [u8], list: [Int]) {
   require is_trail(region, list)
   claim has_no_repeats(list)
-
-  prove every later in 0..list.size {
-    every earlier in 0..later { list[earlier] != list[later] }
-  } by {
-    two_stops_differ(region, list, earlier, later)
-  }
-}
-
-proof fn two_stops_differ(region: [u8], list: [Int], earlier: Int, later: Int) {
-  require is_trail(region, list), 0 <= earlier < later < list.size
-  decreases earlier
-  claim list[earlier] != list[later]
-
-  if earlier > 0 { two_stops_differ(region, list, earlier - 1, later - 1) }
 }
 
 pub proof fn a_trail_is_short(region: [u8], list: [Int]) {
   require is_trail(region, list), region.size >= 1136
   claim list.size <= region.size / 16 - 64
 
-  a_trail_has_no_repeats(region, list)
   pigeonhole_in_range(list, address => address / 16, 64, region.size / 16)
 }

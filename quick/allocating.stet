@@ -11,7 +11,7 @@ import ../heap/live
 import ../heap/plain
 import ../model/calls { allocated, can_take, carving_from, front_fit, has_front, is_served_at_once }
 import ../model/effects { carved, flipped, links_of, unlinked }
-import ../model/fields { class_for, head_of, header_of, is_stocked, live_bits_of, needed_for }
+import ../model/fields { class_for, head_of, header_of, is_stocked, needed_for }
 import ../model/passes { lowest_class }
 import ../model/shortcuts
 import ./checks {
@@ -216,7 +216,6 @@ inline fn cut(edit region: [u8], bounds: Bounds, front: Front, needed: u32, is_e
   }
 
   prove carving.fits(region.size)
-  prove live_bits == live_bits_of(region, address)
   edits.mark(edit region, address, live_bits, is_used: true)
   address
 }

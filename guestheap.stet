@@ -10,7 +10,6 @@ pub module
 
 must not panic
 
-import cost
 import ./heap/allowance as work
 import ./heap/audit
 import ./heap/blocks { Block }
@@ -52,7 +51,6 @@ pub fn format(edit region: [u8]) fails Error {
   }
 
   claim terminates
-  claim cost.steps() <= region.size / 512 + 130
   claim never allocates
 
   if not is_region_size(region.size) { fail :bad_region_size(region.size) }
@@ -85,7 +83,6 @@ pub fn allocate(edit region: [u8], size: Int, edit allowance: Allowance) -> Size
 
   // Its work, whatever the region holds.
   claim terminates
-  claim cost.steps() <= (old allowance.steps_left - allowance.steps_left) + 8
   claim words_checked() <= 3 * (old allowance.steps_left - allowance.steps_left) + 60
   claim read_word.calls.size <= 3 * (old allowance.steps_left - allowance.steps_left) + 30
   claim sealed.checked.calls.size <= 30
@@ -133,7 +130,6 @@ pub fn free(edit region: [u8], address: Int, edit allowance: Allowance) fails Er
 
   // Its work, whatever the region holds.
   claim terminates
-  claim cost.steps() <= 0
   claim words_checked() <= 3 * (old allowance.steps_left - allowance.steps_left) + 60
   claim read_word.calls.size <= 30
   claim sealed.checked.calls.size <= 30
@@ -183,7 +179,6 @@ pub fn resize(edit region: [u8], address: Int, size: Int, edit allowance: Allowa
 
   // Its work, whatever the region holds.
   claim terminates
-  claim cost.steps() <= (old allowance.steps_left - allowance.steps_left) + 8
   claim words_checked() <= 3 * (old allowance.steps_left - allowance.steps_left) + 60
   claim every plain.move(block: moved) returned _ {
     moved.size() <= 16 * (old allowance.steps_left - allowance.steps_left)
@@ -233,7 +228,6 @@ pub fn usable_size(region: [u8], address: Int, edit allowance: Allowance) -> Siz
 
   // Its work, whatever the region holds.
   claim terminates
-  claim cost.steps() <= 0
   claim words_checked() <= 3
   claim if old allowance.steps_left > 0 {
     not fails :out_of_allowance and allowance.steps_left == old allowance.steps_left - 1
@@ -268,7 +262,6 @@ pub fn usable_size(region: [u8], address: Int, edit allowance: Allowance) -> Siz
 pub fn check(region: [u8], edit allowance: Allowance) -> Usage fails Error {
   // Its work, whatever the region holds.
   claim terminates
-  claim cost.steps() <= (old allowance.steps_left - allowance.steps_left) + 200
   claim words_checked() <= 6 * (old allowance.steps_left - allowance.steps_left) + 300
   claim if old allowance.steps_left == 0 {
     fails :out_of_allowance

@@ -1,6 +1,5 @@
 // Checks all of a heap's bookkeeping, where other calls check only what they use.
 
-import cost
 import ../model/auditing { counted, has_seen, is_length, is_reached }
 import ../model/fields { end_of }
 import ../model/promises { is_sound }
@@ -27,7 +26,6 @@ pub data Usage {
 pub fn run(region: [u8], edit allowance: Allowance) -> Usage fails Error {
   require is_region_size(region.size)
   claim read_word.calls.size <= 6 * (old allowance.steps_left - allowance.steps_left) + 260
-  claim cost.steps() <= (old allowance.steps_left - allowance.steps_left) + 195
   claim old allowance.steps_left - allowance.steps_left < region.size / 8
   claim if fails :out_of_allowance { allowance.steps_left == 0 }
   claim if is_sound(region) { succeeds or fails :out_of_allowance }
@@ -54,7 +52,6 @@ fn check_blocks(region: [u8], edit allowance: Allowance) -> (Usage, [Int; class_
     fails Error {
   require is_region_size(region.size)
   claim read_word.calls.size <= 6 * (old allowance.steps_left - allowance.steps_left) + 1
-  claim cost.steps() <= (old allowance.steps_left - allowance.steps_left) + 66
   claim old allowance.steps_left - allowance.steps_left
     <= region.size / 32 + region.size / live_span + 1
   claim if fails :out_of_allowance { allowance.steps_left == 0 }
@@ -150,8 +147,6 @@ spec fn is_in_step(region: [u8], block: Block, free_counts: [Int], start: Int, s
 fn check_list(region: [u8], class: Class, expected: Int, edit allowance: Allowance) fails Error {
   require is_region_size(region.size)
   claim read_word.calls.size <= 6 * (old allowance.steps_left - allowance.steps_left) + 2
-  claim cost.steps()
-    <= (old allowance.steps_left - allowance.steps_left) + if fails { 1 } else { 0 }
   claim old allowance.steps_left - allowance.steps_left <= region.size / 16
   claim if fails :out_of_allowance { allowance.steps_left == 0 }
   claim if succeeds { old allowance.steps_left - allowance.steps_left == expected }

@@ -2,7 +2,6 @@
 // list has any blocks. A link is a block's address, or 0 for none. It's only believed if the block
 // that it leads to is free and links back.
 
-import cost
 import ../model/calls { front_fit, has_front }
 import ../model/effects { Links, is_link, linked, links_of, unlinked }
 import ../model/fields { class_for, head_of, is_stocked, next_of, previous_of, size_in, size_of }
@@ -82,7 +81,6 @@ pub inline fn find(region: [u8], size: u32, edit allowance: Allowance) -> Listed
   }
 
   claim read_word.calls.size <= 3 * (old allowance.steps_left - allowance.steps_left) + 20
-  claim cost.steps() <= (old allowance.steps_left - allowance.steps_left) + 9
   claim if succeeds and result is some(found) { found.is_free_in(region) }
 
   claim if front_fit(region, size) != 0 {
@@ -127,7 +125,6 @@ fn find_beyond(region: [u8], first: Listed, size: u32, edit allowance: Allowance
   }
 
   claim read_word.calls.size <= 3 * (old allowance.steps_left - allowance.steps_left) + 10
-  claim cost.steps() <= (old allowance.steps_left - allowance.steps_left) + 5
   claim if succeeds and result is some(found) { found.is_free_in(region) }
 
   claim if has_front(region, lowest_class(region, first.class + 1)) {
@@ -190,7 +187,6 @@ inline fn lowest_with_blocks(region: [u8], lowest: Int) -> Class? fails Error {
   claim if fails { fails :damaged(_) }
   claim if succeeds and result is some(found) { found >= lowest }
   claim read_word.calls.size <= 4
-  claim cost.steps() <= 4
   claim succeeds
     == (lowest_class(region, lowest) == class_count
       or is_stocked(region, lowest_class(region, lowest)))

@@ -25,7 +25,7 @@ It prints this, as one line:
     the heap is damaged: bytes 2120 to 2127 (a block's header) were overwritten, and now hold
     41 41 41 41 c1 3a f5 87. Look for a write past the end of a block, or just before its start
 
-Adding the package takes about half a minute the first time, while stet proves that it can't panic.
+Adding the package takes about a minute the first time, while stet proves that it can't panic.
 
 demo/main.stet is a fuller host, which serves four students' programs. Build it with
 `stet build demo/main.stet -o tmp/demo`, and run `tmp/demo`.
@@ -89,32 +89,56 @@ other loads. These times are from one core of a shared server, and vary by a thi
 | Checking 4 GiB that has 132 million blocks | 3 to 4 s | the same |
 
 ## What's proved
-These hold for any contents of the region, and any size or address:
+The claims are on the calls in guestheap.stet, and model/promises.stet defines their main terms.
+
+**For any contents of the region, and any size or address:**
 - No call panics or reaches outside the region, and nor does printing an error.
-- Every call ends, and its allowance bounds its work. It checks at most 3 words of bookkeeping for each
-  step that it's charged, plus 60, or for `check`, 6 for each step, plus 300. A word counts each time
-  that it's checked. A block that's moved has at most 16 bytes for each step.
-- Freeing a block, or allocating up to 488 bytes, takes exactly one step.
+- Every call ends. It checks at most 3 words of bookkeeping for each step that it's charged, plus 60, or
+  for `check`, 6 for each step, plus 300. A word counts each time that it's checked. A block that's moved
+  has at most 16 bytes for each step. That a call's steps bound the rest of its work is only tested.
+- Every call but `format` takes at least one step, and fails if there's none left. Freeing a block, or
+  allocating up to 488 bytes, takes exactly one. `Allowance.for_any_call` is enough for any call.
 - A call that fails, for damage or any other reason, leaves every byte as it was and has written no
   bookkeeping.
 - An address that's returned is aligned and isn't 0, and the bytes that were asked for lie inside the
   region. So do the bytes that `usable_size` counts.
-- `allocate` never returns an address that the region marks as in use, and `free` accepts no other.
+- `allocate` never returns an address that the region marks as in use, and `free` and `resize` accept no
+  other. If `resize` moves a block, it's to an unmarked address, and the mark goes with it.
+- The quick `allocate` and `free` do just what the plain ones do, with the same answers, errors, steps
+  and bytes.
 - A word fails its seal if either of its halves is changed alone (as by any one byte), if it's copied to
   another position, or if it's filled with one byte.
 - No call allocates the host's memory, though printing an error does.
 
+**For an undamaged heap.** That's any region that was formatted, and has since been changed only by these
+calls, and by writes to the usable bytes of blocks in use.
+- No call reports it as damaged, not even `check`.
+- Its blocks never overlap. A new or resized one has the usable bytes that were asked for, and at most 40
+  more, and `usable_size` says how many.
+- Allocating, freeing or resizing a block leaves every other block in use, with the same size and bytes.
+- `resize` keeps as many of a block's bytes as the new block can hold. If there's room where the block
+  is, as there always is to shrink, it stays there, and that takes one step.
+- Memory is refused for lack of room only if no stretch between the blocks in use could hold it, so all
+  that's freed can be used again. For `resize`, the block's own room counts as free.
+- Otherwise a call fails only for a negative size, an address that isn't in use, or a spent allowance.
+
+Those proofs say nothing of a heap once the guest has written outside its blocks.
+
 ## What's only tested
-- **An undamaged heap is never reported as damaged.** Its blocks don't overlap, their contents are kept,
-  and memory is refused only if no free stretch is large enough. Calls are compared with a plain model,
-  in long random runs and in every state that a heap of 256 bytes can reach.
+- **A call's steps bound all of its work,** and not just the words that it checks and the bytes that it
+  moves. test/work.sh measures 17 kinds of call, in a small heap and a large one.
 - **Damage is found, and the right bytes are named.** `check` is tried with each byte of a heap changed
-  in turn. Other calls either blame the changed word, or do just what they would have done.
+  in turn, which also shows that a write to the middle of a free block isn't damage. Other calls either
+  blame the changed word, or do just what they would have done.
 - **Forgeries** are caught by `check` unless they're consistent, and a list that runs in a circle is
-  reported without using up the allowance.
-- **The quick calls do just what the plain ones do,** with the same answers, steps and bytes. They're
-  compared on sound, scribbled and forged heaps. Recorded runs show that neither has changed since before
-  the quick ones were written, so a region from then still works.
+  reported as damage.
+- **The numbers** in a `Usage` or an `Error`, the wording of an error, and the exact steps that a search,
+  a move or a check takes.
+- **A region from an earlier version still works.** Recorded runs show that the calls' addresses, steps
+  and bytes haven't changed since before the quick ones were written.
 - **Another project can use the package.** test/host.sh makes a new one, adds the package as this page
   says, runs the example above, and makes every call.
-- `Allowance.for_any_call` is always enough, and the largest region works.
+
+Tests also cover much of what's proved, in case a claim says the wrong thing. They compare the calls
+with a plain model that shares nothing with the proofs, in long random runs and in every state that a
+heap of 256 bytes can reach. They compare the quick calls with the plain ones, and use the largest region.

@@ -129,12 +129,17 @@ test "putting back old bytes does no harm to the host" (seed: u32) {
 }
 
 // Each of these is sealed, so only the checks between words can catch it.
-test "a check notices any one forged word" (seed: u32) {
+test "a check notices any one forged word, and names some bytes" (seed: u32) {
   var rng = random.new(seed), guest = lived_in(edit rng)
   for word in all_words(guest) {
     var region = copy guest.region
     forge(edit region, [word], edit rng)
     expect (verdict(region) is none) == (region == guest.region)
+
+    // Only a size that `format` accepts could be the host's doing.
+    error = verdict(region) else continue
+    expect error is :damaged(_) or (error is :region_resized(size) and size >= 1136)
+    expect "{error}".contains(if word == 0 { "bytes 0 to 7" } else { "damaged: bytes " })
   }
 }
 

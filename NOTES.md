@@ -28,7 +28,8 @@ There are none.
   nor is writing to the middle of a free block.
 - A call that fails keeps the steps that it had already spent, but a move that can't be paid for in
   full isn't charged.
-- A region that was never formatted is reported as damaged, at its first eight bytes.
+- A region that was never formatted is reported as damaged, at its first eight bytes. So is one that
+  records a size too small for a heap.
 - Damage isn't remembered. Later calls that don't use the damaged bytes still work.
 - Where a forged or stale word has a good seal, the explanation names the bytes where the trail went
   wrong, which may be the ones that it points to. Rule 7 is about writes that break a seal.

@@ -54,7 +54,7 @@ A call fails with an `Error`, which prints as a sentence for the student:
 | `:not_allocated(address)` | No block in use has that address: a second free, a stray pointer, or 0. |
 | `:no_room(size)`, `:negative_size(size)` | The size can't be had. |
 | `:out_of_allowance` | The call needed more steps than were left. It can be made again with more. |
-| `:bad_region_size(size)`, `:region_resized(size)` | The region can't hold a heap, or isn't the size that it was formatted at. |
+| `:bad_region_size(size)`, `:region_resized(size)` | The region can't hold a heap, or isn't the size that its first eight bytes record. A guest can cause the second by forging them, so don't treat it as a bug in the host. |
 
 ## How it works
 Free blocks are kept in doubly linked lists by size, with a bitmap that finds a list in constant time.

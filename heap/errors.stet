@@ -1,6 +1,6 @@
 // Why a call fails, and how to say so to a student.
 
-import ./layout { follows_free_flag, max_region_size, min_region_size, used_flag }
+import ./layout { follows_free_flag, max_region_size, min_region_size, size_record_at, used_flag }
 
 pub type Error =
   | damaged(Damage)
@@ -11,7 +11,8 @@ pub type Error =
   | not_allocated(Int)
   // The call needed more steps than were left. It can be made again with more.
   | out_of_allowance
-  // The region isn't the size that it says it was formatted at, which is this.
+  // The region isn't the size that it says it was formatted at, which is this. A guest that
+  // forges the record of that size can cause this too.
   | region_resized(Int)
   // A region of this size is too small or too large to hold a heap.
   | bad_region_size(Size)
@@ -56,7 +57,11 @@ Error is Shown {
       :negative_size(size) => "a block can't have {size} bytes"
       :not_allocated(address) => "{address} isn't the address of a block that's in use"
       :out_of_allowance => "the allowance of work ran out"
-      :region_resized(size) => "the region isn't the {size} bytes that it says it was formatted as"
+      :region_resized(size) => {
+        record = place(size_record_at, :region_size)
+        causes = "Either it was resized, or {record} were overwritten"
+        "the region isn't the {size} bytes that it says it was formatted as. {causes}"
+      }
       :bad_region_size(size) =>
         "a heap needs from {min_region_size} to {max_region_size} bytes, and the region has {size}"
     }

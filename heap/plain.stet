@@ -18,7 +18,7 @@ import ../model/searching { is_free_block, is_refused }
 import ./allowance { Allowance }
 import ./blocks { Block }
 import ./cuts { Cut }
-import ./errors { Error }
+import ./errors { Error, impossible }
 import ./layout { Offset, block_size_for, first_block, is_region_size, size_record_at }
 import ./lists { Removal }
 import ./live
@@ -175,7 +175,10 @@ pub inline fn check_region(region: [u8]) fails Error {
   claim if 1136 <= region.size <= 1 << 32 { (fails :damaged(_)) == (word_at(region, 0) + 1 < 1136) }
 
   if not is_region_size(region.size) { fail :bad_region_size(region.size) }
-  formatted_size = Int(read_word(region, size_record_at, :region_size).value) + 1
+
+  record = read_word(region, size_record_at, :region_size)
+  formatted_size = Int(record.value) + 1
+  if not is_region_size(formatted_size) { fail impossible(record) }
   if formatted_size != region.size { fail :region_resized(formatted_size) }
 }
 

@@ -86,5 +86,6 @@ test "a refusal that isn't damage doesn't sound like it" {
   expect "{Error.bad_region_size(9)}"
     == "a heap needs from 1136 to 4294967296 bytes, and the region has 9"
   expect explanation([(0, 8191)])
-    == "the region isn't the 8192 bytes that it says it was formatted as"
+    == "the region isn't the 8192 bytes that it says it was formatted as. Either it was resized, "
+      + "or bytes 0 to 7 (the record of the region's size) were overwritten"
 }

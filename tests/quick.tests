@@ -189,3 +189,9 @@ test "a well-behaved guest with room to spare never needs the plain allocate or 
     guest.call(call)
   }
 }
+
+test "freeing the last block fetches nothing from beyond the region" {
+  var guest = Guest(guestheap.min_region_size)
+  guest.call(:allocate(24))
+  guest.call(:free(guest.held[0].address))
+}

@@ -59,8 +59,9 @@ pub inline fn find(region: [u8], bounds: Bounds, given: Int) -> Used fails Decli
   address = u32(given)
 
   // A small block's neighbors are close by, and so, often, is the next block to be freed. Fetch
-  // them without waiting to hear just where they are.
-  for line in -3..=4 { prefetch(region, given + (header_at + line * cache_line)) }
+  // them without waiting to hear just where they are, but fetch nothing past the region's end.
+  middle = min(given, region.size - 4 * cache_line)
+  for line in -3..=4 { prefetch(region, middle + (header_at + line * cache_line)) }
 
   live_bits = checks.check_live(region, address, is_used: true)
   header = load(region, address, header_at)

@@ -158,6 +158,16 @@ fn contradicts(outcome: Outcome, at: Int) -> Bool {
   outcome is :refused(:damaged(:contradiction(one, other))) and (one.at == at or other.at == at)
 }
 
+test "a check names an old header that was copied back, and not the data that it leads to" {
+  var guest = Guest(4096)
+  for _ in 0..2 { guest.call(:allocate(24)) }
+  (first, second) = (guest.held[0].address, guest.held[1].address)
+  saved = copy guest.region[first..first + 32]  // That's eight bytes too many.
+  guest.call(:resize(second, 200))
+  guest.region[first..first + 32].copy_from(saved)
+  expect verdict(guest.region) is some(error) and contradicts(:refused(error), second - word_size)
+}
+
 test "merging a block checks both of its links, and both that lead to it" {
   (intact, listed) = three_listed()
   (link, forged) = each(

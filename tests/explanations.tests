@@ -44,6 +44,12 @@ test "a link that leads out of the region" {
       + "the next in its list is block 8192, which is impossible there"
 }
 
+test "a link that leads to the middle of a block" {
+  expect explanation([(1232, 2048)])
+    == "bytes 1232 to 1239 (a free block's forward link) say that "
+      + "the next in its list is block 2048, which is impossible there"
+}
+
 test "a list that runs in a circle" {
   expect explanation([(1168, 1232)])
     == "bytes 1168 to 1175 (a free block's forward link) say that "

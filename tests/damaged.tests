@@ -1,6 +1,6 @@
 // A guest that scribbles on the bookkeeping, by accident or with skill.
 
-import guestheap { Allowance, Error }
+import guestheap { Allowance, Error, Word }
 import random
 import ./guest { Call, Guest, gaps_around, perform }
 import ./scribbles { all_words, block_words, forge, lived_in }
@@ -140,6 +140,24 @@ test "a check notices any one forged word, and names some bytes" (seed: u32) {
     error = verdict(region) else continue
     expect error is :damaged(_) or (error is :region_resized(size) and size >= 1136)
     expect "{error}".contains(if word == 0 { "bytes 0 to 7" } else { "damaged: bytes " })
+  }
+}
+
+test "whatever one word is changed to, a check calls no other overwritten or impossible" (
+  seed: u32,
+) {
+  var rng = random.new(seed), guest = lived_in(edit rng)
+  saved = copy guest.region
+  for _ in 0..10 { guest.call(guest.random_call(edit rng, 300)) }
+  for word in all_words(guest) {
+    var forged = copy guest.region, stale = copy guest.region
+    forge(edit forged, [word], edit rng)
+    stale.store_le64(word, saved.load_le64(word))
+    for error in [verdict(forged), verdict(stale)] {
+      if error is some(:damaged(:overwritten(at, _, _) | :impossible(Word { at, .. }))) {
+        expect at == word
+      }
+    }
   }
 }
 

@@ -6,9 +6,12 @@ import ../model/promises { is_sound }
 import ../model/searching { is_walk, link_after }
 import ../model/trails { is_trail, link_to }
 import ./allowance { Allowance }
+import ./blame
 import ./blocks { Block, read_block, read_following }
-import ./errors { Error, impossible }
-import ./layout { Class, class_count, class_of, first_block, is_region_size, live_span }
+import ./errors { Error, Word, impossible }
+import ./layout {
+  Class, class_count, class_of, first_block, is_block_address, is_region_size, live_span,
+}
 import ./lists
 import ./live
 import ./words { read_word }
@@ -53,7 +56,7 @@ fn check_blocks(region: [u8], edit allowance: Allowance) -> (Usage, [Int; class_
   require is_region_size(region.size)
   claim read_word.calls.size <= 6 * (old allowance.steps_left - allowance.steps_left) + 1
   claim old allowance.steps_left - allowance.steps_left
-    <= region.size / 32 + region.size / live_span + 1
+    <= region.size / 32 + (if succeeds { 1 } else { 2 }) * (region.size / live_span + 1)
   claim if fails :out_of_allowance { allowance.steps_left == 0 }
   claim if succeeds {
     result.1.sum() <= region.size / 64 + 1 and every count in result.1 { count >= 0 }
@@ -72,8 +75,10 @@ fn check_blocks(region: [u8], edit allowance: Allowance) -> (Usage, [Int; class_
   var block = read_block(region, first_block(region.size))
   if block.follows_free() { fail impossible(block.header()) }
 
+  // The last block whose address doesn't depend on a size, since it's the first or has a live bit.
+  var anchor = block
   for start in 0..region.size by live_span {
-    invariant is_on_course(region, block, usage, free_counts)
+    invariant is_on_course(region, block, usage, free_counts) and anchor.fits(region.size)
     invariant is_in_step(region, block, free_counts, start, 0)
     invariant old allowance.steps_left - allowance.steps_left
       == usage.used_blocks + usage.free_blocks + start / live_span
@@ -84,7 +89,7 @@ fn check_blocks(region: [u8], edit allowance: Allowance) -> (Usage, [Int; class_
     allowance.charge(1)
     var seen: u32 = 0
     while block.size() > 0 and block.address < start + live_span {
-      invariant is_on_course(region, block, usage, free_counts)
+      invariant is_on_course(region, block, usage, free_counts) and anchor.fits(region.size)
       invariant is_in_step(region, block, free_counts, start, seen)
       invariant read_word.calls.size <= 6 * (old allowance.steps_left - allowance.steps_left)
       invariant old allowance.steps_left - allowance.steps_left
@@ -99,12 +104,15 @@ fn check_blocks(region: [u8], edit allowance: Allowance) -> (Usage, [Int; class_
       usage.add(block)
       if block.is_used() {
         seen |= live.bit_for(block.address)
+        anchor = block
       } else {
         free_counts[class_of(block.size())] += 1
       }
 
       prove free_counts == next_counts
-      block = read_following(region, block)
+      block = read_following(region, block) catch error {
+        fail blame.reconsider(region, anchor, block, error, edit allowance)
+      }
     }
 
     proof auditing.no_mark_is_left(region, start, block.address, free_counts, seen)
@@ -169,13 +177,10 @@ fn check_list(region: [u8], class: Class, expected: Int, edit allowance: Allowan
     allowance.charge(1)
     proof searching.a_walk_goes_on(region, class, trail)
     proof auditing.a_listed_block_is_real(region, link.value)
-    block = lists.follow(region, link, from, class).block
+    block = read_real_block(region, link)
+    _ = lists.check_member(region, link, block, from, class)
     spec trail = trail + [block.address]
     proof trails.a_trail_is_short(region, trail)
-
-    // A forgery inside another block would end at no real header, or at one with another footer.
-    following = read_following(region, block)
-    if following.size() > 0 { live.check_block(region, following) }
 
     count += 1
     from = u32(block.address)
@@ -185,6 +190,25 @@ fn check_list(region: [u8], class: Class, expected: Int, edit allowance: Allowan
 
   proof auditing.a_list_has_its_length(region, class, trail, expected)
   if count != expected { fail :damaged(:miscounted(head, count, expected)) }
+}
+
+// Reads the block that a link leads to. Every real header and footer has passed the walk by now, so
+// if one fails here, it's the link that's wrong.
+inline fn read_real_block(region: [u8], link: Word) -> Block fails Error {
+  require is_region_size(region.size)
+
+  if not is_block_address(region.size, link.value) { fail impossible(link) }
+
+  {
+    block = read_block(region, link.value)
+
+    // A forgery inside another block would end at no real header, or at one with another footer.
+    following = read_following(region, block)
+    if following.size() > 0 { live.check_block(region, following) }
+    block
+  } catch _ {
+    fail impossible(link)
+  }
 }
 
 inline fn Usage.add(edit self, block: Block) {

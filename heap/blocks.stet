@@ -95,6 +95,19 @@ inline fn read_end_mark(region: [u8]) -> Block fails Error {
   Block { address, bits: mark.value }
 }
 
+// Reads a block, or the end mark.
+pub inline fn read_boundary(region: [u8], address: Offset) -> Block fails Error {
+  require is_region_size(region.size), word_size <= address <= region.size
+
+  if address == heap_end(region.size) { read_end_mark(region) } else { read_block(region, address) }
+}
+
+pub inline fn read_footer(region: [u8], block_end: Offset) -> Word fails Error {
+  require 2 * word_size <= block_end <= region.size
+
+  read_word(region, footer_at(block_end), :footer)
+}
+
 // Reads the next block in memory, and checks that the two agree about where they meet.
 pub inline fn read_following(region: [u8], block: Block) -> Block fails Error {
   require is_region_size(region.size), block.fits(region.size)
@@ -109,16 +122,11 @@ pub inline fn read_following(region: [u8], block: Block) -> Block fails Error {
 
   end = block.end()
   if not block.is_used() {
-    footer = read_word(region, footer_at(end), :footer)
+    footer = read_footer(region, end)
     if footer.value != block.size() { fail contradiction(block.header(), footer) }
   }
 
-  following = if end == heap_end(region.size) {
-    read_end_mark(region)
-  } else {
-    read_block(region, end)
-  }
-
+  following = read_boundary(region, end)
   if following.follows_free() == block.is_used() {
     fail contradiction(block.header(), following.header())
   }
@@ -138,7 +146,7 @@ pub inline fn read_preceding(region: [u8], block: Block) -> Block fails Error {
 
   if block.address == first_block(region.size) { fail impossible(block.header()) }
 
-  footer = read_word(region, footer_at(block.address), :footer)
+  footer = read_footer(region, block.address)
   address = block.address - footer.value
   if not is_block_address(region.size, address) { fail impossible(footer) }
 

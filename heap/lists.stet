@@ -222,7 +222,19 @@ pub inline fn follow(region: [u8], link: Word, from: u32, class: Class) -> Liste
 
   if not is_block_address(region.size, link.value) { fail impossible(link) }
 
-  block = read_block(region, link.value)
+  check_member(region, link, read_block(region, link.value), from, class)
+}
+
+// Checks that the block which such a link leads to belongs in the list, and links back.
+pub inline fn check_member(
+  region: [u8],
+  link: Word,
+  block: Block,
+  from: u32,
+  class: Class,
+) -> Listed fails Error {
+  require is_region_size(region.size), block.fits(region.size), block.address == link.value
+
   if block.is_used() or class_of(block.size()) != class { fail contradiction(link, block.header()) }
   check_links_back(region, link, from)
   Listed { block, class, previous: from }

@@ -9,10 +9,12 @@ import ../model/fields { is_live, live_bits_of, marks_end }
 import ../model/formatting { has_no_marks }
 import ../model/memory { word_at }
 import ../model/passes { has_mark, is_found, is_stray }
+import ./allowance { Allowance }
 import ./blocks { Block, read_block }
-import ./errors { Error, Word, contradiction }
+import ./errors { Error, Word, contradiction, impossible }
 import ./layout {
-  Offset, alignment, bits_per_word, is_block_address, is_region_size, live_bits_at, live_span,
+  Offset, alignment, bits_per_word, heap_end, is_block_address, is_region_size, live_bits_at,
+  live_span,
 }
 import ./words { read_word, write_bit, write_word }
 
@@ -70,6 +72,35 @@ pub inline fn check_no_others(region: [u8], start: Offset, seen: u32) fails Erro
   if others != 0 {
     fail :damaged(:phantom_block(bits, start + others.trailing_zeros() * alignment))
   }
+}
+
+// The address of the next block in use, or else of the end mark. It takes a step for each word.
+pub fn next_after(region: [u8], address: Offset, edit allowance: Allowance) -> Offset fails Error {
+  require is_region_size(region.size), is_block_address(region.size, address)
+  claim if succeeds { address < result <= region.size }
+  claim read_word.calls.size <= old allowance.steps_left - allowance.steps_left
+  claim 0 <= old allowance.steps_left - allowance.steps_left <= region.size / live_span + 1
+
+  end = heap_end(region.size)
+  var next = address + alignment
+  while next < end {
+    invariant next > address
+    invariant read_word.calls.size == old allowance.steps_left - allowance.steps_left
+    invariant old allowance.steps_left - allowance.steps_left <= next / live_span
+
+    allowance.charge(1)
+    bits = read_bits(region, next)
+    later = bits.value >> (next / alignment % bits_per_word)
+    if later != 0 {
+      found = next + later.trailing_zeros() * alignment
+      if found >= end { fail impossible(bits) }
+      return found
+    }
+
+    next = (next / live_span + 1) * live_span
+  }
+
+  end
 }
 
 // The block must have been through `find` or `check_block`.

@@ -1,0 +1,53 @@
+// A second opinion for `check`. If its walk comes to a bad header or footer, either that word was
+// overwritten, or a wrong size led the walk to bytes that were never bookkeeping. The live bits
+// tell which, since they say where the next block in use is without relying on any size.
+
+import ./allowance { Allowance }
+import ./blocks { Block, read_boundary, read_footer }
+import ./errors { Error, contradiction }
+import ./layout { is_region_size }
+import ./live
+import ./words { read_word }
+
+// The error to report, when reading what follows `block` has failed with `first`. `anchor` is the
+// last block whose address is certain. It's either `block`, or the block in use before it.
+//
+// `first` stands if the next block's words are damaged too, or if the allowance runs out.
+pub fn reconsider(
+  region: [u8],
+  anchor: Block,
+  block: Block,
+  first: Error,
+  edit allowance: Allowance,
+) -> Error {
+  require is_region_size(region.size), anchor.fits(region.size), block.fits(region.size)
+  claim read_word.calls.size <= old allowance.steps_left - allowance.steps_left + 2
+  claim 0 <= old allowance.steps_left - allowance.steps_left <= region.size / 512 + 1
+  claim if first is :damaged(_) { result is :damaged(_) }
+
+  if first is not :damaged(:overwritten(_, _, _) | :impossible(_)) { return first }
+
+  second = find_wrong_size(region, anchor, block, edit allowance) catch _ { return first }
+  second else first
+}
+
+// Works back from the next block in use, and compares what that says with the two blocks' sizes.
+fn find_wrong_size(region: [u8], anchor: Block, block: Block, edit allowance: Allowance) -> Error?
+    fails Error {
+  require is_region_size(region.size), anchor.fits(region.size), block.fits(region.size)
+
+  next = read_boundary(region, live.next_after(region, anchor.address, edit allowance))
+  if not next.follows_free() {
+    if anchor.end() == next.address { return none }
+    return contradiction(anchor.header(), next.header())
+  }
+
+  footer = read_footer(region, next.address)
+  if anchor.is_used() and anchor.end() + footer.value != next.address {
+    contradiction(anchor.header(), footer)
+  } else if not block.is_used() and block.end() != next.address {
+    contradiction(block.header(), footer)
+  } else {
+    none
+  }
+}

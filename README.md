@@ -98,6 +98,7 @@ The claims are on the calls in guestheap.stet, and model/promises.stet defines t
   has at most 16 bytes for each step. That a call's steps bound the rest of its work is only tested.
 - Every call but `format` takes at least one step, and fails if there's none left. Freeing a block, or
   allocating up to 488 bytes, takes exactly one. `Allowance.for_any_call` is enough for any call.
+- A call says that its allowance ran out only if no steps are left, or too few to move the block.
 - A call that fails, for damage or any other reason, leaves every byte as it was and has written no
   bookkeeping.
 - An address that's returned is aligned and isn't 0, and the bytes that were asked for lie inside the

@@ -96,6 +96,7 @@ pub fn allocate(edit region: [u8], size: Int, edit allowance: Allowance) -> Size
     allowance.steps_left < old allowance.steps_left
   }
 
+  claim if fails :out_of_allowance { allowance.steps_left == 0 }
   claim if is_enough(old allowance, region.size) { never fails :out_of_allowance }
   claim never allocates
 
@@ -190,6 +191,10 @@ pub fn resize(edit region: [u8], address: Int, size: Int, edit allowance: Allowa
     allowance.steps_left < old allowance.steps_left
   }
 
+  claim if fails :out_of_allowance {
+    allowance.steps_left == 0 or 16 * allowance.steps_left < usable_at(old region, address)
+  }
+
   claim if is_enough(old allowance, region.size) { never fails :out_of_allowance }
   claim never allocates
 
@@ -269,6 +274,7 @@ pub fn check(region: [u8], edit allowance: Allowance) -> Usage fails Error {
     allowance.steps_left < old allowance.steps_left
   }
 
+  claim if fails :out_of_allowance { allowance.steps_left == 0 }
   claim if is_enough(old allowance, region.size) { never fails :out_of_allowance }
   claim never allocates
 

@@ -12,7 +12,7 @@ import ../model/memory { copied, word_at }
 import ../model/moving
 import ../model/outcomes
 import ../model/passes { can_enter, has_mark, is_formatted, is_stray }
-import ../model/promises { can_stay, is_in_use, is_sound }
+import ../model/promises { can_stay, is_in_use, is_sound, usable_at }
 import ../model/resizing { cannot_grow, is_resize }
 import ../model/searching { is_free_block, is_refused }
 import ./allowance { Allowance }
@@ -51,6 +51,7 @@ pub fn allocate(edit region: [u8], size: Int, edit allowance: Allowance) -> Size
   }
 
   claim if fails :out_of_allowance { old allowance.steps_left < region.size / 16 }
+  claim if fails :out_of_allowance { allowance.steps_left == 0 }
   claim if is_sound(old region) {
     if succeeds {
       is_free_block(old region, result) and needed_for(size) <= size_of(old region, result)
@@ -110,6 +111,10 @@ pub fn resize(edit region: [u8], address: Int, size: Int, edit allowance: Allowa
   }
 
   claim if fails :out_of_allowance { old allowance.steps_left < region.size / 8 }
+  claim if fails :out_of_allowance {
+    allowance.steps_left == 0 or 16 * allowance.steps_left < usable_at(old region, address)
+  }
+
   claim if succeeds {
     live.is_marked(old region, address)
       and live.is_marked(region, result)
@@ -258,6 +263,7 @@ fn slide_down(
   }
 
   claim if fails :out_of_allowance { old allowance.steps_left < region.size / 8 }
+  claim if fails :out_of_allowance { 16 * allowance.steps_left < block.usable_size() }
   claim if succeeds {
     result == span.first.address
       and region == slid_down(old region, span.stretch(), block.address, needed)
@@ -314,6 +320,7 @@ fn move_away(
   }
 
   claim if fails :out_of_allowance { old allowance.steps_left < region.size / 8 }
+  claim if fails :out_of_allowance { 16 * allowance.steps_left < block.usable_size() }
   claim if succeeds {
     region == moved_away(old region, span.stretch(), block.address, result, needed_for(size))
   }

@@ -119,6 +119,7 @@ calls, and by writes to the usable bytes of blocks in use.
 - Allocating, freeing or resizing a block leaves every other block in use, with the same size and bytes.
 - `resize` keeps as many of a block's bytes as the new block can hold. If there's room where the block
   is, as there always is to shrink, it stays there, and that takes one step.
+- Allocating takes just one step if there's room for a block of twice the size.
 - Memory is refused for lack of room only if no stretch between the blocks in use could hold it, so all
   that's freed can be used again. For `resize`, the block's own room counts as free.
 - Otherwise a call fails only for a negative size, an address that isn't in use, or a spent allowance.

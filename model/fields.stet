@@ -35,6 +35,11 @@ pub proof fn classes_rise_with_size(smaller: Int, larger: Int) {
   if 0 <= smaller <= larger < 1 << 32 { layout.higher_class_is_larger(u32(smaller), u32(larger)) }
 }
 
+pub proof fn half_as_much_again_is_a_higher_class(smaller: Int, larger: Int) {
+  require smaller >= 512, 3 * smaller <= 2 * larger, larger < 1 << 32
+  claim class_for(smaller) < class_for(larger)
+}
+
 // The size of the block that a request needs.
 pub spec fn needed_for(size: Int) -> Int { max((size + 8 + 15) / 16 * 16, 32) }
 

@@ -1,6 +1,6 @@
 // What a search of a sound heap's lists finds.
 
-import ./calls { can_take, has_front }
+import ./calls { can_take, front_fit, has_front, is_served_at_once }
 import ./fields { class_for, head_of, needed_for, next_of, says_used, size_of, start_of }
 import ./heaps { Model }
 import ./passes { can_enter, can_follow, has_head, lowest_class }
@@ -164,6 +164,25 @@ pub proof fn a_refusal_is_fair(region: [u8], size: Int) {
       }
     }
   }
+}
+
+// A block of twice the size is in a higher class, so the front of some list will do. A smaller
+// request has a class of its own, and never searches.
+pub proof fn ample_room_needs_no_search(region: [u8], size: Int) {
+  spec needed = needed_for(size)
+  spec is_ample = is_sound(region) and size > 488 and has_room(region, 2 * size, -1)
+  claim if is_ample { is_served_at_once(region, size, front_fit(region, needed)) }
+
+  if not is_ample { return }
+
+  a_refusal_is_fair(region, 2 * size)
+  nothing_was_missed(region, needed_for(2 * size), [])
+  fields.half_as_much_again_is_a_higher_class(needed, needed_for(2 * size))
+  class = lowest_class(region, class_for(needed))
+  a_stocked_list_has_a_front(region, class_for(needed))
+  a_stocked_list_has_a_front(region, class + 1)
+  fields.classes_rise_with_size(size_of(region, head_of(region, class)), needed)
+  a_free_block_can_be_taken(region, front_fit(region, needed), needed)
 }
 
 // Room starts in a free block or the ignored one, and stops at the next block in use.

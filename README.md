@@ -128,7 +128,7 @@ Those proofs say nothing of a heap once the guest has written outside its blocks
 
 ## What's only tested
 - **A call's steps bound all of its work,** and not just the words that it checks and the bytes that it
-  moves. test/work.sh measures 17 kinds of call, in a small heap and a large one.
+  moves. test/work.sh measures 26 kinds of call, in a small heap and a large one.
 - **Damage is found, and the right bytes are named.** `check` is tried with each byte of a heap changed
   in turn, which also shows that a write to the middle of a free block isn't damage. Other calls either
   blame the changed word, or do just what they would have done.

@@ -5,15 +5,23 @@ import guestheap { Allowance, Error }
 
 pub type Load =
   | allocate_small
+  | allocate_exact
   | allocate_large
+  | allocate_whole
+  | allocate_from_large
   | allocate_after_search
   | allocate_too_much
   | allocate_from_damage
   | free_small
   | free_large
+  | free_alone
+  | free_before_large
+  | free_after_large
+  | free_between_large
   | free_stray
   | free_beside_damage
   | shrink_large
+  | grow_in_place
   | slide_large
   | move_large
   | move_after_search
@@ -21,9 +29,18 @@ pub type Load =
   | measure_large
   | measure_stray
   | check
+  | check_damage
 
-// `small` lies between two free blocks, and `large` follows one. `spare` is larger still.
-data Scene { region: List<u8>, small: Size, large: Size, large_size: Int, spare: Size }
+// `small` lies between two free blocks, and `large` follows one. Next come `divider`, which is
+// small, and `spare`, which is larger than `large`.
+data Scene {
+  region: List<u8>,
+  small: Size,
+  large: Size,
+  large_size: Int,
+  divider: Size,
+  spare: Size,
+}
 
 // Only the last of the list's blocks has room for `wanted` bytes.
 const listed = 504
@@ -45,17 +62,34 @@ fn scene(scale: Size) -> Scene fails Error {
   }
 
   (large, spare) = (addresses[addresses.size - 3], addresses[addresses.size - 1])
-  Scene { region, small: addresses[1], large, large_size, spare }
+  Scene {
+    region,
+    small: addresses[1],
+    large,
+    large_size,
+    divider: addresses[addresses.size - 2],
+    spare,
+  }
 }
 
 // Returns the steps that the call was charged. Without `makes_call`, it does only the setup.
 pub fn run(load: Load, scale: Size, makes_call: Bool) -> Int fails Error {
-  var heap = scene(scale), setup = Allowance(1)
-  if load is :allocate_large | :move_large {
+  var heap = scene(scale), setup = Allowance(2)
+  if load is :free_after_large | :free_between_large {
+    guestheap.free(edit heap.region, heap.large, edit setup)
+  }
+
+  if load is :allocate_exact | :grow_in_place {
+    guestheap.free(edit heap.region, heap.divider, edit setup)
+  }
+
+  if load is :allocate_large | :allocate_whole | :allocate_from_large | :free_before_large
+      | :free_between_large | :move_large {
     guestheap.free(edit heap.region, heap.spare, edit setup)
   }
 
   if load is :allocate_from_damage | :free_beside_damage { heap.region[heap.large - 16] ^= 1 }
+  if load is :check_damage { heap.region[heap.divider - 8] ^= 1 }
   if not makes_call { return 0 }
 
   var allowance = Allowance.for_any_call(heap.region.size)
@@ -68,7 +102,7 @@ pub fn run(load: Load, scale: Size, makes_call: Bool) -> Int fails Error {
   }
 
   should_be_refused = load is :allocate_too_much | :allocate_from_damage | :free_stray
-    | :free_beside_damage | :grow_too_much | :measure_stray
+    | :free_beside_damage | :grow_too_much | :measure_stray | :check_damage
   if is_refused != should_be_refused { panic("{load} didn't end as it should") }
   given - allowance.steps_left
 }
@@ -77,22 +111,27 @@ fn perform(edit heap: Scene, load: Load, edit allowance: Allowance) fails Error 
   (small, large, size) = (heap.small, heap.large, heap.large_size)
   edit region = heap.region
   match load {
-    :allocate_small | :allocate_from_damage =>
+    :allocate_small | :allocate_exact | :allocate_from_damage =>
       _ = guestheap.allocate(edit region, 24, edit allowance)
     :allocate_large | :allocate_too_much =>
       _ = guestheap.allocate(edit region, size, edit allowance)
+    :allocate_whole => _ = guestheap.allocate(edit region, size + 1024, edit allowance)
+    :allocate_from_large => _ = guestheap.allocate(edit region, 700, edit allowance)
     :allocate_after_search => _ = guestheap.allocate(edit region, wanted, edit allowance)
     :free_small => guestheap.free(edit region, small, edit allowance)
     :free_large | :free_beside_damage => guestheap.free(edit region, large, edit allowance)
+    :free_alone => guestheap.free(edit region, heap.spare, edit allowance)
+    :free_before_large | :free_after_large | :free_between_large =>
+      guestheap.free(edit region, heap.divider, edit allowance)
     :free_stray => guestheap.free(edit region, large + size - 16, edit allowance)
     :shrink_large => _ = guestheap.resize(edit region, large, size / 2, edit allowance)
+    :grow_in_place => _ = guestheap.resize(edit region, large, size + 16, edit allowance)
     :slide_large => _ = guestheap.resize(edit region, large, size + 100, edit allowance)
     :move_large | :grow_too_much =>
       _ = guestheap.resize(edit region, large, size + 1000, edit allowance)
-    :move_after_search =>
-      _ = guestheap.resize(edit region, large + size + 16, wanted, edit allowance)
+    :move_after_search => _ = guestheap.resize(edit region, heap.divider, wanted, edit allowance)
     :measure_large => _ = guestheap.usable_size(region, large, edit allowance)
     :measure_stray => _ = guestheap.usable_size(region, large + size - 16, edit allowance)
-    :check => _ = guestheap.check(region, edit allowance)
+    :check | :check_damage => _ = guestheap.check(region, edit allowance)
   }
 }

@@ -223,3 +223,24 @@ test "a footer that leads to another free block doesn't merge the blocks between
   write_word(edit region, footer, u32(freed - listed[0]))
   expect contradicts(attempt(edit region, :free(freed)), footer)
 }
+
+test "a footer that leads outside the heap is named by the call that follows it" {
+  (intact, listed) = three_listed()
+  var region = copy intact
+  block = listed[1] + 512
+  footer = block - 2 * word_size
+  write_word(edit region, footer, u32(each(8, block, 1 << 31)))
+  outcome = attempt(edit region, each(Call.free(block), :resize(block, 600)))
+  expect outcome is :refused(:damaged(:impossible(word))) and word.at == footer
+}
+
+test "a forged header never makes a block in use look like a wrong address" (seed: u32) {
+  var rng = random.new(seed), guest = lived_in(edit rng)
+  for block in guest.held {
+    for call in [Call.free(block.address), :resize(block.address, rng.below(600))] {
+      var region = copy guest.region
+      forge(edit region, [block.address - word_size], edit rng)
+      expect attempt(edit region, call) is not :refused(:not_allocated(_))
+    }
+  }
+}

@@ -37,10 +37,9 @@ fn find_wrong_size(region: [u8], anchor: Block, block: Block, edit allowance: Al
   require is_region_size(region.size), anchor.fits(region.size), block.fits(region.size)
 
   next = read_boundary(region, live.next_after(region, anchor.address, edit allowance))
-  if not next.follows_free() {
-    if anchor.end() == next.address { return none }
-    return contradiction(anchor.header(), next.header())
-  }
+
+  // With nothing between them, a right size would have led to this header, which is good.
+  if not next.follows_free() { return contradiction(anchor.header(), next.header()) }
 
   footer = read_footer(region, next.address)
   if anchor.is_used() and anchor.end() + footer.value != next.address {

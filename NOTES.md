@@ -1,7 +1,15 @@
 # Notes
 
 ## Open questions
-There are none.
+Both are about a word that's wrong but has a good seal. That takes a forgery, or copying an old value
+back to the same place, as when a student saves and restores eight bytes too many.
+1. **Should every explanation name such a word?** Today a call other than `check` may follow it, and say
+   that the bytes it points to were overwritten, though they weren't. `check` doesn't, but may name
+   other words that now disagree. The alternative is to also name the words that led there. That would
+   change `Damage`, which hosts match on, and add a second suspect to the message for a plain overrun.
+2. **Should `free` and `resize` check a block's size against the live bits?** Today they believe a size
+   that ends at a good header. So one old header can make them free a neighbor that's in use, and only
+   `check` notices. The alternative costs a step for each 512 bytes of the block, where a free takes one.
 
 ## Rules that must always hold
 1. Nothing that a student writes in the region, or asks for, crashes the host or makes it reach
@@ -31,5 +39,6 @@ There are none.
 - A region that was never formatted is reported as damaged, at its first eight bytes. So is one that
   records a size too small for a heap.
 - Damage isn't remembered. Later calls that don't use the damaged bytes still work.
-- Where a forged or stale word has a good seal, the explanation names the bytes where the trail went
-  wrong, which may be the ones that it points to. Rule 7 is about writes that break a seal.
+- Rule 7 is about writes that break a seal. If one word is wrong but has a good seal, `check` calls no
+  other word overwritten or impossible, given the steps to find out. Open question 1 has the rest.
+- If `check` finds damage, and then runs out of steps while looking for its cause, it reports the damage.

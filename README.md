@@ -36,12 +36,12 @@ the guest paused during a call, and pass a region of the same size each time.
 
 | Call | What it does | Steps |
 |-|-|-|
-| `format(edit region)` | Makes an empty heap, in 1,136 bytes to 4 GiB. It's also the way to recover from damage. | none |
+| `format(edit region)` | Makes an empty heap, in 1,136 bytes to 4 GiB. It's also the way to recover from damage. It doesn't erase a former guest's data. | none |
 | `allocate(edit region, size, edit allowance)` | Returns the address of a new block, which is a multiple of 16. Its bytes aren't cleared. | 1, and 1 for each further block that it tries if only blocks of about that size are left |
 | `free(edit region, address, edit allowance)` | Frees a block, and merges it with its free neighbors. | 1 |
 | `resize(edit region, address, size, edit allowance)` | Shrinks or grows a block, in place if it can, and returns its address. | as `allocate`, and 1 for each 16 bytes if it moves |
 | `usable_size(region, address, edit allowance)` | Says how many of a block's bytes the guest may use. | 1 |
-| `check(region, edit allowance)` | Checks all of the bookkeeping, where other calls check what they use. Returns a `Usage`, with counts of blocks and bytes. | 1, and 1 for each used block, 2 for each free one and 1 for each 512 bytes |
+| `check(region, edit allowance)` | Checks all of the bookkeeping, where other calls check what they use. Returns a `Usage`, with counts of blocks and bytes. | 1, and 1 for each used block, 2 for each free one and 1 for each 512 bytes. Tracing damage may take 1 more for each 512 bytes around it |
 
 Make an `Allowance(steps)` for each call, or share one among a guest's calls.
 `Allowance.for_any_call(region.size)` is enough for any single call.
@@ -64,7 +64,8 @@ blocks in use start, so a wrong address isn't mistaken for damage. Each call fir
 all that it needs, and only then writes. heap/layout.stet has a map of the region.
 
 The seal isn't a secret. A guest that forges consistent bookkeeping can make its own blocks overlap,
-but can't harm the host.
+but can't harm the host. So can one that copies an old header back. A call may blame the bytes that
+such a word points to, so after `:damaged`, `check` can give a better explanation.
 
 The bookkeeping takes about 1 KiB and 1/64 of the region, and 8 bytes for each block. The smallest
 block has 24 usable bytes. The host keeps nothing else.
@@ -132,8 +133,9 @@ Those proofs say nothing of a heap once the guest has written outside its blocks
 - **Damage is found, and the right bytes are named.** `check` is tried with each byte of a heap changed
   in turn, which also shows that a write to the middle of a free block isn't damage. Other calls either
   blame the changed word, or do just what they would have done.
-- **Forgeries** are caught by `check` unless they're consistent, and a list that runs in a circle is
-  reported as damage.
+- **Forgeries** are caught by `check` unless they're consistent, and a search reports a list that runs
+  in a circle as damage. If one word is forged or put back, `check` calls no other overwritten or
+  impossible.
 - **The numbers** in a `Usage` or an `Error`, the wording of an error, and the exact steps that a search,
   a move or a check takes.
 - **A region from an earlier version still works.** Recorded runs show that the calls' addresses, steps

@@ -38,6 +38,9 @@ pub type Damage = errors.Damage
 pub type Word = errors.Word
 pub type Role = errors.Role
 
+// A block that's in use, and its usable size.
+pub data Allocation { address: Size, size: Size }
+
 pub const min_region_size = layout.min_region_size
 pub const max_region_size = layout.max_region_size
 
@@ -268,6 +271,16 @@ pub fn usable_size(region: [u8], address: Int, edit allowance: Allowance) -> Siz
   allowance.charge(1)
   plain.check_region(region)
   live.find(region, address).usable_size()
+}
+
+// Returns the first block in use whose address is higher than `above`, which can be any number. To
+// list the blocks, start from 0 and pass each address back. It takes one or two steps, and at most
+// one more for each 512 bytes that it passes.
+pub fn next_block(region: [u8], above: Int, edit allowance: Allowance) -> Allocation? fails Error {
+  allowance.charge(1)
+  plain.check_region(region)
+  block = try live.find_above(region, above, edit allowance)
+  Allocation { address: block.address, size: block.usable_size() }
 }
 
 // Checks all of the bookkeeping, and says how the heap is used. It takes a step for each block,

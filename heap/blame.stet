@@ -5,7 +5,7 @@
 import ./allowance { Allowance }
 import ./blocks { Block, read_boundary, read_footer }
 import ./errors { Error, contradiction }
-import ./layout { is_region_size }
+import ./layout { alignment, is_region_size }
 import ./live
 import ./words { read_word }
 
@@ -36,7 +36,8 @@ fn find_wrong_size(region: [u8], anchor: Block, block: Block, edit allowance: Al
     fails Error {
   require is_region_size(region.size), anchor.fits(region.size), block.fits(region.size)
 
-  next = read_boundary(region, live.next_after(region, anchor.address, edit allowance))
+  allowance.charge(1)
+  next = read_boundary(region, live.first_from(region, anchor.address + alignment, edit allowance))
 
   // With nothing between them, a right size would have led to this header, which is good.
   if not next.follows_free() { return contradiction(anchor.header(), next.header()) }

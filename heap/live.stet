@@ -13,8 +13,8 @@ import ./allowance { Allowance }
 import ./blocks { Block, read_block }
 import ./errors { Error, Word, contradiction, impossible }
 import ./layout {
-  Offset, alignment, bits_per_word, heap_end, is_block_address, is_region_size, live_bits_at,
-  live_span,
+  Offset, alignment, bits_per_word, first_block, heap_end, is_block_address, is_region_size,
+  live_bits_at, live_span,
 }
 import ./words { read_word, write_bit, write_word }
 
@@ -74,33 +74,48 @@ pub inline fn check_no_others(region: [u8], start: Offset, seen: u32) fails Erro
   }
 }
 
-// The address of the next block in use, or else of the end mark. It takes a step for each word.
-pub fn next_after(region: [u8], address: Offset, edit allowance: Allowance) -> Offset fails Error {
-  require is_region_size(region.size), is_block_address(region.size, address)
-  claim if succeeds { address < result <= region.size }
-  claim read_word.calls.size <= old allowance.steps_left - allowance.steps_left
-  claim 0 <= old allowance.steps_left - allowance.steps_left <= region.size / live_span + 1
+// Reads the first block in use whose address is above `number`, if there is one.
+pub fn find_above(region: [u8], number: Int, edit allowance: Allowance) -> Block? fails Error {
+  require is_region_size(region.size)
 
   end = heap_end(region.size)
-  var next = address + alignment
-  while next < end {
-    invariant next > address
-    invariant read_word.calls.size == old allowance.steps_left - allowance.steps_left
-    invariant old allowance.steps_left - allowance.steps_left <= next / live_span
+  if number >= end - alignment { return none }
 
-    allowance.charge(1)
+  start = max(number + 1, first_block(region.size)).round_up(alignment)
+  address = first_from(region, start, edit allowance)
+  if address == end { none } else { find(region, address) }
+}
+
+// The address of the first block in use from `start` on, or else of the end mark. The caller has
+// paid for the first word of bits, and each of the others takes a step.
+pub fn first_from(region: [u8], start: Offset, edit allowance: Allowance) -> Offset fails Error {
+  require is_region_size(region.size), start % alignment == 0
+  require first_block(region.size) <= start < heap_end(region.size)
+  claim if succeeds { start <= result <= region.size }
+  claim read_word.calls.size <= old allowance.steps_left - allowance.steps_left + 1
+  claim 0 <= old allowance.steps_left - allowance.steps_left <= region.size / live_span
+
+  end = heap_end(region.size)
+  var next = start
+  loop {
+    invariant start <= next < end
+    invariant read_word.calls.size == old allowance.steps_left - allowance.steps_left
+    invariant old allowance.steps_left - allowance.steps_left
+      == next / live_span - start / live_span
+    decreases end - next
+
     bits = read_bits(region, next)
     later = bits.value >> (next / alignment % bits_per_word)
     if later != 0 {
       found = next + later.trailing_zeros() * alignment
-      if found >= end { fail impossible(bits) }
+      if not is_block_address(region.size, found) { fail impossible(bits) }
       return found
     }
 
     next = (next / live_span + 1) * live_span
+    if next >= end { return end }
+    allowance.charge(1)
   }
-
-  end
 }
 
 // The block must have been through `find` or `check_block`.

@@ -1,7 +1,7 @@
 // A well-behaved guest, with a plain model of its heap: just a list of the blocks that it holds.
 // The model knows what README.md says, and uses only the package's public calls.
 
-import guestheap { Allowance, Error, Usage }
+import guestheap { Allocation, Allowance, Error, Usage }
 import random { Rng }
 
 const header_size = 8
@@ -35,6 +35,22 @@ pub fn perform(edit region: [u8], call: Call, edit allowance: Allowance) -> Int 
       guestheap.free(edit region, address, edit allowance)
       0
     }
+  }
+}
+
+// Lists the blocks as a host would, and expects what has to hold whatever the region has in it.
+pub fn listing(region: [u8]) -> List<Allocation> fails Error {
+  var listed = List<Allocation>(), above = 0
+  loop {
+    var allowance = Allowance(region.size)
+    next = guestheap.next_block(region, above, edit allowance)
+    passed = (next?.address else region.size) - above
+    expect 1 <= region.size - allowance.steps_left <= 2 + passed / 512
+
+    block = next else return listed
+    expect above < block.address <= region.size - block.size
+    listed.push(block)
+    above = block.address
   }
 }
 
@@ -115,6 +131,8 @@ pub fn Guest.expect_sound(self) {
   var allowance = Allowance.for_any_call(@region.size)
   gaps = gaps_around(@whole, @held)
   expect @held.all(block => @has_pattern(block))
+  expect listing(@region)
+    == @held.map(block => Allocation { address: block.address, size: block.size })
   expect guestheap.check(@region, edit allowance) == Usage {
     used_blocks: @held.size,
     used_bytes: @held.sum(block => block.size),

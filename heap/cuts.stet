@@ -91,6 +91,13 @@ pub inline fn plan(region: [u8], first: Block, following: Block, size: u32) -> C
   }
 }
 
+// The block that a cut leaves in use.
+pub inline fn Cut.kept(self) -> Block {
+  require @used is not none
+
+  @used else panic("the cut keeps no block")
+}
+
 // The same cut, to be made once `gone` has left its list.
 pub inline fn Cut.without(self, gone: Removal) -> Cut {
   claim if gone.address != 0 { result.carving() == @carving().without(gone.links()) }

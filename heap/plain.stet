@@ -28,14 +28,33 @@ import ./words { read_word }
 const bytes_copied_per_step = 16
 
 pub fn allocate(edit region: [u8], size: Int, edit allowance: Allowance) -> Size fails Error {
+  check_region(region)
+  allocate_block(edit region, size, edit allowance).address
+}
+
+pub fn free(edit region: [u8], address: Int) fails Error {
+  check_region(region)
+  free_block(edit region, address)
+}
+
+pub fn resize(edit region: [u8], address: Int, size: Int, edit allowance: Allowance) -> Size
+    fails Error {
+  check_region(region)
+  resize_block(edit region, address, size, edit allowance).address
+}
+
+// The rest of each call, once the region has been checked.
+inline fn allocate_block(edit region: [u8], size: Int, edit allowance: Allowance) -> Block
+    fails Error {
+  require is_region_size(region.size)
   claim if fails { region == old region }
   claim fails == (not words.write_word called)
   claim if succeeds {
-    0 <= size <= region.size - result and result > 0 and result % 16 == 0
+    0 <= size <= region.size - result.address and result.address > 0 and result.address % 16 == 0
   }
 
   claim if succeeds {
-    live.is_marked(region, result) and not live.is_marked(old region, result)
+    live.is_marked(region, result.address) and not live.is_marked(old region, result.address)
   }
 
   claim read_word.calls.size <= 3 * (old allowance.steps_left - allowance.steps_left) + 33
@@ -43,10 +62,13 @@ pub fn allocate(edit region: [u8], size: Int, edit allowance: Allowance) -> Size
     not fails :out_of_allowance and allowance.steps_left == old allowance.steps_left
   }
 
-  claim if succeeds { region == allocated(old region, result, needed_for(size)) }
+  claim if succeeds {
+    region == allocated(old region, result.address, needed_for(size))
+  }
+
   claim if is_served_at_once(old region, size, front_fit(old region, needed_for(size))) {
     succeeds
-      and result == front_fit(old region, needed_for(size))
+      and result.address == front_fit(old region, needed_for(size))
       and allowance.steps_left == old allowance.steps_left
   }
 
@@ -54,7 +76,8 @@ pub fn allocate(edit region: [u8], size: Int, edit allowance: Allowance) -> Size
   claim if fails :out_of_allowance { allowance.steps_left == 0 }
   claim if is_sound(old region) {
     if succeeds {
-      is_free_block(old region, result) and needed_for(size) <= size_of(old region, result)
+      is_free_block(old region, result.address)
+        and needed_for(size) <= size_of(old region, result.address)
     } else {
       fails :out_of_allowance
         or (fails :negative_size(_) and size < 0)
@@ -62,16 +85,16 @@ pub fn allocate(edit region: [u8], size: Int, edit allowance: Allowance) -> Size
     }
   }
 
-  check_region(region)
   (source, cut) = plan_allocation(region, size, edit allowance)
 
   lists.remove(edit region, source)
   cuts.make(edit region, cut.without(source))
   live.mark(edit region, source.address, true)
-  source.address
+  cut.kept()
 }
 
-pub fn free(edit region: [u8], address: Int) fails Error {
+inline fn free_block(edit region: [u8], address: Int) fails Error {
+  require is_region_size(region.size)
   claim if fails { region == old region }
   claim fails == (not words.write_word called)
   claim if succeeds {
@@ -82,11 +105,10 @@ pub fn free(edit region: [u8], address: Int) fails Error {
   claim never fails :out_of_allowance
   claim never panics
   claim terminates
-  claim succeeds == can_free(old region, address)
+  claim if is_formatted(old region) { succeeds == can_free(old region, address) }
   claim if succeeds { region == freed(old region, address) }
-  claim if is_formatted(old region) and is_stray(old region, address) { fails :not_allocated(_) }
+  claim if is_stray(old region, address) { fails :not_allocated(_) }
 
-  check_region(region)
   block = live.find(region, address)
   span = spans.from(region, block).widened(region)
   cut = cuts.plan(region, span.first, span.following, 0)
@@ -97,12 +119,17 @@ pub fn free(edit region: [u8], address: Int) fails Error {
   live.mark(edit region, block.address, false)
 }
 
-pub fn resize(edit region: [u8], address: Int, size: Int, edit allowance: Allowance) -> Size
-    fails Error {
+inline fn resize_block(
+  edit region: [u8],
+  address: Int,
+  size: Int,
+  edit allowance: Allowance,
+) -> Block fails Error {
+  require is_region_size(region.size)
   claim if fails { region == old region }
   claim fails == (not words.write_word called)
   claim if succeeds {
-    0 <= size <= region.size - result and result > 0 and result % 16 == 0
+    0 <= size <= region.size - result.address and result.address > 0 and result.address % 16 == 0
   }
 
   claim read_word.calls.size <= 3 * (old allowance.steps_left - allowance.steps_left) + 63
@@ -117,14 +144,14 @@ pub fn resize(edit region: [u8], address: Int, size: Int, edit allowance: Allowa
 
   claim if succeeds {
     live.is_marked(old region, address)
-      and live.is_marked(region, result)
-      and (result == address
-        or not (live.is_marked(old region, result) or live.is_marked(region, address)))
+      and live.is_marked(region, result.address)
+      and (result.address == address
+        or not (live.is_marked(old region, result.address) or live.is_marked(region, address)))
   }
 
-  claim if succeeds { moves_a_mark(old region, region, address, result) }
+  claim if succeeds { moves_a_mark(old region, region, address, result.address) }
   claim if is_sound(old region) and succeeds {
-    is_resize(old region, region, address, result, needed_for(size))
+    is_resize(old region, region, address, result.address, needed_for(size))
   }
 
   claim if is_sound(old region) and fails {
@@ -138,7 +165,7 @@ pub fn resize(edit region: [u8], address: Int, size: Int, edit allowance: Allowa
   }
 
   claim if is_sound(old region) and can_stay(old region, address, size) {
-    succeeds and result == address and allowance.steps_left == old allowance.steps_left
+    succeeds and result.address == address and allowance.steps_left == old allowance.steps_left
   }
 
   proof {
@@ -147,7 +174,6 @@ pub fn resize(edit region: [u8], address: Int, size: Int, edit allowance: Allowa
     resizing.room_in_place_is_found(region, address, size)
   }
 
-  check_region(region)
   block = live.find(region, address)
   needed = needed_size(region, size)
   span = spans.from(region, block)
@@ -158,7 +184,7 @@ pub fn resize(edit region: [u8], address: Int, size: Int, edit allowance: Allowa
     cuts.make(edit region, cut.without_span(span))
     prove region == resized_in_place(old region, address, needed)
     proof resizing.of_staying(old region, address, needed)
-    return block.address
+    return cut.kept()
   }
 
   wider = span.widened(region)
@@ -252,7 +278,7 @@ fn slide_down(
   span: Span,
   needed: u32,
   edit allowance: Allowance,
-) -> Size fails Error {
+) -> Block fails Error {
   require is_region_size(region.size), span.fits(block, region.size)
   require block.size() < needed <= span.size()
   proved require block.is_in(region), span.is_in(region), not span.first.is_used(), needed % 16 == 0
@@ -265,12 +291,13 @@ fn slide_down(
   claim if fails :out_of_allowance { old allowance.steps_left < region.size / 8 }
   claim if fails :out_of_allowance { 16 * allowance.steps_left < block.usable_size() }
   claim if succeeds {
-    result == span.first.address
+    result.address == span.first.address
       and region == slid_down(old region, span.stretch(), block.address, needed)
   }
 
   claim if succeeds {
-    has_mark(old region, result, false) and moves_a_mark(old region, region, block.address, result)
+    has_mark(old region, result.address, false)
+      and moves_a_mark(old region, region, block.address, result.address)
   }
 
   claim if has_mark(old region, span.first.address, false)
@@ -293,7 +320,7 @@ fn slide_down(
   move(edit region, block, span.first.address)
   prove cut.without_span(span).is_whole(region.size)
   cuts.make(edit region, cut.without_span(span))
-  span.first.address
+  cut.kept()
 }
 
 // Grows a block by allocating another and freeing its span. Both are planned before either is done.
@@ -304,14 +331,14 @@ fn move_away(
   span: Span,
   size: Int,
   edit allowance: Allowance,
-) -> Size fails Error {
+) -> Block fails Error {
   require is_region_size(region.size), span.fits(block, region.size)
   require block.usable_size() < size
   proved require block.is_in(region), span.is_in(region)
   claim if fails { region == old region }
   claim fails == (not words.write_word called)
   claim if succeeds {
-    is_address(region.size, result) and size <= region.size - result
+    is_address(region.size, result.address) and size <= region.size - result.address
   }
 
   claim read_word.calls.size <= 3 * (old allowance.steps_left - allowance.steps_left) + 40
@@ -322,16 +349,19 @@ fn move_away(
   claim if fails :out_of_allowance { old allowance.steps_left < region.size / 8 }
   claim if fails :out_of_allowance { 16 * allowance.steps_left < block.usable_size() }
   claim if succeeds {
-    region == moved_away(old region, span.stretch(), block.address, result, needed_for(size))
+    region
+      == moved_away(old region, span.stretch(), block.address, result.address, needed_for(size))
   }
 
   claim if succeeds {
-    has_mark(old region, result, false) and moves_a_mark(old region, region, block.address, result)
+    has_mark(old region, result.address, false)
+      and moves_a_mark(old region, region, block.address, result.address)
   }
 
   claim if is_sound(old region) {
     if succeeds {
-      is_free_block(old region, result) and needed_for(size) <= size_of(old region, result)
+      is_free_block(old region, result.address)
+        and needed_for(size) <= size_of(old region, result.address)
     } else {
       fails :out_of_allowance or (fails :no_room(_) and is_refused(old region, size))
     }
@@ -361,7 +391,7 @@ fn move_away(
   move(edit region, block, source.address)
   cuts.make(edit region, allocation.without_span(span).without(source))
   cuts.make(edit region, release.without_span(span).without(source).after(allocation))
-  source.address
+  allocation.kept()
 }
 
 inline fn pay_to_move(block: Block, edit allowance: Allowance) fails Error {

@@ -35,6 +35,7 @@ pub type Allowance = work.Allowance
 pub type Usage = audit.Usage
 pub type Error = errors.Error
 pub type Damage = errors.Damage
+pub type Overrun = errors.Overrun
 pub type Word = errors.Word
 pub type Role = errors.Role
 

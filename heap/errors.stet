@@ -28,6 +28,12 @@ pub type Damage =
   | phantom_block(Word, Int)
   // The list that starts at this word has the first number of blocks, and should have the second.
   | miscounted(Word, Int, Int)
+  // In a strict heap, the guest wrote past the end of a block.
+  | overrun(Overrun)
+
+// The block's address and usable size, and the offset of the first byte of its guard that changed.
+// If the record of its size was destroyed, there's no size, and `at` is where that word starts.
+pub data Overrun { address: Size, size: Size?, at: Size }
 
 // What a word of bookkeeping is for.
 pub table Role  | title: Str {
@@ -40,6 +46,7 @@ pub table Role  | title: Str {
   previous_link | "a free block's backward link"
   footer        | "a free block's footer"
   end_mark      | "the mark at the end of the heap"
+  asked_size    | "the record of a block's size"
 }
 
 // Eight bytes of bookkeeping that start at the offset `at`, and their value without its mask.
@@ -82,7 +89,18 @@ Damage is Shown {
         blocks = listed.with_noun("block", "blocks")
         "{place(head.at, head.role)} lead to {blocks}, but the heap has {expected} for that list"
       }
+      :overrun(overrun) => "{overrun}"
     }
+  }
+}
+
+Overrun is Shown {
+  fn text(self) -> Text {
+    size = @size
+      else return "the block at {@address} was overrun, and the write reached {place(@at, :asked_size)}"
+
+    block = "the {size}-byte block at {@address}"
+    "{block} was overrun at byte {@at}, which is index {@at - @address} of the block"
   }
 }
 
@@ -112,6 +130,7 @@ fn meaning(word: Word) -> Text {
       "that {size} bytes are {state}, with {before} free block before them"
     }
     :footer => "that {word.value} bytes are free"
+    :asked_size => "that {word.value} bytes were asked for"
   }
 }
 
@@ -137,7 +156,8 @@ fn usual_cause(role: Role) -> Str {
   match role {
     :region_size | :class_bits | :list_head => ". Look for a write through a null pointer"
     :live_bits => ". Look for a write through a stray pointer"
-    :header | :end_mark => ". Look for a write past the end of a block, or just before its start"
+    :header | :end_mark | :asked_size =>
+      ". Look for a write past the end of a block, or just before its start"
     :next_link | :previous_link | :footer => ". Look for a write to a block that was freed"
   }
 }

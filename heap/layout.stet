@@ -7,6 +7,7 @@
 // block's address. Its header is the word before its address:
 //
 //   in use:  header | the guest's bytes ...
+//   strict:  header | the guest's bytes ... | guard | padding | the size that was asked for
 //   free:    header | forward link | backward link | ... | footer
 //
 // The end mark is the header of an empty block that's always in use.

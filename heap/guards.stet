@@ -1,0 +1,64 @@
+// What a strict heap adds to each block in use: a guard straight after the guest's bytes, and a
+// record of how many those are. The record is the block's last word, so its header says where.
+
+import ./blocks { Block }
+import ./errors { Error, Overrun, impossible }
+import ./layout { Offset, block_size_for, is_region_size, min_block_size, word_size }
+import ./words { read_word, write_word }
+
+const guard_size = 8
+
+// How many more bytes a block needs, for its guard and its record.
+pub const overhead = guard_size + word_size
+
+// No ASCII character, and neither 0 nor -1, is a guard's byte. It depends on its position, so that
+// copying a byte too many from another block is nearly always noticed too.
+inline fn guard_byte(at: Size) -> u8 { u8(128 + at % 127) }
+
+// Gives the guest just `size` of a block's bytes.
+pub fn write(edit region: [u8], block: Block, size: Int) {
+  require is_region_size(region.size), block.fits(region.size)
+  require 0 <= size <= block.usable_size() - overhead
+
+  start = block.address + size
+  for at in start..start + guard_size { region[at] = guard_byte(at) }
+  write_word(edit region, record_at(block), u32(size))
+}
+
+// Checks a block's guard, and returns the size that was asked for.
+pub fn read(region: [u8], block: Block) -> Size fails Error {
+  require is_region_size(region.size), block.fits(region.size)
+
+  address = block.address
+  record = read_word(region, record_at(block), :asked_size) catch _ {
+    fail :damaged(:overrun(Overrun { address, size: none, at: record_at(block) }))
+  }
+
+  size = Int(record.value)
+  if not suits(block, size) { fail impossible(record) }
+  if first_change(region, address + size) is some(at) {
+    fail :damaged(:overrun(Overrun { address, size, at }))
+  }
+
+  size
+}
+
+// The first changed byte of the guard that starts here.
+inline fn first_change(region: [u8], start: Size) -> Size? {
+  require start <= region.size - guard_size
+
+  for at in start..start + guard_size {
+    if region[at] != guard_byte(at) { return at }
+  }
+
+  none
+}
+
+// Whether a request for this size could have been given the block. A cut leaves less than a
+// block's worth to spare.
+inline fn suits(block: Block, size: Offset) -> Bool {
+  size + overhead <= block.usable_size()
+    and block.size() < block_size_for(size + overhead) + min_block_size
+}
+
+inline fn record_at(block: Block) -> Int { block.end() - 2 * word_size }

@@ -3,6 +3,7 @@
 
 import ./blocks { Block }
 import ./errors { Error, Overrun, impossible }
+import ./kinds { Kind }
 import ./layout { Offset, block_size_for, is_region_size, min_block_size, word_size }
 import ./words { read_word, write_word }
 
@@ -41,6 +42,13 @@ pub fn read(region: [u8], block: Block) -> Size fails Error {
   }
 
   size
+}
+
+// How many of a block's bytes are the guest's. In a strict heap, this checks the guard.
+pub inline fn usable_size(region: [u8], block: Block, kind: Kind) -> Size fails Error {
+  require is_region_size(region.size), block.fits(region.size)
+
+  if kind is :strict { read(region, block) } else { block.usable_size() }
 }
 
 // The first changed byte of the guard that starts here.

@@ -19,7 +19,9 @@ import ./allowance { Allowance }
 import ./blocks { Block }
 import ./cuts { Cut }
 import ./errors { Error, impossible }
-import ./layout { Offset, block_size_for, first_block, is_region_size, size_record_at }
+import ./guards
+import ./kinds { Kind }
+import ./layout { Offset, block_size_for, first_block, is_region_size, max_region_size }
 import ./lists { Removal }
 import ./live
 import ./spans { Span }
@@ -28,22 +30,48 @@ import ./words { read_word }
 const bytes_copied_per_step = 16
 
 pub fn allocate(edit region: [u8], size: Int, edit allowance: Allowance) -> Size fails Error {
-  check_region(region)
-  allocate_block(edit region, size, edit allowance).address
+  kind = check_region(region)
+  block = allocate_block(edit region, room_for(size, kind), edit allowance) catch :no_room(_) {
+    fail :no_room(size)
+  }
+
+  if kind is :strict { guards.write(edit region, block, size) }
+  block.address
 }
 
 pub fn free(edit region: [u8], address: Int) fails Error {
-  check_region(region)
+  if check_region(region) is :strict { check_guard(region, address) }
   free_block(edit region, address)
 }
 
 pub fn resize(edit region: [u8], address: Int, size: Int, edit allowance: Allowance) -> Size
     fails Error {
-  check_region(region)
-  resize_block(edit region, address, size, edit allowance).address
+  kind = check_region(region)
+  if kind is :strict { check_guard(region, address) }
+
+  room = room_for(size, kind)
+  block = resize_block(edit region, address, room, edit allowance) catch :no_room(_) {
+    fail :no_room(size)
+  }
+
+  if kind is :strict { guards.write(edit region, block, size) }
+  block.address
 }
 
-// The rest of each call, once the region has been checked.
+// How many bytes a request needs in its block. A size that no heap could serve is left as it is,
+// to be refused.
+inline fn room_for(size: Int, kind: Kind) -> Int {
+  if kind is :strict and 0 <= size <= max_region_size { size + guards.overhead } else { size }
+}
+
+// This comes before any look at the block's neighbors, since an overrun may have reached them.
+fn check_guard(region: [u8], address: Int) fails Error {
+  require is_region_size(region.size)
+
+  _ = guards.read(region, live.find(region, address))
+}
+
+// The next three are the same for both kinds of heap. Their sizes include any guard and its record.
 inline fn allocate_block(edit region: [u8], size: Int, edit allowance: Allowance) -> Block
     fails Error {
   require is_region_size(region.size)
@@ -197,8 +225,8 @@ inline fn resize_block(
   }
 }
 
-// Checks that this is the region that was formatted.
-pub inline fn check_region(region: [u8]) fails Error {
+// Checks that this is the region that was formatted, and says which kind of heap it holds.
+pub inline fn check_region(region: [u8]) -> Kind fails Error {
   claim never fails :out_of_allowance
   claim succeeds == is_formatted(region)
 
@@ -207,10 +235,11 @@ pub inline fn check_region(region: [u8]) fails Error {
 
   if not is_region_size(region.size) { fail :bad_region_size(region.size) }
 
-  record = read_word(region, size_record_at, :region_size)
+  (record, kind) = kinds.read_record(region)
   formatted_size = Int(record.value) + 1
   if not is_region_size(formatted_size) { fail impossible(record) }
   if formatted_size != region.size { fail :region_resized(formatted_size) }
+  kind
 }
 
 // The size of the block that a request needs.

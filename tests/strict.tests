@@ -1,0 +1,143 @@
+// A strict heap gives a guest just the bytes that it asked for, and names a block that's overrun.
+
+import guestheap { Allocation, Allowance, Error, Kind, Overrun }
+import ./guest { Call, listing, perform }
+
+fn formatted(kind: Kind = :strict, size: Size = 65_536) -> List<u8> {
+  var region = List.filled(size, u8(0))
+  guestheap.format(edit region, kind)
+  region
+}
+
+fn make(edit region: [u8], call: Call, steps: Size = 1) -> Int fails Error {
+  var allowance = Allowance(steps)
+  perform(edit region, call, edit allowance)
+}
+
+fn usable(region: [u8], address: Int) -> Int fails Error {
+  var allowance = Allowance(1)
+  guestheap.usable_size(region, address, edit allowance)
+}
+
+fn overrun_in<T>(call: fn() -> T fails Error) -> Overrun? {
+  _ = call() catch :damaged(:overrun(overrun)) { return overrun }
+  none
+}
+
+// Expects each call that looks at the block's guard to report this, and to change no byte.
+fn expect_reported(damaged: List<u8>, overrun: Overrun) {
+  var region = copy damaged
+  address = overrun.address
+  expect overrun_in(() => make(edit region, :free(address))) == overrun
+  for size in [-1, 5, 100, Int.max_value()] {
+    expect overrun_in(() => make(edit region, :resize(address, size))) == overrun
+  }
+
+  expect overrun_in(() => usable(region, address)) == overrun
+  expect overrun_in(() => listing(region)) == overrun
+  expect region == damaged
+}
+
+test "one byte too many is reported, until it's put back" {
+  var region = formatted()
+  address = make(edit region, :allocate(10))
+  expect usable(region, address) == 10
+
+  guard = replace(edit region[address + 10], 0)
+  expect_reported(region, Overrun { address, size: 10, at: address + 10 })
+  region[address + 10] = guard
+  _ = make(edit region, :free(address))
+}
+
+test "an ordinary heap has room for that byte" {
+  var region = formatted(:ordinary)
+  expect make(edit region, :allocate(10)) == 2096
+  region[2106] = 1
+  expect listing(region) == [Allocation { address: 2096, size: 24 }]
+  _ = make(edit region, :free(2096))
+}
+
+test "a write that runs on over later headers is the first block's overrun" {
+  var region = formatted()
+  address = [10, 10, 10].map(size => make(edit region, :allocate(size)))[0]
+  region[address..address + 200].fill(65)
+  expect_reported(region, Overrun { address, size: none, at: address + 32 })
+
+  guestheap.format(edit region)
+  expect make(edit region, :allocate(10)) == 2096 and usable(region, 2096) == 24
+}
+
+test "resizing moves the guard, and keeps the bytes that both sizes cover" {
+  var region = formatted()
+  first = make(edit region, :allocate(100))
+  region[first..first + 100].copy_from(List.filled_by(100, index => u8(index + 1)))
+  kept = copy region[first..first + 99]
+  expect make(edit region, :resize(first, 99)) == first and usable(region, first) == 99
+  expect make(edit region, :resize(first, 100)) == first
+  region[first + 99] = 0
+  expect usable(region, first) == 100
+
+  _ = make(edit region, :allocate(100))
+  address = make(edit region, :resize(first, 5000), steps: 9)
+  expect address != first and region[address..].starts_with(kept + [0])
+  region[address..address + 5000].fill(0)
+  expect usable(region, address) == 5000
+
+  expect make(edit region, :resize(address, 4999)) == address
+  region[address + 4999] = 0
+  expect_reported(region, Overrun { address, size: 4999, at: address + 4999 })
+}
+
+test "a listing gives the sizes that were asked for" {
+  var region = formatted()
+  expect listing(region).is_empty()
+  var blocks = List<Allocation>()
+  for size in [5, 0, 300, 40] {
+    blocks.push(Allocation { address: make(edit region, :allocate(size)), size })
+  }
+
+  _ = make(edit region, :free(blocks.remove(2).address))
+  expect listing(region) == blocks
+}
+
+test "the whole heap can be one block, and a refusal gives the guest's own size" {
+  var region = formatted()
+  size = each(63_417, 1 << 32, Int.max_value())
+  expect make(edit region, :allocate(size)) fails :no_room(refused) and refused == size
+  expect make(edit region, :allocate(-1)) fails :negative_size(-1)
+
+  address = make(edit region, :allocate(63_416))
+  expect make(edit region, :resize(address, size)) fails :no_room(again) and again == size
+  expect make(edit region, :resize(address, -1)) fails :negative_size(-1)
+  region[address + 63_416] = 0
+  expect_reported(region, Overrun { address, size: 63_416, at: address + 63_416 })
+}
+
+test "the smallest region can hold a strict block" {
+  var region = formatted(size: guestheap.min_region_size)
+  expect make(edit region, :allocate(9)) fails :no_room(9)
+  expect make(edit region, :allocate(each(0, 8))) == 1104
+}
+
+test "copying one byte too many from a block of the same size is noticed" {
+  var region = formatted()
+  (from, address) = (make(edit region, :allocate(10)), make(edit region, :allocate(10)))
+  region.copy_items(from, address, 11)
+  expect_reported(region, Overrun { address, size: 10, at: address + 10 })
+}
+
+test "a strict region that has changed size isn't called damaged" {
+  var region = formatted()
+  expect make(edit region[..4096], :allocate(8)) fails :region_resized(65_536)
+}
+
+test "any changed byte in the record of a heap's size and kind is damage" {
+  var region = formatted(each(Kind.all), each(1136, 4103, 65_536))
+  for at in 0..8 {
+    for flipped in 1..=255 {
+      region[at] ^= u8(flipped)
+      expect make(edit region, :allocate(8)) fails :damaged(:overwritten(0, :region_size, _))
+      region[at] ^= u8(flipped)
+    }
+  }
+}

@@ -1,5 +1,5 @@
-// A second opinion for `check`. If its walk comes to a bad header or footer, either that word was
-// overwritten, or a wrong size led the walk to bytes that were never bookkeeping. The live bits
+// A second opinion for `check`. If its walk comes to a bad header, footer or guard, either that
+// was overwritten, or a wrong size led the walk to bytes that were never bookkeeping. The live bits
 // tell which, since they say where the next block in use is without relying on any size.
 
 import ./allowance { Allowance }
@@ -9,8 +9,8 @@ import ./layout { alignment, is_region_size }
 import ./live
 import ./words { read_word }
 
-// The error to report, when reading what follows `block` has failed with `first`. `anchor` is the
-// last block whose address is certain. It's either `block`, or the block in use before it.
+// The error to report, when reading `block`'s guard or what follows it has failed with `first`.
+// `anchor` is the last block whose address is certain: `block`, or the block in use before it.
 //
 // `first` stands if the next block's words are damaged too, or if the allowance runs out.
 pub fn reconsider(
@@ -25,7 +25,7 @@ pub fn reconsider(
   claim 0 <= old allowance.steps_left - allowance.steps_left <= region.size / 512 + 1
   claim if first is :damaged(_) { result is :damaged(_) }
 
-  if first is not :damaged(:overwritten(_, _, _) | :impossible(_)) { return first }
+  if first is not :damaged(:overwritten(_, _, _) | :impossible(_) | :overrun(_)) { return first }
 
   second = find_wrong_size(region, anchor, block, edit allowance) catch _ { return first }
   second else first
@@ -38,6 +38,9 @@ fn find_wrong_size(region: [u8], anchor: Block, block: Block, edit allowance: Al
 
   allowance.charge(1)
   next = read_boundary(region, live.first_from(region, anchor.address + alignment, edit allowance))
+
+  // The size is right, so it's the guard that was changed.
+  if anchor.is_used() and anchor.end() == next.address { return none }
 
   // With nothing between them, a right size would have led to this header, which is good.
   if not next.follows_free() { return contradiction(anchor.header(), next.header()) }

@@ -1,6 +1,6 @@
 // A strict heap gives a guest just the bytes that it asked for, and names a block that's overrun.
 
-import guestheap { Allocation, Allowance, Error, Kind, Overrun }
+import guestheap { Allocation, Allowance, Error, Kind, Overrun, Usage }
 import ./guest { Call, listing, perform }
 
 fn formatted(kind: Kind = :strict, size: Size = 65_536) -> List<u8> {
@@ -19,6 +19,11 @@ fn usable(region: [u8], address: Int) -> Int fails Error {
   guestheap.usable_size(region, address, edit allowance)
 }
 
+fn checked(region: [u8]) -> Usage fails Error {
+  var allowance = Allowance.for_any_call(region.size)
+  guestheap.check(region, edit allowance)
+}
+
 fn overrun_in<T>(call: fn() -> T fails Error) -> Overrun? {
   _ = call() catch :damaged(:overrun(overrun)) { return overrun }
   none
@@ -35,6 +40,7 @@ fn expect_reported(damaged: List<u8>, overrun: Overrun) {
 
   expect overrun_in(() => usable(region, address)) == overrun
   expect overrun_in(() => listing(region)) == overrun
+  expect overrun_in(() => checked(region)) == overrun
   expect region == damaged
 }
 
@@ -57,6 +63,46 @@ test "an ordinary heap has room for that byte" {
   _ = make(edit region, :free(2096))
 }
 
+test "each byte of a guard is watched, whatever the block's size" {
+  var region = formatted()
+  for size in 0..=256 {
+    guestheap.format(edit region, :strict)
+    blocks = List.filled_by(3, _ => make(edit region, :allocate(size)))
+    for block in blocks { region[block..block + size].fill('x') }
+    expect checked(region).used_bytes == 3 * size
+
+    address = blocks[1]
+    for at in address + size..address + size + 8 {
+      for byte in [0, 65, 255] {
+        var damaged = copy region
+        damaged[at] = u8(byte)
+        expect overrun_in(() => checked(damaged)) == Overrun { address, size, at }
+        for other in [blocks[0], blocks[2]] { _ = make(edit damaged, :free(other)) }
+        expect overrun_in(() => checked(damaged)) == Overrun { address, size, at }
+      }
+    }
+
+    for block in blocks[1..] { region[block + size] = 0 }
+    expect_reported(region, Overrun { address, size, at: address + size })
+  }
+}
+
+test "a check reports an overrun, even with no steps left for a second opinion" {
+  var region = formatted(), allowance = Allowance(each(7..30))
+  region[make(edit region, :allocate(10)) + 10] = 0
+  expect overrun_in(() => guestheap.check(region, edit allowance))?.size == 10
+}
+
+test "a check names an old header that was copied back, and doesn't call its block overrun" {
+  var region = formatted()
+  address = make(edit region, :allocate(10))
+  header = region.load_le64(address - 8)
+  _ = make(edit region, :resize(address, 100))
+  region[address..address + each(11, 100)].fill('x')
+  region.store_le64(address - 8, header)
+  expect checked(region) fails :damaged(:contradiction(word, _)) and word.at == address - 8
+}
+
 test "a write that runs on over later headers is the first block's overrun" {
   var region = formatted()
   address = [10, 10, 10].map(size => make(edit region, :allocate(size)))[0]
@@ -75,20 +121,20 @@ test "resizing moves the guard, and keeps the bytes that both sizes cover" {
   expect make(edit region, :resize(first, 99)) == first and usable(region, first) == 99
   expect make(edit region, :resize(first, 100)) == first
   region[first + 99] = 0
-  expect usable(region, first) == 100
+  expect checked(region).used_bytes == 100
 
   _ = make(edit region, :allocate(100))
   address = make(edit region, :resize(first, 5000), steps: 9)
   expect address != first and region[address..].starts_with(kept + [0])
   region[address..address + 5000].fill(0)
-  expect usable(region, address) == 5000
+  expect checked(region).used_bytes == 5100
 
   expect make(edit region, :resize(address, 4999)) == address
   region[address + 4999] = 0
   expect_reported(region, Overrun { address, size: 4999, at: address + 4999 })
 }
 
-test "a listing gives the sizes that were asked for" {
+test "a listing and a check give the sizes that were asked for" {
   var region = formatted()
   expect listing(region).is_empty()
   var blocks = List<Allocation>()
@@ -98,10 +144,12 @@ test "a listing gives the sizes that were asked for" {
 
   _ = make(edit region, :free(blocks.remove(2).address))
   expect listing(region) == blocks
+  expect checked(region) is Usage { used_blocks: 3, used_bytes: 45, .. }
 }
 
 test "the whole heap can be one block, and a refusal gives the guest's own size" {
   var region = formatted()
+  expect checked(region).largest_free == 63_416
   size = each(63_417, 1 << 32, Int.max_value())
   expect make(edit region, :allocate(size)) fails :no_room(refused) and refused == size
   expect make(edit region, :allocate(-1)) fails :negative_size(-1)

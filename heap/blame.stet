@@ -40,7 +40,7 @@ fn find_wrong_size(region: [u8], anchor: Block, block: Block, edit allowance: Al
   next = read_boundary(region, live.first_from(region, anchor.address + alignment, edit allowance))
 
   // The size is right, so it's the guard that was changed.
-  if anchor.is_used() and anchor.end() == next.address { return none }
+  if anchor.is_used() and anchor.end() == next.address and not next.follows_free() { return none }
 
   // With nothing between them, a right size would have led to this header, which is good.
   if not next.follows_free() { return contradiction(anchor.header(), next.header()) }

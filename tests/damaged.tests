@@ -1,6 +1,6 @@
 // A guest that scribbles on the bookkeeping, by accident or with skill.
 
-import guestheap { Allowance, Error, Word }
+import guestheap { Allowance, Error, Kind, Word }
 import random
 import ./guest { Call, Guest, gaps_around, perform }
 import ./scribbles { all_words, block_words, forge, lived_in }
@@ -48,7 +48,7 @@ test "a check blames a changed byte's word if it's bookkeeping, and otherwise pa
 }
 
 test "a call either blames the changed word, or does just what it would have done" (seed: u32) {
-  var rng = random.new(seed), guest = lived_in(edit rng)
+  var rng = random.new(seed), guest = lived_in(edit rng, each(Kind.all))
   for _ in 0..4 {
     call = guest.random_call(edit rng, 600)
     var intact = copy guest.region
@@ -100,7 +100,7 @@ test "an array that's numbered through a null pointer is damage, and not a resiz
 }
 
 test "forgeries do no harm to the host, and a heap that passes its check stays sound" (seed: u32) {
-  var rng = random.new(seed), guest = lived_in(edit rng)
+  var rng = random.new(seed), guest = lived_in(edit rng, each(Kind.all))
   for _ in 0..60 {
     var region = copy guest.region
     words = if rng.below(3) == 0 { all_words(guest) } else { block_words(guest) }
@@ -116,7 +116,7 @@ test "forgeries do no harm to the host, and a heap that passes its check stays s
 }
 
 test "putting back old bytes does no harm to the host" (seed: u32) {
-  var rng = random.new(seed), guest = lived_in(edit rng)
+  var rng = random.new(seed), guest = lived_in(edit rng, each(Kind.all))
   saved = copy guest.region
   for _ in 0..40 {
     guest.call(guest.random_call(edit rng, 600))
@@ -130,7 +130,7 @@ test "putting back old bytes does no harm to the host" (seed: u32) {
 
 // Each of these is sealed, so only the checks between words can catch it.
 test "a check notices any one forged word, and names some bytes" (seed: u32) {
-  var rng = random.new(seed), guest = lived_in(edit rng)
+  var rng = random.new(seed), guest = lived_in(edit rng, each(Kind.all))
   for word in all_words(guest) {
     var region = copy guest.region
     forge(edit region, [word], edit rng)
@@ -146,7 +146,7 @@ test "a check notices any one forged word, and names some bytes" (seed: u32) {
 test "whatever one word is changed to, a check calls no other overwritten or impossible" (
   seed: u32,
 ) {
-  var rng = random.new(seed), guest = lived_in(edit rng)
+  var rng = random.new(seed), guest = lived_in(edit rng, each(Kind.all))
   saved = copy guest.region
   for _ in 0..10 { guest.call(guest.random_call(edit rng, 300)) }
   for word in all_words(guest) {
@@ -235,7 +235,7 @@ test "a footer that leads outside the heap is named by the call that follows it"
 }
 
 test "a forged header never makes a block in use look like a wrong address" (seed: u32) {
-  var rng = random.new(seed), guest = lived_in(edit rng)
+  var rng = random.new(seed), guest = lived_in(edit rng, each(Kind.all))
   for block in guest.held {
     for call in [Call.free(block.address), :resize(block.address, rng.below(600))] {
       var region = copy guest.region

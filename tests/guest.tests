@@ -1,29 +1,36 @@
 // A well-behaved guest, with a plain model of its heap: just a list of the blocks that it holds.
 // The model knows what README.md says, and uses only the package's public calls.
 
-import guestheap { Allocation, Allowance, Error, Usage }
+import guestheap { Allocation, Allowance, Error, Kind, Usage }
 import random { Rng }
 
 const header_size = 8
 
 pub type Call = allocate(Int) | free(Int) | resize(Int, Int)
 
-// The guest fills all of a block with a pattern that starts at `tag`.
-pub data Held { address: Int, size: Int, tag: u8 }
+// The guest fills all of a block with a pattern that starts at `tag`. `room` is how far it is to
+// the next header, which in a strict heap is more than `size`.
+pub data Held { address: Int, size: Int, room: Int, tag: u8 }
 
-// A stretch that holds no block, and the address and the size of the largest that would fit there.
+// A stretch that holds no block, and the address and the room of the largest that would fit there.
 pub data Gap { address: Int, size: Int }
 
 // `held` is in the order of addresses.
-pub data Guest { region: List<u8>, whole: Gap, held: List<Held> = [], next_tag: u8 = 0 }
+pub data Guest { kind: Kind, region: List<u8>, whole: Gap, held: List<Held> = [], next_tag: u8 = 0 }
 
-pub fn Guest.new(region_size: Size) -> Guest {
+// The room that a block needs beyond its size.
+table overhead(kind: Kind) -> Int {
+  :ordinary => 0
+  :strict   => 16
+}
+
+pub fn Guest.new(region_size: Size, kind: Kind = :ordinary) -> Guest {
   var region = List.filled(region_size, u8(0xee)), allowance = Allowance.for_any_call(region_size)
-  guestheap.format(edit region)
+  guestheap.format(edit region, kind)
   size = guestheap.check(region, edit allowance).largest_free
   address = guestheap.allocate(edit region, size, edit allowance)
   guestheap.free(edit region, address, edit allowance)
-  Guest { region, whole: Gap { address, size } }
+  Guest { kind, region, whole: Gap { address, size: size + overhead(kind) } }
 }
 
 // Returns the address of the block that the call made, or 0 for a free.
@@ -61,7 +68,7 @@ pub fn gaps_around(whole: Gap, held: [Held]) -> List<Gap> {
       gaps.push(Gap { address, size: block.address - header_size - address })
     }
 
-    address = block.address + block.size + header_size
+    address = block.address + block.room + header_size
   }
 
   end = whole.address + whole.size
@@ -78,7 +85,7 @@ pub fn Guest.call(edit self, call: Call) {
   gaps = gaps_around(@whole, others)
   refusal: Error? = if address is some(given) and own is none {
     :not_allocated(given)
-  } else if size is some(wanted) and not gaps.any(gap => gap.size >= wanted) {
+  } else if size is some(wanted) and not gaps.any(gap => gap.size >= wanted + overhead(@kind)) {
     :no_room(wanted)
   } else {
     none
@@ -100,13 +107,16 @@ pub fn Guest.call(edit self, call: Call) {
 fn Guest.adopt(edit self, address: Int, wanted: Int, former: Held?, gaps: [Gap]) {
   var allowance = Allowance(1)
   size = guestheap.usable_size(@region, address, edit allowance)
-  expect address % 16 == 0 and wanted <= size <= wanted + 40
-  expect gaps.any(gap => gap.address <= address and address + size <= gap.address + gap.size)
+  needed = wanted + overhead(@kind)
+  room = if @kind is :strict { room_taken(address, needed, gaps) } else { size }
+  expect address % 16 == 0 and needed <= room <= needed + 40
+  expect @kind is :ordinary or size == wanted
+  expect gaps.any(gap => gap.address <= address and address + room <= gap.address + gap.size)
 
   if former is some(block) {
-    expect @has_pattern(Held { address, size: min(block.size, wanted), tag: block.tag })
+    expect @has_pattern(Held { ..block, address, size: min(block.size, wanted) })
     if gaps.any(
-      gap => gap.address <= block.address and block.address + wanted <= gap.address + gap.size
+      gap => gap.address <= block.address and block.address + needed <= gap.address + gap.size
     ) {
       expect address == block.address
     }
@@ -115,7 +125,13 @@ fn Guest.adopt(edit self, address: Int, wanted: Int, former: Held?, gaps: [Gap])
   @next_tag = @next_tag +% 37
   for index in 0..size { @region[address + index] = @next_tag +% u8.wrap(index) }
   place = @held.partition_point(block => block.address < address)
-  @held.insert(place, Held { address, size, tag: @next_tag })
+  @held.insert(place, Held { address, size, room, tag: @next_tag })
+}
+
+// No call gives a strict block's room. It's rounded up, and takes in a rest too small for a block.
+fn room_taken(address: Int, needed: Int, gaps: [Gap]) -> Int {
+  room = max((needed + header_size).round_up(16) - header_size, 24)
+  if gaps.any(gap => gap.address + gap.size == address + room + 16) { room + 16 } else { room }
 }
 
 fn Guest.has_pattern(self, block: Held) -> Bool {
@@ -137,8 +153,8 @@ pub fn Guest.expect_sound(self) {
     used_blocks: @held.size,
     used_bytes: @held.sum(block => block.size),
     free_blocks: gaps.size,
-    free_bytes: gaps.sum(gap => gap.size),
-    largest_free: gaps.map(gap => gap.size).max() else 0,
+    free_bytes: gaps.sum(gap => gap.size - overhead(@kind)),
+    largest_free: gaps.map(gap => gap.size - overhead(@kind)).max() else 0,
   }
 }
 

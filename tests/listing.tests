@@ -1,6 +1,6 @@
 // Listing the blocks in use. The runs in undamaged.tests also compare listings with the model.
 
-import guestheap { Allocation, Allowance, Error, Word }
+import guestheap { Allocation, Allowance, Error, Kind, Word }
 import random
 import ./guest { Guest, listing }
 import ./scribbles { all_words, forge, lived_in }
@@ -27,7 +27,7 @@ test "a listing gives the blocks in use in order, and can start from any number"
 }
 
 test "every number leads to the next block, for the steps that were promised" {
-  var rng = random.new(each(0..5)), guest = lived_in(edit rng)
+  var rng = random.new(each(0..5)), guest = lived_in(edit rng, each(Kind.all))
   for number in 0..guest.region.size {
     next = guest.held.first_where(block => block.address > number)?.address
     passed = (next else guest.region.size) - number
@@ -36,7 +36,7 @@ test "every number leads to the next block, for the steps that were promised" {
 }
 
 test "an empty heap has no blocks to list, and finding that out has to be paid for" {
-  region = Guest(65_536).region
+  region = Guest(65_536, each(Kind.all)).region
   expect address_above(region, 0, steps: 124) is none
   expect address_above(region, 0, steps: each(0, 123)) fails :out_of_allowance
 }
@@ -48,7 +48,7 @@ test "a region that was never formatted can't be listed" {
 }
 
 test "a listing blames a changed word just if it reads that word" (seed: u32) {
-  var rng = random.new(seed), guest = lived_in(edit rng)
+  var rng = random.new(seed), guest = lived_in(edit rng, each(Kind.all))
   for word in all_words(guest) {
     var region = copy guest.region
     region[word + rng.below(word_size)] ^= u8(rng.between(1, 255))
@@ -72,7 +72,7 @@ test "a live bit that leaves no room for a block is damage" {
 }
 
 test "a listing of a forged heap ends, and stays inside the region" (seed: u32) {
-  var rng = random.new(seed), guest = lived_in(edit rng)
+  var rng = random.new(seed), guest = lived_in(edit rng, each(Kind.all))
   words = all_words(guest).filter(at => at >= live_bits_at(0))
   for _ in 0..60 {
     var region = copy guest.region

@@ -1,12 +1,13 @@
 // Heaps to scribble on, and the places where it matters.
 
+import guestheap { Kind }
 import random { Rng }
 import ./guest { Guest, gaps_around }
 import ../heap/layout { live_bits_at, word_size }
 import ../heap/words { decode, write_word }
 
-pub fn lived_in(edit rng: Rng) -> Guest {
-  var guest = Guest(6000)
+pub fn lived_in(edit rng: Rng, kind: Kind = :ordinary) -> Guest {
+  var guest = Guest(6000, kind)
   largest = 100 << rng.below(4)
   for _ in 0..120 { guest.call(guest.random_call(edit rng, largest)) }
   for block in copy guest.held {

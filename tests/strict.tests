@@ -1,7 +1,9 @@
 // A strict heap gives a guest just the bytes that it asked for, and names a block that's overrun.
 
 import guestheap { Allocation, Allowance, Error, Kind, Overrun, Usage }
-import ./guest { Call, listing, perform }
+import random
+import ./guest { Call, Guest, listing, perform }
+import ./scribbles { all_words, forge, lived_in }
 
 fn formatted(kind: Kind = :strict, size: Size = 65_536) -> List<u8> {
   var region = List.filled(size, u8(0))
@@ -103,6 +105,15 @@ test "a check names an old header that was copied back, and doesn't call its blo
   expect checked(region) fails :damaged(:contradiction(word, _)) and word.at == address - 8
 }
 
+test "a check names an old header whose size takes in the free block after it" {
+  var region = formatted()
+  address = [100, 10].map(size => make(edit region, :allocate(size)))[0]
+  header = region.load_le64(address - 8)
+  _ = make(edit region, :resize(address, 10))
+  region.store_le64(address - 8, header)
+  expect checked(region) fails :damaged(:contradiction(word, _)) and word.at == address - 8
+}
+
 test "a write that runs on over later headers is the first block's overrun" {
   var region = formatted()
   address = [10, 10, 10].map(size => make(edit region, :allocate(size)))[0]
@@ -187,5 +198,82 @@ test "any changed byte in the record of a heap's size and kind is damage" {
       expect make(edit region, :allocate(8)) fails :damaged(:overwritten(0, :region_size, _))
       region[at] ^= u8(flipped)
     }
+  }
+}
+
+// The lowest block whose guard or record isn't as the guest's heap has it, going by the model.
+fn lowest_overrun(guest: Guest, region: [u8]) -> Overrun? {
+  for block in guest.held {
+    (address, size, record) = (block.address, block.size, block.address + block.room - 8)
+    if region.load_le64(record) != guest.region.load_le64(record) {
+      return Overrun { address, size: none, at: record }
+    }
+
+    for at in address + size..address + size + 8 {
+      if region[at] != guest.region[at] { return Overrun { address, size, at } }
+    }
+  }
+
+  none
+}
+
+test "a changed byte is damage just if it's in a guard, a record or other bookkeeping" {
+  var rng = random.new(each(0..3)), guest = lived_in(edit rng, :strict)
+  words = Set.of(all_words(guest))
+  for at in 0..guest.region.size {
+    var region = copy guest.region
+    region[at] ^= u8(rng.between(1, 255))
+    if lowest_overrun(guest, region) is some(overrun) {
+      expect_reported(region, overrun)
+    } else if words.has(at.round_down(8)) {
+      expect checked(region) fails :damaged(:overwritten(word, _, _)) and word == at.round_down(8)
+    } else {
+      expect checked(region) == checked(guest.region)
+    }
+  }
+}
+
+test "writes of any length from the ends of blocks are the lowest one's overrun" (seed: u32) {
+  var rng = random.new(seed), guest = lived_in(edit rng, :strict)
+  for _ in 0..30 {
+    var region = copy guest.region
+    for _ in 0..=rng.below(3) {
+      block = rng.choice(guest.held) else return
+      start = block.address + block.size
+      end = min(start + rng.between(1, 8 << rng.below(10)), region.size)
+      for at in start..end { region[at] = u8(rng.below(128)) }
+    }
+
+    expect_reported(region, lowest_overrun(guest, region) else panic("a guard kept its bytes"))
+  }
+}
+
+test "calls on other blocks neither report an overrun, nor hide it" (seed: u32) {
+  var rng = random.new(seed), guest = lived_in(edit rng, :strict)
+  block = rng.choice(guest.held) else return
+  (address, size, at) = (block.address, block.size, block.address + block.size + rng.below(8))
+  guest.region[at] ^= u8(rng.between(1, 255))
+  for _ in 0..100 {
+    call = guest.random_call(edit rng, 600)
+    if call is :free(given) | :resize(given, _) and given == address { continue }
+    guest.call(call)
+  }
+
+  expect_reported(guest.region, Overrun { address, size, at })
+}
+
+test "a forged record does no harm to the host, and nothing but its block is blamed" (seed: u32) {
+  var rng = random.new(seed), guest = lived_in(edit rng, :strict)
+  for block in guest.held {
+    var region = copy guest.region
+    record = block.address + block.room - 8
+    forge(edit region, [record], edit rng)
+    _ = checked(region) catch error {
+      expect (error is :damaged(:impossible(word)) and word.at == record)
+        or (error is :damaged(:overrun(overrun)) and overrun.address == block.address)
+      continue
+    }
+
+    expect usable(region, block.address) <= block.room - 16
   }
 }

@@ -1,6 +1,6 @@
 // A guest that keeps to its own blocks is served as the model says, and is never told of damage.
 
-import guestheap
+import guestheap { Kind }
 import random
 import ./guest { Call, Guest, gaps_around }
 import ../heap/words { read_word }
@@ -8,7 +8,7 @@ import ../heap/words { read_word }
 type SpareBytes = Int where 0 <= it <= 8000
 
 test "random calls agree with the model" (seed: u32, spare: SpareBytes) {
-  var guest = Guest(guestheap.min_region_size + spare), rng = random.new(seed)
+  var guest = Guest(guestheap.min_region_size + spare, each(Kind.all)), rng = random.new(seed)
   largest = 100 << rng.below(5)
   for _ in 0..300 {
     guest.call(guest.random_call(edit rng, largest))
@@ -17,7 +17,7 @@ test "random calls agree with the model" (seed: u32, spare: SpareBytes) {
 }
 
 test "a long run with large blocks agrees with the model" {
-  var guest = Guest(100_000), rng = random.new(each(0..3))
+  var guest = Guest(100_000, each(Kind.all)), rng = random.new(each(0..3))
   for round in 0..2000 {
     guest.call(guest.random_call(edit rng, 8000))
     if round % 50 == 0 { guest.expect_sound() }

@@ -1,15 +1,17 @@
-// A sandbox's host serves four student programs, each in a fresh region. Three of them have bugs.
+// A sandbox's host serves six student programs, each in a fresh region. Five of them have bugs.
 
-import guestheap { Allowance, Error }
+import guestheap { Allowance, Error, Kind }
 
 const region_size = 64 * 1024
 
 // The students' writes stand in for a sandboxed program's, which can reach any byte of its region.
-table Student | does: Str {
-  ada         | "grows a greeting, and frees it"
-  ben         | "copies a long name into a short block"
-  cleo        | "writes to a block after freeing it"
-  dev         | "frees a block twice"
+table Student | heap: Kind | does: Str {
+  ada         | :ordinary  | "grows a greeting, and frees it"
+  ben         | :ordinary  | "copies a long name into a short block"
+  cleo        | :ordinary  | "writes to a block after freeing it"
+  dev         | :ordinary  | "frees a block twice"
+  eli         | :strict    | "leaves no room for the 0 that ends a string"
+  fay         | :strict    | "frees only one of three blocks"
 }
 
 fn run(student: Student, edit region: [u8], edit allowance: Allowance) fails Error {
@@ -28,6 +30,13 @@ fn run(student: Student, edit region: [u8], edit allowance: Allowance) fails Err
       write(edit region, text, "oops")
     }
     :dev => guestheap.free(edit region, other, edit allowance)
+    :eli => {
+      name = guestheap.allocate(edit region, 3, edit allowance)
+      write(edit region, name, "Eli")
+      region[name + 3] = 0
+      guestheap.free(edit region, name, edit allowance)
+    }
+    :fay => _ = guestheap.allocate(edit region, 100, edit allowance)
   }
 
   guestheap.free(edit region, other, edit allowance)
@@ -39,7 +48,7 @@ fn write(edit region: [u8], address: Size, text: Str) {
 
 fn report(student: Student) -> Text fails Error {
   var region = List.filled(region_size, u8(0))
-  guestheap.format(edit region)
+  guestheap.format(edit region, student.heap)
 
   // All of the student's calls share this.
   var turn = Allowance(1000)
@@ -48,7 +57,18 @@ fn report(student: Student) -> Text fails Error {
   // A call only checks what it uses, so look at the whole heap once the program has ended.
   var allowance = Allowance.for_any_call(region.size)
   usage = guestheap.check(region, edit allowance) catch error { return "finished, but {error}" }
-  "finished, with {usage.used_blocks.with_noun("block", "blocks")} still in use"
+  "finished, with {usage.used_blocks.with_noun("block", "blocks")} still in use{leaks(region)}"
+}
+
+// A line for each block that's in use.
+fn leaks(region: [u8]) -> Text fails Error {
+  var lines = "", above = 0, allowance = Allowance.for_any_call(region.size)
+  while guestheap.next_block(region, above, edit allowance) is some(block) {
+    lines.add("\n    {block.size.with_noun("byte", "bytes")} at {block.address}")
+    above = block.address
+  }
+
+  lines
 }
 
 fn main() {

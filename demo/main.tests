@@ -4,4 +4,9 @@ test "each student is told what happened" {
     .starts_with("stopped: the heap is damaged: bytes 2120 to 2127 (a block's header)")
   expect report(:cleo).ends_with("Look for a write to a block that was freed")
   expect report(:dev) == "stopped: 2128 isn't the address of a block that's in use"
+  expect report(:eli)
+    == "stopped: the heap is damaged: the 3-byte block at 2192 was overrun at byte 2195, which is "
+      + "index 3 of the block"
+  expect report(:fay)
+    == "finished, with 2 blocks still in use\n    16 bytes at 2096\n    100 bytes at 2192"
 }

@@ -1,7 +1,7 @@
 // The calls whose work test/work.sh measures. A heap's bytes, blocks and longest list all grow with
 // its `scale`, so an uncharged loop over any of them shows.
 
-import guestheap { Allowance, Error }
+import guestheap { Allowance, Error, Kind }
 
 pub type Load =
   | allocate_small
@@ -20,6 +20,7 @@ pub type Load =
   | free_between_large
   | free_stray
   | free_beside_damage
+  | free_overrun
   | shrink_large
   | grow_in_place
   | slide_large
@@ -28,8 +29,12 @@ pub type Load =
   | grow_too_much
   | measure_large
   | measure_stray
+  | list_near
+  | list_far
+  | list_damage
   | check
   | check_damage
+  | check_overrun
 
 // `small` lies between two free blocks, and `large` follows one. Next come `divider`, which is
 // small, and `spare`, which is larger than `large`.
@@ -46,14 +51,14 @@ data Scene {
 const listed = 504
 const wanted = 600
 
-fn scene(scale: Size) -> Scene fails Error {
+fn scene(scale: Size, kind: Kind) -> Scene fails Error {
   var region = List.filled(8192 + 2048 * scale, u8(0)), allowance = Allowance(1 << 40)
   large_size = 1024 + 512 * scale
   var sizes: List<Int> = [wanted, 24]
   for _ in 0..scale { sizes.extend([listed, 24]) }
   sizes.extend([listed, large_size, 24, large_size + 1024])
 
-  guestheap.format(edit region)
+  guestheap.format(edit region, kind)
   addresses = sizes.map(size => guestheap.allocate(edit region, size, edit allowance))
   rest = guestheap.check(region, edit allowance).largest_free
   _ = guestheap.allocate(edit region, rest, edit allowance)
@@ -73,8 +78,8 @@ fn scene(scale: Size) -> Scene fails Error {
 }
 
 // Returns the steps that the call was charged. Without `makes_call`, it does only the setup.
-pub fn run(load: Load, scale: Size, makes_call: Bool) -> Int fails Error {
-  var heap = scene(scale), setup = Allowance(2)
+pub fn run(load: Load, kind: Kind, scale: Size, makes_call: Bool) -> Int fails Error {
+  var heap = scene(scale, kind), setup = Allowance(2)
   if load is :free_after_large | :free_between_large {
     guestheap.free(edit heap.region, heap.large, edit setup)
   }
@@ -89,7 +94,8 @@ pub fn run(load: Load, scale: Size, makes_call: Bool) -> Int fails Error {
   }
 
   if load is :allocate_from_damage | :free_beside_damage { heap.region[heap.large - 16] ^= 1 }
-  if load is :check_damage { heap.region[heap.divider - 8] ^= 1 }
+  if load is :list_damage | :check_damage { heap.region[heap.divider - 8] ^= 1 }
+  if load is :free_overrun | :check_overrun { heap.region[heap.large..heap.divider].fill(0) }
   if not makes_call { return 0 }
 
   var allowance = Allowance.for_any_call(heap.region.size)
@@ -102,7 +108,8 @@ pub fn run(load: Load, scale: Size, makes_call: Bool) -> Int fails Error {
   }
 
   should_be_refused = load is :allocate_too_much | :allocate_from_damage | :free_stray
-    | :free_beside_damage | :grow_too_much | :measure_stray | :check_damage
+    | :free_beside_damage | :free_overrun | :grow_too_much | :measure_stray | :list_damage
+    | :check_damage | :check_overrun
   if is_refused != should_be_refused { panic("{load} didn't end as it should") }
   given - allowance.steps_left
 }
@@ -119,7 +126,8 @@ fn perform(edit heap: Scene, load: Load, edit allowance: Allowance) fails Error 
     :allocate_from_large => _ = guestheap.allocate(edit region, 700, edit allowance)
     :allocate_after_search => _ = guestheap.allocate(edit region, wanted, edit allowance)
     :free_small => guestheap.free(edit region, small, edit allowance)
-    :free_large | :free_beside_damage => guestheap.free(edit region, large, edit allowance)
+    :free_large | :free_beside_damage | :free_overrun =>
+      guestheap.free(edit region, large, edit allowance)
     :free_alone => guestheap.free(edit region, heap.spare, edit allowance)
     :free_before_large | :free_after_large | :free_between_large =>
       guestheap.free(edit region, heap.divider, edit allowance)
@@ -132,6 +140,8 @@ fn perform(edit heap: Scene, load: Load, edit allowance: Allowance) fails Error 
     :move_after_search => _ = guestheap.resize(edit region, heap.divider, wanted, edit allowance)
     :measure_large => _ = guestheap.usable_size(region, large, edit allowance)
     :measure_stray => _ = guestheap.usable_size(region, large + size - 16, edit allowance)
-    :check | :check_damage => _ = guestheap.check(region, edit allowance)
+    :list_near => _ = guestheap.next_block(region, large - 1, edit allowance)
+    :list_far | :list_damage => _ = guestheap.next_block(region, large, edit allowance)
+    :check | :check_damage | :check_overrun => _ = guestheap.check(region, edit allowance)
   }
 }

@@ -12,9 +12,11 @@ const guard_size = 8
 // How many more bytes a block needs, for its guard and its record.
 pub const overhead = guard_size + word_size
 
-// No ASCII character, and neither 0 nor -1, is a guard's byte. It depends on its position, so that
-// copying a byte too many from another block is nearly always noticed too.
-inline fn guard_byte(at: Size) -> u8 { u8(128 + at % 127) }
+// A guard's bytes count up, and none is an ASCII character, 0 or -1. The first depends on its
+// position, so that copying a byte too many from another block is nearly always noticed too.
+inline fn guard_at(start: Size) -> u64 {
+  u64(start % 113) * 0x0101_0101_0101_0101 + 0x8786_8584_8382_8180
+}
 
 // Gives the guest just `size` of a block's bytes.
 pub fn write(edit region: [u8], block: Block, size: Int) {
@@ -22,7 +24,7 @@ pub fn write(edit region: [u8], block: Block, size: Int) {
   require 0 <= size <= block.usable_size() - overhead
 
   start = block.address + size
-  for at in start..start + guard_size { region[at] = guard_byte(at) }
+  region.store_le64(start, guard_at(start))
   write_word(edit region, record_at(block), u32(size))
 }
 
@@ -51,15 +53,12 @@ pub inline fn usable_size(region: [u8], block: Block, kind: Kind) -> Size fails 
   if kind is :strict { read(region, block) } else { block.usable_size() }
 }
 
-// The first changed byte of the guard that starts here.
+// The first changed byte of the guard that starts here. This counts as checking a word.
 inline fn first_change(region: [u8], start: Size) -> Size? {
   require start <= region.size - guard_size
 
-  for at in start..start + guard_size {
-    if region[at] != guard_byte(at) { return at }
-  }
-
-  none
+  changes = region.load_le64(start) ^ guard_at(start)
+  if changes == 0 { none } else { start + changes.trailing_zeros() / 8 }
 }
 
 // Whether a request for this size could have been given the block. A cut leaves less than a

@@ -10,9 +10,13 @@ fn explanation(region: [u8]) -> Text {
   "{read(region, block)} bytes" catch error { "{error}".trim_prefix("the heap is damaged: ") }
 }
 
-test "a guard's bytes are from 128 to 254, and differ from those a little further on" (at: u32) {
-  expect 128 <= guard_byte(at) <= 254
-  for distance in 1..127 { expect guard_byte(at) != guard_byte(Int(at) + distance) }
+test "a guard's bytes are from 128 to 247, and differ from those a little further on" (at: u32) {
+  for index, byte in guard_at(at).le_bytes() {
+    expect 128 <= byte <= 247
+    for distance in 1..113 {
+      expect byte != guard_at(Int(at) + distance).le_bytes()[index]
+    }
+  }
 }
 
 test "a guard leaves the guest's bytes alone, and doesn't depend on them" {

@@ -1,7 +1,7 @@
 // A host that makes every call, and names every type and constant. host.sh also builds and runs it
 // in a project of its own, so it may import nothing else from this one.
 
-import guestheap { Allowance, Damage, Error, Role, Usage, Word }
+import guestheap { Allocation, Allowance, Damage, Error, Kind, Overrun, Role, Usage, Word }
 
 fn confirm(holds: Bool, what: Str) {
   if not holds { panic("expected that {what}") }
@@ -115,8 +115,26 @@ fn overrun_a_block() {
   )
 }
 
+fn list_and_overrun_a_strict_block() {
+  var region = List.filled(65_536, u8(0)), allowance = Allowance(1000)
+  guestheap.format(edit region, Kind.strict)
+  allocate(edit region, 10).gives("2096", steps: 1)
+  confirm(
+    guestheap.next_block(region, 0, edit allowance) == Allocation { address: 2096, size: 10 }
+      and guestheap.next_block(region, 2096, edit allowance) is none,
+    "the block is listed, and no other",
+  )
+
+  region[2106] = 0
+  confirm(
+    damage_in(region) is some(:overrun(Overrun { address: 2096, size: some(10), at: 2106 })),
+    "the block is named",
+  )
+}
+
 fn main() {
   move_and_free_blocks()
   fill_the_smallest_region()
   overrun_a_block()
+  list_and_overrun_a_strict_block()
 }

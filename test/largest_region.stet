@@ -1,7 +1,7 @@
 // Uses a region of the full 4 GiB, where addresses and sizes need all 32 bits of a word. Only its
 // tables and a few other pages are touched.
 
-import guestheap { Allowance }
+import guestheap { Allocation, Allowance }
 
 fn confirm(holds: Bool, what: Str) {
   if not holds { panic("expected that {what}") }
@@ -37,4 +37,27 @@ fn main() {
 
   guestheap.free(edit region, moved, edit allowance)
   confirm(guestheap.check(region, edit allowance) == empty, "the heap is empty again")
+  confirm(guestheap.next_block(region, 0, edit allowance) is none, "there's nothing to list")
+
+  use_strictly(edit region)
+}
+
+fn use_strictly(edit region: [u8]) {
+  guestheap.format(edit region, :strict)
+  var allowance = Allowance(100_000_000)
+  size = guestheap.check(region, edit allowance).largest_free
+  whole = guestheap.allocate(edit region, size, edit allowance)
+  confirm(guestheap.usable_size(region, whole, edit allowance) == size, "a huge size is recorded")
+  _ = guestheap.resize(edit region, whole, size - 32, edit allowance)
+
+  last = guestheap.allocate(edit region, 8, edit allowance)
+  confirm(
+    guestheap.next_block(region, whole, edit allowance)
+      == Allocation { address: guestheap.max_region_size - 32, size: 8 },
+    "a listing can cross the whole region",
+  )
+
+  region[last + 8] = 0
+  verdict = "{guestheap.check(region, edit allowance)}" catch error { "{error}" }
+  confirm(verdict.contains("8-byte block at {last} was overrun"), "the last block has a guard")
 }

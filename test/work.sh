@@ -1,6 +1,6 @@
 #!/bin/sh
-# Checks that a call does no more work than its steps pay for, in a small heap and a large one. The
-# claims count only checked words and moved bytes, but this counts all that a call does.
+# Checks that a call does no more work than its steps pay for, in small and large heaps of each
+# kind. The claims count only checked words and moved bytes, but this counts all that a call does.
 #
 # `stet eval --cost` counts work and doesn't time it, so a busy machine makes no difference.
 set -eu
@@ -9,9 +9,11 @@ calls=bench/metered.stet
 loads=$(stet eval $calls 'Load.all.map(load => load.name).join(" ")' | sed 's/.* => "//; s/"$//')
 
 for load in $loads; do
-  for scale in 4 2000; do
-    echo "run(:$load, $scale, false)"
-    echo "run(:$load, $scale, true)"
+  for kind in ordinary strict; do
+    for scale in 4 2000; do
+      echo "run(:$load, :$kind, $scale, false)"
+      echo "run(:$load, :$kind, $scale, true)"
+    done
   done
 done | stet eval $calls --cost | awk -v loads="$loads" '
   /^run/ {
@@ -31,5 +33,5 @@ done | stet eval $calls --cost | awk -v loads="$loads" '
     measured += 1
   }
 
-  END { exit failed || measured == 0 || measured != 2 * split(loads, names, " ") }
+  END { exit failed || measured == 0 || measured != 4 * split(loads, names, " ") }
 '

@@ -21,58 +21,39 @@ import ./cuts { Cut }
 import ./errors { Error, impossible }
 import ./guards
 import ./kinds { Kind }
-import ./layout { Offset, block_size_for, first_block, is_region_size, max_region_size }
+import ./layout { Offset, block_size_for, first_block, is_region_size }
 import ./lists { Removal }
 import ./live
 import ./spans { Span }
+import ./strict
 import ./words { read_word }
 
 const bytes_copied_per_step = 16
 
 pub fn allocate(edit region: [u8], size: Int, edit allowance: Allowance) -> Size fails Error {
-  kind = check_region(region)
-  block = allocate_block(edit region, room_for(size, kind), edit allowance) catch :no_room(_) {
-    fail :no_room(size)
+  match check_region(region) {
+    :ordinary => allocate_block(edit region, size, edit allowance).address
+    :strict => strict.allocate(edit region, size, edit allowance)
   }
-
-  if kind is :strict { guards.write(edit region, block, size) }
-  block.address
 }
 
 pub fn free(edit region: [u8], address: Int) fails Error {
-  if check_region(region) is :strict { check_guard(region, address) }
-  free_block(edit region, address)
+  match check_region(region) {
+    :ordinary => free_block(edit region, address)
+    :strict => strict.free(edit region, address)
+  }
 }
 
 pub fn resize(edit region: [u8], address: Int, size: Int, edit allowance: Allowance) -> Size
     fails Error {
-  kind = check_region(region)
-  if kind is :strict { check_guard(region, address) }
-
-  room = room_for(size, kind)
-  block = resize_block(edit region, address, room, edit allowance) catch :no_room(_) {
-    fail :no_room(size)
+  match check_region(region) {
+    :ordinary => resize_block(edit region, address, size, edit allowance).address
+    :strict => strict.resize(edit region, address, size, edit allowance)
   }
-
-  if kind is :strict { guards.write(edit region, block, size) }
-  block.address
-}
-
-// How many bytes a request needs in its block. A size that no heap could serve is left as it is,
-// to be refused.
-inline fn room_for(size: Int, kind: Kind) -> Int {
-  if kind is :strict and 0 <= size <= max_region_size { size + guards.overhead } else { size }
-}
-
-// This comes before any look at the block's neighbors, since an overrun may have reached them.
-fn check_guard(region: [u8], address: Int) fails Error {
-  require is_region_size(region.size)
-
-  _ = guards.read(region, live.find(region, address))
 }
 
 // The next three are the same for both kinds of heap. Their sizes include any guard and its record.
-inline fn allocate_block(edit region: [u8], size: Int, edit allowance: Allowance) -> Block
+pub inline fn allocate_block(edit region: [u8], size: Int, edit allowance: Allowance) -> Block
     fails Error {
   require is_region_size(region.size)
   claim if fails { region == old region }
@@ -121,7 +102,7 @@ inline fn allocate_block(edit region: [u8], size: Int, edit allowance: Allowance
   cut.kept()
 }
 
-inline fn free_block(edit region: [u8], address: Int) fails Error {
+pub inline fn free_block(edit region: [u8], address: Int) fails Error {
   require is_region_size(region.size)
   claim if fails { region == old region }
   claim fails == (not words.write_word called)
@@ -147,7 +128,7 @@ inline fn free_block(edit region: [u8], address: Int) fails Error {
   live.mark(edit region, block.address, false)
 }
 
-inline fn resize_block(
+pub inline fn resize_block(
   edit region: [u8],
   address: Int,
   size: Int,

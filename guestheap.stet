@@ -4,7 +4,8 @@
 // The host keeps no state. It calls `format` once, and passes the same region to each later call.
 // An address is an offset into that region.
 //
-// The claims about an undamaged heap use the terms in model/promises.stet.
+// The claims about an undamaged heap use the terms in model/promises.stet, and cover only ordinary
+// heaps. The others cover both kinds.
 
 pub module
 
@@ -22,6 +23,7 @@ import ./heap/live
 import ./heap/plain
 import ./heap/words { read_word, write_word }
 import ./model/formatting { opened }
+import ./model/guarding { is_strict }
 import ./model/marks { moves_a_mark }
 import ./model/outcomes
 import ./model/promises {
@@ -57,6 +59,7 @@ pub fn format(edit region: [u8], kind: Kind = :ordinary) fails Error {
   claim succeeds == (1136 <= region.size <= 1 << 32)
   claim if fails { region == old region }
   claim fails == (not write_word called)
+  claim if succeeds { is_strict(region) == (kind is :strict) }
   claim if succeeds and kind is :ordinary { is_sound(region) }
   claim if succeeds {
     every block in 0..region.size { not is_in_use(region, block) }
@@ -96,10 +99,12 @@ pub fn allocate(edit region: [u8], size: Int, edit allowance: Allowance) -> Size
 
   // Its work, whatever the region holds.
   claim terminates
-  claim words_checked() <= 3 * (old allowance.steps_left - allowance.steps_left) + 60
+  claim words_checked()
+    <= 3 * (old allowance.steps_left - allowance.steps_left) + spare_words(old region)
   claim read_word.calls.size <= 3 * (old allowance.steps_left - allowance.steps_left) + 30
   claim sealed.checked.calls.size <= 30
-  claim if size <= 488 and old allowance.steps_left > 0 {
+  claim if size <= (if is_strict(old region) { 456 } else { 488 })
+      and old allowance.steps_left > 0 {
     not fails :out_of_allowance and allowance.steps_left == old allowance.steps_left - 1
   }
 
@@ -151,8 +156,9 @@ pub fn free(edit region: [u8], address: Int, edit allowance: Allowance) fails Er
 
   // Its work, whatever the region holds.
   claim terminates
-  claim words_checked() <= 3 * (old allowance.steps_left - allowance.steps_left) + 60
-  claim read_word.calls.size <= 30
+  claim words_checked()
+    <= 3 * (old allowance.steps_left - allowance.steps_left) + spare_words(old region)
+  claim read_word.calls.size <= if is_strict(old region) { 33 } else { 30 }
   claim sealed.checked.calls.size <= 30
   claim if old allowance.steps_left > 0 {
     not fails :out_of_allowance and allowance.steps_left == old allowance.steps_left - 1
@@ -200,7 +206,8 @@ pub fn resize(edit region: [u8], address: Int, size: Int, edit allowance: Allowa
 
   // Its work, whatever the region holds.
   claim terminates
-  claim words_checked() <= 3 * (old allowance.steps_left - allowance.steps_left) + 60
+  claim words_checked()
+    <= 3 * (old allowance.steps_left - allowance.steps_left) + spare_words(old region)
   claim every plain.move(block: moved) returned _ {
     moved.size() <= 16 * (old allowance.steps_left - allowance.steps_left)
   }
@@ -254,7 +261,7 @@ pub fn usable_size(region: [u8], address: Int, edit allowance: Allowance) -> Siz
 
   // Its work, whatever the region holds.
   claim terminates
-  claim words_checked() <= 3
+  claim words_checked() <= if is_strict(region) { 5 } else { 3 }
   claim if old allowance.steps_left > 0 {
     not fails :out_of_allowance and allowance.steps_left == old allowance.steps_left - 1
   }
@@ -328,5 +335,12 @@ spec fn is_enough(allowance: Allowance, region_size: Size) -> Bool {
 }
 
 // How many times a call has checked a word. If a quick call gives up, the plain one checks the same
-// words again, and both count.
-spec fn words_checked() -> Int { read_word.calls.size + sealed.checked.calls.size }
+// words again, and both count. So does a guard.
+spec fn words_checked() -> Int {
+  read_word.calls.size + sealed.checked.calls.size + guards.first_change.calls.size
+}
+
+// How many words a call may check beyond the 3 for each of its steps.
+spec fn spare_words(region: [u8]) -> Int {
+  if is_strict(region) { 75 } else { 60 }
+}

@@ -31,7 +31,8 @@ pub data Usage {
 
 pub fn run(region: [u8], kind: Kind, edit allowance: Allowance) -> Usage fails Error {
   require is_region_size(region.size)
-  claim read_word.calls.size <= 6 * (old allowance.steps_left - allowance.steps_left) + 260
+  proved require if is_sound(region) { kind is :ordinary }
+  claim words_checked() <= 6 * (old allowance.steps_left - allowance.steps_left) + 260
   claim old allowance.steps_left - allowance.steps_left < region.size / 8
   claim if fails :out_of_allowance { allowance.steps_left == 0 }
   claim if is_sound(region) { succeeds or fails :out_of_allowance }
@@ -39,7 +40,7 @@ pub fn run(region: [u8], kind: Kind, edit allowance: Allowance) -> Usage fails E
 
   (usage, free_counts) = check_blocks(region, kind, edit allowance)
   for class in 0..class_count {
-    invariant read_word.calls.size
+    invariant words_checked()
       <= 6 * (old allowance.steps_left - allowance.steps_left) + 1 + 2 * class
     invariant old allowance.steps_left - allowance.steps_left
       <= region.size / 32 + region.size / live_span + 1 + free_counts[..class].sum()
@@ -57,7 +58,8 @@ pub fn run(region: [u8], kind: Kind, edit allowance: Allowance) -> Usage fails E
 fn check_blocks(region: [u8], kind: Kind, edit allowance: Allowance) -> (Usage, [Int; class_count])
     fails Error {
   require is_region_size(region.size)
-  claim read_word.calls.size <= 6 * (old allowance.steps_left - allowance.steps_left) + 1
+  proved require if is_sound(region) { kind is :ordinary }
+  claim words_checked() <= 6 * (old allowance.steps_left - allowance.steps_left) + 1
   claim old allowance.steps_left - allowance.steps_left
     <= region.size / 32 + (if succeeds { 1 } else { 2 }) * (region.size / live_span + 1)
   claim if fails :out_of_allowance { allowance.steps_left == 0 }
@@ -87,14 +89,14 @@ fn check_blocks(region: [u8], kind: Kind, edit allowance: Allowance) -> (Usage, 
       == usage.used_blocks + usage.free_blocks + start / live_span
 
     // The steps so far have paid for every word but the first header.
-    invariant read_word.calls.size <= 6 * (old allowance.steps_left - allowance.steps_left) + 1
+    invariant words_checked() <= 6 * (old allowance.steps_left - allowance.steps_left) + 1
 
     allowance.charge(1)
     var seen: u32 = 0
     while block.size() > 0 and block.address < start + live_span {
       invariant is_on_course(region, block, usage, free_counts) and anchor.fits(region.size)
       invariant is_in_step(region, block, free_counts, start, seen)
-      invariant read_word.calls.size <= 6 * (old allowance.steps_left - allowance.steps_left)
+      invariant words_checked() <= 6 * (old allowance.steps_left - allowance.steps_left)
       invariant old allowance.steps_left - allowance.steps_left
         == usage.used_blocks + usage.free_blocks + start / live_span + 1
       decreases allowance.steps_left
@@ -131,6 +133,8 @@ fn check_blocks(region: [u8], kind: Kind, edit allowance: Allowance) -> (Usage, 
   proof auditing.the_walk_ends(region, block.address, free_counts)
   (usage, free_counts)
 }
+
+spec fn words_checked() -> Int { read_word.calls.size + guards.first_change.calls.size }
 
 // The walk is at a block or the end mark, and no total can overflow, since each is below its
 // address. Free blocks never touch, so they make up no more than about half of the blocks.

@@ -1,10 +1,12 @@
 // What a strict heap adds to each block in use: a guard straight after the guest's bytes, and a
 // record of how many those are. The record is the block's last word, so its header says where.
 
+import ../model/effects { has_same_marks }
 import ./blocks { Block }
 import ./errors { Error, Overrun, impossible }
 import ./kinds { Kind }
 import ./layout { Offset, block_size_for, is_region_size, min_block_size, word_size }
+import ./live { is_marked }
 import ./words { read_word, write_word }
 
 const guard_size = 8
@@ -22,6 +24,11 @@ inline fn guard_at(start: Size) -> u64 {
 pub fn write(edit region: [u8], block: Block, size: Int) {
   require is_region_size(region.size), block.fits(region.size)
   require 0 <= size <= block.usable_size() - overhead
+  claim write_word called
+  claim has_same_marks(old region, region)
+  claim every address in 0..region.size {
+    is_marked(region, address) == is_marked(old region, address)
+  }
 
   start = block.address + size
   region.store_le64(start, guard_at(start))
@@ -31,6 +38,8 @@ pub fn write(edit region: [u8], block: Block, size: Int) {
 // Checks a block's guard, and returns the size that was asked for.
 pub fn read(region: [u8], block: Block) -> Size fails Error {
   require is_region_size(region.size), block.fits(region.size)
+  claim if succeeds { result <= block.usable_size() - overhead } else { fails :damaged(_) }
+  claim read_word.calls.size <= 1, first_change.calls.size <= 1
 
   address = block.address
   record = read_word(region, record_at(block), :asked_size) catch _ {

@@ -7,6 +7,7 @@ import ../model/calls {
 }
 import ../model/effects { links_of }
 import ../model/fields { class_for, is_address, needed_for, size_of, start_of }
+import ../model/guarding { is_strict, strict_record_of }
 import ../model/marks { moves_a_mark }
 import ../model/memory { copied, word_at }
 import ../model/moving
@@ -19,7 +20,6 @@ import ./allowance { Allowance }
 import ./blocks { Block }
 import ./cuts { Cut }
 import ./errors { Error, impossible }
-import ./guards
 import ./kinds { Kind }
 import ./layout { Offset, block_size_for, first_block, is_region_size }
 import ./lists { Removal }
@@ -58,15 +58,12 @@ pub inline fn allocate_block(edit region: [u8], size: Int, edit allowance: Allow
   require is_region_size(region.size)
   claim if fails { region == old region }
   claim fails == (not words.write_word called)
-  claim if succeeds {
-    0 <= size <= region.size - result.address and result.address > 0 and result.address % 16 == 0
-  }
-
+  claim if succeeds { is_cut_for(result, size, region.size) }
   claim if succeeds {
     live.is_marked(region, result.address) and not live.is_marked(old region, result.address)
   }
 
-  claim read_word.calls.size <= 3 * (old allowance.steps_left - allowance.steps_left) + 33
+  claim read_word.calls.size <= 3 * (old allowance.steps_left - allowance.steps_left) + 32
   claim if size <= 488 {
     not fails :out_of_allowance and allowance.steps_left == old allowance.steps_left
   }
@@ -110,7 +107,7 @@ pub inline fn free_block(edit region: [u8], address: Int) fails Error {
     live.is_marked(old region, address) and not live.is_marked(region, address)
   }
 
-  claim read_word.calls.size <= 30
+  claim read_word.calls.size <= 29
   claim never fails :out_of_allowance
   claim never panics
   claim terminates
@@ -137,11 +134,8 @@ pub inline fn resize_block(
   require is_region_size(region.size)
   claim if fails { region == old region }
   claim fails == (not words.write_word called)
-  claim if succeeds {
-    0 <= size <= region.size - result.address and result.address > 0 and result.address % 16 == 0
-  }
-
-  claim read_word.calls.size <= 3 * (old allowance.steps_left - allowance.steps_left) + 63
+  claim if succeeds { is_cut_for(result, size, region.size) }
+  claim read_word.calls.size <= 3 * (old allowance.steps_left - allowance.steps_left) + 62
   claim every move(block: carried) returned _ {
     carried.size() <= 16 * (old allowance.steps_left - allowance.steps_left)
   }
@@ -206,13 +200,21 @@ pub inline fn resize_block(
   }
 }
 
+// Whether a block is inside the region, and has about the size that a request needs.
+spec fn is_cut_for(block: Block, size: Int, region_size: Offset) -> Bool {
+  size >= 0 and block.fits(region_size) and needed_for(size) <= block.size() < needed_for(size) + 32
+}
+
 // Checks that this is the region that was formatted, and says which kind of heap it holds.
 pub inline fn check_region(region: [u8]) -> Kind fails Error {
   claim never fails :out_of_allowance
-  claim succeeds == is_formatted(region)
+  claim succeeds == (is_formatted(region) or is_strict(region))
+  claim if succeeds { (result is :strict) == is_strict(region) }
 
   // The host is only blamed for a record that `format` could have written.
-  claim if 1136 <= region.size <= 1 << 32 { (fails :damaged(_)) == (word_at(region, 0) + 1 < 1136) }
+  claim if 1136 <= region.size <= 1 << 32 {
+    (fails :damaged(_)) == (max(word_at(region, 0), strict_record_of(region)) + 1 < 1136)
+  }
 
   if not is_region_size(region.size) { fail :bad_region_size(region.size) }
 
@@ -310,6 +312,10 @@ fn slide_down(
       and moves_a_mark(old region, region, block.address, result.address)
   }
 
+  claim if succeeds {
+    result.fits(region.size) and needed <= result.size() < needed + 32
+  }
+
   claim if has_mark(old region, span.first.address, false)
       and can_enter(old region, class_for(span.size() - needed)) {
     succeeds or fails :out_of_allowance
@@ -347,9 +353,7 @@ fn move_away(
   proved require block.is_in(region), span.is_in(region)
   claim if fails { region == old region }
   claim fails == (not words.write_word called)
-  claim if succeeds {
-    is_address(region.size, result.address) and size <= region.size - result.address
-  }
+  claim if succeeds { is_cut_for(result, size, region.size) }
 
   claim read_word.calls.size <= 3 * (old allowance.steps_left - allowance.steps_left) + 40
   claim every move(block: carried) returned _ {

@@ -1,15 +1,35 @@
 // Allocating, freeing and resizing in a strict heap, once the region has been checked. Each does
 // what an ordinary heap would, with room for a guard.
 
+import ../model/marks { moves_a_mark }
+import ../model/promises { usable_at }
 import ./allowance { Allowance }
 import ./errors { Error }
 import ./guards
 import ./layout { is_region_size, max_region_size }
-import ./live
+import ./live { is_marked }
 import ./plain { allocate_block, free_block, resize_block }
+import ./words { read_word, write_word }
 
 pub fn allocate(edit region: [u8], size: Int, edit allowance: Allowance) -> Size fails Error {
   require is_region_size(region.size)
+  claim if fails { region == old region }
+  claim fails == (not write_word called)
+  claim if succeeds {
+    0 <= size <= region.size - result and result > 0 and result % 16 == 0
+  }
+
+  claim if succeeds {
+    is_marked(region, result) and not is_marked(old region, result)
+  }
+
+  claim read_word.calls.size <= 3 * (old allowance.steps_left - allowance.steps_left) + 32
+  claim if size <= 456 {
+    not fails :out_of_allowance and allowance.steps_left == old allowance.steps_left
+  }
+
+  claim if fails :out_of_allowance { old allowance.steps_left < region.size / 16 }
+  claim if fails :out_of_allowance { allowance.steps_left == 0 }
 
   block = allocate_block(edit region, room_for(size), edit allowance) catch :no_room(_) {
     fail :no_room(size)
@@ -21,6 +41,14 @@ pub fn allocate(edit region: [u8], size: Int, edit allowance: Allowance) -> Size
 
 pub fn free(edit region: [u8], address: Int) fails Error {
   require is_region_size(region.size)
+  claim if fails { region == old region }
+  claim fails == (not write_word called)
+  claim if succeeds {
+    is_marked(old region, address) and not is_marked(region, address)
+  }
+
+  claim read_word.calls.size <= 32, guards.first_change.calls.size <= 1
+  claim never fails :out_of_allowance
 
   check_guard(region, address)
   free_block(edit region, address)
@@ -29,6 +57,30 @@ pub fn free(edit region: [u8], address: Int) fails Error {
 pub fn resize(edit region: [u8], address: Int, size: Int, edit allowance: Allowance) -> Size
     fails Error {
   require is_region_size(region.size)
+  claim if fails { region == old region }
+  claim fails == (not write_word called)
+  claim if succeeds {
+    0 <= size <= region.size - result and result > 0 and result % 16 == 0
+  }
+
+  claim read_word.calls.size <= 3 * (old allowance.steps_left - allowance.steps_left) + 65
+  claim guards.first_change.calls.size <= 1
+  claim every plain.move(block: carried) returned _ {
+    carried.size() <= 16 * (old allowance.steps_left - allowance.steps_left)
+  }
+
+  claim if fails :out_of_allowance { old allowance.steps_left < region.size / 8 }
+  claim if fails :out_of_allowance {
+    allowance.steps_left == 0 or 16 * allowance.steps_left < usable_at(old region, address)
+  }
+
+  claim if succeeds {
+    is_marked(old region, address)
+      and is_marked(region, result)
+      and (result == address or not (is_marked(old region, result) or is_marked(region, address)))
+  }
+
+  claim if succeeds { moves_a_mark(old region, region, address, result) }
 
   check_guard(region, address)
   block = resize_block(edit region, address, room_for(size), edit allowance) catch :no_room(_) {

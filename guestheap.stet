@@ -27,7 +27,8 @@ import ./model/guarding { is_strict }
 import ./model/marks { moves_a_mark }
 import ./model/outcomes
 import ./model/promises {
-  can_stay, has_room, is_change, is_in_use, is_sound, keeps_contents, usable_at, would_fit,
+  can_stay, has_none_in_use, has_room, is_change, is_in_use, is_sound, keeps_contents, usable_at,
+  would_fit,
 }
 import ./model/resizing
 import ./model/searching
@@ -294,6 +295,44 @@ pub fn usable_size(region: [u8], address: Int, edit allowance: Allowance) -> Siz
 // list the blocks, start from 0 and pass each address back. It takes one or two steps, and at most
 // one more for each 512 bytes that it passes.
 pub fn next_block(region: [u8], above: Int, edit allowance: Allowance) -> Allocation? fails Error {
+  // Whatever the region holds.
+  claim if succeeds and result is some(found) {
+    found.address > above
+      and is_room_for(found.size, found.address, region.size)
+      and live.is_marked(region, found.address)
+  }
+
+  // Its work, whatever the region holds.
+  claim terminates
+  claim words_checked() <= old allowance.steps_left - allowance.steps_left + 5
+  claim old allowance.steps_left - allowance.steps_left
+    <= 2 + max(region.size - max(above, 0), 0) / 512
+  claim if succeeds and result is some(found) {
+    old allowance.steps_left - allowance.steps_left <= 2 + (found.address - max(above, 0)) / 512
+  }
+
+  claim if old allowance.steps_left == 0 {
+    fails :out_of_allowance
+  } else {
+    allowance.steps_left < old allowance.steps_left
+  }
+
+  claim if fails :out_of_allowance { allowance.steps_left == 0 }
+  claim if is_enough(old allowance, region.size) { never fails :out_of_allowance }
+  claim never allocates
+
+  // In an undamaged heap.
+  claim if is_sound(region) { succeeds or fails :out_of_allowance }
+  claim if is_sound(region) and succeeds {
+    if result is some(found) {
+      is_in_use(region, found.address)
+        and found.size == usable_at(region, found.address)
+        and has_none_in_use(region, above + 1, found.address)
+    } else {
+      has_none_in_use(region, above + 1, region.size)
+    }
+  }
+
   allowance.charge(1)
   kind = plain.check_region(region)
   block = try live.find_above(region, above, edit allowance)

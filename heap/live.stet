@@ -5,10 +5,12 @@
 
 import ../model/bits { is_among, is_bit_set }
 import ../model/effects { marked }
-import ../model/fields { is_live, live_bits_of, marks_end }
+import ../model/fields { is_address, is_live, live_bits_of, marks_end }
 import ../model/formatting { has_no_marks }
+import ../model/listing
 import ../model/memory { word_at }
 import ../model/passes { has_mark, is_found, is_stray }
+import ../model/promises { has_none_in_use, is_in_use, is_sound }
 import ./allowance { Allowance }
 import ./blocks { Block, read_block }
 import ./errors { Error, Word, contradiction, impossible }
@@ -77,7 +79,32 @@ pub inline fn check_no_others(region: [u8], start: Offset, seen: u32) fails Erro
 // Reads the first block in use whose address is above `number`, if there is one.
 pub fn find_above(region: [u8], number: Int, edit allowance: Allowance) -> Block? fails Error {
   require is_region_size(region.size)
+  claim if succeeds and result is some(block) {
+    block.address > number
+      and is_found(region, block.address)
+      and block.is_in(region)
+      and old allowance.steps_left - allowance.steps_left
+        <= 1 + (block.address - max(number, 0)) / live_span
+  }
 
+  claim read_word.calls.size <= old allowance.steps_left - allowance.steps_left + 3
+  claim 0
+    <= old allowance.steps_left - allowance.steps_left
+    <= 1 + max(region.size - max(number, 0), 0) / live_span
+  claim if fails :out_of_allowance { allowance.steps_left == 0 }
+  claim if fails {
+    fails :out_of_allowance or (fails :damaged(_) and not is_sound(region))
+  }
+
+  claim if is_sound(region) and succeeds {
+    has_none_in_use(
+      region,
+      number + 1,
+      if result is some(block) { block.address } else { region.size },
+    )
+  }
+
+  proof listing.every_mark_is_a_block(region)
   end = heap_end(region.size)
   if number >= end - alignment { return none }
 
@@ -91,19 +118,34 @@ pub fn find_above(region: [u8], number: Int, edit allowance: Allowance) -> Block
 pub fn first_from(region: [u8], start: Offset, edit allowance: Allowance) -> Offset fails Error {
   require is_region_size(region.size), start % alignment == 0
   require first_block(region.size) <= start < heap_end(region.size)
-  claim if succeeds { start <= result <= region.size }
-  claim read_word.calls.size <= old allowance.steps_left - allowance.steps_left + 1
-  claim 0 <= old allowance.steps_left - allowance.steps_left <= region.size / live_span
+  claim if succeeds {
+    start <= result <= region.size
+      and has_none_in_use(region, start, result)
+      and (result == heap_end(region.size)
+        or (is_address(region.size, result) and is_in_use(region, result)))
+      and old allowance.steps_left - allowance.steps_left <= result / live_span - start / live_span
+  }
 
+  claim read_word.calls.size <= old allowance.steps_left - allowance.steps_left + 1
+  claim 0
+    <= old allowance.steps_left - allowance.steps_left
+    <= region.size / live_span - start / live_span
+  claim if fails :out_of_allowance { allowance.steps_left == 0 }
+  claim if fails {
+    fails :out_of_allowance or (fails :damaged(_) and not is_sound(region))
+  }
+
+  proof listing.every_mark_is_a_block(region)
   end = heap_end(region.size)
   var next = start
   loop {
-    invariant start <= next < end
+    invariant start <= next < end and next % alignment == 0 and has_none_in_use(region, start, next)
     invariant read_word.calls.size == old allowance.steps_left - allowance.steps_left
     invariant old allowance.steps_left - allowance.steps_left
       == next / live_span - start / live_span
     decreases end - next
 
+    proof listing.a_word_is_searched(region, next)
     bits = read_bits(region, next)
     later = bits.value >> (next / alignment % bits_per_word)
     if later != 0 {

@@ -2,6 +2,7 @@
 // record of how many those are. The record is the block's last word, so its header says where.
 
 import ../model/effects { has_same_marks }
+import ../model/guarding { has_guard, is_overrun, names }
 import ./blocks { Block }
 import ./errors { Error, Overrun, impossible }
 import ./kinds { Kind }
@@ -11,13 +12,25 @@ import ./words { read_word, write_word }
 
 const guard_size = 8
 
+// This is prime, so that equally spaced blocks go through every pattern.
+const pattern_count = 113
+
 // How many more bytes a block needs, for its guard and its record.
 pub const overhead = guard_size + word_size
 
 // A guard's bytes count up, and none is an ASCII character, 0 or -1. The first depends on its
 // position, so that copying a byte too many from another block is nearly always noticed too.
-inline fn guard_at(start: Size) -> u64 {
-  u64(start % 113) * 0x0101_0101_0101_0101 + 0x8786_8584_8382_8180
+pub inline fn guard_at(start: Size) -> u64 { pattern(u8(start % pattern_count)) }
+
+inline fn pattern(number: u8) -> u64 {
+  require number < pattern_count
+
+  u64(number) * 0x0101_0101_0101_0101 + 0x8786_8584_8382_8180
+}
+
+pub proof fn no_byte_is_common(number: u8) {
+  require number < pattern_count
+  claim every index in 0..8 { 128 <= byte_of(pattern(number), index) <= 247 } by bits
 }
 
 // Gives the guest just `size` of a block's bytes.
@@ -25,6 +38,7 @@ pub fn write(edit region: [u8], block: Block, size: Int) {
   require is_region_size(region.size), block.fits(region.size)
   require 0 <= size <= block.usable_size() - overhead
   claim write_word called
+  claim has_guard(region, block.address + size)
   claim has_same_marks(old region, region)
   claim every address in 0..region.size {
     is_marked(region, address) == is_marked(old region, address)
@@ -40,6 +54,9 @@ pub fn read(region: [u8], block: Block) -> Size fails Error {
   require is_region_size(region.size), block.fits(region.size)
   claim if succeeds { result <= block.usable_size() - overhead } else { fails :damaged(_) }
   claim read_word.calls.size <= 1, first_change.calls.size <= 1
+  claim if block.is_in(region) and is_overrun(region, block.address) {
+    fails :damaged(:overrun(overrun)) and names(overrun, region, block.address)
+  }
 
   address = block.address
   record = read_word(region, record_at(block), :asked_size) catch _ {
@@ -65,6 +82,7 @@ pub inline fn usable_size(region: [u8], block: Block, kind: Kind) -> Size fails 
 // The first changed byte of the guard that starts here. This counts as checking a word.
 inline fn first_change(region: [u8], start: Size) -> Size? {
   require start <= region.size - guard_size
+  claim if result is none and region.size <= 1 << 32 { has_guard(region, start) }
 
   changes = region.load_le64(start) ^ guard_at(start)
   if changes == 0 { none } else { start + changes.trailing_zeros() / 8 }

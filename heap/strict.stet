@@ -1,6 +1,7 @@
 // Allocating, freeing and resizing in a strict heap, once the region has been checked. Each does
 // what an ordinary heap would, with room for a guard.
 
+import ../model/guarding { has_guard, is_overrun, names }
 import ../model/marks { moves_a_mark }
 import ../model/promises { usable_at }
 import ./allowance { Allowance }
@@ -30,6 +31,7 @@ pub fn allocate(edit region: [u8], size: Int, edit allowance: Allowance) -> Size
 
   claim if fails :out_of_allowance { old allowance.steps_left < region.size / 16 }
   claim if fails :out_of_allowance { allowance.steps_left == 0 }
+  claim if succeeds { has_guard(region, result + size) }
 
   block = allocate_block(edit region, room_for(size), edit allowance) catch :no_room(_) {
     fail :no_room(size)
@@ -49,6 +51,9 @@ pub fn free(edit region: [u8], address: Int) fails Error {
 
   claim read_word.calls.size <= 32, guards.first_change.calls.size <= 1
   claim never fails :out_of_allowance
+  claim if is_overrun(old region, address) {
+    fails :damaged(:overrun(overrun)) and names(overrun, old region, address)
+  }
 
   check_guard(region, address)
   free_block(edit region, address)
@@ -81,6 +86,10 @@ pub fn resize(edit region: [u8], address: Int, size: Int, edit allowance: Allowa
   }
 
   claim if succeeds { moves_a_mark(old region, region, address, result) }
+  claim if succeeds { has_guard(region, result + size) }
+  claim if is_overrun(old region, address) {
+    fails :damaged(:overrun(overrun)) and names(overrun, old region, address)
+  }
 
   check_guard(region, address)
   block = resize_block(edit region, address, room_for(size), edit allowance) catch :no_room(_) {

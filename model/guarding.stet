@@ -1,8 +1,12 @@
 // The terms in which guestheap.stet says what a strict heap does, whatever its region holds.
 
+import ../heap/errors { Overrun }
+import ../heap/guards { guard_at }
 import ../heap/kinds { strict_position }
 import ../heap/words { decode, is_sealed }
+import ./fields { needed_for, size_of }
 import ./memory { is_place, word_at }
+import ./passes { is_found }
 
 // The value of the region's first word, or -1 if it doesn't have a strict heap's seal.
 pub spec fn strict_record_of(region: [u8]) -> Int {
@@ -17,4 +21,51 @@ pub spec fn strict_record_of(region: [u8]) -> Int {
 
 pub spec fn is_strict(region: [u8]) -> Bool {
   1136 <= region.size <= 1 << 32 and strict_record_of(region) == region.size - 1
+}
+
+// The size that a block's record says was asked for, or -1 if that's broken.
+pub spec fn asked_at(region: [u8], address: Int) -> Int {
+  word_at(region, address + size_of(region, address) - 16)
+}
+
+pub spec fn has_guard(region: [u8], start: Int) -> Bool {
+  opaque
+
+  0 <= start <= region.size - 8
+    and region.size <= 1 << 32
+    and region.load_le64(start) == guard_at(start)
+}
+
+// Whether a strict block's mark, header and record are good, but its guard isn't.
+pub spec fn is_overrun(region: [u8], address: Int) -> Bool {
+  size = asked_at(region, address)
+  is_strict(region)
+    and is_found(region, address)
+    and size >= 0
+    and needed_for(size + 16) <= size_of(region, address) < needed_for(size + 16) + 32
+    and not has_guard(region, address + size)
+}
+
+// Whether a report gives this block's address and size.
+pub spec fn names(overrun: Overrun, region: [u8], address: Int) -> Bool {
+  overrun.address == address and overrun.size is some(size) and size == asked_at(region, address)
+}
+
+pub proof fn any_change_breaks_a_guard(before: [u8], after: [u8], start: Int) {
+  require has_guard(before, start)
+  claim every at in start..start + 8 {
+    if after.get(at) != before.get(at) { not has_guard(after, start) }
+  }
+
+  if has_guard(after, start) { loads_same(before, start, after, start) }
+}
+
+pub proof fn a_common_byte_breaks_a_guard(region: [u8], start: Int, at: Int) {
+  require 0 <= at < region.size, start <= at < start + 8, region[at] <= 127 or region[at] == 255
+  claim not has_guard(region, start)
+
+  if not has_guard(region, start) { return }
+
+  loaded_word_has_bytes(region, start)
+  guards.no_byte_is_common(u8(start % 113))
 }

@@ -1,6 +1,7 @@
-// Times ordinary calls, and the slowest ones, on a region of as many MiB as the argument says.
+// Times ordinary calls, and the slowest ones, on a region of as many MiB as the argument says. A
+// second argument, `strict`, times a strict heap.
 
-import guestheap { Allowance }
+import guestheap { Allowance, Kind }
 import random
 
 const rounds = 4_000_000
@@ -9,7 +10,9 @@ const plenty = 1 << 50
 data Usage {}
 
 Usage is Shown {
-  fn text(self) -> Text { "give the region's size in MiB, from 1 to 4096" }
+  fn text(self) -> Text {
+    "give the region's size in MiB, from 1 to 4096, and then perhaps `strict`"
+  }
 }
 
 fn report(name: Str, start: MonotonicTime, count: Int, unit: Str) {
@@ -17,8 +20,8 @@ fn report(name: Str, start: MonotonicTime, count: Int, unit: Str) {
   Console.print("{name.pad_end(44)} {nanoseconds.to_fixed(1).pad_start(7)} ns {unit}")
 }
 
-fn time_pairs(edit region: [u8]) {
-  guestheap.format(edit region)
+fn time_pairs(edit region: [u8], kind: Kind) {
+  guestheap.format(edit region, kind)
   var allowance = Allowance(plenty)
   start = Clock.monotonic()
   for round in 0..rounds {
@@ -30,8 +33,8 @@ fn time_pairs(edit region: [u8]) {
 }
 
 // Replaces random blocks with others of up to 1 KiB, most of them small.
-fn time_churn(edit region: [u8], live_blocks: Size) {
-  guestheap.format(edit region)
+fn time_churn(edit region: [u8], kind: Kind, live_blocks: Size) {
+  guestheap.format(edit region, kind)
   var allowance = Allowance(plenty), rng = random.new(1)
   var blocks = List.filled_by(live_blocks, _ => guestheap.allocate(edit region, 64, edit allowance))
   picks =
@@ -46,8 +49,8 @@ fn time_churn(edit region: [u8], live_blocks: Size) {
 }
 
 // Fills the region with the smallest blocks, frees every other one, and checks it.
-fn time_full_heap(edit region: [u8]) {
-  guestheap.format(edit region)
+fn time_full_heap(edit region: [u8], kind: Kind) {
+  guestheap.format(edit region, kind)
   var allowance = Allowance(plenty)
   capacity = (guestheap.check(region, edit allowance).free_bytes + 8) / 32
   start = Clock.monotonic()
@@ -68,16 +71,27 @@ fn time_full_heap(edit region: [u8]) {
     capacity,
     "a block",
   )
+
+  allowance = Allowance.for_any_call(region.size)
+  list_start = Clock.monotonic()
+  var above = 0
+  while guestheap.next_block(region, above, edit allowance) is some(block) { above = block.address }
+  report("list the others", list_start, usage.used_blocks, "a call")
 }
 
 fn main() {
-  [argument] = Env.args() else fail Usage {}
+  (argument, kind) = match Env.args() {
+    [size] => (size, Kind.ordinary)
+    [size, "strict"] => (size, Kind.strict)
+    else => fail Usage {}
+  }
+
   mebibytes = argument.to_int() else fail Usage {}
   if not 1 <= mebibytes <= guestheap.max_region_size >> 20 { fail Usage {} }
 
   var region = List.filled(mebibytes << 20, u8(0xee))
-  time_pairs(edit region)
-  time_churn(edit region, 1000)
-  time_churn(edit region, region.size / 512)
-  time_full_heap(edit region)
+  time_pairs(edit region, kind)
+  time_churn(edit region, kind, 1000)
+  time_churn(edit region, kind, region.size / 512)
+  time_full_heap(edit region, kind)
 }

@@ -100,6 +100,17 @@ pub fn Guest.call(edit self, call: Call) {
   }
 
   expect refusal is none
+  is_one_step = match call {
+    :allocate(wanted) =>
+      wanted <= 456 or gaps.any(gap => gap.size >= 2 * (wanted + overhead(@kind)))
+    :resize(given, _) => made == given
+    :free(_) => true
+  }
+
+  if is_one_step {
+    expect Allowance.for_any_call(@region.size).steps_left - allowance.steps_left == 1
+  }
+
   @held = others
   if size is some(wanted) { @adopt(made, wanted, own, gaps) }
 }

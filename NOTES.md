@@ -51,3 +51,4 @@ None.
   guard. A well-sealed size that suits the block is believed, so a wrong one can look like an overrun.
 - `check` stops at the first damage in the order of addresses, so a broken header hides a higher overrun.
 - A listing fails at a block that was overrun. A host can go on from the address in the error.
+- A heap's kind is in the seal of its first eight bytes, so a guest that forges them can change it.

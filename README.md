@@ -27,7 +27,7 @@ It prints this, as one line:
 
 Adding the package takes about a minute the first time, while stet proves that it can't panic.
 
-demo/main.stet is a fuller host, which serves four students' programs. Build it with
+demo/main.stet is a fuller host, which serves six students' programs and lists their leaks. Build it with
 `stet build demo/main.stet -o tmp/demo`, and run `tmp/demo`.
 
 ## Calls
@@ -37,10 +37,12 @@ the guest paused during a call, and pass a region of the same size each time.
 | Call | What it does | Steps |
 |-|-|-|
 | `format(edit region)` | Makes an empty heap, in 1,136 bytes to 4 GiB. It's also the way to recover from damage. It doesn't erase a former guest's data. | none |
+| `format(edit region, :strict)` | The same, but makes a [strict heap](#strict-heaps). | none |
 | `allocate(edit region, size, edit allowance)` | Returns the address of a new block, which is a multiple of 16. Its bytes aren't cleared. | 1, and 1 for each further block that it tries if only blocks of about that size are left |
 | `free(edit region, address, edit allowance)` | Frees a block, and merges it with its free neighbors. | 1 |
 | `resize(edit region, address, size, edit allowance)` | Shrinks or grows a block, in place if it can, and returns its address. | as `allocate`, and 1 for each 16 bytes if it moves |
 | `usable_size(region, address, edit allowance)` | Says how many of a block's bytes the guest may use. | 1 |
+| `next_block(region, above, edit allowance)` | Returns the first block in use at a higher address than `above`, as an `Allocation` with its `address` and usable `size`, or none. To list leaks, start from 0 and pass each address back. | 1 or 2, and at most 1 for each 512 bytes that it passes |
 | `check(region, edit allowance)` | Checks all of the bookkeeping, where other calls check what they use. Returns a `Usage`, with counts of blocks and bytes. | 1, and 1 for each used block, 2 for each free one and 1 for each 512 bytes. Tracing damage may take 1 more for each 512 bytes around it |
 
 Make an `Allowance(steps)` for each call, or share one among a guest's calls.
@@ -50,11 +52,35 @@ A call fails with an `Error`, which prints as a sentence for the student:
 
 | Error | Why |
 |-|-|
-| `:damaged(damage)` | The bookkeeping is inconsistent. The `Damage` has the offsets and the values of the words at fault. |
+| `:damaged(damage)` | The bookkeeping is inconsistent. The `Damage` has the offsets and the values of the words at fault, or names a block that was overrun. |
 | `:not_allocated(address)` | No block in use has that address: a second free, a stray pointer, or 0. |
 | `:no_room(size)`, `:negative_size(size)` | The size can't be had. |
 | `:out_of_allowance` | The call needed more steps than were left. It can be made again with more. |
 | `:bad_region_size(size)`, `:region_resized(size)` | The region can't hold a heap, or isn't the size that its first eight bytes record. A guest can cause the second by forging them, so don't treat it as a bug in the host. |
+
+## Strict heaps
+An ordinary heap rounds sizes up, so it misses most writes that go a byte too far. In a strict heap, a
+block's usable size is exactly what was last asked for, and the 8 bytes after it are its guard. The region
+records its kind, so the host makes the same calls and keeps nothing more.
+
+`free`, `resize`, `usable_size` and `next_block` look at their own block's guard. `check` looks at every
+guard, and reports the lowest block that was overrun. The error is `:damaged(:overrun(overrun))`, whose
+`Overrun` has the block's `address` and `size`, and `at`, the offset of the first changed byte:
+
+    the heap is damaged: the 10-byte block at 2096 was overrun at byte 2106, which is index 10 of the block
+
+A longer write may destroy the record of the block's size. Then `size` is none, and `at` is where that
+record's 8 bytes start. To list past an overrun block, pass its `address` to `next_block`.
+
+Writing 0 to 127, or 255, to any byte of a guard is always noticed. These writes can be missed:
+- A write of the value that a guard's byte already has, which is from 128 to 247. That depends on its
+  position, so a byte that's copied from the end of another block matches about once in 113 times.
+- A write that skips the guard, and lands in the up to 31 bytes of padding after it, in another block's
+  own bytes, or in the middle of a free block.
+
+A block takes the room of an ordinary one that's 16 bytes larger, so **16 more bytes** at most, unless it
+also takes in a leftover of 16 that's too small for a block, which makes 32. In a `Usage`, used bytes are the sizes
+that were asked for, and a free stretch counts as the largest request that it could serve.
 
 ## How it works
 Free blocks are kept in doubly linked lists by size, with a bitmap that finds a list in constant time.
@@ -69,6 +95,9 @@ such a word points to, so after `:damaged`, `check` can give a better explanatio
 
 The bookkeeping takes about 1 KiB and 1/64 of the region, and 8 bytes for each block. The smallest
 block has 24 usable bytes. The host keeps nothing else.
+
+A strict block ends with a sealed record of the size that was asked for, and a strict region's first word
+has a different seal. heap/strict.stet wraps the plain calls, since the quick ones below decline that seal.
 
 `allocate` and `free` are each written twice. The versions in quick/ have straight code for each usual
 case. If a check fails, or a list has to be searched, they hand over to the ones in heap/plain.stet,
@@ -89,34 +118,51 @@ other loads. These times are from one core of a shared server, and vary by a thi
 | An allocation that's refused for lack of room, or a second free | 13 ns | 7 ns |
 | Checking 4 GiB that has 132 million blocks | 3 to 4 s | the same |
 
-## What's proved
-The claims are on the calls in guestheap.stet, and model/promises.stet defines their main terms.
+Those are for ordinary heaps. In a strict one, the second and third loads take about 40 ns a call, and
+checking takes about as long. Listing takes about 30 ns a block in either.
 
-**For any contents of the region, and any size or address:**
+## What's proved
+The claims are on the calls in guestheap.stet, and model/promises.stet and model/guarding.stet define
+their main terms.
+
+**For any contents of the region, and any size or address,** so for both kinds of heap:
 - No call panics or reaches outside the region, and nor does printing an error.
-- Every call ends. It checks at most 3 words of bookkeeping for each step that it's charged, plus 60, or
-  for `check`, 6 for each step, plus 300. A word counts each time that it's checked. A block that's moved
-  has at most 16 bytes for each step. That a call's steps bound the rest of its work is only tested.
+- Every call ends. It checks at most 3 words of bookkeeping for each step that it's charged, plus 60 (75
+  in a strict heap), or for `check`, 6 for each step, plus 300. A word or a guard counts each time that it's
+  checked. A block that's moved has at most 16 bytes for each step.
+  That a call's steps bound the rest of its work is only tested.
 - Every call but `format` takes at least one step, and fails if there's none left. Freeing a block, or
-  allocating up to 488 bytes, takes exactly one. `Allowance.for_any_call` is enough for any call.
+  allocating up to 488 bytes (456 in a strict heap), takes exactly one.
+  `Allowance.for_any_call` is enough for any call.
 - A call says that its allowance ran out only if no steps are left, or too few to move the block.
 - A call that fails, for damage or any other reason, leaves every byte as it was and has written no
   bookkeeping.
 - An address that's returned is aligned and isn't 0, and the bytes that were asked for lie inside the
   region. So do the bytes that `usable_size` counts.
+- A listed block is marked as in use, and lies inside the region, above the number given, so a listing
+  always ends. Finding it takes at most 2 steps, plus 1 for each 512 bytes up to it, or up to the region's
+  end if none is returned.
 - `allocate` never returns an address that the region marks as in use, and `free` and `resize` accept no
   other. If `resize` moves a block, it's to an unmarked address, and the mark goes with it.
 - The quick `allocate` and `free` do just what the plain ones do, with the same answers, errors, steps
   and bytes.
 - A word fails its seal if either of its halves is changed alone (as by any one byte), if it's copied to
-  another position, or if it's filled with one byte.
+  another position, or if it's filled with one byte. The region's first word has two possible seals.
+  Changing one byte of it never gives the other, and changing one half never changes the heap's kind.
 - No call allocates the host's memory, though printing an error does.
 
-**For an undamaged heap.** That's any region that was formatted, and has since been changed only by these
-calls, and by writes to the usable bytes of blocks in use.
+**For a strict heap, whatever else it holds:**
+- Allocating or resizing leaves a guard straight after the bytes that were asked for. Any change to one of
+  its 8 bytes breaks it, as does writing 0 to 127, or 255.
+- If a block's guard is broken, and its live bit, header and record are good, then `free`, `resize` and
+  `usable_size` report its overrun, with its address and its recorded size, if they have a step to spend.
+
+**For an undamaged ordinary heap.** That's any region that was formatted as one, and has since been changed
+only by these calls, and by writes to the usable bytes of blocks in use.
 - No call reports it as damaged, not even `check`.
 - Its blocks never overlap. A new or resized one has the usable bytes that were asked for, and at most 40
   more, and `usable_size` says how many.
+- A listing gives every block in use and no other, in order, with its usable size.
 - Allocating, freeing or resizing a block leaves every other block in use, with the same size and bytes.
 - `resize` keeps as many of a block's bytes as the new block can hold. If there's room where the block
   is, as there always is to shrink, it stays there, and that takes one step.
@@ -129,7 +175,13 @@ Those proofs say nothing of a heap once the guest has written outside its blocks
 
 ## What's only tested
 - **A call's steps bound all of its work,** and not just the words that it checks and the bytes that it
-  moves. test/work.sh measures 26 kinds of call, in a small heap and a large one.
+  moves. test/work.sh measures 31 kinds of call, in small and large heaps of both kinds.
+- **An undamaged strict heap keeps the same promises,** with exact sizes, and allowing for its 16 bytes a
+  block. So a guest that writes only what it asked for is never told of damage, and is listed exactly.
+  Long random runs compare it with the plain model.
+- **The rest of what an overrun does:** that `check` and `next_block` report it, that `check` reports the
+  lowest, that the right byte is named, that a write which runs on is still that block's overrun, and
+  that calls on other blocks neither report it nor hide it.
 - **Damage is found, and the right bytes are named.** `check` is tried with each byte of a heap changed
   in turn, which also shows that a write to the middle of a free block isn't damage. Other calls either
   blame the changed word, or do just what they would have done.

@@ -20,17 +20,8 @@ pub const overhead = guard_size + word_size
 
 // A guard's bytes count up, and none is an ASCII character, 0 or -1. The first depends on its
 // position, so that copying a byte too many from another block is nearly always noticed too.
-pub inline fn guard_at(start: Size) -> u64 { pattern(u8(start % pattern_count)) }
-
-inline fn pattern(number: u8) -> u64 {
-  require number < pattern_count
-
-  u64(number) * 0x0101_0101_0101_0101 + 0x8786_8584_8382_8180
-}
-
-pub proof fn no_byte_is_common(number: u8) {
-  require number < pattern_count
-  claim every index in 0..8 { 128 <= byte_of(pattern(number), index) <= 247 } by bits
+pub inline fn guard_at(start: Size) -> u64 {
+  u64(start % pattern_count) * 0x0101_0101_0101_0101 + 0x8786_8584_8382_8180
 }
 
 // Gives the guest just `size` of a block's bytes.

@@ -22,7 +22,6 @@ pub fn make_strict(edit region: [u8]) {
 
   stored = encode(u32(region.size - 1), strict_position)
   region.store_le64(size_record_at, stored)
-  prove region.load_le64(0) == stored
   proof words.a_word_reads_back(u32(region.size - 1), strict_position)
 }
 

@@ -67,5 +67,4 @@ pub proof fn a_common_byte_breaks_a_guard(region: [u8], start: Int, at: Int) {
   if not has_guard(region, start) { return }
 
   loaded_word_has_bytes(region, start)
-  guards.no_byte_is_common(u8(start % 113))
 }

@@ -33,7 +33,6 @@ pub proof fn every_mark_is_a_block(region: [u8]) {
     }
   } by {
     prove every address in 0..marks_end(region.size) { is_well_marked(region, address) } by {
-      heaps.look_at_mark(model, region, address)
       heaps.look_at_block(model, region, address)
     }
   }

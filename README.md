@@ -78,9 +78,9 @@ Writing 0 to 127, or 255, to any byte of a guard is always noticed. These writes
 - A write that skips the guard, and lands in the up to 31 bytes of padding after it, in another block's
   own bytes, or in the middle of a free block.
 
-A block takes the room of an ordinary one that's 16 bytes larger, so **16 more bytes** at most, unless it
-also takes in a leftover of 16 that's too small for a block, which makes 32. In a `Usage`, used bytes are the sizes
-that were asked for, and a free stretch counts as the largest request that it could serve.
+A strict block needs **16 more bytes** of the region, and is placed just as an ordinary request for that
+many more would be. That makes 32 if it then leaves a rest that's too small for a block. In a `Usage`, used
+bytes are the sizes that were asked for, and a free stretch counts as the largest request that it could serve.
 
 ## How it works
 Free blocks are kept in doubly linked lists by size, with a bitmap that finds a list in constant time.

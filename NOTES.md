@@ -8,7 +8,8 @@ None.
    outside the region.
 2. No call runs forever, or does more work than its allowance pays for. Whatever the region holds,
    allocating, freeing or resizing checks at most 3 words for each step that it's charged, plus 60, or 75
-   in a strict heap. A word counts each time that it's checked.
+   in a strict heap. A word counts each time that it's checked. The same goes for getting an array,
+   which also clears at most 16 bytes for each step.
 3. A call that finds damage, or fails for any other reason, has written nothing.
 4. A student who writes only inside their own blocks is never told that the heap is damaged, and a
    listing gives exactly their blocks. In a strict heap, a block is just the bytes that were asked for.
@@ -24,6 +25,9 @@ None.
     always ends.
 11. Ordinary heaps keep their answers, steps, bytes and speed, and regions that were formatted before
     there were strict heaps are ordinary.
+12. Every usable byte of my new array is 0, whatever was there before.
+13. In an undamaged heap, getting an array leaves my other blocks as they were, and leaves the heap
+    undamaged.
 
 ## Other rules
 - Damage is a change to the allocator's own bytes. A wrong address, a second free, a full heap and a
@@ -34,8 +38,10 @@ None.
 - A request for 0 bytes gets a real block, and resizing to 0 shrinks a block without freeing it.
 - In an ordinary heap, a block may have up to 40 more usable bytes than were asked for, and writing to
   them isn't damage. In either kind, nor is writing to the middle of a free block.
-- A call that fails keeps the steps that it had already spent, but a move that can't be paid for in
-  full isn't charged.
+- A call that fails keeps the steps that it had already spent, but moving a block or clearing an array
+  isn't charged unless it can be paid for in full.
+- An array that's refused, for its size or for damage, gets that error even if the allowance couldn't
+  have paid to clear it.
 - A region that was never formatted is reported as damaged, at its first eight bytes. So is one that
   records a size too small for a heap.
 - Damage isn't remembered. Later calls that don't use the damaged bytes still work.

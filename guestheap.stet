@@ -148,6 +148,20 @@ pub fn allocate(edit region: [u8], size: Int, edit allowance: Allowance) -> Size
   allocating.allocate(edit region, size, edit allowance)
 }
 
+// Returns the address of a new block for `count` elements of `size` bytes each. It's the block that
+// `allocate` would give, but all of its usable bytes are cleared to 0, at a step for each 16.
+pub fn allocate_array(edit region: [u8], count: Int, size: Int, edit allowance: Allowance) -> Size
+    fails Error {
+  allowance.charge(1)
+  plain.allocate_cleared(edit region, request_for(count, size), edit allowance)
+}
+
+// The size to allocate for an array. A negative number is passed on to be refused, and a product
+// that doesn't fit an Int becomes the largest one, which no heap has room for.
+fn request_for(count: Int, size: Int) -> Int {
+  if count < 0 { count } else if size < 0 { size } else { count.saturating_mul(size) }
+}
+
 // Frees a block, and merges it with the free blocks beside it. Unlike in C, 0 is refused like any
 // other address that isn't in use.
 pub fn free(edit region: [u8], address: Int, edit allowance: Allowance) fails Error {

@@ -4,7 +4,7 @@ import ./layout { follows_free_flag, max_region_size, min_region_size, size_reco
 
 pub type Error =
   | damaged(Damage)
-  // No free block has this many usable bytes.
+  // No free block has this many usable bytes. It's the largest Int if an array needs even more.
   | no_room(Int)
   | negative_size(Int)
   // No block that's in use has this address. It was freed already, or was never allocated.

@@ -28,12 +28,21 @@ import ./spans { Span }
 import ./strict
 import ./words { read_word }
 
-const bytes_copied_per_step = 16
+// How many bytes a step pays to move, or to clear.
+const bytes_per_step = 16
 
 pub fn allocate(edit region: [u8], size: Int, edit allowance: Allowance) -> Size fails Error {
   match check_region(region) {
     :ordinary => allocate_block(edit region, size, edit allowance).address
     :strict => strict.allocate(edit region, size, edit allowance)
+  }
+}
+
+pub fn allocate_cleared(edit region: [u8], size: Int, edit allowance: Allowance) -> Size
+    fails Error {
+  match check_region(region) {
+    :ordinary => allocate_cleared_block(edit region, size, edit allowance).address
+    :strict => strict.allocate_cleared(edit region, size, edit allowance)
   }
 }
 
@@ -52,7 +61,7 @@ pub fn resize(edit region: [u8], address: Int, size: Int, edit allowance: Allowa
   }
 }
 
-// The next three are the same for both kinds of heap. Their sizes include any guard and its record.
+// The next four are the same for both kinds of heap. Their sizes include any guard and its record.
 pub inline fn allocate_block(edit region: [u8], size: Int, edit allowance: Allowance) -> Block
     fails Error {
   require is_region_size(region.size)
@@ -93,10 +102,25 @@ pub inline fn allocate_block(edit region: [u8], size: Int, edit allowance: Allow
 
   (source, cut) = plan_allocation(region, size, edit allowance)
 
-  lists.remove(edit region, source)
-  cuts.make(edit region, cut.without(source))
-  live.mark(edit region, source.address, true)
+  make_allocation(edit region, source, cut)
   cut.kept()
+}
+
+pub inline fn allocate_cleared_block(
+  edit region: [u8],
+  size: Int,
+  edit allowance: Allowance,
+) -> Block fails Error {
+  require is_region_size(region.size)
+
+  (source, cut) = plan_allocation(region, size, edit allowance)
+  block = cut.kept()
+  pay_for_bytes(block, edit allowance)
+
+  // Clearing comes last, since a forged link can make the other writes land inside the block.
+  make_allocation(edit region, source, cut)
+  clear(edit region, block)
+  block
 }
 
 pub inline fn free_block(edit region: [u8], address: Int) fails Error {
@@ -283,6 +307,12 @@ inline fn plan_allocation(region: [u8], size: Int, edit allowance: Allowance) ->
   (source, cuts.plan(region, block, blocks.read_following(region, block), needed))
 }
 
+inline fn make_allocation(edit region: [u8], source: Removal, cut: Cut) {
+  lists.remove(edit region, source)
+  cuts.make(edit region, cut.without(source))
+  live.mark(edit region, source.address, true)
+}
+
 // Grows a block by moving it to the start of its span.
 fn slide_down(
   edit region: [u8],
@@ -323,7 +353,7 @@ fn slide_down(
 
   live.check_block(region, span.first)
   cut = cuts.plan(region, span.first, span.following, needed)
-  pay_to_move(block, edit allowance)
+  pay_for_bytes(block, edit allowance)
 
   // The move may overwrite the old links, and the cut may overwrite the old bytes.
   spans.unlist(edit region, span)
@@ -384,7 +414,7 @@ fn move_away(
   (found, allocation) = plan_allocation(region, size, edit allowance)
   proof searching.a_list_can_be_entered(region, class_for(span.size()))
   release = cuts.plan(region, span.first, span.following, 0)
-  pay_to_move(block, edit allowance)
+  pay_for_bytes(block, edit allowance)
 
   source = span.links_after_unlisting(found)
   spec plan = move_for(region, span.stretch(), found.address, needed_for(size))
@@ -408,8 +438,14 @@ fn move_away(
   allocation.kept()
 }
 
-inline fn pay_to_move(block: Block, edit allowance: Allowance) fails Error {
-  allowance.charge(block.size() / bytes_copied_per_step)
+inline fn pay_for_bytes(block: Block, edit allowance: Allowance) fails Error {
+  allowance.charge(block.size() / bytes_per_step)
+}
+
+inline fn clear(edit region: [u8], block: Block) {
+  require is_region_size(region.size), block.fits(region.size)
+
+  region[block.address..block.address + block.usable_size()].fill(0)
 }
 
 inline fn move(edit region: [u8], block: Block, to: Offset) {

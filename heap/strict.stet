@@ -9,7 +9,7 @@ import ./errors { Error }
 import ./guards
 import ./layout { is_region_size, max_region_size }
 import ./live { is_marked }
-import ./plain { allocate_block, free_block, resize_block }
+import ./plain { allocate_block, allocate_cleared_block, free_block, resize_block }
 import ./words { read_word, write_word }
 
 pub fn allocate(edit region: [u8], size: Int, edit allowance: Allowance) -> Size fails Error {
@@ -34,6 +34,18 @@ pub fn allocate(edit region: [u8], size: Int, edit allowance: Allowance) -> Size
   claim if succeeds { has_guard(region, result + size) }
 
   block = allocate_block(edit region, room_for(size), edit allowance) catch :no_room(_) {
+    fail :no_room(size)
+  }
+
+  guards.write(edit region, block, size)
+  block.address
+}
+
+pub fn allocate_cleared(edit region: [u8], size: Int, edit allowance: Allowance) -> Size
+    fails Error {
+  require is_region_size(region.size)
+
+  block = allocate_cleared_block(edit region, room_for(size), edit allowance) catch :no_room(_) {
     fail :no_room(size)
   }
 

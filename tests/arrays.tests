@@ -1,7 +1,10 @@
 // An array is a block like any other, except that it starts at zero.
 
 import guestheap { Allocation, Allowance, Error, Kind, Overrun, Usage }
-import ./guest { Call, listing, perform }
+import random
+import ./guest { Call, Guest, contents, gaps_around, listing, perform, random_array }
+import ./scribbles { all_words, block_words, forge, graft, lived_in }
+import ../heap/words { write_word }
 
 fn formatted(kind: Kind = :ordinary) -> List<u8> {
   var region = List.filled(65_536, u8(238))
@@ -17,12 +20,6 @@ fn array(edit region: [u8], count: Int, size: Int) -> Int fails Error {
 fn make(edit region: [u8], call: Call) -> Int fails Error {
   var allowance = Allowance.for_any_call(region.size)
   perform(edit region, call, edit allowance)
-}
-
-// All of a block's usable bytes.
-fn contents(region: [u8], address: Int) -> List<u8> fails Error {
-  var allowance = Allowance(1)
-  copy region[address..address + guestheap.usable_size(region, address, edit allowance)]
 }
 
 fn zeros(count: Size) -> List<u8> { List.filled(count, u8(0)) }
@@ -152,4 +149,95 @@ test "clearing is paid for in full, or else nothing is written" {
 
   expect guestheap.allocate_array(edit region, count, 8, edit enough) == 2096
   expect enough.steps_left == 0
+}
+
+// Gets an array, and expects the answer that allocating gives in a copy of the region. Only the
+// block's own room may differ, which ends at most 48 bytes after those that were asked for.
+fn expect_as_allocated(edit region: List<u8>, call: Call) {
+  size = call.size() else panic("an array has a size")
+  var twin = copy region
+  address = make(edit twin, :allocate(size)) catch expected {
+    expect make(edit region, call) fails error and error == expected
+    expect region == twin
+    return
+  }
+
+  expect make(edit region, call) == address
+  end = min(address + size + 48, region.size)
+  expect region[..address] == twin[..address] and region[end..] == twin[end..]
+  expect region[address..address + size] == zeros(size)
+
+  // A forged link can make either call spoil the new block's header.
+  usable = contents(twin, address) catch expected {
+    expect contents(region, address) fails error and error == expected
+    return
+  }
+
+  expect contents(region, address) == zeros(usable.size)
+}
+
+test "an array is the block that allocating would give" (seed: u32) {
+  var rng = random.new(seed), guest = lived_in(edit rng, each(Kind.all))
+  for _ in 0..40 {
+    expect_as_allocated(edit guest.region, random_array(edit rng, rng.below(50 << rng.below(6))))
+  }
+}
+
+test "an array meets a forged or broken word just as allocating does" (seed: u32) {
+  var rng = random.new(seed), guest = lived_in(edit rng, each(Kind.all))
+  call = random_array(edit rng, rng.below(50 << rng.below(5)))
+  for word in all_words(guest) {
+    var forged = copy guest.region, broken = copy guest.region
+    forge(edit forged, [word], edit rng)
+    expect_as_allocated(edit forged, call)
+    broken[word + rng.below(8)] ^= u8(rng.between(1, 255))
+    expect_as_allocated(edit broken, call)
+  }
+}
+
+test "an array starts at zero when links lead both ways to a made-up block" (seed: u32) {
+  var rng = random.new(seed), guest = lived_in(edit rng, each(Kind.all))
+  for gap in gaps_around(guest.whole, guest.held) {
+    for _ in 0..10 {
+      var region = copy guest.region
+      graft(edit region, gap.address, block_words(guest), edit rng)
+      expect_as_allocated(edit region, random_array(edit rng, rng.below(gap.size + 1)))
+    }
+  }
+}
+
+test "an array starts at zero when a forged link has the call write inside it" {
+  var region = formatted(each(Kind.all))
+  for (at, value) in [(2096, 2128), (2120, 32), (2136, 2096)] {
+    write_word(edit region, at, u32(value))
+  }
+
+  expect array(edit region, 25, 4) == 2096
+  expect region[2096..2196] == zeros(100)
+}
+
+// The block's size is also its address, so its header passes for a link back to it.
+test "an array is cleared as planned when a forged link has the call spoil its header" {
+  var guest = Guest(4096)
+  for size in [24, 1160, 1752] { guest.call(:allocate(size)) }
+  guest.call(:free(1168))
+  write_word(edit guest.region, 1168, 1152)
+  write_word(edit guest.region, 1152 - 8, 32)
+
+  expect_as_allocated(edit guest.region, :allocate_array(3, 8))
+  expect contents(guest.region, 1168) fails :damaged(_)
+}
+
+test "an array that takes a search pays for that, and then for clearing" {
+  var guest = Guest(8192)
+  for size in [616, 0, 504, 0, 504, 0, 504, 0, 4680] { guest.call(:allocate(size)) }
+  addresses = [0, 2, 4, 6].map(index => guest.held[index].address)
+  for address in addresses { guest.call(:free(address)) }
+
+  var region = copy guest.region, short = Allowance(42), enough = Allowance(43)
+  expect guestheap.allocate_array(edit region, 150, 4, edit short) fails :out_of_allowance
+  expect short.steps_left == 38 and region == guest.region
+
+  expect guestheap.allocate_array(edit region, 150, 4, edit enough) == addresses[0]
+  expect enough.steps_left == 0 and contents(region, addresses[0]) == zeros(616)
 }

@@ -20,7 +20,7 @@ fn attempt(edit region: List<u8>, call: Call) -> Outcome {
     return :refused(error)
   }
 
-  if call is :allocate(size) | :resize(_, size) { expect 0 < address <= region.size - size }
+  if call.size() is some(size) { expect 0 < address <= region.size - size }
   :done(address)
 }
 

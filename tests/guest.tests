@@ -6,7 +6,16 @@ import random { Rng }
 
 const header_size = 8
 
-pub type Call = allocate(Int) | free(Int) | resize(Int, Int)
+pub type Call = allocate(Int) | allocate_array(Int, Int) | free(Int) | resize(Int, Int)
+
+// How many bytes the call asks for.
+pub fn Call.size(self) -> Int? {
+  match self {
+    :allocate(size) | :resize(_, size) => size
+    :allocate_array(count, size) => count * size
+    :free(_) => none
+  }
+}
 
 // The guest fills all of a block with a pattern that starts at `tag`. `room` is how far it is to
 // the next header, which in a strict heap is more than `size`.
@@ -37,12 +46,20 @@ pub fn Guest.new(region_size: Size, kind: Kind = :ordinary) -> Guest {
 pub fn perform(edit region: [u8], call: Call, edit allowance: Allowance) -> Int fails Error {
   match call {
     :allocate(size) => guestheap.allocate(edit region, size, edit allowance)
+    :allocate_array(count, size) =>
+      guestheap.allocate_array(edit region, count, size, edit allowance)
     :resize(address, size) => guestheap.resize(edit region, address, size, edit allowance)
     :free(address) => {
       guestheap.free(edit region, address, edit allowance)
       0
     }
   }
+}
+
+// All of a block's usable bytes.
+pub fn contents(region: [u8], address: Int) -> List<u8> fails Error {
+  var allowance = Allowance(1)
+  copy region[address..address + guestheap.usable_size(region, address, edit allowance)]
 }
 
 // Lists the blocks as a host would, and expects what has to hold whatever the region has in it.
@@ -79,7 +96,7 @@ pub fn gaps_around(whole: Gap, held: [Held]) -> List<Gap> {
 // Makes a call, and expects it to do just what the model allows.
 pub fn Guest.call(edit self, call: Call) {
   address: Int? = if call is :free(given) | :resize(given, _) { given } else { none }
-  size: Int? = if call is :allocate(wanted) | :resize(_, wanted) { wanted } else { none }
+  size = call.size()
   own = @held.find_where(block => block.address == address).map(index => @held[index])
   others = @held.filter(block => block.address != address)
   gaps = gaps_around(@whole, others)
@@ -103,6 +120,7 @@ pub fn Guest.call(edit self, call: Call) {
   is_one_step = match call {
     :allocate(wanted) =>
       wanted <= 456 or gaps.any(gap => gap.size >= 2 * (wanted + overhead(@kind)))
+    :allocate_array(_, _) => false
     :resize(given, _) => made == given
     :free(_) => true
   }
@@ -110,6 +128,8 @@ pub fn Guest.call(edit self, call: Call) {
   if is_one_step {
     expect Allowance.for_any_call(@region.size).steps_left - allowance.steps_left == 1
   }
+
+  if call is :allocate_array(_, _) { expect contents(@region, made).all(byte => byte == 0) }
 
   @held = others
   if size is some(wanted) { @adopt(made, wanted, own, gaps) }
@@ -174,9 +194,16 @@ pub fn Guest.random_call(self, edit rng: Rng, largest: Int) -> Call {
   size = rng.below((largest >> rng.below(4)) + 1)
   block = rng.choice(@held) else return :allocate(size)
   address = if rng.below(20) == 0 { rng.below(@region.size / 8 + 2) * 8 } else { block.address }
-  match rng.below(10) {
+  match rng.below(11) {
     0..=3 => :allocate(size)
     4..=6 => :free(address)
-    else => :resize(address, size)
+    7..=9 => :resize(address, size)
+    else => random_array(edit rng, size)
   }
+}
+
+// An array of about this many bytes.
+pub fn random_array(edit rng: Rng, bytes: Int) -> Call {
+  size = rng.below(13)
+  :allocate_array(bytes / max(size, 1), size)
 }

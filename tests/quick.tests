@@ -1,10 +1,10 @@
 // The quick calls give the plain ones' answers, take their steps and leave their bytes. Resizing
-// has no quick call, but is mixed in for the heaps that it leaves.
+// and arrays have no quick call, but are mixed in for the heaps that they leave.
 
 import guestheap { Allowance, Error }
-import random { Rng }
+import random
 import ./guest { Call, Guest, gaps_around, perform }
-import ./scribbles { all_words, block_words, forge, lived_in }
+import ./scribbles { all_words, block_words, forge, graft, lived_in }
 import ../heap/plain
 import ../heap/words { write_word }
 import ../quick/allocating
@@ -16,6 +16,8 @@ fn perform_plainly(edit region: [u8], call: Call, edit allowance: Allowance) -> 
   allowance.charge(1)
   match call {
     :allocate(size) => plain.allocate(edit region, size, edit allowance)
+    :allocate_array(count, size) =>
+      plain.allocate_cleared(edit region, count * size, edit allowance)
     :resize(address, size) => plain.resize(edit region, address, size, edit allowance)
     :free(address) => {
       plain.free(edit region, address)
@@ -69,17 +71,6 @@ test "they agree as several forgeries spread through a heap" (seed: u32) {
     for _ in 0..=rng.below(4) { forge(edit region, words, edit rng) }
     for _ in 0..20 { compare(edit region, guest.random_call(edit rng, 1000)) }
   }
-}
-
-// Links a made-up block to a free one, on either side. It may be misaligned or among the tables,
-// and often shares bytes with a real word, so that the order of a call's writes matters.
-fn graft(edit region: List<u8>, real: Int, words: [Int], edit rng: Rng) {
-  near = if rng.below(2) == 0 { real } else { words[rng.below(words.size)] }
-  fake = (near + 8 * rng.between(-4, 4)).clamp(8, region.size - 16)
-  write_word(edit region, fake - 8, 32)
-  (outward, back) = if rng.below(2) == 0 { (0, 8) } else { (8, 0) }
-  write_word(edit region, real + outward, u32(fake))
-  write_word(edit region, fake + back, u32(real))
 }
 
 test "they agree when links lead both ways to a made-up block" (seed: u32) {
@@ -169,7 +160,7 @@ fn is_declined(region: [u8], call: Call) -> Bool {
     match call {
       :allocate(size) => _ = allocating.attempt(edit scratch, size)
       :free(address) => freeing.attempt(edit scratch, address)
-      :resize(_, _) => {}
+      :allocate_array(_, _) | :resize(_, _) => {}
     }
 
     false

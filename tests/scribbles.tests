@@ -50,3 +50,14 @@ pub fn forge(edit region: List<u8>, words: [Int], edit rng: Rng) {
 
   write_word(edit region, at, value)
 }
+
+// Links a made-up block to a free one, on either side. It may be misaligned or among the tables,
+// and often shares bytes with a real word, so that the order of a call's writes matters.
+pub fn graft(edit region: List<u8>, real: Int, words: [Int], edit rng: Rng) {
+  near = if rng.below(2) == 0 { real } else { words[rng.below(words.size)] }
+  fake = (near + 8 * rng.between(-4, 4)).clamp(8, region.size - 16)
+  write_word(edit region, fake - 8, 32)
+  (outward, back) = if rng.below(2) == 0 { (0, 8) } else { (8, 0) }
+  write_word(edit region, real + outward, u32(fake))
+  write_word(edit region, fake + back, u32(real))
+}

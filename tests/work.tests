@@ -31,7 +31,7 @@ test "a move that's planned in full, and can't be paid for, checks no more words
 
 test "a call checks no more words than promised, however late it comes to a broken seal" {
   (guest, address) = hemmed_in()
-  call = each(Call.allocate(200), :free(address), :resize(address, 200))
+  call = each(Call.allocate(200), :allocate_array(2, 8), :free(address), :resize(address, 200))
   for word in all_words(guest) {
     var region = copy guest.region, allowance = Allowance(1000)
     region[word] ^= 1

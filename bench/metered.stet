@@ -12,6 +12,12 @@ pub type Load =
   | allocate_after_search
   | allocate_too_much
   | allocate_from_damage
+  | array_small
+  | array_large
+  | array_from_large
+  | array_after_search
+  | array_too_much
+  | array_from_damage
   | free_small
   | free_large
   | free_alone
@@ -89,11 +95,14 @@ pub fn run(load: Load, kind: Kind, scale: Size, makes_call: Bool) -> Int fails E
   }
 
   if load is :allocate_large | :allocate_whole | :allocate_from_large | :free_before_large
-      | :free_between_large | :move_large {
+      | :free_between_large | :move_large | :array_large | :array_from_large {
     guestheap.free(edit heap.region, heap.spare, edit setup)
   }
 
-  if load is :allocate_from_damage | :free_beside_damage { heap.region[heap.large - 16] ^= 1 }
+  if load is :allocate_from_damage | :array_from_damage | :free_beside_damage {
+    heap.region[heap.large - 16] ^= 1
+  }
+
   if load is :list_damage | :check_damage { heap.region[heap.divider - 8] ^= 1 }
   if load is :free_overrun | :check_overrun { heap.region[heap.large..heap.divider].fill(0) }
   if not makes_call { return 0 }
@@ -109,7 +118,7 @@ pub fn run(load: Load, kind: Kind, scale: Size, makes_call: Bool) -> Int fails E
 
   should_be_refused = load is :allocate_too_much | :allocate_from_damage | :free_stray
     | :free_beside_damage | :free_overrun | :grow_too_much | :measure_stray | :list_damage
-    | :check_damage | :check_overrun
+    | :check_damage | :check_overrun | :array_too_much | :array_from_damage
   if is_refused != should_be_refused { panic("{load} didn't end as it should") }
   given - allowance.steps_left
 }
@@ -125,6 +134,12 @@ fn perform(edit heap: Scene, load: Load, edit allowance: Allowance) fails Error 
     :allocate_whole => _ = guestheap.allocate(edit region, size + 1024, edit allowance)
     :allocate_from_large => _ = guestheap.allocate(edit region, 700, edit allowance)
     :allocate_after_search => _ = guestheap.allocate(edit region, wanted, edit allowance)
+    :array_small | :array_from_damage =>
+      _ = guestheap.allocate_array(edit region, 3, 8, edit allowance)
+    :array_large | :array_too_much =>
+      _ = guestheap.allocate_array(edit region, size, 1, edit allowance)
+    :array_from_large => _ = guestheap.allocate_array(edit region, 70, 10, edit allowance)
+    :array_after_search => _ = guestheap.allocate_array(edit region, 1, wanted, edit allowance)
     :free_small => guestheap.free(edit region, small, edit allowance)
     :free_large | :free_beside_damage | :free_overrun =>
       guestheap.free(edit region, large, edit allowance)

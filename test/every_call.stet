@@ -27,6 +27,10 @@ fn allocate(edit region: [u8], size: Int) -> Outcome {
   outcome(allowance => "{guestheap.allocate(edit region, size, edit allowance)}")
 }
 
+fn allocate_array(edit region: [u8], count: Int, size: Int) -> Outcome {
+  outcome(allowance => "{guestheap.allocate_array(edit region, count, size, edit allowance)}")
+}
+
 fn resize(edit region: [u8], address: Int, size: Int, steps: Size) -> Outcome {
   outcome(allowance => "{guestheap.resize(edit region, address, size, edit allowance)}", steps)
 }
@@ -79,6 +83,15 @@ fn move_and_free_blocks() {
     usage(region) is Usage { used_blocks: 0, free_blocks: 1, free_bytes: 63_432, .. },
     "the heap is one free block again",
   )
+}
+
+fn get_an_array() {
+  var region = List.filled(65_536, u8(238))
+  guestheap.format(edit region)
+  allocate_array(edit region, 10, 4).gives("2096", steps: 4)
+  confirm(region[2096..2136].all(byte => byte == 0), "an array starts at zero")
+  allocate_array(edit region, 1000, 100)
+    .gives("there's no room for a block of 100000 bytes", steps: 1)
 }
 
 fn fill_the_smallest_region() {
@@ -134,6 +147,7 @@ fn list_and_overrun_a_strict_block() {
 
 fn main() {
   move_and_free_blocks()
+  get_an_array()
   fill_the_smallest_region()
   overrun_a_block()
   list_and_overrun_a_strict_block()

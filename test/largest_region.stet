@@ -1,7 +1,7 @@
-// Uses a region of the full 4 GiB, where addresses and sizes need all 32 bits of a word. Only its
-// tables and a few other pages are touched.
+// Uses a region of the full 4 GiB, where addresses and sizes need all 32 bits of a word. The largest
+// arrays touch all of it, so this needs that much memory.
 
-import guestheap { Allocation, Allowance }
+import guestheap { Allocation, Allowance, Kind }
 
 fn confirm(holds: Bool, what: Str) {
   if not holds { panic("expected that {what}") }
@@ -40,6 +40,7 @@ fn main() {
   confirm(guestheap.next_block(region, 0, edit allowance) is none, "there's nothing to list")
 
   use_strictly(edit region)
+  for kind in Kind.all { clear_the_whole_heap(edit region, kind) }
 }
 
 fn use_strictly(edit region: [u8]) {
@@ -60,4 +61,14 @@ fn use_strictly(edit region: [u8]) {
   region[last + 8] = 0
   verdict = "{guestheap.check(region, edit allowance)}" catch error { "{error}" }
   confirm(verdict.contains("8-byte block at {last} was overrun"), "the last block has a guard")
+}
+
+fn clear_the_whole_heap(edit region: [u8], kind: Kind) {
+  region.fill(238)
+  guestheap.format(edit region, kind)
+  var allowance = Allowance.for_any_call(region.size)
+  size = guestheap.check(region, edit allowance).largest_free
+  array = guestheap.allocate_array(edit region, size / 8, 8, edit allowance)
+  confirm(region[array..array + size].all(byte => byte == 0), "the largest array starts at zero")
+  confirm(guestheap.check(region, edit allowance).used_bytes == size, "it fills the heap")
 }

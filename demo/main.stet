@@ -1,4 +1,4 @@
-// A sandbox's host serves six student programs, each in a fresh region. Five of them have bugs.
+// A sandbox's host serves seven student programs, each in a fresh region. Five of them have bugs.
 
 import guestheap { Allowance, Error, Kind }
 
@@ -12,6 +12,7 @@ table Student | heap: Kind | does: Str {
   dev         | :ordinary  | "frees a block twice"
   eli         | :strict    | "leaves no room for the 0 that ends a string"
   fay         | :strict    | "frees only one of three blocks"
+  gus         | :ordinary  | "counts letters in an array that starts at zero"
 }
 
 fn run(student: Student, edit region: [u8], edit allowance: Allowance) fails Error {
@@ -37,6 +38,12 @@ fn run(student: Student, edit region: [u8], edit allowance: Allowance) fails Err
       guestheap.free(edit region, name, edit allowance)
     }
     :fay => _ = guestheap.allocate(edit region, 100, edit allowance)
+    :gus => {
+      write(edit region, text, "asparagus")
+      counters = guestheap.allocate_array(edit region, 256, 1, edit allowance)
+      for at in text..text + 9 { region[counters + region[at]] += 1 }
+      for block in [counters, text] { guestheap.free(edit region, block, edit allowance) }
+    }
   }
 
   guestheap.free(edit region, other, edit allowance)

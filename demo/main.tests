@@ -9,4 +9,12 @@ test "each student is told what happened" {
       + "index 3 of the block"
   expect report(:fay)
     == "finished, with 2 blocks still in use\n    16 bytes at 2096\n    100 bytes at 2192"
+  expect report(:gus) == "finished, with 0 blocks still in use"
+}
+
+test "gus's counts are right, whatever the region held" {
+  var region = List.filled(region_size, u8(238)), allowance = Allowance(1000)
+  guestheap.format(edit region)
+  run(:gus, edit region, edit allowance)
+  expect "abs".bytes.map(letter => region[2160 + Int(letter)]) == [3, 0, 2]
 }

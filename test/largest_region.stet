@@ -1,5 +1,5 @@
-// Uses a region of the full 4 GiB, where addresses and sizes need all 32 bits of a word. The largest
-// arrays touch all of it, so this needs that much memory.
+// Uses a region of the full 4 GiB, where addresses and sizes need all 32 bits of a word. The
+// largest arrays touch all of it, so this needs that much memory.
 
 import guestheap { Allocation, Allowance, Kind }
 

@@ -2,7 +2,8 @@
 // record of how many those are. The record is the block's last word, so its header says where.
 
 import ../model/effects { has_same_marks }
-import ../model/guarding { has_guard, is_overrun, names }
+import ../model/guarding { asked_at, has_guard, is_overrun, names }
+import ../model/memory { word_at }
 import ./blocks { Block }
 import ./errors { Error, Overrun, impossible }
 import ./kinds { Kind }
@@ -30,6 +31,9 @@ pub fn write(edit region: [u8], block: Block, size: Int) {
   require 0 <= size <= block.usable_size() - overhead
   claim write_word called
   claim has_guard(region, block.address + size)
+  claim word_at(region, record_at(block)) == size
+  claim every index in 0..block.address + size { region[index] == (old region)[index] }
+  claim every at in 0..block.address { word_at(region, at) == word_at(old region, at) }
   claim has_same_marks(old region, region)
   claim every address in 0..region.size {
     is_marked(region, address) == is_marked(old region, address)
@@ -44,6 +48,7 @@ pub fn write(edit region: [u8], block: Block, size: Int) {
 pub fn read(region: [u8], block: Block) -> Size fails Error {
   require is_region_size(region.size), block.fits(region.size)
   claim if succeeds { result <= block.usable_size() - overhead } else { fails :damaged(_) }
+  claim if succeeds and block.is_in(region) { result == asked_at(region, block.address) }
   claim read_word.calls.size <= 1, first_change.calls.size <= 1
   claim if block.is_in(region) and is_overrun(region, block.address) {
     fails :damaged(:overrun(overrun)) and names(overrun, region, block.address)

@@ -1,8 +1,12 @@
 // Allocating, freeing and resizing in a strict heap, once the region has been checked. Each does
 // what an ordinary heap would, with room for a guard.
 
-import ../model/guarding { has_guard, is_overrun, names }
+import ../model/clearing { is_zeroed }
+import ../model/fields { needed_for }
+import ../model/guarding { asked_at, has_guard, is_overrun, names }
 import ../model/marks { moves_a_mark }
+import ../model/memory { word_at }
+import ../model/passes { is_found }
 import ../model/promises { usable_at }
 import ./allowance { Allowance }
 import ./errors { Error }
@@ -44,6 +48,31 @@ pub fn allocate(edit region: [u8], size: Int, edit allowance: Allowance) -> Size
 pub fn allocate_cleared(edit region: [u8], size: Int, edit allowance: Allowance) -> Size
     fails Error {
   require is_region_size(region.size)
+  claim if fails { region == old region }
+  claim fails == (not write_word called)
+  claim if succeeds {
+    0 <= size <= region.size - result and result > 0 and result % 16 == 0
+  }
+
+  claim if succeeds {
+    is_marked(region, result) and not is_marked(old region, result)
+  }
+
+  claim if succeeds { is_zeroed(region, result, size) }
+  claim if succeeds and is_found(region, result) { asked_at(region, result) == size }
+  claim word_at(region, 0) == word_at(old region, 0)
+  claim read_word.calls.size <= 3 * (old allowance.steps_left - allowance.steps_left) + 32
+  claim every plain.clear(block: wiped) returned _ {
+    wiped.size() <= 16 * (old allowance.steps_left - allowance.steps_left)
+  }
+
+  claim if size <= 456 {
+    old allowance.steps_left - allowance.steps_left <= needed_for(size + 16) / 16 + 1
+  }
+
+  claim if fails :out_of_allowance { old allowance.steps_left < region.size / 8 }
+  claim if fails :out_of_allowance { 16 * allowance.steps_left <= needed_for(size + 16) }
+  claim if succeeds { has_guard(region, result + size) }
 
   block = allocate_cleared_block(edit region, room_for(size), edit allowance) catch :no_room(_) {
     fail :no_room(size)

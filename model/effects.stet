@@ -236,3 +236,13 @@ pub proof fn linking_writes_three_links(
       }
   }
 }
+
+// A forged link can make a carving write over its own header, but only with a free block's address.
+pub proof fn a_header_is_kept_or_spoiled(region: [u8], carving: Carving) {
+  require region.size <= 1 << 32, carving.fits(region.size), 32 <= carving.header < 1 << 32
+
+  spec header = header_of(carved(region, carving), carving.start)
+  claim header == carving.header or header == carving.rest()
+
+  unfold carved(region, carving)
+}

@@ -6,7 +6,8 @@ import ../heap/kinds { strict_position }
 import ../heap/words { decode, is_sealed }
 import ./fields { needed_for, size_of }
 import ./memory { is_place, word_at }
-import ./passes { is_found }
+import ./passes { is_formatted, is_found }
+import ./promises { usable_at }
 
 // The value of the region's first word, or -1 if it doesn't have a strict heap's seal.
 pub spec fn strict_record_of(region: [u8]) -> Int {
@@ -26,6 +27,11 @@ pub spec fn is_strict(region: [u8]) -> Bool {
 // The size that a block's record says was asked for, or -1 if that's broken.
 pub spec fn asked_at(region: [u8], address: Int) -> Int {
   word_at(region, address + size_of(region, address) - 16)
+}
+
+// What `usable_size` says of a block in either kind of heap, unless it fails.
+pub spec fn reported_at(region: [u8], address: Int) -> Int {
+  if is_formatted(region) { usable_at(region, address) } else { asked_at(region, address) }
 }
 
 pub spec fn has_guard(region: [u8], start: Int) -> Bool {

@@ -157,7 +157,6 @@ pub inline fn allocate_cleared_block(
     effects.unlinked(old region, source.links()),
     cut.without(source).carving(),
   )
-  proof outcomes.of_finding(region, block.address)
   prove if is_found(region, block.address) { block.is_in(region) }
   clear(edit region, block)
   block
@@ -489,7 +488,6 @@ inline fn clear(edit region: [u8], block: Block) {
   claim every at in 0..block.address - 7 { word_at(region, at) == word_at(old region, at) }
   claim live.is_marked(region, block.address) == live.is_marked(old region, block.address)
 
-  proof clearing.leaves_the_rest(region, block.address, block.usable_size())
   region[block.address..block.address + block.usable_size()].fill(0)
 }
 

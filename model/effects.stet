@@ -243,6 +243,4 @@ pub proof fn a_header_is_kept_or_spoiled(region: [u8], carving: Carving) {
 
   spec header = header_of(carved(region, carving), carving.start)
   claim header == carving.header or header == carving.rest()
-
-  unfold carved(region, carving)
 }

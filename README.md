@@ -27,7 +27,7 @@ It prints this, as one line:
 
 Adding the package takes about a minute the first time, while stet proves that it can't panic.
 
-demo/main.stet is a fuller host, which serves six students' programs and lists their leaks. Build it with
+demo/main.stet is a fuller host, which serves seven students' programs and lists their leaks. Build it with
 `stet build demo/main.stet -o tmp/demo`, and run `tmp/demo`.
 
 ## Calls
@@ -39,6 +39,7 @@ the guest paused during a call, and pass a region of the same size each time.
 | `format(edit region)` | Makes an empty heap, in 1,136 bytes to 4 GiB. It's also the way to recover from damage. It doesn't erase a former guest's data. | none |
 | `format(edit region, :strict)` | The same, but makes a [strict heap](#strict-heaps). | none |
 | `allocate(edit region, size, edit allowance)` | Returns the address of a new block, which is a multiple of 16. Its bytes aren't cleared. | 1, and 1 for each further block that it tries if only blocks of about that size are left |
+| `allocate_array(edit region, count, size, edit allowance)` | Returns the block that `allocate` would for `count` times `size` bytes, with every usable byte set to 0. After that it's like any other, so resizing it doesn't clear the bytes that it gains. | as `allocate`, and 1 for each 16 bytes of the block, including its bookkeeping |
 | `free(edit region, address, edit allowance)` | Frees a block, and merges it with its free neighbors. | 1 |
 | `resize(edit region, address, size, edit allowance)` | Shrinks or grows a block, in place if it can, and returns its address. | as `allocate`, and 1 for each 16 bytes if it moves |
 | `usable_size(region, address, edit allowance)` | Says how many of a block's bytes the guest may use. | 1 |
@@ -54,7 +55,7 @@ A call fails with an `Error`, which prints as a sentence for the student:
 |-|-|
 | `:damaged(damage)` | The bookkeeping is inconsistent. The `Damage` has the offsets and the values of the words at fault, or names a block that was overrun. |
 | `:not_allocated(address)` | No block in use has that address: a second free, a stray pointer, or 0. |
-| `:no_room(size)`, `:negative_size(size)` | The size can't be had. |
+| `:no_room(size)`, `:negative_size(size)` | The size can't be had. An array's negative size is its count if that's negative, or else its element size. If its bytes are too many for an Int, `:no_room` has the largest Int. |
 | `:out_of_allowance` | The call needed more steps than were left. It can be made again with more. |
 | `:bad_region_size(size)`, `:region_resized(size)` | The region can't hold a heap, or isn't the size that its first eight bytes record. A guest can cause the second by forging them, so don't treat it as a bug in the host. |
 
@@ -102,7 +103,8 @@ has a different seal. heap/strict.stet wraps the plain calls, since the quick on
 `allocate` and `free` are each written twice. The versions in quick/ have straight code for each usual
 case. If a check fails, or a list has to be searched, they hand over to the ones in heap/plain.stet,
 which cover every case and explain what's wrong. Both leave the same bytes. `resize` has only the plain
-version, since it uses too many words to check them all twice.
+version, since it uses too many words to check them all twice. So does `allocate_array`, which pays for
+its block before the first write, and clears it after the lists have been changed.
 
 ## Speed
 bench/classroom.stet serves 200 programs, which make a million calls each, and bench/main.stet has the
@@ -123,26 +125,30 @@ checking takes about as long. Listing takes about 30 ns a block in either.
 
 ## What's proved
 The claims are on the calls in guestheap.stet, and model/promises.stet and model/guarding.stet define
-their main terms.
+their main terms. proved.stet has one that compares two calls.
 
 **For any contents of the region, and any size or address,** so for both kinds of heap:
 - No call panics or reaches outside the region, and nor does printing an error.
 - Every call ends. It checks at most 3 words of bookkeeping for each step that it's charged, plus 60 (75
   in a strict heap), or for `check`, 6 for each step, plus 300. A word or a guard counts each time that it's
-  checked. A block that's moved has at most 16 bytes for each step.
+  checked. A block that's moved or cleared has at most 16 bytes for each step.
   That a call's steps bound the rest of its work is only tested.
 - Every call but `format` takes at least one step, and fails if there's none left. Freeing a block, or
-  allocating up to 488 bytes (456 in a strict heap), takes exactly one.
+  an `allocate` of up to 488 bytes (456 in a strict heap), takes exactly one. An array of that size takes
+  at most 5, plus 1 for each 16 bytes.
   `Allowance.for_any_call` is enough for any call.
-- A call says that its allowance ran out only if no steps are left, or too few to move the block.
+- A call says that its allowance ran out only if no steps are left, or too few to move the block, or
+  too few to clear the array's bytes and 40 more.
 - A call that fails, for damage or any other reason, leaves every byte as it was and has written no
   bookkeeping.
 - An address that's returned is aligned and isn't 0, and the bytes that were asked for lie inside the
   region. So do the bytes that `usable_size` counts.
+- A new array's bytes are 0: those that were asked for, and all that `usable_size` then counts.
+- Unless its allowance runs out, an array gets the address, or the error, that `allocate` would have given.
 - A listed block is marked as in use, and lies inside the region, above the number given, so a listing
   always ends. Finding it takes at most 2 steps, plus 1 for each 512 bytes up to it, or up to the region's
   end if none is returned.
-- `allocate` never returns an address that the region marks as in use, and `free` and `resize` accept no
+- A new block never has an address that the region marked as in use, and `free` and `resize` accept no
   other. If `resize` moves a block, it's to an unmarked address, and the mark goes with it.
 - The quick `allocate` and `free` do just what the plain ones do, with the same answers, errors, steps
   and bytes.
@@ -152,8 +158,8 @@ their main terms.
 - No call allocates the host's memory, though printing an error does.
 
 **For a strict heap, whatever else it holds:**
-- Allocating or resizing leaves a guard straight after the bytes that were asked for. Any change to one of
-  its 8 bytes breaks it, as does writing 0 to 127, or 255.
+- A new or resized block, or a new array, has a guard straight after the bytes that were asked for. Any
+  change to one of its 8 bytes breaks it, as does writing 0 to 127, or 255.
 - If a block's guard is broken, and its live bit, header and record are good, then `free`, `resize` and
   `usable_size` report its overrun, with its address and its recorded size, if they have a step to spend.
 
@@ -164,9 +170,10 @@ only by these calls, and by writes to the usable bytes of blocks in use.
   more, and `usable_size` says how many.
 - A listing gives every block in use and no other, in order, with its usable size.
 - Allocating, freeing or resizing a block leaves every other block in use, with the same size and bytes.
+  So does getting an array.
 - `resize` keeps as many of a block's bytes as the new block can hold. If there's room where the block
   is, as there always is to shrink, it stays there, and that takes one step.
-- Allocating takes just one step if there's room for a block of twice the size.
+- `allocate` takes just one step if there's room for a block of twice the size.
 - Memory is refused for lack of room only if no stretch between the blocks in use could hold it, so all
   that's freed can be used again. For `resize`, the block's own room counts as free.
 - Otherwise a call fails only for a negative size, an address that isn't in use, or a spent allowance.
@@ -175,10 +182,12 @@ Those proofs say nothing of a heap once the guest has written outside its blocks
 
 ## What's only tested
 - **A call's steps bound all of its work,** and not just the words that it checks and the bytes that it
-  moves. test/work.sh measures 31 kinds of call, in small and large heaps of both kinds.
+  moves or clears. test/work.sh measures 37 kinds of call, in small and large heaps of both kinds.
 - **An undamaged strict heap keeps the same promises,** with exact sizes, and allowing for its 16 bytes a
   block. So a guest that writes only what it asked for is never told of damage, and is listed exactly.
-  Long random runs compare it with the plain model.
+  That includes an array leaving the other blocks alone. Long random runs compare it with the plain model.
+- **An array has just the usable size that `allocate` would have given.** The two are compared in
+  undamaged heaps, and with each word of bookkeeping broken or forged.
 - **The rest of what an overrun does:** that `check` and `next_block` report it, that `check` reports the
   lowest, that the right byte is named, that a write which runs on is still that block's overrun, and
   that calls on other blocks neither report it nor hide it.
@@ -189,7 +198,7 @@ Those proofs say nothing of a heap once the guest has written outside its blocks
   in a circle as damage. If one word is forged or put back, `check` calls no other overwritten or
   impossible.
 - **The numbers** in a `Usage` or an `Error`, the wording of an error, and the exact steps that a search,
-  a move or a check takes.
+  a move, an array or a check takes.
 - **A region from an earlier version still works.** Recorded runs show that the calls' addresses, steps
   and bytes haven't changed since before the quick ones were written.
 - **Another project can use the package.** test/host.sh makes a new one, adds the package as this page

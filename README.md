@@ -25,7 +25,7 @@ It prints this, as one line:
     the heap is damaged: bytes 2120 to 2127 (a block's header) were overwritten, and now hold
     41 41 41 41 c1 3a f5 87. Look for a write past the end of a block, or just before its start
 
-Adding the package takes about a minute the first time, while stet proves that it can't panic.
+Adding the package takes two or three minutes the first time, while stet proves that it can't panic.
 
 demo/main.stet is a fuller host, which serves seven students' programs and lists their leaks. Build it with
 `stet build demo/main.stet -o tmp/demo`, and run `tmp/demo`.
@@ -201,7 +201,7 @@ Those proofs say nothing of a heap once the guest has written outside its blocks
   a move, an array or a check takes.
 - **A region from an earlier version still works.** Recorded runs show that the calls' addresses, steps
   and bytes haven't changed since before the quick ones were written.
-- **Another project can use the package.** test/host.sh makes a new one, adds the package as this page
+- **Another project can use the package.** slow/host.sh makes a new one, adds the package as this page
   says, runs the example above, and makes every call.
 
 Tests also cover much of what's proved, in case a claim says the wrong thing. They compare the calls

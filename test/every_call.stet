@@ -1,5 +1,5 @@
-// A host that makes every call, and names every type and constant. host.sh also builds and runs it
-// in a project of its own, so it may import nothing else from this one.
+// A host that makes every call, and names every type and constant. slow/host.sh also builds and
+// runs it in a project of its own, so it may import nothing else from this one.
 
 import guestheap { Allocation, Allowance, Damage, Error, Kind, Overrun, Role, Usage, Word }
 

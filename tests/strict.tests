@@ -5,13 +5,13 @@ import random
 import ./guest { Call, Guest, listing, perform }
 import ./scribbles { all_words, forge, lived_in }
 
-fn formatted(kind: Kind = :strict, size: Size = 65_536) -> List<u8> {
+pub fn formatted(kind: Kind = :strict, size: Size = 65_536) -> List<u8> {
   var region = List.filled(size, u8(0))
   guestheap.format(edit region, kind)
   region
 }
 
-fn make(edit region: [u8], call: Call, steps: Size = 1) -> Int fails Error {
+pub fn make(edit region: [u8], call: Call, steps: Size = 1) -> Int fails Error {
   var allowance = Allowance(steps)
   perform(edit region, call, edit allowance)
 }
@@ -21,18 +21,18 @@ fn usable(region: [u8], address: Int) -> Int fails Error {
   guestheap.usable_size(region, address, edit allowance)
 }
 
-fn checked(region: [u8]) -> Usage fails Error {
+pub fn checked(region: [u8]) -> Usage fails Error {
   var allowance = Allowance.for_any_call(region.size)
   guestheap.check(region, edit allowance)
 }
 
-fn overrun_in<T>(call: fn() -> T fails Error) -> Overrun? {
+pub fn overrun_in<T>(call: fn() -> T fails Error) -> Overrun? {
   _ = call() catch :damaged(:overrun(overrun)) { return overrun }
   none
 }
 
 // Expects each call that looks at the block's guard to report this, and to change no byte.
-fn expect_reported(damaged: List<u8>, overrun: Overrun) {
+pub fn expect_reported(damaged: List<u8>, overrun: Overrun) {
   var region = copy damaged
   address = overrun.address
   expect overrun_in(() => make(edit region, :free(address))) == overrun

@@ -34,7 +34,9 @@ fn free(edit region: [u8], address: Size) -> Error? {
   refusal(allowance => guestheap.free(edit region, address, edit allowance))
 }
 
-fn check(region: [u8]) -> Error? { refusal(allowance => guestheap.check(region, edit allowance)) }
+fn check(region: [u8]) -> Error? {
+  refusal(allowance => guestheap.check(region, edit allowance))
+}
 
 fn no_row_is_lost(edit region: [u8]) {
   rows = get_rows(edit region, 70_000, 1022)

@@ -1,7 +1,11 @@
 // Loops that run past an array, and change one byte of each 4-byte element in place.
 
-import guestheap { Error, Overrun }
-import ./strict { expect_reported, formatted, make, overrun_in }
+import guestheap { Error, Kind, Overrun }
+import random
+import ./guest { Call }
+import ./scribbles { all_words, lived_in }
+import ./strict { checked, expect_reported, formatted, make, overrun_in }
+import ../heap/words { encode, is_sealed }
 
 type Operation = add | flip
 
@@ -57,4 +61,55 @@ test "negating too many floats is an overrun, however many there were" {
       expect overrun_in(() => make(edit region, :free(address)))?.address == address
     }
   }
+}
+
+type Answer = done(Int) | refused(Error)
+
+fn answer_to(edit region: [u8], call: Call) -> Answer {
+  Answer.done(make(edit region, call, steps: 10_000)) catch error { Answer.refused(error) }
+}
+
+test "a loop of any length is named by every call that uses what it changed" (seed: u32) {
+  var rng = random.new(seed), guest = lived_in(edit rng, each(Kind.all))
+  changes = all_changes()
+  for _ in 0..100 {
+    var region = copy guest.region, intact = copy guest.region
+    block = rng.choice(guest.held) else return
+    start = block.address + block.size.round_down(4)
+    count = min(rng.between(1, 8 << rng.below(6)), (region.size - start) / 4)
+    change = changes[rng.below(changes.size)]
+    change.apply(edit region, start, count)
+
+    before = copy region
+    call = guest.random_call(edit rng, 600)
+    answer = answer_to(edit region, call)
+    if answer is :refused(:damaged(:overwritten(at, _, _) | :overrun(Overrun { at, .. }))) {
+      expect before.load_le64(at) != intact.load_le64(at) and region == before
+    } else {
+      expect answer == answer_to(edit intact, call)
+    }
+  }
+}
+
+test "a loop over any word of the bookkeeping is blamed on that word" {
+  var rng = random.new(1), guest = lived_in(edit rng, each(Kind.all))
+  changes = all_changes()
+  for word in all_words(guest) {
+    for _ in 0..40 {
+      var region = copy guest.region
+      changes[rng.below(changes.size)].apply(edit region, word, 2)
+      expect checked(region) fails :damaged(:overwritten(at, _, _)) and at == word
+    }
+  }
+}
+
+test "whatever a word holds, at most 2 of the 2,040 changes can pass" (value: u32, place: u32) {
+  at = place.round_down(8)
+  passed = all_changes().count(change => {
+    var bytes = encode(value, at).le_bytes()
+    change.apply(edit bytes, 0, 2)
+    is_sealed(bytes.load_le64(0), at)
+  })
+
+  expect passed <= 2
 }

@@ -1,12 +1,15 @@
-// The answers and the bytes that the package gave before it was tuned. While these are the same, a
-// region that an earlier version wrote still works.
+// The answers and the steps that the package gave before it was tuned, and the bytes that it
+// leaves. If those bytes change, a region that an earlier version wrote must be refused as never
+// formatted.
 
 import guestheap { Allowance }
 import random
 import ./guest { Call, perform }
 
-// Makes random calls, and returns a digest of their answers, their steps and the final region.
-fn digest_of_run(region_size: Size, largest: Int) -> u64 {
+// Digests of a run's answers with their steps, and of its final region.
+data Run { answers: u64, bytes: u64 }
+
+fn random_run(region_size: Size, largest: Int) -> Run {
   var region = List.filled(region_size, u8(0xee)), allowance = Allowance(1 << 40)
   var rng = random.new(region_size), held = List<Int>(), answers = List<Int>()
   guestheap.format(edit region)
@@ -25,16 +28,20 @@ fn digest_of_run(region_size: Size, largest: Int) -> u64 {
     answers.extend([answer, allowance.steps_left])
   }
 
-  var digest: u64 = 0
-  for number in answers + region.map(byte => Int(byte)) {
-    digest = (digest ^ u64.wrap(number)) *% 0x100_0000_01b3
-  }
+  Run { answers: digest_of(answers), bytes: digest_of(region.map(byte => Int(byte))) }
+}
 
+fn digest_of(numbers: [Int]) -> u64 {
+  var digest: u64 = 0
+  for number in numbers { digest = (digest ^ u64.wrap(number)) *% 0x100_0000_01b3 }
   digest
 }
 
 test "long runs give the answers, and leave the bytes, that were recorded" {
-  expect digest_of_run(5003, 400) == 0x50f5_32fc_e374_95bc
-  expect digest_of_run(60_000, 4000) == 0xb282_eaa2_f797_ecd4
-  expect digest_of_run(1 << 20, 100_000) == 0x7ca4_f33e_df8f_ce73
+  expect random_run(5003, 400)
+    == Run { answers: 0x389e_ae48_08e3_bf2b, bytes: 0x1300_6135_4402_160d }
+  expect random_run(60_000, 4000)
+    == Run { answers: 0x61f6_eeee_f9c4_6904, bytes: 0x553e_1570_930b_73f0 }
+  expect random_run(1 << 20, 100_000)
+    == Run { answers: 0x3cb6_dc24_fc2f_e452, bytes: 0x630d_b16b_6dbd_b529 }
 }

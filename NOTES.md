@@ -23,11 +23,14 @@ None.
    127, or 255, always changes such a byte.
 10. Whatever the region holds, each listed block lies inside it, above the number given, so a listing
     always ends.
-11. Ordinary heaps keep their answers, steps, bytes and speed, and regions that were formatted before
-    there were strict heaps are ordinary.
+11. Undamaged heaps keep their addresses, sizes and steps from one version to the next. A region that an
+    earlier version formatted either works as before, or is reported as a never formatted one is.
 12. Every usable byte of my new array is 0, whatever was there before.
 13. In an undamaged heap, getting an array leaves my other blocks as they were, and leaves the heap
     undamaged.
+14. If my loop runs past my array, and adds one number to, or flips the same bits of, the same byte of each
+    4-byte element, then calls that use the changed bookkeeping name it, or my overrun block, and write
+    nothing, except by rare chance.
 
 ## Other rules
 - Damage is a change to the allocator's own bytes. A wrong address, a second free, a full heap and a
@@ -48,7 +51,7 @@ None.
 - Rule 7 is about writes that break a seal. If one word is wrong but has a good seal, `check` calls no
   other word overwritten or impossible, given the steps to find out, but may name other words that now
   disagree. Other calls may follow it, and say that the bytes it points to were overwritten or overrun.
-  Such a word takes a forgery, or copying an old value back to the same place.
+  Such a word takes a forgery, copying an old value back to the same place, or rare chance.
 - `free` and `resize` believe a size that ends at a good header, so that freeing stays one step. So one old
   header can make them free a neighbor that's in use, and only `check` notices.
 - If `check` finds damage, and then runs out of steps while looking for its cause, it reports the damage.

@@ -23,7 +23,7 @@ fn main() {
 It prints this, as one line:
 
     the heap is damaged: bytes 2120 to 2127 (a block's header) were overwritten, and now hold
-    41 41 41 41 c1 3a f5 87. Look for a write past the end of a block, or just before its start
+    41 41 41 41 1b b8 34 1f. Look for a write past the end of a block, or just before its start
 
 Adding the package takes two or three minutes the first time, while stet proves that it can't panic.
 
@@ -83,12 +83,24 @@ A strict block needs **16 more bytes** of the region, and is placed just as an o
 many more would be. That makes 32 if it then leaves a rest that's too small for a block. In a `Usage`, used
 bytes are the sizes that were asked for, and a free stretch counts as the largest request that it could serve.
 
+## Loops that change values in place
+A loop that runs past its array may add one number to the same byte of each 4-byte element, or flip the same
+bits of it, as in brightening pixels or negating floats. That changes both halves of a word of bookkeeping
+alike. In either kind of heap, the word's seal shows it, with this limit:
+- A change to the first, second or fourth byte of each half is always noticed.
+- A change to the third is always noticed if the word's value is below 3 MiB. So is every size and link, in a
+  region of up to 3 MiB.
+- For larger values, and for the bitmaps, the worst such change is missed in about 1 word of 4,000.
+
 ## How it works
 Free blocks are kept in doubly linked lists by size, with a bitmap that finds a list in constant time.
 Each size and link is stored in eight bytes: its value masked with its own position, and a seal. A
 link is believed only if it leads to a free block that links back. Another bitmap says where the
 blocks in use start, so a wrong address isn't mistaken for damage. Each call first reads and checks
 all that it needs, and only then writes. heap/layout.stet has a map of the region.
+
+A region that was formatted before the seal last changed is reported as one that was never formatted is,
+as damaged at its first eight bytes. Format it again.
 
 The seal isn't a secret. A guest that forges consistent bookkeeping can make its own blocks overlap,
 but can't harm the host. So can one that copies an old header back. A call may blame the bytes that
@@ -157,9 +169,11 @@ and a block's *mark* is the bit which says that it's in use.
 - The quick `allocate` and `free` do just what the plain ones do, with the same answers, errors, steps
   and bytes.
 - A word fails its seal if either of its halves is changed alone (as by any one byte), if it's copied to
-  another position, or if it's filled with one byte. That the calls then report it is only tested.
-- Changing one byte of the region's first word never gives it the other kind of heap's seal, and changing
-  one half of that word never changes the heap's kind.
+  another position, or if it's filled with one byte. It also fails after each of the loops that are said
+  above to be always noticed. That the calls then report it is only tested.
+- Changing one byte of the region's first word, or the same byte of both its halves, never gives it the other
+  kind of heap's seal, and changing one half of that word never changes the heap's kind.
+- A first word with the earlier seal has neither of today's, whatever its region's size and kind.
 - No call allocates the host's memory, though printing an error does.
 
 **For a strict heap, whatever else it holds:**
@@ -207,8 +221,8 @@ Those proofs say nothing of a heap once the guest has written outside its blocks
   impossible.
 - **The numbers** in a `Usage` or an `Error`, the wording of an error, and the exact steps that a search,
   a move, an array or a check takes.
-- **A region from an earlier version still works.** Recorded runs show that the calls' addresses, steps
-  and bytes haven't changed since before the quick ones were written.
+- **The odds of missing a loop's change.** slow/loop_odds.stet tries each change on 8 million words.
+- **Addresses and steps haven't changed** since before the quick calls were written, as recorded runs show.
 - **Another project can use the package.** slow/host.sh makes a new one, adds the package as this page
   says, runs the example above, and makes every call.
 

@@ -11,8 +11,9 @@ import ./words { decode, encode, is_sealed, read_word }
 // In a strict heap, a block has just the bytes that were asked for, and a guard after them.
 pub type Kind = ordinary | strict
 
-// A strict heap's record is masked and sealed as if it were here. This is odd, so no word is.
-pub const strict_position = 0x5354_5243
+// A strict heap's record is an ordinary one's, with these bits flipped. Both halves have some, and
+// model/seals.stet shows that no likely accident flips them.
+pub const strict_flips: u64 = 0x0000_0004_8000_0000
 
 // Makes a strict heap out of an ordinary one that's empty.
 pub fn make_strict(edit region: [u8]) {
@@ -20,9 +21,10 @@ pub fn make_strict(edit region: [u8]) {
   claim is_strict(region)
   claim every at in 8..region.size { word_at(region, at) == word_at(old region, at) }
 
-  stored = encode(u32(region.size - 1), strict_position)
+  stored = encode(u32(region.size - 1), size_record_at) ^ strict_flips
   region.store_le64(size_record_at, stored)
-  proof words.a_word_reads_back(u32(region.size - 1), strict_position)
+  prove region.load_le64(size_record_at) == stored
+  proof guarding.a_strict_record_reads_back(region, u32(region.size - 1))
 }
 
 // This counts as checking one word, whichever seal it has.
@@ -36,10 +38,10 @@ pub inline fn read_record(region: [u8]) -> (Word, Kind) fails Error {
   }
 
   record = read_word(region, size_record_at, :region_size) catch error {
-    stored = region.load_le64(size_record_at)
-    if not is_sealed(stored, strict_position) { fail error }
+    stored = region.load_le64(size_record_at) ^ strict_flips
+    if not is_sealed(stored, size_record_at) { fail error }
 
-    value = decode(stored, strict_position)
+    value = decode(stored, size_record_at)
     return (Word { at: size_record_at, role: :region_size, value }, :strict)
   }
 

@@ -2,12 +2,13 @@
 
 import ../heap/errors { Overrun }
 import ../heap/guards { guard_at }
-import ../heap/kinds { strict_position }
-import ../heap/words { decode, is_sealed }
+import ../heap/kinds { strict_flips }
+import ../heap/words { decode, encode, is_sealed }
 import ./fields { needed_for, size_of }
 import ./memory { is_place, word_at }
 import ./passes { is_formatted, is_found }
 import ./promises { usable_at }
+import ./seals
 
 // The value of the region's first word, or -1 if it doesn't have a strict heap's seal.
 pub spec fn strict_record_of(region: [u8]) -> Int {
@@ -16,8 +17,23 @@ pub spec fn strict_record_of(region: [u8]) -> Int {
   claim result == -1 or (result >= 0 and word_at(region, 0) == -1)
 
   if not is_place(region, 0) { return -1 }
-  stored = region.load_le64(0)
-  if is_sealed(stored, strict_position) { Int(decode(stored, strict_position)) } else { -1 }
+  proof seals.no_word_has_both_seals(region.load_le64(0))
+  stored = region.load_le64(0) ^ strict_flips
+  if is_sealed(stored, 0) { Int(decode(stored, 0)) } else { -1 }
+}
+
+pub proof fn a_strict_record_reads_back(region: [u8], value: u32) {
+  require is_place(region, 0), region.load_le64(0) == encode(value, 0) ^ strict_flips
+  claim strict_record_of(region) == value
+
+  flipping_twice_changes_nothing(encode(value, 0))
+  prove region.load_le64(0) ^ strict_flips == encode(value, 0)
+  words.a_word_reads_back(value, 0)
+  unfold strict_record_of(region)
+}
+
+proof fn flipping_twice_changes_nothing(stored: u64) {
+  claim (stored ^ strict_flips) ^ strict_flips == stored by bits
 }
 
 pub spec fn is_strict(region: [u8]) -> Bool {

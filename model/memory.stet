@@ -1,7 +1,7 @@
 // The region as proofs see it: a row of words, each of which has a value or is broken. This is the
 // only part of the model that knows about bytes, masks and seals.
 
-import ../heap/layout { max_region_size }
+import ../heap/layout { Offset, max_region_size }
 import ../heap/words { decode, encode, is_sealed }
 
 // Whether a word could start here.
@@ -40,8 +40,19 @@ pub spec fn written(region: [u8], at: Int, value: Int) -> [u8] {
 
   if not (is_place(region, at) and 0 <= value < 1 << 32) { return region }
   var bytes = copy region
-  bytes.store_le64(at, encode(u32(value), at))
+  bytes.store_le64(at, spelling(u32(value), at))
   bytes
+}
+
+// A word's bytes. Most proofs needn't know how the seal is worked out.
+spec fn spelling(value: u32, at: Offset) -> u64 {
+  opaque
+
+  claim is_sealed(result, at), decode(result, at) == value
+
+  proof words.a_word_reads_back(value, at)
+
+  encode(value, at)
 }
 
 pub proof fn a_write_changes_eight_bytes(region: [u8], at: Int, value: Int) {
@@ -88,8 +99,7 @@ pub proof fn a_write_changes_one_word(region: [u8], at: Int, value: Int, other: 
   if not (is_place(region, at) and 0 <= value < 1 << 32) {
     unfold written(region, at, value)
   } else if other == at {
-    prove after.load_le64(at) == encode(u32(value), at) by { unfold written(region, at, value) }
-    words.a_word_reads_back(u32(value), at)
+    prove after.load_le64(at) == spelling(u32(value), at) by { unfold written(region, at, value) }
     unfold word_at(after, at)
   } else {
     a_write_changes_eight_bytes(region, at, value)

@@ -1,62 +1,105 @@
 // The region's first word can have either of two seals. These say that no likely accident gives it
-// the wrong one.
+// the wrong one, and that an earlier version's first word has neither.
 
-import ../heap/kinds { strict_position }
+import ../heap/kinds { strict_flips }
 import ../heap/layout { size_record_at }
-import ../heap/words { encode, is_sealed }
+import ../heap/words { decode, encode, is_sealed, product, seal }
+import ./loops { ByteIndex, differs_in, is_same_but }
+
+spec fn is_ordinary(stored: u64) -> Bool { is_sealed(stored, size_record_at) }
+
+spec fn is_strict(stored: u64) -> Bool { is_sealed(stored ^ strict_flips, size_record_at) }
+
+// The lowest three bits of the two halves are enough to tell most words apart.
+spec fn gap(stored: u64) -> Int { (Int(stored >> 32) % 8 - Int(stored % 8) + 8) % 8 }
+
+proof fn each_kind_has_its_gap(stored: u64) {
+  claim if is_ordinary(stored) { gap(stored) == 3 }
+  claim if is_strict(stored) { gap(stored) == 7 }
+
+  flipped = stored ^ strict_flips
+  prove flipped % 8 == stored % 8, (flipped >> 32) % 8 == ((stored >> 32) + 4) % 8 by bits
+  prove decode(stored, 0) % 8 == stored % 8, decode(flipped, 0) % 8 == flipped % 8 by bits
+  words.a_seal_ends_with(decode(stored, 0))
+  words.a_seal_ends_with(decode(flipped, 0))
+}
+
+pub proof fn no_word_has_both_seals(stored: u64) {
+  claim not (is_ordinary(stored) and is_strict(stored))
+
+  each_kind_has_its_gap(stored)
+}
 
 // So a change to one half can't turn a heap into the other kind.
 pub proof fn the_kinds_differ_in_both_halves(last_byte: u32) {
   spec ordinary = encode(last_byte, size_record_at)
-  spec strict = encode(last_byte, strict_position)
+  spec strict = ordinary ^ strict_flips
   claim u32.wrap(ordinary) != u32.wrap(strict), ordinary >> 32 != strict >> 32
-
-  // The seals already differ in their lowest five bits.
-  masked = last_byte ^ u32(strict_position)
-  prove masked % 32 == last_byte % 32 + 3 - 2 * (last_byte % 4) by bits
-  a_seal_ends_with(last_byte, size_record_at)
-  a_seal_ends_with(last_byte, strict_position)
 }
 
-proof fn a_seal_ends_with(value: u32, at: u32) {
-  claim (encode(value, at) >> 32) % 32 == (17 * ((value ^ at) % 32) + at + 1) % 32
+pub proof fn a_loop_never_swaps_the_seals(ordinary: u64, strict: u64, index: ByteIndex) {
+  require is_ordinary(ordinary), is_strict(strict)
+  claim not differs_in(ordinary, strict, index)
+
+  if not differs_in(ordinary, strict, index) { return }
+
+  each_kind_has_its_gap(ordinary)
+  each_kind_has_its_gap(strict)
+  only_the_lowest_bytes_hold_a_gap(ordinary, strict, index)
+
+  (value, other) = (decode(ordinary, 0), decode(strict ^ strict_flips, 0))
+  prove is_same_but(seal(value), seal(other), 0)
+  loops.shuffling_moves_two_bytes(product(value), product(other))
+  prove is_same_but(product(value), product(other), 0)
+  a_top_bit_outweighs_a_low_byte(value, other)
+}
+
+proof fn only_the_lowest_bytes_hold_a_gap(ordinary: u64, strict: u64, index: ByteIndex) {
+  require differs_in(ordinary, strict, index), gap(ordinary) != gap(strict)
+
+  spec flipped = strict ^ strict_flips
+  claim is_same_but(u32(ordinary >> 32), u32(flipped >> 32), 0) by bits
+  claim (decode(flipped, 0) +% (1 << 31)) >> 8 == decode(ordinary, 0) >> 8 by bits
+}
+
+proof fn a_top_bit_outweighs_a_low_byte(value: u32, other: u32) {
+  require (other +% (1 << 31)) >> 8 == value >> 8
+  claim not is_same_but(product(value), product(other), 0)
+
+  prove product(value) >> 8 != product(other) >> 8
+
+  same_but_the_lowest_byte(product(value), product(other))
+}
+
+proof fn same_but_the_lowest_byte(one: u32, other: u32) {
+  claim is_same_but(one, other, 0) == (one >> 8 == other >> 8) by bits
 }
 
 pub proof fn one_byte_never_swaps_the_seals(stored: u64, flipped: u8, index: Int) {
   require 0 <= index < 8
 
   spec changed = stored ^ (u64(flipped) <<% (8 * index))
-  claim not (is_sealed(stored, size_record_at) and is_sealed(changed, strict_position))
+  claim not (is_ordinary(stored) and is_strict(changed))
 
-  swapping_seals_moves_a_half_far(stored, changed)
-  prove u32.wrap(changed) == u32.wrap(stored) or changed >> 32 == stored >> 32 by bits
-  prove u32.wrap(changed) != u32.wrap(stored) +% seal_distance by bits
-  prove u32(changed >> 32) != u32(stored >> 32) +% u32(strict_position) by bits
-}
-
-// What has to be added to an ordinary record's low half, for its seal to be a strict one's.
-const seal_distance: u32 = 0xd2d6_abcd
-
-proof fn swapping_seals_moves_a_half_far(ordinary: u64, strict: u64) {
-  claim if is_sealed(ordinary, size_record_at) and is_sealed(strict, strict_position) {
-    (if strict >> 32 == ordinary >> 32 { u32.wrap(strict) == u32.wrap(ordinary) +% seal_distance })
-      and if u32.wrap(strict) == u32.wrap(ordinary) {
-        u32(strict >> 32) == u32(ordinary >> 32) +% u32(strict_position)
-      }
-  }
-
-  if not (is_sealed(ordinary, size_record_at) and is_sealed(strict, strict_position)) { return }
-
-  // Only one low half goes with a seal, so it's enough that this one does.
-  low = u32.wrap(ordinary) +% seal_distance
-  moved = (u64(u32(ordinary >> 32)) << 32) | u64(low)
-  prove u32.wrap(moved) == low, moved >> 32 == ordinary >> 32
-  prove is_sealed(moved, strict_position)
-  if strict >> 32 == moved >> 32 and strict != moved {
-    words.a_change_to_one_half_is_noticed(moved, strict, strict_position)
+  no_word_has_both_seals(stored)
+  if is_ordinary(stored) and is_strict(changed) {
+    a_loop_never_swaps_the_seals(stored, changed, index % 4)
   }
 }
 
 pub proof fn a_repeating_pattern_is_not_strict(pattern: u32) {
-  claim not is_sealed((u64(pattern) << 32) | u64(pattern), strict_position)
+  claim not is_strict((u64(pattern) << 32) | u64(pattern))
+
+  each_kind_has_its_gap((u64(pattern) << 32) | u64(pattern))
+}
+
+// Earlier versions sealed the first word like this. A strict heap's had the second position.
+pub proof fn an_earlier_region_is_not_formatted(masked: u32, position: u32) {
+  require position == 0 or position == 0x5354_5243
+
+  spec stored = (u64(masked *% 0x9e37_79b1 +% position +% 1) << 32) | u64(masked)
+  claim not is_ordinary(stored), not is_strict(stored)
+
+  prove gap(stored) == (position + 1) % 8
+  each_kind_has_its_gap(stored)
 }

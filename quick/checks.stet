@@ -13,7 +13,7 @@ import ../model/fields {
 import ../model/passes {
   can_enter, can_leave, has_mark, is_boundary, is_formatted, leads_to_free, links_forward,
 }
-import ./sealed { Declined, confirm, insist, load, load_flags }
+import ./sealed { Declined, confirm, insist, load }
 import ./sizes { Class }
 
 // A block's words are at these offsets from its address.
@@ -202,7 +202,7 @@ inline fn check_leads_to_free(region: [u8], bounds: Bounds, link: u32) fails Dec
   claim if succeeds { leads_to_free(region, link) }
 
   bounds.check_address(link)
-  insist((load_flags(region, link, header_at) & used_flag) == 0)
+  insist((load(region, link, header_at) & used_flag) == 0)
 }
 
 // Checks both links of a free block that was found by its address.

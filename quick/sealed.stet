@@ -3,7 +3,7 @@
 // the words of a block share one register.
 
 import ../heap/layout { word_size }
-import ../heap/words
+import ../heap/words { seal }
 import ../model/memory { is_place, unchecked_at, word_at, written }
 
 // A quick call gives up with this before it has written anything, and leaves the job to the plain
@@ -25,20 +25,7 @@ pub inline fn load(region: [u8], base: u32, offset: i16) -> u32 fails Declined {
   claim if succeeds { is_sealed_at(region, base + offset) }
   claim if succeeds and is_place(region, base + offset) { result == word_at(region, base + offset) }
 
-  masked = checked(region, base, offset, region.load_le32(Int(base) + offset))
-  mask(masked, base, offset)
-}
-
-// Reads a header's flags, and checks its seal. The mask leaves those bits alone, since a word's
-// position is a multiple of 8.
-pub inline fn load_flags(region: [u8], base: u32, offset: i16) -> u32 fails Declined {
-  require 0 <= base + offset <= region.size - word_size
-  claim if succeeds { is_sealed_at(region, base + offset) }
-  claim if succeeds and is_place(region, base + offset) {
-    word_at(region, base + offset) >= 0 and result == word_at(region, base + offset) % 8
-  }
-
-  checked(region, base, offset, region.load_le32(Int(base) + offset)) % word_size
+  checked(region, base, offset, reload(region, base, offset))
 }
 
 // Checks that a word is sealed, and has this value.
@@ -47,7 +34,7 @@ pub inline fn confirm(region: [u8], base: u32, offset: i16, value: u32) fails De
   claim if succeeds { is_sealed_at(region, base + offset) }
   claim if succeeds and is_place(region, base + offset) { value == word_at(region, base + offset) }
 
-  masked = checked(region, base, offset, mask(value, base, offset))
+  masked = mask(checked(region, base, offset, value), base, offset)
   insist(region.load_le32(Int(base) + offset) == masked)
 }
 
@@ -63,25 +50,21 @@ pub inline fn store(edit region: [u8], base: u32, offset: i16, value: u32) {
   require 0 <= base + offset <= region.size - word_size
   claim if is_place(region, base + offset) { region == written(old region, base + offset, value) }
 
-  put(edit region, base, offset, mask(value, base, offset))
+  put(edit region, base, offset, value)
 }
 
 // Every word that's checked goes through this, and every word that's written goes through `put`.
-inline fn checked(region: [u8], base: u32, offset: i16, masked: u32) -> u32 fails Declined {
-  insist(region.load_le32(Int(base) + (Int(offset) + 4)) == seal(masked, base, offset))
-  masked
+inline fn checked(region: [u8], base: u32, offset: i16, value: u32) -> u32 fails Declined {
+  insist(region.load_le32(Int(base) + (Int(offset) + 4)) == seal(value))
+  value
 }
 
-inline fn put(edit region: [u8], base: u32, offset: i16, masked: u32) {
-  region.store_le32(Int(base) + offset, masked)
-  region.store_le32(Int(base) + (Int(offset) + 4), seal(masked, base, offset))
+inline fn put(edit region: [u8], base: u32, offset: i16, value: u32) {
+  region.store_le32(Int(base) + offset, mask(value, base, offset))
+  region.store_le32(Int(base) + (Int(offset) + 4), seal(value))
 }
 
 inline fn mask(value: u32, base: u32, offset: i16) -> u32 { plus(base, offset) ^ value }
-
-inline fn seal(masked: u32, base: u32, offset: i16) -> u32 {
-  plus(masked *% 0x9e37_79b1 +% base, Int(offset) + 1)
-}
 
 // A negative constant is subtracted, since one that had wrapped would take a register.
 inline fn plus(number: u32, offset: Int) -> u32 {

@@ -91,10 +91,15 @@ test "a region of noise is reported, from its first word on" (seed: u32) {
   expect attempt(edit region, :allocate(8)) is :refused(:damaged(:overwritten(0, :region_size, _)))
 }
 
-// The numbers 0 and 1 happen to make a well-sealed word at offset 0.
 test "an array that's numbered through a null pointer is damage, and not a resized region" {
   var guest = Guest(4096)
   for index in 0..10 { guest.region.store_le32(4 * index, u32(index)) }
+  expect attempt(edit guest.region, :allocate(8)) is :refused(:damaged(:overwritten(0, _, _)))
+}
+
+test "so is a well-sealed record of a size that's too small for a heap" {
+  var guest = Guest(4096)
+  write_word(edit guest.region, 0, each(u32(0), 1134))
   expect attempt(edit guest.region, :allocate(8)) is :refused(:damaged(:impossible(word)))
     and word.at == 0
 }

@@ -39,9 +39,20 @@ fn digest_of(numbers: [Int]) -> u64 {
 
 test "long runs give the answers, and leave the bytes, that were recorded" {
   expect random_run(5003, 400)
-    == Run { answers: 0x389e_ae48_08e3_bf2b, bytes: 0x1300_6135_4402_160d }
+    == Run { answers: 0x389e_ae48_08e3_bf2b, bytes: 0x8b10_d956_8cbe_8b9d }
   expect random_run(60_000, 4000)
-    == Run { answers: 0x61f6_eeee_f9c4_6904, bytes: 0x553e_1570_930b_73f0 }
+    == Run { answers: 0x61f6_eeee_f9c4_6904, bytes: 0xa963_b4f4_3370_0152 }
   expect random_run(1 << 20, 100_000)
-    == Run { answers: 0x3cb6_dc24_fc2f_e452, bytes: 0x630d_b16b_6dbd_b529 }
+    == Run { answers: 0x3cb6_dc24_fc2f_e452, bytes: 0xf226_fd8d_d558_b82e }
+}
+
+// The first words that the earlier seal gave an ordinary and a strict heap of 65,536 bytes.
+test "a region with the earlier seal is refused, as one that was never formatted is" {
+  var region = List.filled(65_536, u8(0)), allowance = Allowance(1000)
+  guestheap.format(edit region)
+  region.store_le64(0, each(u64(0xdb79_8650_0000_ffff), 0x5262_4d40_5354_adbc))
+  expect guestheap.check(region, edit allowance) fails :damaged(:overwritten(0, :region_size, _))
+  expect perform(edit region, each(Call.allocate(8), :free(2096)), edit allowance) fails :damaged(
+    :overwritten(0, :region_size, _)
+  )
 }

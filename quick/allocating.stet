@@ -19,7 +19,7 @@ import ./checks {
   previous_link_at, tail_of,
 }
 import ./edits
-import ./sealed { Declined, confirm, insist, load, store }
+import ./sealed { Declined, confirm, insist, is_zero, load, store }
 import ./sizes { Class, block_size_for, class_of, exact_classes, reaches }
 
 const largest_exact_request = layout.exact_class_limit - alignment - word_size
@@ -122,8 +122,9 @@ inline fn lowest_in_word(region: [u8], first: Class) -> Class? fails Declined {
   }
 
   proof passes.a_word_is_searched(region, first)
+  if is_zero(region, class_word(first), class_bits_start) { return none }
   bits = load(region, class_word(first), class_bits_start)
-  if bits == 0 { none } else { first + u32(bits.trailing_zeros()) }
+  first + u32(bits.trailing_zeros())
 }
 
 // The class's bit has been seen to be set. `is_exact` is a constant, which says that the class is

@@ -13,7 +13,7 @@ import ../model/fields {
 import ../model/passes {
   can_enter, can_leave, has_mark, is_boundary, is_formatted, leads_to_free, links_forward,
 }
-import ./sealed { Declined, confirm, insist, load }
+import ./sealed { Declined, confirm, insist, is_zero, load }
 import ./sizes { Class }
 
 // A block's words are at these offsets from its address.
@@ -165,12 +165,11 @@ pub inline fn next_link(region: [u8], bounds: Bounds, address: u32) -> u32 fails
     result == next_of(region, address) and links_forward(region, result, address)
   }
 
-  next = load(region, address, next_link_at)
-  if next != 0 {
-    check_leads_to_free(region, bounds, next)
-    confirm(region, next, previous_link_at, address)
-  }
+  if is_zero(region, address, next_link_at) { return 0 }
 
+  next = load(region, address, next_link_at)
+  check_leads_to_free(region, bounds, next)
+  confirm(region, next, previous_link_at, address)
   next
 }
 
@@ -183,15 +182,15 @@ pub inline fn front_of(region: [u8], bounds: Bounds, class: Class) -> u32 fails 
     result == head_of(region, class) and can_enter(region, class)
   }
 
-  front = load(region, head_word(class), list_heads_start)
-  if front == 0 {
+  if is_zero(region, head_word(class), list_heads_start) {
     insist(not has_blocks(region, class))
-  } else {
-    insist(has_blocks(region, class))
-    check_leads_to_free(region, bounds, front)
-    confirm(region, front, previous_link_at, 0)
+    return 0
   }
 
+  front = load(region, head_word(class), list_heads_start)
+  insist(has_blocks(region, class))
+  check_leads_to_free(region, bounds, front)
+  confirm(region, front, previous_link_at, 0)
   front
 }
 
@@ -216,11 +215,12 @@ pub inline fn locate(region: [u8], bounds: Bounds, address: u32, size: u32) -> L
   }
 
   class = sizes.class_of(size)
-  previous = load(region, address, previous_link_at)
-  if previous == 0 {
+  var previous: u32 = 0
+  if is_zero(region, address, previous_link_at) {
     insist(has_blocks(region, class))
     confirm(region, head_word(class), list_heads_start, address)
   } else {
+    previous = load(region, address, previous_link_at)
     check_leads_to_free(region, bounds, previous)
     confirm(region, previous, next_link_at, address)
   }

@@ -28,6 +28,20 @@ pub inline fn load(region: [u8], base: u32, offset: i16) -> u32 fails Declined {
   checked(region, base, offset, reload(region, base, offset))
 }
 
+// Whether a word is 0, as links and bitmaps often are. If so, its seal is checked, which is quicker
+// than in `load`, since it's a constant.
+pub inline fn is_zero(region: [u8], base: u32, offset: i16) -> Bool fails Declined {
+  require 0 <= base + offset <= region.size - word_size
+  claim checked.calls.size <= if succeeds and not result { 0 } else { 1 }
+  claim if succeeds and is_place(region, base + offset) {
+    result == (word_at(region, base + offset) == 0)
+  }
+
+  if reload(region, base, offset) != 0 { return false }
+  _ = checked(region, base, offset, 0)
+  true
+}
+
 // Checks that a word is sealed, and has this value.
 pub inline fn confirm(region: [u8], base: u32, offset: i16, value: u32) fails Declined {
   require 0 <= base + offset <= region.size - word_size
@@ -38,7 +52,7 @@ pub inline fn confirm(region: [u8], base: u32, offset: i16, value: u32) fails De
   insist(region.load_le32(Int(base) + offset) == masked)
 }
 
-// Reads a word whose seal was checked earlier in the same call.
+// Reads a word whose seal is checked elsewhere in the same call, before anything is written.
 pub inline fn reload(region: [u8], base: u32, offset: i16) -> u32 {
   require 0 <= base + offset <= region.size - word_size
   claim if is_place(region, base + offset) { result == unchecked_at(region, base + offset) }

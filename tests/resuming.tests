@@ -1,7 +1,11 @@
 // A listing that goes on past damage, as README.md tells a host to.
 
-import guestheap { Allocation, Allowance, Damage, Error, Kind, Overrun }
+import guestheap { Allocation, Allowance, Damage, Error, Kind, Overrun, Word }
+import random
+import ./guest { Held, gaps_around }
+import ./scribbles { all_words, forge, lived_in }
 import ./strict { formatted, make }
+import ../heap/words { write_word }
 
 type Entry = block(Allocation) | damage(Damage)
 
@@ -40,4 +44,61 @@ test "an ordinary listing goes on past a broken header" {
   expect List.filled_by(3, _ => make(edit region, :allocate(24))) == [2096, 2128, 2160]
   region[2096..2124].fill(65)
   expect entries(region) == [block(2096, 24), broken_header(region, 2120), block(2160, 24)]
+}
+
+// The bytes that the allocator keeps for a block: its header, and any guard and record.
+fn spots(block: Held, kind: Kind) -> List<Int> {
+  header = block.address - 8
+  if kind is :ordinary { return [header] }
+  [header, block.address + block.size, block.address + block.room - 8]
+}
+
+test "whatever is written over headers, guards and records, the untouched blocks are listed" (
+  seed: u32,
+) {
+  var rng = random.new(seed), guest = lived_in(edit rng, each(Kind.all))
+  targets = guest.held.flat_map(held => spots(held, guest.kind))
+    + gaps_around(guest.whole, guest.held).map(gap => gap.address - 8)
+  for _ in 0..40 {
+    var region = copy guest.region
+    for _ in 0..=rng.below(8) {
+      at = targets[rng.below(targets.size)]
+      if rng.below(2) == 0 and at % 8 == 0 {
+        forge(edit region, [at], edit rng)
+      } else {
+        region[at + rng.below(8)] = u8(rng.below(256))
+      }
+    }
+
+    listed = entries(region)
+    expect listed.size == guest.held.size
+    for index, held in guest.held {
+      if spots(held, guest.kind).all(at => region.load_le64(at) == guest.region.load_le64(at)) {
+        expect listed[index] == block(held.address, held.size)
+      }
+    }
+  }
+}
+
+test "a header that leads to a later block's record doesn't hide the blocks between" {
+  var region = formatted()
+  for _ in 0..4 { _ = make(edit region, :allocate(10)) }
+  write_word(edit region, 2088, 3 * 48 + 1)
+  listed = entries(region)
+  expect listed[0] is :damage(_)
+    and listed[1..] == [block(2144, 10), block(2192, 10), block(2240, 10)]
+}
+
+test "whatever the region holds, a listing ends, or stops at damage to the tables" (seed: u32) {
+  var rng = random.new(seed), guest = lived_in(edit rng, each(Kind.all))
+  words = all_words(guest)
+  for _ in 0..40 {
+    var region = copy guest.region
+    for _ in 0..rng.below(40) { forge(edit region, words[1..], edit rng) }
+    for _ in 0..rng.below(40) { region[rng.below(region.size)] = u8(rng.below(256)) }
+    _ = entries(region) catch error {
+      expect error is :damaged(:overwritten(_, role, _) | :impossible(Word { role, .. }))
+        and role is :region_size | :live_bits
+    }
+  }
 }

@@ -22,7 +22,7 @@ None.
    then freeing it, resizing it or checking the heap names that block, and writes nothing. Writing 0 to
    127, or 255, always changes such a byte.
 10. Whatever the region holds, each listed block lies inside it, above the number given, so a listing
-    always ends.
+    always ends, even one that goes on past damage.
 11. Undamaged heaps keep their addresses, sizes and steps from one version to the next. A region that an
     earlier version formatted either works as before, or is reported as a never formatted one is.
 12. Every usable byte of my new array is 0, whatever was there before.
@@ -31,6 +31,8 @@ None.
 14. If my loop runs past my array, and adds one number to, or flips the same bits of, the same byte of each
     4-byte element, then calls that use the changed bookkeeping name it, or my overrun block, and write
     nothing, except by rare chance.
+15. If only blocks' headers, guards and records of size were overwritten, a listing that goes on past damage
+    gives every untouched block in use, once and in order.
 
 ## Other rules
 - Damage is a change to the allocator's own bytes. A wrong address, a second free, a full heap and a
@@ -59,5 +61,5 @@ None.
 - Any write that breaks the record of a strict block's size is that block's overrun, even if it skipped the
   guard. A well-sealed size that suits the block is believed, so a wrong one can look like an overrun.
 - `check` stops at the first damage in the order of addresses, so a broken header hides a higher overrun.
-- A listing fails at a block that was overrun. A host can go on from the address in the error.
+- A listing reads only the blocks in use, so it doesn't report damage to a free one.
 - A heap's kind is in the seal of its first eight bytes, so a guest that forges them can change it.

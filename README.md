@@ -44,6 +44,7 @@ the guest paused during a call, and pass a region of the same size each time.
 | `resize(edit region, address, size, edit allowance)` | Shrinks or grows a block, in place if it can, and returns its address. | as `allocate`, and 1 for each 16 bytes if it moves |
 | `usable_size(region, address, edit allowance)` | Says how many of a block's bytes the guest may use. | 1 |
 | `next_block(region, above, edit allowance)` | Returns the first block in use at a higher address than `above`, as an `Allocation` with its `address` and usable `size`, or none. To list leaks, start from 0 and pass each address back. | 1 or 2, and at most 1 for each 512 bytes that it passes |
+| `skip_block(region, above, edit allowance)` | Returns the address of the block that `next_block` would give or fail at, or none, without looking at that block. It's how a listing [goes on past damage](#listing-past-damage). | as `next_block` |
 | `check(region, edit allowance)` | Checks all of the bookkeeping, where other calls check what they use. Returns a `Usage`, with counts of blocks and bytes. | 1, and 1 for each used block, 2 for each free one and 1 for each 512 bytes. Tracing damage may take 1 more for each 512 bytes around it |
 
 Make an `Allowance(steps)` for each call, or share one among a guest's calls.
@@ -59,6 +60,28 @@ A call fails with an `Error`, which prints as a sentence for the student:
 | `:out_of_allowance` | The call needed more steps than were left. It can be made again with more. |
 | `:bad_region_size(size)`, `:region_resized(size)` | The region can't hold a heap, or isn't the size that its first eight bytes record. A guest can cause the second by forging them, so don't treat it as a bug in the host. |
 
+## Listing past damage
+When `next_block` fails with `:damaged`, call `skip_block` with the same number, and go on from the address that
+it returns. That works in both kinds of heap, however a block's header, guard or record of size was overwritten.
+
+```stet
+var above = 0
+loop {
+  next = guestheap.next_block(region, above, edit allowance) catch :damaged(damage) {
+    Console.print("{damage}")
+    above = guestheap.skip_block(region, above, edit allowance) else break
+    continue
+  }
+
+  block = next else break
+  Console.print("{block.size} bytes at {block.address}")
+  above = block.address
+}
+```
+
+If the damage is to the region's first eight bytes, or to the record of which blocks are in use, it isn't at any
+one block. Then `skip_block` fails with `:damaged` too, and the listing can't go on.
+
 ## Strict heaps
 An ordinary heap rounds sizes up, so it misses most writes that go a byte too far. In a strict heap, a
 block's usable size is exactly what was last asked for, and the 8 bytes after it are its guard. The region
@@ -71,7 +94,7 @@ guard, and reports the lowest block that was overrun. The error is `:damaged(:ov
     the heap is damaged: the 10-byte block at 2096 was overrun at byte 2106, which is index 10 of the block
 
 A longer write may destroy the record of the block's size. Then `size` is none, and `at` is where that
-record's 8 bytes start. To list past an overrun block, pass its `address` to `next_block`.
+record's 8 bytes start.
 
 Writing 0 to 127, or 255, to any byte of a guard is always noticed. These writes can be missed:
 - A write of the value that a guard's byte already has, which is from 128 to 247. That depends on its
@@ -136,8 +159,8 @@ Those are for ordinary heaps. In a strict one, the second and third loads take a
 checking takes about as long. Listing takes about 30 ns a block in either.
 
 ## What's proved
-The claims are on the calls in guestheap.stet, and model/promises.stet and model/guarding.stet define
-their main terms. proved.stet has one that compares two calls. A *word* is eight bytes of bookkeeping,
+The claims are on the calls in guestheap.stet, and model/promises.stet, guarding.stet and listing.stet
+define their main terms. proved.stet has one that compares two calls. A *word* is eight bytes of bookkeeping,
 and a block's *mark* is the bit which says that it's in use.
 
 **For any contents of the region, and any size or address,** so for both kinds of heap:
@@ -160,10 +183,14 @@ and a block's *mark* is the bit which says that it's in use.
 - An array gets the address, or the error, that `allocate` would give for as many bytes, unless its count or
   size is negative or its allowance runs out. That's proved of the code behind the two calls. That the calls
   themselves pass it the same request is only tested.
-- A listed block is marked, lies inside the region, and is above the number given. So a listing that stops
-  at its first error always ends. Going on past an overrun is neither proved nor tested.
-- `next_block` takes at most 2 steps, plus 1 for each 512 bytes up to the block that it returns, or else up
-  to the region's end.
+- A listed or skipped block is the first marked one above the number given, and its address is inside the
+  region. So are a listed block's bytes. So a listing always ends, even if it goes on past damage, and it
+  neither repeats a block nor passes one by.
+- If the region's first word and the marks are good, `skip_block` fails only for a spent allowance. So does
+  `next_block`, unless the next block's own header, record or guard is bad. So a listing that goes on gives every
+  block for which those are good, with the size that they say.
+- `next_block` and `skip_block` take at most 2 steps, plus 1 for each 512 bytes up to the block that they return,
+  or else up to the region's end.
 - A new or moved block never starts at a marked address, and `free` and `resize` accept only marked ones.
   A moved block's mark goes with it. This doesn't stop blocks from overlapping in a damaged heap.
 - The quick `allocate` and `free` do just what the plain ones do, with the same answers, errors, steps
@@ -204,7 +231,7 @@ Those proofs say nothing of a heap once the guest has written outside its blocks
 
 ## What's only tested
 - **A call's steps bound all of its work,** and not just the words that it checks and the bytes that it
-  moves or clears. test/work.sh measures 37 kinds of call, in small and large heaps of both kinds.
+  moves or clears. test/work.sh measures 38 kinds of call, in small and large heaps of both kinds.
 - **An undamaged strict heap keeps the same promises,** with exact sizes, and allowing for its 16 bytes a
   block. So a guest that writes only what it asked for is never told of damage, and is listed exactly.
   That includes an array leaving the other blocks alone. Long random runs compare it with the plain model.

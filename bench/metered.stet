@@ -38,6 +38,7 @@ pub type Load =
   | list_near
   | list_far
   | list_damage
+  | skip_damage
   | check
   | check_damage
   | check_overrun
@@ -103,7 +104,7 @@ pub fn run(load: Load, kind: Kind, scale: Size, makes_call: Bool) -> Int fails E
     heap.region[heap.large - 16] ^= 1
   }
 
-  if load is :list_damage | :check_damage { heap.region[heap.divider - 8] ^= 1 }
+  if load is :list_damage | :skip_damage | :check_damage { heap.region[heap.divider - 8] ^= 1 }
   if load is :free_overrun | :check_overrun { heap.region[heap.large..heap.divider].fill(0) }
   if not makes_call { return 0 }
 
@@ -157,6 +158,7 @@ fn perform(edit heap: Scene, load: Load, edit allowance: Allowance) fails Error 
     :measure_stray => _ = guestheap.usable_size(region, large + size - 16, edit allowance)
     :list_near => _ = guestheap.next_block(region, large - 1, edit allowance)
     :list_far | :list_damage => _ = guestheap.next_block(region, large, edit allowance)
+    :skip_damage => _ = guestheap.skip_block(region, large, edit allowance)
     :check | :check_damage | :check_overrun => _ = guestheap.check(region, edit allowance)
   }
 }

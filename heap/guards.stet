@@ -2,7 +2,7 @@
 // record of how many those are. The record is the block's last word, so its header says where.
 
 import ../model/effects { has_same_marks }
-import ../model/guarding { asked_at, has_guard, is_overrun, names }
+import ../model/guarding { asked_at, has_good_guard, has_guard, is_overrun, names }
 import ../model/memory { word_at }
 import ./blocks { Block }
 import ./errors { Error, Overrun, impossible }
@@ -49,6 +49,7 @@ pub fn read(region: [u8], block: Block) -> Size fails Error {
   require is_region_size(region.size), block.fits(region.size)
   claim if succeeds { result <= block.usable_size() - overhead } else { fails :damaged(_) }
   claim if succeeds and block.is_in(region) { result == asked_at(region, block.address) }
+  claim if block.is_in(region) { succeeds == has_good_guard(region, block.address) }
   claim read_word.calls.size <= 1, first_change.calls.size <= 1
   claim if block.is_in(region) and is_overrun(region, block.address) {
     fails :damaged(:overrun(overrun)) and names(overrun, region, block.address)
@@ -78,7 +79,7 @@ pub inline fn usable_size(region: [u8], block: Block, kind: Kind) -> Size fails 
 // The first changed byte of the guard that starts here. This counts as checking a word.
 inline fn first_change(region: [u8], start: Size) -> Size? {
   require start <= region.size - guard_size
-  claim if result is none and region.size <= 1 << 32 { has_guard(region, start) }
+  claim if region.size <= 1 << 32 { (result is none) == has_guard(region, start) }
 
   changes = region.load_le64(start) ^ guard_at(start)
   if changes == 0 { none } else { start + changes.trailing_zeros() / 8 }

@@ -7,10 +7,10 @@ import ../model/bits { is_among, is_bit_set }
 import ../model/effects { marked }
 import ../model/fields { is_address, is_live, live_bits_of, marks_end }
 import ../model/formatting { has_no_marks }
-import ../model/listing
+import ../model/listing { has_good_marks, has_none_between, is_next }
 import ../model/memory { word_at }
 import ../model/passes { has_mark, is_found, is_stray }
-import ../model/promises { has_none_in_use, is_in_use, is_sound }
+import ../model/promises { has_none_in_use, is_in_use }
 import ./allowance { Allowance }
 import ./blocks { Block, read_block }
 import ./errors { Error, Word, contradiction, impossible }
@@ -76,41 +76,32 @@ pub inline fn check_no_others(region: [u8], start: Offset, seen: u32) fails Erro
   }
 }
 
-// Reads the first block in use whose address is above `number`, if there is one.
-pub fn find_above(region: [u8], number: Int, edit allowance: Allowance) -> Block? fails Error {
+// The address of the first block in use above `number`, if there is one. This reads only the live
+// bits, so no damage to a block can change its answer.
+pub fn first_above(region: [u8], number: Int, edit allowance: Allowance) -> Offset? fails Error {
   require is_region_size(region.size)
-  claim if succeeds and result is some(block) {
-    block.address > number
-      and is_found(region, block.address)
-      and block.is_in(region)
+  claim if succeeds and result is some(address) {
+    is_next(region, number, address)
       and old allowance.steps_left - allowance.steps_left
-        <= 1 + (block.address - max(number, 0)) / live_span
+        <= 1 + (address - max(number, 0)) / live_span
   }
 
-  claim read_word.calls.size <= old allowance.steps_left - allowance.steps_left + 3
+  claim if succeeds and result is none { has_none_between(region, number, region.size) }
+  claim read_word.calls.size <= old allowance.steps_left - allowance.steps_left + 1
   claim 0
     <= old allowance.steps_left - allowance.steps_left
     <= 1 + max(region.size - max(number, 0), 0) / live_span
   claim if fails :out_of_allowance { allowance.steps_left == 0 }
   claim if fails {
-    fails :out_of_allowance or (fails :damaged(_) and not is_sound(region))
+    fails :out_of_allowance or (fails :damaged(_) and not has_good_marks(region))
   }
 
-  claim if is_sound(region) and succeeds {
-    has_none_in_use(
-      region,
-      number + 1,
-      if result is some(block) { block.address } else { region.size },
-    )
-  }
-
-  proof listing.every_mark_is_a_block(region)
   end = heap_end(region.size)
   if number >= end - alignment { return none }
 
   start = max(number + 1, first_block(region.size)).round_up(alignment)
   address = first_from(region, start, edit allowance)
-  if address == end { none } else { find(region, address) }
+  if address == end { none } else { address }
 }
 
 // The address of the first block in use from `start` on, or else of the end mark. The caller has
@@ -132,10 +123,9 @@ pub fn first_from(region: [u8], start: Offset, edit allowance: Allowance) -> Off
     <= region.size / live_span - start / live_span
   claim if fails :out_of_allowance { allowance.steps_left == 0 }
   claim if fails {
-    fails :out_of_allowance or (fails :damaged(_) and not is_sound(region))
+    fails :out_of_allowance or (fails :damaged(_) and not has_good_marks(region))
   }
 
-  proof listing.every_mark_is_a_block(region)
   end = heap_end(region.size)
   var next = start
   loop {

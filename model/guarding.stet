@@ -58,14 +58,22 @@ pub spec fn has_guard(region: [u8], start: Int) -> Bool {
     and region.load_le64(start) == guard_at(start)
 }
 
+// Whether a strict block's record is sealed, and gives a size that suits the block.
+spec fn has_good_record(region: [u8], address: Int) -> Bool {
+  size = asked_at(region, address)
+  size >= 0 and needed_for(size + 16) <= size_of(region, address) < needed_for(size + 16) + 32
+}
+
+pub spec fn has_good_guard(region: [u8], address: Int) -> Bool {
+  has_good_record(region, address) and has_guard(region, address + asked_at(region, address))
+}
+
 // Whether a strict block's mark, header and record are good, but its guard isn't.
 pub spec fn is_overrun(region: [u8], address: Int) -> Bool {
-  size = asked_at(region, address)
   is_strict(region)
     and is_found(region, address)
-    and size >= 0
-    and needed_for(size + 16) <= size_of(region, address) < needed_for(size + 16) + 32
-    and not has_guard(region, address + size)
+    and has_good_record(region, address)
+    and not has_guard(region, address + asked_at(region, address))
 }
 
 // Whether a report gives this block's address and size.

@@ -128,6 +128,14 @@ fn overrun_a_block() {
   )
 }
 
+fn list_past_damage() {
+  var region = formatted(65_536)
+  for address in ["2096", "2128", "2160"] { allocate(edit region, 24).gives(address, steps: 1) }
+  region[2096..2124].fill('A')
+  outcome(allowance => "{guestheap.skip_block(region, 2096, edit allowance) else 0}")
+    .gives("2128", steps: 1)
+}
+
 fn list_and_overrun_a_strict_block() {
   var region = List.filled(65_536, u8(0)), allowance = Allowance(1000)
   guestheap.format(edit region, Kind.strict)
@@ -150,5 +158,6 @@ fn main() {
   get_an_array()
   fill_the_smallest_region()
   overrun_a_block()
+  list_past_damage()
   list_and_overrun_a_strict_block()
 }

@@ -5,6 +5,7 @@ import random
 import ./guest { Held, gaps_around }
 import ./scribbles { all_words, forge, lived_in }
 import ./strict { formatted, make }
+import ../heap/layout { live_bits_at }
 import ../heap/words { write_word }
 
 type Entry = block(Allocation) | damage(Damage)
@@ -14,8 +15,9 @@ fn entries(region: [u8]) -> List<Entry> fails Error {
   loop {
     next = guestheap.next_block(region, above, edit allowance) catch :damaged(damage) {
       listed.push(:damage(damage))
-      :overrun(overrun) = damage else fail Error.damaged(damage)
-      above = overrun.address
+      skipped = guestheap.skip_block(region, above, edit allowance) else return listed
+      expect above < skipped < region.size
+      above = skipped
       continue
     }
 
@@ -100,5 +102,24 @@ test "whatever the region holds, a listing ends, or stops at damage to the table
       expect error is :damaged(:overwritten(_, role, _) | :impossible(Word { role, .. }))
         and role is :region_size | :live_bits
     }
+  }
+}
+
+test "damage to the tables can't be skipped" {
+  var region = formatted(each(Kind.all)), allowance = Allowance(1000)
+  _ = make(edit region, :allocate(10))
+  word = each(0, live_bits_at(2096))
+  region[word] ^= 1
+  expect guestheap.skip_block(region, 0, edit allowance) fails :damaged(:overwritten(at, _, _))
+    and at == word
+}
+
+test "skipping gives the address that listing would, for the same steps" {
+  var rng = random.new(1), guest = lived_in(edit rng, each(Kind.all))
+  for above in [Int.min_value(), Int.max_value()] + List.filled_by(800, index => 8 * index - 8) {
+    var skipping = Allowance(100), listing = Allowance(100)
+    expect guestheap.skip_block(guest.region, above, edit skipping)
+      == guestheap.next_block(guest.region, above, edit listing)?.address
+    expect skipping.steps_left == listing.steps_left
   }
 }

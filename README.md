@@ -27,8 +27,8 @@ It prints this, as one line:
 
 Adding the package takes two or three minutes the first time, while stet proves that it can't panic.
 
-demo/main.stet is a fuller host, which serves seven students' programs and lists their leaks. Build it with
-`stet build demo/main.stet -o tmp/demo`, and run `tmp/demo`.
+demo/main.stet is a fuller host, which serves eight students' programs, and lists their leaks past any damage.
+Build it with `stet build demo/main.stet -o tmp/demo`, and run `tmp/demo`.
 
 ## Calls
 An address is an offset into the region. Sizes and addresses can come straight from the guest. Keep

@@ -1,4 +1,4 @@
-// A sandbox's host serves seven student programs, each in a fresh region. Five of them have bugs.
+// A sandbox's host serves eight student programs, each in a fresh region. Six of them have bugs.
 
 import guestheap { Allowance, Error, Kind }
 
@@ -13,6 +13,7 @@ table Student | heap: Kind | does: Str {
   eli         | :strict    | "leaves no room for the 0 that ends a string"
   fay         | :strict    | "frees only one of three blocks"
   gus         | :ordinary  | "counts letters in an array that starts at zero"
+  hal         | :strict    | "writes far past a block, and leaks others"
 }
 
 fn run(student: Student, edit region: [u8], edit allowance: Allowance) fails Error {
@@ -44,6 +45,10 @@ fn run(student: Student, edit region: [u8], edit allowance: Allowance) fails Err
       for at in text..text + 9 { region[counters + region[at]] += 1 }
       for block in [counters, text] { guestheap.free(edit region, block, edit allowance) }
     }
+    :hal => {
+      blocks = List.filled_by(4, _ => guestheap.allocate(edit region, 10, edit allowance))
+      region[blocks[1]..blocks[1] + 44].fill('A')
+    }
   }
 
   guestheap.free(edit region, other, edit allowance)
@@ -63,19 +68,31 @@ fn report(student: Student) -> Text fails Error {
 
   // A call only checks what it uses, so look at the whole heap once the program has ended.
   var allowance = Allowance.for_any_call(region.size)
-  usage = guestheap.check(region, edit allowance) catch error { return "finished, but {error}" }
+  usage = guestheap.check(region, edit allowance) catch error {
+    return "finished, but {error}{leaks(region)}"
+  }
+
   "finished, with {usage.used_blocks.with_noun("block", "blocks")} still in use{leaks(region)}"
 }
 
-// A line for each block that's in use.
+// A line for each block that's in use, or for its damage.
 fn leaks(region: [u8]) -> Text fails Error {
   var lines = "", above = 0, allowance = Allowance.for_any_call(region.size)
-  while guestheap.next_block(region, above, edit allowance) is some(block) {
+  loop {
+    next = guestheap.next_block(region, above, edit allowance) catch :damaged(damage) {
+      lines.add("\n    {damage}")
+      skipped = guestheap.skip_block(region, above, edit allowance) catch :damaged(_) {
+        return "{lines}\n    the listing can't go on"
+      }
+
+      above = skipped else return lines
+      continue
+    }
+
+    block = next else return lines
     lines.add("\n    {block.size.with_noun("byte", "bytes")} at {block.address}")
     above = block.address
   }
-
-  lines
 }
 
 fn main() {

@@ -18,3 +18,17 @@ test "gus's counts are right, whatever the region held" {
   run(:gus, edit region, edit allowance)
   expect "abs".bytes.map(letter => region[2160 + Int(letter)]) == [3, 0, 2]
 }
+
+test "hal's leaks are listed on both sides of the damage" {
+  told = report(:hal)
+  lines = told.lines().map(line => line.trim())
+  expect lines.size == 6 and lines[0].starts_with("finished, but the heap is damaged")
+  expect lines[1] == "16 bytes at 2096" and lines[2] == "10 bytes at 2192"
+  expect lines[3].contains("the block at 2240 was overrun")
+  expect lines[4].starts_with("bytes 2280 to 2287 (a block's header) were overwritten")
+  expect lines[5] == "10 bytes at 2336"
+}
+
+test "a listing says so when it can't go on" {
+  expect leaks(List.filled(region_size, u8(0))).ends_with("the listing can't go on")
+}

@@ -1,6 +1,7 @@
 // What a student is told about bookkeeping that's well sealed, but wrong.
 
 import guestheap { Allowance, Error }
+import ./strict { checked, formatted, make }
 import ../heap/layout { class_bits_at, list_head_at, live_bits_at }
 import ../heap/words { write_word }
 
@@ -94,4 +95,25 @@ test "a refusal that isn't damage doesn't sound like it" {
   expect explanation([(0, 8191)])
     == "the region isn't the 8192 bytes that it says it was formatted as. Either it was resized, "
       + "or bytes 0 to 7 (the record of the region's size) were overwritten"
+}
+
+fn told(region: [u8]) -> Text {
+  "{checked(region)}" catch error { "{error}" }
+}
+
+test "a write just before a strict block isn't only blamed on the one below it" {
+  var intact = formatted()
+  expect make(edit intact, :allocate(10)) == 2096
+  expect make(edit intact, :allocate_array(4, 4), steps: 100) == 2144
+
+  var before = copy intact, after = copy intact
+  before[2132..2136].fill(0)
+  expect told(before)
+    == "the heap is damaged: bytes 2128 to 2135 (the record of a block's size) were overwritten. "
+      + "Either the block at 2096 was overrun, or there was a write just before the next block"
+
+  after[2106] = 0
+  expect told(after)
+    == "the heap is damaged: the 10-byte block at 2096 was overrun at byte 2106, which is index 10 "
+      + "of the block"
 }

@@ -1,6 +1,9 @@
 // What a student is told about bookkeeping that's well sealed, but wrong.
 
 import guestheap { Allowance, Error }
+import random
+import ./guest { Call, listing }
+import ./scribbles { lived_in }
 import ./strict { checked, formatted, make }
 import ../heap/layout { class_bits_at, list_head_at, live_bits_at }
 import ../heap/words { write_word }
@@ -116,4 +119,22 @@ test "a write just before a strict block isn't only blamed on the one below it" 
   expect told(after)
     == "the heap is damaged: the 10-byte block at 2096 was overrun at byte 2106, which is index 10 "
       + "of the block"
+}
+
+// The bytes can't show which side a write came from, so neither cause may be left out.
+test "every call gives both causes of a destroyed record" (seed: u32) {
+  var rng = random.new(seed), guest = lived_in(edit rng, :strict)
+  for block in guest.held {
+    var region = copy guest.region
+    record = block.address + block.room - 8
+    region[record + rng.below(8)] ^= u8(rng.between(1, 255))
+    sentence = "the heap is damaged: bytes {record} to {record + 7} (the record of a block's size) "
+      + "were overwritten. Either the block at {block.address} was overrun, or there was a write "
+      + "just before the next block"
+    expect told(region) == sentence
+    expect listing(region) fails error and "{error}" == sentence
+    for call in [Call.free(block.address), :resize(block.address, 1)] {
+      expect make(edit region, call) fails refusal and "{refusal}" == sentence
+    }
+  }
 }

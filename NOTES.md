@@ -58,8 +58,8 @@ None.
   header can make them free a neighbor that's in use, and only `check` notices.
 - If `check` finds damage, and then runs out of steps while looking for its cause, it reports the damage.
 - Resizing a block that was overrun reports the overrun, even if the new size would be refused.
-- Any write that breaks the record of a strict block's size is that block's overrun, even if it skipped the
-  guard. A well-sealed size that suits the block is believed, so a wrong one can look like an overrun.
+- Any write that breaks the record of a strict block's size is reported as that block's `:overrun`, even if it
+  skipped the guard. A well-sealed size that suits the block is believed, so a wrong one can look like an overrun.
 - `check` stops at the first damage in the order of addresses, so a broken header hides a higher overrun.
 - A listing reads only the blocks in use, so it doesn't report damage to a free one.
 - A heap's kind is in the seal of its first eight bytes, so a guest that forges them can change it.

@@ -94,7 +94,10 @@ guard, and reports the lowest block that was overrun. The error is `:damaged(:ov
     the heap is damaged: the 10-byte block at 2096 was overrun at byte 2106, which is index 10 of the block
 
 A longer write may destroy the record of the block's size. Then `size` is none, and `at` is where that
-record's 8 bytes start.
+record's 8 bytes start. A write just before the next block does the same, so the sentence gives both causes:
+
+    the heap is damaged: bytes 2128 to 2135 (the record of a block's size) were overwritten. Either the
+    block at 2096 was overrun, or there was a write just before the next block
 
 Writing 0 to 127, or 255, to any byte of a guard is always noticed. These writes can be missed:
 - A write of the value that a guard's byte already has, which is from 128 to 247. That depends on its

@@ -32,7 +32,8 @@ pub type Damage =
   | overrun(Overrun)
 
 // The block's address and usable size, and the offset of the first byte of its guard that changed.
-// If the record of its size was destroyed, there's no size, and `at` is where that word starts.
+// If the record of its size was destroyed, there's no size, and `at` is where that word starts. A
+// write just before the next block can do that too.
 pub data Overrun { address: Size, size: Size?, at: Size }
 
 // What a word of bookkeeping is for.
@@ -96,8 +97,11 @@ Damage is Shown {
 
 Overrun is Shown {
   fn text(self) -> Text {
-    size = @size
-      else return "the block at {@address} was overrun, and the write reached {place(@at, :asked_size)}"
+    size = @size else {
+      causes =
+        "the block at {@address} was overrun, or there was a write just before the next block"
+      return "{place(@at, :asked_size)} were overwritten. Either {causes}"
+    }
 
     block = "the {size}-byte block at {@address}"
     "{block} was overrun at byte {@at}, which is index {@at - @address} of the block"

@@ -38,8 +38,8 @@ test "an overrun that reaches the record is explained without a size" {
   var region = guarded(10)
   region[1136..each(1169, 1336)].fill('A')
   expect explanation(region)
-    == "the block at 1136 was overrun, and the write reached bytes 1168 to 1175 (the record of a "
-      + "block's size)"
+    == "bytes 1168 to 1175 (the record of a block's size) were overwritten. Either the block at 1136 "
+      + "was overrun, or there was a write just before the next block"
 }
 
 test "a forged size that doesn't suit its block is impossible" {

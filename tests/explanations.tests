@@ -138,3 +138,16 @@ test "every call gives both causes of a destroyed record" (seed: u32) {
     }
   }
 }
+
+const free_block_hint =
+  "Look for a write to a block that was freed, or outside a block that's in use"
+
+test "a write far past an array isn't only blamed on a block that was freed" {
+  var region = formatted()
+  expect make(edit region, :allocate_array(10, 4), steps: 100) == 2096
+  region.store_le32(2160, 1)
+  held = region[2160..2168].map(byte => byte.hex(2)).join(" ")
+  expect told(region)
+    == "the heap is damaged: bytes 2160 to 2167 (a free block's forward link) were overwritten, and "
+      + "now hold {held}. {free_block_hint}"
+}

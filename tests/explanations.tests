@@ -1,8 +1,8 @@
 // What a student is told about bookkeeping that's well sealed, but wrong.
 
-import guestheap { Allowance, Error }
+import guestheap { Allowance, Error, Kind }
 import random
-import ./guest { Call, listing }
+import ./guest { Call, gaps_around, listing }
 import ./scribbles { lived_in }
 import ./strict { checked, formatted, make }
 import ../heap/layout { class_bits_at, list_head_at, live_bits_at }
@@ -150,4 +150,18 @@ test "a write far past an array isn't only blamed on a block that was freed" {
   expect told(region)
     == "the heap is damaged: bytes 2160 to 2167 (a free block's forward link) were overwritten, and "
       + "now hold {held}. {free_block_hint}"
+}
+
+test "every link and footer that's overwritten gets both causes" (seed: u32) {
+  var rng = random.new(seed), guest = lived_in(edit rng, each(Kind.all))
+  for gap in gaps_around(guest.whole, guest.held) {
+    for word in [gap.address, gap.address + 8, gap.address + gap.size - 8] {
+      var region = copy guest.region
+      region[word + rng.below(8)] ^= u8(rng.between(1, 255))
+      expect told(region).ends_with(free_block_hint)
+      _ = make(edit region, guest.random_call(edit rng, 600), steps: 1000) catch error {
+        expect error is not :damaged(_) or "{error}".ends_with(free_block_hint)
+      }
+    }
+  }
 }

@@ -162,6 +162,7 @@ fn usual_cause(role: Role) -> Str {
     :live_bits => ". Look for a write through a stray pointer"
     :header | :end_mark | :asked_size =>
       ". Look for a write past the end of a block, or just before its start"
-    :next_link | :previous_link | :footer => ". Look for a write to a block that was freed"
+    :next_link | :previous_link | :footer =>
+      ". Look for a write to a block that was freed, or outside a block that's in use"
   }
 }

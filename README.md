@@ -254,7 +254,8 @@ Those proofs say nothing of a heap once the guest has written outside its blocks
 - **The odds of missing a loop's change.** slow/loop_odds.stet tries each change on 8 million words.
 - **Addresses and steps haven't changed** since before the quick calls were written, as recorded runs show.
 - **Another project can use the package.** slow/host.sh makes a new one, adds the package as this page
-  says, runs the example above, and makes every call.
+  says, runs the first example above, and makes every call. That takes minutes, so before each change lands,
+  test/imports.sh only copies the package's files into a new project, and makes every call from there.
 
 Tests also cover much of what's proved, in case a claim says the wrong thing. They compare the calls
 with a plain model that shares nothing with the proofs, in long random runs and in every state that a

@@ -61,6 +61,8 @@ fn use_strictly(edit region: [u8]) {
   region[last + 8] = 0
   verdict = "{guestheap.check(region, edit allowance)}" catch error { "{error}" }
   confirm(verdict.contains("8-byte block at {last} was overrun"), "the last block has a guard")
+  confirm(guestheap.skip_block(region, whole, edit allowance) == last, "it can be skipped")
+  confirm(guestheap.next_block(region, last, edit allowance) is none, "the listing then ends")
 }
 
 fn clear_the_whole_heap(edit region: [u8], kind: Kind) {

@@ -76,6 +76,9 @@ pub proof fn linking_sets_a_head(region: [u8], address: Int, class: Int) {
     has_head(after, class),
     head_of(after, class) == address
 
+  // Without this step, the proof needs the longer search.
+  with_links = written(written(region, address, next), address + 8, 0)
+  stocking_changes_one_class(written(with_links, head_place(class), address), class, true)
   unfold linked(region, address, class, next)
 }
 

@@ -23,7 +23,6 @@ pub fn make_strict(edit region: [u8]) {
 
   stored = encode(u32(region.size - 1), size_record_at) ^ strict_flips
   region.store_le64(size_record_at, stored)
-  prove region.load_le64(size_record_at) == stored
   proof guarding.a_strict_record_reads_back(region, u32(region.size - 1))
 }
 

@@ -1,7 +1,6 @@
 // Every piece of bookkeeping is a word of eight bytes: a 32-bit value that's masked with the word's
 // own position, and then a seal that's worked out from the value. The seal lets an explanation
-// blame the very word that was overwritten. It's no secret, so a value that passes is still
-// suspect.
+// blame the very word that was overwritten. It's no secret, so a value that passes is suspect too.
 
 import ../model/bits { bit_written, with_bit }
 import ../model/memory { is_place, unchecked_at, word_at, written }
@@ -84,22 +83,16 @@ pub proof fn a_seal_has_one_value(one: u32, other: u32) {
   claim if seal(one) == seal(other) { one == other }
 
   shuffling_loses_nothing(product(one), product(other))
-  a_product_has_one_value(one, other)
 }
 
 proof fn shuffling_loses_nothing(one: u32, other: u32) {
   claim if shuffle(one) == shuffle(other) { one == other } by bits
 }
 
-proof fn a_product_has_one_value(one: u32, other: u32) {
-  claim if product(one) == product(other) { one == other }
-}
-
 pub proof fn a_seal_ends_with(value: u32) {
   claim seal(value) % 8 == (Int(value) + 3) % 8
 
   shuffling_keeps_the_lowest_bits(product(value))
-  prove product(value) % 8 == (Int(value) + 3) % 8
 }
 
 proof fn shuffling_keeps_the_lowest_bits(bytes: u32) {

@@ -27,9 +27,6 @@ pub proof fn a_strict_record_reads_back(region: [u8], value: u32) {
   claim strict_record_of(region) == value
 
   flipping_twice_changes_nothing(encode(value, 0))
-  prove region.load_le64(0) ^ strict_flips == encode(value, 0)
-  words.a_word_reads_back(value, 0)
-  unfold strict_record_of(region)
 }
 
 proof fn flipping_twice_changes_nothing(stored: u64) {

@@ -32,10 +32,7 @@ pub proof fn a_loop_is_noticed(before: u64, after: u64, at: Offset, index: ByteI
   each_half_differs_there(before, after, u32.wrap(at), index)
   shuffling_moves_two_bytes(product(value), product(other))
   a_product_spreads_a_change(value, other, index)
-  prove index == 2
 
-  shuffling_keeps_the_third_byte(product(value))
-  shuffling_keeps_the_third_byte(product(other))
   if value < 3 << 20 {
     small_values_are_not_changed_alike(before, after, u32.wrap(at))
   }
@@ -49,8 +46,8 @@ spec fn third(half: u32) -> Int { Int((half >> 16) & 0xff) }
 
 proof fn each_half_differs_there(before: u64, after: u64, at: u32, index: ByteIndex) {
   require differs_in(before, after, index)
-  claim is_same_but(decode(before, at), decode(after, at), index) by { cases index }
-  claim is_same_but(u32(before >> 32), u32(after >> 32), index) by { cases index }
+  claim is_same_but(decode(before, at), decode(after, at), index)
+  claim is_same_but(u32(before >> 32), u32(after >> 32), index)
   claim decode(before, at) != decode(after, at) or u32(before >> 32) != u32(after >> 32) by bits
 }
 
@@ -58,10 +55,6 @@ pub proof fn shuffling_moves_two_bytes(one: u32, other: u32) {
   claim every index in 0..4 {
     is_same_but(shuffle(one), shuffle(other), index) == is_same_but(one, other, (4 - index) % 4)
   } by bits
-}
-
-proof fn shuffling_keeps_the_third_byte(bytes: u32) {
-  claim third(shuffle(bytes)) == third(bytes) by bits
 }
 
 // Only one change to a byte of a value stays within the byte of its product that's shuffled there.
@@ -74,8 +67,6 @@ proof fn a_product_spreads_a_change(value: u32, other: u32, index: ByteIndex) {
   change = byte_change(value, other, index)
   effect = byte_change(one, two, (4 - index) % 4)
   one_byte_is_the_difference(value, other, index)
-  one_byte_is_the_difference(one, two, (4 - index) % 4)
-  prove (Int(two) - one - (Int(other) - value) * 0x9e37_06f9) % (1 << 32) == 0
   only_one_change_stays(change, effect, index)
 }
 
@@ -94,7 +85,7 @@ spec fn weight(index: ByteIndex) -> Int {
 
 proof fn one_byte_is_the_difference(one: u32, other: u32, index: ByteIndex) {
   require is_same_but(one, other, index)
-  claim Int(other) - one == byte_change(one, other, index) * weight(index) by { cases index }
+  claim Int(other) - one == byte_change(one, other, index) * weight(index)
 }
 
 proof fn only_one_change_stays(change: Int, effect: Int, index: ByteIndex) {
@@ -102,18 +93,19 @@ proof fn only_one_change_stays(change: Int, effect: Int, index: ByteIndex) {
   require (effect * weight((4 - index) % 4) - change * weight(index) * 0x9e37_06f9) % (1 << 32) == 0
   claim index == 2, (change == 147 and effect == 251) or (change == -147 and effect == -251)
 
+  // Each of the four bytes has few enough changes to try them all.
   if index == 0 {
     prove (effect - change * 0x9e37_06f9) % (1 << 32) != 0 by bits
-  } else if index == 2 {
-    prove (effect - change * 0x06f9) % (1 << 16) == 0
-    prove (change == 147 and effect == 251) or (change == -147 and effect == -251) by bits
   } else if index == 1 {
     prove (effect * (1 << 24) - change * (1 << 8) * 0x9e37_06f9) % (1 << 32) != 0 by bits
+  } else if index == 2 {
+    prove (effect - change * 0x06f9) % (1 << 16) == 0
   } else {
     prove (effect * (1 << 8) - change * (1 << 24) * 0x9e37_06f9) % (1 << 32) != 0 by bits
   }
 }
 
+// The one change that can pass moves the third byte of a value by 147, and that of its seal by 251.
 spec fn is_the_exception(value: u32, other: u32, high: u32, new_high: u32) -> Bool {
   (change, effect) = (third(other) - third(value), third(new_high) - third(high))
   (change == 147 and effect == 251) or (change == -147 and effect == -251)

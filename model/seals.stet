@@ -19,7 +19,6 @@ proof fn each_kind_has_its_gap(stored: u64) {
 
   flipped = stored ^ strict_flips
   prove flipped % 8 == stored % 8, (flipped >> 32) % 8 == ((stored >> 32) + 4) % 8 by bits
-  prove decode(stored, 0) % 8 == stored % 8, decode(flipped, 0) % 8 == flipped % 8 by bits
   words.a_seal_ends_with(decode(stored, 0))
   words.a_seal_ends_with(decode(flipped, 0))
 }
@@ -48,9 +47,7 @@ pub proof fn a_loop_never_swaps_the_seals(ordinary: u64, strict: u64, index: Byt
   only_the_lowest_bytes_hold_a_gap(ordinary, strict, index)
 
   (value, other) = (decode(ordinary, 0), decode(strict ^ strict_flips, 0))
-  prove is_same_but(seal(value), seal(other), 0)
   loops.shuffling_moves_two_bytes(product(value), product(other))
-  prove is_same_but(product(value), product(other), 0)
   a_top_bit_outweighs_a_low_byte(value, other)
 }
 

@@ -62,10 +62,12 @@ pub inline fn attempt(edit region: [u8], size: Int) -> Size fails Declined {
     wanted = needed / alignment
     prove wanted == class_for(needed)
     proof passes.a_word_is_searched(region, wanted)
-    bits = load(region, 0, class_bits_start) >> wanted
-    if bits != 0 {
-      exact = read_front(region, bounds, wanted + u32(bits.trailing_zeros()), is_exact: true)
-      return cut(edit region, bounds, exact, needed, is_exact: true)
+    if not is_zero(region, 0, class_bits_start) {
+      bits = load(region, 0, class_bits_start) >> wanted
+      if bits != 0 {
+        exact = read_front(region, bounds, wanted + u32(bits.trailing_zeros()), is_exact: true)
+        return cut(edit region, bounds, exact, needed, is_exact: true)
+      }
     }
 
     read_front(region, bounds, lowest_with_blocks(region, exact_classes), is_exact: false)
@@ -103,8 +105,11 @@ inline fn lowest_with_blocks(region: [u8], lowest: Class) -> Class fails Decline
   }
 
   proof passes.a_word_is_searched(region, lowest)
-  bits = load(region, class_word(lowest), class_bits_start) >> class_bit(lowest)
-  if bits != 0 { return lowest + u32(bits.trailing_zeros()) }
+  if not is_zero(region, class_word(lowest), class_bits_start) {
+    bits = load(region, class_word(lowest), class_bits_start) >> class_bit(lowest)
+    if bits != 0 { return lowest + u32(bits.trailing_zeros()) }
+  }
+
   if lowest < 32 and lowest_in_word(region, 32) is some(class) { return class }
   if lowest < 64 and lowest_in_word(region, 64) is some(class) { return class }
   if lowest < 96 and lowest_in_word(region, 96) is some(class) { return class }

@@ -78,9 +78,16 @@ pub inline fn set_front(edit region: [u8], address: u32, class: Class, next: u32
   claim region == fronted(old region, address, class, next)
 
   store(edit region, head_word(class), list_heads_start, address)
+  if next == 0 {
+    // This is apart so that both seals are constants.
+    store(edit region, address, next_link_at, 0)
+    store(edit region, address, previous_link_at, 0)
+    return
+  }
+
   store(edit region, address, next_link_at, next)
   store(edit region, address, previous_link_at, 0)
-  if next != 0 { store(edit region, next, previous_link_at, address) }
+  store(edit region, next, previous_link_at, address)
 }
 
 pub inline fn push_front(edit region: [u8], address: u32, class: Class, next: u32) {

@@ -1,36 +1,19 @@
 // An array is a block like any other, except that it starts at zero.
 
-import guestheap { Allocation, Allowance, Error, Kind, Overrun, Usage }
+import guestheap { Allocation, Allowance, Kind, Overrun, Usage }
 import random
-import ./guest { Call, Guest, contents, gaps_around, listing, perform, random_array }
+import ./guest { Guest, gaps_around, random_array }
+import ./helpers { Call, array, checked, contents, formatted, listing, make }
 import ./scribbles { all_words, block_words, forge, graft, lived_in }
 import ../heap/words { write_word }
 
-fn formatted(kind: Kind = :ordinary) -> List<u8> {
-  var region = List.filled(65_536, u8(238))
-  guestheap.format(edit region, kind)
-  region
-}
-
-fn array(edit region: [u8], count: Int, size: Int) -> Int fails Error {
-  var allowance = Allowance.for_any_call(region.size)
-  guestheap.allocate_array(edit region, count, size, edit allowance)
-}
-
-fn make(edit region: [u8], call: Call) -> Int fails Error {
-  var allowance = Allowance.for_any_call(region.size)
-  perform(edit region, call, edit allowance)
-}
+// These regions start full of this, so that only clearing can make a byte 0.
+const junk: u8 = 238
 
 fn zeros(count: Size) -> List<u8> { List.filled(count, u8(0)) }
 
-fn checked(region: [u8]) -> Usage fails Error {
-  var allowance = Allowance.for_any_call(region.size)
-  guestheap.check(region, edit allowance)
-}
-
 test "an array starts at zero" {
-  var region = formatted()
+  var region = formatted(:ordinary, fill: junk)
   expect array(edit region, 10, 4) == 2096
   expect contents(region, 2096) == zeros(40)
   expect checked(region)
@@ -38,7 +21,7 @@ test "an array starts at zero" {
 }
 
 test "an array clears all of a block that was used before, and none of the next" {
-  var region = formatted()
+  var region = formatted(:ordinary, fill: junk)
   for address in [2096, 2128] {
     expect make(edit region, :allocate(24)) == address
     region[address..address + 24].fill(65)
@@ -52,7 +35,7 @@ test "an array clears all of a block that was used before, and none of the next"
 }
 
 test "a strict array has a guard" {
-  var region = formatted(:strict)
+  var region = formatted(:strict, fill: junk)
   expect array(edit region, 5, 2) == 2096
   expect contents(region, 2096) == zeros(10)
   expect checked(region).used_bytes == 10
@@ -65,7 +48,7 @@ test "a strict array has a guard" {
 
 test "an empty array is a real block" {
   (kind, usable) = each((Kind.ordinary, 24), (Kind.strict, 0))
-  var region = formatted(kind)
+  var region = formatted(kind, fill: junk)
   addresses = [(0, 8), (8, 0), (0, 0)].map(((count, size)) => array(edit region, count, size))
   expect addresses == [2096, 2128, 2160]
   for address in addresses {
@@ -78,7 +61,7 @@ test "an empty array is a real block" {
 }
 
 test "a negative count or size is refused, and the count is named first" {
-  var region = formatted(each(Kind.all))
+  var region = formatted(each(Kind.all), fill: junk)
   before = copy region
   (count, size, named) = each(
     (-1, 4, -1),
@@ -95,7 +78,7 @@ test "a negative count or size is refused, and the count is named first" {
 }
 
 test "an array that's too large is refused, even if its size would wrap around to a small one" {
-  var region = formatted(each(Kind.all)), allowance = Allowance(each(1, 1 << 40))
+  var region = formatted(each(Kind.all), fill: junk), allowance = Allowance(each(1, 1 << 40))
   before = copy region
   (count, size, named) = each(
     (1000, 100, 100_000),
@@ -113,12 +96,12 @@ test "an array that's too large is refused, even if its size would wrap around t
 }
 
 test "an array can be resized and freed, and the bytes that it gains aren't cleared" {
-  var region = formatted()
+  var region = formatted(:ordinary, fill: junk)
   expect array(edit region, 3, 8) == 2096
   region[2096] = 7
   expect make(edit region, :resize(2096, 100)) == 2096
   expect contents(region, 2096).starts_with([7] + zeros(23))
-  expect region[2096 + 99] == 238
+  expect region[2096 + 99] == junk
 
   _ = make(edit region, :free(2096))
   expect checked(region) is Usage { used_blocks: 0, free_blocks: 1, free_bytes: 63_432, .. }
@@ -142,10 +125,10 @@ test "clearing is paid for in full, or else nothing is written" {
     (Kind.strict, 7927, 3966),
   )
 
-  var region = formatted(kind), short = Allowance(steps - 1), enough = Allowance(steps)
+  var region = formatted(kind, fill: junk), short = Allowance(steps - 1), enough = Allowance(steps)
   expect guestheap.allocate_array(edit region, count, 8, edit short) fails :out_of_allowance
   expect short.steps_left == steps - 2
-  expect region == formatted(kind)
+  expect region == formatted(kind, fill: junk)
 
   expect guestheap.allocate_array(edit region, count, 8, edit enough) == 2096
   expect enough.steps_left == 0
@@ -207,7 +190,7 @@ test "an array starts at zero when links lead both ways to a made-up block" (see
 }
 
 test "an array starts at zero when a forged link has the call write inside it" {
-  var region = formatted(each(Kind.all))
+  var region = formatted(each(Kind.all), fill: junk)
   for (at, value) in [(2096, 2128), (2120, 32), (2136, 2096)] {
     write_word(edit region, at, u32(value))
   }

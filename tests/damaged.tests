@@ -2,18 +2,16 @@
 
 import guestheap { Allowance, Error, Kind, Word }
 import random
-import ./guest { Call, Guest, gaps_around, perform }
+import ./guest { Guest, gaps_around }
+import ./helpers { Answer, Call, make, perform, verdict }
 import ./scribbles { all_words, block_words, forge, lived_in }
 import ../heap/layout { word_size }
 import ../heap/words { write_word }
 
-type Outcome = done(Int) | refused(Error)
-
 // Makes a call, and expects what has to hold whatever the region has in it.
-fn attempt(edit region: List<u8>, call: Call) -> Outcome {
+fn attempt(edit region: List<u8>, call: Call) -> Answer {
   before = copy region
-  var allowance = Allowance.for_any_call(region.size)
-  address = perform(edit region, call, edit allowance) catch error {
+  address = make(edit region, call) catch error {
     expect region == before
     expect error is not :out_of_allowance
     expect not "{error}".is_empty()
@@ -22,12 +20,6 @@ fn attempt(edit region: List<u8>, call: Call) -> Outcome {
 
   if call.size() is some(size) { expect 0 < address <= region.size - size }
   :done(address)
-}
-
-fn verdict(region: [u8]) -> Error? {
-  var allowance = Allowance.for_any_call(region.size)
-  _ = guestheap.check(region, edit allowance) catch error { return error }
-  none
 }
 
 fn blamed(error: Error?) -> Int? {
@@ -57,11 +49,11 @@ test "a call either blames the changed word, or does just what it would have don
       var region = copy guest.region
       at = word + rng.below(word_size)
       region[at] ^= u8(rng.between(1, 255))
-      outcome = attempt(edit region, call)
-      if outcome is :refused(error) and blamed(error) == word { continue }
+      answer = attempt(edit region, call)
+      if answer is :refused(error) and blamed(error) == word { continue }
 
       // Damage that the call didn't need to read is still there, or was replaced by what's right.
-      expect outcome == expected
+      expect answer == expected
       region[at] = intact[at]
       expect region == intact
     }
@@ -112,9 +104,9 @@ test "forgeries do no harm to the host, and a heap that passes its check stays s
     for _ in 0..=rng.below(4) { forge(edit region, words, edit rng) }
     was_sound = verdict(region) is none
     for _ in 0..20 {
-      outcome = attempt(edit region, guest.random_call(edit rng, 600))
+      answer = attempt(edit region, guest.random_call(edit rng, 600))
       if was_sound {
-        expect outcome is not :refused(:damaged(_)) and verdict(region) is none
+        expect answer is not :refused(:damaged(_)) and verdict(region) is none
       }
     }
   }
@@ -177,8 +169,8 @@ fn three_listed() -> (List<u8>, List<Int>) {
   (guest.region, listed)
 }
 
-fn contradicts(outcome: Outcome, at: Int) -> Bool {
-  outcome is :refused(:damaged(:contradiction(one, other))) and (one.at == at or other.at == at)
+fn contradicts(answer: Answer, at: Int) -> Bool {
+  answer is :refused(:damaged(:contradiction(one, other))) and (one.at == at or other.at == at)
 }
 
 test "a check names an old header that was copied back, and not the data that it leads to" {
@@ -235,8 +227,8 @@ test "a footer that leads outside the heap is named by the call that follows it"
   block = listed[1] + 512
   footer = block - 2 * word_size
   write_word(edit region, footer, u32(each(8, block, 1 << 31)))
-  outcome = attempt(edit region, each(Call.free(block), :resize(block, 600)))
-  expect outcome is :refused(:damaged(:impossible(word))) and word.at == footer
+  answer = attempt(edit region, each(Call.free(block), :resize(block, 600)))
+  expect answer is :refused(:damaged(:impossible(word))) and word.at == footer
 }
 
 test "a forged header never makes a block in use look like a wrong address" (seed: u32) {

@@ -3,23 +3,16 @@
 
 import guestheap { Allocation, Allowance, Error, Kind, Usage }
 import random { Rng }
+import ./helpers { Call, checked, contents, formatted, listing, make, perform, usable }
 
 const header_size = 8
-
-pub type Call = allocate(Int) | allocate_array(Int, Int) | free(Int) | resize(Int, Int)
-
-// How many bytes the call asks for.
-pub fn Call.size(self) -> Int? {
-  match self {
-    :allocate(size) | :resize(_, size) => size
-    :allocate_array(count, size) => count * size
-    :free(_) => none
-  }
-}
 
 // The guest fills all of a block with a pattern that starts at `tag`. `room` is how far it is to
 // the next header, which in a strict heap is more than `size`.
 pub data Held { address: Int, size: Int, room: Int, tag: u8 }
+
+// Where a strict block keeps the size that was asked for, which is in the last word of its room.
+pub fn Held.asked_size_at(self) -> Int { @address + @room - 8 }
 
 // A stretch that holds no block, and the address and the room of the largest that would fit there.
 pub data Gap { address: Int, size: Int }
@@ -34,48 +27,11 @@ table overhead(kind: Kind) -> Int {
 }
 
 pub fn Guest.new(region_size: Size, kind: Kind = :ordinary) -> Guest {
-  var region = List.filled(region_size, u8(0xee)), allowance = Allowance.for_any_call(region_size)
-  guestheap.format(edit region, kind)
-  size = guestheap.check(region, edit allowance).largest_free
-  address = guestheap.allocate(edit region, size, edit allowance)
-  guestheap.free(edit region, address, edit allowance)
+  var region = formatted(kind, region_size, fill: 0xee)
+  size = checked(region).largest_free
+  address = make(edit region, :allocate(size))
+  _ = make(edit region, :free(address))
   Guest { kind, region, whole: Gap { address, size: size + overhead(kind) } }
-}
-
-// Returns the address of the block that the call made, or 0 for a free.
-pub fn perform(edit region: [u8], call: Call, edit allowance: Allowance) -> Int fails Error {
-  match call {
-    :allocate(size) => guestheap.allocate(edit region, size, edit allowance)
-    :allocate_array(count, size) =>
-      guestheap.allocate_array(edit region, count, size, edit allowance)
-    :resize(address, size) => guestheap.resize(edit region, address, size, edit allowance)
-    :free(address) => {
-      guestheap.free(edit region, address, edit allowance)
-      0
-    }
-  }
-}
-
-// All of a block's usable bytes.
-pub fn contents(region: [u8], address: Int) -> List<u8> fails Error {
-  var allowance = Allowance(1)
-  copy region[address..address + guestheap.usable_size(region, address, edit allowance)]
-}
-
-// Lists the blocks as a host would, and expects what has to hold whatever the region has in it.
-pub fn listing(region: [u8]) -> List<Allocation> fails Error {
-  var listed = List<Allocation>(), above = 0
-  loop {
-    var allowance = Allowance(region.size)
-    next = guestheap.next_block(region, above, edit allowance)
-    passed = (next?.address else region.size) - above
-    expect 1 <= region.size - allowance.steps_left <= 2 + passed / 512
-
-    block = next else return listed
-    expect above < block.address <= region.size - block.size
-    listed.push(block)
-    above = block.address
-  }
 }
 
 pub fn gaps_around(whole: Gap, held: [Held]) -> List<Gap> {
@@ -136,8 +92,7 @@ pub fn Guest.call(edit self, call: Call) {
 }
 
 fn Guest.adopt(edit self, address: Int, wanted: Int, former: Held?, gaps: [Gap]) {
-  var allowance = Allowance(1)
-  size = guestheap.usable_size(@region, address, edit allowance)
+  size = usable(@region, address)
   needed = wanted + overhead(@kind)
   room = if @kind is :strict { room_taken(address, needed, gaps) } else { size }
   expect address % 16 == 0 and needed <= room <= needed + 40
@@ -175,12 +130,11 @@ fn Guest.has_pattern(self, block: Held) -> Bool {
 
 // Expects the heap to pass its check, to agree with the model, and to have kept the guest's data.
 pub fn Guest.expect_sound(self) {
-  var allowance = Allowance.for_any_call(@region.size)
   gaps = gaps_around(@whole, @held)
   expect @held.all(block => @has_pattern(block))
   expect listing(@region)
     == @held.map(block => Allocation { address: block.address, size: block.size })
-  expect guestheap.check(@region, edit allowance) == Usage {
+  expect checked(@region) == Usage {
     used_blocks: @held.size,
     used_bytes: @held.sum(block => block.size),
     free_blocks: gaps.size,

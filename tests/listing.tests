@@ -1,8 +1,9 @@
 // Listing the blocks in use. The runs in undamaged.tests also compare listings with the model.
 
-import guestheap { Allocation, Allowance, Error, Kind, Word }
+import guestheap { Allowance, Error, Kind, Word }
 import random
-import ./guest { Guest, listing }
+import ./guest { Guest }
+import ./helpers { listing }
 import ./scribbles { all_words, forge, lived_in }
 import ../heap/layout { live_bits_at, word_size }
 import ../heap/live

@@ -1,10 +1,9 @@
 // Loops that run past an array, and change one byte of each 4-byte element in place.
 
-import guestheap { Error, Kind, Overrun }
+import guestheap { Kind, Overrun }
 import random
-import ./guest { Call }
+import ./helpers { answer_to, array, checked, expect_reported, formatted, make, overrun_in }
 import ./scribbles { all_words, lived_in }
-import ./strict { checked, expect_reported, formatted, make, overrun_in }
 import ../heap/words { encode, is_sealed }
 
 type Operation = add | flip
@@ -31,22 +30,18 @@ fn all_changes() -> List<Change> {
 
 const negation = Change { operation: :flip, byte: 3, number: 0x80 }
 
-fn array(edit region: [u8], count: Int, size: Int) -> Int fails Error {
-  make(edit region, :allocate_array(count, size), steps: 100)
-}
-
 test "two elements too many are blamed on the next header, whichever way they're changed" {
   var intact = formatted(:ordinary)
   expect array(edit intact, 6, 4) == 2096 and array(edit intact, 6, 4) == 2128
   for change in all_changes() {
     var region = copy intact
     change.apply(edit region, 2096, 8)
-    expect make(edit region, :free(2128)) fails :damaged(:overwritten(2120, :header, _))
+    expect make(edit region, :free(2128), steps: 1) fails :damaged(:overwritten(2120, :header, _))
   }
 }
 
 test "negating one triangle too many is an overrun of its block" {
-  var region = formatted()
+  var region = formatted(:strict)
   expect array(edit region, 3, 24) == 2096
   negation.apply(edit region, 2096, 24)
   expect_reported(region, Overrun { address: 2096, size: none, at: 2176 })
@@ -55,18 +50,12 @@ test "negating one triangle too many is an overrun of its block" {
 test "negating too many floats is an overrun, however many there were" {
   for count in 1..=40 {
     for extra in 1..=12 {
-      var region = formatted()
+      var region = formatted(:strict)
       address = array(edit region, count, 4)
       negation.apply(edit region, address, count + extra)
-      expect overrun_in(() => make(edit region, :free(address)))?.address == address
+      expect overrun_in(() => make(edit region, :free(address), steps: 1))?.address == address
     }
   }
-}
-
-type Answer = done(Int) | refused(Error)
-
-fn answer_to(edit region: [u8], call: Call) -> Answer {
-  Answer.done(make(edit region, call, steps: 10_000)) catch error { Answer.refused(error) }
 }
 
 test "a loop of any length is named by every call that uses what it changed" (seed: u32) {
@@ -82,11 +71,11 @@ test "a loop of any length is named by every call that uses what it changed" (se
 
     before = copy region
     call = guest.random_call(edit rng, 600)
-    answer = answer_to(edit region, call)
+    answer = answer_to(() => make(edit region, call))
     if answer is :refused(:damaged(:overwritten(at, _, _) | :overrun(Overrun { at, .. }))) {
       expect before.load_le64(at) != intact.load_le64(at) and region == before
     } else {
-      expect answer == answer_to(edit intact, call)
+      expect answer == answer_to(() => make(edit intact, call))
     }
   }
 }

@@ -3,14 +3,13 @@
 
 import guestheap { Allowance, Error }
 import random
-import ./guest { Call, Guest, gaps_around, perform }
+import ./guest { Guest, gaps_around }
+import ./helpers { Call, answer_to, perform }
 import ./scribbles { all_words, block_words, forge, graft, lived_in }
 import ../heap/plain
 import ../heap/words { write_word }
 import ../quick/allocating
 import ../quick/freeing
-
-type Answer = done(Int) | refused(Error)
 
 fn perform_plainly(edit region: [u8], call: Call, edit allowance: Allowance) -> Int fails Error {
   allowance.charge(1)
@@ -28,14 +27,8 @@ fn perform_plainly(edit region: [u8], call: Call, edit allowance: Allowance) -> 
 
 fn compare(edit region: List<u8>, call: Call, steps: Size = 10_000) {
   var twin = copy region, allowance = Allowance(steps), twin_allowance = Allowance(steps)
-  answer = Answer.done(perform(edit region, call, edit allowance)) catch error {
-    Answer.refused(error)
-  }
-
-  expected = Answer.done(perform_plainly(edit twin, call, edit twin_allowance)) catch error {
-    Answer.refused(error)
-  }
-
+  answer = answer_to(() => perform(edit region, call, edit allowance))
+  expected = answer_to(() => perform_plainly(edit twin, call, edit twin_allowance))
   expect answer == expected
   expect allowance.steps_left == twin_allowance.steps_left
   expect region == twin

@@ -4,15 +4,14 @@
 
 import guestheap { Allowance }
 import random
-import ./guest { Call, perform }
+import ./helpers { Call, formatted, perform }
 
 // Digests of a run's answers with their steps, and of its final region.
 data Run { answers: u64, bytes: u64 }
 
 fn random_run(region_size: Size, largest: Int) -> Run {
-  var region = List.filled(region_size, u8(0xee)), allowance = Allowance(1 << 40)
+  var region = formatted(:ordinary, region_size, fill: 0xee), allowance = Allowance(1 << 40)
   var rng = random.new(region_size), held = List<Int>(), answers = List<Int>()
-  guestheap.format(edit region)
   for _ in 0..3000 {
     size = rng.below(largest >> rng.below(8))
     call = if held.is_empty() or rng.below(9) < 4 {
@@ -48,8 +47,7 @@ test "long runs give the answers, and leave the bytes, that were recorded" {
 
 // The first words that the earlier seal gave an ordinary and a strict heap of 65,536 bytes.
 test "a region with the earlier seal is refused, as one that was never formatted is" {
-  var region = List.filled(65_536, u8(0)), allowance = Allowance(1000)
-  guestheap.format(edit region)
+  var region = formatted(:ordinary), allowance = Allowance(1000)
   region.store_le64(0, each(u64(0xdb79_8650_0000_ffff), 0x5262_4d40_5354_adbc))
   expect guestheap.check(region, edit allowance) fails :damaged(:overwritten(0, :region_size, _))
   expect perform(edit region, each(Call.allocate(8), :free(2096)), edit allowance) fails :damaged(

@@ -3,8 +3,8 @@
 import guestheap { Allocation, Allowance, Damage, Error, Kind, Overrun, Word }
 import random
 import ./guest { Held, gaps_around }
+import ./helpers { formatted, make }
 import ./scribbles { all_words, forge, lived_in }
-import ./strict { formatted, make }
 import ../heap/layout { live_bits_at }
 import ../heap/words { write_word }
 
@@ -34,8 +34,9 @@ fn broken_header(region: [u8], at: Size) -> Entry {
 }
 
 test "a strict listing goes on past an overrun, and past the header that it reached" {
-  var region = formatted()
-  expect List.filled_by(4, _ => make(edit region, :allocate(10))) == [2096, 2144, 2192, 2240]
+  var region = formatted(:strict)
+  expect List.filled_by(4, _ => make(edit region, :allocate(10), steps: 1))
+    == [2096, 2144, 2192, 2240]
   region[2096..2140].fill(65)
   overrun = Entry.damage(:overrun(Overrun { address: 2096, size: none, at: 2128 }))
   expect entries(region) == [overrun, broken_header(region, 2136), block(2192, 10), block(2240, 10)]
@@ -43,7 +44,7 @@ test "a strict listing goes on past an overrun, and past the header that it reac
 
 test "an ordinary listing goes on past a broken header" {
   var region = formatted(:ordinary)
-  expect List.filled_by(3, _ => make(edit region, :allocate(24))) == [2096, 2128, 2160]
+  expect List.filled_by(3, _ => make(edit region, :allocate(24), steps: 1)) == [2096, 2128, 2160]
   region[2096..2124].fill(65)
   expect entries(region) == [block(2096, 24), broken_header(region, 2120), block(2160, 24)]
 }
@@ -52,7 +53,7 @@ test "an ordinary listing goes on past a broken header" {
 fn spots(block: Held, kind: Kind) -> List<Int> {
   header = block.address - 8
   if kind is :ordinary { return [header] }
-  [header, block.address + block.size, block.address + block.room - 8]
+  [header, block.address + block.size, block.asked_size_at()]
 }
 
 test "whatever is written over headers, guards and records, the untouched blocks are listed" (
@@ -83,8 +84,8 @@ test "whatever is written over headers, guards and records, the untouched blocks
 }
 
 test "a header that leads to a later block's record doesn't hide the blocks between" {
-  var region = formatted()
-  for _ in 0..4 { _ = make(edit region, :allocate(10)) }
+  var region = formatted(:strict)
+  for _ in 0..4 { _ = make(edit region, :allocate(10), steps: 1) }
   write_word(edit region, 2088, 3 * 48 + 1)
   listed = entries(region)
   expect listed[0] is :damage(_)
@@ -107,7 +108,7 @@ test "whatever the region holds, a listing ends, or stops at damage to the table
 
 test "damage to the tables can't be skipped" {
   var region = formatted(each(Kind.all)), allowance = Allowance(1000)
-  _ = make(edit region, :allocate(10))
+  _ = make(edit region, :allocate(10), steps: 1)
   word = each(0, live_bits_at(2096))
   region[word] ^= 1
   expect guestheap.skip_block(region, 0, edit allowance) fails :damaged(:overwritten(at, _, _))

@@ -1,75 +1,35 @@
 // A strict heap gives a guest just the bytes that it asked for, and names a block that's overrun.
 
-import guestheap { Allocation, Allowance, Error, Kind, Overrun, Usage }
+import guestheap { Allocation, Allowance, Kind, Overrun, Usage }
 import random
-import ./guest { Call, Guest, listing, perform }
+import ./guest { Guest }
+import ./helpers { checked, expect_reported, formatted, listing, make, overrun_in, usable }
 import ./scribbles { all_words, forge, lived_in }
 
-pub fn formatted(kind: Kind = :strict, size: Size = 65_536) -> List<u8> {
-  var region = List.filled(size, u8(0))
-  guestheap.format(edit region, kind)
-  region
-}
-
-pub fn make(edit region: [u8], call: Call, steps: Size = 1) -> Int fails Error {
-  var allowance = Allowance(steps)
-  perform(edit region, call, edit allowance)
-}
-
-fn usable(region: [u8], address: Int) -> Int fails Error {
-  var allowance = Allowance(1)
-  guestheap.usable_size(region, address, edit allowance)
-}
-
-pub fn checked(region: [u8]) -> Usage fails Error {
-  var allowance = Allowance.for_any_call(region.size)
-  guestheap.check(region, edit allowance)
-}
-
-pub fn overrun_in<T>(call: fn() -> T fails Error) -> Overrun? {
-  _ = call() catch :damaged(:overrun(overrun)) { return overrun }
-  none
-}
-
-// Expects each call that looks at the block's guard to report this, and to change no byte.
-pub fn expect_reported(damaged: List<u8>, overrun: Overrun) {
-  var region = copy damaged
-  address = overrun.address
-  expect overrun_in(() => make(edit region, :free(address))) == overrun
-  for size in [-1, 5, 100, Int.max_value()] {
-    expect overrun_in(() => make(edit region, :resize(address, size))) == overrun
-  }
-
-  expect overrun_in(() => usable(region, address)) == overrun
-  expect overrun_in(() => listing(region)) == overrun
-  expect overrun_in(() => checked(region)) == overrun
-  expect region == damaged
-}
-
 test "one byte too many is reported, until it's put back" {
-  var region = formatted()
-  address = make(edit region, :allocate(10))
+  var region = formatted(:strict)
+  address = make(edit region, :allocate(10), steps: 1)
   expect usable(region, address) == 10
 
   guard = replace(edit region[address + 10], 0)
   expect_reported(region, Overrun { address, size: 10, at: address + 10 })
   region[address + 10] = guard
-  _ = make(edit region, :free(address))
+  _ = make(edit region, :free(address), steps: 1)
 }
 
 test "an ordinary heap has room for that byte" {
   var region = formatted(:ordinary)
-  expect make(edit region, :allocate(10)) == 2096
+  expect make(edit region, :allocate(10), steps: 1) == 2096
   region[2106] = 1
   expect listing(region) == [Allocation { address: 2096, size: 24 }]
-  _ = make(edit region, :free(2096))
+  _ = make(edit region, :free(2096), steps: 1)
 }
 
 test "each byte of a guard is watched, whatever the block's size" {
-  var region = formatted()
+  var region = formatted(:strict)
   for size in 0..=256 {
     guestheap.format(edit region, :strict)
-    blocks = List.filled_by(3, _ => make(edit region, :allocate(size)))
+    blocks = List.filled_by(3, _ => make(edit region, :allocate(size), steps: 1))
     for block in blocks { region[block..block + size].fill('x') }
     expect checked(region).used_bytes == 3 * size
 
@@ -79,7 +39,7 @@ test "each byte of a guard is watched, whatever the block's size" {
         var damaged = copy region
         damaged[at] = u8(byte)
         expect overrun_in(() => checked(damaged)) == Overrun { address, size, at }
-        for other in [blocks[0], blocks[2]] { _ = make(edit damaged, :free(other)) }
+        for other in [blocks[0], blocks[2]] { _ = make(edit damaged, :free(other), steps: 1) }
         expect overrun_in(() => checked(damaged)) == Overrun { address, size, at }
       }
     }
@@ -90,104 +50,105 @@ test "each byte of a guard is watched, whatever the block's size" {
 }
 
 test "a check reports an overrun, even with no steps left for a second opinion" {
-  var region = formatted(), allowance = Allowance(each(7..30))
-  region[make(edit region, :allocate(10)) + 10] = 0
+  var region = formatted(:strict), allowance = Allowance(each(7..30))
+  region[make(edit region, :allocate(10), steps: 1) + 10] = 0
   expect overrun_in(() => guestheap.check(region, edit allowance))?.size == 10
 }
 
 test "a check names an old header that was copied back, and doesn't call its block overrun" {
-  var region = formatted()
-  address = make(edit region, :allocate(10))
+  var region = formatted(:strict)
+  address = make(edit region, :allocate(10), steps: 1)
   header = region.load_le64(address - 8)
-  _ = make(edit region, :resize(address, 100))
+  _ = make(edit region, :resize(address, 100), steps: 1)
   region[address..address + each(11, 100)].fill('x')
   region.store_le64(address - 8, header)
   expect checked(region) fails :damaged(:contradiction(word, _)) and word.at == address - 8
 }
 
 test "a check names an old header whose size takes in the free block after it" {
-  var region = formatted()
-  address = [100, 10].map(size => make(edit region, :allocate(size)))[0]
+  var region = formatted(:strict)
+  address = [100, 10].map(size => make(edit region, :allocate(size), steps: 1))[0]
   header = region.load_le64(address - 8)
-  _ = make(edit region, :resize(address, 10))
+  _ = make(edit region, :resize(address, 10), steps: 1)
   region.store_le64(address - 8, header)
   expect checked(region) fails :damaged(:contradiction(word, _)) and word.at == address - 8
 }
 
 test "a write that runs on over later headers is the first block's overrun" {
-  var region = formatted()
-  address = [10, 10, 10].map(size => make(edit region, :allocate(size)))[0]
+  var region = formatted(:strict)
+  address = [10, 10, 10].map(size => make(edit region, :allocate(size), steps: 1))[0]
   region[address..address + 200].fill(65)
   expect_reported(region, Overrun { address, size: none, at: address + 32 })
 
   guestheap.format(edit region)
-  expect make(edit region, :allocate(10)) == 2096 and usable(region, 2096) == 24
+  expect make(edit region, :allocate(10), steps: 1) == 2096 and usable(region, 2096) == 24
 }
 
 test "resizing moves the guard, and keeps the bytes that both sizes cover" {
-  var region = formatted()
-  first = make(edit region, :allocate(100))
+  var region = formatted(:strict)
+  first = make(edit region, :allocate(100), steps: 1)
   region[first..first + 100].copy_from(List.filled_by(100, index => u8(index + 1)))
   kept = copy region[first..first + 99]
-  expect make(edit region, :resize(first, 99)) == first and usable(region, first) == 99
-  expect make(edit region, :resize(first, 100)) == first
+  expect make(edit region, :resize(first, 99), steps: 1) == first and usable(region, first) == 99
+  expect make(edit region, :resize(first, 100), steps: 1) == first
   region[first + 99] = 0
   expect checked(region).used_bytes == 100
 
-  _ = make(edit region, :allocate(100))
+  _ = make(edit region, :allocate(100), steps: 1)
   address = make(edit region, :resize(first, 5000), steps: 9)
   expect address != first and region[address..].starts_with(kept + [0])
   region[address..address + 5000].fill(0)
   expect checked(region).used_bytes == 5100
 
-  expect make(edit region, :resize(address, 4999)) == address
+  expect make(edit region, :resize(address, 4999), steps: 1) == address
   region[address + 4999] = 0
   expect_reported(region, Overrun { address, size: 4999, at: address + 4999 })
 }
 
 test "a listing and a check give the sizes that were asked for" {
-  var region = formatted()
+  var region = formatted(:strict)
   expect listing(region).is_empty()
   var blocks = List<Allocation>()
   for size in [5, 0, 300, 40] {
-    blocks.push(Allocation { address: make(edit region, :allocate(size)), size })
+    blocks.push(Allocation { address: make(edit region, :allocate(size), steps: 1), size })
   }
 
-  _ = make(edit region, :free(blocks.remove(2).address))
+  _ = make(edit region, :free(blocks.remove(2).address), steps: 1)
   expect listing(region) == blocks
   expect checked(region) is Usage { used_blocks: 3, used_bytes: 45, .. }
 }
 
 test "the whole heap can be one block, and a refusal gives the guest's own size" {
-  var region = formatted()
+  var region = formatted(:strict)
   expect checked(region).largest_free == 63_416
   size = each(63_417, 1 << 32, Int.max_value())
-  expect make(edit region, :allocate(size)) fails :no_room(refused) and refused == size
-  expect make(edit region, :allocate(-1)) fails :negative_size(-1)
+  expect make(edit region, :allocate(size), steps: 1) fails :no_room(refused) and refused == size
+  expect make(edit region, :allocate(-1), steps: 1) fails :negative_size(-1)
 
-  address = make(edit region, :allocate(63_416))
-  expect make(edit region, :resize(address, size)) fails :no_room(again) and again == size
-  expect make(edit region, :resize(address, -1)) fails :negative_size(-1)
+  address = make(edit region, :allocate(63_416), steps: 1)
+  expect make(edit region, :resize(address, size), steps: 1) fails :no_room(again) and again == size
+  expect make(edit region, :resize(address, -1), steps: 1) fails :negative_size(-1)
   region[address + 63_416] = 0
   expect_reported(region, Overrun { address, size: 63_416, at: address + 63_416 })
 }
 
 test "the smallest region can hold a strict block" {
-  var region = formatted(size: guestheap.min_region_size)
-  expect make(edit region, :allocate(9)) fails :no_room(9)
-  expect make(edit region, :allocate(each(0, 8))) == 1104
+  var region = formatted(:strict, guestheap.min_region_size)
+  expect make(edit region, :allocate(9), steps: 1) fails :no_room(9)
+  expect make(edit region, :allocate(each(0, 8)), steps: 1) == 1104
 }
 
 test "copying one byte too many from a block of the same size is noticed" {
-  var region = formatted()
-  (from, address) = (make(edit region, :allocate(10)), make(edit region, :allocate(10)))
+  var region = formatted(:strict)
+  (from, address) =
+    (make(edit region, :allocate(10), steps: 1), make(edit region, :allocate(10), steps: 1))
   region.copy_items(from, address, 11)
   expect_reported(region, Overrun { address, size: 10, at: address + 10 })
 }
 
 test "a strict region that has changed size isn't called damaged" {
-  var region = formatted()
-  expect make(edit region[..4096], :allocate(8)) fails :region_resized(65_536)
+  var region = formatted(:strict)
+  expect make(edit region[..4096], :allocate(8), steps: 1) fails :region_resized(65_536)
 }
 
 test "any changed byte in the record of a heap's size and kind is damage" {
@@ -195,7 +156,9 @@ test "any changed byte in the record of a heap's size and kind is damage" {
   for at in 0..8 {
     for flipped in 1..=255 {
       region[at] ^= u8(flipped)
-      expect make(edit region, :allocate(8)) fails :damaged(:overwritten(0, :region_size, _))
+      expect make(edit region, :allocate(8), steps: 1) fails :damaged(
+        :overwritten(0, :region_size, _)
+      )
       region[at] ^= u8(flipped)
     }
   }
@@ -204,7 +167,7 @@ test "any changed byte in the record of a heap's size and kind is damage" {
 // The lowest block whose guard or record isn't as the guest's heap has it, going by the model.
 fn lowest_overrun(guest: Guest, region: [u8]) -> Overrun? {
   for block in guest.held {
-    (address, size, record) = (block.address, block.size, block.address + block.room - 8)
+    (address, size, record) = (block.address, block.size, block.asked_size_at())
     if region.load_le64(record) != guest.region.load_le64(record) {
       return Overrun { address, size: none, at: record }
     }
@@ -266,7 +229,7 @@ test "a forged record does no harm to the host, and nothing but its block is bla
   var rng = random.new(seed), guest = lived_in(edit rng, :strict)
   for block in guest.held {
     var region = copy guest.region
-    record = block.address + block.room - 8
+    record = block.asked_size_at()
     forge(edit region, [record], edit rng)
     _ = checked(region) catch error {
       expect (error is :damaged(:impossible(word)) and word.at == record)

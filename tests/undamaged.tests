@@ -2,7 +2,8 @@
 
 import guestheap { Kind }
 import random
-import ./guest { Call, Guest, gaps_around }
+import ./guest { Guest, gaps_around }
+import ./helpers { Call }
 import ../heap/words { read_word }
 
 type SpareBytes = Int where 0 <= it <= 8000

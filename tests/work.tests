@@ -1,7 +1,8 @@
 // Counts the words that a call checks, in a heap that gives it many to check before it can fail.
 
 import guestheap { Allowance, Error }
-import ./guest { Call, Guest, perform }
+import ./guest { Guest }
+import ./helpers { Call, perform }
 import ./scribbles { all_words }
 import ../heap/words { read_word }
 import ../quick/sealed

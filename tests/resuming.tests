@@ -115,6 +115,34 @@ test "damage to the tables can't be skipped" {
     and at == word
 }
 
+test "a listing stops at a broken word of live bits, though a block beyond it can be freed" {
+  var region = formatted(:ordinary), allowance = Allowance(1000)
+  expect [24, 1000, 24].map(size => make(edit region, :allocate(size))) == [2096, 2128, 3136]
+  region[1104] ^= 1
+
+  expect guestheap.next_block(region, 0, edit allowance) == Allocation { address: 2096, size: 24 }
+  expect guestheap.next_block(region, 2096, edit allowance)
+    == Allocation { address: 2128, size: 1000 }
+  damage = Damage.overwritten(1104, :live_bits, region.load_le64(1104).le_bytes())
+  expect guestheap.next_block(region, 2128, edit allowance) fails :damaged(listed)
+    and listed == damage
+  expect guestheap.skip_block(region, 2128, edit allowance) fails :damaged(skipped)
+    and skipped == damage
+  expect "{damage}".starts_with(
+    "bytes 1104 to 1111 (the record of which blocks are in use) were overwritten"
+  )
+
+  _ = make(edit region, :free(3136))
+}
+
+test "skipping pays for the bytes that it passes" {
+  var region = formatted(:ordinary), enough = Allowance(10), short = Allowance(9)
+  expect [5000, 24].map(size => make(edit region, :allocate(size))) == [2096, 7104]
+  expect guestheap.skip_block(region, 2096, edit enough) == 7104
+  expect guestheap.skip_block(region, 2096, edit short) fails :out_of_allowance
+  expect enough.steps_left == 0 and short.steps_left == 0
+}
+
 test "skipping gives the address that listing would, for the same steps" {
   var rng = random.new(1), guest = lived_in(edit rng, each(Kind.all))
   for above in [Int.min_value(), Int.max_value()] + List.filled_by(800, index => 8 * index - 8) {

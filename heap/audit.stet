@@ -104,7 +104,7 @@ fn check_blocks(region: [u8], kind: Kind, edit allowance: Allowance) -> (Usage, 
       allowance.charge(1)
       spec next_counts = counted(free_counts, block.bits)
       proof auditing.the_walk_goes_on(region, block.address, free_counts)
-      proof auditing.a_mark_is_seen(region, start, block.address, block.end(), seen)
+      proof auditing.a_live_bit_is_seen(region, start, block.address, block.end(), seen)
       live.check_block(region, block)
       if block.is_used() {
         size = guards.usable_size(region, block, kind) catch error {
@@ -125,7 +125,7 @@ fn check_blocks(region: [u8], kind: Kind, edit allowance: Allowance) -> (Usage, 
       }
     }
 
-    proof auditing.no_mark_is_left(region, start, block.address, free_counts, seen)
+    proof auditing.no_live_bit_is_left(region, start, block.address, free_counts, seen)
     live.check_no_others(region, start, seen)
   }
 
@@ -152,7 +152,7 @@ spec fn is_on_course(region: [u8], block: Block, usage: Usage, free_counts: [Int
 }
 
 // The walk hasn't fallen behind the live bits from `start` on, and in a sound heap it has seen
-// every mark and counted every free block so far.
+// every live bit and counted every free block so far.
 spec fn is_in_step(region: [u8], block: Block, free_counts: [Int], start: Int, seen: Int) -> Bool {
   block.is_in(region)
     and start % live_span == 0

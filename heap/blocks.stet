@@ -88,11 +88,11 @@ inline fn read_end_mark(region: [u8]) -> Block fails Error {
   claim succeeds == is_boundary(region, end_of(region.size))
 
   address = heap_end(region.size)
-  mark = read_word(region, address - word_size, :end_mark)
-  prove ((mark.value & ~follows_free_flag) == used_flag)
-    == (mark.value == 1 or mark.value == 3) by bits
-  if (mark.value & ~follows_free_flag) != used_flag { fail impossible(mark) }
-  Block { address, bits: mark.value }
+  header = read_word(region, address - word_size, :end_mark)
+  prove ((header.value & ~follows_free_flag) == used_flag)
+    == (header.value == 1 or header.value == 3) by bits
+  if (header.value & ~follows_free_flag) != used_flag { fail impossible(header) }
+  Block { address, bits: header.value }
 }
 
 // Reads a block, or the end mark.

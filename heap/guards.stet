@@ -1,14 +1,14 @@
 // What a strict heap adds to each block in use: a guard straight after the guest's bytes, and a
 // record of how many those are. The record is the block's last word, so its header says where.
 
-import ../model/effects { has_same_marks }
+import ../model/effects { has_same_live_bits }
 import ../model/guarding { asked_at, has_good_guard, has_guard, is_overrun, names }
 import ../model/memory { word_at }
 import ./blocks { Block }
 import ./errors { Error, Overrun, impossible }
 import ./kinds { Kind }
 import ./layout { Offset, block_size_for, is_region_size, min_block_size, word_size }
-import ./live { is_marked }
+import ./live { is_live_unchecked }
 import ./words { read_word, write_word }
 
 const guard_size = 8
@@ -34,9 +34,9 @@ pub fn write(edit region: [u8], block: Block, size: Int) {
   claim word_at(region, record_at(block)) == size
   claim every index in 0..block.address + size { region[index] == (old region)[index] }
   claim every at in 0..block.address { word_at(region, at) == word_at(old region, at) }
-  claim has_same_marks(old region, region)
+  claim has_same_live_bits(old region, region)
   claim every address in 0..region.size {
-    is_marked(region, address) == is_marked(old region, address)
+    is_live_unchecked(region, address) == is_live_unchecked(old region, address)
   }
 
   start = block.address + size

@@ -9,11 +9,11 @@ import ../model/clearing { cleared, is_zeroed }
 import ../model/effects { links_of }
 import ../model/fields { class_for, is_address, needed_for, size_of, start_of }
 import ../model/guarding { is_strict, strict_record_of }
-import ../model/marks { moves_a_mark }
+import ../model/liveness { moves_a_live_bit }
 import ../model/memory { copied, word_at }
 import ../model/moving
 import ../model/outcomes { is_grant }
-import ../model/passes { can_enter, has_mark, is_formatted, is_found, is_stray }
+import ../model/passes { can_enter, has_sealed_live_bit, is_formatted, is_found, is_stray }
 import ../model/promises { can_stay, is_in_use, is_sound, usable_at }
 import ../model/resizing { cannot_grow, is_resize }
 import ../model/searching { is_free_block, is_refused }
@@ -70,7 +70,8 @@ pub inline fn allocate_block(edit region: [u8], size: Int, edit allowance: Allow
   claim fails == (not words.write_word called)
   claim if succeeds { is_cut_for(result, size, region.size) }
   claim if succeeds {
-    live.is_marked(region, result.address) and not live.is_marked(old region, result.address)
+    live.is_live_unchecked(region, result.address)
+      and not live.is_live_unchecked(old region, result.address)
   }
 
   claim read_word.calls.size <= 3 * (old allowance.steps_left - allowance.steps_left) + 32
@@ -117,7 +118,8 @@ pub inline fn allocate_cleared_block(
   claim fails == (not words.write_word called)
   claim if succeeds { is_cut_for(result, size, region.size) }
   claim if succeeds {
-    live.is_marked(region, result.address) and not live.is_marked(old region, result.address)
+    live.is_live_unchecked(region, result.address)
+      and not live.is_live_unchecked(old region, result.address)
   }
 
   claim if succeeds { is_zeroed(region, result.address, result.usable_size()) }
@@ -167,7 +169,7 @@ pub inline fn free_block(edit region: [u8], address: Int) fails Error {
   claim if fails { region == old region }
   claim fails == (not words.write_word called)
   claim if succeeds {
-    live.is_marked(old region, address) and not live.is_marked(region, address)
+    live.is_live_unchecked(old region, address) and not live.is_live_unchecked(region, address)
   }
 
   claim read_word.calls.size <= 29
@@ -185,7 +187,7 @@ pub inline fn free_block(edit region: [u8], address: Int) fails Error {
   spans.unlist(edit region, span)
   prove cut.without_span(span).is_whole(region.size)
   cuts.make(edit region, cut.without_span(span))
-  live.mark(edit region, block.address, false)
+  live.write_live_bit(edit region, block.address, false)
 }
 
 pub inline fn resize_block(
@@ -209,13 +211,17 @@ pub inline fn resize_block(
   }
 
   claim if succeeds {
-    live.is_marked(old region, address)
-      and live.is_marked(region, result.address)
+    live.is_live_unchecked(old region, address)
+      and live.is_live_unchecked(region, result.address)
       and (result.address == address
-        or not (live.is_marked(old region, result.address) or live.is_marked(region, address)))
+        or not (live.is_live_unchecked(old region, result.address)
+          or live.is_live_unchecked(region, address)))
   }
 
-  claim if succeeds { moves_a_mark(old region, region, address, result.address) }
+  claim if succeeds {
+    moves_a_live_bit(old region, region, address, result.address)
+  }
+
   claim if is_sound(old region) and succeeds {
     is_resize(old region, region, address, result.address, needed_for(size))
   }
@@ -306,7 +312,7 @@ inline fn plan_allocation(region: [u8], size: Int, edit allowance: Allowance) ->
   claim if succeeds {
     (source, cut) = result
     is_address(region.size, source.address)
-      and has_mark(region, source.address, false)
+      and has_sealed_live_bit(region, source.address, false)
       and source.links().fits(region.size)
       and source.links() == links_of(region, source.address)
       and cut.is_whole(region.size)
@@ -349,7 +355,7 @@ inline fn plan_allocation(region: [u8], size: Int, edit allowance: Allowance) ->
 inline fn make_allocation(edit region: [u8], source: Removal, cut: Cut) {
   lists.remove(edit region, source)
   cuts.make(edit region, cut.without(source))
-  live.mark(edit region, source.address, true)
+  live.write_live_bit(edit region, source.address, true)
 }
 
 // Grows a block by moving it to the start of its span.
@@ -377,15 +383,15 @@ fn slide_down(
   }
 
   claim if succeeds {
-    has_mark(old region, result.address, false)
-      and moves_a_mark(old region, region, block.address, result.address)
+    has_sealed_live_bit(old region, result.address, false)
+      and moves_a_live_bit(old region, region, block.address, result.address)
   }
 
   claim if succeeds {
     result.fits(region.size) and needed <= result.size() < needed + 32
   }
 
-  claim if has_mark(old region, span.first.address, false)
+  claim if has_sealed_live_bit(old region, span.first.address, false)
       and can_enter(old region, class_for(span.size() - needed)) {
     succeeds or fails :out_of_allowance
   }
@@ -396,7 +402,7 @@ fn slide_down(
 
   // The move may overwrite the old links, and the cut may overwrite the old bytes.
   spans.unlist(edit region, span)
-  proof marks.moving_takes_the_mark_along(
+  proof liveness.moving_takes_the_live_bit_along(
     region,
     block.address,
     span.first.address,
@@ -437,8 +443,8 @@ fn move_away(
   }
 
   claim if succeeds {
-    has_mark(old region, result.address, false)
-      and moves_a_mark(old region, region, block.address, result.address)
+    has_sealed_live_bit(old region, result.address, false)
+      and moves_a_live_bit(old region, region, block.address, result.address)
   }
 
   claim if is_sound(old region) {
@@ -465,7 +471,7 @@ fn move_away(
 
   spans.unlist(edit region, span)
   lists.remove(edit region, source)
-  proof marks.moving_takes_the_mark_along(
+  proof liveness.moving_takes_the_live_bit_along(
     region,
     block.address,
     source.address,
@@ -486,7 +492,8 @@ inline fn clear(edit region: [u8], block: Block) {
   claim region == cleared(old region, block.address, block.usable_size())
   claim is_zeroed(region, block.address, block.usable_size())
   claim every at in 0..block.address - 7 { word_at(region, at) == word_at(old region, at) }
-  claim live.is_marked(region, block.address) == live.is_marked(old region, block.address)
+  claim live.is_live_unchecked(region, block.address)
+    == live.is_live_unchecked(old region, block.address)
 
   region[block.address..block.address + block.usable_size()].fill(0)
 }
@@ -497,6 +504,6 @@ inline fn move(edit region: [u8], block: Block, to: Offset) {
 
   region.copy_items(block.address, to, block.usable_size())
   prove region == copied(old region, block.address, to, block.usable_size())
-  live.mark(edit region, block.address, false)
-  live.mark(edit region, to, true)
+  live.write_live_bit(edit region, block.address, false)
+  live.write_live_bit(edit region, to, true)
 }

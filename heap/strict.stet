@@ -4,7 +4,7 @@
 import ../model/clearing { is_zeroed }
 import ../model/fields { needed_for }
 import ../model/guarding { asked_at, has_guard, is_overrun, names }
-import ../model/marks { moves_a_mark }
+import ../model/liveness { moves_a_live_bit }
 import ../model/memory { word_at }
 import ../model/passes { is_found }
 import ../model/promises { usable_at }
@@ -12,7 +12,7 @@ import ./allowance { Allowance }
 import ./errors { Error }
 import ./guards
 import ./layout { is_region_size, max_region_size }
-import ./live { is_marked }
+import ./live { is_live_unchecked }
 import ./plain { allocate_block, allocate_cleared_block, free_block, resize_block }
 import ./words { read_word, write_word }
 
@@ -25,7 +25,7 @@ pub fn allocate(edit region: [u8], size: Int, edit allowance: Allowance) -> Size
   }
 
   claim if succeeds {
-    is_marked(region, result) and not is_marked(old region, result)
+    is_live_unchecked(region, result) and not is_live_unchecked(old region, result)
   }
 
   claim read_word.calls.size <= 3 * (old allowance.steps_left - allowance.steps_left) + 32
@@ -55,7 +55,7 @@ pub fn allocate_cleared(edit region: [u8], size: Int, edit allowance: Allowance)
   }
 
   claim if succeeds {
-    is_marked(region, result) and not is_marked(old region, result)
+    is_live_unchecked(region, result) and not is_live_unchecked(old region, result)
   }
 
   claim if succeeds { is_zeroed(region, result, size) }
@@ -87,7 +87,7 @@ pub fn free(edit region: [u8], address: Int) fails Error {
   claim if fails { region == old region }
   claim fails == (not write_word called)
   claim if succeeds {
-    is_marked(old region, address) and not is_marked(region, address)
+    is_live_unchecked(old region, address) and not is_live_unchecked(region, address)
   }
 
   claim read_word.calls.size <= 32, guards.first_change.calls.size <= 1
@@ -121,12 +121,13 @@ pub fn resize(edit region: [u8], address: Int, size: Int, edit allowance: Allowa
   }
 
   claim if succeeds {
-    is_marked(old region, address)
-      and is_marked(region, result)
-      and (result == address or not (is_marked(old region, result) or is_marked(region, address)))
+    is_live_unchecked(old region, address)
+      and is_live_unchecked(region, result)
+      and (result == address
+        or not (is_live_unchecked(old region, result) or is_live_unchecked(region, address)))
   }
 
-  claim if succeeds { moves_a_mark(old region, region, address, result) }
+  claim if succeeds { moves_a_live_bit(old region, region, address, result) }
   claim if succeeds { has_guard(region, result + size) }
   claim if is_overrun(old region, address) {
     fails :damaged(:overrun(overrun)) and names(overrun, old region, address)

@@ -2,12 +2,13 @@
 // proved to do this, which is how they're known to agree.
 
 import ./effects {
-  Carving, Links, Stretch, carved, carving_for, links_of, marked, stretch_from, unlinked, unlisted,
+  Carving, Links, Stretch, carved, carving_for, links_of, live_bit_written, stretch_from, unlinked,
+  unlisted,
 }
 import ./fields { class_for, head_of, is_stocked, needed_for, next_of, size_of, start_of }
 import ./memory { copied }
 import ./passes {
-  can_enter, can_follow, can_merge_down, can_merge_up, has_mark, is_formatted, is_found,
+  can_enter, can_follow, can_merge_down, can_merge_up, has_sealed_live_bit, is_formatted, is_found,
   links_forward, lowest_class, meets_following,
 }
 
@@ -34,7 +35,7 @@ pub spec fn released(region: [u8], stretch: Stretch) -> [u8] {
 }
 
 pub spec fn freed(region: [u8], address: Int) -> [u8] {
-  marked(released(region, stretch_around(region, address)), address, false)
+  live_bit_written(released(region, stretch_around(region, address)), address, false)
 }
 
 // The block at the front of a list that a request takes, or 0 if that needs a search or a check
@@ -56,7 +57,7 @@ pub spec fn has_front(region: [u8], class: Int) -> Bool {
 pub spec fn can_take(region: [u8], address: Int, needed: Int) -> Bool {
   rest = size_of(region, address) - needed
   links_forward(region, next_of(region, address), address)
-    and has_mark(region, address, false)
+    and has_sealed_live_bit(region, address, false)
     and meets_following(region, address)
     and (rest < 32 or can_enter(region, class_for(rest)))
 }
@@ -76,7 +77,7 @@ pub spec fn carving_from(region: [u8], address: Int, needed: Int) -> Carving {
 
 pub spec fn allocated(region: [u8], address: Int, needed: Int) -> [u8] {
   source = links_of(region, address)
-  marked(
+  live_bit_written(
     carved(unlinked(region, source), carving_from(region, address, needed).without(source)),
     address,
     true,
@@ -88,13 +89,13 @@ pub spec fn resized_in_place(region: [u8], address: Int, needed: Int) -> [u8] {
   carved(unlisted(region, stretch), carving_of(region, stretch, needed))
 }
 
-// A block's bytes and its mark go to another address.
+// A block's bytes and its live bit go to another address.
 pub spec fn moved(region: [u8], from: Int, to: Int, count: Int) -> [u8] {
   opaque
 
   claim result.size == region.size
 
-  marked(marked(copied(region, from, to, count), from, false), to, true)
+  live_bit_written(live_bit_written(copied(region, from, to, count), from, false), to, true)
 }
 
 pub spec fn slid_down(region: [u8], stretch: Stretch, address: Int, needed: Int) -> [u8] {

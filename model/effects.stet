@@ -2,8 +2,8 @@
 
 import ./bits { bit_written }
 import ./fields {
-  class_bits_place, class_for, footer_before, head_of, head_place, header_of, is_address,
-  live_bits_of, live_bits_place, marks_end, next_of, previous_of, says_follows_free, says_used,
+  class_bits_place, class_for, covered_end, footer_before, head_of, head_place, header_of,
+  is_address, live_bits_of, live_bits_place, next_of, previous_of, says_follows_free, says_used,
   size_in, size_of,
 }
 import ./memory { word_at, written }
@@ -38,8 +38,8 @@ pub spec fn Links.fits(self, region_size: Int) -> Bool {
   0 <= @class < 128 and is_link(region_size, @previous) and is_link(region_size, @next)
 }
 
-pub spec fn has_same_marks(before: [u8], after: [u8]) -> Bool {
-  every address in 0..marks_end(before.size) {
+pub spec fn has_same_live_bits(before: [u8], after: [u8]) -> Bool {
+  every address in 0..covered_end(before.size) {
     live_bits_of(after, address) == live_bits_of(before, address)
   }
 }
@@ -48,7 +48,7 @@ pub spec fn stocked(region: [u8], class: Int, has_blocks: Bool) -> [u8] {
   bit_written(region, class_bits_place(class), class % 32, has_blocks)
 }
 
-pub spec fn marked(region: [u8], address: Int, is_used: Bool) -> [u8] {
+pub spec fn live_bit_written(region: [u8], address: Int, is_used: Bool) -> [u8] {
   bit_written(region, live_bits_place(address), address / 16 % 32, is_used)
 }
 
@@ -57,7 +57,7 @@ pub spec fn unlinked(region: [u8], gone: Links) -> [u8] {
 
   claim result.size == region.size
   claim if gone.address == 0 { result == region }
-  claim if gone.fits(region.size) { has_same_marks(region, result) }
+  claim if gone.fits(region.size) { has_same_live_bits(region, result) }
 
   if gone.address == 0 { return region }
 
@@ -74,7 +74,7 @@ pub spec fn linked(region: [u8], address: Int, class: Int, next: Int) -> [u8] {
 
   claim result.size == region.size
   claim if is_address(region.size, address) and 0 <= class < 128 and is_link(region.size, next) {
-    has_same_marks(region, result)
+    has_same_live_bits(region, result)
   }
 
   headed =
@@ -140,7 +140,7 @@ pub spec fn carved(region: [u8], carving: Carving) -> [u8] {
   opaque
 
   claim result.size == region.size
-  claim if carving.fits(region.size) { has_same_marks(region, result) }
+  claim if carving.fits(region.size) { has_same_live_bits(region, result) }
 
   Carving { start, header, end, end_header, next } = carving
   rest = carving.rest()

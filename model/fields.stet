@@ -14,8 +14,8 @@ pub spec fn start_of(region_size: Int) -> Int {
 // The address of the end mark.
 pub spec fn end_of(region_size: Int) -> Int { region_size / 16 * 16 }
 
-// The last word of live bits may cover addresses past the region's end.
-pub spec fn marks_end(region_size: Int) -> Int { (region_size + 511) / 512 * 512 }
+// The end of the addresses that have live bits. The last word's may go past the region's end.
+pub spec fn covered_end(region_size: Int) -> Int { (region_size + 511) / 512 * 512 }
 
 pub spec fn is_address(region_size: Int, address: Int) -> Bool {
   start_of(region_size) <= address <= region_size - 32 and address % 16 == 0
@@ -84,6 +84,13 @@ pub spec fn live_bits_of(region: [u8], address: Int) -> Int {
   word_at(region, live_bits_place(address))
 }
 
+// There are four ways to ask about a live bit. They agree if its word has a good seal, and the
+// address is aligned and inside the region. Otherwise:
+// - `is_live` is false if the seal is broken. An unaligned address has the bit of the one below.
+// - `promises.is_in_use` is also false of an address that's unaligned or outside the region.
+// - `passes.has_sealed_live_bit` takes the value to expect, and is false of both if the seal is
+//   broken. So only it can say that a bit is known to be clear.
+// - `live.is_live_unchecked` ignores the seal, so it can say what a call leaves in any region.
 pub spec fn is_live(region: [u8], address: Int) -> Bool {
   is_bit_set(live_bits_of(region, address), address / 16 % 32)
 }

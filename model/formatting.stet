@@ -2,7 +2,7 @@
 
 import ./chains { is_chain }
 import ./effects { framed, linked }
-import ./fields { class_bits_of, class_for, end_of, head_of, live_bits_of, marks_end, start_of }
+import ./fields { class_bits_of, class_for, covered_end, end_of, head_of, live_bits_of, start_of }
 import ./heaps { Model, are_written }
 import ./memory { written }
 import ./passes { has_head, is_formatted }
@@ -15,7 +15,7 @@ pub spec fn has_empty_lists(region: [u8], count: Int) -> Bool {
   }
 }
 
-pub spec fn has_no_marks(region: [u8], end: Int) -> Bool {
+pub spec fn has_clear_live_bits(region: [u8], end: Int) -> Bool {
   every address in 0..end { live_bits_of(region, address) == 0 }
 }
 
@@ -55,7 +55,7 @@ spec fn is_empty(model: Model, region_size: Int) -> Bool {
 pub proof fn makes_a_sound_heap(cleared: [u8]) {
   require is_formatted(cleared),
     has_empty_lists(cleared, 128),
-    has_no_marks(cleared, marks_end(cleared.size))
+    has_clear_live_bits(cleared, covered_end(cleared.size))
 
   spec region = opened(cleared)
   claim is_sound(region), every address in 0..cleared.size { not is_in_use(region, address) }
@@ -74,8 +74,8 @@ pub proof fn makes_a_sound_heap(cleared: [u8]) {
     unfold model.is_listed(start_of(cleared.size))
   }
 
-  prove has_no_marks(region, marks_end(cleared.size))
-  prove model.is_marked_in(region) by { unfold model.is_marked_in(region) }
+  prove has_clear_live_bits(region, covered_end(cleared.size))
+  prove model.matches_live_bits(region) by { unfold model.matches_live_bits(region) }
   prove model.describes(region)
 }
 

@@ -65,7 +65,7 @@ pub spec fn has_good_guard(region: [u8], address: Int) -> Bool {
   has_good_record(region, address) and has_guard(region, address + asked_at(region, address))
 }
 
-// Whether a strict block's mark, header and record are good, but its guard isn't.
+// Whether a strict block's live bit, header and record are good, but its guard isn't.
 pub spec fn is_overrun(region: [u8], address: Int) -> Bool {
   is_strict(region)
     and is_found(region, address)

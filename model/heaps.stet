@@ -2,9 +2,9 @@
 
 import ./chains { is_chain, is_chained_at, links_at }
 import ./effects { Carving, Links, links_of }
-import ./fields { class_for, end_of, footer_before, head_of, header_of, is_address, marks_end }
+import ./fields { class_for, covered_end, end_of, footer_before, head_of, header_of, is_address }
 import ./passes {
-  can_follow, can_leave, has_head, has_header, has_mark, is_formatted, meets_following,
+  can_follow, can_leave, has_head, has_header, has_sealed_live_bit, is_formatted, meets_following,
 }
 import ./promises { is_in_use }
 import ./tiling { Tiles }
@@ -24,7 +24,7 @@ pub spec fn Model.is_listed(self, address: Int) -> Bool {
 
 // Whether every word of bookkeeping says what the model does.
 pub spec fn Model.describes(self, region: [u8]) -> Bool {
-  @is_in(region) and @lists_all() and @is_marked_in(region)
+  @is_in(region) and @lists_all() and @matches_live_bits(region)
 }
 
 // The part of that which also holds between a call's edits.
@@ -70,11 +70,13 @@ pub spec fn Model.lists_all(self) -> Bool {
   }
 }
 
-pub spec fn Model.is_marked_in(self, region: [u8]) -> Bool {
+pub spec fn Model.matches_live_bits(self, region: [u8]) -> Bool {
   opaque
 
-  every address in 0..marks_end(region.size) {
-    if address % 16 == 0 { has_mark(region, address, @tiles.is_used(address)) }
+  every address in 0..covered_end(region.size) {
+    if address % 16 == 0 {
+      has_sealed_live_bit(region, address, @tiles.is_used(address))
+    }
   }
 }
 
@@ -114,10 +116,10 @@ pub proof fn look_at_item(model: Model, region: [u8], class: Int, index: Int) {
   look_at(model, region, link_to(list, index))
 }
 
-pub proof fn look_at_mark(model: Model, region: [u8], address: Int) {
-  require model.is_marked_in(region)
-  claim if 0 <= address < marks_end(region.size) and address % 16 == 0 {
-    has_mark(region, address, model.tiles.is_used(address))
+pub proof fn look_at_live_bit(model: Model, region: [u8], address: Int) {
+  require model.matches_live_bits(region)
+  claim if 0 <= address < covered_end(region.size) and address % 16 == 0 {
+    has_sealed_live_bit(region, address, model.tiles.is_used(address))
   }
 }
 
@@ -135,7 +137,7 @@ pub proof fn look_at_block(model: Model, region: [u8], address: Int) {
       and header_of(region, address) == model.tiles.header(address)
       and has_header(region, address)
       and meets_following(region, address)
-      and has_mark(region, address, model.tiles.is_used(address))
+      and has_sealed_live_bit(region, address, model.tiles.is_used(address))
       and header_of(region, model.tiles.end(address))
         == model.tiles.header(model.tiles.end(address))
   }
@@ -144,7 +146,7 @@ pub proof fn look_at_block(model: Model, region: [u8], address: Int) {
 
   look_at(model, region, address)
   look_at(model, region, model.tiles.end(address))
-  look_at_mark(model, region, address)
+  look_at_live_bit(model, region, address)
 }
 
 // Where a listed block is in its list.

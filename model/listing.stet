@@ -2,15 +2,15 @@
 // sound heap.
 
 import ./bits
-import ./fields { is_address, is_live, live_bits_of, marks_end }
+import ./fields { covered_end, is_address, is_live, live_bits_of }
 import ./guarding { has_good_guard, is_strict }
 import ./heaps { Model }
 import ./passes { is_formatted, is_found }
 import ./promises { has_none_in_use, is_in_use, is_sound }
 
-// Whether no word of live bits is broken, or has a mark where no block could be.
-pub spec fn has_good_marks(region: [u8]) -> Bool {
-  every address in 0..marks_end(region.size) {
+// Whether no word of live bits is broken, or has a bit set where no block could be.
+pub spec fn has_good_live_bits(region: [u8]) -> Bool {
+  every address in 0..covered_end(region.size) {
     if address % 16 == 0 {
       live_bits_of(region, address) >= 0
         and if is_live(region, address) { is_address(region.size, address) }
@@ -20,7 +20,7 @@ pub spec fn has_good_marks(region: [u8]) -> Bool {
 
 // Whether all that a listing reads is good, apart from the blocks' own words and guards.
 pub spec fn has_good_tables(region: [u8]) -> Bool {
-  (is_formatted(region) or is_strict(region)) and has_good_marks(region)
+  (is_formatted(region) or is_strict(region)) and has_good_live_bits(region)
 }
 
 // Whether a block in use has a good header, and in a strict heap a good record and guard.
@@ -28,7 +28,7 @@ pub spec fn is_intact(region: [u8], address: Int) -> Bool {
   is_found(region, address) and if is_strict(region) { has_good_guard(region, address) }
 }
 
-// Whether this is the address of the first block above `above` that's marked as in use.
+// Whether this is the address of the first block above `above` whose live bit is set.
 pub spec fn is_next(region: [u8], above: Int, address: Int) -> Bool {
   address > above
     and is_address(region.size, address)
@@ -58,25 +58,27 @@ pub proof fn a_word_is_searched(region: [u8], from: Int) {
   if value >= 0 { bits.shifting_finds_the_next_bit(u32(value), from / 16 % 32) }
 }
 
-pub proof fn every_mark_is_a_block(region: [u8]) {
+pub proof fn every_live_bit_has_a_block(region: [u8]) {
   claim if is_sound(region) {
-    every address in 0..marks_end(region.size) { is_well_marked(region, address) }
+    every address in 0..covered_end(region.size) { has_truthful_live_bit(region, address) }
   }
 
-  claim if is_sound(region) { has_good_marks(region) }
+  claim if is_sound(region) { has_good_live_bits(region) }
 
   prove every model: Model {
     if model.describes(region) {
-      every address in 0..marks_end(region.size) { is_well_marked(region, address) }
+      every address in 0..covered_end(region.size) { has_truthful_live_bit(region, address) }
     }
   } by {
-    prove every address in 0..marks_end(region.size) { is_well_marked(region, address) } by {
+    prove every address in 0..covered_end(region.size) {
+      has_truthful_live_bit(region, address)
+    } by {
       heaps.look_at_block(model, region, address)
     }
   }
 }
 
-spec fn is_well_marked(region: [u8], address: Int) -> Bool {
+spec fn has_truthful_live_bit(region: [u8], address: Int) -> Bool {
   if address % 16 == 0 {
     live_bits_of(region, address) >= 0 and if is_live(region, address) { is_found(region, address) }
   }

@@ -5,7 +5,7 @@ import ./cutting { is_edited_within, is_ready }
 import ./effects { Carving, Stretch, carved, is_link, links_of, unlinked, unlisted }
 import ./fields { head_of, says_follows_free, size_in, size_of }
 import ./heaps { Model }
-import ./marks { moves_a_mark }
+import ./liveness { moves_a_live_bit }
 import ./memory { has_copy }
 import ./outcomes
 import ./promises { is_in_use, is_sound, usable_at }
@@ -28,7 +28,7 @@ pub proof fn of_moving(region: [u8], address: Int, needed: Int) {
         is_good_move(region, address, to, needed)
       }
     } by {
-      heaps.look_at_mark(model, region, address)
+      heaps.look_at_live_bit(model, region, address)
       stretches.a_block_can_merge(model, region, address)
       keeps_the_heap(model, region, stretch, address, to, needed)
     }
@@ -40,7 +40,7 @@ pub proof fn of_moving(region: [u8], address: Int, needed: Int) {
 // heap/plain.stet proves the condition, for any region.
 spec fn is_good_move(region: [u8], address: Int, to: Int, needed: Int) -> Bool {
   after = moved_away(region, stretch_around(region, address), address, to, needed)
-  if needed <= size_of(region, to) and moves_a_mark(region, after, address, to) {
+  if needed <= size_of(region, to) and moves_a_live_bit(region, after, address, to) {
     is_resize(region, after, address, to, needed)
   }
 }
@@ -277,7 +277,7 @@ proof fn keeps_the_heap(
   spec after = moved_away(region, stretch, address, to, needed)
 
   require can_move(model, region, stretch, address, to, needed),
-    moves_a_mark(region, after, address, to)
+    moves_a_live_bit(region, after, address, to)
 
   claim is_resize(region, after, address, to, needed)
 

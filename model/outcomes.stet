@@ -2,12 +2,14 @@
 
 import ./calls { allocated, can_free, carving_from, carving_of, freed, released, stretch_around }
 import ./cutting { is_ready }
-import ./effects { Stretch, carved, has_same_marks, links_of, marked, unlinked, unlisted }
-import ./fields { is_address, marks_end, needed_for, says_follows_free, size_of }
+import ./effects {
+  Stretch, carved, has_same_live_bits, links_of, live_bit_written, unlinked, unlisted,
+}
+import ./fields { covered_end, is_address, needed_for, says_follows_free, size_of }
 import ./guests
 import ./heaps { Model }
-import ./marks { moves_a_mark }
-import ./passes { has_mark, is_formatted, is_found, is_stray }
+import ./liveness { moves_a_live_bit }
+import ./passes { has_sealed_live_bit, is_formatted, is_found, is_stray }
 import ./promises { is_change, is_in_use, is_sound, usable_at }
 import ./searching { is_free_block }
 import ./stretches { is_stretch, without_stretch }
@@ -16,7 +18,7 @@ import ./unlisting
 
 pub proof fn conclude(model: Model, before: [u8], next: Model, after: [u8], gone: Int, made: Int) {
   require model.describes(before), next.is_in(after), next.lists_all(), after.size == before.size
-  require model.tiles.become(next.tiles, gone, made), moves_a_mark(before, after, gone, made)
+  require model.tiles.become(next.tiles, gone, made), moves_a_live_bit(before, after, gone, made)
   require gone == -1 or model.tiles.is_used(gone),
     -1 <= made < before.size,
     made == gone or not model.tiles.is_used(made)
@@ -27,8 +29,10 @@ pub proof fn conclude(model: Model, before: [u8], next: Model, after: [u8], gone
   claim is_change(before, after, gone, made)
   claim made == -1 or usable_at(after, made) == next.tiles.end(made) - made - 8
 
-  prove every address in 0..marks_end(after.size) {
-    if address % 16 == 0 { has_mark(after, address, next.tiles.is_used(address)) }
+  prove every address in 0..covered_end(after.size) {
+    if address % 16 == 0 {
+      has_sealed_live_bit(after, address, next.tiles.is_used(address))
+    }
   }
 
   prove next.describes(after)
@@ -51,12 +55,12 @@ pub proof fn freeing_keeps_the_heap(model: Model, region: [u8], address: Int) {
   stretches.a_block_can_merge(model, region, address)
   prove can_free(region, address) by { stretches.any_list_can_be_entered(model, region) }
   recutting_keeps_the_heap(model, region, stretch, address, 0)
-  marking_keeps_the_heap(model.tiles, region, next, edited, address, false)
+  the_live_bit_completes_a_change(model.tiles, region, next, edited, address, false)
   conclude(model, region, next, after, address, -1)
 }
 
-// Whether `after` holds the next model, and has the old marks and the old blocks' bytes.
-pub spec fn is_unmarked_change(
+// Whether `after` holds the next model, and has the old live bits and the old blocks' bytes.
+pub spec fn awaits_its_live_bit(
   tiles: Tiles,
   before: [u8],
   next: Model,
@@ -65,7 +69,7 @@ pub spec fn is_unmarked_change(
 ) -> Bool {
   next.is_in(after)
     and next.lists_all()
-    and has_same_marks(before, after)
+    and has_same_live_bits(before, after)
     and after.size == before.size
     and every address in 0..before.size { address == gone or tiles.keep(before, after, address) }
 }
@@ -87,7 +91,7 @@ pub proof fn recutting_keeps_the_heap(
 
   spec carving = carving_of(region, stretch, needed)
   spec next = without_stretch(model, stretch).after(carving)
-  claim is_unmarked_change(
+  claim awaits_its_live_bit(
     model.tiles,
     region,
     next,
@@ -109,7 +113,7 @@ pub proof fn recutting_keeps_the_heap(
   unfold model.tiles.become(next.tiles, address, if needed == 0 { -1 } else { stretch.start })
 }
 
-pub proof fn marking_keeps_the_heap(
+pub proof fn the_live_bit_completes_a_change(
   tiles: Tiles,
   before: [u8],
   next: Model,
@@ -118,14 +122,15 @@ pub proof fn marking_keeps_the_heap(
   is_used: Bool,
 ) {
   require tiles.are_valid(), tiles.region_size == before.size, is_address(before.size, address)
-  require is_unmarked_change(tiles, before, next, edited, address)
+  require awaits_its_live_bit(tiles, before, next, edited, address)
 
-  spec after = marked(edited, address, is_used)
-  claim next.is_in(after), moves_a_mark(before, after, address, if is_used { address } else { -1 })
+  spec after = live_bit_written(edited, address, is_used)
+  claim next.is_in(after),
+    moves_a_live_bit(before, after, address, if is_used { address } else { -1 })
   claim every other in 0..before.size { other == address or tiles.keep(before, after, other) }
 
   guests.other_words_are_ignored(next, edited, after)
-  marks.marking_changes_one_mark(edited, address, is_used)
+  liveness.a_write_changes_one_live_bit(edited, address, is_used)
   prove every other in 0..before.size { other == address or tiles.keep(before, after, other) } by {
     tiling.look_at(tiles, other)
   }
@@ -176,7 +181,7 @@ proof fn taking_keeps_the_heap(model: Model, region: [u8], address: Int, needed:
   spec carving = carving_from(region, address, needed).without(source)
   spec between = unlinked(region, source)
   spec next = model.without(address).after(carving)
-  claim is_unmarked_change(model.tiles, region, next, carved(between, carving), address)
+  claim awaits_its_live_bit(model.tiles, region, next, carved(between, carving), address)
   claim model.tiles.become(next.tiles, -1, address), next.tiles.end(address) == carving.rest()
 
   loose = model.without(address)
@@ -246,7 +251,7 @@ proof fn allocating_keeps_the_heap(model: Model, region: [u8], address: Int, nee
   next = model.without(address).after(carving)
   heaps.look_at(model, region, address)
   taking_keeps_the_heap(model, region, address, needed)
-  marking_keeps_the_heap(
+  the_live_bit_completes_a_change(
     model.tiles,
     region,
     next,

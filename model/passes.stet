@@ -18,20 +18,21 @@ pub spec fn has_header(region: [u8], address: Int) -> Bool {
     and 32 <= size_in(header) <= region.size - address
 }
 
-pub spec fn has_mark(region: [u8], address: Int, is_used: Bool) -> Bool {
+// Whether an address's live bit is in a word with a good seal, and has this value.
+pub spec fn has_sealed_live_bit(region: [u8], address: Int, is_used: Bool) -> Bool {
   live_bits_of(region, address) >= 0 and is_live(region, address) == is_used
 }
 
 pub spec fn is_found(region: [u8], address: Int) -> Bool {
   is_address(region.size, address)
-    and has_mark(region, address, true)
+    and has_sealed_live_bit(region, address, true)
     and has_header(region, address)
     and says_used(header_of(region, address))
 }
 
 // Whether an address can be refused without blaming the bookkeeping.
 pub spec fn is_stray(region: [u8], address: Int) -> Bool {
-  not is_address(region.size, address) or has_mark(region, address, false)
+  not is_address(region.size, address) or has_sealed_live_bit(region, address, false)
 }
 
 // Whether a block or the end mark has this address.

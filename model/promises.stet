@@ -17,6 +17,7 @@ pub spec fn is_sound(region: [u8]) -> Bool {
   any model: Model { model.describes(region) }
 }
 
+// Whether a block in use has just this address, which can be any number.
 pub spec fn is_in_use(region: [u8], address: Int) -> Bool {
   0 <= address < region.size and address % 16 == 0 and is_live(region, address)
 }

@@ -5,10 +5,10 @@ import ./cutting { is_edited_within }
 import ./effects { Stretch, stretch_from, unlisted }
 import ./fields { is_address, needed_for, size_of, start_of }
 import ./heaps { Model }
-import ./marks { moves_a_mark }
+import ./liveness { moves_a_live_bit }
 import ./memory { can_copy, has_copy, has_same_bytes }
 import ./outcomes { is_grant }
-import ./passes { can_enter, can_merge_down, can_merge_up, has_mark }
+import ./passes { can_enter, can_merge_down, can_merge_up, has_sealed_live_bit }
 import ./promises { can_stay, has_room, is_in_use, is_sound, keeps_contents, usable_at, would_fit }
 import ./searching { is_too_large }
 import ./stretches { is_stretch, without_stretch }
@@ -22,7 +22,7 @@ pub proof fn every_check_passes(region: [u8], address: Int) {
   spec start = stretch_around(region, address).start
   spec all_pass = can_merge_up(region, address)
     and can_merge_down(region, address)
-    and (start == address or has_mark(region, start, false))
+    and (start == address or has_sealed_live_bit(region, start, false))
     and every class in 0..128 { can_enter(region, class) }
   claim if is_sound(region) and is_in_use(region, address) { all_pass }
 
@@ -87,14 +87,14 @@ pub proof fn of_sliding(region: [u8], address: Int, needed: Int) {
   require is_in_use(region, address)
   require needed % 16 == 0, size_of(region, address) < needed <= stretch.end - stretch.start
 
-  claim if is_sound(region) and moves_a_mark(region, after, address, stretch.start) { is_kept }
+  claim if is_sound(region) and moves_a_live_bit(region, after, address, stretch.start) { is_kept }
 
-  if not moves_a_mark(region, after, address, stretch.start) { return }
+  if not moves_a_live_bit(region, after, address, stretch.start) { return }
 
   prove every model: Model {
     if model.describes(region) { is_kept }
   } by {
-    heaps.look_at_mark(model, region, address)
+    heaps.look_at_live_bit(model, region, address)
     stretches.a_block_can_merge(model, region, address)
     sliding_keeps_the_heap(model, region, stretch, address, needed)
   }
@@ -111,7 +111,7 @@ proof fn sliding_keeps_the_heap(
 
   require model.describes(region), is_stretch(model, region, stretch, address)
   require needed % 16 == 0, size_of(region, address) < needed <= stretch.end - stretch.start
-  require moves_a_mark(region, after, address, stretch.start)
+  require moves_a_live_bit(region, after, address, stretch.start)
 
   claim is_resize(region, after, address, stretch.start, needed)
 
@@ -169,7 +169,7 @@ pub proof fn a_refusal_is_fair(region: [u8], address: Int, size: Int) {
     if model.describes(region) and was_refused { not has_room(region, size, address) }
   } by {
     unfold is_too_large(region, needed_for(size))
-    heaps.look_at_mark(model, region, address)
+    heaps.look_at_live_bit(model, region, address)
     stretches.a_block_can_merge(model, region, address)
     stretch = stretch_around(region, address)
     prove every place in 0..region.size { not would_fit(region, place, size, address) } by {

@@ -4,7 +4,7 @@
 import ./calls { carving_of, stretch_around }
 import ./cutting { is_edited_within }
 import ./effects {
-  Carving, Links, Stretch, carved, has_same_marks, is_link, links_of, stretch_from, unlinked,
+  Carving, Links, Stretch, carved, has_same_live_bits, is_link, links_of, stretch_from, unlinked,
   unlisted,
 }
 import ./fields { head_of, header_of, is_address, says_follows_free, says_used }
@@ -94,7 +94,7 @@ pub proof fn unlisting_keeps_the_heap(model: Model, region: [u8], stretch: Stret
 
   spec next = without_stretch(model, stretch)
   spec after = unlisted(region, stretch)
-  claim next.is_in(after), has_same_marks(region, after)
+  claim next.is_in(after), has_same_live_bits(region, after)
   claim every other in 0..region.size + 1 {
     next.is_listed(other)
       == (model.tiles.is_free(other) and not stretch.start <= other < stretch.end)

@@ -49,7 +49,7 @@ pub inline fn attempt(edit region: [u8], size: Int) -> Size fails Declined {
   }
 
   claim if succeeds {
-    live.is_marked(region, result) and not live.is_marked(old region, result)
+    live.is_live_unchecked(region, result) and not live.is_live_unchecked(old region, result)
   }
 
   claim if succeeds { is_served_at_once(old region, size, result) }
@@ -167,7 +167,7 @@ inline fn cut(edit region: [u8], bounds: Bounds, front: Front, needed: u32, is_e
   claim sealed.checked.calls.size <= 10
   claim if succeeds { result == front.address and needed <= front.size }
   claim if succeeds {
-    live.is_marked(region, result) and not live.is_marked(old region, result)
+    live.is_live_unchecked(region, result) and not live.is_live_unchecked(old region, result)
   }
 
   claim if succeeds { can_take(old region, result, needed) }
@@ -222,6 +222,6 @@ inline fn cut(edit region: [u8], bounds: Bounds, front: Front, needed: u32, is_e
   }
 
   prove carving.fits(region.size)
-  edits.mark(edit region, address, live_bits, is_used: true)
+  edits.write_live_bit(edit region, address, live_bits, is_used: true)
   address
 }

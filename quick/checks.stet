@@ -11,7 +11,8 @@ import ../model/fields {
   start_of,
 }
 import ../model/passes {
-  can_enter, can_leave, has_mark, is_boundary, is_formatted, leads_to_free, links_forward,
+  can_enter, can_leave, has_sealed_live_bit, is_boundary, is_formatted, leads_to_free,
+  links_forward,
 }
 import ./sealed { Declined, confirm, insist, is_zero, load }
 import ./sizes { Class }
@@ -97,9 +98,9 @@ pub inline fn Bounds.check_end(self, address: Size, size: u32) fails Declined {
 // Checks whether the live bits say that a block is in use, and returns the word that has its bit.
 pub inline fn check_live(region: [u8], address: u32, is_used: Bool) -> u32 fails Declined {
   require is_region_size(region.size), address < region.size
-  claim if succeeds { live.is_marked(region, address) == is_used }
+  claim if succeeds { live.is_live_unchecked(region, address) == is_used }
   claim if succeeds {
-    has_mark(region, address, is_used) and result == live_bits_of(region, address)
+    has_sealed_live_bit(region, address, is_used) and result == live_bits_of(region, address)
   }
 
   bits = load(region, live_word(address), live_bits_start)

@@ -6,7 +6,7 @@ import ../heap/layout {
 }
 import ../heap/live
 import ../model/bits { with_bit }
-import ../model/effects { framed, is_link, linked, marked, stocked, unlinked }
+import ../model/effects { framed, is_link, linked, live_bit_written, stocked, unlinked }
 import ../model/fields { is_address, live_bits_of }
 import ../model/shortcuts { fronted }
 import ./checks {
@@ -17,11 +17,11 @@ import ./sealed { reload, store }
 import ./sizes { Class }
 
 // `bits` is the word of live bits that was checked for this address.
-pub inline fn mark(edit region: [u8], address: u32, bits: u32, is_used: Bool) {
+pub inline fn write_live_bit(edit region: [u8], address: u32, bits: u32, is_used: Bool) {
   require is_region_size(region.size), address < region.size
-  claim live.is_marked(region, address) == is_used
+  claim live.is_live_unchecked(region, address) == is_used
   claim if bits == live_bits_of(old region, address) {
-    region == marked(old region, address, is_used)
+    region == live_bit_written(old region, address, is_used)
   }
 
   prove with_bit(bits, live_bit(address), is_used)
@@ -55,7 +55,7 @@ pub inline fn unlink(edit region: [u8], gone: Listed) {
   }
 
   store(edit region, head_word(gone.class), list_heads_start, gone.next)
-  if gone.next == 0 { mark_class(edit region, gone.class, false) }
+  if gone.next == 0 { write_class_bit(edit region, gone.class, false) }
 }
 
 // Writes a free block's header and footer.
@@ -97,10 +97,10 @@ pub inline fn push_front(edit region: [u8], address: u32, class: Class, next: u3
 
   proof shortcuts.the_head_may_come_first(region, address, class, next)
   set_front(edit region, address, class, next)
-  if next == 0 { mark_class(edit region, class, true) }
+  if next == 0 { write_class_bit(edit region, class, true) }
 }
 
-inline fn mark_class(edit region: [u8], class: Class, has_blocks: Bool) {
+inline fn write_class_bit(edit region: [u8], class: Class, has_blocks: Bool) {
   require is_region_size(region.size)
   claim region == stocked(old region, class, has_blocks)
 

@@ -27,7 +27,7 @@ pub inline fn attempt(edit region: [u8], address: Int) fails Declined {
   claim fails == (not sealed.put called)
   claim sealed.checked.calls.size <= 24
   claim if succeeds {
-    live.is_marked(old region, address) and not live.is_marked(region, address)
+    live.is_live_unchecked(old region, address) and not live.is_live_unchecked(region, address)
   }
 
   claim if succeeds { can_free(old region, address) }
@@ -56,7 +56,7 @@ pub inline fn attempt(edit region: [u8], address: Int) fails Declined {
 
   proof shortcuts.releasing_is_merging(old region, stretch_around(old region, address))
   prove region == released(old region, stretch_around(old region, address))
-  edits.mark(edit region, block.address, block.live_bits, is_used: false)
+  edits.write_live_bit(edit region, block.address, block.live_bits, is_used: false)
 }
 
 inline fn free_alone(edit region: [u8], bounds: Bounds, block: Used) fails Declined {

@@ -18,10 +18,12 @@ import ./heap/blocks { Block }
 import ./heap/errors
 import ./heap/guards
 import ./heap/kinds
-import ./heap/layout { first_block, heap_end, is_region_size, size_record_at }
+import ./heap/layout { first_block, first_word_at, heap_end, is_region_size }
 import ./heap/lists
 import ./heap/live
 import ./heap/plain
+import ./heap/refitting
+import ./heap/space
 import ./heap/words { read_word, write_word }
 import ./model/clearing { is_zeroed }
 import ./model/formatting { opened }
@@ -75,7 +77,7 @@ pub fn format(edit region: [u8], kind: Kind = :ordinary) fails Error {
 
   if not is_region_size(region.size) { fail :bad_region_size(region.size) }
 
-  write_word(edit region, size_record_at, u32(region.size - 1))
+  write_word(edit region, first_word_at, u32(region.size - 1))
   lists.clear(edit region)
   live.clear(edit region)
   spec cleared = region
@@ -183,7 +185,7 @@ pub fn allocate_array(edit region: [u8], count: Int, size: Int, edit allowance: 
     bytes <= 16 * (old allowance.steps_left - allowance.steps_left)
   }
 
-  claim every plain.clear(block: wiped) returned _ {
+  claim every space.clear(block: wiped) returned _ {
     wiped.size() <= 16 * (old allowance.steps_left - allowance.steps_left)
   }
 
@@ -304,7 +306,7 @@ pub fn resize(edit region: [u8], address: Int, size: Int, edit allowance: Allowa
   claim terminates
   claim words_checked()
     <= 3 * (old allowance.steps_left - allowance.steps_left) + spare_words(old region)
-  claim every plain.move(block: moved) returned _ {
+  claim every refitting.move(block: moved) returned _ {
     moved.size() <= 16 * (old allowance.steps_left - allowance.steps_left)
   }
 
@@ -396,7 +398,7 @@ pub fn usable_size(region: [u8], address: Int, edit allowance: Allowance) -> Siz
 
   proof outcomes.of_finding(region, address)
   allowance.charge(1)
-  kind = plain.check_region(region)
+  kind = kinds.check_region(region)
   guards.usable_size(region, live.find(region, address), kind)
 }
 
@@ -459,7 +461,7 @@ pub fn next_block(region: [u8], above: Int, edit allowance: Allowance) -> Alloca
 
   proof listing.every_live_bit_has_a_block(region)
   allowance.charge(1)
-  kind = plain.check_region(region)
+  kind = kinds.check_region(region)
   address = try live.first_above(region, above, edit allowance)
   Allocation { address, size: guards.usable_size(region, live.find(region, address), kind) }
 }
@@ -503,7 +505,7 @@ pub fn skip_block(region: [u8], above: Int, edit allowance: Allowance) -> Size? 
 
   proof listing.every_live_bit_has_a_block(region)
   allowance.charge(1)
-  _ = plain.check_region(region)
+  _ = kinds.check_region(region)
   live.first_above(region, above, edit allowance)
 }
 
@@ -528,7 +530,7 @@ pub fn check(region: [u8], edit allowance: Allowance) -> Usage fails Error {
   claim if is_sound(region) { succeeds or fails :out_of_allowance }
 
   allowance.charge(1)
-  kind = plain.check_region(region)
+  kind = kinds.check_region(region)
   audit.run(region, kind, edit allowance)
 }
 

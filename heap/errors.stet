@@ -1,6 +1,6 @@
 // Why a call fails, and how to say so to a student.
 
-import ./layout { follows_free_flag, max_region_size, min_region_size, size_record_at, used_flag }
+import ./layout { first_word_at, follows_free_flag, max_region_size, min_region_size, used_flag }
 
 pub type Error =
   | damaged(Damage)
@@ -12,7 +12,7 @@ pub type Error =
   // The call needed more steps than were left. It can be made again with more.
   | out_of_allowance
   // The region isn't the size that it says it was formatted at, which is this. A guest that
-  // forges the record of that size can cause this too.
+  // forges the region's first word can cause this too.
   | region_resized(Int)
   // A region of this size is too small or too large to hold a heap.
   | bad_region_size(Size)
@@ -32,7 +32,7 @@ pub type Damage =
   | overrun(Overrun)
 
 // The block's address and usable size, and the offset of the first byte of its guard that changed.
-// If the record of its size was destroyed, there's no size, and `at` is where that word starts. A
+// If the block's asked size was destroyed, there's no size, and `at` is where that word starts. A
 // write just before the next block can do that too.
 pub data Overrun { address: Size, size: Size?, at: Size }
 
@@ -66,8 +66,8 @@ Error is Shown {
       :not_allocated(address) => "{address} isn't the address of a block that's in use"
       :out_of_allowance => "the allowance of work ran out"
       :region_resized(size) => {
-        record = place(size_record_at, :region_size)
-        causes = "Either it was resized, or {record} were overwritten"
+        first_word = place(first_word_at, :region_size)
+        causes = "Either it was resized, or {first_word} were overwritten"
         "the region isn't the {size} bytes that it says it was formatted as. {causes}"
       }
       :bad_region_size(size) =>

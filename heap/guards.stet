@@ -1,8 +1,9 @@
-// What a strict heap adds to each block in use: a guard straight after the guest's bytes, and a
-// record of how many those are. The record is the block's last word, so its header says where.
+// What a strict heap adds to each block in use: a guard straight after the guest's bytes, and
+// the asked size, which says how many those are. That's the block's last word, so its header says
+// where it is.
 
 import ../model/effects { has_same_live_bits }
-import ../model/guarding { asked_at, has_good_guard, has_guard, is_overrun, names }
+import ../model/guarding { asked_size_of, has_good_guard, has_guard, is_overrun, names }
 import ../model/memory { word_at }
 import ./blocks { Block }
 import ./errors { Error, Overrun, impossible }
@@ -16,7 +17,7 @@ const guard_size = 8
 // This is prime, so that equally spaced blocks go through every pattern.
 const pattern_count = 113
 
-// How many more bytes a block needs, for its guard and its record.
+// How many more bytes a block needs, for its guard and its asked size.
 pub const overhead = guard_size + word_size
 
 // A guard's bytes count up, and none is an ASCII character, 0 or -1. The first depends on its
@@ -31,7 +32,7 @@ pub fn write(edit region: [u8], block: Block, size: Int) {
   require 0 <= size <= block.usable_size() - overhead
   claim write_word called
   claim has_guard(region, block.address + size)
-  claim word_at(region, record_at(block)) == size
+  claim word_at(region, asked_size_at(block)) == size
   claim every index in 0..block.address + size { region[index] == (old region)[index] }
   claim every at in 0..block.address { word_at(region, at) == word_at(old region, at) }
   claim has_same_live_bits(old region, region)
@@ -41,14 +42,14 @@ pub fn write(edit region: [u8], block: Block, size: Int) {
 
   start = block.address + size
   region.store_le64(start, guard_at(start))
-  write_word(edit region, record_at(block), u32(size))
+  write_word(edit region, asked_size_at(block), u32(size))
 }
 
 // Checks a block's guard, and returns the size that was asked for.
 pub fn read(region: [u8], block: Block) -> Size fails Error {
   require is_region_size(region.size), block.fits(region.size)
   claim if succeeds { result <= block.usable_size() - overhead } else { fails :damaged(_) }
-  claim if succeeds and block.is_in(region) { result == asked_at(region, block.address) }
+  claim if succeeds and block.is_in(region) { result == asked_size_of(region, block.address) }
   claim if block.is_in(region) { succeeds == has_good_guard(region, block.address) }
   claim read_word.calls.size <= 1, first_change.calls.size <= 1
   claim if block.is_in(region) and is_overrun(region, block.address) {
@@ -56,12 +57,12 @@ pub fn read(region: [u8], block: Block) -> Size fails Error {
   }
 
   address = block.address
-  record = read_word(region, record_at(block), :asked_size) catch _ {
-    fail :damaged(:overrun(Overrun { address, size: none, at: record_at(block) }))
+  asked = read_word(region, asked_size_at(block), :asked_size) catch _ {
+    fail :damaged(:overrun(Overrun { address, size: none, at: asked_size_at(block) }))
   }
 
-  size = Int(record.value)
-  if not suits(block, size) { fail impossible(record) }
+  size = Int(asked.value)
+  if not suits(block, size) { fail impossible(asked) }
   if first_change(region, address + size) is some(at) {
     fail :damaged(:overrun(Overrun { address, size, at }))
   }
@@ -92,4 +93,4 @@ inline fn suits(block: Block, size: Offset) -> Bool {
     and block.size() < block_size_for(size + overhead) + min_block_size
 }
 
-inline fn record_at(block: Block) -> Int { block.end() - 2 * word_size }
+inline fn asked_size_at(block: Block) -> Int { block.end() - 2 * word_size }

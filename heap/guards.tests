@@ -34,7 +34,7 @@ test "an overrun is explained by its first changed byte" {
     == "the 10-byte block at 1136 was overrun at byte 1148, which is index 12 of the block"
 }
 
-test "an overrun that reaches the record is explained without a size" {
+test "an overrun that reaches the asked size is explained without a size" {
   var region = guarded(10)
   region[1136..each(1169, 1336)].fill('A')
   expect explanation(region)

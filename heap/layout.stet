@@ -1,16 +1,19 @@
 // Where everything is in a region. It all follows from the region's size, which the guest can't
 // change, and never from its contents.
 //
-//   size record | class bits | list heads | live bits | block | block | ... | end mark
+//   first word | class bits | list heads | live bits | block | block | ... | end mark
 //
 // A block's address is that of its first usable byte, and its size is the distance to the next
 // block's address. Its header is the word before its address:
 //
 //   in use:  header | the guest's bytes ...
-//   strict:  header | the guest's bytes ... | guard | padding | the size that was asked for
+//   strict:  header | the guest's bytes ... | guard | padding | asked size
 //   free:    header | forward link | backward link | ... | footer
 //
-// The end mark is the header of an empty block that's always in use.
+// The first word gives the region's size and its kind of heap. A class bit says that a free list
+// has blocks, and a live bit says that a block in use has an address. The asked size is how many of
+// a strict block's bytes are the guest's. The end mark is the header of an empty block that's
+// always in use, and it has no live bit.
 
 pub const word_size = 8
 pub const alignment = 16
@@ -27,8 +30,8 @@ pub const bits_per_word = 32
 // How much of the region one word of live bits covers.
 pub const live_span = bits_per_word * alignment
 
-pub const size_record_at = 0
-pub const class_bits_start = size_record_at + word_size
+pub const first_word_at = 0
+pub const class_bits_start = first_word_at + word_size
 pub const list_heads_start = class_bits_start + class_count / bits_per_word * word_size
 pub const live_bits_start = list_heads_start + class_count * word_size
 

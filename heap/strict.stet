@@ -3,7 +3,7 @@
 
 import ../model/clearing { is_zeroed }
 import ../model/fields { needed_for }
-import ../model/guarding { asked_at, has_guard, is_overrun, names }
+import ../model/guarding { asked_size_of, has_guard, is_overrun, names }
 import ../model/liveness { moves_a_live_bit }
 import ../model/memory { word_at }
 import ../model/passes { is_found }
@@ -13,7 +13,8 @@ import ./errors { Error }
 import ./guards
 import ./layout { is_region_size, max_region_size }
 import ./live { is_live_unchecked }
-import ./plain { allocate_block, allocate_cleared_block, free_block, resize_block }
+import ./refitting
+import ./space
 import ./words { read_word, write_word }
 
 pub fn allocate(edit region: [u8], size: Int, edit allowance: Allowance) -> Size fails Error {
@@ -37,7 +38,7 @@ pub fn allocate(edit region: [u8], size: Int, edit allowance: Allowance) -> Size
   claim if fails :out_of_allowance { allowance.steps_left == 0 }
   claim if succeeds { has_guard(region, result + size) }
 
-  block = allocate_block(edit region, room_for(size), edit allowance) catch :no_room(_) {
+  block = space.reserve(edit region, room_for(size), edit allowance) catch :no_room(_) {
     fail :no_room(size)
   }
 
@@ -59,10 +60,10 @@ pub fn allocate_cleared(edit region: [u8], size: Int, edit allowance: Allowance)
   }
 
   claim if succeeds { is_zeroed(region, result, size) }
-  claim if succeeds and is_found(region, result) { asked_at(region, result) == size }
+  claim if succeeds and is_found(region, result) { asked_size_of(region, result) == size }
   claim word_at(region, 0) == word_at(old region, 0)
   claim read_word.calls.size <= 3 * (old allowance.steps_left - allowance.steps_left) + 32
-  claim every plain.clear(block: wiped) returned _ {
+  claim every space.clear(block: wiped) returned _ {
     wiped.size() <= 16 * (old allowance.steps_left - allowance.steps_left)
   }
 
@@ -74,7 +75,7 @@ pub fn allocate_cleared(edit region: [u8], size: Int, edit allowance: Allowance)
   claim if fails :out_of_allowance { 16 * allowance.steps_left <= needed_for(size + 16) }
   claim if succeeds { has_guard(region, result + size) }
 
-  block = allocate_cleared_block(edit region, room_for(size), edit allowance) catch :no_room(_) {
+  block = space.reserve_cleared(edit region, room_for(size), edit allowance) catch :no_room(_) {
     fail :no_room(size)
   }
 
@@ -97,7 +98,7 @@ pub fn free(edit region: [u8], address: Int) fails Error {
   }
 
   check_guard(region, address)
-  free_block(edit region, address)
+  space.release(edit region, address)
 }
 
 pub fn resize(edit region: [u8], address: Int, size: Int, edit allowance: Allowance) -> Size
@@ -111,7 +112,7 @@ pub fn resize(edit region: [u8], address: Int, size: Int, edit allowance: Allowa
 
   claim read_word.calls.size <= 3 * (old allowance.steps_left - allowance.steps_left) + 65
   claim guards.first_change.calls.size <= 1
-  claim every plain.move(block: carried) returned _ {
+  claim every refitting.move(block: carried) returned _ {
     carried.size() <= 16 * (old allowance.steps_left - allowance.steps_left)
   }
 
@@ -134,7 +135,7 @@ pub fn resize(edit region: [u8], address: Int, size: Int, edit allowance: Allowa
   }
 
   check_guard(region, address)
-  block = resize_block(edit region, address, room_for(size), edit allowance) catch :no_room(_) {
+  block = refitting.refit(edit region, address, room_for(size), edit allowance) catch :no_room(_) {
     fail :no_room(size)
   }
 

@@ -8,7 +8,7 @@ import ./effects {
 import ./fields { class_for, head_of, is_stocked, needed_for, next_of, size_of, start_of }
 import ./memory { copied }
 import ./passes {
-  can_enter, can_follow, can_merge_down, can_merge_up, has_sealed_live_bit, is_formatted, is_found,
+  can_enter, can_follow, can_merge_down, can_merge_up, has_sealed_live_bit, is_found, is_ordinary,
   links_forward, lowest_class, meets_following,
 }
 
@@ -18,7 +18,7 @@ pub spec fn stretch_around(region: [u8], address: Int) -> Stretch {
 
 pub spec fn can_free(region: [u8], address: Int) -> Bool {
   stretch = stretch_around(region, address)
-  is_formatted(region)
+  is_ordinary(region)
     and is_found(region, address)
     and can_merge_up(region, address)
     and can_merge_down(region, address)
@@ -64,7 +64,7 @@ pub spec fn can_take(region: [u8], address: Int, needed: Int) -> Bool {
 
 // Whether a request gets this address, with no search.
 pub spec fn is_served_at_once(region: [u8], size: Int, address: Int) -> Bool {
-  is_formatted(region)
+  is_ordinary(region)
     and 0 <= size <= region.size - start_of(region.size)
     and address != 0
     and address == front_fit(region, needed_for(size))

@@ -8,7 +8,7 @@ import ./effects { Carving, carved, flipped, framed, linked }
 import ./fields { head_of, is_address, start_of }
 import ./heaps { Model, is_written }
 import ./memory { word_at, written }
-import ./passes { is_formatted }
+import ./passes { is_ordinary }
 import ./tiling
 
 // Whether only the live bits, and the words in this range, may have changed.
@@ -36,7 +36,7 @@ pub proof fn keeps_the_heap(model: Model, region: [u8], edited: [u8], carving: C
   claim next.is_in(after)
 
   tiling.carving_keeps_them_valid(model.tiles, carving)
-  prove is_formatted(after) by { unfold carved(edited, carving) }
+  prove is_ordinary(after) by { unfold carved(edited, carving) }
   prove every address in 0..region.size + 1 { is_written(next.tiles, after, address) } by {
     writes_a_block(model, region, edited, carving, address)
   }

@@ -5,7 +5,7 @@ import ./effects { framed, linked }
 import ./fields { class_bits_of, class_for, covered_end, end_of, head_of, live_bits_of, start_of }
 import ./heaps { Model, are_written }
 import ./memory { written }
-import ./passes { has_head, is_formatted }
+import ./passes { has_head, is_ordinary }
 import ./promises { is_in_use, is_sound }
 import ./tiling { Tiles }
 
@@ -53,7 +53,7 @@ spec fn is_empty(model: Model, region_size: Int) -> Bool {
 }
 
 pub proof fn makes_a_sound_heap(cleared: [u8]) {
-  require is_formatted(cleared),
+  require is_ordinary(cleared),
     has_empty_lists(cleared, 128),
     has_clear_live_bits(cleared, covered_end(cleared.size))
 
@@ -80,7 +80,7 @@ pub proof fn makes_a_sound_heap(cleared: [u8]) {
 }
 
 proof fn makes_a_list(cleared: [u8], class: Int) {
-  require is_formatted(cleared), has_empty_lists(cleared, 128), 0 <= class < 128
+  require is_ordinary(cleared), has_empty_lists(cleared, 128), 0 <= class < 128
 
   spec start = start_of(cleared.size)
   spec size = end_of(cleared.size) - start

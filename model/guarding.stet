@@ -6,12 +6,12 @@ import ../heap/kinds { strict_flips }
 import ../heap/words { decode, encode, is_sealed }
 import ./fields { needed_for, size_of }
 import ./memory { is_place, word_at }
-import ./passes { is_formatted, is_found }
+import ./passes { is_found, is_ordinary }
 import ./promises { usable_at }
 import ./seals
 
 // The value of the region's first word, or -1 if it doesn't have a strict heap's seal.
-pub spec fn strict_record_of(region: [u8]) -> Int {
+pub spec fn strict_first_word_of(region: [u8]) -> Int {
   opaque
 
   claim result == -1 or (result >= 0 and word_at(region, 0) == -1)
@@ -22,9 +22,9 @@ pub spec fn strict_record_of(region: [u8]) -> Int {
   if is_sealed(stored, 0) { Int(decode(stored, 0)) } else { -1 }
 }
 
-pub proof fn a_strict_record_reads_back(region: [u8], value: u32) {
+pub proof fn a_strict_first_word_reads_back(region: [u8], value: u32) {
   require is_place(region, 0), region.load_le64(0) == encode(value, 0) ^ strict_flips
-  claim strict_record_of(region) == value
+  claim strict_first_word_of(region) == value
 
   flipping_twice_changes_nothing(encode(value, 0))
 }
@@ -33,18 +33,19 @@ proof fn flipping_twice_changes_nothing(stored: u64) {
   claim (stored ^ strict_flips) ^ strict_flips == stored by bits
 }
 
+// Whether the first word is the one that `format` gives a strict heap in this region.
 pub spec fn is_strict(region: [u8]) -> Bool {
-  1136 <= region.size <= 1 << 32 and strict_record_of(region) == region.size - 1
+  1136 <= region.size <= 1 << 32 and strict_first_word_of(region) == region.size - 1
 }
 
-// The size that a block's record says was asked for, or -1 if that's broken.
-pub spec fn asked_at(region: [u8], address: Int) -> Int {
+// A strict block's asked size, or -1 if that word is broken.
+pub spec fn asked_size_of(region: [u8], address: Int) -> Int {
   word_at(region, address + size_of(region, address) - 16)
 }
 
 // What `usable_size` says of a block in either kind of heap, unless it fails.
 pub spec fn reported_at(region: [u8], address: Int) -> Int {
-  if is_formatted(region) { usable_at(region, address) } else { asked_at(region, address) }
+  if is_ordinary(region) { usable_at(region, address) } else { asked_size_of(region, address) }
 }
 
 pub spec fn has_guard(region: [u8], start: Int) -> Bool {
@@ -55,27 +56,30 @@ pub spec fn has_guard(region: [u8], start: Int) -> Bool {
     and region.load_le64(start) == guard_at(start)
 }
 
-// Whether a strict block's record is sealed, and gives a size that suits the block.
-spec fn has_good_record(region: [u8], address: Int) -> Bool {
-  size = asked_at(region, address)
+// Whether a strict block's asked size is sealed, and suits the block.
+spec fn has_good_asked_size(region: [u8], address: Int) -> Bool {
+  size = asked_size_of(region, address)
   size >= 0 and needed_for(size + 16) <= size_of(region, address) < needed_for(size + 16) + 32
 }
 
 pub spec fn has_good_guard(region: [u8], address: Int) -> Bool {
-  has_good_record(region, address) and has_guard(region, address + asked_at(region, address))
+  has_good_asked_size(region, address)
+    and has_guard(region, address + asked_size_of(region, address))
 }
 
-// Whether a strict block's live bit, header and record are good, but its guard isn't.
+// Whether a strict block's live bit, header and asked size are good, but its guard isn't.
 pub spec fn is_overrun(region: [u8], address: Int) -> Bool {
   is_strict(region)
     and is_found(region, address)
-    and has_good_record(region, address)
-    and not has_guard(region, address + asked_at(region, address))
+    and has_good_asked_size(region, address)
+    and not has_guard(region, address + asked_size_of(region, address))
 }
 
 // Whether a report gives this block's address and size.
 pub spec fn names(overrun: Overrun, region: [u8], address: Int) -> Bool {
-  overrun.address == address and overrun.size is some(size) and size == asked_at(region, address)
+  overrun.address == address
+    and overrun.size is some(size)
+    and size == asked_size_of(region, address)
 }
 
 pub proof fn any_change_breaks_a_guard(before: [u8], after: [u8], start: Int) {

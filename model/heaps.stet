@@ -4,7 +4,7 @@ import ./chains { is_chain, is_chained_at, links_at }
 import ./effects { Carving, Links, links_of }
 import ./fields { class_for, covered_end, end_of, footer_before, head_of, header_of, is_address }
 import ./passes {
-  can_follow, can_leave, has_head, has_header, has_sealed_live_bit, is_formatted, meets_following,
+  can_follow, can_leave, has_head, has_header, has_sealed_live_bit, is_ordinary, meets_following,
 }
 import ./promises { is_in_use }
 import ./tiling { Tiles }
@@ -29,7 +29,7 @@ pub spec fn Model.describes(self, region: [u8]) -> Bool {
 
 // The part of that which also holds between a call's edits.
 pub spec fn Model.is_in(self, region: [u8]) -> Bool {
-  is_formatted(region)
+  is_ordinary(region)
     and @tiles.region_size == region.size
     and @lists.size == 128
     and @tiles.are_valid()

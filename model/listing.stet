@@ -5,7 +5,7 @@ import ./bits
 import ./fields { covered_end, is_address, is_live, live_bits_of }
 import ./guarding { has_good_guard, is_strict }
 import ./heaps { Model }
-import ./passes { is_formatted, is_found }
+import ./passes { is_found, is_ordinary }
 import ./promises { has_none_in_use, is_in_use, is_sound }
 
 // Whether no word of live bits is broken, or has a bit set where no block could be.
@@ -20,10 +20,10 @@ pub spec fn has_good_live_bits(region: [u8]) -> Bool {
 
 // Whether all that a listing reads is good, apart from the blocks' own words and guards.
 pub spec fn has_good_tables(region: [u8]) -> Bool {
-  (is_formatted(region) or is_strict(region)) and has_good_live_bits(region)
+  (is_ordinary(region) or is_strict(region)) and has_good_live_bits(region)
 }
 
-// Whether a block in use has a good header, and in a strict heap a good record and guard.
+// Whether a block in use has a good header, and in a strict heap a good asked size and guard.
 pub spec fn is_intact(region: [u8], address: Int) -> Bool {
   is_found(region, address) and if is_strict(region) { has_good_guard(region, address) }
 }

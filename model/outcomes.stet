@@ -9,7 +9,7 @@ import ./fields { covered_end, is_address, needed_for, says_follows_free, size_o
 import ./guests
 import ./heaps { Model }
 import ./liveness { moves_a_live_bit }
-import ./passes { has_sealed_live_bit, is_formatted, is_found, is_stray }
+import ./passes { has_sealed_live_bit, is_found, is_ordinary, is_stray }
 import ./promises { is_change, is_in_use, is_sound, usable_at }
 import ./searching { is_free_block }
 import ./stretches { is_stretch, without_stretch }
@@ -138,7 +138,7 @@ pub proof fn the_live_bit_completes_a_change(
 
 pub proof fn of_freeing(region: [u8], address: Int) {
   claim if is_sound(region) {
-    is_formatted(region)
+    is_ordinary(region)
       and if is_in_use(region, address) {
         can_free(region, address) and is_change(region, freed(region, address), address, -1)
       } else {
@@ -157,7 +157,7 @@ pub proof fn of_freeing(region: [u8], address: Int) {
 }
 
 pub proof fn of_finding(region: [u8], address: Int) {
-  spec is_settled = is_formatted(region)
+  spec is_settled = is_ordinary(region)
     and if is_in_use(region, address) {
       is_found(region, address)
     } else {

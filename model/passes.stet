@@ -8,7 +8,8 @@ import ./fields {
 }
 import ./memory { word_at }
 
-pub spec fn is_formatted(region: [u8]) -> Bool {
+// Whether the first word is the one that `format` gives an ordinary heap in this region.
+pub spec fn is_ordinary(region: [u8]) -> Bool {
   1136 <= region.size <= 1 << 32 and word_at(region, 0) == region.size - 1
 }
 

@@ -2,20 +2,20 @@
 // the wrong one, and that an earlier version's first word has neither.
 
 import ../heap/kinds { strict_flips }
-import ../heap/layout { size_record_at }
-import ../heap/words { decode, encode, is_sealed, product, seal }
+import ../heap/layout { first_word_at }
+import ../heap/words { decode, encode, is_sealed, product }
 import ./loops { ByteIndex, differs_in, is_same_but }
 
-spec fn is_ordinary(stored: u64) -> Bool { is_sealed(stored, size_record_at) }
+spec fn has_ordinary_seal(stored: u64) -> Bool { is_sealed(stored, first_word_at) }
 
-spec fn is_strict(stored: u64) -> Bool { is_sealed(stored ^ strict_flips, size_record_at) }
+spec fn has_strict_seal(stored: u64) -> Bool { is_sealed(stored ^ strict_flips, first_word_at) }
 
 // The lowest three bits of the two halves are enough to tell most words apart.
 spec fn gap(stored: u64) -> Int { (Int(stored >> 32) % 8 - Int(stored % 8) + 8) % 8 }
 
 proof fn each_kind_has_its_gap(stored: u64) {
-  claim if is_ordinary(stored) { gap(stored) == 3 }
-  claim if is_strict(stored) { gap(stored) == 7 }
+  claim if has_ordinary_seal(stored) { gap(stored) == 3 }
+  claim if has_strict_seal(stored) { gap(stored) == 7 }
 
   flipped = stored ^ strict_flips
   prove flipped % 8 == stored % 8, (flipped >> 32) % 8 == ((stored >> 32) + 4) % 8 by bits
@@ -24,20 +24,20 @@ proof fn each_kind_has_its_gap(stored: u64) {
 }
 
 pub proof fn no_word_has_both_seals(stored: u64) {
-  claim not (is_ordinary(stored) and is_strict(stored))
+  claim not (has_ordinary_seal(stored) and has_strict_seal(stored))
 
   each_kind_has_its_gap(stored)
 }
 
 // So a change to one half can't turn a heap into the other kind.
 pub proof fn the_kinds_differ_in_both_halves(last_byte: u32) {
-  spec ordinary = encode(last_byte, size_record_at)
+  spec ordinary = encode(last_byte, first_word_at)
   spec strict = ordinary ^ strict_flips
   claim u32.wrap(ordinary) != u32.wrap(strict), ordinary >> 32 != strict >> 32
 }
 
 pub proof fn a_loop_never_swaps_the_seals(ordinary: u64, strict: u64, index: ByteIndex) {
-  require is_ordinary(ordinary), is_strict(strict)
+  require has_ordinary_seal(ordinary), has_strict_seal(strict)
   claim not differs_in(ordinary, strict, index)
 
   if not differs_in(ordinary, strict, index) { return }
@@ -76,16 +76,16 @@ pub proof fn one_byte_never_swaps_the_seals(stored: u64, flipped: u8, index: Int
   require 0 <= index < 8
 
   spec changed = stored ^ (u64(flipped) <<% (8 * index))
-  claim not (is_ordinary(stored) and is_strict(changed))
+  claim not (has_ordinary_seal(stored) and has_strict_seal(changed))
 
   no_word_has_both_seals(stored)
-  if is_ordinary(stored) and is_strict(changed) {
+  if has_ordinary_seal(stored) and has_strict_seal(changed) {
     a_loop_never_swaps_the_seals(stored, changed, index % 4)
   }
 }
 
 pub proof fn a_repeating_pattern_is_not_strict(pattern: u32) {
-  claim not is_strict((u64(pattern) << 32) | u64(pattern))
+  claim not has_strict_seal((u64(pattern) << 32) | u64(pattern))
 
   each_kind_has_its_gap((u64(pattern) << 32) | u64(pattern))
 }
@@ -95,7 +95,7 @@ pub proof fn an_earlier_region_is_not_formatted(masked: u32, position: u32) {
   require position == 0 or position == 0x5354_5243
 
   spec stored = (u64(masked *% 0x9e37_79b1 +% position +% 1) << 32) | u64(masked)
-  claim not is_ordinary(stored), not is_strict(stored)
+  claim not has_ordinary_seal(stored), not has_strict_seal(stored)
 
   prove gap(stored) == (position + 1) % 8
   each_kind_has_its_gap(stored)

@@ -11,8 +11,7 @@ import ../model/fields {
   start_of,
 }
 import ../model/passes {
-  can_enter, can_leave, has_sealed_live_bit, is_boundary, is_formatted, leads_to_free,
-  links_forward,
+  can_enter, can_leave, has_sealed_live_bit, is_boundary, is_ordinary, leads_to_free, links_forward,
 }
 import ./sealed { Declined, confirm, insist, is_zero, load }
 import ./sizes { Class }
@@ -73,10 +72,10 @@ pub spec fn Listed.links(self) -> Links {
 
 // Checks that this is the region that was formatted.
 pub inline fn bounds_of(region: [u8]) -> Bounds fails Declined {
-  claim if succeeds { is_formatted(region) and result.are_of(region.size) }
+  claim if succeeds { is_ordinary(region) and result.are_of(region.size) }
 
   insist(region.size >= layout.min_region_size)
-  last_byte = load(region, 0, layout.size_record_at)
+  last_byte = load(region, 0, layout.first_word_at)
   insist(Int(last_byte) + 1 == region.size)
   Bounds {
     first: (live_word(last_byte) + (live_bits_start + 2 * word_size + alignment - 1)) / alignment

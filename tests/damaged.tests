@@ -89,7 +89,7 @@ test "an array that's numbered through a null pointer is damage, and not a resiz
   expect attempt(edit guest.region, :allocate(8)) is :refused(:damaged(:overwritten(0, _, _)))
 }
 
-test "so is a well-sealed record of a size that's too small for a heap" {
+test "so is a well-sealed first word with a size that's too small for a heap" {
   var guest = Guest(4096)
   write_word(edit guest.region, 0, each(u32(0), 1134))
   expect attempt(edit guest.region, :allocate(8)) is :refused(:damaged(:impossible(word)))

@@ -110,13 +110,13 @@ test "a write just before a strict block isn't only blamed on the one below it" 
 }
 
 // The bytes can't show which side a write came from, so neither cause may be left out.
-test "every call gives both causes of a destroyed record" (seed: u32) {
+test "every call gives both causes of a destroyed asked size" (seed: u32) {
   var rng = random.new(seed), guest = lived_in(edit rng, :strict)
   for block in guest.held {
     var region = copy guest.region
-    record = block.asked_size_at()
-    region[record + rng.below(8)] ^= u8(rng.between(1, 255))
-    sentence = "the heap is damaged: bytes {record} to {record + 7} (the record of a block's size) "
+    word = block.asked_size_at()
+    region[word + rng.below(8)] ^= u8(rng.between(1, 255))
+    sentence = "the heap is damaged: bytes {word} to {word + 7} (the record of a block's size) "
       + "were overwritten. Either the block at {block.address} was overrun, or there was a write "
       + "just before the next block"
     expect verdict(region)?.text() == sentence

@@ -91,7 +91,7 @@ test "they agree on absurd sizes, and on addresses that are nearly right" {
   for stray in [address + 8, address + (1 << 32)] { compare(edit guest.region, :free(stray)) }
 }
 
-test "they agree on a region that's too small, though its record says so" {
+test "they agree on a region that's too small, though its first word says so" {
   var region = List.filled(each(8, 100, guestheap.min_region_size - 1), u8(0))
   write_word(edit region, 0, u32(region.size - 1))
   compare(edit region, each(Call.allocate(0), :free(1104), :resize(1104, 0)))

@@ -49,14 +49,14 @@ test "an ordinary listing goes on past a broken header" {
   expect entries(region) == [block(2096, 24), broken_header(region, 2120), block(2160, 24)]
 }
 
-// The bytes that the allocator keeps for a block: its header, and any guard and record.
+// The bytes that the allocator keeps for a block: its header, and any guard and asked size.
 fn spots(block: Held, kind: Kind) -> List<Int> {
   header = block.address - 8
   if kind is :ordinary { return [header] }
   [header, block.address + block.size, block.asked_size_at()]
 }
 
-test "whatever is written over headers, guards and records, the untouched blocks are listed" (
+test "whatever is written over headers, guards and asked sizes, the untouched blocks are listed" (
   seed: u32,
 ) {
   var rng = random.new(seed), guest = lived_in(edit rng, each(Kind.all))
@@ -83,7 +83,7 @@ test "whatever is written over headers, guards and records, the untouched blocks
   }
 }
 
-test "a header that leads to a later block's record doesn't hide the blocks between" {
+test "a header that leads to a later block's asked size doesn't hide the blocks between" {
   var region = formatted(:strict)
   for _ in 0..4 { _ = make(edit region, :allocate(10), steps: 1) }
   write_word(edit region, 2088, 3 * 48 + 1)

@@ -151,7 +151,7 @@ test "a strict region that has changed size isn't called damaged" {
   expect make(edit region[..4096], :allocate(8), steps: 1) fails :region_resized(65_536)
 }
 
-test "any changed byte in the record of a heap's size and kind is damage" {
+test "any changed byte in the first word is damage" {
   var region = formatted(each(Kind.all), each(1136, 4103, 65_536))
   for at in 0..8 {
     for flipped in 1..=255 {
@@ -164,12 +164,12 @@ test "any changed byte in the record of a heap's size and kind is damage" {
   }
 }
 
-// The lowest block whose guard or record isn't as the guest's heap has it, going by the model.
+// The lowest block whose guard or asked size isn't as the guest's heap has it, going by the model.
 fn lowest_overrun(guest: Guest, region: [u8]) -> Overrun? {
   for block in guest.held {
-    (address, size, record) = (block.address, block.size, block.asked_size_at())
-    if region.load_le64(record) != guest.region.load_le64(record) {
-      return Overrun { address, size: none, at: record }
+    (address, size, word) = (block.address, block.size, block.asked_size_at())
+    if region.load_le64(word) != guest.region.load_le64(word) {
+      return Overrun { address, size: none, at: word }
     }
 
     for at in address + size..address + size + 8 {
@@ -180,7 +180,7 @@ fn lowest_overrun(guest: Guest, region: [u8]) -> Overrun? {
   none
 }
 
-test "a changed byte is damage just if it's in a guard, a record or other bookkeeping" {
+test "a changed byte is damage just if it's in a guard, an asked size or other bookkeeping" {
   var rng = random.new(each(0..3)), guest = lived_in(edit rng, :strict)
   words = Set.of(all_words(guest))
   for at in 0..guest.region.size {
@@ -225,14 +225,14 @@ test "calls on other blocks neither report an overrun, nor hide it" (seed: u32) 
   expect_reported(guest.region, Overrun { address, size, at })
 }
 
-test "a forged record does no harm to the host, and nothing but its block is blamed" (seed: u32) {
+test "a forged asked size does no harm to the host, and only its block is blamed" (seed: u32) {
   var rng = random.new(seed), guest = lived_in(edit rng, :strict)
   for block in guest.held {
     var region = copy guest.region
-    record = block.asked_size_at()
-    forge(edit region, [record], edit rng)
+    at = block.asked_size_at()
+    forge(edit region, [at], edit rng)
     _ = checked(region) catch error {
-      expect (error is :damaged(:impossible(word)) and word.at == record)
+      expect (error is :damaged(:impossible(word)) and word.at == at)
         or (error is :damaged(:overrun(overrun)) and overrun.address == block.address)
       continue
     }

@@ -2,7 +2,8 @@
 // bits of the word's value, so the kind is in its seal. An ordinary heap pays nothing for that, and
 // the quick calls decline a strict one, since they only know the ordinary seal.
 
-import ../model/guarding { is_strict, strict_first_word_of }
+import ../model/first_word { strict_first_word_of }
+import ../model/guarding { is_strict }
 import ../model/memory { word_at }
 import ../model/passes { is_ordinary }
 import ./errors { Error, Word, impossible }
@@ -13,7 +14,7 @@ import ./words { decode, encode, is_sealed, read_word }
 pub type Kind = ordinary | strict
 
 // A strict heap's first word is an ordinary one's, with these bits flipped. Both halves have some,
-// and model/seals.stet shows that no likely accident flips them.
+// and model/first_word.stet shows that no likely accident flips them.
 pub const strict_flips: u64 = 0x0000_0004_8000_0000
 
 // Makes a strict heap out of an ordinary one that's empty.
@@ -24,7 +25,7 @@ pub fn make_strict(edit region: [u8]) {
 
   stored = encode(u32(region.size - 1), first_word_at) ^ strict_flips
   region.store_le64(first_word_at, stored)
-  proof guarding.a_strict_first_word_reads_back(region, u32(region.size - 1))
+  proof first_word.a_strict_first_word_reads_back(region, u32(region.size - 1))
 }
 
 // Checks that this is the region that was formatted, and says which kind of heap it holds.

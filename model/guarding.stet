@@ -2,36 +2,11 @@
 
 import ../heap/errors { Overrun }
 import ../heap/guards { guard_at }
-import ../heap/kinds { strict_flips }
-import ../heap/words { decode, encode, is_sealed }
 import ./fields { needed_for, size_of }
-import ./memory { is_place, word_at }
+import ./first_word { strict_first_word_of }
+import ./memory { word_at }
 import ./passes { is_found, is_ordinary }
 import ./promises { usable_at }
-import ./seals
-
-// The value of the region's first word, or -1 if it doesn't have a strict heap's seal.
-pub spec fn strict_first_word_of(region: [u8]) -> Int {
-  opaque
-
-  claim result == -1 or (result >= 0 and word_at(region, 0) == -1)
-
-  if not is_place(region, 0) { return -1 }
-  proof seals.no_word_has_both_seals(region.load_le64(0))
-  stored = region.load_le64(0) ^ strict_flips
-  if is_sealed(stored, 0) { Int(decode(stored, 0)) } else { -1 }
-}
-
-pub proof fn a_strict_first_word_reads_back(region: [u8], value: u32) {
-  require is_place(region, 0), region.load_le64(0) == encode(value, 0) ^ strict_flips
-  claim strict_first_word_of(region) == value
-
-  flipping_twice_changes_nothing(encode(value, 0))
-}
-
-proof fn flipping_twice_changes_nothing(stored: u64) {
-  claim (stored ^ strict_flips) ^ strict_flips == stored by bits
-}
 
 // Whether the first word is the one that `format` gives a strict heap in this region.
 pub spec fn is_strict(region: [u8]) -> Bool {

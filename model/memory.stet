@@ -1,8 +1,10 @@
-// The region as proofs see it: a row of words, each of which has a value or is broken. This is the
-// only part of the model that knows about bytes, masks and seals.
+// The region as proofs see it: a row of words, each of which has a value or is broken. That lets
+// most of the model ignore masks and seals, which are the subject of seals.stet and
+// first_word.stet.
 
 import ../heap/layout { Offset, max_region_size }
 import ../heap/words { decode, encode, is_sealed }
+import ./seals
 
 // Whether a word could start here.
 pub inline spec fn is_place(region: [u8], at: Int) -> Bool {
@@ -50,7 +52,7 @@ spec fn spelling(value: u32, at: Offset) -> u64 {
 
   claim is_sealed(result, at), decode(result, at) == value
 
-  proof words.a_word_reads_back(value, at)
+  proof seals.a_word_reads_back(value, at)
 
   encode(value, at)
 }
@@ -122,7 +124,7 @@ pub proof fn a_value_has_one_spelling(one: [u8], other: [u8], at: Int) {
   claim every index in at..at + 8 { one[index] == other[index] }
 
   prove one.load_le64(at) == other.load_le64(at) by {
-    words.a_value_has_one_encoding(one.load_le64(at), other.load_le64(at), at)
+    seals.a_value_has_one_encoding(one.load_le64(at), other.load_le64(at), at)
   }
 }
 

@@ -1,4 +1,4 @@
-// Measures the odds that README.md gives. model/loops.stet proves that a seal can only miss a
+// Measures the odds that README.md gives. model/seals.stet proves that a seal can only miss a
 // change to the third byte of each half, so this tries each such change on many words.
 
 import random

@@ -6,7 +6,7 @@
 //
 // The claims about an undamaged heap use the terms in model/promises.stet, and cover only ordinary
 // heaps. Those about a strict heap use the terms in model/guarding.stet. The rest cover both kinds,
-// and model/listing.stet has the terms for a listing.
+// and model/listing.stet has the terms for a listing. model/costs.stet has those for a call's work.
 
 pub module
 
@@ -26,6 +26,10 @@ import ./heap/refitting
 import ./heap/space
 import ./heap/words { read_word, write_word }
 import ./model/clearing { is_zeroed }
+import ./model/costs {
+  audit_words_paid_for, check_spare_words, is_enough, needs_no_search, spare_word_share, spent,
+  words_checked, words_paid_for, words_promised, words_to_find_a_guard,
+}
 import ./model/formatting { opened }
 import ./model/guarding { has_guard, is_overrun, is_strict, names, reported_at }
 import ./model/listing { has_good_tables, has_none_between, is_intact, is_next }
@@ -106,19 +110,21 @@ pub fn allocate(edit region: [u8], size: Int, edit allowance: Allowance) -> Size
 
   // Its work, whatever the region holds.
   claim terminates
-  claim words_checked()
-    <= 3 * (old allowance.steps_left - allowance.steps_left) + spare_words(old region)
-  claim read_word.calls.size <= 3 * (old allowance.steps_left - allowance.steps_left) + 30
-  claim sealed.checked.calls.size <= 30
-  claim if size <= (if is_strict(old region) { 456 } else { 488 })
-      and old allowance.steps_left > 0 {
-    not fails :out_of_allowance and allowance.steps_left == old allowance.steps_left - 1
+  claim words_checked() <= words_promised(old region, old allowance, allowance)
+
+  // That's the promise. These only say how the plain call and the quick one share it.
+  claim read_word.calls.size <= words_paid_for(old allowance, allowance) + spare_word_share
+  claim sealed.checked.calls.size <= spare_word_share
+
+  // Its steps, whatever the region holds.
+  claim if needs_no_search(old region, size) and old allowance.steps_left > 0 {
+    not fails :out_of_allowance and spent(old allowance, allowance) == 1
   }
 
   claim if old allowance.steps_left == 0 {
     fails :out_of_allowance
   } else {
-    allowance.steps_left < old allowance.steps_left
+    spent(old allowance, allowance) > 0
   }
 
   claim if fails :out_of_allowance { allowance.steps_left == 0 }
@@ -141,7 +147,7 @@ pub fn allocate(edit region: [u8], size: Int, edit allowance: Allowance) -> Size
   claim if is_sound(old region)
       and old allowance.steps_left > 0
       and has_room(old region, 2 * size, -1) {
-    not fails :out_of_allowance and allowance.steps_left == old allowance.steps_left - 1
+    not fails :out_of_allowance and spent(old allowance, allowance) == 1
   }
 
   // In a strict heap.
@@ -179,26 +185,25 @@ pub fn allocate_array(edit region: [u8], count: Int, size: Int, edit allowance: 
 
   // Its work, whatever the region holds.
   claim terminates
-  claim words_checked()
-    <= 3 * (old allowance.steps_left - allowance.steps_left) + spare_words(old region)
-  claim if succeeds {
-    bytes <= 16 * (old allowance.steps_left - allowance.steps_left)
-  }
+  claim words_checked() <= words_promised(old region, old allowance, allowance)
+  claim if succeeds { bytes <= 16 * spent(old allowance, allowance) }
 
   claim every space.clear(block: wiped) returned _ {
-    wiped.size() <= 16 * (old allowance.steps_left - allowance.steps_left)
+    wiped.size() <= 16 * spent(old allowance, allowance)
   }
 
-  claim if 0 <= bytes <= (if is_strict(old region) { 456 } else { 488 }) {
-    old allowance.steps_left - allowance.steps_left <= 5 + bytes / 16
+  // One step is for the call, and up to four are for the block's bookkeeping and rounding.
+  claim if bytes >= 0 and needs_no_search(old region, bytes) {
+    spent(old allowance, allowance) <= 5 + bytes / 16
   }
 
   claim if old allowance.steps_left == 0 {
     fails :out_of_allowance
   } else {
-    allowance.steps_left < old allowance.steps_left
+    spent(old allowance, allowance) > 0
   }
 
+  // The 40 bytes cover a header, a guard, an asked size and rounding.
   claim if fails :out_of_allowance { 16 * allowance.steps_left < max(bytes, 0) + 40 }
   claim if is_enough(old allowance, region.size) { never fails :out_of_allowance }
   claim never allocates
@@ -248,18 +253,22 @@ pub fn free(edit region: [u8], address: Int, edit allowance: Allowance) fails Er
 
   // Its work, whatever the region holds.
   claim terminates
-  claim words_checked()
-    <= 3 * (old allowance.steps_left - allowance.steps_left) + spare_words(old region)
-  claim read_word.calls.size <= if is_strict(old region) { 33 } else { 30 }
-  claim sealed.checked.calls.size <= 30
+  claim words_checked() <= words_promised(old region, old allowance, allowance)
+
+  // That's the promise. These only say how the plain call and the quick one share it.
+  claim read_word.calls.size
+    <= spare_word_share + if is_strict(old region) { words_to_find_a_guard } else { 0 }
+  claim sealed.checked.calls.size <= spare_word_share
+
+  // Its steps, whatever the region holds.
   claim if old allowance.steps_left > 0 {
-    not fails :out_of_allowance and allowance.steps_left == old allowance.steps_left - 1
+    not fails :out_of_allowance and spent(old allowance, allowance) == 1
   }
 
   claim if old allowance.steps_left == 0 {
     fails :out_of_allowance
   } else {
-    allowance.steps_left < old allowance.steps_left
+    spent(old allowance, allowance) > 0
   }
 
   claim if is_enough(old allowance, region.size) { never fails :out_of_allowance }
@@ -304,16 +313,15 @@ pub fn resize(edit region: [u8], address: Int, size: Int, edit allowance: Allowa
 
   // Its work, whatever the region holds.
   claim terminates
-  claim words_checked()
-    <= 3 * (old allowance.steps_left - allowance.steps_left) + spare_words(old region)
+  claim words_checked() <= words_promised(old region, old allowance, allowance)
   claim every refitting.move(block: moved) returned _ {
-    moved.size() <= 16 * (old allowance.steps_left - allowance.steps_left)
+    moved.size() <= 16 * spent(old allowance, allowance)
   }
 
   claim if old allowance.steps_left == 0 {
     fails :out_of_allowance
   } else {
-    allowance.steps_left < old allowance.steps_left
+    spent(old allowance, allowance) > 0
   }
 
   claim if fails :out_of_allowance {
@@ -341,7 +349,7 @@ pub fn resize(edit region: [u8], address: Int, size: Int, edit allowance: Allowa
   claim if is_sound(old region)
       and old allowance.steps_left > 0
       and can_stay(old region, address, size) {
-    succeeds and result == address and allowance.steps_left == old allowance.steps_left - 1
+    succeeds and result == address and spent(old allowance, allowance) == 1
   }
 
   // In a strict heap.
@@ -366,17 +374,18 @@ pub fn usable_size(region: [u8], address: Int, edit allowance: Allowance) -> Siz
     is_found(region, address) and result == reported_at(region, address)
   }
 
-  // Its work, whatever the region holds.
+  // Its work, whatever the region holds. It checks the first word, the live bit and the header, and
+  // in a strict heap the asked size and the guard.
   claim terminates
   claim words_checked() <= if is_strict(region) { 5 } else { 3 }
   claim if old allowance.steps_left > 0 {
-    not fails :out_of_allowance and allowance.steps_left == old allowance.steps_left - 1
+    not fails :out_of_allowance and spent(old allowance, allowance) == 1
   }
 
   claim if old allowance.steps_left == 0 {
     fails :out_of_allowance
   } else {
-    allowance.steps_left < old allowance.steps_left
+    spent(old allowance, allowance) > 0
   }
 
   claim if is_enough(old allowance, region.size) { never fails :out_of_allowance }
@@ -428,19 +437,19 @@ pub fn next_block(region: [u8], above: Int, edit allowance: Allowance) -> Alloca
     }
   }
 
-  // Its work, whatever the region holds.
+  // Its work, whatever the region holds. Each step pays for a word of live bits, which covers 512
+  // bytes, though the first and the last may cover fewer. The other 5 words are `usable_size`'s.
   claim terminates
-  claim words_checked() <= old allowance.steps_left - allowance.steps_left + 5
-  claim old allowance.steps_left - allowance.steps_left
-    <= 2 + max(region.size - max(above, 0), 0) / 512
+  claim words_checked() <= spent(old allowance, allowance) + 5
+  claim spent(old allowance, allowance) <= 2 + max(region.size - max(above, 0), 0) / 512
   claim if succeeds and result is some(found) {
-    old allowance.steps_left - allowance.steps_left <= 2 + (found.address - max(above, 0)) / 512
+    spent(old allowance, allowance) <= 2 + (found.address - max(above, 0)) / 512
   }
 
   claim if old allowance.steps_left == 0 {
     fails :out_of_allowance
   } else {
-    allowance.steps_left < old allowance.steps_left
+    spent(old allowance, allowance) > 0
   }
 
   claim if fails :out_of_allowance { allowance.steps_left == 0 }
@@ -481,19 +490,19 @@ pub fn skip_block(region: [u8], above: Int, edit allowance: Allowance) -> Size? 
 
   claim if has_good_tables(region) { succeeds or fails :out_of_allowance }
 
-  // Its work, whatever the region holds.
+  // Its work, whatever the region holds. That's as for `next_block`, but its only other word is the
+  // first word.
   claim terminates
-  claim words_checked() <= old allowance.steps_left - allowance.steps_left + 1
-  claim old allowance.steps_left - allowance.steps_left
-    <= 2 + max(region.size - max(above, 0), 0) / 512
+  claim words_checked() <= spent(old allowance, allowance) + 1
+  claim spent(old allowance, allowance) <= 2 + max(region.size - max(above, 0), 0) / 512
   claim if succeeds and result is some(address) {
-    old allowance.steps_left - allowance.steps_left <= 2 + (address - max(above, 0)) / 512
+    spent(old allowance, allowance) <= 2 + (address - max(above, 0)) / 512
   }
 
   claim if old allowance.steps_left == 0 {
     fails :out_of_allowance
   } else {
-    allowance.steps_left < old allowance.steps_left
+    spent(old allowance, allowance) > 0
   }
 
   claim if fails :out_of_allowance { allowance.steps_left == 0 }
@@ -515,11 +524,11 @@ pub fn skip_block(region: [u8], above: Int, edit allowance: Allowance) -> Size? 
 pub fn check(region: [u8], edit allowance: Allowance) -> Usage fails Error {
   // Its work, whatever the region holds.
   claim terminates
-  claim words_checked() <= 6 * (old allowance.steps_left - allowance.steps_left) + 300
+  claim words_checked() <= audit_words_paid_for(old allowance, allowance) + check_spare_words
   claim if old allowance.steps_left == 0 {
     fails :out_of_allowance
   } else {
-    allowance.steps_left < old allowance.steps_left
+    spent(old allowance, allowance) > 0
   }
 
   claim if fails :out_of_allowance { allowance.steps_left == 0 }
@@ -537,19 +546,4 @@ pub fn check(region: [u8], edit allowance: Allowance) -> Usage fails Error {
 // A host can use this many bytes at this address without a check of its own.
 pub spec fn is_room_for(size: Int, address: Int, region_size: Int) -> Bool {
   size >= 0 and address > 0 and address % 16 == 0 and address + size <= region_size
-}
-
-spec fn is_enough(allowance: Allowance, region_size: Size) -> Bool {
-  allowance.steps_left >= Allowance.for_any_call(region_size).steps_left
-}
-
-// How many times a call has checked a word. If a quick call gives up, the plain one checks the same
-// words again, and both count. So does a guard.
-spec fn words_checked() -> Int {
-  read_word.calls.size + sealed.checked.calls.size + guards.first_change.calls.size
-}
-
-// How many words a call may check beyond the 3 for each of its steps.
-spec fn spare_words(region: [u8]) -> Int {
-  if is_strict(region) { 75 } else { 60 }
 }

@@ -1,6 +1,7 @@
 // Checks all of a heap's bookkeeping, where other calls check only what they use.
 
 import ../model/auditing { counted, has_seen, is_length, is_reached }
+import ../model/costs { audit_words_paid_for, spent, words_checked, words_to_audit }
 import ../model/fields { end_of }
 import ../model/promises { is_sound }
 import ../model/searching { is_walk, link_after }
@@ -32,17 +33,16 @@ pub data Usage {
 pub fn run(region: [u8], kind: Kind, edit allowance: Allowance) -> Usage fails Error {
   require is_region_size(region.size)
   proved require if is_sound(region) { kind is :ordinary }
-  claim words_checked() <= 6 * (old allowance.steps_left - allowance.steps_left) + 260
-  claim old allowance.steps_left - allowance.steps_left < region.size / 8
+  claim words_checked() <= audit_words_paid_for(old allowance, allowance) + words_to_audit
+  claim spent(old allowance, allowance) < region.size / 8
   claim if fails :out_of_allowance { allowance.steps_left == 0 }
   claim if is_sound(region) { succeeds or fails :out_of_allowance }
-  claim allowance.steps_left <= old allowance.steps_left
+  claim spent(old allowance, allowance) >= 0
 
   (usage, free_counts) = check_blocks(region, kind, edit allowance)
   for class in 0..class_count {
-    invariant words_checked()
-      <= 6 * (old allowance.steps_left - allowance.steps_left) + 1 + 2 * class
-    invariant old allowance.steps_left - allowance.steps_left
+    invariant words_checked() <= audit_words_paid_for(old allowance, allowance) + 1 + 2 * class
+    invariant spent(old allowance, allowance)
       <= region.size / 32 + region.size / live_span + 1 + free_counts[..class].sum()
 
     prove free_counts[..class].sum() <= free_counts.sum()
@@ -59,8 +59,8 @@ fn check_blocks(region: [u8], kind: Kind, edit allowance: Allowance) -> (Usage, 
     fails Error {
   require is_region_size(region.size)
   proved require if is_sound(region) { kind is :ordinary }
-  claim words_checked() <= 6 * (old allowance.steps_left - allowance.steps_left) + 1
-  claim old allowance.steps_left - allowance.steps_left
+  claim words_checked() <= audit_words_paid_for(old allowance, allowance) + 1
+  claim spent(old allowance, allowance)
     <= region.size / 32 + (if succeeds { 1 } else { 2 }) * (region.size / live_span + 1)
   claim if fails :out_of_allowance { allowance.steps_left == 0 }
   claim if succeeds {
@@ -85,19 +85,19 @@ fn check_blocks(region: [u8], kind: Kind, edit allowance: Allowance) -> (Usage, 
   for start in 0..region.size by live_span {
     invariant is_on_course(region, block, usage, free_counts) and anchor.fits(region.size)
     invariant is_in_step(region, block, free_counts, start, 0)
-    invariant old allowance.steps_left - allowance.steps_left
+    invariant spent(old allowance, allowance)
       == usage.used_blocks + usage.free_blocks + start / live_span
 
     // The steps so far have paid for every word but the first header.
-    invariant words_checked() <= 6 * (old allowance.steps_left - allowance.steps_left) + 1
+    invariant words_checked() <= audit_words_paid_for(old allowance, allowance) + 1
 
     allowance.charge(1)
     var seen: u32 = 0
     while block.size() > 0 and block.address < start + live_span {
       invariant is_on_course(region, block, usage, free_counts) and anchor.fits(region.size)
       invariant is_in_step(region, block, free_counts, start, seen)
-      invariant words_checked() <= 6 * (old allowance.steps_left - allowance.steps_left)
-      invariant old allowance.steps_left - allowance.steps_left
+      invariant words_checked() <= audit_words_paid_for(old allowance, allowance)
+      invariant spent(old allowance, allowance)
         == usage.used_blocks + usage.free_blocks + start / live_span + 1
       decreases allowance.steps_left
 
@@ -134,8 +134,6 @@ fn check_blocks(region: [u8], kind: Kind, edit allowance: Allowance) -> (Usage, 
   (usage, free_counts)
 }
 
-spec fn words_checked() -> Int { read_word.calls.size + guards.first_change.calls.size }
-
 // The walk is at a block or the end mark, and no total can overflow, since each is below its
 // address. Free blocks never touch, so they make up no more than about half of the blocks.
 spec fn is_on_course(region: [u8], block: Block, usage: Usage, free_counts: [Int]) -> Bool {
@@ -167,10 +165,10 @@ spec fn is_in_step(region: [u8], block: Block, free_counts: [Int], start: Int, s
 // can't have one twice, since that block would have to link back to two places.
 fn check_list(region: [u8], class: Class, expected: Int, edit allowance: Allowance) fails Error {
   require is_region_size(region.size)
-  claim read_word.calls.size <= 6 * (old allowance.steps_left - allowance.steps_left) + 2
-  claim old allowance.steps_left - allowance.steps_left <= region.size / 16
+  claim read_word.calls.size <= audit_words_paid_for(old allowance, allowance) + 2
+  claim spent(old allowance, allowance) <= region.size / 16
   claim if fails :out_of_allowance { allowance.steps_left == 0 }
-  claim if succeeds { old allowance.steps_left - allowance.steps_left == expected }
+  claim if succeeds { spent(old allowance, allowance) == expected }
   claim if is_sound(region) and is_length(region, class, expected) {
     succeeds or fails :out_of_allowance
   }
@@ -184,7 +182,7 @@ fn check_list(region: [u8], class: Class, expected: Int, edit allowance: Allowan
       and if is_sound(region) { is_walk(region, class, trail) }
     invariant is_trail(region, trail) and from == link_to(trail, count - 1)
     invariant count == trail.size
-      and count == old allowance.steps_left - allowance.steps_left
+      and count == spent(old allowance, allowance)
       and count < region.size / 16
 
     allowance.charge(1)

@@ -2,6 +2,7 @@
 // was overwritten, or a wrong size led the walk to bytes that were never bookkeeping. The live bits
 // tell which, since they say where the next block in use is without relying on any size.
 
+import ../model/costs { spent }
 import ./allowance { Allowance }
 import ./blocks { Block, read_boundary, read_footer }
 import ./errors { Error, contradiction }
@@ -21,8 +22,8 @@ pub fn reconsider(
   edit allowance: Allowance,
 ) -> Error {
   require is_region_size(region.size), anchor.fits(region.size), block.fits(region.size)
-  claim read_word.calls.size <= old allowance.steps_left - allowance.steps_left + 2
-  claim 0 <= old allowance.steps_left - allowance.steps_left <= region.size / 512 + 1
+  claim read_word.calls.size <= spent(old allowance, allowance) + 2
+  claim 0 <= spent(old allowance, allowance) <= region.size / 512 + 1
   claim if first is :damaged(_) { result is :damaged(_) }
 
   if first is not :damaged(:overwritten(_, _, _) | :impossible(_) | :overrun(_)) { return first }

@@ -3,6 +3,7 @@
 // that it leads to is free and links back.
 
 import ../model/calls { front_fit, has_front }
+import ../model/costs { spent, words_paid_for, words_to_find_a_front }
 import ../model/effects { Links, is_link, linked, links_of, unlinked }
 import ../model/fields { class_for, head_of, is_stocked, next_of, previous_of, size_in, size_of }
 import ../model/formatting { has_empty_lists }
@@ -80,21 +81,21 @@ pub inline fn find(region: [u8], size: u32, edit allowance: Allowance) -> Listed
     found.fits(region.size) and found.block.size() >= size
   }
 
-  claim read_word.calls.size <= 3 * (old allowance.steps_left - allowance.steps_left) + 20
+  claim read_word.calls.size <= words_paid_for(old allowance, allowance) + 2 * words_to_find_a_front
   claim if succeeds and result is some(found) { found.is_free_in(region) }
 
   claim if front_fit(region, size) != 0 {
     succeeds
       and result is some(found)
       and found.block.address == front_fit(region, size)
-      and allowance.steps_left == old allowance.steps_left
+      and spent(old allowance, allowance) == 0
   }
 
   claim if size < layout.exact_class_limit and size % 16 == 0 {
-    not fails :out_of_allowance and allowance.steps_left == old allowance.steps_left
+    not fails :out_of_allowance and spent(old allowance, allowance) == 0
   }
 
-  claim 0 <= old allowance.steps_left - allowance.steps_left < region.size / 16
+  claim 0 <= spent(old allowance, allowance) < region.size / 16
   claim if fails :out_of_allowance { allowance.steps_left == 0 }
   claim if is_sound(region) and not fails :out_of_allowance {
     succeeds
@@ -124,17 +125,17 @@ fn find_beyond(region: [u8], first: Listed, size: u32, edit allowance: Allowance
     found.fits(region.size) and found.block.size() >= size
   }
 
-  claim read_word.calls.size <= 3 * (old allowance.steps_left - allowance.steps_left) + 10
+  claim read_word.calls.size <= words_paid_for(old allowance, allowance) + words_to_find_a_front
   claim if succeeds and result is some(found) { found.is_free_in(region) }
 
   claim if has_front(region, lowest_class(region, first.class + 1)) {
     succeeds
       and result is some(found)
       and found.block.address == head_of(region, lowest_class(region, first.class + 1))
-      and allowance.steps_left == old allowance.steps_left
+      and spent(old allowance, allowance) == 0
   }
 
-  claim 0 <= old allowance.steps_left - allowance.steps_left < region.size / 16
+  claim 0 <= spent(old allowance, allowance) < region.size / 16
   claim if fails :out_of_allowance { allowance.steps_left == 0 }
   claim if is_sound(region) and not fails :out_of_allowance {
     succeeds
@@ -157,8 +158,7 @@ fn find_beyond(region: [u8], first: Listed, size: u32, edit allowance: Allowance
   spec var trail: List<Int> = [first.block.address]
   while listed.block.size() < size {
     // Each step pays for a block that links back to the last, so no block is paid for twice.
-    invariant is_trail(region, trail)
-      and trail.size == old allowance.steps_left - allowance.steps_left + 1
+    invariant is_trail(region, trail) and trail.size == spent(old allowance, allowance) + 1
     invariant trail.size < region.size / 16
       and link_to(trail, trail.size - 1) == listed.block.address
     invariant listed == first or listed.is_free_in(region)

@@ -2,6 +2,7 @@
 // the free block before it, or else moves away. Sizes are as in space.stet.
 
 import ../model/calls { move_for, moved, moved_away, resized_in_place, slid_down }
+import ../model/costs { spent, words_paid_for, words_to_move_away, words_to_refit }
 import ../model/fields { class_for, needed_for, size_of }
 import ../model/liveness { moves_a_live_bit }
 import ../model/memory { copied }
@@ -29,9 +30,9 @@ pub inline fn refit(edit region: [u8], address: Int, size: Int, edit allowance: 
   claim if fails { region == old region }
   claim fails == (not words.write_word called)
   claim if succeeds { is_cut_for(result, size, region.size) }
-  claim read_word.calls.size <= 3 * (old allowance.steps_left - allowance.steps_left) + 62
+  claim read_word.calls.size <= words_paid_for(old allowance, allowance) + words_to_refit
   claim every move(block: carried) returned _ {
-    carried.size() <= 16 * (old allowance.steps_left - allowance.steps_left)
+    carried.size() <= 16 * spent(old allowance, allowance)
   }
 
   claim if fails :out_of_allowance { old allowance.steps_left < region.size / 8 }
@@ -66,7 +67,7 @@ pub inline fn refit(edit region: [u8], address: Int, size: Int, edit allowance: 
   }
 
   claim if is_sound(old region) and can_stay(old region, address, size) {
-    succeeds and result.address == address and allowance.steps_left == old allowance.steps_left
+    succeeds and result.address == address and spent(old allowance, allowance) == 0
   }
 
   proof {
@@ -112,7 +113,7 @@ fn slide_down(
   claim if fails { region == old region }
   claim fails == (not words.write_word called)
   claim every move(block: carried) returned _ {
-    carried.size() <= 16 * (old allowance.steps_left - allowance.steps_left)
+    carried.size() <= 16 * spent(old allowance, allowance)
   }
 
   claim if fails :out_of_allowance { old allowance.steps_left < region.size / 8 }
@@ -170,9 +171,9 @@ fn move_away(
   claim fails == (not words.write_word called)
   claim if succeeds { is_cut_for(result, size, region.size) }
 
-  claim read_word.calls.size <= 3 * (old allowance.steps_left - allowance.steps_left) + 40
+  claim read_word.calls.size <= words_paid_for(old allowance, allowance) + words_to_move_away
   claim every move(block: carried) returned _ {
-    carried.size() <= 16 * (old allowance.steps_left - allowance.steps_left)
+    carried.size() <= 16 * spent(old allowance, allowance)
   }
 
   claim if fails :out_of_allowance { old allowance.steps_left < region.size / 8 }

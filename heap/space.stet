@@ -3,6 +3,9 @@
 
 import ../model/calls { allocated, can_free, carving_from, freed, front_fit, is_served_at_once }
 import ../model/clearing { cleared, is_zeroed }
+import ../model/costs {
+  largest_one_step_request, spent, words_paid_for, words_to_release, words_to_reserve,
+}
 import ../model/effects { links_of }
 import ../model/fields { is_address, needed_for, size_of, start_of }
 import ../model/memory { word_at }
@@ -35,9 +38,9 @@ pub inline fn reserve(edit region: [u8], size: Int, edit allowance: Allowance) -
       and not live.is_live_unchecked(old region, result.address)
   }
 
-  claim read_word.calls.size <= 3 * (old allowance.steps_left - allowance.steps_left) + 32
-  claim if size <= 488 {
-    not fails :out_of_allowance and allowance.steps_left == old allowance.steps_left
+  claim read_word.calls.size <= words_paid_for(old allowance, allowance) + words_to_reserve
+  claim if size <= largest_one_step_request {
+    not fails :out_of_allowance and spent(old allowance, allowance) == 0
   }
 
   claim if succeeds {
@@ -47,7 +50,7 @@ pub inline fn reserve(edit region: [u8], size: Int, edit allowance: Allowance) -
   claim if is_served_at_once(old region, size, front_fit(old region, needed_for(size))) {
     succeeds
       and result.address == front_fit(old region, needed_for(size))
-      and allowance.steps_left == old allowance.steps_left
+      and spent(old allowance, allowance) == 0
   }
 
   claim if fails :out_of_allowance { old allowance.steps_left < region.size / 16 }
@@ -84,13 +87,13 @@ pub inline fn reserve_cleared(edit region: [u8], size: Int, edit allowance: Allo
   claim if succeeds { is_zeroed(region, result.address, result.usable_size()) }
   claim if succeeds and is_found(region, result.address) { result.is_in(region) }
   claim word_at(region, 0) == word_at(old region, 0)
-  claim read_word.calls.size <= 3 * (old allowance.steps_left - allowance.steps_left) + 32
+  claim read_word.calls.size <= words_paid_for(old allowance, allowance) + words_to_reserve
   claim every clear(block: wiped) returned _ {
-    wiped.size() <= 16 * (old allowance.steps_left - allowance.steps_left)
+    wiped.size() <= 16 * spent(old allowance, allowance)
   }
 
-  claim if size <= 488 {
-    old allowance.steps_left - allowance.steps_left <= needed_for(size) / 16 + 1
+  claim if size <= largest_one_step_request {
+    spent(old allowance, allowance) <= needed_for(size) / 16 + 1
   }
 
   claim if fails :out_of_allowance { old allowance.steps_left < region.size / 8 }
@@ -132,7 +135,7 @@ pub inline fn release(edit region: [u8], address: Int) fails Error {
     live.is_live_unchecked(old region, address) and not live.is_live_unchecked(region, address)
   }
 
-  claim read_word.calls.size <= 29
+  claim read_word.calls.size <= words_to_release
   claim never fails :out_of_allowance
   claim never panics
   claim terminates
@@ -184,15 +187,15 @@ pub inline fn plan_allocation(region: [u8], size: Int, edit allowance: Allowance
   claim if is_served_at_once(region, size, front_fit(region, needed_for(size))) {
     succeeds
       and result.0.address == front_fit(region, needed_for(size))
-      and allowance.steps_left == old allowance.steps_left
+      and spent(old allowance, allowance) == 0
   }
 
-  claim read_word.calls.size <= 3 * (old allowance.steps_left - allowance.steps_left) + 32
-  claim if size <= 488 {
-    not fails :out_of_allowance and allowance.steps_left == old allowance.steps_left
+  claim read_word.calls.size <= words_paid_for(old allowance, allowance) + words_to_reserve
+  claim if size <= largest_one_step_request {
+    not fails :out_of_allowance and spent(old allowance, allowance) == 0
   }
 
-  claim 0 <= old allowance.steps_left - allowance.steps_left < region.size / 16
+  claim 0 <= spent(old allowance, allowance) < region.size / 16
   claim if fails :out_of_allowance { allowance.steps_left == 0 }
   claim if is_sound(region) {
     if succeeds {

@@ -2,6 +2,10 @@
 // what an ordinary heap would, with room for a guard.
 
 import ../model/clearing { is_zeroed }
+import ../model/costs {
+  largest_strict_one_step_request, spent, words_paid_for, words_to_find_a_guard, words_to_refit,
+  words_to_release, words_to_reserve,
+}
 import ../model/fields { needed_for }
 import ../model/guarding { asked_size_of, has_guard, is_overrun, names }
 import ../model/liveness { moves_a_live_bit }
@@ -29,9 +33,9 @@ pub fn allocate(edit region: [u8], size: Int, edit allowance: Allowance) -> Size
     is_live_unchecked(region, result) and not is_live_unchecked(old region, result)
   }
 
-  claim read_word.calls.size <= 3 * (old allowance.steps_left - allowance.steps_left) + 32
-  claim if size <= 456 {
-    not fails :out_of_allowance and allowance.steps_left == old allowance.steps_left
+  claim read_word.calls.size <= words_paid_for(old allowance, allowance) + words_to_reserve
+  claim if size <= largest_strict_one_step_request {
+    not fails :out_of_allowance and spent(old allowance, allowance) == 0
   }
 
   claim if fails :out_of_allowance { old allowance.steps_left < region.size / 16 }
@@ -62,13 +66,13 @@ pub fn allocate_cleared(edit region: [u8], size: Int, edit allowance: Allowance)
   claim if succeeds { is_zeroed(region, result, size) }
   claim if succeeds and is_found(region, result) { asked_size_of(region, result) == size }
   claim word_at(region, 0) == word_at(old region, 0)
-  claim read_word.calls.size <= 3 * (old allowance.steps_left - allowance.steps_left) + 32
+  claim read_word.calls.size <= words_paid_for(old allowance, allowance) + words_to_reserve
   claim every space.clear(block: wiped) returned _ {
-    wiped.size() <= 16 * (old allowance.steps_left - allowance.steps_left)
+    wiped.size() <= 16 * spent(old allowance, allowance)
   }
 
-  claim if size <= 456 {
-    old allowance.steps_left - allowance.steps_left <= needed_for(size + 16) / 16 + 1
+  claim if size <= largest_strict_one_step_request {
+    spent(old allowance, allowance) <= needed_for(size + 16) / 16 + 1
   }
 
   claim if fails :out_of_allowance { old allowance.steps_left < region.size / 8 }
@@ -91,7 +95,8 @@ pub fn free(edit region: [u8], address: Int) fails Error {
     is_live_unchecked(old region, address) and not is_live_unchecked(region, address)
   }
 
-  claim read_word.calls.size <= 32, guards.first_change.calls.size <= 1
+  claim read_word.calls.size <= words_to_release + words_to_find_a_guard
+  claim guards.first_change.calls.size <= 1
   claim never fails :out_of_allowance
   claim if is_overrun(old region, address) {
     fails :damaged(:overrun(overrun)) and names(overrun, old region, address)
@@ -110,10 +115,11 @@ pub fn resize(edit region: [u8], address: Int, size: Int, edit allowance: Allowa
     0 <= size <= region.size - result and result > 0 and result % 16 == 0
   }
 
-  claim read_word.calls.size <= 3 * (old allowance.steps_left - allowance.steps_left) + 65
+  claim read_word.calls.size
+    <= words_paid_for(old allowance, allowance) + words_to_refit + words_to_find_a_guard
   claim guards.first_change.calls.size <= 1
   claim every refitting.move(block: carried) returned _ {
-    carried.size() <= 16 * (old allowance.steps_left - allowance.steps_left)
+    carried.size() <= 16 * spent(old allowance, allowance)
   }
 
   claim if fails :out_of_allowance { old allowance.steps_left < region.size / 8 }

@@ -32,9 +32,6 @@ None.
     earlier version formatted either works as before, or is reported as a never formatted one is.
 
 ## Other rules
-- Damage is a change to the allocator's own bytes. A wrong address, a second free, a full heap and a
-  spent allowance each have their own error, and aren't damage.
-- Forged bookkeeping that is consistent is believed. Rules 1 to 3 hold all the same.
 - `free` and `resize` believe a size that ends at a good header. So one old header can make them free a
   neighbor that's in use, and only `check` notices.
 - A request for 0 bytes gets a real block, and resizing to 0 shrinks a block without freeing it.

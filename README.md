@@ -1,9 +1,16 @@
 # guestheap
-An allocator for a sandbox's host. It keeps all of its bookkeeping inside the guest's own memory, and
-stays safe and bounded however the guest scribbles over it. When it finds damage, it stops before
-writing anything, and says which bytes are wrong.
+guestheap is a memory allocator for a *host* that runs untrusted programs, such as students' exercises, in
+sandboxes. Each program, or *guest*, has one *region* of bytes, and can overwrite any of it. The allocator
+keeps all of its bookkeeping in that region, and stays safe and bounded however the guest scribbles over
+it. When a call finds damage, it stops before writing anything, and says which bytes are wrong.
 
-Add it with `stet add PATH/TO/THIS/FOLDER sandbox/guestheap`, and then:
+## Using it
+Add the package with `stet add PATH/TO/THIS/FOLDER sandbox/guestheap`. The first time, stet proves that it
+can't panic, which takes about four minutes on four cores, and can take six on a busy machine.
+
+A host formats a guest's region once, and then passes that region to each call. It also passes an
+*allowance*, which is the number of steps of work that the guest may cause. An address is an offset into
+the region, and addresses and sizes can come straight from the guest. Keep the guest paused during a call.
 
 ```stet
 import sandbox/guestheap { Allowance }
@@ -12,7 +19,7 @@ fn main() {
   var region = List.filled(65_536, u8(0))  // The guest can write to any of this.
   guestheap.format(edit region)
 
-  var allowance = Allowance(1000)  // The steps of work that the guest may cause.
+  var allowance = Allowance(1000)  // All of the guest's calls share these steps.
   name = guestheap.allocate(edit region, 24, edit allowance)
   region[name..name + 28].fill('A')  // The guest writes four bytes too many.
 
@@ -20,243 +27,209 @@ fn main() {
 }
 ```
 
-It prints this, as one line:
+It prints:
 
-    the heap is damaged: bytes 2120 to 2127 (a block's header) were overwritten, and now hold
-    41 41 41 41 1b b8 34 1f. Look for a write past the end of a block, or just before its start
+```text
+the heap is damaged: bytes 2120 to 2127 (a block's header) were overwritten, and now hold 41 41 41 41 1b b8 34 1f. Look for a write past the end of a block, or just before its start
+```
 
-Adding the package takes two or three minutes the first time, while stet proves that it can't panic.
+Any call can fail, and each error prints as a sentence for the student. A call checks only the bookkeeping
+that it uses, so call `check` when the guest ends, to look at all of it.
 
-demo/main.stet is a fuller host, which serves eight students' programs, and lists their leaks past any damage.
-Build it with `stet build demo/main.stet -o tmp/demo`, and run `tmp/demo`.
+That example makes an *ordinary* heap, which rounds sizes up, and so misses most writes that go a byte too
+far. To catch those, format the region with `:strict`. In a *strict* heap, a block has just the bytes that
+were asked for, and the 8 bytes after them are a *guard* that the allocator watches.
+
+demo/main.stet is a fuller host, which serves eight students' programs and lists their leaks. Build it with
+`stet build demo/main.stet -o tmp/demo`, and run `tmp/demo`.
+
+## What's proved
+**Whatever the region holds, and whatever the guest asks for:**
+- No call panics, runs forever, reaches outside the region or allocates the host's memory.
+- A call that fails, for damage or any other reason, has written nothing.
+- The steps that a call is charged limit the bookkeeping that it checks, and the bytes that it moves or
+  clears.
+- A block that's returned lies inside the region, and a new array's bytes are all 0.
+- A listing of the blocks in use always ends, even if it goes on past damage.
+
+**In an ordinary heap, as long as the guest has written only inside its own blocks:**
+- No call reports damage, not even `check`.
+- Blocks never overlap, and a listing gives exactly the blocks in use.
+- Allocating, freeing or resizing a block leaves the others as they were, and `resize` keeps as many of the
+  block's bytes as its new size can hold.
+- Memory is refused for lack of room only if no free stretch could hold it, so all that's freed can be used
+  again.
+
+**In a strict heap:**
+- Each new or resized block has a guard, which is broken by a change to any of its bytes. Writing 0 to 127,
+  or 255, is always a change.
+- If a block's guard is broken, and the rest of its bookkeeping is good, then `free`, `resize` and
+  `usable_size` report that it was overrun, given a step to spend.
+
+## What's only tested
+- A strict heap keeps the promises above for an ordinary one, allowing for its 16 more bytes a block. So it
+  isn't proved that a well-behaved guest is never told of an overrun, or that every overrun of a guard is
+  reported.
+- `check` and a listing report overruns too, and `check` names the lowest. A write that runs on is still that
+  block's overrun, and calls on other blocks neither report a broken guard nor hide it.
+- Other damage is found, and the explanation names the right bytes. `check` also catches forged bookkeeping,
+  unless it's consistent.
+- A call's steps bound the rest of its work. test/work.sh measures that in small and large heaps.
+- An array has the same usable size that `allocate` would have given.
+- The counts from `check`, the errors' numbers and sentences, and the exact steps that a search, a move, an
+  array or a check takes are right. Addresses, steps and stored bytes also match recorded runs.
+- Another project can add the package, and this page's examples print what's shown.
+
+The tests also compare the calls with a plain model that shares nothing with the proofs, in case a claim
+says the wrong thing.
+
+## Limits
+- **A region has from 1,136 bytes to 4 GiB,** and can't change size once it's formatted. The bookkeeping takes
+  about 1 KiB and 1/64 of the region, and 8 bytes for each block, or 24 in a strict heap.
+- **Regions from earlier versions have to be formatted again,** unless that version stored the same bytes as
+  this one. Until then, they're reported as damaged.
+- **`format` doesn't erase a former guest's data,** so clear a region before you give it to another.
+- **A second free isn't noticed once the address is in use again.** It frees the new block.
+- **Refilling a full, fragmented heap can take quadratic time,** such as 195 million steps in 16 MiB. An
+  allowance that the guest's calls share stops that, and a new one for each call doesn't.
+- **Some stray writes are missed, even in a strict heap.** A write can skip the guard, and land in the up to 31
+  bytes of padding after it, in another block's own bytes, or in the middle of a free block.
+- **At some distances, a byte that's copied from one guard to another is missed every time.** A guard's bytes
+  are from 128 to 247, and depend only on its position, so guards that are a multiple of 113 bytes apart are
+  the same. That's so for two neighboring blocks of 1,776 bytes.
+- **Consistent forgeries are believed.** A guest that forges bookkeeping, or copies an old header back, can
+  make its own blocks overlap, though it can't harm the host.
+- **A forgery can get the wrong bytes blamed.** After `:damaged`, `check` may give a better explanation. But if
+  the region's first eight bytes are those of the other kind of heap, even `check` can call innocent bytes
+  impossible.
+- **Damage can be missed by chance.** [How it works](#how-it-works) gives the odds for a loop that runs past an
+  array.
+- **A listing can't go on past damage to the region's first eight bytes,** or to the table of which blocks are
+  in use.
 
 ## Calls
-An address is an offset into the region. Sizes and addresses can come straight from the guest. Keep
-the guest paused during a call, and pass a region of the same size each time.
-
 | Call | What it does | Steps |
 |-|-|-|
-| `format(edit region)` | Makes an empty heap, in 1,136 bytes to 4 GiB. It's also the way to recover from damage. It doesn't erase a former guest's data. | none |
-| `format(edit region, :strict)` | The same, but makes a [strict heap](#strict-heaps). | none |
-| `allocate(edit region, size, edit allowance)` | Returns the address of a new block, which is a multiple of 16. Its bytes aren't cleared. | 1, and 1 for each further block that it tries if only blocks of about that size are left |
-| `allocate_array(edit region, count, size, edit allowance)` | Returns the block that `allocate` would for `count` times `size` bytes, with every usable byte set to 0. After that it's like any other, so resizing it doesn't clear the bytes that it gains. | as `allocate`, and 1 for each 16 bytes of the block, including its bookkeeping |
-| `free(edit region, address, edit allowance)` | Frees a block, and merges it with its free neighbors. | 1 |
+| `format(edit region)`, `format(edit region, :strict)` | Makes an empty heap. It's also the way to recover from damage. The region records its kind, so the other calls are the same for both. | none |
+| `allocate(edit region, size, edit allowance)` | Returns the address of a new block, which is a multiple of 16 and is never 0. Its bytes aren't cleared. | 1, and 1 for each further block that it tries if only blocks of about that size are left |
+| `allocate_array(edit region, count, size, edit allowance)` | Returns the block that `allocate` would for `count` times `size` bytes, with every usable byte set to 0. Resizing it later doesn't clear the bytes that it gains. | as `allocate`, and 1 for each 16 bytes of the block, including its bookkeeping |
+| `free(edit region, address, edit allowance)` | Frees a block, and merges it with its free neighbors at once. | 1 |
 | `resize(edit region, address, size, edit allowance)` | Shrinks or grows a block, in place if it can, and returns its address. | as `allocate`, and 1 for each 16 bytes if it moves |
-| `usable_size(region, address, edit allowance)` | Says how many of a block's bytes the guest may use. | 1 |
-| `next_block(region, above, edit allowance)` | Returns the first block in use at a higher address than `above`, as an `Allocation` with its `address` and usable `size`, or none. To list leaks, start from 0 and pass each address back. | 1 or 2, and at most 1 for each 512 bytes that it passes |
-| `skip_block(region, above, edit allowance)` | Returns the address of the block that `next_block` would give or fail at, or none, without looking at that block. It's how a listing [goes on past damage](#listing-past-damage). | as `next_block` |
-| `check(region, edit allowance)` | Checks all of the bookkeeping, where other calls check what they use. Returns a `Usage`, with counts of blocks and bytes. | 1, and 1 for each used block, 2 for each free one and 1 for each 512 bytes. Tracing damage may take 1 more for each 512 bytes around it |
+| `usable_size(region, address, edit allowance)` | Says how many of a block's bytes the guest may use. In an ordinary heap that's at least 24, and up to 40 more than were asked for. | 1 |
+| `next_block(region, above, edit allowance)` | Returns the first block in use at a higher address than `above`, as an `Allocation` with its `address` and usable `size`, or none. | 1 or 2, and at most 1 for each 512 bytes that it passes |
+| `skip_block(region, above, edit allowance)` | Returns the address of the block that `next_block` would give or fail at, or none, without looking at that block. | as `next_block` |
+| `check(region, edit allowance)` | Checks all of the bookkeeping, and returns a `Usage`, with counts of blocks and bytes. | 1, and 1 for each used block, 2 for each free one and 1 for each 512 bytes. Tracing damage may take 1 more for each 512 bytes around it |
 
-Make an `Allowance(steps)` for each call, or share one among a guest's calls.
-`Allowance.for_any_call(region.size)` is enough for any single call.
-
-A call fails with an `Error`, which prints as a sentence for the student:
+`Allowance.for_any_call(region.size)` is enough for any single call. A call fails with an `Error`:
 
 | Error | Why |
 |-|-|
-| `:damaged(damage)` | The bookkeeping is inconsistent. The `Damage` has the offsets and the values of the words at fault, or names a block that was overrun. |
-| `:not_allocated(address)` | No block in use has that address: a second free, a stray pointer, or 0. |
+| `:damaged(damage)` | The bookkeeping is inconsistent. The `Damage` has the offsets and the values at fault, or names a block that was overrun. |
+| `:not_allocated(address)` | No block in use has that address, as with a second free, a stray pointer or 0. |
 | `:no_room(size)`, `:negative_size(size)` | The size can't be had. An array's negative size is its count if that's negative, or else its element size. If its bytes are too many for an Int, `:no_room` has the largest Int. |
 | `:out_of_allowance` | The call needed more steps than were left. It can be made again with more. |
 | `:bad_region_size(size)`, `:region_resized(size)` | The region can't hold a heap, or isn't the size that its first eight bytes record. A guest can cause the second by forging them, so don't treat it as a bug in the host. |
 
-## Listing past damage
-When `next_block` fails with `:damaged`, call `skip_block` with the same number, and go on from the address that
-it returns. That works in both kinds of heap, however a block's header, guard or record of size was overwritten.
+## Listing leaks
+To list the blocks in use, call `next_block` with 0, and then with each address that it returns. If it fails
+with `:damaged`, call `skip_block` with the same number, and go on from its answer. If the listing can't go
+on, `skip_block` fails with `:damaged` too.
 
 ```stet
-var above = 0
-loop {
-  next = guestheap.next_block(region, above, edit allowance) catch :damaged(damage) {
-    Console.print("{damage}")
-    above = guestheap.skip_block(region, above, edit allowance) else break
-    continue
-  }
+import sandbox/guestheap { Allowance }
 
-  block = next else break
-  Console.print("{block.size} bytes at {block.address}")
-  above = block.address
+fn main() {
+  var region = List.filled(65_536, u8(0)), allowance = Allowance(1000)
+  guestheap.format(edit region, :strict)
+  blocks = List.filled_by(3, _ => guestheap.allocate(edit region, 10, edit allowance))
+  region[blocks[1] + 10] = 0  // The guest writes one byte too many.
+
+  list_leaks(region, edit allowance) catch error { Console.print("can't go on: {error}") }
+}
+
+fn list_leaks(region: [u8], edit allowance: Allowance) {
+  var above = 0
+  loop {
+    next = guestheap.next_block(region, above, edit allowance) catch :damaged(damage) {
+      Console.print("{damage}")
+      above = guestheap.skip_block(region, above, edit allowance) else break
+      continue
+    }
+
+    block = next else break
+    Console.print("{block.size} bytes at {block.address}")
+    above = block.address
+  }
 }
 ```
 
-If the damage is to the region's first eight bytes, or to the record of which blocks are in use, it isn't at any
-one block. Then `skip_block` fails with `:damaged` too, and the listing can't go on.
+It prints:
+
+```text
+10 bytes at 2096
+the 10-byte block at 2144 was overrun at byte 2154, which is index 10 of the block
+10 bytes at 2192
+```
 
 ## Strict heaps
-An ordinary heap rounds sizes up, so it misses most writes that go a byte too far. In a strict heap, a
-block's usable size is exactly what was last asked for, and the 8 bytes after it are its guard. The region
-records its kind, so the host makes the same calls and keeps nothing more.
+An overrun is reported as `:damaged(:overrun(overrun))`. The `Overrun` has the block's `address` and `size`,
+and `at`, which is the offset of the guard's first changed byte.
 
-`free`, `resize`, `usable_size` and `next_block` look at their own block's guard. `check` looks at every
-guard, and reports the lowest block that was overrun. The error is `:damaged(:overrun(overrun))`, whose
-`Overrun` has the block's `address` and `size`, and `at`, the offset of the first changed byte:
+A strict block ends with its *asked size*, which the errors call "the record of a block's size". A long
+overrun can destroy that, and so can a write just before the next block, so the sentence gives both causes.
+Then `size` is none, and `at` is where the asked size's 8 bytes start.
 
-    the heap is damaged: the 10-byte block at 2096 was overrun at byte 2106, which is index 10 of the block
-
-A longer write may destroy the record of the block's size. Then `size` is none, and `at` is where that
-record's 8 bytes start. A write just before the next block does the same, so the sentence gives both causes:
-
-    the heap is damaged: bytes 2128 to 2135 (the record of a block's size) were overwritten. Either the
-    block at 2096 was overrun, or there was a write just before the next block
-
-Writing 0 to 127, or 255, to any byte of a guard is always noticed. These writes can be missed:
-- A write of the value that a guard's byte already has, which is from 128 to 247. That depends on its
-  position, so a byte that's copied from the end of another block matches about once in 113 times.
-- A write that skips the guard, and lands in the up to 31 bytes of padding after it, in another block's
-  own bytes, or in the middle of a free block.
-
-A strict block needs **16 more bytes** of the region, and is placed just as an ordinary request for that
-many more would be. That makes 32 if it then leaves a rest that's too small for a block. In a `Usage`, used
-bytes are the sizes that were asked for, and a free stretch counts as the largest request that it could serve.
-
-## Loops that change values in place
-A loop that runs past its array may add one number to the same byte of each 4-byte element, or flip the same
-bits of it, as in brightening pixels or negating floats. That changes both halves of a word of bookkeeping
-alike. In either kind of heap, the word's seal shows it, with this limit:
-- A change to the first, second or fourth byte of each half is always noticed.
-- A change to the third is always noticed if the word's value is below 3 MiB. So is every size and link, in a
-  region of up to 3 MiB.
-- For larger values, and for the bitmaps, the worst such change is missed in about 1 word of 4,000.
+A strict block is placed just as an ordinary request for 16 more bytes would be. It takes another 16 if the
+rest would be too small for a block. In a `Usage`, used bytes are the sizes that were asked for, and a free
+stretch counts as the largest request that it could serve.
 
 ## How it works
-Free blocks are kept in doubly linked lists by size, with a bitmap that finds a list in constant time.
-Each size and link is stored in eight bytes: its value masked with its own position, and a seal. A
-link is believed only if it leads to a free block that links back. Another bitmap says where the
-blocks in use start, so a wrong address isn't mistaken for damage. Each call first reads and checks
-all that it needs, and only then writes. heap/layout.stet has a map of the region.
+Each piece of bookkeeping is a *word* of eight bytes. One half is its value, masked with its own position.
+The other half is its *seal*, which is a checksum of that value. A broken seal shows which word was
+overwritten, but it's no secret, so a word with a good seal is still checked against others.
 
-A region that was formatted before the seal last changed is reported as one that was never formatted is,
-as damaged at its first eight bytes. Format it again.
+Free blocks are kept in doubly linked lists by size, and a link is believed only if it leads to a free block
+that links back. Each block in use has a *live bit* set in a table, so a wrong address isn't mistaken for
+damage. Each call reads and checks all that it needs before it writes. heap/layout.stet has a map of the
+region, and AGENTS.md is a guide to the code.
 
-The seal isn't a secret. A guest that forges consistent bookkeeping can make its own blocks overlap,
-but can't harm the host. So can one that copies an old header back. A call may blame the bytes that
-such a word points to, so after `:damaged`, `check` can give a better explanation.
+It's proved that a word's seal breaks if either half is changed alone, if it's copied to another position, or
+if it's filled with one byte. A loop that runs past an array of 4-byte elements may instead add one number to
+the same byte of both halves, or flip the same bits of it. That's proved to break the seal too, unless it's
+the third byte and the word's value is 3 MiB or more. A table's bits can have such a value, and so can a size
+or a link in a larger region. There, the worst such change is missed in about 1 word of 4,000, as
+slow/loop_odds.stet measures.
 
-The bookkeeping takes about 1 KiB and 1/64 of the region, and 8 bytes for each block. The smallest
-block has 24 usable bytes. The host keeps nothing else.
+## Finer points that are proved
+The exact claims are on the calls in guestheap.stet. These hold whatever the region has in it:
+- A call checks at most 3 words for each step that it's charged, plus 60, or 75 in a strict heap. For `check`,
+  it's 6 for each step, plus 300. A word or a guard counts each time that it's checked. Moving or clearing a
+  block costs at least a step for each 16 bytes.
+- Every call but `format` needs at least one step. `free` takes exactly one, and so does an `allocate` of up
+  to 488 bytes, or 456 in a strict heap. An array of that size takes at most 5, plus 1 for each 16 bytes.
+- A call says that its allowance ran out only if no steps are left, or too few to move the block, or too few
+  to clear the array's bytes and 40 more.
+- A listing follows the live bits, and neither repeats a block nor passes one by. If those bits and the
+  region's first word are good, only a block's own damage or a spent allowance keeps it from being listed.
+- `allocate` and `free` each have a quick version for the usual cases, which gives the same answers, steps and
+  bytes as the plain one.
+- An array gets the address or the error that `allocate` would, unless its count or size is negative or its
+  allowance runs out. That's proved of the code behind the two calls. That they pass it the same request is
+  only tested.
 
-A strict block ends with a sealed record of the size that was asked for, and a strict region's first word
-has a different seal. heap/strict.stet wraps the plain calls, since the quick ones below decline that seal.
-
-`allocate` and `free` are each written twice. The versions in quick/ have straight code for each usual
-case. If a check fails, or a list has to be searched, they hand over to the ones in heap/plain.stet,
-which cover every case and explain what's wrong. Both leave the same bytes. `resize` has only the plain
-version, since it uses too many words to check them all twice. So does `allocate_array`, which pays for
-its block before the first write, and clears it after the lists have been changed.
+In an undamaged ordinary heap, `allocate` also takes just one step if there's room for a block of twice the
+size. If there's room where a block is, as there always is to shrink, `resize` leaves it there, for one step.
 
 ## Speed
-bench/classroom.stet serves 200 programs, which make a million calls each, and bench/main.stet has the
-other loads. These times are from one core of a shared server, and vary by a third from run to run.
+The first row is from bench/classroom.stet. The others are from bench/main.stet, with the argument `64` or
+`4096`, and `strict` for the last column. Build each with `stet build`. The times are from one core of a
+shared server, and vary by a third or more from run to run.
 
-| Load | Time | With only the plain calls |
+| Load | Ordinary heap | Strict heap |
 |-|-|-|
-| 200 programs, including their own work | 5 s | 7 s |
-| Allocating, and freeing at once | 22 ns a call | 43 ns |
-| Random frees and allocations among 1,000 blocks | 33 ns a call | 44 ns |
-| The same among 131,072 blocks, in 64 MiB | 100 ns a call | 165 ns |
-| The same among 8 million blocks, in 4 GiB, where cache misses dominate | 380 ns a call | 410 ns |
-| An allocation that's refused for lack of room, or a second free | 13 ns | 7 ns |
-| Checking 4 GiB that has 132 million blocks | 3 to 4 s | the same |
-
-Those are for ordinary heaps. In a strict one, the second and third loads take about 40 ns a call, and
-checking takes about as long. Listing takes about 30 ns a block in either.
-
-## What's proved
-The claims are on the calls in guestheap.stet, and model/promises.stet, guarding.stet and listing.stet
-define their main terms. proved.stet has one that compares two calls. A *word* is eight bytes of bookkeeping,
-and a block's *mark* is the bit which says that it's in use.
-
-**For any contents of the region, and any size or address,** so for both kinds of heap:
-- No call panics or reaches outside the region, and nor does printing an error.
-- Every call ends.
-- A call checks at most 3 words for each step that it's charged, plus 60 (75 in a strict heap). For `check`,
-  it's 6 for each step, plus 300. A word or a guard counts each time that it's checked. Moving or clearing a
-  block costs at least a step for each 16 bytes. That steps bound the rest of a call's work is only tested.
-- Every call but `format` takes at least one step, and fails if there's none left. Freeing a block, or
-  an `allocate` of up to 488 bytes (456 in a strict heap), takes exactly one. An array of that size takes
-  at most 5, plus 1 for each 16 bytes.
-- `Allowance.for_any_call` is enough for any one call.
-- A call says that its allowance ran out only if no steps are left, or too few to move the block, or
-  too few to clear the array's bytes and 40 more.
-- A call that fails, for damage or any other reason, leaves every byte as it was. It doesn't even write
-  bookkeeping and then undo it.
-- An address that's returned is aligned and isn't 0, and the bytes that were asked for lie inside the
-  region. So do the bytes that `usable_size` counts.
-- A new array's bytes are 0: those that were asked for, and all that `usable_size` then counts.
-- An array gets the address, or the error, that `allocate` would give for as many bytes, unless its count or
-  size is negative or its allowance runs out. That's proved of the code behind the two calls. That the calls
-  themselves pass it the same request is only tested.
-- A listed or skipped block is the first marked one above the number given, and its address is inside the
-  region. So are a listed block's bytes. So a listing always ends, even if it goes on past damage, and it
-  neither repeats a block nor passes one by.
-- If the region's first word and the marks are good, `skip_block` fails only for a spent allowance. So does
-  `next_block`, unless the next block's own header, record or guard is bad. So a listing that goes on gives every
-  block for which those are good, with the size that they say.
-- `next_block` and `skip_block` take at most 2 steps, plus 1 for each 512 bytes up to the block that they return,
-  or else up to the region's end.
-- A new or moved block never starts at a marked address, and `free` and `resize` accept only marked ones.
-  A moved block's mark goes with it. This doesn't stop blocks from overlapping in a damaged heap.
-- The quick `allocate` and `free` do just what the plain ones do, with the same answers, errors, steps
-  and bytes.
-- A word fails its seal if either of its halves is changed alone (as by any one byte), if it's copied to
-  another position, or if it's filled with one byte. It also fails after each of the loops that are said
-  above to be always noticed. That the calls then report it is only tested.
-- Changing one byte of the region's first word, or the same byte of both its halves, never gives it the other
-  kind of heap's seal, and changing one half of that word never changes the heap's kind.
-- A first word with the earlier seal has neither of today's, whatever its region's size and kind.
-- No call allocates the host's memory, though printing an error does.
-
-**For a strict heap, whatever else it holds:**
-- A new or resized block, or a new array, has a guard straight after the bytes that were asked for.
-  Changing any of the guard's 8 bytes breaks it, and a value from 0 to 127, or 255, is always a change.
-- If a block's guard is broken, but its mark, its header and the record of its size are good, then `free`,
-  `resize` and `usable_size` report its overrun, given a step to spend. They name its address and that size.
-
-It's only tested that the calls keep each strict block's mark, header, record and guard good. So it isn't
-proved that every overrun of a guard is reported, or that a well-behaved guest is never told of one.
-
-**For an undamaged ordinary heap.** That's any region that was formatted as one, and has since been changed
-only by these calls, and by writes to the usable bytes of blocks in use.
-- No call reports it as damaged, not even `check`.
-- Its blocks never overlap. A new or resized one has the usable bytes that were asked for, and at most 40
-  more, and `usable_size` says how many.
-- A listing gives every block in use and no other, in order, with its usable size.
-- Allocating, freeing or resizing a block leaves every other block in use, with the same size and bytes.
-  So does getting an array.
-- `resize` keeps as many of a block's bytes as the new block can hold. If there's room where the block
-  is, as there always is to shrink, it stays there, and that takes one step.
-- `allocate` takes just one step if there's room for a block of twice the size.
-- Memory is refused for lack of room only if no stretch between the blocks in use could hold it, so all
-  that's freed can be used again. For `resize`, the block's own room counts as free.
-- Otherwise a call fails only for a negative size, an address that isn't in use, or a spent allowance.
-
-Those proofs say nothing of a heap once the guest has written outside its blocks.
-
-## What's only tested
-- **A call's steps bound all of its work,** and not just the words that it checks and the bytes that it
-  moves or clears. test/work.sh measures 38 kinds of call, in small and large heaps of both kinds.
-- **An undamaged strict heap keeps the same promises,** with exact sizes, and allowing for its 16 bytes a
-  block. So a guest that writes only what it asked for is never told of damage, and is listed exactly.
-  That includes an array leaving the other blocks alone. Long random runs compare it with the plain model.
-- **An array has just the usable size that `allocate` would have given.** The two are compared in
-  undamaged heaps, and with each word of bookkeeping broken or forged.
-- **The rest of what an overrun does:** that `check` and `next_block` report it, that `check` reports the
-  lowest, that the right byte is named, that a write which runs on is still that block's overrun, and
-  that calls on other blocks neither report it nor hide it.
-- **Damage is found, and the right bytes are named.** `check` is tried with each byte of a heap changed
-  in turn, which also shows that a write to the middle of a free block isn't damage. Other calls either
-  blame the changed word, or do just what they would have done.
-- **Forgeries** are caught by `check` unless they're consistent, and a search reports a list that runs
-  in a circle as damage. If one word is forged or put back, `check` calls no other overwritten or
-  impossible.
-- **The numbers** in a `Usage` or an `Error`, the wording of an error, and the exact steps that a search,
-  a move, an array or a check takes.
-- **The odds of missing a loop's change.** slow/loop_odds.stet tries each change on 8 million words.
-- **Addresses and steps haven't changed** since before the quick calls were written, as recorded runs show.
-- **Another project can use the package.** slow/host.sh makes a new one, adds the package as this page
-  says, runs the first example above, and makes every call. That takes minutes, so before each change lands,
-  test/imports.sh only copies the package's files into a new project, and makes every call from there.
-
-Tests also cover much of what's proved, in case a claim says the wrong thing. They compare the calls
-with a plain model that shares nothing with the proofs, in long random runs and in every state that a
-heap of 256 bytes can reach. They compare the quick calls with the plain ones, and use the largest region.
+| 200 programs that make a million calls each, including their own work | 14 s | not measured |
+| Allocating, and freeing at once | 28 ns a call | 65 ns |
+| Random frees and allocations among 1,000 blocks | 45 ns a call | 75 ns |
+| The same among 131,072 blocks, in 64 MiB | 300 ns a call | 400 ns |
+| The same among 8 million blocks, in 4 GiB | 350 ns a call | 440 ns |
+| Checking or listing a full heap of 64 MiB | 25 ns a block | 25 ns |
